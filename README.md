@@ -1,0 +1,2 @@
+# factstore
+A read-only store of subject, relation and object facts, packed into one image of bytes.
