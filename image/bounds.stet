@@ -1,0 +1,142 @@
+// The boundaries of lists that are laid end to end. There's a bit for each item, which is set if
+// that item is the last of its list, so no list can be empty.
+//
+//   varint    how many items there are
+//   the rest  their bits, lowest first, in little-endian words of 64, padded with zeros
+//
+// The bits are read in place. Two small tables find a list from an item, and an item from a list.
+// They're made as the bits are opened, which takes no longer than checking saved ones would.
+
+import cursor { Cursor }
+import leb128
+import ./damage { insist }
+
+// Items are counted in u32s.
+pub const max_items = (1 << 31) - 1
+
+// One list in this many has its word noted.
+const sample_step = 64
+
+// The positions from start up to end, not including end.
+pub data Span { start: Int, end: Int }
+
+pub inline fn Span.size(self) -> Int { @end - @start }
+
+pub type Bounds {
+  pub readonly item_count: Size,
+  pub readonly list_count: Size,
+  words: [u8],
+  // How many lists end before each word, and then the total.
+  ends_before: List<u32>,
+  // The word in which each sampled list ends, and then the last word.
+  samples: List<u32>,
+}
+
+// Appends the boundaries of lists, given where each starts and then where the last one ends.
+pub fn put(edit out: List<u8>, starts: [u32]) {
+  require starts.size > 0 and starts[0] == 0
+
+  item_count = Int(starts[starts.size - 1])
+  leb128.put(edit out, u64(item_count))
+  first_byte = out.size
+  out.grow_by(item_count.ceil_div(64) * 8, 0)
+  for end in starts[1..] {
+    last = Int(end) - 1
+    out[first_byte + last / 8] |= u8(1) << (last % 8)
+  }
+}
+
+pub fn read(edit input: Cursor) -> Bounds {
+  item_count = input.varint_size()
+  insist(item_count <= max_items)
+  word_count = item_count.ceil_div(64)
+  words = input.bytes(word_count * 8)
+
+  // The last item has to end a list, and nothing may come after it.
+  if item_count > 0 {
+    insist(words.load_le64(words.size - 8) >> ((item_count - 1) % 64) == 1)
+  }
+
+  var ends_before = List.filled(word_count + 1, u32(0)), samples = List<u32>(), list_count = 0
+  for word in 0..word_count {
+    list_count += words.load_le64(word * 8).count_ones()
+    ends_before[word + 1] = u32(list_count)
+    if samples.size * sample_step < list_count { samples.push(u32(word)) }
+  }
+
+  if word_count > 0 { samples.push(u32(word_count - 1)) }
+  Bounds { item_count, list_count, words, ends_before, samples }
+}
+
+// Returns 1 if the item is the last of its list, and otherwise 0.
+pub inline fn Bounds.end_bit(self, item: Int) -> Int { Int((@words[item >> 3] >> (item & 7)) & 1) }
+
+// Returns the number of the list that holds an item.
+pub inline fn Bounds.list_of(self, item: Int) -> Int {
+  earlier_bits = @word(item >> 6) & ((u64(1) << (item & 63)) - 1)
+  Int(@ends_before[item >> 6]) + earlier_bits.count_ones()
+}
+
+// Returns the positions of a list's items.
+pub fn Bounds.span(self, list: Int) -> Span {
+  require 0 <= list < @list_count
+
+  start = @start_of(list)
+  rest_of_word = @word(start >> 6) >> (start & 63)
+  last = if rest_of_word != 0 { start + rest_of_word.trailing_zeros() } else { @last_item(list) }
+  Span { start, end: last + 1 }
+}
+
+// Returns where a list starts. A list after the last would start at the end.
+pub inline fn Bounds.start_of(self, list: Int) -> Int {
+  if list == 0 { 0 } else { @last_item(list - 1) + 1 }
+}
+
+fn Bounds.last_item(self, list: Int) -> Int {
+  // The samples on either side are usually a few words apart, but long lists can come between them.
+  var low = Int(@samples[list / sample_step]), high = Int(@samples[list / sample_step + 1])
+  while low < high {
+    middle = (low + high + 1) >> 1
+    if Int(@ends_before[middle]) <= list { low = middle } else { high = middle - 1 }
+  }
+
+  low * 64 + nth_set_bit(@word(low), list - Int(@ends_before[low]))
+}
+
+inline fn Bounds.word(self, number: Int) -> u64 { @words.load_le64(number * 8) }
+
+const low_bit_of_each_byte: u64 = 0x0101_0101_0101_0101
+const high_bit_of_each_byte: u64 = 0x8080_8080_8080_8080
+
+// Returns the position of the set bit that has n set bits below it. There has to be one.
+inline fn nth_set_bit(word: u64, n: Int) -> Int {
+  require 0 <= n < 64
+
+  in_twos = word -% ((word >> 1) & 0x5555_5555_5555_5555)
+  in_fours = (in_twos & 0x3333_3333_3333_3333) +% ((in_twos >> 2) & 0x3333_3333_3333_3333)
+  in_bytes = (in_fours +% (in_fours >> 4)) & 0x0f0f_0f0f_0f0f_0f0f
+  running_totals = in_bytes *% low_bit_of_each_byte
+
+  // A byte's high bit is borrowed if its running total is above n. The first such byte has the bit.
+  compared = ((u64(n) *% low_bit_of_each_byte) | high_bit_of_each_byte) -% running_totals
+  shift = (~compared & high_bit_of_each_byte).trailing_zeros() - 7
+  skipped = Int(((running_totals <<% 8) >> shift) & 0xff)
+  shift + Int(set_bits_of_byte[Int((word >> shift) & 0xff) * 8 + n - skipped])
+}
+
+// Eight entries for each byte, which begin with the positions of its set bits.
+const set_bits_of_byte: [u8; 256 * 8] = list_set_bits()
+
+fn list_set_bits() -> [u8; 256 * 8] {
+  var positions = [u8(0); 256 * 8]
+  for byte in 0..256 {
+    var at = byte * 8
+    for bit in 0..8 {
+      if (byte >> bit) & 1 == 0 { continue }
+      positions[at] = u8(bit)
+      at += 1
+    }
+  }
+
+  positions
+}

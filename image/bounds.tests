@@ -1,0 +1,64 @@
+import ./damage { Damaged }
+
+type ListSize = Int where 1 <= it <= 150
+
+fn written(sizes: [Int]) -> List<u8> {
+  var starts: List<u32> = [0], out = List<u8>()
+  for size in sizes { starts.push(starts[starts.size - 1] + u32(size)) }
+  put(edit out, starts)
+  out
+}
+
+fn list_count(bytes: [u8]) -> Int {
+  var input = cursor.new(bytes)
+  read(edit input).list_count
+}
+
+fn check_lists(sizes: [Int]) {
+  bytes = written(sizes)
+  var input = cursor.new(bytes), start = 0
+  bounds = read(edit input)
+  expect input.is_at_end() and bounds.list_count == sizes.size
+  for list, size in sizes {
+    end = start + size
+    expect bounds.span(list) == Span { start, end }
+    for item in start..end {
+      expect bounds.list_of(item) == list and bounds.end_bit(item) == Int(item == end - 1)
+    }
+
+    start = end
+  }
+
+  expect bounds.item_count == start and bounds.start_of(sizes.size) == start
+}
+
+test "the format, worked by hand" {
+  expect written([2, 1, 3]) == [6, 0b100_1_10, 0, 0, 0, 0, 0, 0, 0]
+  expect written([]) == [0]
+}
+
+test "every list and item is found" (sizes: List<ListSize>) {
+  check_lists(sizes.map(size => Int(size)))
+}
+
+test "lists that end at the edges of words and samples" {
+  check_lists(List.filled(each(63, 64, 65, 128, 129), each(1, 2, 63, 64, 65)))
+}
+
+test "a few long lists among many short ones" {
+  check_lists(List.filled_by(400, i => if i % 97 == 5 { 3000 } else { 1 + i % 3 }))
+}
+
+test "each set bit of a word is found" (word: u64) {
+  var n = 0
+  for bit in 0..64 {
+    if (word >> bit) & 1 == 0 { continue }
+    expect nth_set_bit(word, n) == bit
+    n += 1
+  }
+}
+
+test "an unfinished list, or a bit past the end, is refused" {
+  expect list_count([3, 0b101, 0, 0, 0, 0, 0, 0, 0]) == 2
+  expect list_count([3, each(0b001, 0b1101), 0, 0, 0, 0, 0, 0, 0]) fails Damaged.malformed
+}
