@@ -1,0 +1,37 @@
+fn check_names(names: [Text], others: [Text]) {
+  var bytes = List<u8>()
+  order = put(edit bytes, names.map(name => name[..]))
+  var input = cursor.new(bytes)
+  dictionary = read(edit input)
+  expect input.is_at_end() and dictionary.size == names.size
+  expect order.sorted() == List.filled_by(names.size, i => u32(i))
+  for number, i in order {
+    expect dictionary.name(number) == names[i] and dictionary.number(names[i]) == number
+  }
+
+  for other in others {
+    expect (dictionary.number(other) is not none) == names.has(other)
+  }
+}
+
+test "it finds its own names, and no others" (names: Set<Text>, others: List<Text>) {
+  check_names(names.keys(), others)
+}
+
+test "empty names, prefixes and other alphabets" {
+  check_names(["", "a", "ab", "Zürich", "東京"], ["b", "abc", "Zurich", "東"])
+  check_names([], [""])
+}
+
+test "names that all fall in one bucket" {
+  colliding = List.filled_by(600, i => "name {i}").filter(name => bucket_of(name, 11) == 3)
+  check_names(colliding[..40], colliding[40..])
+}
+
+test "text that isn't UTF-8 is refused" {
+  var bytes = List<u8>()
+  _ = put(edit bytes, ["a"])
+  bytes[bytes.size - 1] = 0xff
+  var input = cursor.new(bytes)
+  expect read(edit input) fails Damaged.malformed
+}
