@@ -1,0 +1,16 @@
+test "a name has one number, and is found only in the roles that it has" (uses: Map<Text, Use>) {
+  var bytes = List<u8>()
+  numbers = put(edit bytes, uses.size, i => uses.key_at(i), i => uses.value_at(i))
+  var input = cursor.new(bytes)
+  nodes = read(edit input)
+  for i, number in numbers {
+    name = uses.key_at(i)
+    use = uses.value_at(i)
+    node = Int(number)
+    expect nodes.name(node) == name
+    expect nodes.subject(name) == (if use is :only_object { none } else { some(node) })
+    expect nodes.object(name) == (if use is :only_subject { none } else { some(node) })
+    expect (node < nodes.subject_count()) == (use is not :only_object)
+    expect (node >= nodes.first_object()) == (use is not :only_subject)
+  }
+}
