@@ -10,17 +10,13 @@
 import cursor { Cursor }
 import leb128
 import ./damage { insist }
+import ./span { Span }
 
 // Items are counted in u32s.
 pub const max_items = (1 << 31) - 1
 
 // One list in this many has its word noted.
 const sample_step = 64
-
-// The positions from start up to end, not including end.
-pub data Span { start: Int, end: Int }
-
-pub inline fn Span.size(self) -> Int { @end - @start }
 
 pub type Bounds {
   pub readonly item_count: Size,

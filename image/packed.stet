@@ -10,6 +10,7 @@
 import cursor { Cursor }
 import leb128
 import ./damage { insist }
+import ./span { Span }
 
 // A number can start at any bit of a byte, and has to end within that byte's 64-bit load.
 const max_width = 57
@@ -55,4 +56,12 @@ pub inline fn Packed.at(self, i: Int) -> Int {
 
   first_bit = i * @width
   Int.wrap((@bytes.load_le64(first_bit >> 3) >> (first_bit & 7)) & @mask)
+}
+
+// Returns the position of a number within a span whose numbers are sorted.
+pub fn Packed.find(self, span: Span, number: Int) -> Int? {
+  claim if result is some(i) { span.start <= i < span.end and @at(i) == number }
+
+  found = span.partition_point(i => @at(i) < number)
+  if found < span.end and @at(found) == number { found } else { none }
 }

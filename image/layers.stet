@@ -1,0 +1,98 @@
+// The facts, as numbers, sorted by subject, then relation, then object. A *pair* is a subject with
+// one of its relations. The first layer lists each subject's pairs, and the second each pair's
+// objects. Subjects aren't stored, since a subject's number is that of its list. On the right are
+// the facts (0, 0, 1), (0, 0, 2), (0, 1, 0) and (1, 1, 2).
+//
+//   bounds    where each subject's pairs end       0 1 1
+//   packed    the relation of each pair            0 1 1
+//   bounds    where each pair's facts end          0 1 1 1
+//   packed    the object of each fact              1 2 0 2
+//
+// A pair or a fact is known by its position in its layer.
+
+import cursor { Cursor }
+import sorted/numbers
+import ./bounds { Bounds }
+import ./damage { insist }
+import ./groups
+import ./packed { Packed }
+
+// A fact as numbers. Each of its three parts is numbered from 0.
+pub data Triple { subject: u32, relation: u32, object: u32 }
+
+pub type Layers {
+  pub readonly pair_bounds: Bounds,
+  pub readonly relations: Packed,
+  pub readonly fact_bounds: Bounds,
+  pub readonly objects: Packed,
+}
+
+// Appends the layers, with each fact once. Every subject below `subject_count` has to have a fact.
+pub fn put(edit out: List<u8>, subject_count: Size, facts: [Triple]) {
+  // A relation goes above its object in one word, so that the words sort as the layers need.
+  var by_subject = groups.with_room(subject_count, facts.size, u64(0), i => facts[i].subject)
+  for fact in facts {
+    by_subject.add(fact.subject, (u64(fact.relation) << 32) | u64(fact.object))
+  }
+
+  var pair_starts = List<u32>(), relations = List<u32>()
+  var fact_starts = List<u32>(), objects = List<u32>()
+  for subject in 0..subject_count {
+    edit words = by_subject.group(subject)
+    numbers.sort_u64s(edit words)
+    pair_starts.push(u32(relations.size))
+    for i, word in words {
+      if i > 0 and word == words[i - 1] { continue }
+      if i == 0 or word >> 32 != words[i - 1] >> 32 {
+        relations.push(u32(word >> 32))
+        fact_starts.push(u32(objects.size))
+      }
+
+      objects.push(u32.wrap(word))
+    }
+  }
+
+  pair_starts.push(u32(relations.size))
+  fact_starts.push(u32(objects.size))
+
+  bounds.put(edit out, pair_starts)
+  packed.put(edit out, relations.size, i => relations[i])
+  bounds.put(edit out, fact_starts)
+  packed.put(edit out, objects.size, i => objects[i])
+}
+
+pub fn read(edit input: Cursor) -> Layers {
+  pair_bounds = bounds.read(edit input)
+  relations = packed.read(edit input)
+  fact_bounds = bounds.read(edit input)
+  objects = packed.read(edit input)
+  insist(pair_bounds.item_count == relations.size and relations.size == fact_bounds.list_count)
+  insist(fact_bounds.item_count == objects.size)
+  Layers { pair_bounds, relations, fact_bounds, objects }
+}
+
+pub fn Layers.find_pair(self, subject: Int, relation: Int) -> Int? {
+  @relations.find(@pair_bounds.span(subject), relation)
+}
+
+pub fn Layers.find_fact(self, pair: Int, object: Int) -> Int? {
+  @objects.find(@fact_bounds.span(pair), object)
+}
+
+// A fact's position, with the pair and the subject that it belongs to.
+pub data Place { subject: Int, pair: Int, fact: Int }
+
+// Returns the fact at a place, and moves the place on to the next.
+pub inline fn Layers.step(self, edit place: Place) -> Triple {
+  triple = Triple {
+    subject: u32(place.subject),
+    relation: u32(@relations.at(place.pair)),
+    object: u32(@objects.at(place.fact)),
+  }
+
+  ends_pair = @fact_bounds.end_bit(place.fact)
+  place.subject += ends_pair & @pair_bounds.end_bit(place.pair)
+  place.pair += ends_pair
+  place.fact += 1
+  triple
+}
