@@ -1,0 +1,74 @@
+// A whole image. Each part's own module gives its format.
+//
+//   4 bytes          "FACT"
+//   1 byte           the format's version
+//   nodes            the names of subjects and objects
+//   dictionary       the names of relations
+//   layers           the facts
+//   relation index
+//   object index
+//   4 bytes          the CRC-32C of all that's before it, little-endian
+
+import crc
+import cursor
+import ./damage { Damaged, insist }
+import ./dictionary { Dictionary }
+import ./layers { Layers }
+import ./nodes { Nodes }
+import ./object_index { ObjectIndex }
+import ./relation_index { RelationIndex }
+
+const magic = "FACT"
+const version: u8 = 1
+const header_size = magic.size + 1
+const checksum_size = 4
+
+pub data Image {
+  nodes: Nodes,
+  relations: Dictionary,
+  layers: Layers,
+  by_relation: RelationIndex,
+  by_object: ObjectIndex,
+}
+
+pub fn put_header(edit out: List<u8>) {
+  out.extend(magic)
+  out.push(version)
+}
+
+pub fn put_indexes(edit out: List<u8>, stored: Layers, relation_count: Size, object_count: Size) {
+  pairs = relation_index.group_pairs(stored, relation_count)
+  relation_index.put(edit out, stored, pairs)
+  object_index.put(edit out, stored, object_count, pairs.items)
+}
+
+pub fn put_checksum(edit out: List<u8>) { out.put_le32(crc.crc32c(0, out)) }
+
+pub fn read(bytes: [u8]) -> Image fails Damaged {
+  read_parts(contents(bytes)) catch cursor.Error { .. } { fail Damaged.malformed }
+}
+
+// Checks the header and the checksum, and returns what's between them.
+fn contents(bytes: [u8]) -> [u8] fails Damaged {
+  claim never panics
+
+  if bytes.size < header_size or not bytes.starts_with(magic) { fail :not_an_image }
+  if bytes[magic.size] != version { fail :unknown_version(bytes[magic.size]) }
+  end = bytes.size - checksum_size
+  if end < header_size or bytes.load_le32(end) != crc.crc32c(0, bytes[..end]) { fail :bad_checksum }
+  bytes[header_size..end]
+}
+
+fn read_parts(bytes: [u8]) -> Image {
+  var input = cursor.new(bytes)
+  image = Image {
+    nodes: nodes.read(edit input),
+    relations: dictionary.read(edit input),
+    layers: layers.read(edit input),
+    by_relation: relation_index.read(edit input),
+    by_object: object_index.read(edit input),
+  }
+
+  insist(input.is_at_end())
+  image
+}

@@ -1,0 +1,41 @@
+import factstore
+import ./samples { Name, Row, image_of, places, rows_of }
+
+test "a repeated fact is stored once" (facts: List<(Name, Name, Name)>) {
+  bytes = image_of(rows_of(facts + facts))
+  expect factstore.open(bytes).fact_count() == Set.of(facts).size
+}
+
+test "the order of the facts doesn't change the image" (facts: List<(Name, Name, Name)>) {
+  expect image_of(rows_of(facts)) == image_of(rows_of(facts.sorted()))
+}
+
+test "a subject's or an object's name is in the image once" (facts: List<(Name, Name)>) {
+  rows: List<Row> =
+    facts.map(((subject, object)) => ("<node {subject}>", "is near", "<node {object}>"))
+  bytes = image_of(rows)
+  for (subject, _, object) in rows {
+    expect bytes.find_all_bytes(subject).size == 1 and bytes.find_all_bytes(object).size == 1
+  }
+}
+
+test "an image that's cut short, extended or changed anywhere is refused" {
+  bytes = image_of(places)
+  expect factstore.open(bytes).fact_count() == 10
+  expect factstore.open(bytes + [0]) fails :bad_checksum
+  for at in 0..bytes.size {
+    var changed = copy bytes
+    changed[at] ^= 0x10
+    if at < 5 {
+      expect factstore.open(bytes[..at]) fails :not_an_image
+    } else {
+      expect factstore.open(bytes[..at]) fails :bad_checksum
+    }
+
+    match at {
+      0..=3 => expect factstore.open(changed) fails :not_an_image
+      4 => expect factstore.open(changed) fails :unknown_version(0x11)
+      else => expect factstore.open(changed) fails :bad_checksum
+    }
+  }
+}

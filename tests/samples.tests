@@ -1,0 +1,34 @@
+// Facts for the other tests to share.
+
+import factstore { Builder }
+
+// A fact that owns its names: its subject, relation and object.
+pub type Row = (Text, Text, Text)
+
+pub const places: List<Row> = [
+  ("Delft", "lies in", "South Holland"),
+  ("Leiden", "lies in", "South Holland"),
+  ("Haarlem", "lies in", "North Holland"),
+  ("Haarlem", "capital of", "North Holland"),
+  ("Sneek", "lies in", "Fryslân"),
+  ("Delft", "known for", "pottery"),
+  ("Delft", "known for", "painting"),
+  ("Haarlem", "known for", "painting"),
+  ("South Holland", "part of", "Netherlands"),
+  ("North Holland", "part of", "Netherlands"),
+]
+
+// There are few names, so that generated facts overlap, and any name can have any role.
+pub type Name = Int where 0 <= it < 6
+
+pub const names: List<Text> = ["", "a", "ab", "b", "é", "zebra"]
+
+pub fn rows_of(facts: [(Name, Name, Name)]) -> List<Row> {
+  facts.map(((subject, relation, object)) => (names[subject], names[relation], names[object]))
+}
+
+pub fn image_of(rows: [Row]) -> List<u8> {
+  var builder = Builder.new()
+  for (subject, relation, object) in rows { builder.add(subject, relation, object) }
+  builder.finish()
+}
