@@ -8,10 +8,19 @@ pub module
 import ./image/builder
 import ./image/damage
 import ./image/image { Image }
+import ./image/layers { Triple }
+import ./image/naming
+import ./image/search { Query, Search }
 
 pub type Builder = builder.Builder
 pub type TooManyFacts = builder.TooManyFacts
 pub type Damaged = damage.Damaged
+
+// A fact's names are borrowed from the image.
+pub data Fact { subject: Str, relation: Str, object: Str }
+
+// A part that's left out is blank, and matches any name.
+pub data Pattern { subject: Str? = none, relation: Str? = none, object: Str? = none }
 
 // A store borrows its image.
 pub type Store { image: Image }
@@ -20,3 +29,52 @@ pub fn open(bytes: [u8]) -> Store fails Damaged { Store { image: image.read(byte
 
 // Returns the number of distinct facts.
 pub fn Store.fact_count(self) -> Size { @image.layers.objects.size }
+
+// Returns how many facts fit a pattern, without reading them.
+pub fn Store.count(self, pattern: Pattern) -> Size {
+  claim never allocates
+
+  @search(pattern).remaining
+}
+
+// Lists the facts that fit a pattern, once each.
+pub fn Store.find(self, pattern: Pattern) -> Matches {
+  from self
+  claim never allocates
+
+  Matches { image: @image, search: @search(pattern) }
+}
+
+pub type Matches { image: read Image, search: Search }
+
+// Returns how many facts haven't been listed yet.
+pub fn Matches.count(self) -> Size { @search.remaining }
+
+pub Matches is Iterator {
+  fn next(edit self) -> Fact? {
+    claim never allocates
+
+    fact_of(@image, try @search.next(@image))
+  }
+}
+
+fn Store.search(self, pattern: Pattern) -> Search {
+  search.start(@image, @query(pattern) else return search.empty())
+}
+
+// Returns none if the pattern has a name that no fact has in that role.
+fn Store.query(self, pattern: Pattern) -> Query? {
+  var query = Query { subject: none, relation: none, object: none }
+  if pattern.subject is some(name) { query.subject = try naming.number(@image, :subject, name) }
+  if pattern.relation is some(name) { query.relation = try naming.number(@image, :relation, name) }
+  if pattern.object is some(name) { query.object = try naming.number(@image, :object, name) }
+  query
+}
+
+fn fact_of(image: Image, triple: Triple) -> Fact {
+  Fact {
+    subject: naming.name(image, :subject, triple.subject),
+    relation: naming.name(image, :relation, triple.relation),
+    object: naming.name(image, :object, triple.object),
+  }
+}

@@ -82,6 +82,11 @@ pub fn Layers.find_fact(self, pair: Int, object: Int) -> Int? {
 // A fact's position, with the pair and the subject that it belongs to.
 pub data Place { subject: Int, pair: Int, fact: Int }
 
+// Returns the place of a pair's first fact.
+pub inline fn Layers.first_place(self, pair: Int) -> Place {
+  Place { subject: @pair_bounds.list_of(pair), pair, fact: @fact_bounds.start_of(pair) }
+}
+
 // Returns the fact at a place, and moves the place on to the next.
 pub inline fn Layers.step(self, edit place: Place) -> Triple {
   triple = Triple {

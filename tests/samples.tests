@@ -1,6 +1,7 @@
 // Facts for the other tests to share.
 
 import factstore { Builder }
+import random
 
 // A fact that owns its names: its subject, relation and object.
 pub type Row = (Text, Text, Text)
@@ -31,4 +32,19 @@ pub fn image_of(rows: [Row]) -> List<u8> {
   var builder = Builder.new()
   for (subject, relation, object) in rows { builder.add(subject, relation, object) }
   builder.finish()
+}
+
+// Returns facts with a few busy names and many quiet ones, so that some lists span many words of
+// boundary bits. Nodes 0 to 39 are never objects, and those from 160 on are never subjects.
+pub fn skewed_rows(seed: Int, size: Size) -> List<Row> {
+  var rng = random.new(seed)
+  List.filled_by(size, _ => {
+    subject = skewed(edit rng, 160)
+    relation = skewed(edit rng, 12)
+    ("node {subject}", "relation {relation}", "node {40 + skewed(edit rng, 300)}")
+  })
+}
+
+fn skewed(edit rng: random.Rng, limit: Int) -> Int {
+  rng.below(rng.below(rng.below(limit) + 1) + 1)
 }

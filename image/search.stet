@@ -1,0 +1,149 @@
+// Answers a pattern whose names have been turned into numbers.
+//
+// A search begins by counting its matches, which takes a few lookups unless it's for the relations
+// between a subject and an object. It then lists exactly that many, so no walk tests for its end.
+
+import ./image { Image }
+import ./layers { Place, Triple }
+import ./relation_index { PairReader }
+import ./span { Span }
+
+// A part that's none is blank.
+pub data Query { subject: u32?, relation: u32?, object: u32? }
+
+pub type Search { pub readonly remaining: Size, walk: Walk }
+
+type Walk = forward(Place) | backward(Backward) | along_relation(AlongRelation) | between(Between)
+
+// Reads consecutive entries of the reverse index.
+data Backward { object: u32, entry: Int }
+
+// Reads the facts of each of a relation's pairs. There's no place between one pair and the next.
+data AlongRelation { pairs: PairReader, place: Place? }
+
+// Finds the relations from a subject to an object. It tries the subject's pairs or the object's
+// entries, whichever are fewer.
+data Between { subject: u32, object: u32, pairs: Span, tries_entries: Bool, untried: Span }
+
+pub fn empty() -> Search {
+  Search { remaining: 0, walk: :forward(Place { subject: 0, pair: 0, fact: 0 }) }
+}
+
+pub fn start(image: Image, query: Query) -> Search {
+  match (query.subject, query.relation, query.object) {
+    (none, none, none) => forward(Place { subject: 0, pair: 0, fact: 0 }, image.layers.objects.size)
+    (some(subject), none, none) => of_subject(image, subject)
+    (some(subject), some(relation), object) =>
+      of_pair(image, subject, relation, object) else empty()
+    (some(subject), none, some(object)) => between(image, subject, object)
+    (none, some(relation), none) => along_relation(image, relation)
+    (none, none, some(object)) => backward(object, image.by_object.entries(object))
+    (none, some(relation), some(object)) => {
+      backward(object, image.by_object.entries_with(image.layers, relation, object))
+    }
+  }
+}
+
+fn forward(place: Place, end: Int) -> Search {
+  Search { remaining: end - place.fact, walk: :forward(place) }
+}
+
+fn backward(object: u32, entries: Span) -> Search {
+  Search { remaining: entries.size(), walk: :backward(Backward { object, entry: entries.start }) }
+}
+
+fn of_subject(image: Image, subject: Int) -> Search {
+  pairs = image.layers.pair_bounds.span(subject)
+  place = Place { subject, pair: pairs.start, fact: image.layers.fact_bounds.start_of(pairs.start) }
+  forward(place, image.layers.fact_bounds.start_of(pairs.end))
+}
+
+fn of_pair(image: Image, subject: Int, relation: Int, object: u32?) -> Search? {
+  pair = try image.layers.find_pair(subject, relation)
+  if object is some(number) {
+    fact = try image.layers.find_fact(pair, number)
+    return forward(Place { subject, pair, fact }, fact + 1)
+  }
+
+  facts = image.layers.fact_bounds.span(pair)
+  forward(Place { subject, pair, fact: facts.start }, facts.end)
+}
+
+fn along_relation(image: Image, relation: Int) -> Search {
+  Search {
+    remaining: image.by_relation.fact_count(relation),
+    walk: :along_relation(AlongRelation { pairs: image.by_relation.reader(relation), place: none }),
+  }
+}
+
+fn between(image: Image, subject: u32, object: u32) -> Search {
+  pairs = image.layers.pair_bounds.span(subject)
+  entries = image.by_object.entries(object)
+  tries_entries = entries.size() < pairs.size()
+  walk = Between {
+    subject,
+    object,
+    pairs,
+    tries_entries,
+    untried: if tries_entries { entries } else { pairs },
+  }
+
+  var counter = copy walk, remaining: Size = 0
+  while counter.next_pair(image) is not none { remaining += 1 }
+  Search { remaining, walk: :between(walk) }
+}
+
+pub fn Search.next(edit self, image: Image) -> Triple? {
+  claim (result is none) == (old @remaining == 0)
+  claim @remaining == max(old @remaining - 1, 0)
+
+  if @remaining == 0 { return none }
+  @remaining -= 1
+  match edit @walk {
+    :forward(place) => image.layers.step(edit place)
+    :backward(walk) => walk.step(image)
+    :along_relation(walk) => walk.step(image)
+    :between(walk) => walk.step(image)
+  }
+}
+
+inline fn Backward.step(edit self, image: Image) -> Triple {
+  pair = image.by_object.pairs.at(@entry)
+  @entry += 1
+  Triple {
+    subject: u32(image.layers.pair_bounds.list_of(pair)),
+    relation: u32(image.layers.relations.at(pair)),
+    object: @object,
+  }
+}
+
+inline fn AlongRelation.step(edit self, image: Image) -> Triple {
+  var place = @place else {
+    image.layers.first_place(image.by_relation.next_pair(edit @pairs))
+  }
+
+  pair = place.pair
+  triple = image.layers.step(edit place)
+  @place = if place.pair == pair { place } else { none }
+  triple
+}
+
+fn Between.step(edit self, image: Image) -> Triple {
+  pair = @next_pair(image) else panic("a search finds the matches that it counted")
+  Triple { subject: @subject, relation: u32(image.layers.relations.at(pair)), object: @object }
+}
+
+fn Between.next_pair(edit self, image: Image) -> Int? {
+  while @untried.start < @untried.end {
+    at = @untried.start
+    @untried.start += 1
+    if @tries_entries {
+      pair = image.by_object.pairs.at(at)
+      if @pairs.start <= pair < @pairs.end { return pair }
+    } else if image.layers.find_fact(at, @object) is not none {
+      return at
+    }
+  }
+
+  none
+}

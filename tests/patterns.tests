@@ -1,0 +1,61 @@
+import factstore { Fact, Pattern }
+import ./plain { check_pattern, patterns_of }
+import ./samples { Name, Row, image_of, names, places, rows_of, skewed_rows }
+
+test "questions about places" {
+  bytes = image_of(places)
+  store = factstore.open(bytes)
+  towns = store.find(Pattern { relation: "lies in", object: "South Holland" })
+  expect towns.map(fact => fact.subject).sorted() == ["Delft", "Leiden"]
+  expect store.find(Pattern { subject: "Sneek" }).list()
+    == [Fact { subject: "Sneek", relation: "lies in", object: "Fryslân" }]
+
+  expect store.count(Pattern {}) == 10
+  expect store.count(Pattern { subject: "Haarlem", object: "North Holland" }) == 2
+  expect store.count(Pattern { subject: "Netherlands" }) == 0
+  expect store.count(Pattern { object: "Delft" }) == 0
+  expect store.count(Pattern { subject: "delft" }) == 0
+  expect store.count(Pattern { subject: "" }) == 0
+}
+
+test "an empty store matches nothing" {
+  bytes = image_of([])
+  store = factstore.open(bytes)
+  for pattern in patterns_of(places[0]) { check_pattern(store, [], pattern) }
+}
+
+test "a listing counts down, and stays finished" {
+  bytes = image_of(places)
+  store = factstore.open(bytes)
+  var matches = store.find(Pattern { relation: "known for" })
+  for left in reverse 1..=3 {
+    expect matches.count() == left and matches.next() is not none
+  }
+
+  expect matches.count() == 0 and matches.next() is none and matches.next() is none
+}
+
+test "every pattern agrees with the plain version" (facts: List<(Name, Name, Name)>) {
+  rows = rows_of(facts)
+  bytes = image_of(rows)
+  store = factstore.open(bytes)
+  var choices: List<Str?> = [none]
+  for name in names { choices.push(name[..]) }
+  for subject in choices {
+    for relation in choices {
+      for object in choices {
+        check_pattern(store, rows, Pattern { subject, relation, object })
+      }
+    }
+  }
+}
+
+test "long and short lists agree with the plain version" {
+  rows = skewed_rows(each(1, 2), 2000)
+  bytes = image_of(rows)
+  store = factstore.open(bytes)
+  for i in 0..30 {
+    mixed: Row = (rows[i].0, rows[i + 100].1, rows[i + 200].2)
+    for pattern in patterns_of(rows[i]) + patterns_of(mixed) { check_pattern(store, rows, pattern) }
+  }
+}
