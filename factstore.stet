@@ -8,6 +8,7 @@ pub module
 import ./image/builder
 import ./image/damage
 import ./image/image { Image }
+import ./image/joining { Joiner }
 import ./image/layers { Triple }
 import ./image/naming
 import ./image/search { Query, Search }
@@ -15,6 +16,8 @@ import ./image/search { Query, Search }
 pub type Builder = builder.Builder
 pub type TooManyFacts = builder.TooManyFacts
 pub type Damaged = damage.Damaged
+pub type Role = naming.Role
+pub type Side = joining.Side
 
 // A fact's names are borrowed from the image.
 pub data Fact { subject: Str, relation: Str, object: Str }
@@ -58,9 +61,34 @@ pub Matches is Iterator {
   }
 }
 
-fn Store.search(self, pattern: Pattern) -> Search {
-  search.start(@image, @query(pattern) else return search.empty())
+// Lists each fact that fits `left` with each that fits `right`, if they agree on every link. The
+// link (:object, :subject) says that the left fact's object is the right fact's subject. With no
+// links, every combination is listed.
+pub fn Store.join(self, left: Pattern, right: Pattern, on: [(Role, Role)]) -> Join {
+  from self
+  claim never allocates
+
+  Join { image: @image, joiner: joining.start(@image, @query(left), @query(right), on) }
 }
+
+pub type Join { image: read Image, joiner: Joiner }
+
+// Says which pattern has fewer matches, and so drives the join. A tie goes to the left.
+pub fn Join.starts_from(self) -> Side { @joiner.starts_from }
+
+// Returns how many results haven't been listed yet. It takes a lookup for each starting fact.
+pub fn Join.count(self) -> Int { @joiner.count(@image) }
+
+pub Join is Iterator {
+  fn next(edit self) -> (Fact, Fact)? {
+    claim never allocates
+
+    (left, right) = try @joiner.next(@image)
+    (fact_of(@image, left), fact_of(@image, right))
+  }
+}
+
+fn Store.search(self, pattern: Pattern) -> Search { search.start(@image, @query(pattern)) }
 
 // Returns none if the pattern has a name that no fact has in that role.
 fn Store.query(self, pattern: Pattern) -> Query? {

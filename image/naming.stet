@@ -20,3 +20,17 @@ pub fn number(image: Image, role: Role, name: Str) -> u32? {
     :object => u32((try image.nodes.object(name)) - image.nodes.first_object())
   }
 }
+
+// Returns the number that a name has in another role, or none if no fact has it in that role.
+pub fn renumber(image: Image, known: u32, from: Role, to: Role) -> u32? {
+  first_object = image.nodes.first_object()
+  match (from, to) {
+    (:subject, :subject) | (:relation, :relation) | (:object, :object) => known
+    (:subject, :object) => if known >= first_object { u32(known - first_object) } else { none }
+    (:object, :subject) => {
+      node = first_object + known
+      if node < image.nodes.subject_count() { u32(node) } else { none }
+    }
+    (:relation, _) | (_, :relation) => number(image, to, name(image, from, known))
+  }
+}

@@ -29,7 +29,9 @@ pub fn empty() -> Search {
   Search { remaining: 0, walk: :forward(Place { subject: 0, pair: 0, fact: 0 }) }
 }
 
-pub fn start(image: Image, query: Query) -> Search {
+// No query, as for a name that the store doesn't have, matches nothing.
+pub fn start(image: Image, wanted: Query?) -> Search {
+  query = wanted else return empty()
   match (query.subject, query.relation, query.object) {
     (none, none, none) => forward(Place { subject: 0, pair: 0, fact: 0 }, image.layers.objects.size)
     (some(subject), none, none) => of_subject(image, subject)

@@ -1,7 +1,7 @@
 // The plain version of the store, written from the spec's words: a list that's read from end to
 // end.
 
-import factstore { Fact, Pattern, Store }
+import factstore { Fact, Pattern, Role, Store }
 import ./samples { Row }
 
 pub fn row_of(fact: Fact) -> Row { (fact.subject, fact.relation, fact.object) }
@@ -25,6 +25,43 @@ pub fn check_pattern(store: Store, rows: [Row], pattern: Pattern) {
   expected = find(rows, pattern)
   expect store.find(pattern).map(fact => row_of(fact)).sorted() == expected
   expect store.count(pattern) == expected.size
+}
+
+// Returns every two rows that fit and agree, sorted.
+pub fn join(rows: [Row], left: Pattern, right: Pattern, links: [(Role, Role)]) -> List<(Row, Row)> {
+  var joined = List<(Row, Row)>()
+  right_rows = find(rows, right)
+  for a in find(rows, left) {
+    for b in right_rows {
+      if links.all(link => part(a, link.0) == part(b, link.1)) { joined.push((a, b)) }
+    }
+  }
+
+  joined
+}
+
+fn part(row: Row, role: Role) -> Str {
+  match role {
+    :subject => row.0
+    :relation => row.1
+    :object => row.2
+  }
+}
+
+pub fn check_join(store: Store, rows: [Row], left: Pattern, right: Pattern, links: [(Role, Role)]) {
+  expected = join(rows, left, right, links)
+  joined = store.join(left, right, links)
+  listed = joined.map(((a, b)) => (row_of(a), row_of(b)))
+  expect listed.sorted() == expected and joined.count() == expected.size
+
+  is_left_first = find(rows, left).size <= find(rows, right).size
+  expect (joined.starts_from() is :left) == is_left_first
+
+  // It really does start there: the results come in the order of that pattern's own listing.
+  var leaders = listed.map(((a, b)) => if is_left_first { a } else { b })
+  leaders.dedup()
+  first = store.find(if is_left_first { left } else { right }).map(fact => row_of(fact))
+  expect leaders == first.filter(row => leaders.has(row))
 }
 
 // Returns the eight patterns that a fact gives, with each part kept or left blank.

@@ -1,0 +1,94 @@
+import factstore { Pattern, Role }
+import ./plain { check_join, patterns_of }
+import ./samples { Name, Row, image_of, places, rows_of, skewed_rows }
+
+test "a join starts from the smaller pattern, and keeps left and right as they were given" {
+  bytes = image_of(places)
+  store = factstore.open(bytes)
+  towns = Pattern { relation: "lies in" }
+  provinces = Pattern { relation: "part of", object: "Netherlands" }
+
+  joined = store.join(towns, provinces, on: [(:object, :subject)])
+  expect joined.starts_from() is :right
+  expect joined.map(((town, _)) => town.subject).sorted() == ["Delft", "Haarlem", "Leiden"]
+
+  swapped = store.join(provinces, towns, on: [(:subject, :object)])
+  expect swapped.starts_from() is :left
+  expect swapped.map(((_, town)) => town.subject).sorted() == ["Delft", "Haarlem", "Leiden"]
+
+  expect store.join(towns, towns, on: []).starts_from() is :left
+  expect store.join(towns, Pattern { subject: "Atlantis" }, on: []).starts_from() is :right
+}
+
+test "two links find facts that mirror each other" {
+  bytes = image_of([("ann", "likes", "bo"), ("bo", "likes", "ann"), ("bo", "likes", "cy")])
+  store = factstore.open(bytes)
+  mutual = store.join(Pattern {}, Pattern {}, on: [(:subject, :object), (:object, :subject)])
+  expect mutual.map(((fact, _)) => fact.subject).sorted() == ["ann", "bo"]
+}
+
+test "a relation joins with the subject that has its name" {
+  bytes = image_of(places + [("lies in", "in Dutch", "ligt in")])
+  store = factstore.open(bytes)
+  joined = store.join(Pattern { subject: "Delft" }, Pattern {}, on: [(:relation, :subject)])
+  expect joined.map(((fact, word)) => "{word.object} {fact.object}") == ["ligt in South Holland"]
+}
+
+test "a join counts down, and stays finished" {
+  bytes = image_of(places)
+  store = factstore.open(bytes)
+  var joined = store.join(Pattern { relation: "part of" }, Pattern {}, on: [(:subject, :object)])
+  for left in reverse 1..=4 { expect joined.count() == left and joined.next() is not none }
+  expect joined.count() == 0 and joined.next() is none and joined.next() is none
+}
+
+type Triple = (Name, Name, Name)
+type Links = List<(Role, Role)> where it.size <= 3
+
+test "joins agree with the plain version" (
+  facts: List<Triple>,
+  a: Triple,
+  b: Triple,
+  links: Links,
+) {
+  rows = rows_of(facts)
+  bytes = image_of(rows)
+  store = factstore.open(bytes)
+  ends = rows_of([a, b])
+  for left in patterns_of(ends[0]) {
+    for right in patterns_of(ends[1]) { check_join(store, rows, left, right, links) }
+  }
+}
+
+// Generated patterns often match nothing, so these are made from facts that are there.
+test "every shape of pattern, with every single link" {
+  rows = rows_of([
+    (0, 1, 2),
+    (2, 1, 3),
+    (2, 2, 2),
+    (1, 3, 2),
+    (0, 1, 1),
+    (4, 2, 5),
+    (2, 1, 0),
+    (3, 1, 2),
+  ])
+  bytes = image_of(rows)
+  store = factstore.open(bytes)
+  link = (each(Role.all), each(Role.all))
+  for left in patterns_of(rows[0]) + patterns_of(rows[2]) {
+    for right in patterns_of(rows[1]) + patterns_of(rows[2]) {
+      check_join(store, rows, left, right, [link])
+    }
+  }
+}
+
+test "joins over long lists agree with the plain version" {
+  rows = skewed_rows(3, 600)
+  bytes = image_of(rows)
+  store = factstore.open(bytes)
+  link: (Role, Role) = each((:object, :subject), (:subject, :object), (:object, :object))
+  check_join(store, rows, Pattern { relation: "relation 0" }, Pattern { relation: "relation 1" }, [
+    link,
+  ])
+  check_join(store, rows, Pattern { relation: "relation 2" }, Pattern {}, [link])
+}
