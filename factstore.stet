@@ -28,7 +28,16 @@ pub data Pattern { subject: Str? = none, relation: Str? = none, object: Str? = n
 // A store borrows its image.
 pub type Store { image: Image }
 
-pub fn open(bytes: [u8]) -> Store fails Damaged { Store { image: image.read(bytes) } }
+// Opens an image after checking all of it, so the bytes may come from anyone.
+pub fn open(bytes: [u8]) -> Store fails Damaged {
+  store = open_trusted(bytes)
+  store.image.check()
+  store
+}
+
+// Opens an image much sooner, by relying on its checksum. That catches accidental damage, but an
+// image that was forged with a matching checksum can make a query panic or give wrong answers.
+pub fn open_trusted(bytes: [u8]) -> Store fails Damaged { Store { image: image.read(bytes) } }
 
 // Returns the number of distinct facts.
 pub fn Store.fact_count(self) -> Size { @image.layers.objects.size }

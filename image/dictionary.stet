@@ -49,6 +49,30 @@ pub fn read(edit input: Cursor) -> Dictionary {
   Dictionary { size: offsets.size - 1, buckets, offsets, text }
 }
 
+// Refuses a dictionary unless each name can be read, and is where a lookup would find it.
+pub fn Dictionary.check(self) fails Damaged {
+  insist(@buckets.rises_to(@size) and @offsets.rises_to(@text.size))
+  for number in 0..@size { insist(@text.is_boundary(@offsets.at(number))) }
+
+  bucket_count = @buckets.size - 1
+  for bucket in 0..bucket_count {
+    first = @buckets.at(bucket)
+    for number in first..@buckets.at(bucket + 1) {
+      insist(bucket_of(@name(number), bucket_count) == bucket)
+      insist(number == first or @name(number - 1) < @name(number))
+    }
+  }
+}
+
+// Names are in the order of their hashes, so this reads both dictionaries from start to end.
+pub fn Dictionary.overlaps(self, other: Dictionary) -> Bool {
+  for number in 0..@size {
+    if other.number(@name(number)) is not none { return true }
+  }
+
+  false
+}
+
 pub inline fn Dictionary.name(self, number: Int) -> Str {
   @text[@offsets.at(number)..@offsets.at(number + 1)]
 }

@@ -4,6 +4,7 @@ fn check_names(names: [Text], others: [Text]) {
   var input = cursor.new(bytes)
   dictionary = read(edit input)
   expect input.is_at_end() and dictionary.size == names.size
+  dictionary.check()
   expect order.sorted() == List.filled_by(names.size, i => u32(i))
   for number, i in order {
     expect dictionary.name(number) == names[i] and dictionary.number(names[i]) == number
@@ -34,4 +35,11 @@ test "text that isn't UTF-8 is refused" {
   bytes[bytes.size - 1] = 0xff
   var input = cursor.new(bytes)
   expect read(edit input) fails Damaged.malformed
+}
+
+test "a name that's there twice is refused" {
+  var bytes = List<u8>()
+  _ = put(edit bytes, ["a", "a"])
+  var input = cursor.new(bytes)
+  expect read(edit input).check() fails :malformed
 }

@@ -29,6 +29,8 @@ pub data Image {
   layers: Layers,
   by_relation: RelationIndex,
   by_object: ObjectIndex,
+  // The bytes of both indexes.
+  index_bytes: [u8],
 }
 
 pub fn put_header(edit out: List<u8>) {
@@ -44,6 +46,7 @@ pub fn put_indexes(edit out: List<u8>, stored: Layers, relation_count: Size, obj
 
 pub fn put_checksum(edit out: List<u8>) { out.put_le32(crc.crc32c(0, out)) }
 
+// Finds the parts of an image whose checksum is right. That catches accidents, but not forgeries.
 pub fn read(bytes: [u8]) -> Image fails Damaged {
   read_parts(contents(bytes)) catch cursor.Error { .. } { fail Damaged.malformed }
 }
@@ -61,14 +64,24 @@ fn contents(bytes: [u8]) -> [u8] fails Damaged {
 
 fn read_parts(bytes: [u8]) -> Image {
   var input = cursor.new(bytes)
-  image = Image {
-    nodes: nodes.read(edit input),
-    relations: dictionary.read(edit input),
-    layers: layers.read(edit input),
-    by_relation: relation_index.read(edit input),
-    by_object: object_index.read(edit input),
-  }
-
+  node_names = nodes.read(edit input)
+  relations = dictionary.read(edit input)
+  stored = layers.read(edit input)
+  index_bytes = input.rest
+  by_relation = relation_index.read(edit input)
+  by_object = object_index.read(edit input)
   insist(input.is_at_end())
-  image
+  Image { nodes: node_names, relations, layers: stored, by_relation, by_object, index_bytes }
+}
+
+// Refuses an image unless it has all that a search relies on.
+pub fn Image.check(self) fails Damaged {
+  @nodes.check()
+  @relations.check()
+  @layers.check(@nodes.subject_count(), @relations.size, @nodes.object_count())
+
+  // The indexes follow from the layers, so the surest check is to make them again.
+  var expected = List<u8>()
+  put_indexes(edit expected, @layers, @relations.size, @nodes.object_count())
+  insist(expected == @index_bytes)
 }

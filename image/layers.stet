@@ -13,7 +13,7 @@
 import cursor { Cursor }
 import sorted/numbers
 import ./bounds { Bounds }
-import ./damage { insist }
+import ./damage { Damaged, insist }
 import ./groups
 import ./packed { Packed }
 
@@ -69,6 +69,27 @@ pub fn read(edit input: Cursor) -> Layers {
   insist(pair_bounds.item_count == relations.size and relations.size == fact_bounds.list_count)
   insist(fact_bounds.item_count == objects.size)
   Layers { pair_bounds, relations, fact_bounds, objects }
+}
+
+// Refuses the layers unless they use exactly the numbers that have names, and hold no fact twice.
+pub fn Layers.check(self, subject_count: Size, relation_count: Size, object_count: Size)
+    fails Damaged {
+  insist(@pair_bounds.list_count == subject_count)
+  check_layer(@pair_bounds, @relations, relation_count)
+  check_layer(@fact_bounds, @objects, object_count)
+}
+
+// Each list has to rise, and the lists together have to have every number below the limit.
+fn check_layer(lists: Bounds, items: Packed, limit: Size) fails Damaged {
+  var seen = List.filled(limit.ceil_div(64), u64(0)), lowest_allowed = 0
+  for i in 0..items.size {
+    item = items.at(i)
+    insist(lowest_allowed <= item < limit)
+    seen[item >> 6] |= u64(1) << (item & 63)
+    lowest_allowed = if lists.end_bit(i) == 1 { 0 } else { item + 1 }
+  }
+
+  insist(seen.sum(word => word.count_ones()) == limit)
 }
 
 pub fn Layers.find_pair(self, subject: Int, relation: Int) -> Int? {

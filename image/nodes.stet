@@ -7,6 +7,7 @@
 // on, and a name has the same number in both roles.
 
 import cursor { Cursor }
+import ./damage { Damaged, insist }
 import ./dictionary { Dictionary }
 
 pub type Use = only_subject | shared | only_object
@@ -42,6 +43,15 @@ pub fn read(edit input: Cursor) -> Nodes {
     shared: dictionary.read(edit input),
     only_objects: dictionary.read(edit input),
   }
+}
+
+// Refuses the dictionaries unless each is sound, and no name is in two of them.
+pub fn Nodes.check(self) fails Damaged {
+  @only_subjects.check()
+  @shared.check()
+  @only_objects.check()
+  insist(not @shared.overlaps(@only_subjects) and not @shared.overlaps(@only_objects))
+  insist(not @only_subjects.overlaps(@only_objects))
 }
 
 pub inline fn Nodes.first_object(self) -> Int { @only_subjects.size }

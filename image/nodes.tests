@@ -14,3 +14,12 @@ test "a name has one number, and is found only in the roles that it has" (uses: 
     expect (node >= nodes.first_object()) == (use is not :only_subject)
   }
 }
+
+test "a name that's in two dictionaries is refused" {
+  uses: [Use; 2] =
+    each([:only_subject, :shared], [:shared, :only_object], [:only_subject, :only_object])
+  var bytes = List<u8>()
+  _ = put(edit bytes, 2, _ => "twice", i => uses[i])
+  var input = cursor.new(bytes)
+  expect read(edit input).check() fails :malformed
+}

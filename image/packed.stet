@@ -58,6 +58,16 @@ pub inline fn Packed.at(self, i: Int) -> Int {
   Int.wrap((@bytes.load_le64(first_bit >> 3) >> (first_bit & 7)) & @mask)
 }
 
+// Whether the numbers go from 0 to `end` and never fall, as the starts of consecutive parts do.
+pub fn Packed.rises_to(self, end: Size) -> Bool {
+  if @size == 0 or @at(0) != 0 or @at(@size - 1) != end { return false }
+  for i in 1..@size {
+    if @at(i) < @at(i - 1) { return false }
+  }
+
+  true
+}
+
 // Returns the position of a number within a span whose numbers are sorted.
 pub fn Packed.find(self, span: Span, number: Int) -> Int? {
   claim if result is some(i) { span.start <= i < span.end and @at(i) == number }

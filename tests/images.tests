@@ -1,4 +1,6 @@
-import factstore
+import crc
+import factstore { Damaged, Pattern }
+import ./plain { check_pattern, patterns_of, row_of }
 import ./samples { Name, Row, image_of, places, rows_of }
 
 test "a repeated fact is stored once" (facts: List<(Name, Name, Name)>) {
@@ -35,7 +37,48 @@ test "an image that's cut short, extended or changed anywhere is refused" {
     match at {
       0..=3 => expect factstore.open(changed) fails :not_an_image
       4 => expect factstore.open(changed) fails :unknown_version(0x11)
-      else => expect factstore.open(changed) fails :bad_checksum
+      else => {
+        expect factstore.open(changed) fails :bad_checksum
+        expect factstore.open_trusted(changed) fails :bad_checksum
+      }
     }
+  }
+}
+
+// Gives changed bytes a matching checksum. They then have to be refused, or else be a sound store
+// of some facts.
+fn check_forgery(take bytes: List<u8>) {
+  end = bytes.size - 4
+  bytes.store_le32(end, crc.crc32c(0, bytes[..end]))
+  store = factstore.open(bytes) catch problem {
+    expect problem == Damaged.malformed
+    return
+  }
+
+  rows = store.find(Pattern {}).map(fact => row_of(fact))
+  for row in rows {
+    for pattern in patterns_of(row) { check_pattern(store, rows, pattern) }
+  }
+}
+
+test "a forged image with any one bit flipped is refused or sound" {
+  bytes = image_of(places)
+  bit = each(0..8)
+  for at in 5..bytes.size - 4 {
+    var forged = copy bytes
+    forged[at] ^= u8(1) << bit
+    check_forgery(forged)
+  }
+}
+
+test "a forged image is refused or sound" (
+  facts: List<(Name, Name, Name)>,
+  edits: List<(u16, u8)>,
+) {
+  bytes = image_of(rows_of(facts))
+  var forged = copy bytes
+  for (position, byte) in edits.first_items(3) {
+    forged[5 + Int(position) % (bytes.size - 9)] = byte
+    check_forgery(forged)
   }
 }
