@@ -1,0 +1,36 @@
+// Packs a few facts about places, and asks some questions of them.
+import factstore { Builder, Pattern }
+
+fn build_image() -> List<u8> {
+  var builder = Builder.new()
+  builder.add("Delft", "lies in", "South Holland")
+  builder.add("Leiden", "lies in", "South Holland")
+  builder.add("Haarlem", "lies in", "North Holland")
+  builder.add("Bruges", "lies in", "West Flanders")
+  builder.add("Delft", "is known for", "pottery")
+  builder.add("South Holland", "is part of", "the Netherlands")
+  builder.add("North Holland", "is part of", "the Netherlands")
+  builder.add("West Flanders", "is part of", "Belgium")
+  builder.finish()
+}
+
+fn main() {
+  // A real program would build the image once and save it, and read that file here.
+  image = build_image()
+  store = factstore.open(image)
+  Console.print("{store.fact_count()} facts")
+
+  for fact in store.find(Pattern { subject: "Delft" }) {
+    Console.print("Delft {fact.relation} {fact.object}")
+  }
+
+  neighbors = store.count(Pattern { relation: "lies in", object: "South Holland" })
+  Console.print("{neighbors} towns lie in South Holland")
+
+  // The town's object has to be the province's subject.
+  towns = Pattern { relation: "lies in" }
+  provinces = Pattern { relation: "is part of", object: "the Netherlands" }
+  for (town, province) in store.join(towns, provinces, on: [(:object, :subject)]) {
+    Console.print("{town.subject} is in {province.object}")
+  }
+}
