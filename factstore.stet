@@ -37,7 +37,11 @@ pub fn open(bytes: [u8]) -> Store fails Damaged {
 
 // Opens an image much sooner, by relying on its checksum. That catches accidental damage, but an
 // image that was forged with a matching checksum can make a query panic or give wrong answers.
-pub fn open_trusted(bytes: [u8]) -> Store fails Damaged { Store { image: image.read(bytes) } }
+pub fn open_trusted(bytes: [u8]) -> Store fails Damaged {
+  claim never panics
+
+  Store { image: image.read(bytes) }
+}
 
 // Returns the number of distinct facts.
 pub fn Store.fact_count(self) -> Size { @image.layers.objects.size }
@@ -52,6 +56,7 @@ pub fn Store.count(self, pattern: Pattern) -> Size {
 // Lists the facts that fit a pattern, once each.
 pub fn Store.find(self, pattern: Pattern) -> Matches {
   from self
+  claim result.count() == @count(pattern)
   claim never allocates
 
   Matches { image: @image, search: @search(pattern) }
@@ -64,6 +69,8 @@ pub fn Matches.count(self) -> Size { @search.remaining }
 
 pub Matches is Iterator {
   fn next(edit self) -> Fact? {
+    claim (result is none) == ((old self).count() == 0)
+    claim @count() == max((old self).count() - 1, 0)
     claim never allocates
 
     fact_of(@image, try @search.next(@image))
@@ -75,6 +82,8 @@ pub Matches is Iterator {
 // links, every combination is listed.
 pub fn Store.join(self, left: Pattern, right: Pattern, on: [(Role, Role)]) -> Join {
   from self
+  claim (result.starts_from() is :left) == (@count(left) <= @count(right))
+  claim result.joiner.outer.remaining == min(@count(left), @count(right))
   claim never allocates
 
   Join { image: @image, joiner: joining.start(@image, @query(left), @query(right), on) }

@@ -107,6 +107,11 @@ const high_bit_of_each_byte: u64 = 0x8080_8080_8080_8080
 // Returns the position of the set bit that has n set bits below it. There has to be one.
 inline fn nth_set_bit(word: u64, n: Int) -> Int {
   require 0 <= n < 64
+  tested claim if n < word.count_ones() {
+    0 <= result < 64
+      and (word >> result) & 1 == 1
+      and (word & ((u64(1) << result) - 1)).count_ones() == n
+  }
 
   in_twos = word -% ((word >> 1) & 0x5555_5555_5555_5555)
   in_fours = (in_twos & 0x3333_3333_3333_3333) +% ((in_twos >> 2) & 0x3333_3333_3333_3333)
