@@ -1,3 +1,4 @@
+import codec
 import crc
 import factstore { Damaged, Pattern }
 import ./plain { check_pattern, patterns_of, row_of }
@@ -19,6 +20,22 @@ test "a subject's or an object's name is in the image once" (facts: List<(Name, 
   for (subject, _, object) in rows {
     expect bytes.find_all_bytes(subject).size == 1 and bytes.find_all_bytes(object).size == 1
   }
+}
+
+// Users keep their images, so a change that fails this test needs a new version of the format.
+test "an image that was saved in format 1 is still read and written" {
+  hex: List<Text> = [
+    "4641435401030358010000000000000000060388c60200000000000000000564656866690202080000000000",
+    "0000000302240000000000000000026162020208000000000000000003022400000000000000000263670202",
+    "080000000000000000030224000000000000000002707108df00000000000000080154000000000000000008",
+    "ff000000000000000802f1a6000000000000000002031d000000000000000002032800000000000000000800",
+    "0102020202020208a5000000000000000803414f4f000000000000000072b6e156",
+  ]
+
+  saved = try codec.from_hex(hex.join(""))
+  rows: List<Row> = "apb aqc bpc dpb epa fpg hqg iqc".words().map(w => (w[..1], w[1..2], w[2..]))
+  expect image_of(rows) == saved
+  expect factstore.open(saved).find(Pattern {}).map(fact => row_of(fact)).sorted() == rows
 }
 
 test "an image that's cut short, extended or changed anywhere is refused" {
