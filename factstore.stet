@@ -46,7 +46,7 @@ pub fn open_trusted(bytes: [u8]) -> Store fails Damaged {
 // Returns the number of distinct facts.
 pub fn Store.fact_count(self) -> Size { @image.layers.objects.size }
 
-// Returns how many facts fit a pattern, without reading them.
+// Returns how many facts fit a pattern, without reading their names.
 pub fn Store.count(self, pattern: Pattern) -> Size {
   claim never allocates
 
@@ -95,7 +95,11 @@ pub type Join { image: read Image, joiner: Joiner }
 pub fn Join.starts_from(self) -> Side { @joiner.starts_from }
 
 // Returns how many results haven't been listed yet. It takes a lookup for each starting fact.
-pub fn Join.count(self) -> Int { @joiner.count(@image) }
+pub fn Join.count(self) -> Int {
+  claim never allocates
+
+  @joiner.count(@image)
+}
 
 pub Join is Iterator {
   fn next(edit self) -> (Fact, Fact)? {
