@@ -1,2 +1,80 @@
 # factstore
-A read-only store of subject, relation and object facts, packed into one image of bytes.
+A read-only store of subject, relation and object facts, such as ("Delft", "lies in", "South Holland"). It packs millions of them into one image of bytes. You can then ask patterns with any part left blank, or join two patterns, and the answers are read straight from the image.
+
+Add it to a program with `stet add PATH/TO/factstore local/factstore`. The package needs no permissions. This example saves a file, so its own limits in package.stet need the line `may edit places.facts`.
+
+```stet
+import io
+import local/factstore { Builder, Pattern }
+
+fn main() {
+  var builder = Builder.new()
+  builder.add("Delft", "lies in", "South Holland")
+  builder.add("Bruges", "lies in", "West Flanders")
+  builder.add("South Holland", "is part of", "the Netherlands")
+  io.save("places.facts", builder.finish())
+
+  image = io.read("places.facts")
+  store = factstore.open(image)
+
+  towns = Pattern { relation: "lies in" }  // The subject and the object are blank.
+  Console.print("{store.count(towns)} towns")
+  for fact in store.find(towns) { Console.print("{fact.subject}: {fact.object}") }
+
+  // A town's object has to be a province's subject. This prints "Delft is in the Netherlands".
+  provinces = Pattern { relation: "is part of" }
+  for (town, province) in store.join(towns, provinces, on: [(:object, :subject)]) {
+    Console.print("{town.subject} is in {province.object}")
+  }
+}
+```
+
+demo/main.stet is a program to start from. Build it with `stet build demo/main.stet -o tmp/demo`.
+
+| Call | What it does |
+|-|-|
+| `Builder.new()`, `add(subject, relation, object)` | Collects facts in any order. After 2^31 - 1 of them, counting repeats, `add` fails with `TooManyFacts`. |
+| `finish()` | Returns the image. The same facts always give the same bytes. |
+| `open(image)` | Checks all of an image and returns a Store that borrows it, or fails with `Damaged`. |
+| `open_trusted(image)` | Is much quicker, since it relies on the checksum. Use it only for images of your own: a forged one can make a query panic or lie. |
+| `store.fact_count()` | Returns the number of distinct facts. |
+| `store.find(pattern)` | Iterates over the facts that fit. Their names are borrowed from the image. |
+| `store.count(pattern)` | Counts them in a few lookups. With only the relation blank, it scans the subject's relations or the object's facts, whichever are fewer. |
+| `store.join(left, right, on: links)` | Iterates over `(left fact, right fact)`. Each link names a part of the left fact and a part of the right that have to be the same name. With no links, you get every combination. The result also has `count()` and `starts_from()`. |
+
+Answers come in the same order each time, but it isn't alphabetical.
+
+## How it's stored
+- **Names** are numbered in four dictionaries: only subjects, both subject and object, only objects, and relations. They aren't compressed, so that an answer can lend them without a copy.
+- **Facts** are two layers of packed numbers: each subject's relations, and then their objects. Bit vectors mark where each list ends.
+- **A reverse index,** with one packed number for each fact, serves patterns that begin from the object. Another index, of about a byte for each entry of the first layer, serves those that give only a relation.
+
+image/image.stet gives the layout, and names the module for each part.
+
+## Size and speed
+These are from bench/main.stet on one core of a Xeon server, with names picked at random. Build it with `stet build bench/main.stet -o tmp/bench`, and run `tmp/bench 1250000` for the first column.
+
+| | 10 million facts | 100 million facts |
+|-|-:|-:|
+| As lines of text | 325 MB | 3,378 MB |
+| As an image | 113 MB | 1,221 MB |
+| Building | 2.6 s, in 0.6 GB | 34 s, in 5.2 GB |
+| `open` | 0.7 s | 8 s |
+| `open_trusted` | 11 ms | 120 ms |
+| A count | 0.4 to 0.7 µs | 0.8 to 1.2 µs |
+| Each fact that's listed | 20 to 70 ns | 20 to 160 ns |
+| Each result of a join | 0.2 µs | 0.4 µs |
+
+## What's proved, and what's tested
+Proved:
+- A listing that's run to its end has exactly as many facts as the pattern's count. That they're the right facts, and so that the count is right, is only tested.
+- A join starts from the pattern with the smaller count, or from the left one in a tie.
+- No bytes can make `open_trusted` panic.
+- Starting a listing or a join, taking its next answer and counting never allocate.
+
+Only tested:
+- Patterns and joins give exactly the facts that fit, once each. They're compared with a plain list on generated facts, and checked on stores of millions.
+- A name that's both a subject and an object is in the image once.
+- Damaged images are refused. A forged one is either refused by `open`, without a panic, or is a sound store of some other facts.
+
+Many indexes and sums aren't proved safe, and are checked at run time, so a bug there panics and can't read outside the image.
