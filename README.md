@@ -70,7 +70,7 @@ Proved:
 - A listing that's run to its end has exactly as many facts as the pattern's count. That they're the right facts, and so that the count is right, is only tested.
 - A join starts from the pattern with the smaller count, or from the left one in a tie.
 - No bytes can make `open_trusted` panic.
-- Starting a listing or a join, taking its next answer and counting never allocate.
+- Starting a listing or a join, taking its next answer and counting never allocate. That is checked in native builds of the programs here, and not in yours.
 
 Only tested:
 - Patterns and joins give exactly the facts that fit, once each. They're compared with a plain list on generated facts, and checked on stores of millions.
