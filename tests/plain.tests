@@ -62,6 +62,11 @@ pub fn check_join(store: Store, rows: [Row], left: Pattern, right: Pattern, link
   leaders.dedup()
   first = store.find(if is_left_first { left } else { right }).map(fact => row_of(fact))
   expect leaders == first.filter(row => leaders.has(row))
+
+  // The count is right partway through too.
+  var rest = copy joined
+  for _ in 0..expected.size / 2 { _ = rest.next() }
+  expect rest.count() == expected.size - expected.size / 2
 }
 
 // Returns the eight patterns that a fact gives, with each part kept or left blank.

@@ -55,8 +55,12 @@ pub fn Facts.push(edit self, subject: Int, which: Int, subject_count: Int) {
   @add_entity(subject)
   @ends.push(@text.size)
 
-  relation =
-    if which < common_relations { which } else { common_relations + skewed(seed, rare_relations) }
+  relation = if which < common_relations {
+    which
+  } else {
+    common_relations + skewed(seed, rare_relations)
+  }
+
   @text.add(relation_name(relation))
   @ends.push(@text.size)
 
