@@ -1,0 +1,58 @@
+// Names laid end to end, which takes far less memory than a list of Texts.
+
+// `bytes` has room to spare after the last name.
+pub type NameList { bytes: List<u8>, starts: List<Size> }
+
+pub fn NameList.new() -> NameList { NameList { bytes: [], starts: [0] } }
+
+pub inline fn NameList.count(self) -> Int { @starts.size - 1 }
+pub inline fn NameList.text_size(self) -> Size { @starts[@count()] }
+pub inline fn NameList.at(self, i: Int) -> [u8] { @bytes[@starts[i]..@starts[i + 1]] }
+
+pub inline fn NameList.push(edit self, name: [u8]) {
+  start = @text_size()
+  end = start + name.size
+  if end > @bytes.size { @make_room(end) }
+  copy_name(edit @bytes[start..end], name)
+  @starts.push(end)
+}
+
+fn NameList.make_room(edit self, size: Size) { @bytes.grow_to(size + min(size, 4096), 0) }
+
+pub fn NameList.clear(edit self) { @starts.truncate(1) }
+
+// Reading a name at random misses the cache twice. Call this, and a while later `prefetch_text`.
+pub inline fn NameList.prefetch_start(self, i: Int) { @starts.prefetch(i) }
+
+pub inline fn NameList.prefetch_text(self, i: Int) {
+  @bytes.prefetch(@starts[i])
+  @bytes.prefetch(@starts[i + 1] - 1)
+}
+
+// This and `is_same_name` cover any name of 16 to 48 bytes with three overlapping parts, so they
+// don't have to branch on its size.
+pub inline fn copy_name(edit to: [u8], name: [u8]) {
+  require to.size == name.size
+
+  size = name.size
+  if size < 16 or size > 48 { return to.copy_from(name) }
+  middle = (size >> 1) - 8
+  to[..16].copy_from(name[..16])
+  to[middle..middle + 16].copy_from(name[middle..middle + 16])
+  to[size - 16..size].copy_from(name[size - 16..size])
+}
+
+pub inline fn is_same_name(a: [u8], b: [u8]) -> Bool {
+  size = a.size
+  if b.size != size { return false }
+  if size < 16 or size > 48 { return a == b }
+  (difference_at(a, b, 0) | difference_at(a, b, (size >> 1) - 8) | difference_at(a, b, size - 16))
+    == 0
+}
+
+// Returns 0 if 16 bytes are the same.
+inline fn difference_at(a: [u8], b: [u8], at: Int) -> u64 {
+  require 0 <= at, at + 16 <= a.size, at + 16 <= b.size
+
+  (a.load_le64(at) ^ b.load_le64(at)) | (a.load_le64(at + 8) ^ b.load_le64(at + 8))
+}
