@@ -6,6 +6,7 @@ import ./dictionary
 import ./image
 import ./layers { Triple }
 import ./nodes
+import ./parts
 import ./intake { Intake }
 
 // The most facts that a builder takes, counting repeats. It lets every number fit in a u32.
@@ -35,10 +36,12 @@ pub fn Builder.finish(take self) -> List<u8> {
   var out = List<u8>(), facts = List<Triple>()
   image.put_header(edit out)
 
-  node_numbers = nodes.put(edit out, all.uses.size, i => text_of(all.nodes.at(i)), i => all.uses[i])
-  relation_names = List<Str>.filled_by(all.relations.count(), i => text_of(all.relations.at(i)))
-  var relation_numbers = List.filled(relation_names.size, u32(0))
-  for number, i in dictionary.put(edit out, relation_names) { relation_numbers[i] = u32(number) }
+  node_numbers = nodes.put(edit out, take all.nodes, all.uses, parts.usual_size)
+  relation_ids = List.filled_by(all.relations.count(), i => u32(i))
+  var relation_numbers = List.filled(relation_ids.size, u32(0))
+  for number, id in dictionary.put(edit out, all.relations, relation_ids, parts.usual_size) {
+    relation_numbers[id] = u32(number)
+  }
 
   subject_count = all.uses.count(use => use is not :only_object)
   first_object = all.uses.count(use => use is :only_subject)
@@ -56,9 +59,7 @@ pub fn Builder.finish(take self) -> List<u8> {
 
   var input = cursor.new(layer_bytes)
   stored = layers.read(edit input) catch _ { panic("layers that were just written can be read") }
-  image.put_indexes(edit out, stored, relation_names.size, all.uses.size - first_object)
+  image.put_indexes(edit out, stored, relation_ids.size, all.uses.size - first_object)
   image.put_checksum(edit out)
   out
 }
-
-fn text_of(name: [u8]) -> Str { name.utf8() else panic("names were added as text") }

@@ -10,33 +10,118 @@
 
 import cursor { Cursor }
 import leb128
+import parallel
 import xxh
 import ./damage { Damaged, insist }
-import ./groups
+import ./groups { Groups }
+import ./name_list { NameList, copy_name }
+import ./bit_string { BitString, Width }
+import ./parts { PartSize }
 import ./packed { Packed }
 
 const names_per_bucket = 4
 
 pub type Dictionary { pub readonly size: Size, buckets: Packed, offsets: Packed, text: Str }
 
-// Appends a dictionary of distinct names. Returns their positions in `names`, in the order of the
-// numbers that they were given.
-pub fn put(edit out: List<u8>, names: [Str]) -> List<u32> {
-  bucket_count = names.size / names_per_bucket + 1
-  homes = names.map(name => u32(bucket_of(name, bucket_count)))
-  var buckets = groups.of_positions(bucket_count, names.size, i => homes[i])
-  for bucket in 0..bucket_count {
-    buckets.group(bucket).sort_with((a, b) => names[a] < names[b])
+// Appends a dictionary of the names at some positions of a list, which have to be distinct. Returns
+// those positions in the order of the numbers that the names were given.
+pub fn put(edit out: List<u8>, names: NameList, members: [u32], part_size: PartSize) -> List<u32> {
+  bucket_count = members.size / names_per_bucket + 1
+  var buckets = group_by_bucket(names, members, bucket_count, part_size)
+  packed.put(edit out, buckets.starts.size, i => buckets.starts[i])
+
+  cuts = parts.cuts(bucket_count, part_size.ceil_div(16))
+  var text_cuts: List<Int> = [0]
+  for k, size in parallel.filled_by(cuts.size - 1, k => {
+    buckets.items[buckets.starts[cuts[k]]..buckets.starts[cuts[k + 1]]].sum(i => names.size_at(i))
+  }) {
+    text_cuts.push(text_cuts[k] + size)
   }
 
-  var offsets = List.filled(names.size + 1, Size(0))
-  for number, i in buckets.items { offsets[number + 1] = offsets[number] + names[i].size }
+  // The offsets come before the text, but aren't known until it's written.
+  text_size = text_cuts[cuts.size - 1]
+  width = packed.width_for(text_size)
+  offsets_at = out.size
+  out.grow_by(packed.full_size(members.size + 1, width), 0)
+  leb128.put(edit out, u64(text_size))
+  text_at = out.size
+  out.grow_by(text_size, 0)
 
-  packed.put(edit out, buckets.starts.size, i => buckets.starts[i])
-  packed.put(edit out, offsets.size, i => offsets[i])
-  leb128.put(edit out, u64(offsets[names.size]))
-  for i in buckets.items { out.extend(names[i]) }
-  buckets.items
+  var offset_parts = [bit_string.of_numbers(1, width, _ => 0)].list()
+  written = parallel.map_parts(edit out[text_at..], text_cuts, (k, edit text) => {
+    write_part(
+      edit text,
+      text_cuts[k],
+      width,
+      names,
+      buckets.starts[cuts[k]..=cuts[k + 1]],
+      buckets.items,
+    )
+  })
+
+  var order = take buckets.items
+  order.clear()
+  for part in take written {
+    order.extend(part.order)
+    offset_parts.push(take part.ends)
+  }
+
+  var offsets = List<u8>()
+  packed.put_parts(edit offsets, width, offset_parts)
+  out[offsets_at..offsets_at + offsets.size].copy_from(offsets)
+  order
+}
+
+fn group_by_bucket(
+  names: NameList,
+  members: [u32],
+  bucket_count: Size,
+  part_size: PartSize,
+) -> Groups<u32> {
+  var homes = List.filled(members.size, u32(0))
+  homes.parallel_chunks(part_size, (start, edit chunk) => {
+    for i in 0..chunk.size {
+      chunk[i] = u32(bucket_of(names.at(members[start + i]), bucket_count))
+    }
+  })
+
+  var buckets = groups.with_room(bucket_count, members.size, u32(0), i => homes[i])
+  for i, member in members { buckets.add(homes[i], member) }
+  buckets
+}
+
+// Some buckets' names, as their positions in the list and where each ends in the text.
+data Part { order: List<u32>, ends: BitString }
+
+// Sorts some buckets, and writes their names to their own part of the text.
+fn write_part(
+  edit text: [u8],
+  text_start: Int,
+  width: Width,
+  names: NameList,
+  starts: [u32],
+  members: [u32],
+) -> Part {
+  first = Int(starts[0])
+  var order = copy members[first..starts[starts.size - 1]], ends = List<u64>(), at = 0
+  for bucket in 1..starts.size {
+    start = starts[bucket - 1] - first
+    end = starts[bucket] - first
+    for i in start..end {
+      if i + 32 < order.size { names.prefetch_start(order[i + 32]) }
+      if i + 16 < order.size { names.prefetch_text(order[i + 16]) }
+    }
+
+    names.sort(edit order[start..end])
+    for i in order[start..end] {
+      name = names.at(i)
+      copy_name(edit text[at..at + name.size], name)
+      at += name.size
+      ends.push(u64(text_start + at))
+    }
+  }
+
+  Part { order, ends: bit_string.of_numbers(ends.size, width, i => ends[i]) }
 }
 
 pub fn read(edit input: Cursor) -> Dictionary {
@@ -90,6 +175,6 @@ pub fn Dictionary.number(self, name: Str) -> Int? {
   none
 }
 
-fn bucket_of(name: Str, bucket_count: Size) -> Int {
+fn bucket_of(name: [u8], bucket_count: Size) -> Int {
   Int(xxh.xxh64(name).mul_high(u64(bucket_count)))
 }

@@ -1,18 +1,21 @@
 // Names laid end to end, which takes far less memory than a list of Texts.
 
-// `bytes` has room to spare after the last name.
+const slack = 64
+
+// `bytes` has room to spare after the last name, which is at least `slack`.
 pub type NameList { bytes: List<u8>, starts: List<Size> }
 
 pub fn NameList.new() -> NameList { NameList { bytes: [], starts: [0] } }
 
 pub inline fn NameList.count(self) -> Int { @starts.size - 1 }
 pub inline fn NameList.text_size(self) -> Size { @starts[@count()] }
+pub inline fn NameList.size_at(self, i: Int) -> Int { @starts[i + 1] - @starts[i] }
 pub inline fn NameList.at(self, i: Int) -> [u8] { @bytes[@starts[i]..@starts[i + 1]] }
 
 pub inline fn NameList.push(edit self, name: [u8]) {
   start = @text_size()
   end = start + name.size
-  if end > @bytes.size { @make_room(end) }
+  if end + slack > @bytes.size { @make_room(end + slack) }
   copy_name(edit @bytes[start..end], name)
   @starts.push(end)
 }
@@ -20,6 +23,38 @@ pub inline fn NameList.push(edit self, name: [u8]) {
 fn NameList.make_room(edit self, size: Size) { @bytes.grow_to(size + min(size, 4096), 0) }
 
 pub fn NameList.clear(edit self) { @starts.truncate(1) }
+
+// Sorts the positions of distinct names by those names.
+pub simd fn NameList.sort(self, edit positions: [u32]) {
+  if positions.size > 12 { return positions.sort_with((a, b) => @at(a).less(@at(b))) }
+
+  // For a few names, comparing every two is quicker than branching on the results.
+  var ranks = [0; 12], unsorted = [u32(0); 12]
+  for i, position in positions {
+    var rank = 0
+    for j in 0..i {
+      is_after = Int(@is_before(positions[j], position))
+      rank += is_after
+      ranks[j] += 1 - is_after
+    }
+
+    (ranks[i], unsorted[i]) = (rank, position)
+  }
+
+  for i in 0..positions.size { positions[ranks[i]] = unsorted[i] }
+}
+
+inline fn NameList.is_before(self, i: Int, j: Int) -> Bool {
+  a = @bytes[@starts[i]..][..slack]
+  b = @bytes[@starts[j]..][..slack]
+  var differing = u64(0)
+  for k in 0..slack {
+    differing |= if a[k] != b[k] { u64(1) << k } else { 0 }
+  }
+
+  at = differing.trailing_zeros()
+  if at < min(slack, min(@size_at(i), @size_at(j))) { a[at] < b[at] } else { @at(i).less(@at(j)) }
+}
 
 // Reading a name at random misses the cache twice. Call this, and a while later `prefetch_text`.
 pub inline fn NameList.prefetch_start(self, i: Int) { @starts.prefetch(i) }

@@ -9,6 +9,8 @@
 import cursor { Cursor }
 import ./damage { Damaged, insist }
 import ./dictionary { Dictionary }
+import ./name_list { NameList }
+import ./parts { PartSize }
 
 pub type Use = only_subject | shared | only_object
 
@@ -17,24 +19,38 @@ pub type Nodes { only_subjects: Dictionary, shared: Dictionary, only_objects: Di
 // Appends the dictionaries of distinct names, and returns the number that each name was given.
 pub fn put(
   edit out: List<u8>,
-  size: Size,
-  name_at: fn(Int) -> Str,
-  use_at: fn(Int) -> Use,
+  take names: NameList,
+  uses: [Use],
+  part_size: PartSize,
 ) -> List<u32> {
-  var numbers = List.filled(size, u32(0)), next = u32(0)
+  var orders = List<List<u32>>()
   for use in Use.all {
-    var members = List<u32>()
-    for i in 0..size {
-      if use_at(i) == use { members.push(u32(i)) }
-    }
+    orders.push(dictionary.put(edit out, names, positions_of(uses, use), part_size))
+  }
 
-    for position in dictionary.put(edit out, members.map(i => name_at(i))) {
-      numbers[members[position]] = next
+  _ = take names  // This makes room for the numbers.
+
+  var numbers = List.filled(uses.size, u32(0)), next = u32(0)
+  for order in orders {
+    for position in order {
+      numbers[position] = next
       next += 1
     }
   }
 
   numbers
+}
+
+fn positions_of(uses: [Use], wanted: Use) -> List<u32> {
+  count = uses.count(use => use == wanted)
+  var positions = List.filled(count + 1, u32(0)), found = 0
+  for i, use in uses {
+    positions[found] = u32(i)
+    found += Int(use == wanted)
+  }
+
+  positions.truncate(count)
+  positions
 }
 
 pub fn read(edit input: Cursor) -> Nodes {

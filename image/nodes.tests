@@ -1,6 +1,12 @@
+fn list_of(names: [Text]) -> NameList {
+  var list = NameList.new()
+  for name in names { list.push(name) }
+  list
+}
+
 test "a name has one number, and is found only in the roles that it has" (uses: Map<Text, Use>) {
   var bytes = List<u8>()
-  numbers = put(edit bytes, uses.size, i => uses.key_at(i), i => uses.value_at(i))
+  numbers = put(edit bytes, list_of(uses.keys()), uses.values(), 20)
   var input = cursor.new(bytes)
   nodes = read(edit input)
   for i, number in numbers {
@@ -19,7 +25,7 @@ test "a name that's in two dictionaries is refused" {
   uses: [Use; 2] =
     each([:only_subject, :shared], [:shared, :only_object], [:only_subject, :only_object])
   var bytes = List<u8>()
-  _ = put(edit bytes, 2, _ => "twice", i => uses[i])
+  _ = put(edit bytes, list_of(["twice", "twice"]), uses, 20)
   var input = cursor.new(bytes)
   expect read(edit input).check() fails :malformed
 }

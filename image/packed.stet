@@ -9,36 +9,32 @@
 
 import cursor { Cursor }
 import leb128
+import ./bit_string { BitString, Width, max_width }
 import ./damage { insist }
 import ./span { Span }
 
-// A number can start at any bit of a byte, and has to end within that byte's 64-bit load.
-const max_width = 57
 const spare_bytes = 8
-
-type Width = Int where 1 <= it <= max_width
 
 pub type Packed { pub readonly size: Size, width: Width, mask: u64, bytes: [u8] }
 
 // Appends a list of `size` numbers. It asks for each of them twice.
 pub fn put(edit out: List<u8>, size: Size, number_at: fn(Int) -> Size) {
-  var largest: Size = 1
+  var largest: Size = 0
   for i in 0..size { largest = max(largest, number_at(i)) }
-  width = u64(largest).bit_width()
-  leb128.put(edit out, u64(size))
-  out.push(u8(width))
-
-  var at = out.size, pending = u64(0), pending_bits = 0
-  out.grow_by(stored_size(size, width), 0)
-  for i in 0..size {
-    pending |= u64(number_at(i)) << pending_bits
-    pending_bits += width
-    out.store_le64(at, pending)
-    at += pending_bits / 8
-    pending = if pending_bits == 64 { 0 } else { pending >> (pending_bits / 8 * 8) }
-    pending_bits %= 8
-  }
+  width = width_for(largest)
+  put_parts(edit out, width, [bit_string.of_numbers(size, width, i => u64(number_at(i)))])
 }
+
+// Appends a list that has been packed in parts.
+pub fn put_parts(edit out: List<u8>, width: Width, parts: [BitString]) {
+  leb128.put(edit out, u64(parts.sum(part => Int(part.size)) / width))
+  out.push(u8(width))
+  bit_string.put_joined(edit out, parts)
+  out.grow_by(spare_bytes, 0)
+}
+
+// An empty list has no largest number, so that may be given as -1.
+pub fn width_for(largest: Int) -> Width { u64(max(largest, 1)).bit_width() }
 
 pub fn read(edit input: Cursor) -> Packed {
   claim never panics
@@ -47,6 +43,11 @@ pub fn read(edit input: Cursor) -> Packed {
   width = Int(input.u8())
   insist(1 <= width <= max_width)
   Packed { size, width, mask: (u64(1) << width) - 1, bytes: input.bytes(stored_size(size, width)) }
+}
+
+// Returns how many bytes a list takes, including its header.
+pub fn full_size(size: Size, width: Width) -> Int {
+  width_for(size).ceil_div(7) + 1 + stored_size(size, width)
 }
 
 fn stored_size(size: Size, width: Width) -> Int { (size * width + 7) / 8 + spare_bytes }
