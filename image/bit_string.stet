@@ -22,6 +22,17 @@ pub inline fn of_numbers(count: Size, width: Width, number_at: fn(Int) -> u64) -
   BitString { size: at, bytes }
 }
 
+// Every flag has to be 0 or 1.
+pub fn of_flags(flags: [u8]) -> BitString {
+  var bytes = List.filled(flags.size / 8 + 9, u8(0))
+  for i in 0..flags.size.ceil_div(8) {
+    // The product's top byte collects the lowest bit of each byte.
+    bytes[i] = u8((flags[i * 8..].load_le64_padded() *% 0x0102_0408_1020_4080) >> 56)
+  }
+
+  BitString { size: flags.size, bytes }
+}
+
 // Appends strings with no gaps between them, and pads the last byte with zeros.
 pub fn put_joined(edit out: List<u8>, parts: [BitString]) {
   var end = out.size * 8

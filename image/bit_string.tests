@@ -11,3 +11,8 @@ test "parts join to the same bits, wherever they were cut" (width: Width, lists:
 
   expect joined[0] == 0xff and joined[1..] == expected
 }
+
+test "flags are numbers of one bit" (flags: List<Bool>) {
+  expect of_flags(flags.map(flag => u8(Int(flag))))
+    == of_numbers(flags.size, 1, i => u64(Int(flags[i])))
+}

@@ -9,6 +9,7 @@
 
 import cursor { Cursor }
 import leb128
+import ./bit_string { BitString }
 import ./damage { insist }
 import ./span { Span }
 
@@ -40,6 +41,15 @@ pub fn put(edit out: List<u8>, starts: [u32]) {
     last = Int(end) - 1
     out[first_byte + last / 8] |= u8(1) << (last % 8)
   }
+}
+
+// Appends boundary bits that have been made in parts.
+pub fn put_parts(edit out: List<u8>, parts: [BitString]) {
+  item_count = parts.sum(part => Int(part.size))
+  leb128.put(edit out, u64(item_count))
+  end = out.size + item_count.ceil_div(64) * 8
+  bit_string.put_joined(edit out, parts)
+  out.grow_to(end, 0)
 }
 
 pub fn read(edit input: Cursor) -> Bounds {

@@ -4,10 +4,11 @@ import cursor
 import ./bounds
 import ./dictionary
 import ./image
-import ./layers { Triple }
+import ./intake { Collected, Intake }
+import ./layer_writer { Numbering }
+import ./layers
 import ./nodes
-import ./parts
-import ./intake { Intake }
+import ./parts { PartSize }
 
 // The most facts that a builder takes, counting repeats. It lets every number fit in a u32.
 pub const max_facts = bounds.max_items
@@ -31,35 +32,34 @@ pub fn Builder.add(edit self, subject: Str, relation: Str, object: Str) fails To
 }
 
 // Returns the image. The same facts give the same bytes, whatever order they were added in.
-pub fn Builder.finish(take self) -> List<u8> {
-  all = (take @intake).finish()
-  var out = List<u8>(), facts = List<Triple>()
+pub fn Builder.finish(take self) -> List<u8> { pack((take @intake).finish(), parts.usual_size) }
+
+fn pack(take all: Collected, part_size: PartSize) -> List<u8> {
+  var out = List<u8>()
   image.put_header(edit out)
 
-  node_numbers = nodes.put(edit out, take all.nodes, all.uses, parts.usual_size)
+  node_numbers = nodes.put(edit out, take all.nodes, all.uses, part_size)
   relation_ids = List.filled_by(all.relations.count(), i => u32(i))
   var relation_numbers = List.filled(relation_ids.size, u32(0))
-  for number, id in dictionary.put(edit out, all.relations, relation_ids, parts.usual_size) {
+  for number, id in dictionary.put(edit out, all.relations, relation_ids, part_size) {
     relation_numbers[id] = u32(number)
   }
 
-  subject_count = all.uses.count(use => use is not :only_object)
-  first_object = all.uses.count(use => use is :only_subject)
-  for i, run in all.log.runs {
-    all.log.each_fact(run, (relation, object) => facts.push(Triple {
-      subject: node_numbers[all.log.subjects[i]],
-      relation: relation_numbers[relation],
-      object: node_numbers[object] - u32(first_object),
-    }))
+  numbering = Numbering {
+    nodes: node_numbers,
+    relations: relation_numbers,
+    subject_count: all.uses.count(use => use is not :only_object),
+    first_object: all.uses.count(use => use is :only_subject),
   }
 
-  var layer_bytes = List<u8>()
-  layers.put(edit layer_bytes, subject_count, facts)
-  out.extend(layer_bytes)
+  object_count = all.uses.size - numbering.first_object
+  layers_at = out.size
+  layer_writer.put(edit out, take all.log, numbering, part_size)
 
-  var input = cursor.new(layer_bytes)
+  var input = cursor.new(out[layers_at..]), indexes = List<u8>()
   stored = layers.read(edit input) catch _ { panic("layers that were just written can be read") }
-  image.put_indexes(edit out, stored, relation_ids.size, all.uses.size - first_object)
+  image.put_indexes(edit indexes, stored, relation_ids.size, object_count)
+  out.extend(indexes)
   image.put_checksum(edit out)
   out
 }

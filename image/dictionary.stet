@@ -85,9 +85,7 @@ fn group_by_bucket(
     }
   })
 
-  var buckets = groups.with_room(bucket_count, members.size, u32(0), i => homes[i])
-  for i, member in members { buckets.add(homes[i], member) }
-  buckets
+  groups.of_items(bucket_count, members, homes)
 }
 
 // Some buckets' names, as their positions in the list and where each ends in the text.

@@ -2,13 +2,20 @@
 // are a *run*, which has its subject once. Each fact's relation and object share a word of as few
 // bytes as the ids needed at the time.
 
+import ./groups { Groups }
+
 // The most facts in one call of `append`, and so in one run.
 pub const max_run_size = 4096
 
 // These let the last word be read and written as 64 bits.
 const spare_bytes = 8
 
-pub type FactLog { pub subjects: List<u32>, pub readonly runs: List<Run>, words: List<u8> }
+pub type FactLog {
+  pub readonly fact_count: Size,
+  subjects: List<u32>,
+  runs: List<Run>,
+  words: List<u8>,
+}
 
 // From the top: the run's first byte, and then 13 bits for its size, 6 for how many bits an object
 // has, and 4 for how many bytes a word has.
@@ -20,7 +27,7 @@ inline fn Run.object_bits(self) -> Int { Int((@fields >> 4) & 63) }
 inline fn Run.word_size(self) -> Int { Int(@fields & 15) }
 
 pub fn FactLog.new() -> FactLog {
-  FactLog { subjects: [], runs: [], words: List.filled(spare_bytes, 0) }
+  FactLog { fact_count: 0, subjects: [], runs: [], words: List.filled(spare_bytes, 0) }
 }
 
 // Appends a run for each subject. `run_starts` says which of the facts each begins with.
@@ -42,6 +49,7 @@ pub fn FactLog.append(
     words.store_le64(i * word_size, (u64(relations[i]) << object_bits) | u64(object))
   }
 
+  @fact_count += objects.size
   @subjects.extend(subjects)
   for i, first in run_starts {
     end = if i + 1 < run_starts.size { Int(run_starts[i + 1]) } else { objects.size }
@@ -56,6 +64,14 @@ fn width_of(ids: [u32]) -> Int {
   var any = u32(0)
   for id in ids { any |= id }
   any.bit_width()
+}
+
+// Removes the runs, and groups them by the numbers of their subjects. Their facts can still be
+// read.
+pub fn FactLog.take_runs(edit self, subject_count: Size, numbers: [u32]) -> Groups<Run> {
+  var subjects = @subjects.take()
+  for edit subject in subjects { subject = numbers[subject] }
+  groups.of_items(subject_count, @runs.take(), subjects)
 }
 
 pub inline fn FactLog.prefetch(self, run: Run) {

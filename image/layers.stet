@@ -11,10 +11,8 @@
 // A pair or a fact is known by its position in its layer.
 
 import cursor { Cursor }
-import sorted/numbers
 import ./bounds { Bounds }
 import ./damage { Damaged, insist }
-import ./groups
 import ./packed { Packed }
 
 // A fact as numbers. Each of its three parts is numbered from 0.
@@ -25,40 +23,6 @@ pub type Layers {
   pub readonly relations: Packed,
   pub readonly fact_bounds: Bounds,
   pub readonly objects: Packed,
-}
-
-// Appends the layers, with each fact once. Every subject below `subject_count` has to have a fact.
-pub fn put(edit out: List<u8>, subject_count: Size, facts: [Triple]) {
-  // A relation goes above its object in one word, so that the words sort as the layers need.
-  var by_subject = groups.with_room(subject_count, facts.size, u64(0), i => facts[i].subject)
-  for fact in facts {
-    by_subject.add(fact.subject, (u64(fact.relation) << 32) | u64(fact.object))
-  }
-
-  var pair_starts = List<u32>(), relations = List<u32>()
-  var fact_starts = List<u32>(), objects = List<u32>()
-  for subject in 0..subject_count {
-    edit words = by_subject.group(subject)
-    numbers.sort_u64s(edit words)
-    pair_starts.push(u32(relations.size))
-    for i, word in words {
-      if i > 0 and word == words[i - 1] { continue }
-      if i == 0 or word >> 32 != words[i - 1] >> 32 {
-        relations.push(u32(word >> 32))
-        fact_starts.push(u32(objects.size))
-      }
-
-      objects.push(u32.wrap(word))
-    }
-  }
-
-  pair_starts.push(u32(relations.size))
-  fact_starts.push(u32(objects.size))
-
-  bounds.put(edit out, pair_starts)
-  packed.put(edit out, relations.size, i => relations[i])
-  bounds.put(edit out, fact_starts)
-  packed.put(edit out, objects.size, i => objects[i])
 }
 
 pub fn read(edit input: Cursor) -> Layers {

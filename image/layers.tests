@@ -1,3 +1,5 @@
+import ./numbered { put_layers }
+
 type Small = u32 where it < 4
 
 fn triple(subject: u32, relation: u32, object: u32) -> Triple {
@@ -6,7 +8,7 @@ fn triple(subject: u32, relation: u32, object: u32) -> Triple {
 
 test "the layers, worked by hand" {
   var bytes = List<u8>()
-  put(edit bytes, 2, [triple(1, 1, 2), triple(0, 0, 2), triple(0, 1, 0), triple(0, 0, 1)])
+  put_layers(edit bytes, 2, [triple(1, 1, 2), triple(0, 0, 2), triple(0, 1, 0), triple(0, 0, 1)])
   var input = cursor.new(bytes)
   layers = read(edit input)
   expect List.filled_by(3, i => layers.pair_bounds.end_bit(i)) == [0, 1, 1]
@@ -18,7 +20,7 @@ test "the layers, worked by hand" {
 test "facts come back sorted and once each, and can be found" (extra: List<(Small, Small, Small)>) {
   var facts = extra.map(((s, r, o)) => triple(s, r, o)), bytes = List<u8>()
   for subject in 0..4 { facts.push(triple(u32(subject), 1, 2)) }
-  put(edit bytes, 4, facts)
+  put_layers(edit bytes, 4, facts)
   var input = cursor.new(bytes), place = Place { subject: 0, pair: 0, fact: 0 }
   layers = read(edit input)
   for subject in 0..4 {

@@ -1,4 +1,5 @@
 import ./layers { Triple }
+import ./numbered { put_layers }
 import ./relation_index
 
 type Small = u32 where it < 4
@@ -12,7 +13,7 @@ test "an object's entries are its facts, by relation and subject" (
   }
 
   var bytes = List<u8>(), index_bytes = List<u8>()
-  layers.put(edit bytes, 4, facts)
+  put_layers(edit bytes, 4, facts)
   var input = cursor.new(bytes)
   stored = layers.read(edit input)
   put(edit index_bytes, stored, 4, relation_index.group_pairs(stored, 4).items)

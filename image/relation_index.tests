@@ -1,4 +1,5 @@
 import ./layers { Triple }
+import ./numbered { put_layers }
 
 test "each relation has its pairs and its count, however far apart they are" {
   // Every subject has two facts with relation 0. Every 200th has one with relation 1 too.
@@ -12,7 +13,7 @@ test "each relation has its pairs and its count, however far apart they are" {
     if subject % 200 == 0 { facts.push(Triple { subject, relation: 1, object: 0 }) }
   }
 
-  layers.put(edit bytes, 500, facts)
+  put_layers(edit bytes, 500, facts)
   var input = cursor.new(bytes)
   stored = layers.read(edit input)
   put(edit index_bytes, stored, group_pairs(stored, 2))
