@@ -29,20 +29,6 @@ pub type Bounds {
   samples: List<u32>,
 }
 
-// Appends the boundaries of lists, given where each starts and then where the last one ends.
-pub fn put(edit out: List<u8>, starts: [u32]) {
-  require starts.size > 0 and starts[0] == 0
-
-  item_count = Int(starts[starts.size - 1])
-  leb128.put(edit out, u64(item_count))
-  first_byte = out.size
-  out.grow_by(item_count.ceil_div(64) * 8, 0)
-  for end in starts[1..] {
-    last = Int(end) - 1
-    out[first_byte + last / 8] |= u8(1) << (last % 8)
-  }
-}
-
 // Appends boundary bits that have been made in parts.
 pub fn put_parts(edit out: List<u8>, parts: [BitString]) {
   item_count = parts.sum(part => Int(part.size))

@@ -3,9 +3,8 @@ import ./damage { Damaged }
 type ListSize = Int where 1 <= it <= 150
 
 fn written(sizes: [Int]) -> List<u8> {
-  var starts: List<u32> = [0], out = List<u8>()
-  for size in sizes { starts.push(starts[starts.size - 1] + u32(size)) }
-  put(edit out, starts)
+  var out = List<u8>()
+  put_parts(edit out, sizes.map(size => bit_string.of_flags(List.filled(size - 1, u8(0)) + [1])))
   out
 }
 

@@ -8,7 +8,9 @@ import ./intake { Collected, Intake }
 import ./layer_writer { Numbering }
 import ./layers
 import ./nodes
+import ./object_writer { ObjectWriter }
 import ./parts { PartSize }
+import ./relation_index
 
 // The most facts that a builder takes, counting repeats. It lets every number fit in a u32.
 pub const max_facts = bounds.max_items
@@ -56,10 +58,12 @@ fn pack(take all: Collected, part_size: PartSize) -> List<u8> {
   layers_at = out.size
   layer_writer.put(edit out, take all.log, numbering, part_size)
 
-  var input = cursor.new(out[layers_at..]), indexes = List<u8>()
+  var input = cursor.new(out[layers_at..]), by_relation = List<u8>()
   stored = layers.read(edit input) catch _ { panic("layers that were just written can be read") }
-  image.put_indexes(edit indexes, stored, relation_ids.size, object_count)
-  out.extend(indexes)
+  by_object = ObjectWriter.new(stored, object_count, part_size)
+  relation_index.put(edit by_relation, stored, relation_ids.size, part_size)
+  out.append(by_relation)
+  by_object.put(edit out)
   image.put_checksum(edit out)
   out
 }

@@ -16,6 +16,8 @@ import ./dictionary { Dictionary }
 import ./layers { Layers }
 import ./nodes { Nodes }
 import ./object_index { ObjectIndex }
+import ./object_writer { ObjectWriter }
+import ./parts
 import ./relation_index { RelationIndex }
 
 const magic = "FACT"
@@ -36,12 +38,6 @@ pub data Image {
 pub fn put_header(edit out: List<u8>) {
   out.extend(magic)
   out.push(version)
-}
-
-pub fn put_indexes(edit out: List<u8>, stored: Layers, relation_count: Size, object_count: Size) {
-  pairs = relation_index.group_pairs(stored, relation_count)
-  relation_index.put(edit out, stored, pairs)
-  object_index.put(edit out, stored, object_count, pairs.items)
 }
 
 pub fn put_checksum(edit out: List<u8>) { out.put_le32(crc.crc32c(0, out)) }
@@ -82,6 +78,7 @@ pub fn Image.check(self) fails Damaged {
 
   // The indexes follow from the layers, so the surest check is to make them again.
   var expected = List<u8>()
-  put_indexes(edit expected, @layers, @relations.size, @nodes.object_count())
+  relation_index.put(edit expected, @layers, @relations.size, parts.usual_size)
+  ObjectWriter.new(@layers, @nodes.object_count(), parts.usual_size).put(edit expected)
   insist(expected == @index_bytes)
 }

@@ -1,12 +1,12 @@
 // Sorts a builder's facts into the two layers. Each part is a range of subjects.
 
 import parallel
-import sorted/numbers
 import ./bit_string { BitString, Width }
 import ./bounds
 import ./fact_log { FactLog, Run }
 import ./packed
 import ./parts { PartSize }
+import ./short_lists { few }
 
 // The number that each id of the log has in the image. Every number has to be used by some fact.
 pub data Numbering {
@@ -25,9 +25,6 @@ data Part {
   fact_bounds: BitString,
   objects: BitString,
 }
-
-// A subject with up to this many facts is sorted without branches.
-const few = 16
 
 // Appends the layers, with each fact once.
 pub fn put(edit out: List<u8>, take log: FactLog, take numbering: Numbering, part_size: PartSize) {
@@ -96,12 +93,7 @@ simd fn make_part(take gathered: Keys, numbering: Numbering) -> Part {
   var keys = take gathered.keys, start = 0, fact_count = 0, pair_count = 0
   var ends_pair = List.filled(keys.size, u8(0)), ends_subject = List.filled(keys.size, u8(0))
   var relations = List.filled(keys.size, u32(0))
-  for end in gathered.ends {
-    sort(edit keys[start..end + few], end - start)
-    start = end
-  }
-
-  start = 0
+  short_lists.sort_each(edit keys, gathered.ends)
   for end in gathered.ends {
     for i in start..end {
       key = keys[i]
@@ -127,27 +119,5 @@ simd fn make_part(take gathered: Keys, numbering: Numbering) -> Part {
       numbering.object_width(),
       i => u64(object_in(keys[i])),
     ),
-  }
-}
-
-// Sorts the first `size` keys. It reads the rest, but leaves them alone.
-inline fn sort(edit keys: [Int], size: Int) {
-  require 0 <= size, size + few <= keys.size
-
-  if size > few { return numbers.sort_ints(edit keys[..size]) }
-
-  // A key's place is the number of keys that are less. Repeats get the same place, so they leave
-  // gaps, which are filled from the left.
-  var unsorted = [0; few], places = [0; few], previous = 0
-  for k in 0..few { unsorted[k] = keys[k] }
-  for i in 0..size {
-    key = replace(edit keys[i], 0)
-    for k in 0..few { places[k] += Int(key < unsorted[k]) }
-  }
-
-  for i in 0..size { keys[places[i]] = unsorted[i] }
-  for edit key in keys[..size] {
-    previous = max(previous, key)
-    key = previous
   }
 }

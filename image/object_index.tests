@@ -1,6 +1,6 @@
 import ./layers { Triple }
 import ./numbered { put_layers }
-import ./relation_index
+import ./object_writer { ObjectWriter }
 
 type Small = u32 where it < 4
 
@@ -16,7 +16,7 @@ test "an object's entries are its facts, by relation and subject" (
   put_layers(edit bytes, 4, facts)
   var input = cursor.new(bytes)
   stored = layers.read(edit input)
-  put(edit index_bytes, stored, 4, relation_index.group_pairs(stored, 4).items)
+  ObjectWriter.new(stored, 4, 5).put(edit index_bytes)
   var index_input = cursor.new(index_bytes)
   index = read(edit index_input)
 

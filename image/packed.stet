@@ -15,7 +15,7 @@ import ./span { Span }
 
 const spare_bytes = 8
 
-pub type Packed { pub readonly size: Size, width: Width, mask: u64, bytes: [u8] }
+pub type Packed { pub readonly size: Size, pub readonly width: Width, mask: u64, bytes: [u8] }
 
 // Appends a list of `size` numbers. It asks for each of them twice.
 pub fn put(edit out: List<u8>, size: Size, number_at: fn(Int) -> Size) {
@@ -57,6 +57,13 @@ pub inline fn Packed.at(self, i: Int) -> Int {
 
   first_bit = i * @width
   Int.wrap((@bytes.load_le64(first_bit >> 3) >> (first_bit & 7)) & @mask)
+}
+
+// Returns the numbers from `start` up to `end`, which have to fit in 32 bits.
+pub simd fn Packed.unpack(self, start: Int, end: Int) -> List<u32> {
+  require 0 <= start <= end <= @size
+
+  List.filled_by(end - start, i => u32(@at(start + i)))
 }
 
 // Whether the numbers go from 0 to `end` and never fall, as the starts of consecutive parts do.

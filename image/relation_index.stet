@@ -8,38 +8,67 @@
 
 import cursor { Cursor }
 import leb128
-import ./groups { Groups }
+import parallel
+import ./groups
 import ./layers { Layers }
 import ./packed { Packed }
+import ./parts { PartSize }
 
 pub type RelationIndex { fact_counts: Packed, starts: Packed, gaps: [u8] }
 
-// Returns each relation's pairs, in order. Both indexes are made from these.
-pub fn group_pairs(layers: Layers, relation_count: Size) -> Groups<u32> {
-  groups.of_positions(relation_count, layers.relations.size, pair => layers.relations.at(pair))
-}
+pub fn put(edit out: List<u8>, layers: Layers, relation_count: Size, part_size: PartSize) {
+  // A part has a share for every relation, so with many relations it has to be larger.
+  cuts = parts.cuts(layers.relations.size, max(part_size, 16 * relation_count))
+  made =
+    parallel.filled_by(cuts.size - 1, k => make_part(layers, relation_count, cuts[k], cuts[k + 1]))
 
-pub fn put(edit out: List<u8>, layers: Layers, pairs: Groups<u32>) {
-  relation_count = pairs.starts.size - 1
-  var fact_counts = List.filled(relation_count, Size(0)), fact_pair = 0
-  for fact in 0..layers.objects.size {
-    fact_counts[layers.relations.at(fact_pair)] += 1
-    fact_pair += layers.fact_bounds.end_bit(fact)
-  }
-
-  var starts = List<Size>(), gaps = List<u8>()
+  var fact_counts = List.filled(relation_count, u32(0)), starts = List<Size>(), gaps = List<u8>()
   for relation in 0..relation_count {
     starts.push(gaps.size)
     var previous = u32(0)
-    for pair in pairs.group(relation) {
-      leb128.put(edit gaps, pair - previous)
-      previous = pair
+    for part in made {
+      share = part.shares[relation]
+      if share.fact_count == 0 { continue }
+      fact_counts[relation] += share.fact_count
+      leb128.put(edit gaps, share.first_pair - previous)
+      start = if relation == 0 { 0 } else { part.shares[relation - 1].gaps_end }
+      gaps.extend(part.gaps[start..share.gaps_end])
+      previous = share.last_pair
     }
   }
 
   packed.put(edit out, relation_count, i => fact_counts[i])
   packed.put(edit out, relation_count, i => starts[i])
   cursor.put_length_prefixed(edit out, gaps)
+}
+
+// The index of a range of pairs. A relation's first gap is left out, as it depends on earlier
+// parts.
+data Part { shares: List<Share>, gaps: List<u8> }
+data Share { fact_count: u32 = 0, first_pair: u32 = 0, last_pair: u32 = 0, gaps_end: Size = 0 }
+
+simd fn make_part(layers: Layers, relation_count: Size, start: Int, end: Int) -> Part {
+  relations = layers.relations.unpack(start, end)
+  var shares = List.filled(relation_count, Share {}), gaps = List<u8>(), fact_pair = 0
+  for fact in layers.fact_bounds.start_of(start)..layers.fact_bounds.start_of(end) {
+    shares[relations[fact_pair]].fact_count += 1
+    fact_pair += layers.fact_bounds.end_bit(fact)
+  }
+
+  by_relation = groups.of_positions(relation_count, relations.size, i => relations[i])
+  for relation, edit share in shares {
+    pairs = by_relation.group(relation)
+    if not pairs.is_empty() {
+      share.first_pair = u32(start + pairs[0])
+      share.last_pair = u32(start + pairs[pairs.size - 1])
+      for i in 1..pairs.size { leb128.put(edit gaps, pairs[i] - pairs[i - 1]) }
+    }
+
+    share.gaps_end = gaps.size
+  }
+
+  gaps.shrink_to_fit()
+  Part { shares, gaps }
 }
 
 pub fn read(edit input: Cursor) -> RelationIndex {

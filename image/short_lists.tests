@@ -5,7 +5,7 @@ test "keys are sorted, however many there are and however often they repeat" (
   spare = List.filled_by(few, i => few - i)
   for size in 0..=min(keys.size, 2 * few) {
     var sorted = keys[..size].list() + spare
-    sort(edit sorted, size)
+    sort_each(edit sorted, [u32(size)])
     expect sorted == keys[..size].sorted() + spare
   }
 }
