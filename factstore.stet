@@ -10,8 +10,8 @@ import ./image/damage
 import ./image/image { Image }
 import ./image/joining { Joiner }
 import ./image/layers { Triple }
-import ./image/naming
-import ./image/search { Query, Search }
+import ./image/naming { Query }
+import ./image/search { Search }
 
 pub type Builder = builder.Builder
 pub type TooManyFacts = builder.TooManyFacts
@@ -50,16 +50,16 @@ pub fn Store.fact_count(self) -> Size { @image.layers.objects.size }
 pub fn Store.count(self, pattern: Pattern) -> Size {
   claim never allocates
 
-  @search(pattern).remaining
+  search.start(@image, @query(pattern)).remaining
 }
 
 // Lists the facts that fit a pattern, once each.
 pub fn Store.find(self, pattern: Pattern) -> Matches {
   from self
-  claim result.count() == @count(pattern)
+  tested claim result.count() == @count(pattern)
   claim never allocates
 
-  Matches { image: @image, search: @search(pattern) }
+  Matches { image: @image, search: search.start(@image, @query(pattern, will_list: true)) }
 }
 
 pub type Matches { image: read Image, search: Search }
@@ -110,15 +110,9 @@ pub Join is Iterator {
   }
 }
 
-fn Store.search(self, pattern: Pattern) -> Search { search.start(@image, @query(pattern)) }
-
 // Returns none if the pattern has a name that no fact has in that role.
-fn Store.query(self, pattern: Pattern) -> Query? {
-  var query = Query { subject: none, relation: none, object: none }
-  if pattern.subject is some(name) { query.subject = try naming.number(@image, :subject, name) }
-  if pattern.relation is some(name) { query.relation = try naming.number(@image, :relation, name) }
-  if pattern.object is some(name) { query.object = try naming.number(@image, :object, name) }
-  query
+inline fn Store.query(self, pattern: Pattern, will_list: Bool = false) -> Query? {
+  naming.query(@image, pattern.subject, pattern.relation, pattern.object, will_list)
 }
 
 fn fact_of(image: Image, triple: Triple) -> Fact {

@@ -4,20 +4,24 @@
 //   varint    how many items there are
 //   the rest  their bits, lowest first, in little-endian words of 64, padded with zeros
 //
-// The bits are read in place. Two small tables find a list from an item, and an item from a list.
+// The bits are read in place. Small tables find a list from an item, and an item from a list.
 // They're made as the bits are opened, which takes no longer than checking saved ones would.
 
 import cursor { Cursor }
+import hint
 import leb128
 import ./bit_string { BitString }
-import ./damage { insist }
+import ./damage { Damaged, insist }
+import ./ramp { Ramp }
 import ./span { Span }
 
 // Items are counted in u32s.
 pub const max_items = (1 << 31) - 1
 
-// One list in this many has its word noted.
-const sample_step = 64
+// Samples are at most this many bits apart on average, so one load usually spans the gap.
+const sample_gap = 44
+
+type StepBits = Int where 0 <= it <= 5
 
 pub type Bounds {
   pub readonly item_count: Size,
@@ -25,8 +29,10 @@ pub type Bounds {
   words: [u8],
   // How many lists end before each word, and then the total.
   ends_before: List<u32>,
-  // The word in which each sampled list ends, and then the last word.
+  // Where one list in 2^step_bits starts, and then where the last list ends.
   samples: List<u32>,
+  step_bits: StepBits,
+  starts: Ramp,
 }
 
 // Appends boundary bits that have been made in parts.
@@ -49,15 +55,40 @@ pub fn read(edit input: Cursor) -> Bounds {
     insist(words.load_le64(words.size - 8) >> ((item_count - 1) % 64) == 1)
   }
 
-  var ends_before = List.filled(word_count + 1, u32(0)), samples = List<u32>(), list_count = 0
+  var ends_before = List.filled(word_count + 1, u32(0)), list_count = 0
   for word in 0..word_count {
     list_count += words.load_le64(word * 8).count_ones()
     ends_before[word + 1] = u32(list_count)
-    if samples.size * sample_step < list_count { samples.push(u32(word)) }
   }
 
-  if word_count > 0 { samples.push(u32(word_count - 1)) }
-  Bounds { item_count, list_count, words, ends_before, samples }
+  step_bits = min(u64(list_count * sample_gap / (2 * item_count + 1)).bit_width(), 5)
+  samples = sample_starts(words, step_bits, u32(item_count))
+
+  // Lists of about one item, as a pair's objects usually are, need fewer points.
+  starts = Ramp.new(list_count, if step_bits == 5 { 11 } else { 7 }, list => {
+    samples.get(list >> step_bits) else fail Damaged.malformed
+  })
+
+  Bounds { item_count, list_count, words, ends_before, samples, step_bits, starts }
+}
+
+simd fn sample_starts(words: [u8], step_bits: StepBits, item_count: u32) -> List<u32> {
+  require words.size <= (max_items + 1) / 8
+
+  var samples: List<u32> = [0], to_skip = (1 << step_bits) - 1
+  for number in 0..words.size / 8 {
+    word = words.load_le64(number * 8)
+    ends = word.count_ones()
+    while to_skip < ends {
+      samples.push(u32(number * 64 + nth_set_bit(word, to_skip) + 1))
+      to_skip += 1 << step_bits
+    }
+
+    to_skip -= ends
+  }
+
+  samples.push(item_count)
+  samples
 }
 
 // Returns 1 if the item is the last of its list, and otherwise 0.
@@ -70,29 +101,67 @@ pub inline fn Bounds.list_of(self, item: Int) -> Int {
 }
 
 // Returns the positions of a list's items.
-pub fn Bounds.span(self, list: Int) -> Span {
+pub inline fn Bounds.span(self, list: Int) -> Span {
   require 0 <= list < @list_count
 
   start = @start_of(list)
-  rest_of_word = @word(start >> 6) >> (start & 63)
-  last = if rest_of_word != 0 { start + rest_of_word.trailing_zeros() } else { @last_item(list) }
-  Span { start, end: last + 1 }
+  ends = @bits_from(start)
+  Span { start, end: if ends != 0 { start + ends.trailing_zeros() + 1 } else { @far_end_of(list) } }
 }
 
 // Returns where a list starts. A list after the last would start at the end.
 pub inline fn Bounds.start_of(self, list: Int) -> Int {
-  if list == 0 { 0 } else { @last_item(list - 1) + 1 }
+  require 0 <= list <= @list_count
+
+  sample = Int(@samples[list >> @step_bits])
+  to_skip = list & ((1 << @step_bits) - 1)
+  var starts = (@bits_from(sample) <<% 1) | 1
+  if starts.count_ones() <= to_skip { return @far_end_of(list - 1) }
+  if @step_bits > 2 { return sample + nth_set_bit(starts, to_skip) }
+  for skipped in 0..3 { starts &= starts -% u64(Int(skipped < to_skip)) }
+  sample + starts.trailing_zeros()
 }
 
-fn Bounds.last_item(self, list: Int) -> Int {
-  // The samples on either side are usually a few words apart, but long lists can come between them.
-  var low = Int(@samples[list / sample_step]), high = Int(@samples[list / sample_step + 1])
+// Returns where a list ends, however far that is from the sample before it.
+simd fn Bounds.far_end_of(self, list: Int) -> Int {
+  var low = Int(@samples[list >> @step_bits]) >> 6
+  var high = (Int(@samples[(list >> @step_bits) + 1]) - 1) >> 6
   while low < high {
     middle = (low + high + 1) >> 1
     if Int(@ends_before[middle]) <= list { low = middle } else { high = middle - 1 }
   }
 
-  low * 64 + nth_set_bit(@word(low), list - Int(@ends_before[low]))
+  low * 64 + nth_set_bit(@word(low), list - Int(@ends_before[low])) + 1
+}
+
+// About how many items `prefetch` is out by.
+pub const usual_error = 16
+
+// Starts to fetch what `span` will read for a few lists, and returns about where their items are.
+pub inline fn Bounds.prefetch(self, lists: Span) -> Span {
+  @samples.prefetch(lists.start >> @step_bits)
+  items = Span { start: @starts.guess(lists.start), end: @starts.guess(lists.end) }
+  @words.prefetch((items.start >> 3) - 8)
+  @words.prefetch((items.end >> 3) + 12)
+  items
+}
+
+// Starts to fetch what `list_of` will read.
+pub inline fn Bounds.prefetch_item(self, item: Int) {
+  @ends_before.prefetch(item >> 6)
+  @words.prefetch(item >> 3)
+}
+
+// Returns at least 57 bits from an item's on, or all that are left.
+inline fn Bounds.bits_from(self, item: Int) -> u64 {
+  at = item >> 3
+  bits = if at + 8 <= @words.size { @words.load_le64(at) } else { last_bits(@words, at) }
+  bits >> (item & 7)
+}
+
+fn last_bits(words: [u8], at: Int) -> u64 {
+  hint.no_inline()
+  words[at..].load_le64_padded()
 }
 
 inline fn Bounds.word(self, number: Int) -> u64 { @words.load_le64(number * 8) }

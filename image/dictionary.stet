@@ -14,14 +14,22 @@ import parallel
 import xxh
 import ./damage { Damaged, insist }
 import ./groups { Groups }
-import ./name_list { NameList, copy_name }
+import ./name_list { NameList, copy_name, is_same_name }
 import ./bit_string { BitString, Width }
 import ./parts { PartSize }
 import ./packed { Packed }
+import ./ramp { Ramp }
+import ./span { Span }
 
 const names_per_bucket = 4
 
-pub type Dictionary { pub readonly size: Size, buckets: Packed, offsets: Packed, text: Str }
+pub type Dictionary {
+  pub readonly size: Size,
+  buckets: Packed,
+  offsets: Packed,
+  text: Str,
+  rough_offsets: Ramp,
+}
 
 // Appends a dictionary of the names at some positions of a list, which have to be distinct. Returns
 // those positions in the order of the numbers that the names were given.
@@ -129,7 +137,9 @@ pub fn read(edit input: Cursor) -> Dictionary {
   offsets = packed.read(edit input)
   text = input.length_prefixed().utf8() else fail Damaged.malformed
   insist(buckets.size >= 2 and offsets.size >= 1)
-  Dictionary { size: offsets.size - 1, buckets, offsets, text }
+  size = offsets.size - 1
+  rough_offsets = Ramp.new(size, 7, number => offsets.get(number) else fail Damaged.malformed)
+  Dictionary { size, buckets, offsets, text, rough_offsets }
 }
 
 // Refuses a dictionary unless each name can be read, and is where a lookup would find it.
@@ -157,22 +167,65 @@ pub fn Dictionary.overlaps(self, other: Dictionary) -> Bool {
 }
 
 pub inline fn Dictionary.name(self, number: Int) -> Str {
-  @text[@offsets.at(number)..@offsets.at(number + 1)]
+  span = @offsets.span_at(number)
+  @text[span.start..span.end]
 }
 
-pub fn Dictionary.number(self, name: Str) -> Int? {
-  bucket = bucket_of(name, @buckets.size - 1)
-  var low = @buckets.at(bucket), high = @buckets.at(bucket + 1)
-  while low < high {
-    middle = (low + high) >> 1
-    candidate = @name(middle)
-    if candidate == name { return middle }
-    if candidate < name { low = middle + 1 } else { high = middle }
+pub inline fn Dictionary.number(self, name: Str) -> Int? {
+  @number_among(@candidates(hash_of(name)), name)
+}
+
+// A lookup can also be made in steps, so that it waits for memory at the same time as other work.
+pub inline fn Dictionary.prefetch_bucket(self, hash: u64) { @buckets.prefetch(@bucket(hash)) }
+
+// Returns the numbers of the names in a hash's bucket.
+pub inline fn Dictionary.candidates(self, hash: u64) -> Span { @buckets.span_at(@bucket(hash)) }
+
+pub inline fn Dictionary.prefetch_names(self, numbers: Span) {
+  @offsets.prefetch(numbers.start)
+  @offsets.prefetch(numbers.end + 2)
+  text = Span { start: @rough_offsets.guess(numbers.start), end: @rough_offsets.guess(numbers.end) }
+  text.widened(8).prefetch_in(@text)
+}
+
+pub inline fn Dictionary.number_among(self, candidates: Span, name: [u8]) -> Int? {
+  var start = candidates.start, end = candidates.end
+  if candidates.size() > 4 * names_per_bucket {
+    start = candidates.partition_point(number => @bytes(number).less(name))
+    end = min(start + 1, end)
+  }
+
+  for number in start..end {
+    if is_same_name(@bytes(number), name) { return number }
   }
 
   none
 }
 
+// Returns the `size_bit`s of a few hundred of the names.
+pub fn Dictionary.common_sizes(self) -> u64 {
+  var sizes = u64(0)
+  for number in 0..min(@size, 256) {
+    if (@offsets.get(number), @offsets.get(number + 1)) is (some(start), some(end)) {
+      sizes |= size_bit(end - start)
+    }
+  }
+
+  sizes
+}
+
+// A set of sizes is a word, in which sizes that are 64 apart share a bit.
+pub inline fn size_bit(size: Int) -> u64 { u64(1) << (size & 63) }
+
+inline fn Dictionary.bytes(self, number: Int) -> [u8] {
+  span = @offsets.span_at(number)
+  @text.bytes[span.start..span.end]
+}
+
+pub fn hash_of(name: [u8]) -> u64 { xxh.xxh64(name) }
+
+inline fn Dictionary.bucket(self, hash: u64) -> Int { Int(hash.mul_high(u64(@buckets.size - 1))) }
+
 fn bucket_of(name: [u8], bucket_count: Size) -> Int {
-  Int(xxh.xxh64(name).mul_high(u64(bucket_count)))
+  Int(hash_of(name).mul_high(u64(bucket_count)))
 }

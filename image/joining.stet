@@ -4,8 +4,8 @@
 
 import ./image { Image }
 import ./layers { Triple }
-import ./naming { Role }
-import ./search { Query, Search }
+import ./naming { Query, Role }
+import ./search { Search }
 
 pub type Side = left | right
 

@@ -14,6 +14,7 @@ import cursor { Cursor }
 import ./bounds { Bounds }
 import ./damage { Damaged, insist }
 import ./packed { Packed }
+import ./span { Span }
 
 // A fact as numbers. Each of its three parts is numbered from 0.
 pub data Triple { subject: u32, relation: u32, object: u32 }
@@ -56,12 +57,26 @@ fn check_layer(lists: Bounds, items: Packed, limit: Size) fails Damaged {
   insist(seen.sum(word => word.count_ones()) == limit)
 }
 
-pub fn Layers.find_pair(self, subject: Int, relation: Int) -> Int? {
+pub inline fn Layers.find_pair(self, subject: Int, relation: Int) -> Int? {
   @relations.find(@pair_bounds.span(subject), relation)
 }
 
-pub fn Layers.find_fact(self, pair: Int, object: Int) -> Int? {
+pub inline fn Layers.find_fact(self, pair: Int, object: Int) -> Int? {
   @objects.find(@fact_bounds.span(pair), object)
+}
+
+pub inline fn Layers.facts_of(self, pairs: Span) -> Span {
+  Span { start: @fact_bounds.start_of(pairs.start), end: @fact_bounds.start_of(pairs.end) }
+}
+
+// Starts to fetch the boundaries of a few subjects' lists, and perhaps their numbers too.
+pub inline fn Layers.prefetch_subjects(self, subjects: Span, with_numbers: Bool) {
+  pairs = @pair_bounds.prefetch(subjects)
+  facts = @fact_bounds.prefetch(pairs)
+  if with_numbers {
+    @relations.prefetch_span(pairs.widened(bounds.usual_error))
+    @objects.prefetch_span(facts.widened(bounds.usual_error))
+  }
 }
 
 // A fact's position, with the pair and the subject that it belongs to.

@@ -1,8 +1,69 @@
 // Turns the names in a fact into the numbers that the layers use, and back.
 
+import ./dictionary
 import ./image { Image }
+import ./nodes { Lookup }
 
 pub type Role = subject | relation | object
+
+// A part that's none is blank.
+pub data Query { subject: u32?, relation: u32?, object: u32? }
+
+// Returns none if a name isn't in any fact in its role. The names are looked up side by side, and
+// what the search will read is fetched along with them.
+pub simd fn query(
+  image: Image,
+  subject: Str?,
+  relation: Str?,
+  object: Str?,
+  will_list: Bool,
+) -> Query? {
+  nodes = image.nodes
+  subject_lookup: Lookup? = if subject is some(given) {
+    nodes.start_lookup(given, :only_subject)
+  } else {
+    none
+  }
+
+  object_lookup: Lookup? = if object is some(given) {
+    nodes.start_lookup(given, :only_object)
+  } else {
+    none
+  }
+
+  var found = Query { subject: none, relation: none, object: none }
+  relation_hash = if relation is some(given) { dictionary.hash_of(given) } else { 0 }
+  if subject_lookup is some(lookup) {
+    reads_facts = will_list or relation is not none or object is not none
+    nodes.prefetch_candidates(
+      lookup,
+      subjects => image.layers.prefetch_subjects(subjects, reads_facts),
+    )
+  }
+
+  if object_lookup is some(lookup) {
+    nodes.prefetch_candidates(lookup, objects => {
+      if subject is none {
+        image.by_object.prefetch(
+          objects.moved(-nodes.first_object()),
+          will_list or relation is not none,
+        )
+      }
+    })
+  }
+
+  if relation is some(given) {
+    found.relation =
+      u32(try image.relations.number_among(image.relations.candidates(relation_hash), given))
+  }
+
+  if subject_lookup is some(lookup) { found.subject = u32(try nodes.finish_lookup(lookup)) }
+  if object_lookup is some(lookup) {
+    found.object = u32((try nodes.finish_lookup(lookup)) - nodes.first_object())
+  }
+
+  found
+}
 
 pub inline fn name(image: Image, role: Role, number: u32) -> Str {
   match role {

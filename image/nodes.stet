@@ -8,13 +8,20 @@
 
 import cursor { Cursor }
 import ./damage { Damaged, insist }
-import ./dictionary { Dictionary }
+import ./dictionary { Dictionary, size_bit }
 import ./name_list { NameList }
 import ./parts { PartSize }
+import ./span { Span }
 
 pub type Use = only_subject | shared | only_object
 
-pub type Nodes { only_subjects: Dictionary, shared: Dictionary, only_objects: Dictionary }
+// The arrays have an item for each Use.
+pub type Nodes {
+  dictionaries: [Dictionary; 3],
+  first_nodes: [Int; 3],
+  // Which sizes of name are likely to be in a dictionary, and which in the shared one instead.
+  likely_sizes: [(u64, u64); 3],
+}
 
 // Appends the dictionaries of distinct names, and returns the number that each name was given.
 pub fn put(
@@ -54,40 +61,87 @@ fn positions_of(uses: [Use], wanted: Use) -> List<u32> {
 }
 
 pub fn read(edit input: Cursor) -> Nodes {
+  only_subjects = dictionary.read(edit input)
+  shared = dictionary.read(edit input)
+  only_objects = dictionary.read(edit input)
   Nodes {
-    only_subjects: dictionary.read(edit input),
-    shared: dictionary.read(edit input),
-    only_objects: dictionary.read(edit input),
+    first_nodes: [0, only_subjects.size, only_subjects.size + shared.size],
+    likely_sizes: [
+      (likely_sizes(only_subjects, shared), likely_sizes(shared, only_subjects)),
+      (0, 0),
+      (likely_sizes(only_objects, shared), likely_sizes(shared, only_objects)),
+    ],
+    dictionaries: [only_subjects, shared, only_objects],
   }
+}
+
+fn likely_sizes(own: Dictionary, rival: Dictionary) -> u64 {
+  own.common_sizes() & ~(if own.size < rival.size / 8 { rival.common_sizes() } else { 0 })
 }
 
 // Refuses the dictionaries unless each is sound, and no name is in two of them.
 pub fn Nodes.check(self) fails Damaged {
-  @only_subjects.check()
-  @shared.check()
-  @only_objects.check()
-  insist(not @shared.overlaps(@only_subjects) and not @shared.overlaps(@only_objects))
-  insist(not @only_subjects.overlaps(@only_objects))
+  for names in @dictionaries { names.check() }
+  for (a, b) in [(1, 0), (1, 2), (0, 2)] { insist(not @dictionaries[a].overlaps(@dictionaries[b])) }
 }
 
-pub inline fn Nodes.first_object(self) -> Int { @only_subjects.size }
-pub inline fn Nodes.subject_count(self) -> Int { @only_subjects.size + @shared.size }
-pub inline fn Nodes.object_count(self) -> Int { @shared.size + @only_objects.size }
+pub inline fn Nodes.first_object(self) -> Int { @first_nodes[1] }
+pub inline fn Nodes.subject_count(self) -> Int { @first_nodes[2] }
+pub inline fn Nodes.object_count(self) -> Int { @dictionaries[1].size + @dictionaries[2].size }
 
-pub fn Nodes.name(self, node: Int) -> Str {
-  if node < @first_object() { return @only_subjects.name(node) }
-  if node < @subject_count() { return @shared.name(node - @first_object()) }
-  @only_objects.name(node - @subject_count())
+pub inline fn Nodes.name(self, node: Int) -> Str {
+  home = @home(node)
+  @dictionaries[home].name(node - @first_nodes[home])
 }
 
-// Returns the node with this name, if it's the subject of some fact.
-pub fn Nodes.subject(self, name: Str) -> Int? {
-  @shared_node(name) else @only_subjects.number(name)
+inline fn Nodes.home(self, node: Int) -> Int {
+  Int(node >= @first_object()) + Int(node >= @subject_count())
 }
 
-// Returns the node with this name, if it's the object of some fact.
-pub fn Nodes.object(self, name: Str) -> Int? {
-  @shared_node(name) else @only_objects.number(name).map(number => @subject_count() + number)
+// A search for a subject or an object, which is in either its `own` dictionary or the shared one. A
+// name's size often tells which, as with URLs and labels. That only decides what's fetched and
+// tried first.
+pub type Lookup { name: Str, hash: u64, first: Use, second: Use, are_both_likely: Bool }
+
+pub inline fn Nodes.start_lookup(self, name: Str, own: Use) -> Lookup {
+  from name
+
+  hash = dictionary.hash_of(name)
+  (own_sizes, shared_sizes) = @likely_sizes[Int(own)]
+  (first, second) = if own_sizes & size_bit(name.size) != 0 {
+    (own, Use.shared)
+  } else {
+    (Use.shared, own)
+  }
+
+  are_both_likely = own_sizes & shared_sizes & size_bit(name.size) != 0
+  @dictionaries[Int(first)].prefetch_bucket(hash)
+  if are_both_likely { @dictionaries[Int(second)].prefetch_bucket(hash) }
+  Lookup { name, hash, first, second, are_both_likely }
 }
 
-fn Nodes.shared_node(self, name: Str) -> Int? { @first_object() + try @shared.number(name) }
+// Starts to fetch the names that a lookup will probably compare. It passes on their nodes, so that
+// the caller can fetch their facts at the same time.
+pub inline fn Nodes.prefetch_candidates(self, lookup: Lookup, prefetch_facts: fn(Span)) {
+  for attempt in 0..=Int(lookup.are_both_likely) {
+    home = Int(if attempt == 0 { lookup.first } else { lookup.second })
+    candidates = @dictionaries[home].candidates(lookup.hash)
+    @dictionaries[home].prefetch_names(candidates)
+    prefetch_facts(candidates.moved(@first_nodes[home]))
+  }
+}
+
+// Returns the node with the name, if some fact has it in the lookup's role.
+pub inline fn Nodes.finish_lookup(self, lookup: Lookup) -> Int? {
+  for use in [lookup.first, lookup.second] {
+    names = @dictionaries[Int(use)]
+    if names.number_among(names.candidates(lookup.hash), lookup.name) is some(number) {
+      return @first_nodes[Int(use)] + number
+    }
+  }
+
+  none
+}
+
+pub fn Nodes.subject(self, name: Str) -> Int? { @finish_lookup(@start_lookup(name, :only_subject)) }
+pub fn Nodes.object(self, name: Str) -> Int? { @finish_lookup(@start_lookup(name, :only_object)) }

@@ -15,7 +15,15 @@ import ./span { Span }
 
 const spare_bytes = 8
 
-pub type Packed { pub readonly size: Size, pub readonly width: Width, mask: u64, bytes: [u8] }
+pub type Packed {
+  pub readonly size: Size,
+  pub readonly width: Width,
+  mask: u64,
+  // How many whole numbers any load has, and a bit at the bottom of each.
+  per_load: Int where 1 <= it <= max_width,
+  low_bits: u64,
+  bytes: [u8],
+}
 
 // Appends a list of `size` numbers. It asks for each of them twice.
 pub fn put(edit out: List<u8>, size: Size, number_at: fn(Int) -> Size) {
@@ -42,7 +50,16 @@ pub fn read(edit input: Cursor) -> Packed {
   size = input.varint_size()
   width = Int(input.u8())
   insist(1 <= width <= max_width)
-  Packed { size, width, mask: (u64(1) << width) - 1, bytes: input.bytes(stored_size(size, width)) }
+  var low_bits = u64(0)
+  for bit in 0..=max_width - width by width { low_bits |= u64(1) << bit }
+  Packed {
+    size,
+    width,
+    mask: (u64(1) << width) - 1,
+    per_load: max_width / width,
+    low_bits,
+    bytes: input.bytes(stored_size(size, width)),
+  }
 }
 
 // Returns how many bytes a list takes, including its header.
@@ -55,8 +72,35 @@ fn stored_size(size: Size, width: Width) -> Int { (size * width + 7) / 8 + spare
 pub inline fn Packed.at(self, i: Int) -> Int {
   require 0 <= i < @size
 
-  first_bit = i * @width
-  Int.wrap((@bytes.load_le64(first_bit >> 3) >> (first_bit & 7)) & @mask)
+  Int.wrap(@bits_from(i * @width) & @mask)
+}
+
+// Returns a number and the next one.
+pub inline fn Packed.span_at(self, i: Int) -> Span {
+  require 0 <= i < @size - 1
+
+  first = @bits_from(i * @width)
+  second = if @per_load >= 2 { first >> @width } else { @bits_from((i + 1) * @width) }
+  Span { start: Int.wrap(first & @mask), end: Int.wrap(second & @mask) }
+}
+
+inline fn Packed.bits_from(self, bit: Int) -> u64 { @bytes.load_le64(bit >> 3) >> (bit & 7) }
+
+// Does what `at` does, for code that mustn't panic on any image.
+pub fn Packed.get(self, i: Int) -> Size? {
+  claim never panics
+
+  if i < 0 or i >= @size { return none }
+  bit = i * @width
+  Size.of(Int.wrap(((try @bytes.le64(bit >> 3)) >> (bit & 7)) & @mask))
+}
+
+pub inline fn Packed.prefetch(self, i: Int) { @bytes.prefetch((i * @width) >> 3) }
+
+pub inline fn Packed.prefetch_span(self, span: Span) {
+  Span { start: (span.start * @width) >> 3, end: ((span.end * @width) >> 3) + 8 }.prefetch_in(
+    @bytes
+  )
 }
 
 // Returns the numbers from `start` up to `end`, which have to fit in 32 bits.
@@ -77,9 +121,29 @@ pub fn Packed.rises_to(self, end: Size) -> Bool {
 }
 
 // Returns the position of a number within a span whose numbers are sorted.
-pub fn Packed.find(self, span: Span, number: Int) -> Int? {
-  claim if result is some(i) { span.start <= i < span.end and @at(i) == number }
+pub inline fn Packed.find(self, span: Span, number: Int) -> Int? {
+  tested claim if result is some(i) { span.start <= i < span.end and @at(i) == number }
 
-  found = span.partition_point(i => @at(i) < number)
-  if found < span.end and @at(found) == number { found } else { none }
+  var at = span.start, end = span.end
+  while end - at > 4 * @per_load {
+    middle = at + ((end - at) >> 1)
+    if @at(middle) <= number { at = middle } else { end = middle }
+  }
+
+  // All of a load's numbers are compared at once. Taking 1 from each difference first borrows a
+  // number's top bit where that difference is 0.
+  repeated = u64(number) *% @low_bits
+  top_bits = @low_bits <<% (@width - 1)
+  while at < end {
+    differences = @bits_from(at * @width) ^ repeated
+    borrowed = (differences -% @low_bits) & ~differences & top_bits
+    if borrowed != 0 {
+      found = at + ((borrowed - 1) & ~borrowed & top_bits).count_ones()
+      return if found < end and @at(found) == number { found } else { none }
+    }
+
+    at += @per_load
+  }
+
+  none
 }

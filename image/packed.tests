@@ -33,3 +33,19 @@ test "a list that's cut short or has an impossible width is refused" {
   for size in 0..bytes.size { expect read_all(bytes[..size]) fails cursor.Error { .. } }
   expect read_all([0, each(0, 58), 0, 0, 0, 0, 0, 0, 0, 0]) fails Damaged.malformed
 }
+
+test "a number is found only within its span" (width: Width, drawn: List<u64>, cut: (u8, u8)) {
+  var numbers = drawn.map(bits => Size(min(Int(bits >> (64 - width)), 1 << 56))).sorted()
+  numbers.dedup()
+  bytes = written(numbers + numbers)
+  var input = cursor.new(bytes)
+  packed = read(edit input)
+  end = Int(cut.0) % (numbers.size + 1)
+  span = Span { start: Int(cut.1) % (end + 1), end }
+  for near in numbers {
+    for number in [Int(near), near + 1, near * 2] {
+      expect packed.find(span, number)
+        == numbers[span.start..end].find_where(n => n == number).map(i => span.start + i)
+    }
+  }
+}

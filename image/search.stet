@@ -5,11 +5,9 @@
 
 import ./image { Image }
 import ./layers { Place, Triple }
+import ./naming { Query }
 import ./relation_index { PairReader }
 import ./span { Span }
-
-// A part that's none is blank.
-pub data Query { subject: u32?, relation: u32?, object: u32? }
 
 pub type Search { pub readonly remaining: Size, walk: Walk }
 
@@ -21,16 +19,19 @@ data Backward { object: u32, entry: Int }
 // Reads the facts of each of a relation's pairs. There's no place between one pair and the next.
 data AlongRelation { pairs: PairReader, place: Place? }
 
-// Finds the relations from a subject to an object. It tries the subject's pairs or the object's
-// entries, whichever are fewer.
-data Between { subject: u32, object: u32, pairs: Span, tries_entries: Bool, untried: Span }
+// Finds the relations from a subject to an object. It tries the subject's facts if it has few, and
+// otherwise the subject's pairs or the object's entries, whichever are fewer.
+data Between { subject: u32, object: u32, pairs: Span, tries: Tries, untried: Span }
+type Tries = facts | pairs | entries
+
+const few_facts = 48
 
 pub fn empty() -> Search {
   Search { remaining: 0, walk: :forward(Place { subject: 0, pair: 0, fact: 0 }) }
 }
 
 // No query, as for a name that the store doesn't have, matches nothing.
-pub fn start(image: Image, wanted: Query?) -> Search {
+pub simd fn start(image: Image, wanted: Query?) -> Search {
   query = wanted else return empty()
   match (query.subject, query.relation, query.object) {
     (none, none, none) => forward(Place { subject: 0, pair: 0, fact: 0 }, image.layers.objects.size)
@@ -46,21 +47,21 @@ pub fn start(image: Image, wanted: Query?) -> Search {
   }
 }
 
-fn forward(place: Place, end: Int) -> Search {
+inline fn forward(place: Place, end: Int) -> Search {
   Search { remaining: end - place.fact, walk: :forward(place) }
 }
 
-fn backward(object: u32, entries: Span) -> Search {
+inline fn backward(object: u32, entries: Span) -> Search {
   Search { remaining: entries.size(), walk: :backward(Backward { object, entry: entries.start }) }
 }
 
-fn of_subject(image: Image, subject: Int) -> Search {
+inline fn of_subject(image: Image, subject: Int) -> Search {
   pairs = image.layers.pair_bounds.span(subject)
   place = Place { subject, pair: pairs.start, fact: image.layers.fact_bounds.start_of(pairs.start) }
   forward(place, image.layers.fact_bounds.start_of(pairs.end))
 }
 
-fn of_pair(image: Image, subject: Int, relation: Int, object: u32?) -> Search? {
+inline fn of_pair(image: Image, subject: Int, relation: Int, object: u32?) -> Search? {
   pair = try image.layers.find_pair(subject, relation)
   if object is some(number) {
     fact = try image.layers.find_fact(pair, number)
@@ -78,20 +79,38 @@ fn along_relation(image: Image, relation: Int) -> Search {
   }
 }
 
-fn between(image: Image, subject: u32, object: u32) -> Search {
+inline fn between(image: Image, subject: u32, object: u32) -> Search {
   pairs = image.layers.pair_bounds.span(subject)
-  entries = image.by_object.entries(object)
-  tries_entries = entries.size() < pairs.size()
-  walk = Between {
+  var walk = Between {
     subject,
     object,
     pairs,
-    tries_entries,
-    untried: if tries_entries { entries } else { pairs },
+    tries: :facts,
+    untried: image.layers.facts_of(pairs),
   }
 
-  var counter = copy walk, remaining: Size = 0
-  while counter.next_pair(image) is not none { remaining += 1 }
+  var remaining: Size = 0
+  if walk.untried.size() <= few_facts {
+    image.layers.fact_bounds.prefetch_item(walk.untried.start)
+    var found = u64(0)
+    for fact in reverse walk.untried.start..walk.untried.end {
+      found = (found <<% 1) | u64(Int(image.layers.objects.at(fact) == object))
+    }
+
+    remaining = found.count_ones()
+    walk.untried.start += found.trailing_zeros()
+  } else {
+    entries = image.by_object.entries(object)
+    (walk.tries, walk.untried) = if entries.size() < pairs.size() {
+      (Tries.entries, entries)
+    } else {
+      (Tries.pairs, pairs)
+    }
+
+    var counter = copy walk
+    while counter.next_pair(image) is not none { remaining += 1 }
+  }
+
   Search { remaining, walk: :between(walk) }
 }
 
@@ -135,15 +154,19 @@ fn Between.step(edit self, image: Image) -> Triple {
   Triple { subject: @subject, relation: u32(image.layers.relations.at(pair)), object: @object }
 }
 
-fn Between.next_pair(edit self, image: Image) -> Int? {
+simd fn Between.next_pair(edit self, image: Image) -> Int? {
   while @untried.start < @untried.end {
     at = @untried.start
     @untried.start += 1
-    if @tries_entries {
-      pair = image.by_object.pairs.at(at)
-      if @pairs.start <= pair < @pairs.end { return pair }
-    } else if image.layers.find_fact(at, @object) is not none {
-      return at
+    match @tries {
+      :facts => if image.layers.objects.at(at) == @object {
+        return image.layers.fact_bounds.list_of(at)
+      }
+      :pairs => if image.layers.find_fact(at, @object) is not none { return at }
+      :entries => {
+        pair = image.by_object.pairs.at(at)
+        if @pairs.start <= pair < @pairs.end { return pair }
+      }
     }
   }
 
