@@ -10,6 +10,7 @@ import ./image/damage
 import ./image/image { Image }
 import ./image/joining { Joiner }
 import ./image/layers { Triple }
+import ./image/name_queue { NameQueue }
 import ./image/naming { Query }
 import ./image/search { Search }
 
@@ -19,8 +20,8 @@ pub type Damaged = damage.Damaged
 pub type Role = naming.Role
 pub type Side = joining.Side
 
-// A fact's names are borrowed from the image.
-pub data Fact { subject: Str, relation: Str, object: Str }
+// A fact has a `subject`, a `relation` and an `object`, which are Strs borrowed from the image.
+pub type Fact = name_queue.Fact
 
 // A part that's left out is blank, and matches any name.
 pub data Pattern { subject: Str? = none, relation: Str? = none, object: Str? = none }
@@ -59,13 +60,19 @@ pub fn Store.find(self, pattern: Pattern) -> Matches {
   tested claim result.count() == @count(pattern)
   claim never allocates
 
-  Matches { image: @image, search: search.start(@image, @query(pattern, will_list: true)) }
+  started = search.start(@image, @query(pattern, will_list: true))
+  Matches {
+    image: @image,
+    remaining: started.remaining,
+    search: started,
+    queue: NameQueue.new(@image),
+  }
 }
 
-pub type Matches { image: read Image, search: Search }
+pub type Matches { image: read Image, remaining: Size, search: Search, queue: NameQueue }
 
 // Returns how many facts haven't been listed yet.
-pub fn Matches.count(self) -> Size { @search.remaining }
+pub fn Matches.count(self) -> Size { @remaining }
 
 pub Matches is Iterator {
   fn next(edit self) -> Fact? {
@@ -73,8 +80,15 @@ pub Matches is Iterator {
     claim @count() == max((old self).count() - 1, 0)
     claim never allocates
 
-    fact_of(@image, try @search.next(@image))
+    if @remaining == 0 { return none }
+    if @queue.is_low() and @search.remaining > 0 { refill(edit @queue, edit @search, @image) }
+    @remaining -= 1
+    @queue.pop()
   }
+}
+
+simd fn refill(edit queue: NameQueue, edit source: Search, image: Image) {
+  queue.refill((edit facts) => source.fill(image, edit facts))
 }
 
 // Lists each fact that fits `left` with each that fits `right`, if they agree on every link. The

@@ -115,11 +115,24 @@ pub inline fn Bounds.start_of(self, list: Int) -> Int {
 
   sample = Int(@samples[list >> @step_bits])
   to_skip = list & ((1 << @step_bits) - 1)
-  var starts = (@bits_from(sample) <<% 1) | 1
+  ends = @bits_from(sample)
+  if @step_bits == 5 {
+    // Nearly every list has one item, so skip one for each, and then the few others among them.
+    at_least = to_skip + zeros_below(ends, to_skip + zeros_below(ends, to_skip))
+    if at_least < 57 and at_least == to_skip + zeros_below(ends, at_least) {
+      return sample + at_least
+    }
+  }
+
+  var starts = (ends <<% 1) | 1
   if starts.count_ones() <= to_skip { return @far_end_of(list - 1) }
   if @step_bits > 2 { return sample + nth_set_bit(starts, to_skip) }
   for skipped in 0..3 { starts &= starts -% u64(Int(skipped < to_skip)) }
   sample + starts.trailing_zeros()
+}
+
+inline fn zeros_below(word: u64, position: Int) -> Int {
+  (~word & ((u64(1) << position) - 1)).count_ones()
 }
 
 // Returns where a list ends, however far that is from the sample before it.

@@ -48,6 +48,11 @@ test "a few long lists among many short ones" {
   check_lists(List.filled_by(400, i => if i % 97 == 5 { 3000 } else { 1 + i % 3 }))
 }
 
+test "lists that nearly all have one item" {
+  longer = each(2, 3, 9, 25, 26, 27, 57, 70)
+  check_lists(List.filled_by(2000, i => if i % (longer * 3 + 1) == 0 { longer } else { 1 }))
+}
+
 test "each set bit of a word is found" (word: u64) {
   var n = 0
   for bit in 0..64 {

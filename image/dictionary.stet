@@ -171,6 +171,15 @@ pub inline fn Dictionary.name(self, number: Int) -> Str {
   @text[span.start..span.end]
 }
 
+pub inline fn Dictionary.prefetch_offset(self, number: Int) { @offsets.prefetch(number) }
+
+// Slicing a name reads the byte after it too.
+pub inline fn Dictionary.prefetch_text(self, number: Int) {
+  span = @offsets.span_at(number)
+  @text.bytes.prefetch(span.start)
+  @text.bytes.prefetch(span.end)
+}
+
 pub inline fn Dictionary.number(self, name: Str) -> Int? {
   @number_among(@candidates(hash_of(name)), name)
 }
@@ -183,7 +192,7 @@ pub inline fn Dictionary.candidates(self, hash: u64) -> Span { @buckets.span_at(
 
 pub inline fn Dictionary.prefetch_names(self, numbers: Span) {
   @offsets.prefetch(numbers.start)
-  @offsets.prefetch(numbers.end + 2)
+  @offsets.prefetch(numbers.end)
   text = Span { start: @rough_offsets.guess(numbers.start), end: @rough_offsets.guess(numbers.end) }
   text.widened(8).prefetch_in(@text)
 }

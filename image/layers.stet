@@ -79,13 +79,16 @@ pub inline fn Layers.prefetch_subjects(self, subjects: Span, with_numbers: Bool)
   }
 }
 
+// Starts to fetch what it takes to find a pair's subject and objects.
+pub inline fn Layers.prefetch_pair(self, pair: Int) {
+  @pair_bounds.prefetch_item(pair)
+  @objects.prefetch_span(
+    @fact_bounds.prefetch(Span { start: pair, end: pair }).widened(bounds.usual_error)
+  )
+}
+
 // A fact's position, with the pair and the subject that it belongs to.
 pub data Place { subject: Int, pair: Int, fact: Int }
-
-// Returns the place of a pair's first fact.
-pub inline fn Layers.first_place(self, pair: Int) -> Place {
-  Place { subject: @pair_bounds.list_of(pair), pair, fact: @fact_bounds.start_of(pair) }
-}
 
 // Returns the fact at a place, and moves the place on to the next.
 pub inline fn Layers.step(self, edit place: Place) -> Triple {

@@ -94,6 +94,17 @@ pub inline fn Nodes.name(self, node: Int) -> Str {
   @dictionaries[home].name(node - @first_nodes[home])
 }
 
+// Reading a name at random misses the cache twice. Call this, and a while later `prefetch_text`.
+pub inline fn Nodes.prefetch_offset(self, node: Int) {
+  home = @home(node)
+  @dictionaries[home].prefetch_offset(node - @first_nodes[home])
+}
+
+pub inline fn Nodes.prefetch_text(self, node: Int) {
+  home = @home(node)
+  @dictionaries[home].prefetch_text(node - @first_nodes[home])
+}
+
 inline fn Nodes.home(self, node: Int) -> Int {
   Int(node >= @first_object()) + Int(node >= @subject_count())
 }

@@ -55,6 +55,6 @@ inline fn ObjectIndex.narrowed(self, layers: Layers, entries: Span, limit: Int) 
   Span { start, end: start + entries.size() - 3 * quarter }
 }
 
-inline fn ObjectIndex.relation(self, layers: Layers, entry: Int) -> Int {
+pub inline fn ObjectIndex.relation(self, layers: Layers, entry: Int) -> Int {
   layers.relations.at(@pairs.at(entry))
 }

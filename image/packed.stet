@@ -95,7 +95,11 @@ pub fn Packed.get(self, i: Int) -> Size? {
   Size.of(Int.wrap(((try @bytes.le64(bit >> 3)) >> (bit & 7)) & @mask))
 }
 
-pub inline fn Packed.prefetch(self, i: Int) { @bytes.prefetch((i * @width) >> 3) }
+pub inline fn Packed.prefetch(self, i: Int) {
+  // A number's load may cross into the next cache line.
+  @bytes.prefetch((i * @width) >> 3)
+  @bytes.prefetch(((i * @width) >> 3) + 7)
+}
 
 pub inline fn Packed.prefetch_span(self, span: Span) {
   Span { start: (span.start * @width) >> 3, end: ((span.end * @width) >> 3) + 8 }.prefetch_in(

@@ -83,15 +83,26 @@ pub fn read(edit input: Cursor) -> RelationIndex {
 
 pub fn RelationIndex.fact_count(self, relation: Int) -> Int { @fact_counts.at(relation) }
 
-// A position in one relation's list. The list's end isn't marked, so count its facts.
-pub type PairReader { at: Int, previous: Int }
+// A position in one relation's list.
+pub type PairReader { at: Int, end: Int, previous: Int }
 
-pub fn RelationIndex.reader(self, relation: Int) -> PairReader {
-  PairReader { at: @starts.at(relation), previous: 0 }
+pub inline fn PairReader.is_at_end(self) -> Bool { @at >= @end }
+
+pub inline fn RelationIndex.reader(self, relation: Int) -> PairReader {
+  end = if relation + 1 < @starts.size { @starts.at(relation + 1) } else { @gaps.size }
+  PairReader { at: @starts.at(relation), end, previous: 0 }
 }
 
 pub inline fn RelationIndex.next_pair(self, edit reader: PairReader) -> Int {
-  gap = leb128.read(@gaps, edit reader.at) else panic("a relation has the pairs that it counts")
-  reader.previous += Int(gap)
+  var gap = Int(@gaps[reader.at])
+  if gap < 128 {
+    reader.at += 1
+  } else {
+    var at = reader.at
+    gap = Int(leb128.read(@gaps, edit at) else panic("a relation has the pairs that it counts"))
+    reader.at = at
+  }
+
+  reader.previous += gap
   reader.previous
 }

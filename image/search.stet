@@ -8,16 +8,17 @@ import ./layers { Place, Triple }
 import ./naming { Query }
 import ./relation_index { PairReader }
 import ./span { Span }
+import ./triples { Triples }
 
 pub type Search { pub readonly remaining: Size, walk: Walk }
 
 type Walk = forward(Place) | backward(Backward) | along_relation(AlongRelation) | between(Between)
 
 // Reads consecutive entries of the reverse index.
-data Backward { object: u32, entry: Int }
+data Backward { relation: u32?, object: u32, entry: Int }
 
-// Reads the facts of each of a relation's pairs. There's no place between one pair and the next.
-data AlongRelation { pairs: PairReader, place: Place? }
+// Reads the facts of each of a relation's pairs. `fact` is none between one pair and the next.
+data AlongRelation { relation: u32, pairs: PairReader, subject: u32, fact: Int? }
 
 // Finds the relations from a subject to an object. It tries the subject's facts if it has few, and
 // otherwise the subject's pairs or the object's entries, whichever are fewer.
@@ -40,9 +41,9 @@ pub simd fn start(image: Image, wanted: Query?) -> Search {
       of_pair(image, subject, relation, object) else empty()
     (some(subject), none, some(object)) => between(image, subject, object)
     (none, some(relation), none) => along_relation(image, relation)
-    (none, none, some(object)) => backward(object, image.by_object.entries(object))
+    (none, none, some(object)) => backward(none, object, image.by_object.entries(object))
     (none, some(relation), some(object)) => {
-      backward(object, image.by_object.entries_with(image.layers, relation, object))
+      backward(relation, object, image.by_object.entries_with(image.layers, relation, object))
     }
   }
 }
@@ -51,8 +52,11 @@ inline fn forward(place: Place, end: Int) -> Search {
   Search { remaining: end - place.fact, walk: :forward(place) }
 }
 
-inline fn backward(object: u32, entries: Span) -> Search {
-  Search { remaining: entries.size(), walk: :backward(Backward { object, entry: entries.start }) }
+inline fn backward(relation: u32?, object: u32, entries: Span) -> Search {
+  Search {
+    remaining: entries.size(),
+    walk: :backward(Backward { relation, object, entry: entries.start }),
+  }
 }
 
 inline fn of_subject(image: Image, subject: Int) -> Search {
@@ -72,10 +76,15 @@ inline fn of_pair(image: Image, subject: Int, relation: Int, object: u32?) -> Se
   forward(Place { subject, pair, fact: facts.start }, facts.end)
 }
 
-fn along_relation(image: Image, relation: Int) -> Search {
+inline fn along_relation(image: Image, relation: u32) -> Search {
   Search {
     remaining: image.by_relation.fact_count(relation),
-    walk: :along_relation(AlongRelation { pairs: image.by_relation.reader(relation), place: none }),
+    walk: :along_relation(AlongRelation {
+      relation,
+      pairs: image.by_relation.reader(relation),
+      subject: 0,
+      fact: none,
+    }),
   }
 }
 
@@ -114,42 +123,88 @@ inline fn between(image: Image, subject: u32, object: u32) -> Search {
   Search { remaining, walk: :between(walk) }
 }
 
-pub fn Search.next(edit self, image: Image) -> Triple? {
-  claim (result is none) == (old @remaining == 0)
-  claim @remaining == max(old @remaining - 1, 0)
-
-  if @remaining == 0 { return none }
-  @remaining -= 1
+// Moves as many of the remaining matches to `out` as it has room for.
+pub simd fn Search.fill(edit self, image: Image, edit out: Triples) {
+  count = min(@remaining, out.room())
+  if count == 0 { return }
+  @remaining -= count
+  edit found = out.grow_by(count)
   match edit @walk {
-    :forward(place) => image.layers.step(edit place)
-    :backward(walk) => walk.step(image)
-    :along_relation(walk) => walk.step(image)
-    :between(walk) => walk.step(image)
+    :forward(place) => {
+      var here = copy place
+      for edit triple in found { triple = image.layers.step(edit here) }
+      place = here
+    }
+    :backward(walk) => walk.fill(image, edit found)
+    :along_relation(walk) => walk.fill(image, edit found)
+    :between(walk) => {
+      for edit triple in found { triple = walk.step(image) }
+    }
   }
 }
 
-inline fn Backward.step(edit self, image: Image) -> Triple {
-  pair = image.by_object.pairs.at(@entry)
-  @entry += 1
-  Triple {
-    subject: u32(image.layers.pair_bounds.list_of(pair)),
-    relation: u32(image.layers.relations.at(pair)),
-    object: @object,
+pub fn Search.next(edit self, image: Image) -> Triple? {
+  var one = Triples.new()
+  _ = one.grow_by(triples.capacity - 1)
+  @fill(image, edit one)
+  if one.room() == 0 { one.at(triples.capacity - 1) } else { none }
+}
+
+simd fn Backward.fill(edit self, image: Image, edit found: [Triple]) {
+  Image { layers: stored, by_object: index, .. } = image
+  start = @entry
+  @entry += found.size
+
+  for i, edit triple in found {
+    triple.subject = u32(stored.pair_bounds.list_of(index.pairs.at(start + i)))
+    triple.object = @object
+  }
+
+  // The entries are sorted by relation, so if the first and the last agree, they all do.
+  first = @relation else u32(index.relation(stored, start))
+  last = @relation else u32(index.relation(stored, @entry - 1))
+  if first == last {
+    for edit triple in found { triple.relation = first }
+  } else {
+    for i, edit triple in found { triple.relation = u32(index.relation(stored, start + i)) }
+  }
+
+  if @relation is none and @entry + found.size <= index.pairs.size {
+    stored.relations.prefetch(index.pairs.at(@entry))
+    stored.relations.prefetch(index.pairs.at(@entry + found.size - 1))
   }
 }
 
-inline fn AlongRelation.step(edit self, image: Image) -> Triple {
-  var place = @place else {
-    image.layers.first_place(image.by_relation.next_pair(edit @pairs))
+simd fn AlongRelation.fill(edit self, image: Image, edit found: [Triple]) {
+  Image { layers: stored, by_relation: index, .. } = image
+
+  // The processor can follow a common relation through the layers by itself, but not a rare one.
+  if index.fact_count(@relation) < stored.objects.size / 32 {
+    var scout = copy @pairs
+    for _ in 0..found.size {
+      if scout.is_at_end() { break }
+      stored.prefetch_pair(index.next_pair(edit scout))
+    }
   }
 
-  pair = place.pair
-  triple = image.layers.step(edit place)
-  @place = if place.pair == pair { place } else { none }
-  triple
+  var pairs = copy @pairs, subject = @subject, fact = @fact else 0, is_pair_over = @fact is none
+  for edit triple in found {
+    if is_pair_over {
+      pair = index.next_pair(edit pairs)
+      subject = u32(stored.pair_bounds.list_of(pair))
+      fact = stored.fact_bounds.start_of(pair)
+    }
+
+    triple = Triple { subject, relation: @relation, object: u32(stored.objects.at(fact)) }
+    is_pair_over = stored.fact_bounds.end_bit(fact) == 1
+    fact += 1
+  }
+
+  (@pairs, @subject) = (pairs, subject)
+  @fact = if is_pair_over { none } else { fact }
 }
 
-fn Between.step(edit self, image: Image) -> Triple {
+inline fn Between.step(edit self, image: Image) -> Triple {
   pair = @next_pair(image) else panic("a search finds the matches that it counted")
   Triple { subject: @subject, relation: u32(image.layers.relations.at(pair)), object: @object }
 }

@@ -1,0 +1,34 @@
+// A few facts, which a search produces in one go. It doesn't use the heap.
+
+import ./layers { Triple }
+
+pub const capacity = 64
+
+pub const zero = Triple { subject: 0, relation: 0, object: 0 }
+
+pub type Triples { pub readonly size: Int where 0 <= it <= capacity, items: [Triple; capacity] }
+
+pub inline fn Triples.new() -> Triples { Triples { size: 0, items: [zero; capacity] } }
+pub inline fn Triples.room(self) -> Size { capacity - @size }
+
+pub inline fn Triples.at(self, i: Int) -> Triple {
+  require 0 <= i < @size
+
+  @items[i]
+}
+
+pub inline fn Triples.push(edit self, triple: Triple) {
+  @items[@size] = triple
+  @size += 1
+}
+
+// Adds some facts, and returns them to be filled in.
+pub inline fn Triples.grow_by(edit self, count: Size) -> edit [Triple] {
+  @size += count
+  @items[@size - count..@size]
+}
+
+pub inline fn Triples.remove_first(edit self, count: Int) {
+  if count < @size { @items.copy_items(count, 0, @size - count) }
+  @size -= count
+}
