@@ -9,7 +9,6 @@ import ./image/builder
 import ./image/damage
 import ./image/image { Image }
 import ./image/joining { Joiner }
-import ./image/layers { Triple }
 import ./image/name_queue { NameQueue }
 import ./image/naming { Query }
 import ./image/search { Search }
@@ -100,10 +99,16 @@ pub fn Store.join(self, left: Pattern, right: Pattern, on: [(Role, Role)]) -> Jo
   claim result.joiner.outer.remaining == min(@count(left), @count(right))
   claim never allocates
 
-  Join { image: @image, joiner: joining.start(@image, @query(left), @query(right), on) }
+  Join {
+    image: @image,
+    joiner: joining.start(@image, @query(left), @query(right), on),
+    starters: NameQueue.new(@image),
+    partners: NameQueue.new(@image),
+  }
 }
 
-pub type Join { image: read Image, joiner: Joiner }
+// The two queues hold the two halves of the results that have been found but not listed.
+pub type Join { image: read Image, joiner: Joiner, starters: NameQueue, partners: NameQueue }
 
 // Says which pattern has fewer matches, and so drives the join. A tie goes to the left.
 pub fn Join.starts_from(self) -> Side { @joiner.starts_from }
@@ -112,27 +117,35 @@ pub fn Join.starts_from(self) -> Side { @joiner.starts_from }
 pub fn Join.count(self) -> Int {
   claim never allocates
 
-  @joiner.count(@image)
+  @starters.count() + @joiner.count(@image)
 }
 
 pub Join is Iterator {
   fn next(edit self) -> (Fact, Fact)? {
     claim never allocates
 
-    (left, right) = try @joiner.next(@image)
-    (fact_of(@image, left), fact_of(@image, right))
+    if @starters.is_low() and not @joiner.is_finished() {
+      refill_both(edit @starters, edit @partners, edit @joiner, @image)
+    }
+
+    if @starters.count() == 0 { return none }
+    (starter, partner) = (@starters.pop(), @partners.pop())
+    if @starts_from() is :left { (starter, partner) } else { (partner, starter) }
   }
+}
+
+simd fn refill_both(
+  edit starters: NameQueue,
+  edit partners: NameQueue,
+  edit source: Joiner,
+  image: Image,
+) {
+  starters.refill(
+    (edit first) => partners.refill((edit second) => source.fill(image, edit first, edit second))
+  )
 }
 
 // Returns none if the pattern has a name that no fact has in that role.
 inline fn Store.query(self, pattern: Pattern, will_list: Bool = false) -> Query? {
   naming.query(@image, pattern.subject, pattern.relation, pattern.object, will_list)
-}
-
-fn fact_of(image: Image, triple: Triple) -> Fact {
-  Fact {
-    subject: naming.name(image, :subject, triple.subject),
-    relation: naming.name(image, :relation, triple.relation),
-    object: naming.name(image, :object, triple.object),
-  }
 }

@@ -1,27 +1,30 @@
 // Joins two patterns. It lists the one with fewer matches, and for each of those facts searches for
-// the other, with the linked parts filled in. Names are only read where a link ties a relation to a
-// subject or an object, since those are numbered apart.
+// the other, with the linked parts filled in.
 
 import ./image { Image }
-import ./layers { Triple }
 import ./naming { Query, Role }
+import ./probe { Probe }
 import ./search { Search }
+import ./triples { Triples }
 
 pub type Side = left | right
 
 pub type Joiner {
   pub readonly starts_from: Side,
-  // The starting pattern's facts that haven't been looked up yet.
+  // The starting pattern's facts that haven't been listed yet.
   pub readonly outer: Search,
   probe: Probe,
-  // The starting fact that was looked up last, and what's left of its partners.
-  current: Triple,
+  // Some starting facts with their queries, of which the first `searched` have been searched for.
+  batch: Triples,
+  queries: [Query?; triples.capacity],
+  searched: Size,
+  // What's left of the last search.
   partners: Search,
 }
 
-// The pattern that's searched for again and again. `is_linked[a][b]` says that role a of the
-// starting fact fills its role b.
-data Probe { query: Query?, is_linked: [[Bool; 3]; 3] }
+// How many searches ahead a search's first and second cache misses are started.
+const first_distance = 10
+const second_distance = 5
 
 // A query is none if nothing can match it.
 pub fn start(image: Image, left: Query?, right: Query?, links: [(Role, Role)]) -> Joiner {
@@ -38,47 +41,74 @@ pub fn start(image: Image, left: Query?, right: Query?, links: [(Role, Role)]) -
   Joiner {
     starts_from: if is_left_first { :left } else { :right },
     outer: if is_left_first { left_search } else { right_search },
-    probe: Probe { query: if is_left_first { right } else { left }, is_linked },
-    current: Triple { subject: 0, relation: 0, object: 0 },
+    probe: Probe.new(image, if is_left_first { right } else { left }, is_linked),
+    batch: Triples.new(),
+    queries: [none; triples.capacity],
+    searched: 0,
     partners: search.empty(),
   }
 }
 
-// Returns a fact of the left pattern and one of the right, whichever the join started from.
-pub fn Joiner.next(edit self, image: Image) -> (Triple, Triple)? {
-  loop {
-    if @partners.next(image) is some(partner) {
-      return if @starts_from is :left { (@current, partner) } else { (partner, @current) }
+// Adds results until there's no room or there are no more. Each is a starting fact and a partner.
+pub simd fn Joiner.fill(edit self, image: Image, edit starters: Triples, edit partners: Triples) {
+  require starters.size == partners.size
+
+  while partners.room() > 0 {
+    if @partners.remaining > 0 {
+      @partners.fill(image, edit partners)
+    } else {
+      if @searched == @batch.size and not @next_batch(image) { return }
+      if @searched + first_distance < @batch.size { @prefetch(image, @searched + first_distance) }
+      if @searched + second_distance < @batch.size
+          and @queries[@searched + second_distance] is some(later) {
+        search.prefetch_more(image, later)
+      }
+
+      @searched += 1
+      query = @queries[@searched - 1] else continue
+      search.start_filling(image, query, edit partners, edit @partners)
     }
 
-    @current = try @outer.next(image)
-    @partners = search.start(image, @probe.filled_from(image, @current))
+    while starters.size < partners.size { starters.push(@batch.at(@searched - 1)) }
   }
+}
+
+pub inline fn Joiner.is_finished(self) -> Bool {
+  @outer.remaining == 0 and @searched == @batch.size and @partners.remaining == 0
+}
+
+// Returns false if there are no more starting facts.
+simd fn Joiner.next_batch(edit self, image: Image) -> Bool {
+  @batch.remove_first(@batch.size)
+  @searched = 0
+  @outer.fill(image, edit @batch)
+  for i in 0..@batch.size {
+    @queries[i] = @probe.filled_from(image, @batch.at(i))
+    if i < first_distance { @prefetch(image, i) }
+  }
+
+  @batch.size > 0
+}
+
+// A subject that's just after the one before it is already on its way.
+inline fn Joiner.prefetch(self, image: Image, i: Int) {
+  query = @queries[i] else return
+  if i > 0 and (@queries[i - 1]?.subject, query.subject) is (some(before), some(subject)) {
+    if 0 <= Int(subject) - before <= 4 { return }
+  }
+
+  search.prefetch(image, query)
 }
 
 // Returns how many results are left. It counts each starting fact's partners without listing them.
-pub fn Joiner.count(self, image: Image) -> Int {
-  var outer = copy @outer, total: Int = @partners.remaining
-  while outer.next(image) is some(fact) {
-    total += search.start(image, @probe.filled_from(image, fact)).remaining
-  }
-
-  total
-}
-
-// Returns none if a linked name never has its new role, or the part already has another name.
-fn Probe.filled_from(self, image: Image, fact: Triple) -> Query? {
-  query = try @query
-  known = [fact.subject, fact.relation, fact.object]
-  var parts = [query.subject, query.relation, query.object]
-  for from in Role.all {
-    for to in Role.all {
-      if not @is_linked[Int(from)][Int(to)] { continue }
-      number = try naming.renumber(image, known[Int(from)], from, to)
-      if parts[Int(to)] is some(other) and other != number { return none }
-      parts[Int(to)] = number
+pub simd fn Joiner.count(self, image: Image) -> Int {
+  var rest = copy self, total: Int = @partners.remaining
+  loop {
+    for i in rest.searched..rest.batch.size {
+      if i + first_distance < rest.batch.size { rest.prefetch(image, i + first_distance) }
+      total += search.start(image, rest.queries[i]).remaining
     }
-  }
 
-  Query { subject: parts[0], relation: parts[1], object: parts[2] }
+    if not rest.next_batch(image) { return total }
+  }
 }

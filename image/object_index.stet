@@ -11,6 +11,9 @@ import ./layers { Layers }
 import ./packed { Packed }
 import ./span { Span }
 
+// It's quicker to read this many entries' relations than to search them.
+const few_entries = 24
+
 pub type ObjectIndex { bounds: Bounds, pub readonly pairs: Packed }
 
 pub fn read(edit input: Cursor) -> ObjectIndex {
@@ -23,13 +26,20 @@ pub inline fn ObjectIndex.prefetch(self, objects: Span, with_entries: Bool) {
   if with_entries { @pairs.prefetch_span(entries.widened(bounds.usual_error)) }
 }
 
+pub simd fn ObjectIndex.prefetch_relations(self, layers: Layers, object: Int) {
+  all = @entries(object)
+  for entry in all.start..min(all.end, all.start + few_entries) {
+    layers.relations.prefetch(@pairs.at(entry))
+  }
+}
+
 pub inline fn ObjectIndex.entries(self, object: Int) -> Span { @bounds.span(object) }
 
 // Returns just those of an object's entries that have a relation.
 pub simd fn ObjectIndex.entries_with(self, layers: Layers, relation: Int, object: Int) -> Span {
   // Reading an entry's relation misses the cache, so several are read before any is branched on.
   var around_start = @entries(object), around_end = around_start
-  while around_start.size() > (if around_start == around_end { 24 } else { 4 }) {
+  while around_start.size() > (if around_start == around_end { few_entries } else { 4 }) {
     around_start = @narrowed(layers, around_start, relation)
     around_end = @narrowed(layers, around_end, relation + 1)
   }

@@ -48,6 +48,39 @@ pub simd fn start(image: Image, wanted: Query?) -> Search {
   }
 }
 
+// Starts a search and fills `out` from it, leaving any matches that don't fit in `rest`, which has
+// to be empty. It's quicker than `start` for the queries that joins usually make.
+pub inline fn start_filling(image: Image, query: Query, edit out: Triples, edit rest: Search) {
+  if (query.subject, query.relation) is (some(subject), some(relation)) {
+    pair = image.layers.find_pair(subject, relation) else return
+    facts = image.layers.fact_bounds.span(pair)
+    if facts.size() == 1 and out.room() > 0 {
+      object = u32(image.layers.objects.at(facts.start))
+      if (query.object else object) == object { out.push(Triple { subject, relation, object }) }
+      return
+    }
+  }
+
+  rest = start(image, query)
+  if rest.remaining > 0 { rest.fill(image, edit out) }
+}
+
+// Starts to fetch what a search will read first.
+pub inline fn prefetch(image: Image, query: Query) {
+  if query.subject is some(subject) {
+    image.layers.prefetch_subjects(Span { start: subject, end: subject + 1 }, true)
+  } else if query.object is some(object) {
+    image.by_object.prefetch(Span { start: object, end: object + 1 }, true)
+  }
+}
+
+// Starts to fetch what a search will read next. Call it a while after `prefetch`.
+pub inline fn prefetch_more(image: Image, query: Query) {
+  if (query.subject, query.object) is (none, some(object)) {
+    image.by_object.prefetch_relations(image.layers, object)
+  }
+}
+
 inline fn forward(place: Place, end: Int) -> Search {
   Search { remaining: end - place.fact, walk: :forward(place) }
 }
@@ -141,13 +174,6 @@ pub simd fn Search.fill(edit self, image: Image, edit out: Triples) {
       for edit triple in found { triple = walk.step(image) }
     }
   }
-}
-
-pub fn Search.next(edit self, image: Image) -> Triple? {
-  var one = Triples.new()
-  _ = one.grow_by(triples.capacity - 1)
-  @fill(image, edit one)
-  if one.room() == 0 { one.at(triples.capacity - 1) } else { none }
 }
 
 simd fn Backward.fill(edit self, image: Image, edit found: [Triple]) {

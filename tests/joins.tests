@@ -92,3 +92,19 @@ test "joins over long lists agree with the plain version" {
   ])
   check_join(store, rows, Pattern { relation: "relation 2" }, Pattern {}, [link])
 }
+
+test "joins with many results for each starting fact, or hardly any" {
+  rows = skewed_rows(9, 400)
+  bytes = image_of(rows)
+  store = factstore.open(bytes)
+  links: List<(Role, Role)> = each(
+    [],
+    [(:subject, :subject)],
+    [(:subject, :object), (:object, :subject)],
+    [(:subject, :subject), (:relation, :relation), (:object, :object)],
+    [(:subject, :subject), (:object, :subject)],
+  )
+
+  other = if links.is_empty() { Pattern { relation: "relation 5" } } else { Pattern {} }
+  check_join(store, rows, Pattern { relation: "relation 0" }, other, links)
+}
