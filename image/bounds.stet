@@ -12,6 +12,7 @@ import hint
 import leb128
 import ./bit_string { BitString }
 import ./damage { Damaged, insist }
+import ./packed
 import ./ramp { Ramp }
 import ./span { Span }
 
@@ -91,6 +92,11 @@ simd fn sample_starts(words: [u8], step_bits: StepBits, item_count: u32) -> List
   samples
 }
 
+// Returns how many bytes the boundaries of some items take, including their header.
+pub fn full_size(item_count: Size) -> Int {
+  packed.varint_size(item_count) + item_count.ceil_div(64) * 8
+}
+
 // Returns 1 if the item is the last of its list, and otherwise 0.
 pub inline fn Bounds.end_bit(self, item: Int) -> Int { Int((@words[item >> 3] >> (item & 7)) & 1) }
 
@@ -152,12 +158,14 @@ pub const usual_error = 16
 
 // Starts to fetch what `span` will read for a few lists, and returns about where their items are.
 pub inline fn Bounds.prefetch(self, lists: Span) -> Span {
-  @samples.prefetch(lists.start >> @step_bits)
+  @prefetch_sample(lists.start)
   items = Span { start: @starts.guess(lists.start), end: @starts.guess(lists.end) }
   @words.prefetch((items.start >> 3) - 8)
   @words.prefetch((items.end >> 3) + 12)
   items
 }
+
+pub inline fn Bounds.prefetch_sample(self, list: Int) { @samples.prefetch(list >> @step_bits) }
 
 // Starts to fetch what `list_of` will read.
 pub inline fn Bounds.prefetch_item(self, item: Int) {

@@ -14,7 +14,7 @@ import parallel
 import xxh
 import ./damage { Damaged, insist }
 import ./groups { Groups }
-import ./name_list { NameList, copy_name, is_same_name }
+import ./name_list { NameList, copy_name, is_before, is_same_name }
 import ./bit_string { BitString, Width }
 import ./parts { PartSize }
 import ./packed { Packed }
@@ -142,28 +142,48 @@ pub fn read(edit input: Cursor) -> Dictionary {
   Dictionary { size, buckets, offsets, text, rough_offsets }
 }
 
-// Refuses a dictionary unless each name can be read, and is where a lookup would find it.
-pub fn Dictionary.check(self) fails Damaged {
+// Refuses a dictionary unless each name can be read, and is where a lookup would find it. Returns
+// the `size_bit`s of all its names.
+pub fn Dictionary.check(self, part_size: PartSize = parts.usual_size) -> ignorable u64
+    fails Damaged {
   insist(@buckets.rises_to(@size) and @offsets.rises_to(@text.size))
-  for number in 0..@size { insist(@text.is_boundary(@offsets.at(number))) }
-
-  bucket_count = @buckets.size - 1
-  for bucket in 0..bucket_count {
-    first = @buckets.at(bucket)
-    for number in first..@buckets.at(bucket + 1) {
-      insist(bucket_of(@name(number), bucket_count) == bucket)
-      insist(number == first or @name(number - 1) < @name(number))
-    }
+  cuts = parts.cuts(@buckets.size - 1, part_size.ceil_div(16))
+  var sizes = u64(0)
+  for found in parallel.filled_by(cuts.size - 1, k => @check_buckets(cuts[k], cuts[k + 1])) {
+    sizes |= found
   }
+
+  sizes
 }
 
-// Names are in the order of their hashes, so this reads both dictionaries from start to end.
-pub fn Dictionary.overlaps(self, other: Dictionary) -> Bool {
-  for number in 0..@size {
-    if other.number(@name(number)) is not none { return true }
+simd fn Dictionary.check_buckets(self, start: Int, end: Int) -> u64 fails Damaged {
+  var sizes = u64(0), before = Span { start: 0, end: 0 }
+  for number in @buckets.at(start)..@buckets.at(end) {
+    span = @offsets.span_at(number)
+    bucket = @candidates(hash_of(@text.bytes[span.start..span.end]))
+    insist(@text.is_boundary(span.start) and bucket.start <= number < bucket.end)
+    insist((number == bucket.start) | is_before(@text, before, span))
+    sizes |= size_bit(span.size())
+    before = span
   }
 
-  false
+  sizes
+}
+
+// Both dictionaries have to be sound, and `other_sizes` has to be what the other's check returned.
+// Names are in the order of their hashes, so this reads both from start to end.
+pub fn Dictionary.overlaps(self, other: Dictionary, other_sizes: u64, part_size: PartSize) -> Bool {
+  cuts = parts.cuts(@size, part_size)
+  parallel
+    .filled_by(cuts.size - 1, k => {
+      for number in cuts[k]..cuts[k + 1] {
+        name = @name(number)
+        if other_sizes & size_bit(name.size) != 0 and other.number(name) is not none { return true }
+      }
+
+      false
+    })
+    .has(true)
 }
 
 pub inline fn Dictionary.name(self, number: Int) -> Str {

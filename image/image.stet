@@ -16,8 +16,7 @@ import ./dictionary { Dictionary }
 import ./layers { Layers }
 import ./nodes { Nodes }
 import ./object_index { ObjectIndex }
-import ./object_writer { ObjectWriter }
-import ./parts
+import ./parts { PartSize }
 import ./relation_index { RelationIndex }
 
 const magic = "FACT"
@@ -71,14 +70,14 @@ fn read_parts(bytes: [u8]) -> Image {
 }
 
 // Refuses an image unless it has all that a search relies on.
-pub fn Image.check(self) fails Damaged {
-  @nodes.check()
-  @relations.check()
-  @layers.check(@nodes.subject_count(), @relations.size, @nodes.object_count())
+pub fn Image.check(self, part_size: PartSize = parts.usual_size) fails Damaged {
+  @nodes.check(part_size)
+  @relations.check(part_size)
+  @layers.check(@nodes.subject_count(), @relations.size, @nodes.object_count(), part_size)
 
-  // The indexes follow from the layers, so the surest check is to make them again.
+  // The relation index is quick to make, so the surest check is to make it again.
   var expected = List<u8>()
-  relation_index.put(edit expected, @layers, @relations.size, parts.usual_size)
-  ObjectWriter.new(@layers, @nodes.object_count(), parts.usual_size).put(edit expected)
-  insist(expected == @index_bytes)
+  relation_index.put(edit expected, @layers, @relations.size, part_size)
+  insist(@index_bytes.starts_with(expected))
+  @by_object.check(@layers, @nodes.object_count(), @index_bytes.size - expected.size, part_size)
 }

@@ -11,9 +11,11 @@
 // A pair or a fact is known by its position in its layer.
 
 import cursor { Cursor }
+import parallel
 import ./bounds { Bounds }
 import ./damage { Damaged, insist }
 import ./packed { Packed }
+import ./parts { PartSize }
 import ./span { Span }
 
 // A fact as numbers. Each of its three parts is numbered from 0.
@@ -37,24 +39,45 @@ pub fn read(edit input: Cursor) -> Layers {
 }
 
 // Refuses the layers unless they use exactly the numbers that have names, and hold no fact twice.
-pub fn Layers.check(self, subject_count: Size, relation_count: Size, object_count: Size)
-    fails Damaged {
+pub fn Layers.check(
+  self,
+  subject_count: Size,
+  relation_count: Size,
+  object_count: Size,
+  part_size: PartSize,
+) fails Damaged {
   insist(@pair_bounds.list_count == subject_count)
-  check_layer(@pair_bounds, @relations, relation_count)
-  check_layer(@fact_bounds, @objects, object_count)
+  check_layer(@pair_bounds, @relations, relation_count, part_size)
+  check_layer(@fact_bounds, @objects, object_count, part_size)
 }
 
 // Each list has to rise, and the lists together have to have every number below the limit.
-fn check_layer(lists: Bounds, items: Packed, limit: Size) fails Damaged {
-  var seen = List.filled(limit.ceil_div(64), u64(0)), lowest_allowed = 0
-  for i in 0..items.size {
-    item = items.at(i)
-    insist(lowest_allowed <= item < limit)
-    seen[item >> 6] |= u64(1) << (item & 63)
-    lowest_allowed = if lists.end_bit(i) == 1 { 0 } else { item + 1 }
+fn check_layer(lists: Bounds, items: Packed, limit: Size, part_size: PartSize) fails Damaged {
+  // Each part has a bit for every number, so there are only a few parts.
+  cuts = parts.cuts(items.size, max(part_size, items.size.ceil_div(8)))
+  var seen = List.filled(limit.ceil_div(64), u64(0))
+  for part in parallel.filled_by(
+    cuts.size - 1,
+    k => check_part(lists, items, limit, cuts[k], cuts[k + 1]),
+  ) {
+    for i, word in part { seen[i] |= word }
   }
 
   insist(seen.sum(word => word.count_ones()) == limit)
+}
+
+// Returns a bit for each number, which is set if the part has it.
+simd fn check_part(lists: Bounds, items: Packed, limit: Size, start: Int, end: Int) -> List<u64>
+    fails Damaged {
+  var seen = List.filled(limit.ceil_div(64), u64(0)), lowest_allowed = 0
+  for i in max(start - 1, 0)..end {
+    item = items.at(i)
+    insist(lowest_allowed <= item < limit)
+    seen[item >> 6] |= u64(1) << (item & 63)
+    lowest_allowed = (item + 1) & (lists.end_bit(i) - 1)  // That's 0 after a list's end.
+  }
+
+  seen
 }
 
 pub inline fn Layers.find_pair(self, subject: Int, relation: Int) -> Int? {

@@ -46,5 +46,10 @@ test "a list that repeats or falls, or a number that's unused or has no name, is
   bounds.put_parts(edit bytes, [bit_string.of_flags([0, 0, 1])])
   packed.put(edit bytes, 3, i => items[i])
   var input = cursor.new(bytes)
-  expect check_layer(bounds.read(edit input), packed.read(edit input), limit) fails :malformed
+  expect check_layer(
+    bounds.read(edit input),
+    packed.read(edit input),
+    limit,
+    each(1, 2, 3),
+  ) fails :malformed
 }

@@ -1,8 +1,8 @@
 // Names laid end to end, which takes far less memory than a list of Texts.
 
-const slack = 64
+import ./span { Span }
 
-// `bytes` has room to spare after the last name, which is at least `slack`.
+// `bytes` may have room to spare after the last name.
 pub type NameList { bytes: List<u8>, starts: List<Size> }
 
 pub fn NameList.new() -> NameList { NameList { bytes: [], starts: [0] } }
@@ -15,7 +15,7 @@ pub inline fn NameList.at(self, i: Int) -> [u8] { @bytes[@starts[i]..@starts[i +
 pub inline fn NameList.push(edit self, name: [u8]) {
   start = @text_size()
   end = start + name.size
-  if end + slack > @bytes.size { @make_room(end + slack) }
+  if end > @bytes.size { @make_room(end) }
   copy_name(edit @bytes[start..end], name)
   @starts.push(end)
 }
@@ -24,16 +24,21 @@ fn NameList.make_room(edit self, size: Size) { @bytes.grow_to(size + min(size, 4
 
 pub fn NameList.clear(edit self) { @starts.truncate(1) }
 
+const few_names = 12
+
 // Sorts the positions of distinct names by those names.
 pub simd fn NameList.sort(self, edit positions: [u32]) {
-  if positions.size > 12 { return positions.sort_with((a, b) => @at(a).less(@at(b))) }
+  if positions.size > few_names { return positions.sort_with((a, b) => @at(a).less(@at(b))) }
 
   // For a few names, comparing every two is quicker than branching on the results.
-  var ranks = [0; 12], unsorted = [u32(0); 12]
+  var ranks = [0; few_names]
+  var unsorted = [u32(0); few_names]
+  var spans = [Span { start: 0, end: 0 }; few_names]
   for i, position in positions {
+    spans[i] = Span { start: @starts[position], end: @starts[Int(position) + 1] }
     var rank = 0
     for j in 0..i {
-      is_after = Int(@is_before(positions[j], position))
+      is_after = Int(is_before(@bytes, spans[j], spans[i]))
       rank += is_after
       ranks[j] += 1 - is_after
     }
@@ -44,16 +49,21 @@ pub simd fn NameList.sort(self, edit positions: [u32]) {
   for i in 0..positions.size { positions[ranks[i]] = unsorted[i] }
 }
 
-inline fn NameList.is_before(self, i: Int, j: Int) -> Bool {
-  a = @bytes[@starts[i]..][..slack]
-  b = @bytes[@starts[j]..][..slack]
-  var differing = u64(0)
-  for k in 0..slack {
-    differing |= if a[k] != b[k] { u64(1) << k } else { 0 }
+// Compares two names in one text. Reading past their ends lets it compare 64 bytes at once.
+pub inline fn is_before(text: [u8], a: Span, b: Span) -> Bool {
+  if max(a.start, b.start) + 64 <= text.size {
+    first = text[a.start..a.start + 64]
+    second = text[b.start..b.start + 64]
+    var differing = u64(0)
+    for k in 0..64 {
+      differing |= if first[k] != second[k] { u64(1) << k } else { 0 }
+    }
+
+    at = differing.trailing_zeros()
+    if at < min(64, min(a.size(), b.size())) { return first[at] < second[at] }
   }
 
-  at = differing.trailing_zeros()
-  if at < min(slack, min(@size_at(i), @size_at(j))) { a[at] < b[at] } else { @at(i).less(@at(j)) }
+  text[a.start..a.end].less(text[b.start..b.end])
 }
 
 // Reading a name at random misses the cache twice. Call this, and a while later `prefetch_text`.

@@ -80,9 +80,13 @@ fn likely_sizes(own: Dictionary, rival: Dictionary) -> u64 {
 }
 
 // Refuses the dictionaries unless each is sound, and no name is in two of them.
-pub fn Nodes.check(self) fails Damaged {
-  for names in @dictionaries { names.check() }
-  for (a, b) in [(1, 0), (1, 2), (0, 2)] { insist(not @dictionaries[a].overlaps(@dictionaries[b])) }
+pub fn Nodes.check(self, part_size: PartSize = parts.usual_size) fails Damaged {
+  sizes = @dictionaries.map(names => names.check(part_size))
+  for (a, b) in [(0, 1), (0, 2), (1, 2)] {
+    if sizes[a] & sizes[b] == 0 { continue }
+    (small, large) = if @dictionaries[a].size < @dictionaries[b].size { (a, b) } else { (b, a) }
+    insist(not @dictionaries[small].overlaps(@dictionaries[large], sizes[large], part_size))
+  }
 }
 
 pub inline fn Nodes.first_object(self) -> Int { @first_nodes[1] }

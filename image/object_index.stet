@@ -6,9 +6,12 @@
 //   packed    the pair of each entry
 
 import cursor { Cursor }
+import parallel
 import ./bounds { Bounds }
+import ./damage { Damaged, insist }
 import ./layers { Layers }
 import ./packed { Packed }
+import ./parts { PartSize }
 import ./span { Span }
 
 // It's quicker to read this many entries' relations than to search them.
@@ -18,6 +21,54 @@ pub type ObjectIndex { bounds: Bounds, pub readonly pairs: Packed }
 
 pub fn read(edit input: Cursor) -> ObjectIndex {
   ObjectIndex { bounds: bounds.read(edit input), pairs: packed.read(edit input) }
+}
+
+// Refuses the index unless it's the one that a builder makes from these layers, which have to be
+// sound. If its entries are all facts, are in order and are as many as the facts, none is missing.
+pub fn ObjectIndex.check(
+  self,
+  layers: Layers,
+  object_count: Size,
+  byte_size: Int,
+  part_size: PartSize,
+) fails Damaged {
+  size = layers.objects.size
+  width = packed.width_for(layers.relations.size - 1)
+  insist(@bounds.list_count == object_count and @bounds.item_count == size and @pairs.size == size)
+  insist(@pairs.width == width and @pairs.is_padded_with_zeros())
+  insist(byte_size == bounds.full_size(size) + packed.full_size(size, width))
+
+  cuts = parts.cuts(size, part_size)
+  parallel.each_index(cuts.size - 1, k => @check_entries(layers, max(cuts[k] - 1, 0), cuts[k + 1]))
+}
+
+const prefetch_distance = 16
+
+simd fn ObjectIndex.check_entries(self, layers: Layers, start: Int, end: Int) fails Damaged {
+  pairs = @pairs.unpack(start, end)
+  var first_facts = List.filled(pairs.size, u32(0))
+  for i, pair in pairs {
+    insist(pair < layers.relations.size)
+    if pairs.get(i + prefetch_distance) is some(later) { layers.fact_bounds.prefetch_sample(later) }
+    first_facts[i] = u32(layers.fact_bounds.start_of(pair))
+  }
+
+  var object = @bounds.list_of(start), lowest_allowed = 0
+  for i, pair in pairs {
+    if i + prefetch_distance < pairs.size {
+      layers.relations.prefetch(pairs[i + prefetch_distance])
+      layers.objects.prefetch(first_facts[i + prefetch_distance])
+    }
+
+    key = (layers.relations.at(pair) << 32) | Int(pair)
+    insist(key >= lowest_allowed)
+    insist(
+      layers.objects.at(first_facts[i]) == object or layers.find_fact(pair, object) is not none
+    )
+    ends_object = @bounds.end_bit(start + i)
+    lowest_allowed = (key + 1) & (ends_object - 1)  // That's 0 after an object's last entry.
+    object += ends_object
+  }
 }
 
 // Starts to fetch the boundaries of a few objects' entries, and perhaps the entries too.

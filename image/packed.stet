@@ -64,8 +64,10 @@ pub fn read(edit input: Cursor) -> Packed {
 
 // Returns how many bytes a list takes, including its header.
 pub fn full_size(size: Size, width: Width) -> Int {
-  width_for(size).ceil_div(7) + 1 + stored_size(size, width)
+  varint_size(size) + 1 + stored_size(size, width)
 }
+
+pub fn varint_size(number: Size) -> Int { width_for(number).ceil_div(7) }
 
 fn stored_size(size: Size, width: Width) -> Int { (size * width + 7) / 8 + spare_bytes }
 
@@ -114,11 +116,17 @@ pub simd fn Packed.unpack(self, start: Int, end: Int) -> List<u32> {
   List.filled_by(end - start, i => u32(@at(start + i)))
 }
 
+pub fn Packed.is_padded_with_zeros(self) -> Bool {
+  @bits_from(@size * @width) == 0 and @bytes[@bytes.size - 1] == 0
+}
+
 // Whether the numbers go from 0 to `end` and never fall, as the starts of consecutive parts do.
-pub fn Packed.rises_to(self, end: Size) -> Bool {
+pub simd fn Packed.rises_to(self, end: Size) -> Bool {
   if @size == 0 or @at(0) != 0 or @at(@size - 1) != end { return false }
+  var previous = 0
   for i in 1..@size {
-    if @at(i) < @at(i - 1) { return false }
+    number = @at(i)
+    if number < replace(edit previous, number) { return false }
   }
 
   true
