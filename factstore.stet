@@ -74,7 +74,7 @@ pub type Matches { image: read Image, remaining: Size, search: Search, queue: Na
 pub fn Matches.count(self) -> Size { @remaining }
 
 pub Matches is Iterator {
-  fn next(edit self) -> Fact? {
+  inline fn next(edit self) -> Fact? {
     claim (result is none) == ((old self).count() == 0)
     claim @count() == max((old self).count() - 1, 0)
     claim never allocates
@@ -121,7 +121,7 @@ pub fn Join.count(self) -> Int {
 }
 
 pub Join is Iterator {
-  fn next(edit self) -> (Fact, Fact)? {
+  inline fn next(edit self) -> (Fact, Fact)? {
     claim never allocates
 
     if @starters.is_low() and not @joiner.is_finished() {

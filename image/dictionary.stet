@@ -193,11 +193,24 @@ pub inline fn Dictionary.name(self, number: Int) -> Str {
 
 pub inline fn Dictionary.prefetch_offset(self, number: Int) { @offsets.prefetch(number) }
 
-// Slicing a name reads the byte after it too.
-pub inline fn Dictionary.prefetch_text(self, number: Int) {
+// Returns where a name is in the text, and starts to fetch it.
+pub inline fn Dictionary.locate(self, number: Int) -> Span {
   span = @offsets.span_at(number)
   @text.bytes.prefetch(span.start)
-  @text.bytes.prefetch(span.end)
+  @text.bytes.prefetch(span.end)  // Slicing a name reads the byte after it too.
+  span
+}
+
+pub inline fn Dictionary.name_at(self, span: Span) -> Str { @text[span.start..span.end] }
+
+// Returns every name, or none if the offsets aren't sound.
+pub fn Dictionary.all_names(self) -> List<Str>? {
+  var names = List<Str>()
+  for number in 0..@size {
+    names.push(try @text.slice(try @offsets.get(number), try @offsets.get(number + 1)))
+  }
+
+  names
 }
 
 pub inline fn Dictionary.number(self, name: Str) -> Int? {

@@ -23,10 +23,13 @@ const magic = "FACT"
 const version: u8 = 1
 const header_size = magic.size + 1
 const checksum_size = 4
+const few_relations = 4096
 
 pub data Image {
   nodes: Nodes,
   relations: Dictionary,
+  // The same names ready to lend, or nothing if there are more than `few_relations`.
+  relation_names: List<Str>,
   layers: Layers,
   by_relation: RelationIndex,
   by_object: ObjectIndex,
@@ -61,12 +64,26 @@ fn read_parts(bytes: [u8]) -> Image {
   var input = cursor.new(bytes)
   node_names = nodes.read(edit input)
   relations = dictionary.read(edit input)
+  relation_names: List<Str> = if relations.size > few_relations {
+    []
+  } else {
+    relations.all_names() else fail Damaged.malformed
+  }
+
   stored = layers.read(edit input)
   index_bytes = input.rest
   by_relation = relation_index.read(edit input)
   by_object = object_index.read(edit input)
   insist(input.is_at_end())
-  Image { nodes: node_names, relations, layers: stored, by_relation, by_object, index_bytes }
+  Image {
+    nodes: node_names,
+    relations,
+    relation_names,
+    layers: stored,
+    by_relation,
+    by_object,
+    index_bytes,
+  }
 }
 
 // Refuses an image unless it has all that a search relies on.

@@ -4,6 +4,7 @@
 import ./image { Image }
 import ./layers { Triple }
 import ./naming
+import ./nodes { Location }
 import ./triples { Triples }
 
 // A fact's names are borrowed from the image.
@@ -13,10 +14,16 @@ pub data Fact { subject: Str, relation: Str, object: Str }
 const offset_distance = 20
 const text_distance = 10
 
+const ring_size = 16
+
 pub type NameQueue {
   image: read Image,
   facts: Triples,
   front: Int where 0 <= it <= triples.capacity,
+  // Where the names of the first few facts are. The front fact's are at `ring_front`.
+  subjects: [Location; ring_size],
+  objects: [Location; ring_size],
+  ring_front: Int where 0 <= it < ring_size,
   // The fact that left last. The next one often shares some of its names.
   last: Triple,
   last_names: Fact,
@@ -30,6 +37,9 @@ pub inline fn NameQueue.new(image: Image) -> NameQueue {
     image,
     facts: Triples.new(),
     front: 0,
+    subjects: [Location {}; ring_size],
+    objects: [Location {}; ring_size],
+    ring_front: 0,
     last: Triple { subject: unused, relation: unused, object: unused },
     last_names: Fact { subject: "", relation: "", object: "" },
   }
@@ -38,54 +48,53 @@ pub inline fn NameQueue.new(image: Image) -> NameQueue {
 pub inline fn NameQueue.count(self) -> Int { @facts.size - @front }
 pub inline fn NameQueue.is_low(self) -> Bool { @count() <= offset_distance }
 
-// Lets `fill` add facts. Call it whenever the queue is low and there are more.
+// Lets `fill` add facts. It has to be called whenever the queue is low and there are more, and has
+// to add all that fit, since `pop` only locates a fact's names as it passes `text_distance`.
 pub inline fn NameQueue.refill(edit self, fill: fn(edit Triples)) {
   was_empty = @count() == 0
   @facts.remove_first(@front)
   @front = 0
   fill(edit @facts)
-  if was_empty {
-    for i in 0..min(@facts.size, offset_distance) {
-      @each_new_node(i, node => @image.nodes.prefetch_offset(node))
-    }
+  if not was_empty { return }
+  for i in 0..min(@facts.size, offset_distance) { @prefetch_offsets(@facts.at(i), @before(i)) }
+  for i in 0..min(@facts.size, ring_size) { @locate(i, @facts.at(i), @before(i)) }
+}
 
-    for i in 0..min(@facts.size, offset_distance) {
-      @each_new_node(i, node => @image.nodes.prefetch_text(node))
-    }
-  }
+inline fn NameQueue.before(self, i: Int) -> Triple {
+  if i == 0 { @last } else { @facts.at(i - 1) }
 }
 
 pub inline fn NameQueue.pop(edit self) -> Fact {
-  if @front + offset_distance < @facts.size {
-    @each_new_node(@front + offset_distance, node => @image.nodes.prefetch_offset(node))
-  }
-
-  if @front + text_distance < @facts.size {
-    @each_new_node(@front + text_distance, node => @image.nodes.prefetch_text(node))
-  }
+  (near, far) = (@front + text_distance, @front + offset_distance)
+  if far < @facts.size { @prefetch_offsets(@facts.at(far), @facts.at(far - 1)) }
+  if near < @facts.size { @locate(text_distance, @facts.at(near), @facts.at(near - 1)) }
 
   fact = @facts.at(@front)
-  @front += 1
   if fact.subject != @last.subject {
-    @last_names.subject = naming.name(@image, :subject, fact.subject)
-  }
-
-  if fact.relation != @last.relation {
-    @last_names.relation = naming.name(@image, :relation, fact.relation)
+    @last_names.subject = @image.nodes.name_at(@subjects[@ring_front])
   }
 
   if fact.object != @last.object {
-    @last_names.object = naming.name(@image, :object, fact.object)
+    @last_names.object = @image.nodes.name_at(@objects[@ring_front])
   }
 
+  @last_names.relation = naming.name(@image, :relation, fact.relation)
   @last = fact
+  @front += 1
+  @ring_front = (@ring_front + 1) % ring_size
   @last_names
 }
 
-// Visits a fact's subject and object, unless the fact before it has the same one.
-inline fn NameQueue.each_new_node(self, i: Int, visit: fn(Int)) {
-  fact = @facts.at(i)
-  before = if i == 0 { @last } else { @facts.at(i - 1) }
-  if fact.subject != before.subject { visit(fact.subject) }
-  if fact.object != before.object { visit(@image.nodes.first_object() + fact.object) }
+inline fn NameQueue.prefetch_offsets(self, fact: Triple, before: Triple) {
+  names = @image.nodes
+  if fact.subject != before.subject { names.prefetch_offset(fact.subject) }
+  if fact.object != before.object { names.prefetch_offset(names.first_object() + fact.object) }
+}
+
+inline fn NameQueue.locate(edit self, distance: Size, fact: Triple, before: Triple) {
+  slot = (@ring_front + distance) % ring_size
+  if fact.subject != before.subject { @subjects[slot] = @image.nodes.locate(fact.subject) }
+  if fact.object != before.object {
+    @objects[slot] = @image.nodes.locate(@image.nodes.first_object() + fact.object)
+  }
 }

@@ -68,7 +68,11 @@ pub simd fn query(
 pub inline fn name(image: Image, role: Role, number: u32) -> Str {
   match role {
     :subject => image.nodes.name(number)
-    :relation => image.relations.name(number)
+    :relation => if number < image.relation_names.size {
+      image.relation_names[number]
+    } else {
+      image.relations.name(number)
+    }
     :object => image.nodes.name(image.nodes.first_object() + number)
   }
 }

@@ -15,10 +15,13 @@ import ./span { Span }
 
 pub type Use = only_subject | shared | only_object
 
+type Node = Int where 0 <= it <= 1 << 57
+type Home = Int where 0 <= it < 3
+
 // The arrays have an item for each Use.
 pub type Nodes {
   dictionaries: [Dictionary; 3],
-  first_nodes: [Int; 3],
+  first_nodes: [Node; 3],
   // Which sizes of name are likely to be in a dictionary, and which in the shared one instead.
   likely_sizes: [(u64, u64); 3],
 }
@@ -98,18 +101,26 @@ pub inline fn Nodes.name(self, node: Int) -> Str {
   @dictionaries[home].name(node - @first_nodes[home])
 }
 
-// Reading a name at random misses the cache twice. Call this, and a while later `prefetch_text`.
+// Reading a name at random misses the cache twice. Call this, and a while later `locate`.
 pub inline fn Nodes.prefetch_offset(self, node: Int) {
   home = @home(node)
   @dictionaries[home].prefetch_offset(node - @first_nodes[home])
 }
 
-pub inline fn Nodes.prefetch_text(self, node: Int) {
+// Which dictionary has a name, and where it is in that one's text.
+pub data Location { home: Home = 0, span: Span = Span { start: 0, end: 0 } }
+
+// Finds a name, and starts to fetch it.
+pub inline fn Nodes.locate(self, node: Int) -> Location {
   home = @home(node)
-  @dictionaries[home].prefetch_text(node - @first_nodes[home])
+  Location { home, span: @dictionaries[home].locate(node - @first_nodes[home]) }
 }
 
-inline fn Nodes.home(self, node: Int) -> Int {
+pub inline fn Nodes.name_at(self, location: Location) -> Str {
+  @dictionaries[location.home].name_at(location.span)
+}
+
+inline fn Nodes.home(self, node: Int) -> Home {
   Int(node >= @first_object()) + Int(node >= @subject_count())
 }
 

@@ -23,7 +23,7 @@ pub type Packed {
   per_load: Int where 1 <= it <= max_width,
   low_bits: u64,
   bytes: [u8],
-}
+} where size * width + 64 <= bytes.size * 8
 
 // Appends a list of `size` numbers. It asks for each of them twice.
 pub fn put(edit out: List<u8>, size: Size, number_at: fn(Int) -> Size) {
@@ -79,7 +79,8 @@ pub inline fn Packed.at(self, i: Int) -> Int {
 
 // Returns a number and the next one.
 pub inline fn Packed.span_at(self, i: Int) -> Span {
-  require 0 <= i < @size - 1
+  require 0 <= i < @size
+  require i + 1 < @size
 
   first = @bits_from(i * @width)
   second = if @per_load >= 2 { first >> @width } else { @bits_from((i + 1) * @width) }
