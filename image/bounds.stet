@@ -165,6 +165,9 @@ pub inline fn Bounds.prefetch(self, lists: Span) -> Span {
   items
 }
 
+// Starts to fetch what `prefetch` will read for lists near this one.
+pub inline fn Bounds.prefetch_guess(self, list: Int) { @starts.prefetch_near(list) }
+
 pub inline fn Bounds.prefetch_sample(self, list: Int) { @samples.prefetch(list >> @step_bits) }
 
 // Starts to fetch what `list_of` will read.

@@ -193,6 +193,13 @@ pub inline fn Dictionary.name(self, number: Int) -> Str {
 
 pub inline fn Dictionary.prefetch_offset(self, number: Int) { @offsets.prefetch(number) }
 
+pub inline fn Dictionary.prefetch_name(self, number: Int) {
+  @offsets.prefetch(number)
+  start = @rough_offsets.guess(number)
+  @text.bytes.prefetch(start - 8)
+  @text.bytes.prefetch(start + 48)
+}
+
 // Returns where a name is in the text, and starts to fetch it.
 pub inline fn Dictionary.locate(self, number: Int) -> Span {
   span = @offsets.span_at(number)
@@ -218,7 +225,13 @@ pub inline fn Dictionary.number(self, name: Str) -> Int? {
 }
 
 // A lookup can also be made in steps, so that it waits for memory at the same time as other work.
-pub inline fn Dictionary.prefetch_bucket(self, hash: u64) { @buckets.prefetch(@bucket(hash)) }
+// This first one returns roughly what the name's number will be.
+pub inline fn Dictionary.prefetch_bucket(self, hash: u64) -> Int {
+  @buckets.prefetch(@bucket(hash))
+  roughly = Int(hash.mul_high(u64(@size)))
+  @rough_offsets.prefetch_near(roughly)
+  roughly
+}
 
 // Returns the numbers of the names in a hash's bucket.
 pub inline fn Dictionary.candidates(self, hash: u64) -> Span { @buckets.span_at(@bucket(hash)) }

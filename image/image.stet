@@ -14,6 +14,7 @@ import cursor
 import ./damage { Damaged, insist }
 import ./dictionary { Dictionary }
 import ./layers { Layers }
+import ./name_cache { NameCache }
 import ./nodes { Nodes }
 import ./object_index { ObjectIndex }
 import ./parts { PartSize }
@@ -23,13 +24,11 @@ const magic = "FACT"
 const version: u8 = 1
 const header_size = magic.size + 1
 const checksum_size = 4
-const few_relations = 4096
 
 pub data Image {
   nodes: Nodes,
   relations: Dictionary,
-  // The same names ready to lend, or nothing if there are more than `few_relations`.
-  relation_names: List<Str>,
+  cached_relations: NameCache,
   layers: Layers,
   by_relation: RelationIndex,
   by_object: ObjectIndex,
@@ -64,12 +63,7 @@ fn read_parts(bytes: [u8]) -> Image {
   var input = cursor.new(bytes)
   node_names = nodes.read(edit input)
   relations = dictionary.read(edit input)
-  relation_names: List<Str> = if relations.size > few_relations {
-    []
-  } else {
-    relations.all_names() else fail Damaged.malformed
-  }
-
+  cached_relations = NameCache.new(relations)
   stored = layers.read(edit input)
   index_bytes = input.rest
   by_relation = relation_index.read(edit input)
@@ -78,7 +72,7 @@ fn read_parts(bytes: [u8]) -> Image {
   Image {
     nodes: node_names,
     relations,
-    relation_names,
+    cached_relations,
     layers: stored,
     by_relation,
     by_object,

@@ -56,7 +56,10 @@ pub inline fn NameQueue.refill(edit self, fill: fn(edit Triples)) {
   @front = 0
   fill(edit @facts)
   if not was_empty { return }
-  for i in 0..min(@facts.size, offset_distance) { @prefetch_offsets(@facts.at(i), @before(i)) }
+  for i in 0..min(@facts.size, offset_distance) {
+    @each_new_node(@facts.at(i), @before(i), node => @image.nodes.prefetch_name(node))
+  }
+
   for i in 0..min(@facts.size, ring_size) { @locate(i, @facts.at(i), @before(i)) }
 }
 
@@ -66,7 +69,10 @@ inline fn NameQueue.before(self, i: Int) -> Triple {
 
 pub inline fn NameQueue.pop(edit self) -> Fact {
   (near, far) = (@front + text_distance, @front + offset_distance)
-  if far < @facts.size { @prefetch_offsets(@facts.at(far), @facts.at(far - 1)) }
+  if far < @facts.size {
+    @each_new_node(@facts.at(far), @facts.at(far - 1), node => @image.nodes.prefetch_offset(node))
+  }
+
   if near < @facts.size { @locate(text_distance, @facts.at(near), @facts.at(near - 1)) }
 
   fact = @facts.at(@front)
@@ -85,10 +91,9 @@ pub inline fn NameQueue.pop(edit self) -> Fact {
   @last_names
 }
 
-inline fn NameQueue.prefetch_offsets(self, fact: Triple, before: Triple) {
-  names = @image.nodes
-  if fact.subject != before.subject { names.prefetch_offset(fact.subject) }
-  if fact.object != before.object { names.prefetch_offset(names.first_object() + fact.object) }
+inline fn NameQueue.each_new_node(self, fact: Triple, before: Triple, visit: fn(Int)) {
+  if fact.subject != before.subject { visit(fact.subject) }
+  if fact.object != before.object { visit(@image.nodes.first_object() + fact.object) }
 }
 
 inline fn NameQueue.locate(edit self, distance: Size, fact: Triple, before: Triple) {

@@ -1,6 +1,5 @@
 // Turns the names in a fact into the numbers that the layers use, and back.
 
-import ./dictionary
 import ./image { Image }
 import ./nodes { Lookup }
 
@@ -20,19 +19,24 @@ pub simd fn query(
 ) -> Query? {
   nodes = image.nodes
   subject_lookup: Lookup? = if subject is some(given) {
-    nodes.start_lookup(given, :only_subject)
+    nodes.start_lookup(given, :only_subject, node => image.layers.pair_bounds.prefetch_guess(node))
   } else {
     none
   }
 
   object_lookup: Lookup? = if object is some(given) {
-    nodes.start_lookup(given, :only_object)
+    nodes.start_lookup(given, :only_object, node => {
+      if subject is none { image.by_object.prefetch_guess(node - nodes.first_object()) }
+    })
   } else {
     none
   }
 
   var found = Query { subject: none, relation: none, object: none }
-  relation_hash = if relation is some(given) { dictionary.hash_of(given) } else { 0 }
+  if relation is some(given) {
+    found.relation = image.cached_relations.number(given) else try number(image, :relation, given)
+  }
+
   if subject_lookup is some(lookup) {
     reads_facts = will_list or relation is not none or object is not none
     nodes.prefetch_candidates(
@@ -52,11 +56,6 @@ pub simd fn query(
     })
   }
 
-  if relation is some(given) {
-    found.relation =
-      u32(try image.relations.number_among(image.relations.candidates(relation_hash), given))
-  }
-
   if subject_lookup is some(lookup) { found.subject = u32(try nodes.finish_lookup(lookup)) }
   if object_lookup is some(lookup) {
     found.object = u32((try nodes.finish_lookup(lookup)) - nodes.first_object())
@@ -68,11 +67,7 @@ pub simd fn query(
 pub inline fn name(image: Image, role: Role, number: u32) -> Str {
   match role {
     :subject => image.nodes.name(number)
-    :relation => if number < image.relation_names.size {
-      image.relation_names[number]
-    } else {
-      image.relations.name(number)
-    }
+    :relation => image.cached_relations.name(number) else image.relations.name(number)
     :object => image.nodes.name(image.nodes.first_object() + number)
   }
 }

@@ -107,6 +107,12 @@ pub inline fn Nodes.prefetch_offset(self, node: Int) {
   @dictionaries[home].prefetch_offset(node - @first_nodes[home])
 }
 
+// Starts to fetch a name's offset and its likely text together, for when there's no time to wait.
+pub inline fn Nodes.prefetch_name(self, node: Int) {
+  home = @home(node)
+  @dictionaries[home].prefetch_name(node - @first_nodes[home])
+}
+
 // Which dictionary has a name, and where it is in that one's text.
 pub data Location { home: Home = 0, span: Span = Span { start: 0, end: 0 } }
 
@@ -129,7 +135,9 @@ inline fn Nodes.home(self, node: Int) -> Home {
 // tried first.
 pub type Lookup { name: Str, hash: u64, first: Use, second: Use, are_both_likely: Bool }
 
-pub inline fn Nodes.start_lookup(self, name: Str, own: Use) -> Lookup {
+// Names are in the order of their hashes, so `prefetch_near` is given a node that's close to the
+// name's.
+pub inline fn Nodes.start_lookup(self, name: Str, own: Use, prefetch_near: fn(Int)) -> Lookup {
   from name
 
   hash = dictionary.hash_of(name)
@@ -141,8 +149,11 @@ pub inline fn Nodes.start_lookup(self, name: Str, own: Use) -> Lookup {
   }
 
   are_both_likely = own_sizes & shared_sizes & size_bit(name.size) != 0
-  @dictionaries[Int(first)].prefetch_bucket(hash)
-  if are_both_likely { @dictionaries[Int(second)].prefetch_bucket(hash) }
+  prefetch_near(@first_nodes[Int(first)] + @dictionaries[Int(first)].prefetch_bucket(hash))
+  if are_both_likely {
+    prefetch_near(@first_nodes[Int(second)] + @dictionaries[Int(second)].prefetch_bucket(hash))
+  }
+
   Lookup { name, hash, first, second, are_both_likely }
 }
 
@@ -169,5 +180,10 @@ pub inline fn Nodes.finish_lookup(self, lookup: Lookup) -> Int? {
   none
 }
 
-pub fn Nodes.subject(self, name: Str) -> Int? { @finish_lookup(@start_lookup(name, :only_subject)) }
-pub fn Nodes.object(self, name: Str) -> Int? { @finish_lookup(@start_lookup(name, :only_object)) }
+pub fn Nodes.subject(self, name: Str) -> Int? {
+  @finish_lookup(@start_lookup(name, :only_subject, _ => {}))
+}
+
+pub fn Nodes.object(self, name: Str) -> Int? {
+  @finish_lookup(@start_lookup(name, :only_object, _ => {}))
+}

@@ -71,6 +71,8 @@ simd fn ObjectIndex.check_entries(self, layers: Layers, start: Int, end: Int) fa
   }
 }
 
+pub inline fn ObjectIndex.prefetch_guess(self, object: Int) { @bounds.prefetch_guess(object) }
+
 // Starts to fetch the boundaries of a few objects' entries, and perhaps the entries too.
 pub inline fn ObjectIndex.prefetch(self, objects: Span, with_entries: Bool) {
   entries = @bounds.prefetch(objects)

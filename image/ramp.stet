@@ -22,6 +22,11 @@ pub inline fn Ramp.guess(self, i: Int) -> Int {
   before + (((after - before) * (i & ((1 << @step_bits) - 1))) >> @step_bits)
 }
 
+pub inline fn Ramp.prefetch_near(self, i: Int) {
+  @points.prefetch((i >> @step_bits) - 3)
+  @points.prefetch((i >> @step_bits) + 5)
+}
+
 test "guesses lie on lines between the points, and never pass the last number" {
   squares = Ramp.new(9, 2, i => i * i)
   expect List.filled_by(10, i => squares.guess(i)) == [0, 4, 8, 12, 16, 28, 40, 52, 64, 68]

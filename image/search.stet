@@ -27,6 +27,9 @@ type Tries = facts | pairs | entries
 
 const few_facts = 48
 
+// How far ahead the objects are fetched on a walk along a relation.
+const facts_ahead = 1024
+
 pub fn empty() -> Search {
   Search { remaining: 0, walk: :forward(Place { subject: 0, pair: 0, fact: 0 }) }
 }
@@ -204,7 +207,7 @@ simd fn Backward.fill(edit self, image: Image, edit found: [Triple]) {
 simd fn AlongRelation.fill(edit self, image: Image, edit found: [Triple]) {
   Image { layers: stored, by_relation: index, .. } = image
 
-  // The processor can follow a common relation through the layers by itself, but not a rare one.
+  // A rare relation's pairs are far apart, so each would miss the cache.
   if index.fact_count(@relation) < stored.objects.size / 32 {
     var scout = copy @pairs
     for _ in 0..found.size {
@@ -221,11 +224,14 @@ simd fn AlongRelation.fill(edit self, image: Image, edit found: [Triple]) {
       fact = stored.fact_bounds.start_of(pair)
     }
 
-    triple = Triple { subject, relation: @relation, object: u32(stored.objects.at(fact)) }
+    triple = Triple { subject, relation: @relation, object: u32(fact) }
+    stored.objects.prefetch(fact + facts_ahead)
     is_pair_over = stored.fact_bounds.end_bit(fact) == 1
     fact += 1
   }
 
+  // Until here, each object is only its position.
+  for edit triple in found { triple.object = u32(stored.objects.at(triple.object)) }
   (@pairs, @subject) = (pairs, subject)
   @fact = if is_pair_over { none } else { fact }
 }

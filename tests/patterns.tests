@@ -59,3 +59,13 @@ test "long and short lists agree with the plain version" {
     for pattern in patterns_of(rows[i]) + patterns_of(mixed) { check_pattern(store, rows, pattern) }
   }
 }
+
+test "every relation is found, whether or not they're few enough to cache" {
+  rows: List<Row> = List.filled_by(each(4096, 4097), i => ("s", "relation {i}", "o"))
+  bytes = image_of(rows)
+  store = factstore.open(bytes)
+  for (_, relation, _) in rows {
+    expect store.find(Pattern { relation }).list() == [Fact { subject: "s", relation, object: "o" }]
+    expect store.count(Pattern { relation: relation[1..] }) == 0
+  }
+}
