@@ -106,6 +106,17 @@ pub inline fn Bounds.list_of(self, item: Int) -> Int {
   Int(@ends_before[item >> 6]) + earlier_bits.count_ones()
 }
 
+// Visits the list of each of some items that isn't the last of its list.
+pub inline fn Bounds.each_inner_item(self, items: Span, visit: fn(Int)) {
+  for at in items.start..items.end by 56 {
+    var inner = ~@bits_from(at) & ((u64(1) << min(items.end - at, 56)) - 1)
+    while inner != 0 {
+      visit(@list_of(at + inner.trailing_zeros()))
+      inner &= inner - 1
+    }
+  }
+}
+
 // Returns the positions of a list's items.
 pub inline fn Bounds.span(self, list: Int) -> Span {
   require 0 <= list < @list_count

@@ -10,7 +10,7 @@ import ./layers
 import ./nodes
 import ./object_writer { ObjectWriter }
 import ./parts { PartSize }
-import ./relation_index
+import ./relation_index { RelationWriter }
 
 // The most facts that a builder takes, counting repeats. It lets every number fit in a u32.
 pub const max_facts = bounds.max_items
@@ -38,6 +38,15 @@ pub fn Builder.finish(take self) -> List<u8> { pack((take @intake).finish(), par
 
 fn pack(take all: Collected, part_size: PartSize) -> List<u8> {
   var out = List<u8>()
+
+  // This is more than most images need, but room that's never written takes no memory.
+  out.reserve_exact(
+    all.nodes.text_size()
+      + all.relations.text_size()
+      + 6 * all.uses.size
+      + 12 * all.log.fact_count
+      + 256
+  )
   image.put_header(edit out)
 
   node_numbers = nodes.put(edit out, take all.nodes, all.uses, part_size)
@@ -58,11 +67,11 @@ fn pack(take all: Collected, part_size: PartSize) -> List<u8> {
   layers_at = out.size
   layer_writer.put(edit out, take all.log, numbering, part_size)
 
-  var input = cursor.new(out[layers_at..]), by_relation = List<u8>()
+  var input = cursor.new(out[layers_at..])
   stored = layers.read(edit input) catch _ { panic("layers that were just written can be read") }
   by_object = ObjectWriter.new(stored, object_count, part_size)
-  relation_index.put(edit by_relation, stored, relation_ids.size, part_size)
-  out.append(by_relation)
+  by_relation = RelationWriter.new(stored, relation_ids.size, part_size)
+  by_relation.write(piece => out.extend(piece))
   by_object.put(edit out)
   image.put_checksum(edit out)
   out

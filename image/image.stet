@@ -18,7 +18,7 @@ import ./name_cache { NameCache }
 import ./nodes { Nodes }
 import ./object_index { ObjectIndex }
 import ./parts { PartSize }
-import ./relation_index { RelationIndex }
+import ./relation_index { RelationIndex, RelationWriter }
 
 const magic = "FACT"
 const version: u8 = 1
@@ -87,8 +87,11 @@ pub fn Image.check(self, part_size: PartSize = parts.usual_size) fails Damaged {
   @layers.check(@nodes.subject_count(), @relations.size, @nodes.object_count(), part_size)
 
   // The relation index is quick to make, so the surest check is to make it again.
-  var expected = List<u8>()
-  relation_index.put(edit expected, @layers, @relations.size, part_size)
-  insist(@index_bytes.starts_with(expected))
-  @by_object.check(@layers, @nodes.object_count(), @index_bytes.size - expected.size, part_size)
+  var checked = 0
+  RelationWriter.new(@layers, @relations.size, part_size).write(piece => {
+    insist(@index_bytes[checked..].starts_with(piece))
+    checked += piece.size
+  })
+
+  @by_object.check(@layers, @nodes.object_count(), @index_bytes.size - checked, part_size)
 }
