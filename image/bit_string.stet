@@ -1,5 +1,7 @@
 // A stretch of a packed list or of boundary bits. Each core makes its own, and they're then joined.
 
+import parallel
+
 // A number can start at any bit of a byte, and has to end within that byte's 64-bit load.
 pub const max_width = 57
 
@@ -33,17 +35,50 @@ pub fn of_flags(flags: [u8]) -> BitString {
   BitString { size: flags.size, bytes }
 }
 
-// Appends strings with no gaps between them, and pads the last byte with zeros.
-pub fn put_joined(edit out: List<u8>, parts: [BitString]) {
-  var end = out.size * 8
-  for part in parts {
-    out.grow_to((end >> 3) + part.size / 64 * 8 + 16, 0)
-    write_shifted(edit out[end >> 3..], part, end & 7)
-    end += part.size
+pub fn BitString.new() -> BitString { of_flags([]) }
+
+pub fn BitString.append(edit self, more: BitString) {
+  @bytes.grow_to((@size >> 3) + room_for(more) + 8, 0)
+  write_shifted(edit @bytes[@size >> 3..], more, @size & 7)
+  @size += more.size
+}
+
+// The last byte is padded with zeros.
+pub fn BitString.padded(self) -> [u8] { @bytes[..@size.ceil_div(8)] }
+
+// Makes strings on all cores, and appends them with no gaps, padding the last byte with zeros.
+// `cuts` says which bit each starts at, and then where the last ends. It returns what else `make`
+// returned.
+pub inline fn put_each<T: Owned>(
+  edit out: List<u8>,
+  cuts: [Int],
+  make: pure fn(Int) -> (BitString, T),
+) -> List<T> {
+  start = out.size
+  size = cuts[cuts.size - 1]
+  out.grow_by(size / 8 + 1, 0)
+
+  // A string's last few bits are in the next one's byte, so they're added afterward.
+  written = parallel.map_parts(edit out[start..], cuts.map(bit => bit / 8), (k, edit own) => {
+    (bits, extra) = make(k)
+    var shifted = List.filled(room_for(bits), u8(0))
+    write_shifted(edit shifted, bits, cuts[k] % 8)
+    own.copy_from(shifted[..own.size])
+    (shifted[own.size], extra)
+  })
+
+  var extras = List<T>()
+  for k, (last_byte, extra) in take written {
+    out[start + cuts[k + 1] / 8] |= last_byte
+    extras.push(extra)
   }
 
-  out.truncate(end.ceil_div(8))
+  out.truncate(start + size.ceil_div(8))
+  extras
 }
+
+// Returns how many bytes `write_shifted` writes.
+fn room_for(part: BitString) -> Int { part.size / 64 * 8 + 16 }
 
 fn write_shifted(edit out: [u8], part: BitString, shift: Int) {
   require 0 <= shift < 8

@@ -36,12 +36,10 @@ pub type Bounds {
   starts: Ramp,
 }
 
-// Appends boundary bits that have been made in parts.
-pub fn put_parts(edit out: List<u8>, parts: [BitString]) {
-  item_count = parts.sum(part => Int(part.size))
-  leb128.put(edit out, u64(item_count))
-  end = out.size + item_count.ceil_div(64) * 8
-  bit_string.put_joined(edit out, parts)
+pub fn put(edit out: List<u8>, bits: BitString) {
+  leb128.put(edit out, u64(bits.size))
+  end = out.size + bits.size.ceil_div(64) * 8
+  out.extend(bits.padded())
   out.grow_to(end, 0)
 }
 

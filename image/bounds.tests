@@ -4,7 +4,7 @@ type ListSize = Int where 1 <= it <= 150
 
 fn written(sizes: [Int]) -> List<u8> {
   var out = List<u8>()
-  put_parts(edit out, sizes.map(size => bit_string.of_flags(List.filled(size - 1, u8(0)) + [1])))
+  put(edit out, bit_string.of_flags(sizes.flat_map(size => List.filled(size - 1, u8(0)) + [1])))
   out
 }
 

@@ -55,7 +55,7 @@ pub fn put(edit out: List<u8>, names: NameList, members: [u32], part_size: PartS
   text_at = out.size
   out.grow_by(text_size, 0)
 
-  var offset_parts = [bit_string.of_numbers(1, width, _ => 0)].list()
+  var offset_bits = bit_string.of_numbers(1, width, _ => 0)
   written = parallel.map_parts(edit out[text_at..], text_cuts, (k, edit text) => {
     write_part(
       edit text,
@@ -71,11 +71,11 @@ pub fn put(edit out: List<u8>, names: NameList, members: [u32], part_size: PartS
   order.clear()
   for part in take written {
     order.extend(part.order)
-    offset_parts.push(take part.ends)
+    offset_bits.append(part.ends)
   }
 
   var offsets = List<u8>()
-  packed.put_parts(edit offsets, width, offset_parts)
+  packed.put_bits(edit offsets, width, offset_bits)
   out[offsets_at..offsets_at + offsets.size].copy_from(offsets)
   order
 }

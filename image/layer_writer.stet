@@ -26,35 +26,43 @@ data Part {
   objects: BitString,
 }
 
+// Small lists aren't given back to the system when they're freed, so only a few parts are kept.
+const parts_at_once = 24
+
 // Appends the layers, with each fact once.
 pub fn put(edit out: List<u8>, take log: FactLog, take numbering: Numbering, part_size: PartSize) {
   (relation_width, object_width) = (numbering.relation_width(), numbering.object_width())
-  var pair_bounds = List<BitString>(), relations = List<BitString>()
-  var fact_bounds = List<BitString>(), objects = List<BitString>()
-  for part in take make_parts(log, numbering, part_size) {
-    pair_bounds.push(take part.pair_bounds)
-    relations.push(take part.relations)
-    fact_bounds.push(take part.fact_bounds)
-    objects.push(take part.objects)
-  }
-
-  bounds.put_parts(edit out, pair_bounds)
-  packed.put_parts(edit out, relation_width, relations)
-  bounds.put_parts(edit out, fact_bounds)
-  packed.put_parts(edit out, object_width, objects)
+  whole = make_whole(log, numbering, part_size)
+  bounds.put(edit out, whole.pair_bounds)
+  packed.put_bits(edit out, relation_width, whole.relations)
+  bounds.put(edit out, whole.fact_bounds)
+  packed.put_bits(edit out, object_width, whole.objects)
 }
 
 // It takes the log and the numbering, so that they're freed before the image grows.
-fn make_parts(take log: FactLog, take numbering: Numbering, part_size: PartSize) -> List<Part> {
+fn make_whole(take log: FactLog, take numbering: Numbering, part_size: PartSize) -> Part {
   by_subject = log.take_runs(numbering.subject_count, numbering.nodes)
   subjects_per_part = numbering.subject_count * part_size / (log.fact_count + 1) + 1
   cuts = parts.cuts(numbering.subject_count, subjects_per_part)
-  parallel.filled_by(cuts.size - 1, k => {
-    make_part(
-      gather(log, numbering, by_subject.items, by_subject.starts[cuts[k]..=cuts[k + 1]]),
-      numbering,
-    )
-  })
+  empty = BitString.new()
+  var whole = Part { pair_bounds: empty, relations: empty, fact_bounds: empty, objects: empty }
+  for first in 0..cuts.size - 1 by parts_at_once {
+    made = parallel.filled_by(min(parts_at_once, cuts.size - 1 - first), k => {
+      starts = by_subject.starts[cuts[first + k]..=cuts[first + k + 1]]
+      make_part(gather(log, numbering, by_subject.items, starts), numbering)
+    })
+
+    for part in made { whole.append(part) }
+  }
+
+  whole
+}
+
+fn Part.append(edit self, more: Part) {
+  @pair_bounds.append(more.pair_bounds)
+  @relations.append(more.relations)
+  @fact_bounds.append(more.fact_bounds)
+  @objects.append(more.objects)
 }
 
 // A fact's key has its relation above its object, so that keys sort as the layers need. `ends` says

@@ -43,7 +43,7 @@ test "facts come back sorted and once each, and can be found" (extra: List<(Smal
 test "a list that repeats or falls, or a number that's unused or has no name, is refused" {
   (items, limit) = each(([0, 1, 1], 2), ([0, 2, 1], 3), ([0, 1, 3], 4), ([0, 1, 3], 3))
   var bytes = List<u8>()
-  bounds.put_parts(edit bytes, [bit_string.of_flags([0, 0, 1])])
+  bounds.put(edit bytes, bit_string.of_flags([0, 0, 1]))
   packed.put(edit bytes, 3, i => items[i])
   var input = cursor.new(bytes)
   expect check_layer(

@@ -10,35 +10,56 @@ import ./packed
 import ./parts { PartSize }
 import ./short_lists
 
-// The index in parts, which no longer borrow the layers.
-pub type ObjectWriter { pair_width: Width, bounds: List<BitString>, pairs: List<BitString> }
+// Dealt facts are kept in blocks of a few MB, which can reuse the memory that earlier steps freed.
+const hands_per_block = 12
+
+// The facts once they've been dealt, which no longer borrow the layers.
+pub type ObjectWriter {
+  layout: Layout,
+  blocks: List<List<u8>>,
+  hands: List<Hand>,
+  fact_count: Size,
+  pair_width: Width,
+}
 
 // Every object has to have a fact.
 pub fn ObjectWriter.new(layers: Layers, object_count: Size, part_size: PartSize) -> ObjectWriter {
   layout = Layout.new(layers, object_count, part_size)
   cuts = parts.cuts(layers.objects.size, part_size)
-  var words = List.filled((cuts.size - 1) * layout.hand_size, u8(0))
-  hands = parallel.map_parts(
-    edit words,
-    parts.cuts(words.size, layout.hand_size),
-    (k, edit own) => { deal(edit own, layers, layout, cuts[k], cuts[k + 1]) },
-  )
+  var blocks = List<List<u8>>(), hands = List<Hand>()
+  for first in 0..cuts.size - 1 by hands_per_block {
+    var block = List.filled(min(hands_per_block, cuts.size - 1 - first) * layout.hand_size, u8(0))
+    block_cuts = parts.cuts(block.size, layout.hand_size)
+    hands.append(parallel.map_parts(edit block, block_cuts, (k, edit own) => {
+      deal(edit own, layers, layout, cuts[first + k], cuts[first + k + 1])
+    }))
 
-  pair_width = packed.width_for(layers.relations.size - 1)
-  bins =
-    parallel.filled_by(layout.bin_count, bin => sort_bin(words, hands, layout, bin, pair_width))
-  var writer = ObjectWriter { pair_width, bounds: [], pairs: [] }
-  for (ends, pairs) in take bins {
-    writer.bounds.push(ends)
-    writer.pairs.push(pairs)
+    blocks.push(block)
   }
 
-  writer
+  pair_width = packed.width_for(layers.relations.size - 1)
+  ObjectWriter { layout, blocks, hands, fact_count: layers.objects.size, pair_width }
 }
 
 pub fn ObjectWriter.put(take self, edit out: List<u8>) {
-  bounds.put_parts(edit out, @bounds)
-  packed.put_parts(edit out, @pair_width, @pairs)
+  var cuts: List<Int> = [0]
+  for bin in 0..@layout.bin_count {
+    size = @hands.sum(hand => Int(hand.ends[bin]) - hand.start_of(bin)) / @layout.word_size
+    cuts.push(cuts[bin] + size * @pair_width)
+  }
+
+  // The boundaries come before the pairs, but aren't known until those are written.
+  bounds_at = out.size
+  out.grow_by(bounds.full_size(@fact_count), 0)
+  packed.put_header(edit out, @fact_count, @pair_width)
+  ends =
+    bit_string.put_each(edit out, cuts, bin => sort_bin(@blocks, @hands, @layout, bin, @pair_width))
+  packed.put_end(edit out)
+
+  var all_ends = BitString.new(), written = List<u8>()
+  for part in ends { all_ends.append(part) }
+  bounds.put(edit written, all_ends)
+  out[bounds_at..bounds_at + written.size].copy_from(written)
 }
 
 type Bits = Int where 0 <= it <= 48
@@ -96,20 +117,20 @@ simd fn deal(edit words: [u8], layers: Layers, layout: Layout, start: Int, end: 
   Hand { first_pair: u32(first_pair), ends }
 }
 
-// Returns a bin's boundary bits and its packed pairs.
+// Returns a bin's packed pairs and its boundary bits.
 simd fn sort_bin(
-  words: [u8],
+  blocks: [List<u8>],
   hands: [Hand],
   layout: Layout,
   bin: Int,
   pair_width: Width,
 ) -> (BitString, BitString) {
   var ends = List.filled(1 << layout.place_bits, u32(0)), size = u32(0)
-  each_in_bin(words, hands, layout, bin, (place, _) => { ends[place] += 1 })
+  each_in_bin(blocks, hands, layout, bin, (place, _) => { ends[place] += 1 })
   for edit entry in ends { size += replace(edit entry, size) }
 
   var keys = List.filled(Int(size) + short_lists.few, 0)
-  each_in_bin(words, hands, layout, bin, (place, key) => {
+  each_in_bin(blocks, hands, layout, bin, (place, key) => {
     at = ends[place]
     ends[place] = at + 1
     keys[at] = key
@@ -118,24 +139,27 @@ simd fn sort_bin(
   short_lists.sort_each(edit keys, ends)
   var ends_object = List.filled(size, u8(0))
   for end in ends { ends_object[end - 1] = 1 }
-  (
-    bit_string.of_flags(ends_object),
-    bit_string.of_numbers(size, pair_width, i => u64(keys[i] & 0xffff_ffff)),
-  )
+  pairs = bit_string.of_numbers(size, pair_width, i => u64(keys[i] & 0xffff_ffff))
+  (pairs, bit_string.of_flags(ends_object))
 }
 
 // Visits each fact with its object's place in the bin, and a key that has its relation above its
 // pair.
-inline fn each_in_bin(words: [u8], hands: [Hand], layout: Layout, bin: Int, visit: fn(Int, Int)) {
+inline fn each_in_bin(
+  blocks: [List<u8>],
+  hands: [Hand],
+  layout: Layout,
+  bin: Int,
+  visit: fn(Int, Int),
+) {
   Layout { place_bits, relation_bits, word_size, hand_size, .. } = layout
   for k, hand in hands {
     if hands.get(k + 2) is some(later) {
-      for line in 0..8 {
-        words.prefetch((k + 2) * hand_size + later.start_of(bin) + line * 64)
-      }
+      later_words = words_of(blocks, k + 2, hand_size)
+      for line in 0..8 { later_words.prefetch(later.start_of(bin) + line * 64) }
     }
 
-    own = words.chunk(k, hand_size)
+    own = words_of(blocks, k, hand_size)
     var at = hand.start_of(bin)
     while at < hand.ends[bin] {
       word = own.load_le64(at)
@@ -150,4 +174,8 @@ inline fn each_in_bin(words: [u8], hands: [Hand], layout: Layout, bin: Int, visi
 
 inline fn Hand.start_of(self, bin: Int) -> Int {
   if bin == 0 { 0 } else { Int(@ends[bin - 1]) + spare_bytes }
+}
+
+inline fn words_of(blocks: [List<u8>], hand: Int, hand_size: Size) -> [u8] {
+  blocks[hand / hands_per_block].chunk(hand % hands_per_block, hand_size)
 }

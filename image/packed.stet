@@ -30,16 +30,22 @@ pub fn put(edit out: List<u8>, size: Size, number_at: fn(Int) -> Size) {
   var largest: Size = 0
   for i in 0..size { largest = max(largest, number_at(i)) }
   width = width_for(largest)
-  put_parts(edit out, width, [bit_string.of_numbers(size, width, i => u64(number_at(i)))])
+  put_bits(edit out, width, bit_string.of_numbers(size, width, i => u64(number_at(i))))
 }
 
-// Appends a list that has been packed in parts.
-pub fn put_parts(edit out: List<u8>, width: Width, parts: [BitString]) {
-  leb128.put(edit out, u64(parts.sum(part => Int(part.size)) / width))
-  out.push(u8(width))
-  bit_string.put_joined(edit out, parts)
-  out.grow_by(spare_bytes, 0)
+// Appends a list that has already been packed.
+pub fn put_bits(edit out: List<u8>, width: Width, bits: BitString) {
+  put_header(edit out, bits.size / width, width)
+  out.extend(bits.padded())
+  put_end(edit out)
 }
+
+pub fn put_header(edit out: List<u8>, size: Size, width: Width) {
+  leb128.put(edit out, u64(size))
+  out.push(u8(width))
+}
+
+pub fn put_end(edit out: List<u8>) { out.grow_by(spare_bytes, 0) }
 
 // An empty list has no largest number, so that may be given as -1.
 pub fn width_for(largest: Int) -> Width { u64(max(largest, 1)).bit_width() }
