@@ -56,10 +56,10 @@ pub fn Store.count(self, pattern: Pattern) -> Size {
 // Lists the facts that fit a pattern, once each.
 pub fn Store.find(self, pattern: Pattern) -> Matches {
   from self
-  tested claim result.count() == @count(pattern)
+  claim result.count() == @count(pattern)
   claim never allocates
 
-  started = search.start(@image, @query(pattern, will_list: true))
+  started = search.start(@image, @query(pattern))
   Matches {
     image: @image,
     remaining: started.remaining,
@@ -146,6 +146,6 @@ simd fn refill_both(
 }
 
 // Returns none if the pattern has a name that no fact has in that role.
-inline fn Store.query(self, pattern: Pattern, will_list: Bool = false) -> Query? {
-  naming.query(@image, pattern.subject, pattern.relation, pattern.object, will_list)
+inline fn Store.query(self, pattern: Pattern) -> Query? {
+  naming.query(@image, pattern.subject, pattern.relation, pattern.object)
 }

@@ -199,9 +199,6 @@ fn last_bits(words: [u8], at: Int) -> u64 {
 
 inline fn Bounds.word(self, number: Int) -> u64 { @words.load_le64(number * 8) }
 
-const low_bit_of_each_byte: u64 = 0x0101_0101_0101_0101
-const high_bit_of_each_byte: u64 = 0x8080_8080_8080_8080
-
 // Returns the position of the set bit that has n set bits below it. There has to be one.
 inline fn nth_set_bit(word: u64, n: Int) -> Int {
   require 0 <= n < 64
@@ -211,31 +208,14 @@ inline fn nth_set_bit(word: u64, n: Int) -> Int {
       and (word & ((u64(1) << result) - 1)).count_ones() == n
   }
 
-  in_twos = word -% ((word >> 1) & 0x5555_5555_5555_5555)
-  in_fours = (in_twos & 0x3333_3333_3333_3333) +% ((in_twos >> 2) & 0x3333_3333_3333_3333)
-  in_bytes = (in_fours +% (in_fours >> 4)) & 0x0f0f_0f0f_0f0f_0f0f
-  running_totals = in_bytes *% low_bit_of_each_byte
-
-  // A byte's high bit is borrowed if its running total is above n. The first such byte has the bit.
-  compared = ((u64(n) *% low_bit_of_each_byte) | high_bit_of_each_byte) -% running_totals
-  shift = (~compared & high_bit_of_each_byte).trailing_zeros() - 7
-  skipped = Int(((running_totals <<% 8) >> shift) & 0xff)
-  shift + Int(set_bits_of_byte[Int((word >> shift) & 0xff) * 8 + n - skipped])
+  // Each step halves the bits that it could be in, without a branch.
+  byte = stepped(word, n, stepped(word, n, stepped(word, n, 0, 32), 16), 8)
+  stepped(word, n, stepped(word, n, stepped(word, n, byte, 4), 2), 1)
 }
 
-// Eight entries for each byte, which begin with the positions of its set bits.
-const set_bits_of_byte: [u8; 256 * 8] = list_set_bits()
+// Moves a position up by a step, unless more than n set bits would then be below it.
+inline fn stepped(word: u64, n: Int, position: Int, step: Int) -> Int {
+  require 0 <= position, 0 < step, position + step < 64
 
-fn list_set_bits() -> [u8; 256 * 8] {
-  var positions = [u8(0); 256 * 8]
-  for byte in 0..256 {
-    var at = byte * 8
-    for bit in 0..8 {
-      if (byte >> bit) & 1 == 0 { continue }
-      positions[at] = u8(bit)
-      at += 1
-    }
-  }
-
-  positions
+  position + step * Int((word & ((u64(1) << (position + step)) - 1)).count_ones() <= n)
 }

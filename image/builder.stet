@@ -26,7 +26,7 @@ pub type Builder { added: Size, intake: Intake }
 pub fn Builder.new() -> Builder { Builder { added: 0, intake: Intake.new() } }
 
 pub fn Builder.add(edit self, subject: Str, relation: Str, object: Str) fails TooManyFacts {
-  tested claim fails == (old @added >= max_facts)
+  claim fails == (old @added >= max_facts)
 
   if @added >= max_facts { fail TooManyFacts {} }
   @added += 1

@@ -10,13 +10,7 @@ pub data Query { subject: u32?, relation: u32?, object: u32? }
 
 // Returns none if a name isn't in any fact in its role. The names are looked up side by side, and
 // what the search will read is fetched along with them.
-pub simd fn query(
-  image: Image,
-  subject: Str?,
-  relation: Str?,
-  object: Str?,
-  will_list: Bool,
-) -> Query? {
+pub simd fn query(image: Image, subject: Str?, relation: Str?, object: Str?) -> Query? {
   nodes = image.nodes
   subject_lookup: Lookup? = if subject is some(given) {
     nodes.start_lookup(given, :only_subject, node => image.layers.pair_bounds.prefetch_guess(node))
@@ -38,7 +32,7 @@ pub simd fn query(
   }
 
   if subject_lookup is some(lookup) {
-    reads_facts = will_list or relation is not none or object is not none
+    reads_facts = relation is not none or object is not none
     nodes.prefetch_candidates(
       lookup,
       subjects => image.layers.prefetch_subjects(subjects, reads_facts),
@@ -48,10 +42,7 @@ pub simd fn query(
   if object_lookup is some(lookup) {
     nodes.prefetch_candidates(lookup, objects => {
       if subject is none {
-        image.by_object.prefetch(
-          objects.moved(-nodes.first_object()),
-          will_list or relation is not none,
-        )
+        image.by_object.prefetch(objects.moved(-nodes.first_object()), relation is not none)
       }
     })
   }

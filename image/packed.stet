@@ -141,7 +141,7 @@ pub simd fn Packed.rises_to(self, end: Size) -> Bool {
 
 // Returns the position of a number within a span whose numbers are sorted.
 pub inline fn Packed.find(self, span: Span, number: Int) -> Int? {
-  tested claim if result is some(i) { span.start <= i < span.end and @at(i) == number }
+  claim if result is some(i) { span.start <= i < span.end and @at(i) == number }
 
   var at = span.start, end = span.end
   while end - at > 4 * @per_load {
