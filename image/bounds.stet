@@ -8,7 +8,6 @@
 // They're made as the bits are opened, which takes no longer than checking saved ones would.
 
 import cursor { Cursor }
-import hint
 import leb128
 import ./bit_string { BitString }
 import ./damage { Damaged, insist }
@@ -188,13 +187,8 @@ pub inline fn Bounds.prefetch_item(self, item: Int) {
 // Returns at least 57 bits from an item's on, or all that are left.
 inline fn Bounds.bits_from(self, item: Int) -> u64 {
   at = item >> 3
-  bits = if at + 8 <= @words.size { @words.load_le64(at) } else { last_bits(@words, at) }
-  bits >> (item & 7)
-}
-
-fn last_bits(words: [u8], at: Int) -> u64 {
-  hint.no_inline()
-  words[at..].load_le64_padded()
+  if at + 8 <= @words.size { return @words.load_le64(at) >> (item & 7) }
+  if at == @words.size { 0 } else { @word(item >> 6) >> (item & 63) }
 }
 
 inline fn Bounds.word(self, number: Int) -> u64 { @words.load_le64(number * 8) }
