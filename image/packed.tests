@@ -28,6 +28,19 @@ test "every width, at every offset in a byte" {
   expect read_all(written(numbers.map(number => Size(number)))) == numbers
 }
 
+test "two numbers in a row are read together at every width" {
+  largest = Size(min((1 << each(1..=max_width)) - 1, 1 << 56))
+  numbers = List.filled_by(17, i => Size(largest >> (i % 3)))
+  bytes = written(numbers)
+  var input = cursor.new(bytes)
+  packed = read(edit input)
+  expect bytes.size == full_size(17, packed.width) and packed.is_padded_with_zeros()
+  for i in 0..16 {
+    expect packed.span_at(i) == Span { start: numbers[i], end: numbers[i + 1] }
+    expect packed.get(i) == numbers[i]
+  }
+}
+
 test "a list that's cut short or has an impossible width is refused" {
   bytes = written([6, 1, 4])
   for size in 0..bytes.size { expect read_all(bytes[..size]) fails cursor.Error { .. } }

@@ -13,6 +13,11 @@ fn check(holds: Bool, what: Str) {
   if not holds { panic("wrong: {what}") }
 }
 
+// The expected size and checksum are from the package's first builder, which ran on one core.
+fn check_bytes(image: [u8], size: Int, checksum: u32) {
+  check(image.size == size and image.load_le32(size - 4) == checksum, "the image's bytes")
+}
+
 // Checks a pattern's count, the length of its listing, and that each listed fact fits it.
 fn check_size(store: Store, pattern: Pattern, expected: Int) {
   var listed = 0
@@ -30,6 +35,7 @@ fn check_towns() {
   var builder = Builder.new()
   towns.each_fact(town_count, (subject, relation, object) => builder.add(subject, relation, object))
   image = builder.finish()
+  check_bytes(image, 34_624_062, 0x2d89_fbc3)
   store = factstore.open(image)
   check(image.size < 12 * store.fact_count(), "the image's size")
 
@@ -69,6 +75,7 @@ fn check_hub() {
   }
 
   image = builder.finish()
+  check_bytes(image, 55_261_494, 0x9b4e_f8f6)
   store = factstore.open(image)
   for pattern in [Pattern { subject: "hub" }, Pattern { object: "rim" }] {
     joined = store.join(pattern, Pattern {}, on: [(:subject, :subject), (:object, :object)])
