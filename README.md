@@ -39,31 +39,49 @@ demo/main.stet is a program to start from. Build it with `stet build demo/main.s
 | `open_trusted(image)` | Is much quicker, since it relies on the checksum. Use it only for images of your own: a forged one can make a query panic or lie. |
 | `store.fact_count()` | Returns the number of distinct facts. |
 | `store.find(pattern)` | Iterates over the facts that fit. Their names are borrowed from the image. |
-| `store.count(pattern)` | Counts them in a few lookups. With only the relation blank, it scans the subject's relations or the object's facts, whichever are fewer. |
+| `store.count(pattern)` | Counts them in a few lookups. With only the relation blank, it scans the subject's facts if it has few, and otherwise its relations or the object's facts, whichever are fewer. |
 | `store.join(left, right, on: links)` | Iterates over `(left fact, right fact)`. Each link names a part of the left fact and a part of the right that have to be the same name. With no links, you get every combination. The result also has `count()` and `starts_from()`. |
 
-Answers come in the same order each time, but it isn't alphabetical.
+Answers come in the same order each time, but it isn't alphabetical. A listing or a join works up to 64 answers ahead of the one that you've taken.
+
+`add`, `finish` and `open` use all cores, and `STET_CORES` limits that. Their results are the same on any number. Queries run on the calling thread.
 
 ## How it's stored
 - **Names** are numbered in four dictionaries: only subjects, both subject and object, only objects, and relations. They aren't compressed, so that an answer can lend them without a copy.
 - **Facts** are two layers of packed numbers: each subject's relations, and then their objects. Bit vectors mark where each list ends.
 - **A reverse index,** with one packed number for each fact, serves patterns that begin from the object. Another index, of about a byte for each entry of the first layer, serves those that give only a relation.
 
+Opening an image also makes lookup tables, which add a few percent to its memory.
+
 image/image.stet gives the layout, and names the module for each part.
 
 ## Size and speed
-These are from bench/main.stet on one core of a Xeon server, with names picked at random. Build it with `stet build bench/main.stet -o tmp/bench`, and run `tmp/bench 1250000` for the first column.
+These were measured on four cores of a shared Xeon server, with names picked at random. Times vary by about a quarter between runs.
+
+bench/dump/main.stet times a dump of 10 million facts, with 2.5 million names of which many are URLs. Build it with `stet build bench/dump/main.stet -o tmp/dump`, and run `tmp/dump 1000000`. The image is 143 MB, and memory peaks at about 250 MB.
+
+| | Time |
+|-|-:|
+| Building | 1.1 s |
+| `open` | 0.2 s |
+| 2.1 million counts | 0.7 s |
+| 1.2 million listings that give the subject | 0.7 s |
+| Long listings, of 40 million facts in all | 1.1 s |
+| Four joins, of patterns with a million matches each | 0.6 s |
+
+bench/main.stet has shorter names. Build it with `stet build bench/main.stet -o tmp/bench`, and run `tmp/bench 1250000` for the first column.
 
 | | 10 million facts | 100 million facts |
 |-|-:|-:|
 | As lines of text | 325 MB | 3,378 MB |
 | As an image | 113 MB | 1,221 MB |
-| Building | 2.6 s, in 0.6 GB | 34 s, in 5.2 GB |
-| `open` | 0.7 s | 8 s |
-| `open_trusted` | 11 ms | 120 ms |
-| A count | 0.4 to 0.7 µs | 0.8 to 1.2 µs |
-| Each fact that's listed | 20 to 70 ns | 20 to 160 ns |
-| Each result of a join | 0.2 µs | 0.4 µs |
+| Peak memory | 0.27 GB | 2.1 GB |
+| Building | 1.1 s | 12 s |
+| `open` | 0.2 s | 2.5 s |
+| `open_trusted` | 22 ms | 220 ms |
+| A count | 0.3 to 0.4 µs | 0.5 to 0.75 µs |
+| Each fact that's listed | 15 to 30 ns | 15 to 40 ns |
+| Each result of a join | 0.14 µs | 0.16 µs |
 
 ## What's proved, and what's tested
 Proved:
@@ -74,6 +92,7 @@ Proved:
 
 Only tested:
 - Patterns and joins give exactly the facts that fit, once each. They're compared with a plain list on generated facts, and checked on stores of millions.
+- An image has the same bytes as a plain builder's, however the work is cut into parts, and a pattern's answers come in the order of that builder's numbers.
 - A name that's both a subject and an object is in the image once.
 - Damaged images are refused. A forged one is either refused by `open`, without a panic, or is a sound store of some other facts.
 
