@@ -108,3 +108,35 @@ test "joins with many results for each starting fact, or hardly any" {
   other = if links.is_empty() { Pattern { relation: "relation 5" } } else { Pattern {} }
   check_join(store, rows, Pattern { relation: "relation 0" }, other, links)
 }
+
+// Joins some starting facts, each with its own number of partners.
+fn check_fans(partner_counts: [Int]) {
+  var rows = List<Row>()
+  for i, partner_count in partner_counts {
+    rows.push(("start {i}", "leads to", "middle {i}"))
+    for k in 0..partner_count { rows.push(("middle {i}", "fans out to", "end {k}")) }
+  }
+
+  bytes = image_of(rows)
+  store = factstore.open(bytes)
+  leading = Pattern { relation: "leads to" }
+  check_join(store, rows, leading, Pattern {}, [(:object, :subject)])
+  check_join(store, rows, Pattern { relation: "fans out to" }, leading, [(:subject, :object)])
+}
+
+// A queue and a batch hold 64 facts. A queue is refilled at 20, and has the names of 10 to 16
+// ready.
+test "joins whose results end at the edges of queues and batches" {
+  size = each(9, 10, 11, 16, 17, 20, 21, 44, 45, 63, 64, 65, 108, 109, 128, 129)
+  check_fans([size])
+  check_fans([size, 0, 1, size])
+  check_fans(List.filled(size, 1))
+  check_fans(List.filled_by(size + 70, i => Int(i % size == 0) * 3))
+}
+
+type FanSize = Int where 0 <= it <= 70
+type FanSizes = List<FanSize> where it.size <= 8
+
+test "joins with any number of partners for each starting fact" (sizes: FanSizes) {
+  check_fans(sizes.map(size => Int(size)))
+}

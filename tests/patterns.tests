@@ -69,3 +69,18 @@ test "every relation is found, whether or not they're few enough to cache" {
     expect store.count(Pattern { relation: relation[1..] }) == 0
   }
 }
+
+test "listings of each shape and of every length up to two full queues" {
+  var rows = List<Row>()
+  for i in 0..each(1..=130) {
+    rows.push(("hub", "relation {i}", "rim"))
+    rows.push(("hub", "points to", "spoke {i}"))
+    rows.push(("spoke {i}", "hangs from", "axle"))
+  }
+
+  bytes = image_of(rows)
+  store = factstore.open(bytes)
+  for row in rows[..3] {
+    for pattern in patterns_of(row) { check_pattern(store, rows, pattern) }
+  }
+}

@@ -23,7 +23,13 @@ fn fits(wanted: Str?, name: Str) -> Bool { wanted is none or wanted == name }
 
 pub fn check_pattern(store: Store, rows: [Row], pattern: Pattern) {
   expected = find(rows, pattern)
-  expect store.find(pattern).map(fact => row_of(fact)).sorted() == expected
+  var matches = store.find(pattern), listed = List<Row>()
+  while matches.next() is some(fact) {
+    listed.push(row_of(fact))
+    expect matches.count() == expected.size - listed.size
+  }
+
+  expect listed.sorted() == expected and matches.next() is none
   expect store.count(pattern) == expected.size
 }
 
@@ -63,10 +69,13 @@ pub fn check_join(store: Store, rows: [Row], left: Pattern, right: Pattern, link
   first = store.find(if is_left_first { left } else { right }).map(fact => row_of(fact))
   expect leaders == first.filter(row => leaders.has(row))
 
-  // The count is right partway through too.
+  // The count is right after each result too.
   var rest = copy joined
-  for _ in 0..expected.size / 2 { _ = rest.next() }
-  expect rest.count() == expected.size - expected.size / 2
+  for left_over in reverse 0..expected.size {
+    expect rest.next() is not none and rest.count() == left_over
+  }
+
+  expect rest.next() is none and rest.count() == 0
 }
 
 // Returns the eight patterns that a fact gives, with each part kept or left blank.
