@@ -1,7 +1,7 @@
 import codec
 import crc
-import factstore { Damaged, Pattern }
-import ./plain { check_pattern, patterns_of, row_of }
+import factstore { Pattern }
+import ./plain { check_refused_or_sound, row_of }
 import ./samples { Name, Row, image_of, places, rows_of }
 
 test "a repeated fact is stored once" (facts: List<(Name, Name, Name)>) {
@@ -62,20 +62,11 @@ test "an image that's cut short, extended or changed anywhere is refused" {
   }
 }
 
-// Gives changed bytes a matching checksum. They then have to be refused, or else be a sound store
-// of some facts.
+// Gives changed bytes a matching checksum.
 fn check_forgery(take bytes: List<u8>) {
   end = bytes.size - 4
   bytes.store_le32(end, crc.crc32c(0, bytes[..end]))
-  store = factstore.open(bytes) catch problem {
-    expect problem == Damaged.malformed
-    return
-  }
-
-  rows = store.find(Pattern {}).map(fact => row_of(fact))
-  for row in rows {
-    for pattern in patterns_of(row) { check_pattern(store, rows, pattern) }
-  }
+  check_refused_or_sound(bytes)
 }
 
 test "a forged image with any one bit flipped is refused or sound" {

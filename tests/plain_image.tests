@@ -11,7 +11,7 @@ pub type Numbers = (Int, Int, Int)
 
 // The image's four dictionaries, each in the order of its names' numbers.
 pub type Numbering {
-  dictionaries: List<List<Text>>,
+  pub readonly dictionaries: List<List<Text>>,
   nodes: Map<Text, Int>,
   relations: Map<Text, Int>,
 }
@@ -38,53 +38,65 @@ pub fn Numbering.numbers(self, row: Row) -> Numbers {
   (@nodes[row.0], @relations[row.1], @nodes[row.2] - @dictionaries[0].size)
 }
 
-fn in_hash_order(names: Set<Text>) -> List<Text> {
-  names.keys().map(name => (bucket_of(name, names.size), name)).sorted().map(entry => entry.1)
+// Returns the facts sorted, and once each.
+pub fn Numbering.facts(self, rows: [Row]) -> List<Numbers> {
+  Set.of(rows.map(row => @numbers(row))).keys().sorted()
 }
 
-fn bucket_of(name: Str, name_count: Int) -> Int {
-  Int(xxh.xxh64(name).mul_high(u64(name_count / 4 + 1)))
+fn in_hash_order(names: Set<Text>) -> List<Text> {
+  names.keys()
+    .map(name => (bucket_of(name, names.size / 4 + 1), name))
+    .sorted()
+    .map(entry => entry.1)
+}
+
+pub fn bucket_of(name: Str, bucket_count: Int) -> Int {
+  Int(xxh.xxh64(name).mul_high(u64(bucket_count)))
 }
 
 fn positions(names: [Text]) -> Map<Text, Int> {
   Map.of_pairs(List.filled_by(names.size, i => (names[i], i)))
 }
 
+// One piece of an image. Boundary bits are given by the sizes of their lists.
+pub type Section = packed(List<Int>) | bounds(List<Int>) | bytes(List<u8>)
+
 pub fn plain_image_of(rows: [Row]) -> List<u8> {
   numbering = Numbering.new(rows)
-  facts = Set.of(rows.map(row => numbering.numbers(row))).keys().sorted()
-  var out = concat(["FACT", [1]])
-  for names in numbering.dictionaries { put_dictionary(edit out, names) }
-  out.extend(plain_layers(facts))
-  out.extend(plain_relation_index(facts))
-  out.extend(plain_object_index(facts))
-  out.put_le32(crc.crc32c(0, out))
-  out
+  names = numbering.dictionaries.flat_map(names => dictionary_of(names, names.size / 4 + 1))
+  encode(names + layers_and_indexes(numbering.facts(rows)))
 }
 
-fn put_dictionary(edit out: List<u8>, names: [Text]) {
-  var bucket_sizes = List.filled(names.size / 4 + 1, 0)
-  for name in names { bucket_sizes[bucket_of(name, names.size)] += 1 }
-  put_packed(edit out, running_totals(bucket_sizes))
-  put_packed(edit out, running_totals(names.map(name => Int(name.size))))
-  put_with_size(edit out, names.join(""))
+// The names have to be in the order of their buckets.
+pub fn dictionary_of(names: [Text], bucket_count: Int) -> List<Section> {
+  var bucket_sizes = List.filled(bucket_count, 0)
+  for name in names { bucket_sizes[bucket_of(name, bucket_count)] += 1 }
+  [
+    :packed(running_totals(bucket_sizes)),
+    :packed(running_totals(names.map(name => Int(name.size)))),
+    :bytes(names.join("").into_bytes()),
+  ]
 }
 
-// Here and in the indexes, the facts have to be sorted and distinct.
-pub fn plain_layers(facts: [Numbers]) -> List<u8> {
+// The facts have to be sorted and distinct.
+pub fn layers_and_indexes(facts: [Numbers]) -> List<Section> {
+  layers_of(facts) + relation_index_of(facts) + object_index_of(facts)
+}
+
+fn layers_of(facts: [Numbers]) -> List<Section> {
   pairs = facts.chunks_by(fact => (fact.0, fact.1))
-  var out = List<u8>()
-  put_bounds(edit out, pairs.chunks_by(pair => pair[0].0).map(list => Int(list.size)))
-  put_packed(edit out, pairs.map(pair => pair[0].1))
-  put_bounds(edit out, pairs.map(pair => Int(pair.size)))
-  put_packed(edit out, facts.map(fact => fact.2))
-  out
+  [
+    :bounds(pairs.chunks_by(pair => pair[0].0).map(list => Int(list.size))),
+    :packed(pairs.map(pair => pair[0].1)),
+    :bounds(pairs.map(pair => Int(pair.size))),
+    :packed(facts.map(fact => fact.2)),
+  ]
 }
 
-pub fn plain_relation_index(facts: [Numbers]) -> List<u8> {
-  relation_count = Set.of(facts.map(fact => fact.1)).size
+fn relation_index_of(facts: [Numbers]) -> List<Section> {
+  relation_count = (facts.map(fact => fact.1).max() else -1) + 1
   var counts = List.filled(relation_count, 0), previous = List.filled(relation_count, 0)
-  var gaps = List.filled(relation_count, List<u8>()), out = List<u8>()
+  var gaps = List.filled(relation_count, List<u8>())
   for number, pair in facts.chunks_by(fact => (fact.0, fact.1)) {
     relation = pair[0].1
     counts[relation] += pair.size
@@ -92,21 +104,36 @@ pub fn plain_relation_index(facts: [Numbers]) -> List<u8> {
     previous[relation] = number
   }
 
-  put_packed(edit out, counts)
-  put_packed(edit out, running_totals(gaps.map(list => Int(list.size)))[..relation_count])
-  put_with_size(edit out, gaps.flatten())
-  out
+  starts = running_totals(gaps.map(list => Int(list.size)))
+  [:packed(counts), :packed(starts[..relation_count]), :bytes(gaps.flatten())]
 }
 
-pub fn plain_object_index(facts: [Numbers]) -> List<u8> {
-  var entries = List<(Int, Int, Int)>(), out = List<u8>()
+fn object_index_of(facts: [Numbers]) -> List<Section> {
+  var entries = List<(Int, Int, Int)>()
   for number, pair in facts.chunks_by(fact => (fact.0, fact.1)) {
     for (_, relation, object) in pair { entries.push((object, relation, number)) }
   }
 
   entries.sort()
-  put_bounds(edit out, entries.chunks_by(entry => entry.0).map(list => Int(list.size)))
-  put_packed(edit out, entries.map(entry => entry.2))
+  [
+    :bounds(entries.chunks_by(entry => entry.0).map(list => Int(list.size))),
+    :packed(entries.map(entry => entry.2)),
+  ]
+}
+
+// A builder packs numbers as tightly as it can. A forger may give the first few sections wider
+// ones.
+pub fn encode(sections: [Section], least_widths: [Int] = []) -> List<u8> {
+  var out = concat(["FACT", [1]])
+  for i, section in sections {
+    match section {
+      :packed(numbers) => put_packed(edit out, numbers, least_widths.get(i) else 1)
+      :bounds(sizes) => put_bounds(edit out, sizes)
+      :bytes(bytes) => put_with_size(edit out, bytes)
+    }
+  }
+
+  out.put_le32(crc.crc32c(0, out))
   out
 }
 
@@ -121,8 +148,8 @@ fn put_with_size(edit out: List<u8>, bytes: [u8]) {
   out.extend(bytes)
 }
 
-fn put_packed(edit out: List<u8>, numbers: [Int]) {
-  width = max(u64(numbers.max() else 0).bit_width(), 1)
+fn put_packed(edit out: List<u8>, numbers: [Int], least_width: Int) {
+  width = max(u64(numbers.max() else 0).bit_width(), least_width)
   var bytes = List.filled((numbers.size * width).ceil_div(8) + 8, u8(0))
   for i, number in numbers {
     for bit in 0..width {
