@@ -12,6 +12,7 @@ import leb128
 import ./bit_string { BitString }
 import ./damage { Damaged, insist }
 import ./packed
+import ./proofs/bits { is_nth_set_bit, ones_below }
 import ./ramp { Ramp }
 import ./span { Span }
 
@@ -196,13 +197,10 @@ inline fn Bounds.word(self, number: Int) -> u64 { @words.load_le64(number * 8) }
 // Returns the position of the set bit that has n set bits below it. There has to be one.
 inline fn nth_set_bit(word: u64, n: Int) -> Int {
   require 0 <= n < 64
-  tested claim if n < word.count_ones() {
-    0 <= result < 64
-      and (word >> result) & 1 == 1
-      and (word & ((u64(1) << result) - 1)).count_ones() == n
-  }
+  claim if n < word.count_ones() { is_nth_set_bit(word, n, result) }
 
   // Each step halves the bits that it could be in, without a branch.
+  proof bits.whole_count(word)
   byte = stepped(word, n, stepped(word, n, stepped(word, n, 0, 32), 16), 8)
   stepped(word, n, stepped(word, n, stepped(word, n, byte, 4), 2), 1)
 }
@@ -210,6 +208,8 @@ inline fn nth_set_bit(word: u64, n: Int) -> Int {
 // Moves a position up by a step, unless more than n set bits would then be below it.
 inline fn stepped(word: u64, n: Int, position: Int, step: Int) -> Int {
   require 0 <= position, 0 < step, position + step < 64
+  claim result == if ones_below(word, position + step) <= n { position + step } else { position }
 
+  proof bits.masked_count(word, position + step)
   position + step * Int((word & ((u64(1) << (position + step)) - 1)).count_ones() <= n)
 }
