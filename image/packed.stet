@@ -7,10 +7,13 @@
 // The spare bytes let even the last number be read with one 64-bit load. The width is never 0, so
 // that a few bytes can't stand for a huge list.
 
+part proofs/packed
+
 import cursor { Cursor }
 import leb128
 import ./bit_string { BitString, Width, max_width }
 import ./damage { insist }
+import ./proofs/bits
 import ./span { Span }
 
 const spare_bytes = 8
@@ -24,6 +27,35 @@ pub type Packed {
   low_bits: u64,
   bytes: [u8],
 } where size * width + 64 <= bytes.size * 8
+  claim @mask == (u64(1) << @width) - 1
+  claim @per_load == max_width / @width and @low_bits == low_bits_by_width[@width]
+
+const low_bits_by_width: [u64; max_width + 1] = all_low_bits()
+
+fn all_low_bits() -> [u64; max_width + 1] {
+  var all = [u64(0); max_width + 1]
+  for width in 1..=max_width {
+    for bit in 0..=max_width - width by width { all[width] |= u64(1) << bit }
+  }
+
+  all
+}
+
+// The number at a position, which is 0 outside the list.
+pub spec fn Packed.item(self, i: Int) -> Int {
+  opaque
+
+  claim 0 <= result <= @mask and result < 1 << max_width
+
+  if 0 <= i < @size { Int(@load(i) & @mask) } else { 0 }
+}
+
+// Whether each number in a span is more than those before it.
+pub spec fn Packed.rises_in(self, start: Int, end: Int) -> Bool {
+  every j in start..end {
+    every i in start..j { @item(i) < @item(j) }
+  }
+}
 
 // Appends a list of `size` numbers. It asks for each of them twice.
 pub fn put(edit out: List<u8>, size: Size, number_at: fn(Int) -> Size) {
@@ -56,14 +88,12 @@ pub fn read(edit input: Cursor) -> Packed {
   size = input.varint_size()
   width = Int(input.u8())
   insist(1 <= width <= max_width)
-  var low_bits = u64(0)
-  for bit in 0..=max_width - width by width { low_bits |= u64(1) << bit }
   Packed {
     size,
     width,
     mask: (u64(1) << width) - 1,
     per_load: max_width / width,
-    low_bits,
+    low_bits: low_bits_by_width[width],
     bytes: input.bytes(stored_size(size, width)),
   }
 }
@@ -79,7 +109,9 @@ fn stored_size(size: Size, width: Width) -> Int { (size * width + 7) / 8 + spare
 
 pub inline fn Packed.at(self, i: Int) -> Int {
   require 0 <= i < @size
+  claim result == @item(i)
 
+  proof unfold @item(i)
   Int.wrap(@bits_from(i * @width) & @mask)
 }
 
@@ -87,6 +119,12 @@ pub inline fn Packed.at(self, i: Int) -> Int {
 pub inline fn Packed.span_at(self, i: Int) -> Span {
   require 0 <= i < @size
   require i + 1 < @size
+  claim result.start == @item(i) and result.end == @item(i + 1)
+
+  proof {
+    unfold @item(i)
+    if @per_load >= 2 { @load_has_item(i, 1) } else { unfold @item(i + 1) }
+  }
 
   first = @bits_from(i * @width)
   second = if @per_load >= 2 { first >> @width } else { @bits_from((i + 1) * @width) }
@@ -98,6 +136,7 @@ inline fn Packed.bits_from(self, bit: Int) -> u64 { @bytes.load_le64(bit >> 3) >
 // Does what `at` does, for code that mustn't panic on any image.
 pub fn Packed.get(self, i: Int) -> Size? {
   claim never panics
+  claim if result is some(number) { 0 <= i < @size and number == @item(i) }
 
   if i < 0 or i >= @size { return none }
   bit = i * @width
@@ -119,6 +158,8 @@ pub inline fn Packed.prefetch_span(self, span: Span) {
 // Returns the numbers from `start` up to `end`, which have to fit in 32 bits.
 pub simd fn Packed.unpack(self, start: Int, end: Int) -> List<u32> {
   require 0 <= start <= end <= @size
+  claim result.size == end - start
+  claim every i in 0..result.size { result[i] == @item(start + i) }
 
   List.filled_by(end - start, i => u32(@at(start + i)))
 }
@@ -129,9 +170,21 @@ pub fn Packed.is_padded_with_zeros(self) -> Bool {
 
 // Whether the numbers go from 0 to `end` and never fall, as the starts of consecutive parts do.
 pub simd fn Packed.rises_to(self, end: Size) -> Bool {
+  claim if result { @size > 0 and @item(0) == 0 and @item(@size - 1) == end }
+  claim if result {
+    every j in 0..@size {
+      every i in 0..j { @item(i) <= @item(j) }
+    }
+  }
+
   if @size == 0 or @at(0) != 0 or @at(@size - 1) != end { return false }
   var previous = 0
   for i in 1..@size {
+    invariant previous == @item(i - 1)
+    invariant every later in 0..i {
+      every earlier in 0..later { @item(earlier) <= @item(later) }
+    }
+
     number = @at(i)
     if number < replace(edit previous, number) { return false }
   }
@@ -141,23 +194,30 @@ pub simd fn Packed.rises_to(self, end: Size) -> Bool {
 
 // Returns the position of a number within a span whose numbers are sorted.
 pub inline fn Packed.find(self, span: Span, number: Int) -> Int? {
-  claim if result is some(i) { span.start <= i < span.end and @at(i) == number }
+  spec is_sorted = 0 <= span.start and span.end <= @size and @rises_in(span.start, span.end)
+  claim if result is some(i) { span.start <= i < span.end and @item(i) == number }
+  claim if result is none and is_sorted {
+    every i in span.start..span.end { @item(i) != number }
+  }
 
   var at = span.start, end = span.end
   while end - at > 4 * @per_load {
+    invariant span.start <= at and end <= span.end
+    invariant every i in span.start..span.end {
+      if is_sorted and @item(i) == number { at <= i < end }
+    }
+
     middle = at + ((end - at) >> 1)
     if @at(middle) <= number { at = middle } else { end = middle }
   }
 
-  // All of a load's numbers are compared at once. Taking 1 from each difference first borrows a
-  // number's top bit where that difference is 0.
-  repeated = u64(number) *% @low_bits
-  top_bits = @low_bits <<% (@width - 1)
   while at < end {
-    differences = @bits_from(at * @width) ^ repeated
-    borrowed = (differences -% @low_bits) & ~differences & top_bits
-    if borrowed != 0 {
-      found = at + ((borrowed - 1) & ~borrowed & top_bits).count_ones()
+    invariant span.start <= at
+    invariant every i in span.start..span.end {
+      if is_sorted and @item(i) == number { at <= i < end }
+    }
+
+    if @find_in_load(at, u64(number)) is some(found) {
       return if found < end and @at(found) == number { found } else { none }
     }
 
@@ -165,4 +225,34 @@ pub inline fn Packed.find(self, span: Span, number: Int) -> Int? {
   }
 
   none
+}
+
+// Compares all of a load's numbers at once, and returns the position of the first that's equal. If
+// the number is too wide for the list, it may return any position.
+inline fn Packed.find_in_load(self, at: Int, number: u64) -> Int? {
+  claim every i in at..min(at + @per_load, @size) {
+    if 0 <= at and @item(i) == number { result is some(found) and found <= i }
+  }
+
+  claim if result is some(found) {
+    at <= found and (at < 0 or found >= @size or number > @mask or @item(found) == number)
+  }
+
+  // Taking 1 from each difference first borrows a number's top bit where that difference is 0.
+  top_bits = @low_bits <<% (@width - 1)
+  differences = @bits_from(at * @width) ^ (number *% @low_bits)
+  borrowed = (differences -% @low_bits) & ~differences & top_bits
+  spec first = first_borrow(differences, @width)
+  prove every i in at..min(at + @per_load, @size) {
+    if 0 <= at and @item(i) == number { first is some(k) and at + k <= i }
+  } by {
+    @comparing_finds_first(at, i - at, number)
+  }
+
+  proof if 0 <= at and number <= @mask and first is some(k) and at + k < @size {
+    @comparing_finds_first(at, k, number)
+  }
+
+  proof unfold first_borrow(differences, @width)
+  if borrowed == 0 { none } else { at + ((borrowed - 1) & ~borrowed & top_bits).count_ones() }
 }

@@ -186,3 +186,45 @@ pub proof fn lowest_set_bit(word: u64) {
   masked_count(word, k)
   unfold bit_of(word, k)
 }
+
+proof fn masked_bit(word: u64, width: Int, k: Int) {
+  require 0 <= width < 64, 0 <= k < 64
+  claim bit_of(word & ((u64(1) << width) - 1), k) == if k < width { bit_of(word, k) } else { 0 }
+
+  unfold bit_of(word & ((u64(1) << width) - 1), k)
+  unfold bit_of(word, k)
+}
+
+proof fn same_bits(a: u64, b: u64) {
+  require every k in 0..64 { bit_of(a, k) == bit_of(b, k) }
+  claim a == b
+
+  prove every k in 0..64 { (a >> k) & 1 == (b >> k) & 1 } by {
+    prove bit_of(a, k) == bit_of(b, k)
+    unfold bit_of(a, k)
+    unfold bit_of(b, k)
+  }
+
+  prove if every k in 0..64 { (a >> k) & 1 == (b >> k) & 1 } { a == b } by bits
+}
+
+// A field reads the same from an earlier window, if it ends within that one's first 57 bits.
+pub proof fn windows_agree(early: u64, late: u64, bytes: [u8], start: Int, gap: Int, width: Int) {
+  require is_window(early, bytes, start), is_window(late, bytes, start + gap)
+  require 0 <= start, 0 <= gap, 0 < width, gap + width <= 57
+
+  mask = (u64(1) << width) - 1
+  claim (early >> gap) & mask == late & mask
+
+  prove every k in 0..64 { bit_of((early >> gap) & mask, k) == bit_of(late & mask, k) } by {
+    masked_bit(early >> gap, width, k)
+    masked_bit(late, width, k)
+    if k < width {
+      shifted_bit(early, gap, k)
+      window_bit(early, bytes, start, gap + k)
+      window_bit(late, bytes, start + gap, k)
+    }
+  }
+
+  same_bits((early >> gap) & mask, late & mask)
+}
