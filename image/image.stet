@@ -13,7 +13,7 @@ import crc
 import cursor
 import ./damage { Damaged, insist }
 import ./dictionary { Dictionary }
-import ./layers { Layers }
+import ./layers { Counts, Layers }
 import ./name_cache { NameCache }
 import ./nodes { Nodes }
 import ./object_index { ObjectIndex }
@@ -80,11 +80,19 @@ fn read_parts(bytes: [u8]) -> Image {
   }
 }
 
+pub inline fn Image.counts(self) -> Counts {
+  Counts {
+    subjects: @nodes.subject_count(),
+    relations: @relations.size,
+    objects: @nodes.object_count(),
+  }
+}
+
 // Refuses an image unless it has all that a search relies on.
 pub fn Image.check(self, part_size: PartSize = parts.usual_size) fails Damaged {
   @nodes.check(part_size)
   @relations.check(part_size)
-  @layers.check(@nodes.subject_count(), @relations.size, @nodes.object_count(), part_size)
+  @layers.check(@counts(), part_size)
 
   // The relation index is quick to make, so the surest check is to make it again.
   var checked = 0

@@ -10,6 +10,8 @@
 //
 // A pair or a fact is known by its position in its layer.
 
+part proofs/layers
+
 import cursor { Cursor }
 import parallel
 import ./bounds { Bounds }
@@ -21,11 +23,78 @@ import ./span { Span }
 // A fact as numbers. Each of its three parts is numbered from 0.
 pub data Triple { subject: u32, relation: u32, object: u32 }
 
+pub spec fn Triple.is_before(self, other: Triple) -> Bool {
+  @subject < other.subject
+    or @subject == other.subject
+      and (@relation < other.relation or @relation == other.relation and @object < other.object)
+}
+
+pub spec fn Triple.is_before_by_object(self, other: Triple) -> Bool {
+  @object < other.object
+    or @object == other.object
+      and (@relation < other.relation or @relation == other.relation and @subject < other.subject)
+}
+
+// How many names each part has.
+pub data Counts { subjects: Int, relations: Int, objects: Int }
+
+pub spec fn Counts.has(self, fact: Triple) -> Bool {
+  fact.subject < @subjects and fact.relation < @relations and fact.object < @objects
+}
+
 pub type Layers {
   pub readonly pair_bounds: Bounds,
   pub readonly relations: Packed,
   pub readonly fact_bounds: Bounds,
   pub readonly objects: Packed,
+}
+  claim @pair_bounds.item_count == @relations.size == @fact_bounds.list_count
+  claim @fact_bounds.item_count == @objects.size
+
+// What the layers hold. Every claim about a query's answers goes back to this.
+pub spec fn Layers.facts(self) -> [Triple] {
+  opaque
+
+  claim result.size == @objects.size
+  claim every i in 0..result.size {
+    result[i] == @triple(@fact_bounds.list_at(i), @objects.item(i))
+  }
+
+  range_list(0, @objects.size).map(i => @triple(@fact_bounds.list_at(i), @objects.item(i)))
+}
+
+pub spec fn Layers.triple(self, pair: Int, object: Int) -> Triple {
+  Triple {
+    subject: narrowed(@pair_bounds.list_at(pair)),
+    relation: narrowed(@relations.item(pair)),
+    object: narrowed(object),
+  }
+}
+
+// Only layers that aren't sound have a number that doesn't fit.
+spec fn narrowed(number: Int) -> u32 {
+  if 0 <= number < 1 << 32 { u32(number) } else { 0 }
+}
+
+pub spec fn Layers.has_fact(self, pair: Int, object: Int) -> Bool {
+  any i in 0..@objects.size {
+    @fact_bounds.list_at(i) == pair and @objects.item(i) == object
+  }
+}
+
+// Whether each list rises.
+pub spec fn Layers.is_sound(self) -> Bool {
+  is_sound_layer(@pair_bounds, @relations, bounds.max_items)
+    and is_sound_layer(@fact_bounds, @objects, bounds.max_items)
+}
+
+// Whether every number has a name.
+pub spec fn Layers.is_named(self, counts: Counts) -> Bool {
+  @pair_bounds.list_count == counts.subjects
+    and 0 <= counts.relations <= @relations.size
+    and 0 <= counts.objects <= @objects.size
+    and is_sound_layer(@pair_bounds, @relations, counts.relations)
+    and is_sound_layer(@fact_bounds, @objects, counts.objects)
 }
 
 pub fn read(edit input: Cursor) -> Layers {
@@ -39,27 +108,42 @@ pub fn read(edit input: Cursor) -> Layers {
 }
 
 // Refuses the layers unless they use exactly the numbers that have names, and hold no fact twice.
-pub fn Layers.check(
-  self,
-  subject_count: Size,
-  relation_count: Size,
-  object_count: Size,
-  part_size: PartSize,
-) fails Damaged {
-  insist(@pair_bounds.list_count == subject_count)
-  check_layer(@pair_bounds, @relations, relation_count, part_size)
-  check_layer(@fact_bounds, @objects, object_count, part_size)
+pub fn Layers.check(self, counts: Counts, part_size: PartSize) fails Damaged {
+  claim if succeeds { @is_sound() and @is_named(counts) }
+  claim never panics
+
+  insist(@pair_bounds.list_count == counts.subjects)
+  insist(0 <= counts.relations <= @relations.size and 0 <= counts.objects <= @objects.size)
+  check_layer(@pair_bounds, @relations, counts.relations, part_size)
+  check_layer(@fact_bounds, @objects, counts.objects, part_size)
+  proof limit_can_rise(@pair_bounds, @relations, counts.relations)
+  proof limit_can_rise(@fact_bounds, @objects, counts.objects)
 }
 
 // Each list has to rise, and the lists together have to have every number below the limit.
 fn check_layer(lists: Bounds, items: Packed, limit: Size, part_size: PartSize) fails Damaged {
+  require lists.item_count == items.size
+  claim if succeeds { is_sound_layer(lists, items, limit) }
+  claim never panics
+
   // Each part has a bit for every number, so there are only a few parts.
   cuts = parts.cuts(items.size, max(part_size, items.size.ceil_div(8)))
+  found =
+    parallel.filled_by(cuts.size - 1, k => check_part(lists, items, limit, cuts[k], cuts[k + 1]))
+  prove every k in 0..cuts.size - 1 {
+    every i in cuts[k]..cuts[k + 1] { is_in_order(lists, items, limit, i) }
+  }
+
+  prove every i in 0..items.size { is_in_order(lists, items, limit, i) } by {
+    k = parts.part_with(cuts, i)
+    prove cuts[k] <= i < cuts[k + 1]
+  }
+
   var seen = List.filled(limit.ceil_div(64), u64(0))
-  for part in parallel.filled_by(
-    cuts.size - 1,
-    k => check_part(lists, items, limit, cuts[k], cuts[k + 1]),
-  ) {
+  prove every part in found { part.size == seen.size }
+  for part in found {
+    invariant seen.size == limit.ceil_div(64)
+
     for i, word in part { seen[i] |= word }
   }
 
@@ -69,8 +153,22 @@ fn check_layer(lists: Bounds, items: Packed, limit: Size, part_size: PartSize) f
 // Returns a bit for each number, which is set if the part has it.
 simd fn check_part(lists: Bounds, items: Packed, limit: Size, start: Int, end: Int) -> List<u64>
     fails Damaged {
+  require 0 <= start <= end <= items.size, lists.item_count == items.size
+  claim if succeeds { result.size == limit.ceil_div(64) }
+  claim if succeeds {
+    every i in start..end { is_in_order(lists, items, limit, i) }
+  }
+
+  claim never panics
+
   var seen = List.filled(limit.ceil_div(64), u64(0)), lowest_allowed = 0
   for i in max(start - 1, 0)..end {
+    invariant every done in start..i { is_in_order(lists, items, limit, done) }
+    invariant lowest_allowed >= 0
+    invariant if i >= max(start, 1) and lists.list_at(i - 1) == lists.list_at(i) {
+      lowest_allowed == items.item(i - 1) + 1
+    }
+
     item = items.at(i)
     insist(lowest_allowed <= item < limit)
     seen[item >> 6] |= u64(1) << (item & 63)
@@ -81,10 +179,34 @@ simd fn check_part(lists: Bounds, items: Packed, limit: Size, start: Int, end: I
 }
 
 pub inline fn Layers.find_pair(self, subject: Int, relation: Int) -> Int? {
+  claim if result is some(pair) {
+    0 <= pair < @relations.size
+      and @pair_bounds.list_at(pair) == subject
+      and @relations.item(pair) == relation
+  }
+
+  claim if result is none and @is_sound() {
+    every pair in 0..@relations.size {
+      @pair_bounds.list_at(pair) != subject or @relations.item(pair) != relation
+    }
+  } by {
+    whole_list_rises(@pair_bounds, @relations, bounds.max_items, subject)
+  }
+
   @relations.find(@pair_bounds.span(subject), relation)
 }
 
 pub inline fn Layers.find_fact(self, pair: Int, object: Int) -> Int? {
+  claim if result is some(fact) {
+    0 <= fact < @objects.size
+      and @fact_bounds.list_at(fact) == pair
+      and @objects.item(fact) == object
+  }
+
+  claim if result is none and @is_sound() { not @has_fact(pair, object) } by {
+    whole_list_rises(@fact_bounds, @objects, bounds.max_items, pair)
+  }
+
   @objects.find(@fact_bounds.span(pair), object)
 }
 
@@ -113,8 +235,16 @@ pub inline fn Layers.prefetch_pair(self, pair: Int) {
 // A fact's position, with the pair and the subject that it belongs to.
 pub data Place { subject: Int, pair: Int, fact: Int }
 
+pub spec fn Layers.is_place(self, place: Place) -> Bool {
+  place.pair == @fact_bounds.list_at(place.fact)
+    and place.subject == @pair_bounds.list_at(place.pair)
+}
+
 // Returns the fact at a place, and moves the place on to the next.
 pub inline fn Layers.step(self, edit place: Place) -> Triple {
+  claim 0 <= old place.fact < @objects.size and place.fact == old place.fact + 1
+  claim if @is_place(old place) { @is_place(place) and result == @facts()[old place.fact] }
+
   triple = Triple {
     subject: u32(place.subject),
     relation: u32(@relations.at(place.pair)),
