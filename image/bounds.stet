@@ -181,6 +181,7 @@ pub inline fn Bounds.span(self, list: Int) -> Span {
   require 0 <= list < @list_count
   claim result.start == @first_of(list) and result.end == @first_of(list + 1)
   claim result.start < result.end
+  claim never panics
 
   start = @start_of(list)
   ends = @bits_from(start)
@@ -198,8 +199,10 @@ pub inline fn Bounds.span(self, list: Int) -> Span {
 pub inline fn Bounds.start_of(self, list: Int) -> Int {
   require 0 <= list <= @list_count
   claim result == @first_of(list)
+  claim never panics
 
   sample = Int(@samples[list >> @step_bits])
+  proof @sample_is_start(list >> @step_bits)
   to_skip = list & ((1 << @step_bits) - 1)
   ends = @bits_from(sample)
   if @step_bits == 5 {
@@ -240,6 +243,7 @@ inline fn zeros_below(word: u64, position: Int) -> Int {
 simd fn Bounds.far_end_of(self, list: Int) -> Int {
   proved require 0 <= list < @list_count
   claim result == @first_of(list + 1)
+  claim never panics
 
   var low = Int(@samples[list >> @step_bits]) >> 6
   var high = (Int(@samples[(list >> @step_bits) + 1]) - 1) >> 6
@@ -255,14 +259,11 @@ simd fn Bounds.far_end_of(self, list: Int) -> Int {
   }
 
   earlier_ends = list - Int(@ends_before[low])
+  proof @ends_are_counted(low)
+  proof bits.word_count(@words, low)
   position = nth_set_bit(@word(low), earlier_ends)
-  proof {
-    @ends_are_counted(low)
-    bits.word_count(@words, low)
-    bits.window_set_bit(@word(low), @words, low * 64, earlier_ends, position)
-    @start_is_first(list + 1, low * 64 + position + 1)
-  }
-
+  proof bits.window_set_bit(@word(low), @words, low * 64, earlier_ends, position)
+  proof @start_is_first(list + 1, low * 64 + position + 1)
   low * 64 + position + 1
 }
 

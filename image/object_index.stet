@@ -5,19 +5,40 @@
 //   bounds    where each object's entries end
 //   packed    the pair of each entry
 
+part proofs/object_index
+
 import cursor { Cursor }
 import parallel
 import ./bounds { Bounds }
 import ./damage { Damaged, insist }
-import ./layers { Layers }
+import ./layers { Layers, Triple }
 import ./packed { Packed }
 import ./parts { PartSize }
+import ./proofs/lists
 import ./span { Span }
 
 // It's quicker to read this many entries' relations than to search them.
 const few_entries = 24
 
-pub type ObjectIndex { bounds: Bounds, pub readonly pairs: Packed }
+pub type ObjectIndex { pub readonly bounds: Bounds, pub readonly pairs: Packed }
+
+// The fact that each entry stands for.
+pub spec fn ObjectIndex.facts(self, layers: Layers) -> [Triple] {
+  opaque
+
+  claim result.size == @pairs.size
+  claim every i in 0..result.size {
+    result[i] == layers.triple(@pairs.item(i), @bounds.list_at(i))
+  }
+
+  range_list(0, @pairs.size).map(i => layers.triple(@pairs.item(i), @bounds.list_at(i)))
+}
+
+pub spec fn ObjectIndex.is_sound(self, layers: Layers) -> Bool {
+  layers.is_sound()
+    and @bounds.item_count == @pairs.size == layers.objects.size
+    and @has_sound_entries(layers)
+}
 
 pub fn read(edit input: Cursor) -> ObjectIndex {
   ObjectIndex { bounds: bounds.read(edit input), pairs: packed.read(edit input) }
@@ -28,10 +49,14 @@ pub fn read(edit input: Cursor) -> ObjectIndex {
 pub fn ObjectIndex.check(
   self,
   layers: Layers,
-  object_count: Size,
+  object_count: Int,
   byte_size: Int,
   part_size: PartSize,
 ) fails Damaged {
+  proved require layers.is_sound()
+  claim if succeeds { @is_sound(layers) and @bounds.list_count == object_count }
+  claim never panics
+
   size = layers.objects.size
   width = packed.width_for(layers.relations.size - 1)
   insist(@bounds.list_count == object_count and @bounds.item_count == size and @pairs.size == size)
@@ -39,15 +64,38 @@ pub fn ObjectIndex.check(
   insist(byte_size == bounds.full_size(size) + packed.full_size(size, width))
 
   cuts = parts.cuts(size, part_size)
-  parallel.each_index(cuts.size - 1, k => @check_entries(layers, max(cuts[k] - 1, 0), cuts[k + 1]))
+  parallel.each_index(cuts.size - 1, k => @check_entries(layers, cuts[k], cuts[k + 1]))
+  prove every k in 0..cuts.size - 1 {
+    every entry in cuts[k]..cuts[k + 1] { @is_sound_entry(layers, entry) }
+  }
+
+  prove every entry in 0..size { @is_sound_entry(layers, entry) } by {
+    k = parts.part_with(cuts, entry)
+    prove cuts[k] <= entry < cuts[k + 1]
+  }
 }
 
 const prefetch_distance = 16
 
-simd fn ObjectIndex.check_entries(self, layers: Layers, start: Int, end: Int) fails Damaged {
+simd fn ObjectIndex.check_entries(self, layers: Layers, first: Int, end: Int) fails Damaged {
+  proved require layers.is_sound(), @pairs.width < 32
+  proved require 0 <= first < end <= @pairs.size, @pairs.size == @bounds.item_count
+  claim if succeeds {
+    every entry in first..end { @is_sound_entry(layers, entry) }
+  }
+
+  claim never panics
+
+  // The entry before the first is read too, so that the two are compared.
+  start = max(first - 1, 0)
   pairs = @pairs.unpack(start, end)
   var first_facts = List.filled(pairs.size, u32(0))
   for i, pair in pairs {
+    invariant first_facts.size == pairs.size
+    invariant every k in 0..i {
+      pairs[k] < layers.relations.size and first_facts[k] == layers.fact_bounds.first_of(pairs[k])
+    }
+
     insist(pair < layers.relations.size)
     if pairs.get(i + prefetch_distance) is some(later) { layers.fact_bounds.prefetch_sample(later) }
     first_facts[i] = u32(layers.fact_bounds.start_of(pair))
@@ -55,6 +103,14 @@ simd fn ObjectIndex.check_entries(self, layers: Layers, start: Int, end: Int) fa
 
   var object = @bounds.list_of(start), lowest_allowed = 0
   for i, pair in pairs {
+    invariant object == @bounds.list_at(start + i)
+    invariant every entry in first..start + i { @is_sound_entry(layers, entry) }
+    invariant if i > 0 and @bounds.list_at(start + i - 1) == object {
+      lowest_allowed == (@relation_of(layers, start + i - 1) << 32) + pairs[i - 1] + 1
+    }
+
+    proof layers.pair_fits(pair)
+    proof layers.fact_bounds.list_has_item(pair)
     if i + prefetch_distance < pairs.size {
       layers.relations.prefetch(pairs[i + prefetch_distance])
       layers.objects.prefetch(first_facts[i + prefetch_distance])
@@ -65,6 +121,8 @@ simd fn ObjectIndex.check_entries(self, layers: Layers, start: Int, end: Int) fa
     insist(
       layers.objects.at(first_facts[i]) == object or layers.find_fact(pair, object) is not none
     )
+    prove key == (@relation_of(layers, start + i) << 32) + pair
+    prove if start + i >= first { @is_sound_entry(layers, start + i) }
     ends_object = @bounds.end_bit(start + i)
     lowest_allowed = (key + 1) & (ends_object - 1)  // That's 0 after an object's last entry.
     object += ends_object
@@ -90,17 +148,50 @@ pub inline fn ObjectIndex.entries(self, object: Int) -> Span { @bounds.span(obje
 
 // Returns just those of an object's entries that have a relation.
 pub simd fn ObjectIndex.entries_with(self, layers: Layers, relation: Int, object: Int) -> Span {
+  claim if @is_sound(layers) {
+    0 <= result.start <= result.end <= @pairs.size and every entry in 0..@pairs.size {
+      (result.start <= entry < result.end)
+        == (@bounds.list_at(entry) == object
+          and layers.relations.item(@pairs.item(entry)) == relation)
+    }
+  }
+
   // Reading an entry's relation misses the cache, so several are read before any is branched on.
   var around_start = @entries(object), around_end = around_start
+  spec all = around_start
+  spec is_sorted = @rises_in(layers, all)
+  proof if @is_sound(layers) { @relations_rise(layers, object) }
   while around_start.size() > (if around_start == around_end { few_entries } else { 4 }) {
-    around_start = @narrowed(layers, around_start, relation)
-    around_end = @narrowed(layers, around_end, relation + 1)
+    decreases around_start.size()
+    invariant 0 <= around_start.start and around_start.end <= all.end
+    invariant if is_sorted { @reaches_within(layers, all, relation, around_start) }
+    invariant if is_sorted { @reaches_within(layers, all, relation + 1, around_end) }
+
+    around_start = @narrowed(layers, around_start, relation, proof_only(all))
+    around_end = @narrowed(layers, around_end, relation + 1, proof_only(all))
   }
 
   var start = around_start.start, end = around_end.start
   for entry in around_start.start..around_start.end { layers.relations.prefetch(@pairs.at(entry)) }
-  for entry in around_end.start..around_end.end { end += Int(@relation(layers, entry) <= relation) }
+  for entry in around_end.start..around_end.end {
+    invariant if is_sorted {
+      end <= entry and @reaches_within(layers, all, relation + 1, Span {
+        start: end,
+        end: if end < entry { end } else { around_end.end },
+      })
+    }
+
+    end += Int(@relation(layers, entry) <= relation)
+  }
+
   for entry in around_start.start..around_start.end {
+    invariant if is_sorted {
+      start <= entry and @reaches_within(layers, all, relation, Span {
+        start,
+        end: if start < entry { start } else { around_start.end },
+      })
+    }
+
     start += Int(@relation(layers, entry) < relation)
   }
 
@@ -108,7 +199,22 @@ pub simd fn ObjectIndex.entries_with(self, layers: Layers, relation: Int, object
 }
 
 // Returns the quarter of some entries in which their relations reach a limit.
-inline fn ObjectIndex.narrowed(self, layers: Layers, entries: Span, limit: Int) -> Span {
+inline fn ObjectIndex.narrowed(
+  self,
+  layers: Layers,
+  entries: Span,
+  limit: Int,
+  all: ProofOnly<Span>,
+) -> Span {
+  claim result.size() == entries.size() - 3 * (entries.size() >> 2)
+  claim if entries.start <= entries.end {
+    entries.start <= result.start and result.end <= entries.end
+  }
+
+  claim if @rises_in(layers, all) and @reaches_within(layers, all, limit, entries) {
+    @reaches_within(layers, all, limit, result)
+  }
+
   quarter = entries.size() >> 2
   var start = entries.start
   for k in 1..4 {

@@ -194,15 +194,19 @@ pub simd fn Packed.rises_to(self, end: Size) -> Bool {
 
 // Returns the position of a number within a span whose numbers are sorted.
 pub inline fn Packed.find(self, span: Span, number: Int) -> Int? {
-  spec is_sorted = 0 <= span.start and span.end <= @size and @rises_in(span.start, span.end)
+  require number >= 0
+  proved require 0 <= span.start <= span.end <= @size
+  spec is_sorted = @rises_in(span.start, span.end)
   claim if result is some(i) { span.start <= i < span.end and @item(i) == number }
   claim if result is none and is_sorted {
     every i in span.start..span.end { @item(i) != number }
   }
 
+  claim never panics
+
   var at = span.start, end = span.end
   while end - at > 4 * @per_load {
-    invariant span.start <= at and end <= span.end
+    invariant span.start <= at <= end <= span.end
     invariant every i in span.start..span.end {
       if is_sorted and @item(i) == number { at <= i < end }
     }
@@ -230,13 +234,16 @@ pub inline fn Packed.find(self, span: Span, number: Int) -> Int? {
 // Compares all of a load's numbers at once, and returns the position of the first that's equal. If
 // the number is too wide for the list, it may return any position.
 inline fn Packed.find_in_load(self, at: Int, number: u64) -> Int? {
+  proved require 0 <= at < @size
   claim every i in at..min(at + @per_load, @size) {
-    if 0 <= at and @item(i) == number { result is some(found) and found <= i }
+    if @item(i) == number { result is some(found) and found <= i }
   }
 
   claim if result is some(found) {
-    at <= found and (at < 0 or found >= @size or number > @mask or @item(found) == number)
+    at <= found < at + @per_load and (found >= @size or number > @mask or @item(found) == number)
   }
+
+  claim never panics
 
   // Taking 1 from each difference first borrows a number's top bit where that difference is 0.
   top_bits = @low_bits <<% (@width - 1)
@@ -244,12 +251,12 @@ inline fn Packed.find_in_load(self, at: Int, number: u64) -> Int? {
   borrowed = (differences -% @low_bits) & ~differences & top_bits
   spec first = first_borrow(differences, @width)
   prove every i in at..min(at + @per_load, @size) {
-    if 0 <= at and @item(i) == number { first is some(k) and at + k <= i }
+    if @item(i) == number { first is some(k) and at + k <= i }
   } by {
     @comparing_finds_first(at, i - at, number)
   }
 
-  proof if 0 <= at and number <= @mask and first is some(k) and at + k < @size {
+  proof if number <= @mask and first is some(k) and at + k < @size {
     @comparing_finds_first(at, k, number)
   }
 
