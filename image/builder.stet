@@ -71,7 +71,7 @@ fn pack(take all: Collected, part_size: PartSize) -> List<u8> {
   stored = layers.read(edit input) catch _ { panic("layers that were just written can be read") }
   by_object = ObjectWriter.new(stored, object_count, part_size)
   by_relation = RelationWriter.new(stored, relation_ids.size, part_size)
-  by_relation.write(piece => out.extend(piece))
+  by_relation.put(edit out)
   by_object.put(edit out)
   image.put_checksum(edit out)
   out

@@ -11,6 +11,7 @@
 
 import crc
 import cursor
+import parallel
 import ./damage { Damaged, insist }
 import ./dictionary { Dictionary }
 import ./layers { Counts, Layers }
@@ -18,7 +19,7 @@ import ./name_cache { NameCache }
 import ./nodes { Nodes }
 import ./object_index { ObjectIndex }
 import ./parts { PartSize }
-import ./relation_index { RelationIndex, RelationWriter }
+import ./relation_index { RelationIndex }
 
 const magic = "FACT"
 const version: u8 = 1
@@ -90,16 +91,19 @@ pub inline fn Image.counts(self) -> Counts {
 
 // Refuses an image unless it has all that a search relies on.
 pub fn Image.check(self, part_size: PartSize = parts.usual_size) fails Damaged {
-  @nodes.check(part_size)
-  @relations.check(part_size)
-  @layers.check(@counts(), part_size)
+  counts = @counts()
+  @layers.check(counts, part_size)
 
-  // The relation index is quick to make, so the surest check is to make it again.
-  var checked = 0
-  RelationWriter.new(@layers, @relations.size, part_size).write(piece => {
-    insist(@index_bytes[checked..].starts_with(piece))
-    checked += piece.size
-  })
+  // One core reads through the relation index, while the others check the rest.
+  (_, relation_bytes) = parallel.both_complete(
+    () => {
+      @nodes.check(part_size)
+      @relations.check(part_size)
+      @by_object.check(@layers, counts.objects, part_size)
+    },
+    () => @by_relation.check(@layers, counts),
+  )
 
-  @by_object.check(@layers, @nodes.object_count(), @index_bytes.size - checked, part_size)
+  // No size in either index is written with more bytes than it needs.
+  insist(@index_bytes.size == relation_bytes + @by_object.full_size())
 }

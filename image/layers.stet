@@ -82,6 +82,17 @@ pub spec fn Layers.has_fact(self, pair: Int, object: Int) -> Bool {
   }
 }
 
+// The first pair from `first` on that has a relation, or else the end.
+pub spec fn Layers.next_pair_with(self, relation: Int, first: Int) -> Int {
+  decreases max(@relations.size - first, 0)
+  claim first <= result <= max(first, @relations.size)
+  claim result >= @relations.size or @relations.item(result) == relation
+  claim every pair in first..result { @relations.item(pair) != relation }
+
+  is_found = first >= @relations.size or @relations.item(first) == relation
+  if is_found { first } else { @next_pair_with(relation, first + 1) }
+}
+
 // Whether each list rises.
 pub spec fn Layers.is_sound(self) -> Bool {
   is_sound_layer(@pair_bounds, @relations, bounds.max_items)

@@ -46,13 +46,8 @@ pub fn read(edit input: Cursor) -> ObjectIndex {
 
 // Refuses the index unless it's the one that a builder makes from these layers, which have to be
 // sound. If its entries are all facts, are in order and are as many as the facts, none is missing.
-pub fn ObjectIndex.check(
-  self,
-  layers: Layers,
-  object_count: Int,
-  byte_size: Int,
-  part_size: PartSize,
-) fails Damaged {
+pub fn ObjectIndex.check(self, layers: Layers, object_count: Int, part_size: PartSize)
+    fails Damaged {
   proved require layers.is_sound()
   claim if succeeds { @is_sound(layers) and @bounds.list_count == object_count }
   claim never panics
@@ -61,7 +56,6 @@ pub fn ObjectIndex.check(
   width = packed.width_for(layers.relations.size - 1)
   insist(@bounds.list_count == object_count and @bounds.item_count == size and @pairs.size == size)
   insist(@pairs.width == width and @pairs.is_padded_with_zeros())
-  insist(byte_size == bounds.full_size(size) + packed.full_size(size, width))
 
   cuts = parts.cuts(size, part_size)
   parallel.each_index(cuts.size - 1, k => @check_entries(layers, cuts[k], cuts[k + 1]))
@@ -73,6 +67,11 @@ pub fn ObjectIndex.check(
     k = parts.part_with(cuts, entry)
     prove cuts[k] <= entry < cuts[k + 1]
   }
+}
+
+// Returns how many bytes a builder's index would take.
+pub fn ObjectIndex.full_size(self) -> Int {
+  bounds.full_size(@bounds.item_count) + packed.full_size(@pairs.size, @pairs.width)
 }
 
 const prefetch_distance = 16

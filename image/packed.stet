@@ -168,6 +168,15 @@ pub fn Packed.is_padded_with_zeros(self) -> Bool {
   @bits_from(@size * @width) == 0 and @bytes[@bytes.size - 1] == 0
 }
 
+// Whether the list is written as `put` would write it, apart from its header.
+pub fn Packed.is_tight(self) -> Bool {
+  claim never panics
+
+  var largest = 0
+  for i in 0..@size { largest = max(largest, @at(i)) }
+  @width == width_for(largest) and @is_padded_with_zeros()
+}
+
 // Whether the numbers go from 0 to `end` and never fall, as the starts of consecutive parts do.
 pub simd fn Packed.rises_to(self, end: Size) -> Bool {
   claim if result { @size > 0 and @item(0) == 0 and @item(@size - 1) == end }

@@ -16,7 +16,7 @@ test "each relation has its pairs and its count, however far apart they are" {
   put_layers(edit bytes, 500, facts)
   var input = cursor.new(bytes)
   stored = layers.read(edit input)
-  RelationWriter.new(stored, 2, each(1, 150, 1000)).write(piece => index_bytes.extend(piece))
+  RelationWriter.new(stored, 2, each(1, 150, 1000)).put(edit index_bytes)
   var index_input = cursor.new(index_bytes)
   index = read(edit index_input)
   expect index.fact_count(0) == 1000 and index.fact_count(1) == 3
