@@ -28,8 +28,15 @@ pub data Pattern { subject: Str? = none, relation: Str? = none, object: Str? = n
 // A store borrows its image.
 pub type Store { image: Image }
 
+// Whether the image has all that a query relies on. Most claims about answers depend on it.
+pub spec fn Store.is_sound(self) -> Bool { @image.is_sound() }
+
 // Opens an image after checking all of it, so the bytes may come from anyone.
 pub fn open(bytes: [u8]) -> Store fails Damaged {
+  claim if succeeds { result.is_sound() }
+  claim never panics
+  claim terminates
+
   store = open_trusted(bytes)
   store.image.check()
   store

@@ -8,6 +8,8 @@
 // A name's hash picks its bucket, so finding it touches a few cache lines however many there are.
 // Each bucket is sorted, so names that were chosen to collide only cost a binary search.
 
+part proofs/dictionary
+
 import cursor { Cursor }
 import leb128
 import parallel
@@ -29,6 +31,54 @@ pub type Dictionary {
   offsets: Packed,
   text: Str,
   rough_offsets: Ramp,
+}
+  claim @size == @offsets.size - 1 and @buckets.size >= 2
+
+// The name that has a number.
+pub spec fn Dictionary.spelling(self, number: Int) -> [u8] { @spelling_at(@span_of(number)) }
+
+pub spec fn Dictionary.spelling_at(self, span: Span) -> [u8] {
+  if 0 <= span.start <= span.end <= @text.size { @text.bytes[span.start..span.end] } else { [] }
+}
+
+pub spec fn Dictionary.span_of(self, number: Int) -> Span {
+  Span { start: @offsets.item(number), end: @offsets.item(number + 1) }
+}
+
+pub spec fn Dictionary.is_text(self, span: Span) -> Bool {
+  0 <= span.start <= span.end <= @text.size
+    and @text.is_boundary(span.start)
+    and @text.is_boundary(span.end)
+}
+
+pub spec fn Dictionary.lacks(self, name: [u8]) -> Bool {
+  every number in 0..@size { @spelling(number) != name }
+}
+
+// The numbers of the names in a hash's bucket.
+pub spec fn Dictionary.bucket_for(self, hash: u64) -> Span {
+  Span { start: @buckets.item(@home_of(hash)), end: @buckets.item(@home_of(hash) + 1) }
+}
+
+pub spec fn hashed(name: [u8]) -> u64 {
+  opaque
+
+  xxh.xxh64_spec(name, 0)
+}
+
+pub spec fn Dictionary.is_sound(self) -> Bool {
+  @buckets.is_staircase(@size) and @offsets.is_staircase(@text.size) and @has_names_in_place()
+}
+
+// Whether a set of sizes has those of all the names.
+pub spec fn Dictionary.has_sizes_in(self, sizes: u64) -> Bool {
+  every number in 0..@size { has_size(sizes, @spelling(number).size) }
+}
+
+pub spec fn has_size(sizes: u64, size: Int) -> Bool {
+  opaque
+
+  sizes & (u64(1) << (size & 63)) != 0
 }
 
 // Appends a dictionary of the names at some positions of a list, which have to be distinct. Returns
@@ -146,23 +196,72 @@ pub fn read(edit input: Cursor) -> Dictionary {
 // the `size_bit`s of all its names.
 pub fn Dictionary.check(self, part_size: PartSize = parts.usual_size) -> ignorable u64
     fails Damaged {
+  claim if succeeds { @is_sound() and @has_sizes_in(result) }
+  claim never panics
+
   insist(@buckets.rises_to(@size) and @offsets.rises_to(@text.size))
   cuts = parts.cuts(@buckets.size - 1, part_size.ceil_div(16))
-  var sizes = u64(0)
-  for found in parallel.filled_by(cuts.size - 1, k => @check_buckets(cuts[k], cuts[k + 1])) {
-    sizes |= found
+  found = parallel.filled_by(cuts.size - 1, k => @check_buckets(cuts[k], cuts[k + 1]))
+  prove every k in 0..found.size {
+    every number in @buckets.item(cuts[k])..@buckets.item(cuts[k + 1]) {
+      @is_checked(number, found[k])
+    }
   }
 
+  var sizes = u64(0)
+  for k, more in found {
+    invariant every number in 0..@buckets.item(cuts[k]) { @is_checked(number, sizes) }
+
+    prove every number in 0..@buckets.item(cuts[k + 1]) { @is_checked(number, sizes | more) } by {
+      @stays_checked(number, sizes, more)
+    }
+
+    sizes |= more
+  }
+
+  proof @all_are_checked(sizes)
   sizes
 }
 
 simd fn Dictionary.check_buckets(self, start: Int, end: Int) -> u64 fails Damaged {
+  proved require @buckets.is_staircase(@size), @offsets.is_staircase(@text.size)
+  proved require 0 <= start <= end < @buckets.size
+  claim if succeeds {
+    every number in @buckets.item(start)..@buckets.item(end) { @is_checked(number, result) }
+  }
+
+  claim never panics
+
+  proof @buckets.steps_up(@size, start, end)
   var sizes = u64(0), before = Span { start: 0, end: 0 }
   for number in @buckets.at(start)..@buckets.at(end) {
+    invariant 0 <= before.start <= before.end <= @text.size
+    invariant number == @buckets.item(start) or before == @span_of(number - 1)
+    invariant every done in @buckets.item(start)..number { @is_checked(done, sizes) }
+
+    proof @offsets.steps_up(@text.size, number, number + 1)
     span = @offsets.span_at(number)
     bucket = @candidates(hash_of(@text.bytes[span.start..span.end]))
     insist(@text.is_boundary(span.start) and bucket.start <= number < bucket.end)
     insist((number == bucket.start) | is_before(@text, before, span))
+
+    // A part's first name is the first of its bucket too.
+    spec home = @home_of(hashed(@spelling(number)))
+    proof if home < start {
+      @buckets.steps_up(@size, home + 1, start)
+    } else {
+      @buckets.steps_up(@size, start, home)
+    }
+
+    prove @is_in_place(number)
+    proof unfold has_size(size_bit(span.size()), span.size())
+    prove @is_checked(number, size_bit(span.size()))
+    prove every done in @buckets.item(start)..number + 1 {
+      @is_checked(done, sizes | size_bit(span.size()))
+    } by {
+      @stays_checked(done, sizes, size_bit(span.size()))
+    }
+
     sizes |= size_bit(span.size())
     before = span
   }
@@ -170,23 +269,45 @@ simd fn Dictionary.check_buckets(self, start: Int, end: Int) -> u64 fails Damage
   sizes
 }
 
-// Both dictionaries have to be sound, and `other_sizes` has to be what the other's check returned.
-// Names are in the order of their hashes, so this reads both from start to end.
+// `other_sizes` is what the other's check returned. Names are in the order of their hashes, so this
+// reads both from start to end.
 pub fn Dictionary.overlaps(self, other: Dictionary, other_sizes: u64, part_size: PartSize) -> Bool {
-  cuts = parts.cuts(@size, part_size)
-  parallel
-    .filled_by(cuts.size - 1, k => {
-      for number in cuts[k]..cuts[k + 1] {
-        name = @name(number)
-        if other_sizes & size_bit(name.size) != 0 and other.number(name) is not none { return true }
-      }
+  proved require @is_sound(), other.is_sound(), other.has_sizes_in(other_sizes)
+  claim result or every number in 0..@size { other.lacks(@spelling(number)) }
+  claim never panics
 
-      false
-    })
-    .has(true)
+  cuts = parts.cuts(@size, part_size)
+  found =
+    parallel.filled_by(cuts.size - 1, k => @overlaps_in(other, other_sizes, cuts[k], cuts[k + 1]))
+  prove every number in 0..@size { found.has(true) or other.lacks(@spelling(number)) } by {
+    k = parts.part_with(cuts, number)
+    prove found[k] or other.lacks(@spelling(number))
+  }
+
+  found.has(true)
+}
+
+fn Dictionary.overlaps_in(self, other: Dictionary, other_sizes: u64, start: Int, end: Int) -> Bool {
+  proved require @is_sound(), other.is_sound(), other.has_sizes_in(other_sizes)
+  proved require 0 <= start <= end <= @size
+  claim result or every number in start..end { other.lacks(@spelling(number)) }
+  claim never panics
+
+  for number in start..end {
+    invariant every done in start..number { other.lacks(@spelling(done)) }
+
+    proof @name_is_text(number)
+    name = @name(number)
+    proof unfold has_size(other_sizes, name.size)
+    if other_sizes & size_bit(name.size) != 0 and other.number(name) is not none { return true }
+  }
+
+  false
 }
 
 pub inline fn Dictionary.name(self, number: Int) -> Str {
+  claim result == @spelling(number)
+
   span = @offsets.span_at(number)
   @text[span.start..span.end]
 }
@@ -202,18 +323,30 @@ pub inline fn Dictionary.prefetch_name(self, number: Int) {
 
 // Returns where a name is in the text, and starts to fetch it.
 pub inline fn Dictionary.locate(self, number: Int) -> Span {
+  claim result == @span_of(number)
+
   span = @offsets.span_at(number)
   @text.bytes.prefetch(span.start)
   @text.bytes.prefetch(span.end)  // Slicing a name reads the byte after it too.
   span
 }
 
-pub inline fn Dictionary.name_at(self, span: Span) -> Str { @text[span.start..span.end] }
+pub inline fn Dictionary.name_at(self, span: Span) -> Str {
+  claim result == @spelling_at(span)
+
+  @text[span.start..span.end]
+}
 
 // Returns every name, or none if the offsets aren't sound.
 pub fn Dictionary.all_names(self) -> List<Str>? {
+  claim if result is some(names) {
+    names.size == @size and every number in 0..@size { names[number] == @spelling(number) }
+  }
+
   var names = List<Str>()
   for number in 0..@size {
+    invariant names.size == number and every done in 0..number { names[done] == @spelling(done) }
+
     names.push(try @text.slice(try @offsets.get(number), try @offsets.get(number + 1)))
   }
 
@@ -221,6 +354,9 @@ pub fn Dictionary.all_names(self) -> List<Str>? {
 }
 
 pub inline fn Dictionary.number(self, name: Str) -> Int? {
+  claim if result is some(number) { 0 <= number < @size and @spelling(number) == name }
+  claim if result is none and @is_sound() { @lacks(name) }
+
   @number_among(@candidates(hash_of(name)), name)
 }
 
@@ -234,7 +370,12 @@ pub inline fn Dictionary.prefetch_bucket(self, hash: u64) -> Int {
 }
 
 // Returns the numbers of the names in a hash's bucket.
-pub inline fn Dictionary.candidates(self, hash: u64) -> Span { @buckets.span_at(@bucket(hash)) }
+pub inline fn Dictionary.candidates(self, hash: u64) -> Span {
+  claim result == @bucket_for(hash)
+
+  proof unfold @home_of(hash)
+  @buckets.span_at(@bucket(hash))
+}
 
 pub inline fn Dictionary.prefetch_names(self, numbers: Span) {
   @offsets.prefetch(numbers.start)
@@ -244,13 +385,33 @@ pub inline fn Dictionary.prefetch_names(self, numbers: Span) {
 }
 
 pub inline fn Dictionary.number_among(self, candidates: Span, name: [u8]) -> Int? {
+  spec is_sound = @is_sound() and candidates == @bucket_for(hashed(name))
+  claim if result is some(number) { 0 <= number < @size and @spelling(number) == name }
+  claim if result is none and is_sound { @lacks(name) }
+
+  proof if is_sound { @bucket_has_names(hashed(name)) }
+  prove every number in 0..@size {
+    if is_sound and @spelling(number) == name { candidates.start <= number < candidates.end }
+  } by {
+    @name_is_in_place(number)
+  }
+
   var start = candidates.start, end = candidates.end
   if candidates.size() > 4 * names_per_bucket {
     start = candidates.partition_point(number => @bytes(number).less(name))
+    prove every number in 0..@size {
+      if is_sound and @spelling(number) == name { number == start }
+    } by {
+      if number < start - 1 { @bucket_is_sorted(hashed(name), number, start - 1) }
+      if number > start { @bucket_is_sorted(hashed(name), start, number) }
+    }
+
     end = min(start + 1, end)
   }
 
   for number in start..end {
+    invariant every done in start..number { @spelling(done) != name }
+
     if is_same_name(@bytes(number), name) { return number }
   }
 
@@ -273,11 +434,19 @@ pub fn Dictionary.common_sizes(self) -> u64 {
 pub inline fn size_bit(size: Int) -> u64 { u64(1) << (size & 63) }
 
 inline fn Dictionary.bytes(self, number: Int) -> [u8] {
+  claim 0 <= number < @size and result == @spelling(number)
+
+  proof if @is_sound() and 0 <= number < @size { @name_is_text(number) }
   span = @offsets.span_at(number)
   @text.bytes[span.start..span.end]
 }
 
-pub fn hash_of(name: [u8]) -> u64 { xxh.xxh64(name) }
+pub fn hash_of(name: [u8]) -> u64 {
+  claim result == hashed(name)
+
+  proof unfold hashed(name)
+  xxh.xxh64(name)
+}
 
 inline fn Dictionary.bucket(self, hash: u64) -> Int { Int(hash.mul_high(u64(@buckets.size - 1))) }
 

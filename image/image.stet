@@ -46,6 +46,8 @@ pub fn put_checksum(edit out: List<u8>) { out.put_le32(crc.crc32c(0, out)) }
 
 // Finds the parts of an image whose checksum is right. That catches accidents, but not forgeries.
 pub fn read(bytes: [u8]) -> Image fails Damaged {
+  claim if succeeds { result.cached_relations.is_copy_of(result.relations) }
+
   read_parts(contents(bytes)) catch cursor.Error { .. } { fail Damaged.malformed }
 }
 
@@ -89,8 +91,28 @@ pub inline fn Image.counts(self) -> Counts {
   }
 }
 
+// Whether each name has one number, by which it's found.
+pub spec fn Image.has_sound_names(self) -> Bool {
+  @nodes.is_sound() and @relations.is_sound() and @cached_relations.is_copy_of(@relations)
+}
+
+// Whether no fact is there twice, and both indexes have just the facts in the layers.
+pub spec fn Image.has_sound_facts(self) -> Bool {
+  @layers.is_sound()
+    and @layers.is_named(@counts())
+    and @by_relation.is_sound(@layers, @relations.size)
+    and @by_object.is_sound(@layers)
+    and @by_object.bounds.list_count == @nodes.object_count()
+}
+
+pub spec fn Image.is_sound(self) -> Bool { @has_sound_names() and @has_sound_facts() }
+
 // Refuses an image unless it has all that a search relies on.
 pub fn Image.check(self, part_size: PartSize = parts.usual_size) fails Damaged {
+  proved require @cached_relations.is_copy_of(@relations)
+  claim if succeeds { @is_sound() }
+  claim never panics
+
   counts = @counts()
   @layers.check(counts, part_size)
 

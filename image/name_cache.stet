@@ -12,12 +12,22 @@ const slots_per_name = 8
 
 // A slot has the number of one name that hashes to it. Any others have to be found the long way.
 pub type NameCache { names: List<Str>, slots: List<u16> }
+  claim every number in @slots { number < @names.size }
+
+pub spec fn NameCache.is_copy_of(self, source: Dictionary) -> Bool {
+  @names.size <= source.size
+    and every number in 0..@names.size { @names[number] == source.spelling(number) }
+}
 
 pub fn NameCache.new(source: Dictionary) -> NameCache fails Damaged {
+  claim if succeeds { result.is_copy_of(source) }
+
   if source.size > max_names { return NameCache { names: [], slots: [] } }
   names = source.all_names() else fail :malformed
   var slots = List.filled(source.size * slots_per_name, u16(0))
   for number, name in names.first_items(max_names) {
+    invariant every other in slots { other < names.size }
+
     at = slot_of(name, slots.size)
     if edit slots.get(at) is some(slot) { slot = u16(number) }
   }

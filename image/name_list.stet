@@ -51,16 +51,30 @@ pub simd fn NameList.sort(self, edit positions: [u32]) {
 
 // Compares two names in one text. Reading past their ends lets it compare 64 bytes at once.
 pub inline fn is_before(text: [u8], a: Span, b: Span) -> Bool {
+  claim if 0 <= a.start <= a.end <= text.size and 0 <= b.start <= b.end <= text.size {
+    result == text[a.start..a.end].less(text[b.start..b.end])
+  }
+
   if max(a.start, b.start) + 64 <= text.size {
     first = text[a.start..a.start + 64]
     second = text[b.start..b.start + 64]
     var differing = u64(0)
     for k in 0..64 {
+      invariant every j in 0..64 { has_bit(differing, j) == (j < k and first[j] != second[j]) }
+
+      proof set_bit_if(differing, k, first[k] != second[k])
       differing |= if first[k] != second[k] { u64(1) << k } else { 0 }
     }
 
     at = differing.trailing_zeros()
-    if at < min(64, min(a.size(), b.size())) { return first[at] < second[at] }
+    if at < min(64, min(a.size(), b.size())) {
+      prove has_bit(differing, at) and every j in 0..at { not has_bit(differing, j) }
+      proof if a.end <= text.size and b.end <= text.size {
+        less_past(text[a.start..a.end], text[b.start..b.end], at)
+      }
+
+      return first[at] < second[at]
+    }
   }
 
   text[a.start..a.end].less(text[b.start..b.end])
@@ -88,6 +102,9 @@ pub inline fn copy_name(edit to: [u8], name: [u8]) {
 }
 
 pub inline fn is_same_name(a: [u8], b: [u8]) -> Bool {
+  claim result == (a == b)
+  claim never panics
+
   size = a.size
   if b.size != size { return false }
   if size < 16 or size > 48 { return a == b }
@@ -98,6 +115,9 @@ pub inline fn is_same_name(a: [u8], b: [u8]) -> Bool {
 // Returns 0 if 16 bytes are the same.
 inline fn difference_at(a: [u8], b: [u8], at: Int) -> u64 {
   require 0 <= at, at + 16 <= a.size, at + 16 <= b.size
+  claim (result == 0) == every i in at..at + 16 { a[i] == b[i] }
 
+  proof loads_same(a, at, b, at)
+  proof loads_same(a, at + 8, b, at + 8)
   (a.load_le64(at) ^ b.load_le64(at)) | (a.load_le64(at + 8) ^ b.load_le64(at + 8))
 }

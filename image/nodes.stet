@@ -6,6 +6,8 @@
 // So the subjects are the nodes below `subject_count`, the objects are those from `first_object`
 // on, and a name has the same number in both roles.
 
+part proofs/nodes
+
 import cursor { Cursor }
 import ./damage { Damaged, insist }
 import ./dictionary { Dictionary, size_bit }
@@ -24,6 +26,26 @@ pub type Nodes {
   first_nodes: [Node; 3],
   // Which sizes of name are likely to be in a dictionary, and which in the shared one instead.
   likely_sizes: [(u64, u64); 3],
+}
+  claim @first_nodes[0] == 0 and @first_nodes[1] == @dictionaries[0].size
+  claim @first_nodes[2] == @dictionaries[0].size + @dictionaries[1].size
+
+pub spec fn Nodes.count(self) -> Int { @first_object() + @object_count() }
+
+// A node's name.
+pub spec fn Nodes.spelling(self, node: Int) -> [u8] {
+  home = @home(node)
+  @dictionaries[home].spelling(node - @first_nodes[home])
+}
+
+// Whether each dictionary is sound, and no name is in two of them.
+pub spec fn Nodes.is_sound(self) -> Bool {
+  @dictionaries[0].is_sound()
+    and @dictionaries[1].is_sound()
+    and @dictionaries[2].is_sound()
+    and are_apart(@dictionaries[0], @dictionaries[1])
+    and are_apart(@dictionaries[0], @dictionaries[2])
+    and are_apart(@dictionaries[1], @dictionaries[2])
 }
 
 // Appends the dictionaries of distinct names, and returns the number that each name was given.
@@ -84,11 +106,32 @@ fn likely_sizes(own: Dictionary, rival: Dictionary) -> u64 {
 
 // Refuses the dictionaries unless each is sound, and no name is in two of them.
 pub fn Nodes.check(self, part_size: PartSize = parts.usual_size) fails Damaged {
-  sizes = @dictionaries.map(names => names.check(part_size))
-  for (a, b) in [(0, 1), (0, 2), (1, 2)] {
-    if sizes[a] & sizes[b] == 0 { continue }
-    (small, large) = if @dictionaries[a].size < @dictionaries[b].size { (a, b) } else { (b, a) }
-    insist(not @dictionaries[small].overlaps(@dictionaries[large], sizes[large], part_size))
+  claim if succeeds { @is_sound() }
+  claim never panics
+
+  [only_subjects, shared, only_objects] = @dictionaries
+  subject_sizes = only_subjects.check(part_size)
+  shared_sizes = shared.check(part_size)
+  object_sizes = only_objects.check(part_size)
+  check_apart(only_subjects, subject_sizes, shared, shared_sizes, part_size)
+  check_apart(only_subjects, subject_sizes, only_objects, object_sizes, part_size)
+  check_apart(shared, shared_sizes, only_objects, object_sizes, part_size)
+}
+
+// Looks for the smaller dictionary's names in the larger.
+fn check_apart(a: Dictionary, a_sizes: u64, b: Dictionary, b_sizes: u64, part_size: PartSize)
+    fails Damaged {
+  proved require a.is_sound(), b.is_sound(), a.has_sizes_in(a_sizes), b.has_sizes_in(b_sizes)
+  claim if succeeds { are_apart(a, b) }
+  claim never panics
+
+  if a_sizes & b_sizes == 0 {
+    proof apart_by_size(a, b, a_sizes, b_sizes)
+  } else if a.size < b.size {
+    insist(not a.overlaps(b, b_sizes, part_size))
+  } else {
+    insist(not b.overlaps(a, a_sizes, part_size))
+    proof apart_either_way(a, b)
   }
 }
 
@@ -97,6 +140,8 @@ pub inline fn Nodes.subject_count(self) -> Int { @first_nodes[2] }
 pub inline fn Nodes.object_count(self) -> Int { @dictionaries[1].size + @dictionaries[2].size }
 
 pub inline fn Nodes.name(self, node: Int) -> Str {
+  claim result == @spelling(node)
+
   home = @home(node)
   @dictionaries[home].name(node - @first_nodes[home])
 }
@@ -116,13 +161,26 @@ pub inline fn Nodes.prefetch_name(self, node: Int) {
 // Which dictionary has a name, and where it is in that one's text.
 pub data Location { home: Home = 0, span: Span = Span { start: 0, end: 0 } }
 
+pub spec fn Nodes.location_of(self, node: Int) -> Location {
+  home = @home(node)
+  Location { home, span: @dictionaries[home].span_of(node - @first_nodes[home]) }
+}
+
+pub spec fn Nodes.spelling_at(self, location: Location) -> [u8] {
+  @dictionaries[location.home].spelling_at(location.span)
+}
+
 // Finds a name, and starts to fetch it.
 pub inline fn Nodes.locate(self, node: Int) -> Location {
+  claim result == @location_of(node)
+
   home = @home(node)
   Location { home, span: @dictionaries[home].locate(node - @first_nodes[home]) }
 }
 
 pub inline fn Nodes.name_at(self, location: Location) -> Str {
+  claim result == @spelling_at(location)
+
   @dictionaries[location.home].name_at(location.span)
 }
 
@@ -133,12 +191,29 @@ inline fn Nodes.home(self, node: Int) -> Home {
 // A search for a subject or an object, which is in either its `own` dictionary or the shared one. A
 // name's size often tells which, as with URLs and labels. That only decides what's fetched and
 // tried first.
-pub type Lookup { name: Str, hash: u64, first: Use, second: Use, are_both_likely: Bool }
+pub type Lookup {
+  pub readonly name: Str,
+  hash: u64,
+  first: Use,
+  second: Use,
+  are_both_likely: Bool,
+}
+  claim @hash == dictionary.hashed(@name) and (@first is :shared or @second is :shared)
+
+pub spec fn Lookup.own(self) -> Use {
+  if @first is :shared { @second } else { @first }
+}
+
+// Whether a node is in the shared dictionary or in another one.
+pub spec fn Nodes.is_shared_or(self, own: Use, node: Int) -> Bool {
+  0 <= node < @count() and (@home(node) == Int(own) or @home(node) == Int(Use.shared))
+}
 
 // Names are in the order of their hashes, so `prefetch_near` is given a node that's close to the
 // name's.
 pub inline fn Nodes.start_lookup(self, name: Str, own: Use, prefetch_near: fn(Int)) -> Lookup {
   from name
+  claim result.name == name and result.own() == own
 
   hash = dictionary.hash_of(name)
   (own_sizes, shared_sizes) = @likely_sizes[Int(own)]
@@ -170,7 +245,22 @@ pub inline fn Nodes.prefetch_candidates(self, lookup: Lookup, prefetch_facts: fn
 
 // Returns the node with the name, if some fact has it in the lookup's role.
 pub inline fn Nodes.finish_lookup(self, lookup: Lookup) -> Int? {
-  for use in [lookup.first, lookup.second] {
+  claim if result is some(node) {
+    @is_shared_or(lookup.own(), node) and @spelling(node) == lookup.name
+  }
+
+  claim if result is none and @is_sound() {
+    every node in 0..@count() {
+      not @is_shared_or(lookup.own(), node) or @spelling(node) != lookup.name
+    }
+  }
+
+  for attempt, use in [lookup.first, lookup.second] {
+    invariant if @is_sound() and attempt > 0 { @dictionaries[Int(lookup.first)].lacks(lookup.name) }
+    invariant if @is_sound() and attempt > 1 {
+      @dictionaries[Int(lookup.second)].lacks(lookup.name)
+    }
+
     names = @dictionaries[Int(use)]
     if names.number_among(names.candidates(lookup.hash), lookup.name) is some(number) {
       return @first_nodes[Int(use)] + number

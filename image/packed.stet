@@ -50,6 +50,18 @@ pub spec fn Packed.item(self, i: Int) -> Int {
   if 0 <= i < @size { Int(@load(i) & @mask) } else { 0 }
 }
 
+// Whether the numbers go from 0 to `end` and never fall.
+pub spec fn Packed.is_staircase(self, end: Int) -> Bool {
+  opaque
+
+  claim if result { @size > 0 and @item(0) == 0 and @item(@size - 1) == end }
+
+  @size > 0
+    and @item(0) == 0
+    and @item(@size - 1) == end
+    and every i in 1..@size { @item(i - 1) <= @item(i) }
+}
+
 // Whether each number in a span is more than those before it.
 pub spec fn Packed.rises_in(self, start: Int, end: Int) -> Bool {
   every j in start..end {
@@ -179,20 +191,14 @@ pub fn Packed.is_tight(self) -> Bool {
 
 // Whether the numbers go from 0 to `end` and never fall, as the starts of consecutive parts do.
 pub simd fn Packed.rises_to(self, end: Size) -> Bool {
-  claim if result { @size > 0 and @item(0) == 0 and @item(@size - 1) == end }
-  claim if result {
-    every j in 0..@size {
-      every i in 0..j { @item(i) <= @item(j) }
-    }
-  }
+  claim if result { @is_staircase(end) }
+  claim never panics
 
   if @size == 0 or @at(0) != 0 or @at(@size - 1) != end { return false }
   var previous = 0
   for i in 1..@size {
     invariant previous == @item(i - 1)
-    invariant every later in 0..i {
-      every earlier in 0..later { @item(earlier) <= @item(later) }
-    }
+    invariant every done in 1..i { @item(done - 1) <= @item(done) }
 
     number = @at(i)
     if number < replace(edit previous, number) { return false }

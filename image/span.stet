@@ -18,10 +18,16 @@ pub inline fn Span.prefetch_in(self, bytes: [u8]) {
 // Returns the first position that doesn't pass a test, or the end. Those that pass have to come
 // first.
 pub inline fn Span.partition_point(self, passes: fn(Int) -> Bool) -> Int {
-  claim result >= @start
+  claim @start <= result <= max(@start, @end)
+  claim result == @start or passes(result - 1)
+  claim result >= @end or not passes(result)
 
   var low = @start, high = @end
   while low < high {
+    invariant @start <= low <= max(@start, high) and high <= @end
+    invariant (low == @start or passes(low - 1))
+      and (high == @end or low <= high and not passes(high))
+
     middle = low + ((high - low) >> 1)
     if passes(middle) { low = middle + 1 } else { high = middle }
   }

@@ -2,6 +2,15 @@
 
 part of packed
 
+pub proof fn Packed.steps_up(self, end: Int, i: Int, j: Int) {
+  require @is_staircase(end), 0 <= i <= j < @size
+  claim @item(i) <= @item(j) <= end
+
+  unfold @is_staircase(end)
+  prove every k in i..j + 1 { @item(i) <= @item(k) }
+  prove every k in j..@size { @item(j) <= @item(k) }
+}
+
 spec fn field(word: u64, width: Width, k: Int) -> u64 {
   require 0 <= k * width < 64
 
