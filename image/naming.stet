@@ -3,12 +3,22 @@
 part proofs/naming
 
 import ./image { Image }
+import ./layers { Triple }
 import ./nodes { Lookup, Use }
 
 pub type Role = subject | relation | object
 
 // A part that's none is blank.
 pub data Query { subject: u32?, relation: u32?, object: u32? }
+
+pub spec fn Query.fits(self, fact: Triple) -> Bool {
+  (@subject is none or @subject == fact.subject)
+    and (@relation is none or @relation == fact.relation)
+    and (@object is none or @object == fact.object)
+}
+
+// Whether it begins from the object.
+pub spec fn Query.is_backward(self) -> Bool { @subject is none and @object is not none }
 
 pub spec fn has_name(image: Image, role: Role, number: Int) -> Bool {
   0 <= number < match role {

@@ -8,6 +8,8 @@ pub const zero = Triple { subject: 0, relation: 0, object: 0 }
 
 pub type Triples { pub readonly size: Int where 0 <= it <= capacity, items: [Triple; capacity] }
 
+pub spec fn Triples.list(self) -> [Triple] { @items[..@size] }
+
 pub inline fn Triples.new() -> Triples { Triples { size: 0, items: [zero; capacity] } }
 pub inline fn Triples.room(self) -> Size { capacity - @size }
 
@@ -18,6 +20,8 @@ pub inline fn Triples.at(self, i: Int) -> Triple {
 }
 
 pub inline fn Triples.push(edit self, triple: Triple) {
+  claim @list() == (old self).list() + [triple]
+
   @items[@size] = triple
   @size += 1
 }
@@ -29,6 +33,8 @@ pub inline fn Triples.grow_by(edit self, count: Size) -> edit [Triple] {
 }
 
 pub inline fn Triples.remove_first(edit self, count: Int) {
+  claim 0 <= count <= old @size and @list() == (old self).list()[count..]
+
   if count < @size { @items.copy_items(count, 0, @size - count) }
   @size -= count
 }

@@ -56,6 +56,18 @@ pub proof fn Bounds.list_has_item(self, list: Int) {
   @item_is_before(first, list + 1)
 }
 
+// An item is followed by another in its list, or else by the start of the next list.
+pub proof fn Bounds.next_list_follows(self, item: Int) {
+  require 0 <= item < @item_count
+  claim if @list_at(item + 1) == @list_at(item) {
+    item + 1 < @item_count
+  } else {
+    @first_of(@list_at(item) + 1) == item + 1
+  }
+
+  if @list_at(item + 1) != @list_at(item) { @start_is_first(@list_at(item) + 1, item + 1) }
+}
+
 proof fn Bounds.start_is_first(self, list: Int, item: Int) {
   require 0 <= item, is_start(@words, list, item)
   claim item == @first_of(list) and list <= @list_count
