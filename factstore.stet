@@ -9,8 +9,10 @@ import ./image/builder
 import ./image/damage
 import ./image/image { Image }
 import ./image/joining { Joiner }
+import ./image/layers { Triple }
 import ./image/name_queue { NameQueue }
 import ./image/naming { Query }
+import ./image/proofs/names { all_names_of, are_named, names_of }
 import ./image/search { Search }
 
 pub type Builder = builder.Builder
@@ -22,6 +24,9 @@ pub type Side = joining.Side
 // A fact has a `subject`, a `relation` and an `object`, which are Strs borrowed from the image.
 pub type Fact = name_queue.Fact
 
+// The same three names in a claim, as bytes.
+pub type Names = names.Names
+
 // A part that's left out is blank, and matches any name.
 pub data Pattern { subject: Str? = none, relation: Str? = none, object: Str? = none }
 
@@ -30,6 +35,17 @@ pub type Store { image: Image }
 
 // Whether the image has all that a query relies on. Most claims about answers depend on it.
 pub spec fn Store.is_sound(self) -> Bool { @image.is_sound() }
+
+// The facts that a store holds, read plainly from its layers and dictionaries.
+pub spec fn Store.facts(self) -> [Names] {
+  claim if @is_sound() { result.all_distinct(fact => fact) } by {
+    names.named_facts_are_distinct(@image)
+  }
+
+  all_names_of(@image, @image.layers.facts())
+}
+
+pub spec fn Pattern.fits(self, fact: Names) -> Bool { fact.fits(@subject, @relation, @object) }
 
 // Opens an image after checking all of it, so the bytes may come from anyone.
 pub fn open(bytes: [u8]) -> Store fails Damaged {
@@ -51,22 +67,31 @@ pub fn open_trusted(bytes: [u8]) -> Store fails Damaged {
 }
 
 // Returns the number of distinct facts.
-pub fn Store.fact_count(self) -> Size { @image.layers.objects.size }
+pub fn Store.fact_count(self) -> Size {
+  claim result == @facts().size
+
+  @image.layers.objects.size
+}
 
 // Returns how many facts fit a pattern, without reading their names.
 pub fn Store.count(self, pattern: Pattern) -> Size {
+  claim if @is_sound() { result == @facts().count(fact => pattern.fits(fact)) }
   claim never allocates
 
-  search.start(@image, @query(pattern)).remaining
+  @search(pattern).remaining
 }
 
 // Lists the facts that fit a pattern, once each.
 pub fn Store.find(self, pattern: Pattern) -> Matches {
   from self
   claim result.count() == @count(pattern)
+  claim if @is_sound() {
+    result.is_sound() and is_permutation(result.rest(), @facts().filter(fact => pattern.fits(fact)))
+  }
+
   claim never allocates
 
-  started = search.start(@image, @query(pattern))
+  started = @search(pattern)
   Matches {
     image: @image,
     remaining: started.remaining,
@@ -75,15 +100,57 @@ pub fn Store.find(self, pattern: Pattern) -> Matches {
   }
 }
 
+inline fn Store.search(self, pattern: Pattern) -> Search {
+  spec fitting = @facts().filter(fact => pattern.fits(fact))
+  claim if @is_sound() {
+    result.is_valid(@image)
+      and result.remaining == fitting.size
+      and are_named(@image, result.rest(@image))
+      and is_permutation(all_names_of(@image, result.rest(@image)), fitting)
+  }
+
+  query = @query(pattern)
+  proof if @is_sound() {
+    names.answers_are_facts(@image, query)
+    names.named_answers_fit(@image, query, pattern.subject, pattern.relation, pattern.object)
+  }
+
+  search.start(@image, query)
+}
+
 pub type Matches { image: read Image, remaining: Size, search: Search, queue: NameQueue }
+  // The count is what the search and the queue really hold.
+  claim @remaining == @search.remaining + @queue.count()
+  claim identical(@queue.image, @image) and (@search.remaining == 0 or @queue.can_grow())
+
+// The facts that a sound listing has yet to give.
+pub spec fn Matches.rest(self) -> [Names] { all_names_of(@image, @waiting()) }
+
+spec fn Matches.waiting(self) -> [Triple] { @queue.list() + @search.rest(@image) }
+
+pub spec fn Matches.is_sound(self) -> Bool {
+  @image.is_sound()
+    and @search.is_valid(@image)
+    and @queue.is_ready()
+    and are_named(@image, @waiting())
+}
 
 // Returns how many facts haven't been listed yet.
-pub fn Matches.count(self) -> Size { @remaining }
+pub fn Matches.count(self) -> Size {
+  claim if @is_sound() { result == @rest().size }
+
+  @remaining
+}
 
 pub Matches is Iterator {
   inline fn next(edit self) -> Fact? {
     claim (result is none) == ((old self).count() == 0)
     claim @count() == max((old self).count() - 1, 0)
+    claim if (old self).is_sound() {
+      @is_sound()
+        and (old self).rest() == if result is some(fact) { [fact.names()] + @rest() } else { [] }
+    }
+
     claim never allocates
 
     if @remaining == 0 { return none }
@@ -94,6 +161,14 @@ pub Matches is Iterator {
 }
 
 simd fn refill(edit queue: NameQueue, edit source: Search, image: Image) {
+  claim queue.count() + source.remaining == (old queue).count() + old source.remaining
+  claim (source.remaining == 0 or not queue.is_low()) and identical(queue.image, old queue.image)
+  claim if (old queue).is_ready() and (old queue).can_grow() { queue.is_ready() }
+  claim if (old source).is_valid(image) {
+    source.is_valid(image)
+      and queue.list() + source.rest(image) == (old queue).list() + (old source).rest(image)
+  }
+
   queue.refill((edit facts) => source.fill(image, edit facts))
 }
 
@@ -154,5 +229,9 @@ simd fn refill_both(
 
 // Returns none if the pattern has a name that no fact has in that role.
 inline fn Store.query(self, pattern: Pattern) -> Query? {
+  claim if @is_sound() {
+    names.is_query_for(@image, result, pattern.subject, pattern.relation, pattern.object)
+  }
+
   naming.query(@image, pattern.subject, pattern.relation, pattern.object)
 }

@@ -1,5 +1,5 @@
 // Laws about several calls. This file is only here for its proofs, and users can't import it.
-import ./factstore { Pattern, Store }
+import ./factstore { Fact, Pattern, Store }
 
 // A pattern's count agrees with its listing.
 pub fn count_by_listing(store: Store, pattern: Pattern) -> Int {
@@ -10,6 +10,25 @@ pub fn count_by_listing(store: Store, pattern: Pattern) -> Int {
     invariant listed + matches.count() == store.count(pattern)
 
     listed += 1
+  }
+
+  listed
+}
+
+// A listing that's run to its end gives every fact that fits and no other, once each.
+pub fn listing(store: Store, pattern: Pattern) -> List<Fact> {
+  from store
+  spec fitting = store.facts().filter(fact => pattern.fits(fact))
+  claim if store.is_sound() { is_permutation(result.map(fact => fact.names()), fitting) }
+
+  var matches = store.find(pattern), listed = List<Fact>()
+  spec all = matches.rest()
+  while matches.next() is some(fact) {
+    invariant if store.is_sound() {
+      matches.is_sound() and listed.map(each => each.names()) + matches.rest() == all
+    }
+
+    listed.push(fact)
   }
 
   listed
