@@ -20,12 +20,25 @@ pub spec fn Query.fits(self, fact: Triple) -> Bool {
 // Whether it begins from the object.
 pub spec fn Query.is_backward(self) -> Bool { @subject is none and @object is not none }
 
-pub spec fn has_name(image: Image, role: Role, number: Int) -> Bool {
-  0 <= number < match role {
+pub inline fn part(fact: Triple, role: Role) -> u32 {
+  match role {
+    :subject => fact.subject
+    :relation => fact.relation
+    :object => fact.object
+  }
+}
+
+// Returns how many names have a role.
+pub inline fn count(image: Image, role: Role) -> Int {
+  match role {
     :subject => image.nodes.subject_count()
     :relation => image.relations.size
     :object => image.nodes.object_count()
   }
+}
+
+pub spec fn has_name(image: Image, role: Role, number: Int) -> Bool {
+  0 <= number < count(image, role)
 }
 
 // The name that has a number in a role.
