@@ -1,5 +1,5 @@
 // Laws about several calls. This file is only here for its proofs, and users can't import it.
-import ./factstore { Fact, Pattern, Store }
+import ./factstore { Fact, Names, Pattern, Role, Store }
 
 // A pattern's count agrees with its listing.
 pub fn count_by_listing(store: Store, pattern: Pattern) -> Int {
@@ -33,3 +33,34 @@ pub fn listing(store: Store, pattern: Pattern) -> List<Fact> {
 
   listed
 }
+
+// A join that's run to its end gives every two facts that fit and agree, once each, and its count
+// was the number of them.
+pub fn joined(
+  store: Store,
+  left: Pattern,
+  right: Pattern,
+  on: [(Role, Role)],
+) -> (Int, List<(Fact, Fact)>) {
+  from store
+  claim if store.is_sound() {
+    store.is_join(result.1.map(pair => names_of(pair)), left, right, on)
+  }
+
+  claim if store.is_sound() { result.0 == result.1.size }
+
+  var join = store.join(left, right, on), listed = List<(Fact, Fact)>()
+  count = join.count()
+  spec all = join.rest()
+  while join.next() is some(pair) {
+    invariant if store.is_sound() {
+      join.is_sound() and listed.map(each => names_of(each)) + join.rest() == all
+    }
+
+    listed.push(pair)
+  }
+
+  (count, listed)
+}
+
+spec fn names_of(pair: (Fact, Fact)) -> (Names, Names) { (pair.0.names(), pair.1.names()) }

@@ -114,7 +114,7 @@ pub simd fn start(image: Image, wanted: Query?) -> Search {
 // Starts a search and fills `out` from it, leaving any matches that don't fit in `rest`, which has
 // to be empty. It's quicker than `start` for the queries that joins usually make.
 pub inline fn start_filling(image: Image, query: Query, edit out: Triples, edit rest: Search) {
-  claim out.size >= old out.size
+  claim out.size >= old out.size and out.list()[..old out.size] == (old out).list()
   claim if (old rest).is_valid(image) and old rest.remaining == 0 {
     rest.is_valid(image)
       and out.list() + rest.rest(image) == (old out).list() + answers(image, query)

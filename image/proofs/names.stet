@@ -22,6 +22,11 @@ pub spec fn Names.fits(self, subject: Str?, relation: Str?, object: Str?) -> Boo
     and is_blank_or(object, @object)
 }
 
+// Whether two facts have the same name wherever they're linked.
+pub spec fn Names.agrees(self, right: Names, links: [(Role, Role)]) -> Bool {
+  every link in links { @part(link.0) == right.part(link.1) }
+}
+
 spec fn is_blank_or(wanted: Str?, name: [u8]) -> Bool {
   if wanted is some(given) { given == name } else { true }
 }
@@ -98,6 +103,24 @@ pub proof fn answers_are_facts(image: Image, query: Query?) {
     either_order_has_each_fact(image, given.is_backward())
     filter_is(in_order(image, given.is_backward()), fact => given.fits(fact))
   }
+}
+
+pub proof fn query_fits(
+  image: Image,
+  query: Query?,
+  subject: Str?,
+  relation: Str?,
+  object: Str?,
+  fact: Triple,
+) {
+  require image.has_sound_facts(), is_query_for(image, query, subject, relation, object)
+  require image.layers.facts().has(fact)
+  claim all_names_of(image, image.layers.facts()).has(names_of(image, fact))
+  claim names_of(image, fact).fits(subject, relation, object)
+    == (query is some(given) and given.fits(fact))
+
+  either_order_has_each_fact(image, false)
+  unfold is_query_for(image, query, subject, relation, object)
 }
 
 pub proof fn same_names_same_fact(image: Image, a: Triple, b: Triple) {
