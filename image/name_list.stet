@@ -4,20 +4,44 @@ import ./span { Span }
 
 // `bytes` may have room to spare after the last name.
 pub type NameList { bytes: List<u8>, starts: List<Size> }
+  claim @starts.size > 0 and @starts[@starts.size - 1] <= @bytes.size
+  claim every i in 1..@starts.size { @starts[i - 1] <= @starts[i] <= @starts[@starts.size - 1] }
+
+pub spec fn NameList.list(self) -> [[u8]] {
+  opaque
+
+  claim result.size == @starts.size - 1
+  claim every i in 0..result.size { result[i] == @bytes[@starts[i]..@starts[i + 1]] }
+
+  range_list(0, @starts.size - 1).map(i => @bytes[@starts[i]..@starts[i + 1]])
+}
+
+// Whether a name is at a position.
+pub spec fn NameList.has_at(self, i: Int, name: [u8]) -> Bool {
+  0 <= i < @list().size and @list()[i] == name
+}
 
 pub fn NameList.new() -> NameList { NameList { bytes: [], starts: [0] } }
 
 pub inline fn NameList.count(self) -> Int { @starts.size - 1 }
 pub inline fn NameList.text_size(self) -> Size { @starts[@count()] }
 pub inline fn NameList.size_at(self, i: Int) -> Int { @starts[i + 1] - @starts[i] }
-pub inline fn NameList.at(self, i: Int) -> [u8] { @bytes[@starts[i]..@starts[i + 1]] }
+
+pub inline fn NameList.at(self, i: Int) -> [u8] {
+  claim @has_at(i, result)
+
+  @bytes[@starts[i]..@starts[i + 1]]
+}
 
 pub inline fn NameList.push(edit self, name: [u8]) {
+  claim @list() == (old self).list() + [name]
+
   start = @text_size()
   end = start + name.size
   if end > @bytes.size { @make_room(end) }
   copy_name(edit @bytes[start..end], name)
   @starts.push(end)
+  prove every i in 0..(old self).list().size { @list()[i] == (old self).list()[i] }
 }
 
 fn NameList.make_room(edit self, size: Size) { @bytes.grow_to(size + min(size, 4096), 0) }
@@ -92,6 +116,7 @@ pub inline fn NameList.prefetch_text(self, i: Int) {
 // don't have to branch on its size.
 pub inline fn copy_name(edit to: [u8], name: [u8]) {
   require to.size == name.size
+  claim to == name
 
   size = name.size
   if size < 16 or size > 48 { return to.copy_from(name) }

@@ -20,6 +20,7 @@ pub type NameTable {
   rows: List<u32>,
   crowded_out: Map<List<u8>, u32>,
 }
+  claim every name, id in @crowded_out { @names.has_at(id, name) }
 
 // No name has this hash.
 const free: u32 = 0
@@ -36,6 +37,7 @@ pub fn NameTable.into_names(take self) -> NameList { take @names }
 // Returns a name's id, and adds the name if it's new.
 pub inline fn NameTable.id(edit self, name: [u8], hash: u32) -> u32 {
   require hash != free
+  claim @names.has_at(result, name) and (old @names).list().is_prefix_of(@names.list())
 
   known = @find(hash, id => is_same_name(@names.at(id), name))
   if known != unknown { return known }
@@ -84,10 +86,16 @@ simd fn NameTable.grow(edit self) {
 // Looks up many names without changing the table, so several cores can do it at once. An id may be
 // left unknown even though the table has the name, so pass those names to `id`.
 pub simd fn NameTable.find_each(self, wanted: NameList, hashes: [u32], edit ids: [u32]) {
+  claim every i in 0..ids.size { @is_id_or_unknown(ids[i], wanted, i) }
+
   for start in 0..ids.size by group_size {
+    invariant every i in 0..min(start, ids.size) { @is_id_or_unknown(ids[i], wanted, i) }
+
     end = min(start + group_size, ids.size)
     for i in start..end { @prefetch(hashes[i]) }
     for i in start..end {
+      invariant every done in 0..start { @is_id_or_unknown(ids[done], wanted, done) }
+
       ids[i] = @find(hashes[i], _ => true)
       if ids[i] != unknown { @names.prefetch_start(ids[i]) }
     }
@@ -97,11 +105,17 @@ pub simd fn NameTable.find_each(self, wanted: NameList, hashes: [u32], edit ids:
     }
 
     for i in start..end {
+      invariant every done in 0..i { @is_id_or_unknown(ids[done], wanted, done) }
+
       if ids[i] != unknown and not is_same_name(@names.at(ids[i]), wanted.at(i)) {
         ids[i] = unknown
       }
     }
   }
+}
+
+pub spec fn NameTable.is_id_or_unknown(self, id: u32, wanted: NameList, i: Int) -> Bool {
+  id == unknown or 0 <= i < wanted.list().size and @names.has_at(id, wanted.list()[i])
 }
 
 pub inline fn NameTable.prefetch(self, hash: u32) {
