@@ -10,6 +10,7 @@ import ./layers
 import ./nodes
 import ./object_writer { ObjectWriter }
 import ./parts { PartSize }
+import ./proofs/names { Names }
 import ./relation_index { RelationWriter }
 
 // The most facts that a builder takes, counting repeats. It lets every number fit in a u32.
@@ -22,11 +23,21 @@ TooManyFacts is Shown {
 }
 
 pub type Builder { added: Size, intake: Intake }
+  claim @added == @intake.facts().size
 
-pub fn Builder.new() -> Builder { Builder { added: 0, intake: Intake.new() } }
+// The facts that it holds, in the order that they came, and with any repeats.
+pub spec fn Builder.facts(self) -> [Names] { @intake.facts() }
+
+pub fn Builder.new() -> Builder {
+  claim result.facts() == []
+
+  Builder { added: 0, intake: Intake.new() }
+}
 
 pub fn Builder.add(edit self, subject: Str, relation: Str, object: Str) fails TooManyFacts {
-  claim fails == (old @added >= max_facts)
+  claim fails == ((old self).facts().size >= max_facts)
+  claim @facts()
+    == (old self).facts() + if succeeds { [Names { subject, relation, object }] } else { [] }
 
   if @added >= max_facts { fail TooManyFacts {} }
   @added += 1
@@ -34,7 +45,13 @@ pub fn Builder.add(edit self, subject: Str, relation: Str, object: Str) fails To
 }
 
 // Returns the image. The same facts give the same bytes, whatever order they were added in.
-pub fn Builder.finish(take self) -> List<u8> { pack((take @intake).finish(), parts.usual_size) }
+pub fn Builder.finish(take self) -> List<u8> {
+  // Just the facts that were added are packed. That packing keeps them is only tested.
+  claim before pack(all, _) { all.has(@facts()) }
+  claim pack called
+
+  pack((take @intake).finish(), parts.usual_size)
+}
 
 fn pack(take all: Collected, part_size: PartSize) -> List<u8> {
   var out = List<u8>()

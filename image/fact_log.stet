@@ -3,6 +3,7 @@
 // bytes as the ids needed at the time.
 
 import ./groups { Groups }
+import ./layers { Triple }
 
 // The most facts in one call of `append`, and so in one run.
 pub const max_run_size = 4096
@@ -15,6 +16,55 @@ pub type FactLog {
   subjects: List<u32>,
   runs: List<Run>,
   words: List<u8>,
+  // What `append` was given. That the runs and the words read back as this is only tested.
+  pub readonly facts: ProofOnly<List<Triple>>,
+}
+  claim @fact_count == @facts.size
+
+// Whether each of some facts is in one run.
+pub spec fn are_run_starts(starts: [u32], fact_count: Int) -> Bool {
+  (if starts.size == 0 { fact_count == 0 } else { starts[0] == 0 })
+    and (every k in 1..starts.size { starts[k - 1] < starts[k] })
+    and every start in starts { start < fact_count }
+}
+
+// The last run that starts at or before a fact.
+pub spec fn run_with(starts: [u32], fact: Int) -> Int {
+  claim -1 <= result < starts.size
+  claim if starts.size > 0 and starts[0] <= fact { result >= 0 }
+
+  last = starts.last() else return -1
+  if last <= fact { starts.size - 1 } else { run_with(starts[..starts.size - 1], fact) }
+}
+
+pub spec fn facts_of(
+  subjects: [u32],
+  run_starts: [u32],
+  relations: [u32],
+  objects: [u32],
+) -> [Triple] {
+  opaque
+
+  claim result.size == objects.size
+  claim every i in 0..result.size {
+    result[i] == fact_of(subjects, run_starts, relations, objects, i)
+  }
+
+  range_list(0, objects.size).map(i => fact_of(subjects, run_starts, relations, objects, i))
+}
+
+spec fn fact_of(
+  subjects: [u32],
+  run_starts: [u32],
+  relations: [u32],
+  objects: [u32],
+  i: Int,
+) -> Triple {
+  Triple {
+    subject: subjects.get(run_with(run_starts, i)) else 0,
+    relation: relations.get(i) else 0,
+    object: objects.get(i) else 0,
+  }
 }
 
 // From the top: the run's first byte, and then 13 bits for its size, 6 for how many bits an object
@@ -27,7 +77,13 @@ inline fn Run.object_bits(self) -> Int { Int((@fields >> 4) & 63) }
 inline fn Run.word_size(self) -> Int { Int(@fields & 15) }
 
 pub fn FactLog.new() -> FactLog {
-  FactLog { fact_count: 0, subjects: [], runs: [], words: List.filled(spare_bytes, 0) }
+  FactLog {
+    fact_count: 0,
+    subjects: [],
+    runs: [],
+    words: List.filled(spare_bytes, 0),
+    facts: proof_only([]),
+  }
 }
 
 // Appends a run for each subject. `run_starts` says which of the facts each begins with.
@@ -39,6 +95,8 @@ pub fn FactLog.append(
   objects: [u32],
 ) {
   require subjects.size == run_starts.size, relations.size == objects.size <= max_run_size
+  proved require are_run_starts(run_starts, objects.size)
+  claim @facts == old @facts + facts_of(subjects, run_starts, relations, objects)
 
   object_bits = width_of(objects)
   word_size = (width_of(relations) + object_bits).ceil_div(8)
@@ -50,6 +108,7 @@ pub fn FactLog.append(
   }
 
   @fact_count += objects.size
+  @facts = proof_only(@facts + facts_of(subjects, run_starts, relations, objects))
   @subjects.extend(subjects)
   for i, first in run_starts {
     end = if i + 1 < run_starts.size { Int(run_starts[i + 1]) } else { objects.size }
