@@ -272,6 +272,8 @@ pub const usual_error = 16
 
 // Starts to fetch what `span` will read for a few lists, and returns about where their items are.
 pub inline fn Bounds.prefetch(self, lists: Span) -> Span {
+  claim never panics
+
   @prefetch_sample(lists.start)
   items = Span { start: @starts.guess(lists.start), end: @starts.guess(lists.end) }
   @words.prefetch((items.start >> 3) - 8)

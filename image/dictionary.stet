@@ -315,6 +315,8 @@ pub inline fn Dictionary.name(self, number: Int) -> Str {
 pub inline fn Dictionary.prefetch_offset(self, number: Int) { @offsets.prefetch(number) }
 
 pub inline fn Dictionary.prefetch_name(self, number: Int) {
+  claim never panics
+
   @offsets.prefetch(number)
   start = @rough_offsets.guess(number)
   @text.bytes.prefetch(start - 8)
@@ -363,6 +365,9 @@ pub inline fn Dictionary.number(self, name: Str) -> Int? {
 // A lookup can also be made in steps, so that it waits for memory at the same time as other work.
 // This first one returns roughly what the name's number will be.
 pub inline fn Dictionary.prefetch_bucket(self, hash: u64) -> Int {
+  claim 0 <= result <= @size
+  claim never panics
+
   @buckets.prefetch(@bucket(hash))
   roughly = Int(hash.mul_high(u64(@size)))
   @rough_offsets.prefetch_near(roughly)
@@ -372,12 +377,15 @@ pub inline fn Dictionary.prefetch_bucket(self, hash: u64) -> Int {
 // Returns the numbers of the names in a hash's bucket.
 pub inline fn Dictionary.candidates(self, hash: u64) -> Span {
   claim result == @bucket_for(hash)
+  claim never panics
 
   proof unfold @home_of(hash)
   @buckets.span_at(@bucket(hash))
 }
 
 pub inline fn Dictionary.prefetch_names(self, numbers: Span) {
+  claim never panics
+
   @offsets.prefetch(numbers.start)
   @offsets.prefetch(numbers.end)
   text = Span { start: @rough_offsets.guess(numbers.start), end: @rough_offsets.guess(numbers.end) }
@@ -443,6 +451,7 @@ inline fn Dictionary.bytes(self, number: Int) -> [u8] {
 
 pub fn hash_of(name: [u8]) -> u64 {
   claim result == hashed(name)
+  claim never panics
 
   proof unfold hashed(name)
   xxh.xxh64(name)

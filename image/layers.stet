@@ -227,6 +227,8 @@ pub inline fn Layers.facts_of(self, pairs: Span) -> Span {
 
 // Starts to fetch the boundaries of a few subjects' lists, and perhaps their numbers too.
 pub inline fn Layers.prefetch_subjects(self, subjects: Span, with_numbers: Bool) {
+  claim never panics
+
   pairs = @pair_bounds.prefetch(subjects)
   facts = @fact_bounds.prefetch(pairs)
   if with_numbers {
@@ -237,6 +239,8 @@ pub inline fn Layers.prefetch_subjects(self, subjects: Span, with_numbers: Bool)
 
 // Starts to fetch what it takes to find a pair's subject and objects.
 pub inline fn Layers.prefetch_pair(self, pair: Int) {
+  claim never panics
+
   @pair_bounds.prefetch_item(pair)
   @objects.prefetch_span(
     @fact_bounds.prefetch(Span { start: pair, end: pair }).widened(bounds.usual_error)

@@ -39,6 +39,8 @@ pub fn NameCache.new(source: Dictionary) -> NameCache fails Damaged {
 pub inline fn NameCache.name(self, number: Int) -> Str? { @names.get(number) }
 
 pub inline fn NameCache.number(self, name: Str) -> u32? {
+  claim never panics
+
   number = try @slots.get(slot_of(name, @slots.size))
   if is_same_name(@names[number], name) { u32(number) } else { none }
 }

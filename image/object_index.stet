@@ -132,6 +132,8 @@ pub inline fn ObjectIndex.prefetch_guess(self, object: Int) { @bounds.prefetch_g
 
 // Starts to fetch the boundaries of a few objects' entries, and perhaps the entries too.
 pub inline fn ObjectIndex.prefetch(self, objects: Span, with_entries: Bool) {
+  claim never panics
+
   entries = @bounds.prefetch(objects)
   if with_entries { @pairs.prefetch_span(entries.widened(bounds.usual_error)) }
 }

@@ -122,6 +122,7 @@ fn stored_size(size: Size, width: Width) -> Int { (size * width + 7) / 8 + spare
 pub inline fn Packed.at(self, i: Int) -> Int {
   require 0 <= i < @size
   claim result == @item(i)
+  claim never panics
 
   proof unfold @item(i)
   Int.wrap(@bits_from(i * @width) & @mask)
@@ -132,6 +133,7 @@ pub inline fn Packed.span_at(self, i: Int) -> Span {
   require 0 <= i < @size
   require i + 1 < @size
   claim result.start == @item(i) and result.end == @item(i + 1)
+  claim never panics
 
   proof {
     unfold @item(i)
@@ -156,13 +158,17 @@ pub fn Packed.get(self, i: Int) -> Size? {
 }
 
 pub inline fn Packed.prefetch(self, i: Int) {
+  claim never panics
+
   // A number's load may cross into the next cache line.
-  @bytes.prefetch((i * @width) >> 3)
-  @bytes.prefetch(((i * @width) >> 3) + 7)
+  @bytes.prefetch((i *% @width) >> 3)
+  @bytes.prefetch(((i *% @width) >> 3) + 7)
 }
 
 pub inline fn Packed.prefetch_span(self, span: Span) {
-  Span { start: (span.start * @width) >> 3, end: ((span.end * @width) >> 3) + 8 }.prefetch_in(
+  claim never panics
+
+  Span { start: (span.start *% @width) >> 3, end: ((span.end *% @width) >> 3) + 8 }.prefetch_in(
     @bytes
   )
 }

@@ -151,6 +151,8 @@ pub inline fn start_filling(image: Image, query: Query, edit out: Triples, edit 
 
 // Starts to fetch what a search will read first.
 pub inline fn prefetch(image: Image, query: Query) {
+  claim never panics
+
   if query.subject is some(subject) {
     image.layers.prefetch_subjects(Span { start: subject, end: subject + 1 }, true)
   } else if query.object is some(object) {

@@ -3,8 +3,9 @@ pub data Span { start: Int, end: Int }
 
 pub inline fn Span.size(self) -> Int { @end - @start }
 
-pub inline fn Span.moved(self, by: Int) -> Span { Span { start: @start + by, end: @end + by } }
-pub inline fn Span.widened(self, by: Int) -> Span { Span { start: @start - by, end: @end + by } }
+// These two only say what to fetch early, so it doesn't matter if they wrap.
+pub inline fn Span.moved(self, by: Int) -> Span { Span { start: @start +% by, end: @end +% by } }
+pub inline fn Span.widened(self, by: Int) -> Span { Span { start: @start -% by, end: @end +% by } }
 
 const cache_line = 64
 const most_lines = 6
@@ -12,7 +13,9 @@ const most_lines = 6
 // Starts to fetch a span's first few lines. It always takes the same steps, as a branch on the
 // span's size would often be mispredicted.
 pub inline fn Span.prefetch_in(self, bytes: [u8]) {
-  for line in 0..most_lines { bytes.prefetch(min(@start + line * cache_line, @end)) }
+  claim never panics
+
+  for line in 0..most_lines { bytes.prefetch(min(@start +% (line * cache_line), @end)) }
 }
 
 // Returns the first position that doesn't pass a test, or the end. Those that pass have to come
