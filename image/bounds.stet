@@ -144,7 +144,9 @@ pub fn full_size(item_count: Size) -> Int {
 
 // Returns 1 if the item is the last of its list, and otherwise 0.
 pub inline fn Bounds.end_bit(self, item: Int) -> Int {
+  require 0 <= item < @item_count
   claim result == @list_at(item + 1) - @list_at(item) and 0 <= result <= 1
+  claim never panics
 
   proof unfold bit_at(@words, item)
   Int((@words[item >> 3] >> (item & 7)) & 1)
@@ -152,7 +154,9 @@ pub inline fn Bounds.end_bit(self, item: Int) -> Int {
 
 // Returns the number of the list that holds an item.
 pub inline fn Bounds.list_of(self, item: Int) -> Int {
+  require 0 <= item < @item_count
   claim result == @list_at(item)
+  claim never panics
 
   earlier_bits = @word(item >> 6) & ((u64(1) << (item & 63)) - 1)
   proof {

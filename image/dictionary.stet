@@ -296,7 +296,6 @@ fn Dictionary.overlaps_in(self, other: Dictionary, other_sizes: u64, start: Int,
   for number in start..end {
     invariant every done in start..number { other.lacks(@spelling(done)) }
 
-    proof @name_is_text(number)
     name = @name(number)
     proof unfold has_size(other_sizes, name.size)
     if other_sizes & size_bit(name.size) != 0 and other.number(name) is not none { return true }
@@ -308,6 +307,7 @@ fn Dictionary.overlaps_in(self, other: Dictionary, other_sizes: u64, start: Int,
 pub inline fn Dictionary.name(self, number: Int) -> Str {
   claim result == @spelling(number)
 
+  proof if @is_sound() and 0 <= number < @size { @name_is_text(number) }
   span = @offsets.span_at(number)
   @text[span.start..span.end]
 }

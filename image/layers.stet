@@ -190,6 +190,7 @@ simd fn check_part(lists: Bounds, items: Packed, limit: Size, start: Int, end: I
 }
 
 pub inline fn Layers.find_pair(self, subject: Int, relation: Int) -> Int? {
+  require 0 <= subject < @pair_bounds.list_count, relation >= 0
   claim if result is some(pair) {
     0 <= pair < @relations.size
       and @pair_bounds.list_at(pair) == subject
@@ -204,10 +205,13 @@ pub inline fn Layers.find_pair(self, subject: Int, relation: Int) -> Int? {
     whole_list_rises(@pair_bounds, @relations, bounds.max_items, subject)
   }
 
+  claim never panics
+
   @relations.find(@pair_bounds.span(subject), relation)
 }
 
 pub inline fn Layers.find_fact(self, pair: Int, object: Int) -> Int? {
+  require 0 <= pair < @fact_bounds.list_count, object >= 0
   claim if result is some(fact) {
     0 <= fact < @objects.size
       and @fact_bounds.list_at(fact) == pair
@@ -217,6 +221,8 @@ pub inline fn Layers.find_fact(self, pair: Int, object: Int) -> Int? {
   claim if result is none and @is_sound() { not @has_fact(pair, object) } by {
     whole_list_rises(@fact_bounds, @objects, bounds.max_items, pair)
   }
+
+  claim never panics
 
   @objects.find(@fact_bounds.span(pair), object)
 }

@@ -41,6 +41,18 @@ pub spec fn has_name(image: Image, role: Role, number: Int) -> Bool {
   0 <= number < count(image, role)
 }
 
+// Whether each number that a query gives has a name.
+pub spec fn is_named(image: Image, wanted: Query?) -> Bool {
+  query = wanted else return true
+  is_blank_or_named(image, :subject, query.subject)
+    and is_blank_or_named(image, :relation, query.relation)
+    and is_blank_or_named(image, :object, query.object)
+}
+
+spec fn is_blank_or_named(image: Image, role: Role, part: u32?) -> Bool {
+  if part is some(number) { has_name(image, role, number) } else { true }
+}
+
 // The name that has a number in a role.
 pub spec fn spelling(image: Image, role: Role, number: Int) -> [u8] {
   match role {

@@ -162,9 +162,12 @@ pub simd fn ObjectIndex.entries_with(self, layers: Layers, relation: Int, object
   spec all = around_start
   spec is_sorted = @rises_in(layers, all)
   proof if @is_sound(layers) { @relations_rise(layers, object) }
+  proof if @is_sound(layers) { @entries_have_pairs(layers) }
   while around_start.size() > (if around_start == around_end { few_entries } else { 4 }) {
     decreases around_start.size()
-    invariant 0 <= around_start.start and around_start.end <= all.end
+    invariant all.start <= around_start.start <= around_start.end <= all.end
+    invariant all.start <= around_end.start and around_end.end <= all.end
+    invariant around_end.size() == around_start.size()
     invariant if is_sorted { @reaches_within(layers, all, relation, around_start) }
     invariant if is_sorted { @reaches_within(layers, all, relation + 1, around_end) }
 

@@ -501,11 +501,23 @@ simd fn AlongRelation.fill(edit self, image: Image, edit found: [Triple]) {
 
 // A rare relation's pairs are far apart, so each would miss the cache.
 inline fn AlongRelation.prefetch(self, image: Image, count: Size) {
-  if image.by_relation.fact_count(@relation) >= image.layers.objects.size / 32 { return }
+  Image { layers: stored, by_relation: index, .. } = image
+  if index.fact_count(@relation) >= stored.objects.size / 32 { return }
   var scout = copy @pairs
+  spec var passed = @pairs_passed
   for _ in 0..count {
+    invariant if @is_valid(image) { index.reads_from(stored, @relation, scout, passed) }
+
+    proof if @is_valid(image) { index.reader_is_ready(stored, @relation, scout, passed) }
     if scout.is_at_end() { break }
-    image.layers.prefetch_pair(image.by_relation.next_pair(edit scout))
+    spec before = scout
+    pair = index.next_pair(edit scout)
+    proof if @is_valid(image) {
+      index.step_finds_next(stored, @relation, before, scout, passed)
+    }
+
+    spec passed = pair + 1
+    stored.prefetch_pair(pair)
   }
 }
 

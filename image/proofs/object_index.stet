@@ -37,6 +37,13 @@ pub proof fn ObjectIndex.entry_is(self, layers: Layers, entry: Int) {
   layers.pair_fits(@pairs.item(entry))
 }
 
+proof fn ObjectIndex.entries_have_pairs(self, layers: Layers) {
+  require @is_sound(layers)
+  claim every entry in 0..@pairs.size { @pairs.item(entry) < layers.relations.size } by {
+    @entry_is(layers, entry)
+  }
+}
+
 pub proof fn ObjectIndex.entries_rise(self, layers: Layers, i: Int, j: Int) {
   require @is_sound(layers), 0 <= i < j < @pairs.size
   claim @facts(layers)[i].is_before_by_object(@facts(layers)[j])

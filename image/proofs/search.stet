@@ -236,7 +236,8 @@ spec fn AlongRelation.rest(self, image: Image) -> [Triple] {
 
 spec fn AlongRelation.is_valid(self, image: Image) -> Bool {
   layers = image.layers
-  layers.is_sound()
+  image.has_sound_facts()
+    and @relation < image.relations.size
     and 0 <= @pairs_passed <= layers.relations.size
     and image.by_relation.reads_from(layers, @relation, @pairs, @pairs_passed)
     and (@is_pair_over
