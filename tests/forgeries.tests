@@ -133,3 +133,18 @@ test "an image with long lists that's forged with care is refused or sound" {
   verdicts = List.filled_by(40, i => check_refused_or_sound(forgery(rows, 1 + i % 2, edit rng)))
   expect verdicts.has(true) and verdicts.has(false)
 }
+
+test "an index is refused unless it's written as tightly as a builder would write it" {
+  var sections = Draft.new(rows_of([(1, 2, 3)])).sections()
+  expect check_refused_or_sound(encode(sections))
+
+  // The relation index's two lists, and the reverse index's one.
+  widened = sections_before_indexes + each(0, 1, 4)
+  widths = List.filled_by(sections.size, i => 1 + Int(i == widened))
+  expect not check_refused_or_sound(encode(sections, widths))
+
+  // The only gap is 0. Here it's padded to two bytes or three, or has a byte after it.
+  gaps: List<u8> = each([0x80, 0], [0x80, 0x80, 0], [0, 0])
+  sections[sections_before_indexes + 2] = :bytes(gaps)
+  expect not check_refused_or_sound(encode(sections))
+}
