@@ -77,6 +77,7 @@ pub fn Store.fact_count(self) -> Size {
 // Returns how many facts fit a pattern, without reading their names.
 pub fn Store.count(self, pattern: Pattern) -> Size {
   claim if @is_sound() { result == @facts().count(fact => pattern.fits(fact)) }
+  claim terminates
   claim never allocates
 
   @search(pattern).remaining
@@ -90,6 +91,7 @@ pub fn Store.find(self, pattern: Pattern) -> Matches {
     result.is_sound() and is_permutation(result.rest(), @facts().filter(fact => pattern.fits(fact)))
   }
 
+  claim terminates
   claim never allocates
 
   started = @search(pattern)
@@ -152,6 +154,7 @@ pub Matches is Iterator {
         and (old self).rest() == if result is some(fact) { [fact.names()] + @rest() } else { [] }
     }
 
+    claim terminates
     claim never allocates
 
     if @remaining == 0 { return none }
@@ -184,6 +187,7 @@ pub fn Store.join(self, left: Pattern, right: Pattern, on: [(Role, Role)]) -> Jo
     result.is_sound() and @is_join(result.rest(), left, right, on)
   }
 
+  claim terminates
   claim never allocates
 
   (left_query, right_query) = (@query(left), @query(right))
@@ -247,6 +251,7 @@ pub fn Join.starts_from(self) -> Side { @joiner.starts_from }
 // Returns how many results haven't been listed yet. It takes a lookup for each starting fact.
 pub fn Join.count(self) -> Int {
   claim if @is_sound() { result == @rest().size }
+  claim terminates
   claim never allocates
 
   @starters.count() + @joiner.count(@image)
@@ -265,6 +270,7 @@ pub Join is Iterator {
     }
 
     claim if (old self).is_sound() and result is none { @rest() == [] }
+    claim terminates
     claim never allocates
 
     if @starters.is_low() and not @joiner.is_finished() {
