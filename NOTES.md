@@ -10,7 +10,8 @@
 3. A join gives me every pair of facts that fit its patterns and agree where I said, once each.
 4. A join starts from whichever pattern has fewer matches.
 5. A name that I use as both subject and object is stored only once.
-6. A damaged image is refused when I open it. One that `open` accepts, even a forged one, never crashes my program or gives answers that contradict each other.
+6. An image has every fact that I added and no other, and has the same bytes on any number of cores.
+7. A damaged image is refused when I open it. One that `open` accepts, even a forged one, never crashes my program or gives answers that contradict each other.
 
 ## Other rules
 - Names are compared byte for byte. Any text is a name, including the empty one, which isn't a blank.

@@ -84,16 +84,33 @@ bench/main.stet has shorter names. Build it with `stet build bench/main.stet -o 
 | Each result of a join | 0.14 µs | 0.16 µs |
 
 ## What's proved, and what's tested
-Proved:
-- A listing that's run to its end has exactly as many facts as the pattern's count. That they're the right facts, and so that the count is right, is only tested.
+A store's *facts* here are what its layers and dictionaries say when they're read plainly, one at a time (`Store.facts`). The claims are in factstore.stet, proved.stet and image/builder.stet, and the lemmas are in image/proofs/.
+
+Proved of any bytes:
+- `open` ends and never panics. `open_trusted` never panics either.
+- A listing that's run to its end has exactly as many facts as the pattern's count, and its own count is what its search and its queue hold.
 - A join starts from the pattern with the smaller count, or from the left one in a tie.
-- No bytes can make `open_trusted` panic.
-- Starting a listing or a join, taking its next answer and counting never allocate. That is checked in native builds of the programs here, and not in yours.
+- Counting, starting a listing or a join, and taking its next answer all end. They never allocate either, which is checked in native builds of the programs here, and not in yours.
+
+Proved of any image that `open` accepts, even a forged one, for calls that don't panic:
+- No fact is there twice, and no name is stored as two subjects or objects, or as one of each.
+- A pattern lists every fact that fits it and no other, once each. Its count is the number of those facts.
+- A join lists every two facts that fit its patterns and agree on its links, once each, and no others.
+- After any number of answers, the count of a listing or a join is the number that are still to come.
+
+These hold after `open_trusted` too, if `open` would have accepted the image.
+
+Proved of a builder:
+- `add` fails just when the builder holds 2^31 - 1 facts, and then changes none. Otherwise the builder holds the new fact after all the earlier ones.
+- `finish` packs a log that was given just those facts, as ids that lead back to their names. **The proof stops there.** How the log stores its ids, and how they're packed into an image, are only tested.
+
+Partly proved: that a query never panics on an image that `open` accepts. It's proved separately for looking up a pattern's names, starting a search, finding its next facts, filling in a join's pattern and reading one name (image/proofs/stages.stet). With just a relation and an object, it covers the search of the reverse index, and not the few lines around that. The queues, a join's batches, and the calls from one stage to the next are only tested.
 
 Only tested:
-- Patterns and joins give exactly the facts that fit, once each. They're compared with a plain list on generated facts, and checked on stores of millions.
-- An image has the same bytes as a plain builder's, however the work is cut into parts, and a pattern's answers come in the order of that builder's numbers.
-- A name that's both a subject and an object is in the image once.
-- Damaged images are refused. A forged one is either refused by `open`, without a panic, or is a sound store of some other facts.
+- An image has just the facts that were added, and `open` accepts it. Its bytes are compared with a plain builder's, however the work is cut into parts. Patterns and joins are compared with a plain list on generated facts, and checked on stores of millions.
+- A pattern's answers come in the order of the plain builder's numbers.
+- The image and the answers are the same with `STET_CORES` at 1, 2, 3, 4 and 8, though a machine can't try more cores than it has. The proofs assume that parallel work gives a plain loop's result.
+- Damaged images are refused.
+- Patterns and joins don't panic on forged images that `open` accepts. Those are made by changing bytes, and by a forger that knows the format and makes the indexes fit.
 
-Many indexes and sums aren't proved safe, and are checked at run time, so a bug there panics and can't read outside the image.
+About 300 indexes and sums are still checked at run time, so a bug there panics and can't read outside the image. The proofs also assume the claims of Stet's own libraries, and that memory doesn't run out.
