@@ -349,7 +349,6 @@ proof fn Store.join_has_names(
       and results[k].0.agrees(results[k].1, on)
   } by {
     (a, b) = side.arrange(pairs[k])
-    prove pairs.has(pairs[k])
     names.query_fits(@image, left_query, left.subject, left.relation, left.object, a)
     names.query_fits(@image, right_query, right.subject, right.relation, right.object, b)
   }

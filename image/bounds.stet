@@ -113,9 +113,7 @@ simd fn sample_starts(words: [u8], step_bits: StepBits, item_count: u32) -> List
 
   var samples: List<u32> = [0], to_skip = (1 << step_bits) - 1
   for number in 0..words.size / 8 {
-    invariant samples.size > 0 and 0 <= to_skip < 1 << step_bits
     invariant samples.size << step_bits == ones_before(words, number * 64) + to_skip + 1
-    invariant every k in 0..samples.size { is_start(words, k << step_bits, samples[k]) }
 
     word = words.load_le64(number * 8)
     ends = word.count_ones()
@@ -148,7 +146,6 @@ pub inline fn Bounds.end_bit(self, item: Int) -> Int {
   claim result == @list_at(item + 1) - @list_at(item) and 0 <= result <= 1
   claim never panics
 
-  proof unfold bit_at(@words, item)
   Int((@words[item >> 3] >> (item & 7)) & 1)
 }
 
@@ -161,7 +158,6 @@ pub inline fn Bounds.list_of(self, item: Int) -> Int {
   earlier_bits = @word(item >> 6) & ((u64(1) << (item & 63)) - 1)
   proof {
     @ends_are_counted(item >> 6)
-    bits.word_count(@words, item >> 6)
     bits.window_count(@word(item >> 6), @words, (item >> 6) * 64, item & 63)
     bits.masked_count(@word(item >> 6), item & 63)
   }
@@ -189,7 +185,6 @@ pub inline fn Bounds.span(self, list: Int) -> Span {
 
   start = @start_of(list)
   ends = @bits_from(start)
-  proof @list_has_item(list)
   proof if ends != 0 {
     bits.lowest_set_bit(ends)
     bits.window_set_bit(ends, @words, start, 0, ends.trailing_zeros())
@@ -255,10 +250,8 @@ simd fn Bounds.far_end_of(self, list: Int) -> Int {
   while low < high {
     invariant 0 <= low and high < @words.size / 8
     invariant ones_before(@words, low * 64) <= list < ones_before(@words, high * 64 + 64)
-    invariant low <= high
 
     middle = (low + high + 1) >> 1
-    proof @ends_are_counted(middle)
     if Int(@ends_before[middle]) <= list { low = middle } else { high = middle - 1 }
   }
 

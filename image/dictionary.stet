@@ -254,7 +254,6 @@ simd fn Dictionary.check_buckets(self, start: Int, end: Int) -> u64 fails Damage
     }
 
     prove @is_in_place(number)
-    proof unfold has_size(size_bit(span.size()), span.size())
     prove @is_checked(number, size_bit(span.size()))
     prove every done in @buckets.item(start)..number + 1 {
       @is_checked(done, sizes | size_bit(span.size()))
@@ -379,7 +378,6 @@ pub inline fn Dictionary.candidates(self, hash: u64) -> Span {
   claim result == @bucket_for(hash)
   claim never panics
 
-  proof unfold @home_of(hash)
   @buckets.span_at(@bucket(hash))
 }
 
@@ -418,8 +416,6 @@ pub inline fn Dictionary.number_among(self, candidates: Span, name: [u8]) -> Int
   }
 
   for number in start..end {
-    invariant every done in start..number { @spelling(done) != name }
-
     if is_same_name(@bytes(number), name) { return number }
   }
 
@@ -453,7 +449,6 @@ pub fn hash_of(name: [u8]) -> u64 {
   claim result == hashed(name)
   claim never panics
 
-  proof unfold hashed(name)
   xxh.xxh64(name)
 }
 

@@ -159,8 +159,6 @@ fn look_up(
     batch.find_in(tables)
   })
 
-  prove facts_in(batches) == facts_in(old batches) by { same_facts(batches, old batches) }
-
   // Only one core can add the new names, so another logs the previous batches meanwhile.
   completed = if record.unlogged.is_empty() {
     tables.complete(edit batches)
@@ -188,9 +186,6 @@ fn Tables.complete(edit self, edit batches: [Batch]) -> List<BatchIds> {
   var completed = List<BatchIds>()
   for i, edit batch in batches {
     invariant @extend(old self) and @spell(ids_in(completed), facts_in((old batches)[..i]))
-    invariant every ids in completed { ids.is_whole() }
-    invariant every k in 0..i { batches[k].facts().size == 0 }
-    invariant every k in i..batches.size { identical(batches[k], (old batches)[k]) }
 
     spec before = self
     ids = batch.complete(edit self, proof_only(old self))
@@ -210,9 +205,7 @@ fn Tables.complete(edit self, edit batches: [Batch]) -> List<BatchIds> {
 fn Record.catch_up(edit self) {
   claim @unlogged.size == 0 and @log.facts == (old self).facts()
 
-  for i, batch in @unlogged.take() {
-    invariant @log.facts == old @log.facts + ids_in((old @unlogged)[..i])
-
+  for batch in @unlogged.take() {
     for id in batch.subjects { @roles[id] |= as_subject }
     for id in batch.objects { @roles[id] |= as_object }
     @log.append(batch.subjects, batch.run_starts, batch.relations, batch.objects)
@@ -240,8 +233,6 @@ inline fn Batch.push(edit self, subject: [u8], relation: [u8], object: [u8]) {
 
   @relations.names.push(relation)
   @objects.names.push(object)
-  prove every i in 0..(old self).facts().size { @fact(i) == (old self).fact(i) }
-  prove @fact((old self).facts().size) == Names { subject, relation, object }
 }
 
 inline fn Batch.find_in(edit self, tables: Tables) {
@@ -265,12 +256,6 @@ inline fn Batch.complete(edit self, edit tables: Tables, searched: ProofOnly<Tab
     objects: @objects.complete(edit tables.nodes, proof_only(searched.nodes.names)),
   }
 
-  proof unfold are_ids_of(
-    tables.nodes.names,
-    tables.relations.names,
-    ids.facts(),
-    (old self).facts(),
-  )
   ids
 }
 
@@ -295,7 +280,6 @@ simd fn Lookups.find_in(edit self, known: NameTable) {
   var missing_count = 0
   @missing.grow_to(@ids.size, 0)
   for i, id in @ids {
-    invariant 0 <= missing_count <= i
     invariant every done in 0..i {
       @ids[done] != unknown or any k in 0..missing_count { @missing[k] == done }
     }
@@ -321,7 +305,6 @@ simd fn Lookups.complete(
 
   for i in @missing.first_items(prefetch_distance) { known.prefetch(@hashes[i]) }
   for done, i in @missing {
-    invariant (old known.names).list().is_prefix_of(known.names.list())
     invariant @is_found_or_missing(known.names, done)
 
     if @missing.get(done + prefetch_distance) is some(later) {

@@ -125,9 +125,7 @@ inline fn linked_roles(links: [(Role, Role)], side: Side) -> Links {
   claim has_links(result, links, side)
 
   var is_linked = [[false; 3]; 3]
-  for done, (left_role, right_role) in links {
-    invariant has_links(is_linked, links[..done], side)
-
+  for (left_role, right_role) in links {
     (known, filled) = if side is :left { (left_role, right_role) } else { (right_role, left_role) }
     is_linked[Int(known)][Int(filled)] = true
   }
@@ -150,8 +148,6 @@ pub simd fn Joiner.fill(edit self, image: Image, edit starters: Triples, edit pa
   while partners.room() > 0 {
     decreases (@unstarted_count(), partners.room())
     invariant starters.size == partners.size
-    invariant (old starters).list().is_prefix_of(starters.list())
-    invariant (old partners).list().is_prefix_of(partners.list())
     invariant if (old self).is_valid(image) {
       @is_valid(image) and paired(starters.list(), partners.list()) + @rest(image) == all
     }
@@ -224,7 +220,6 @@ inline fn Joiner.advance(edit self, image: Image) -> Bool {
   if @searched + first_distance < @batch.size { @prefetch(image, @searched + first_distance) }
   spec waiting = @unstarted(image)
   @searched += 1
-  prove waiting[0] == @starter() and waiting[1..] == @unstarted(image)
   proof unfold results(image, @probe, waiting)
   true
 }
@@ -283,7 +278,6 @@ pub simd fn Joiner.count(self, image: Image) -> Int {
   var rest = Joiner { ..self, partners: search.empty() }, total: Int = @partners.remaining
   while rest.advance(image) {
     decreases rest.unstarted_count()
-    invariant rest.partners.remaining == 0
     invariant if @is_valid(image) {
       rest.is_valid(image) and total + rest.rest(image).size == @rest(image).size
     }

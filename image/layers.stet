@@ -127,8 +127,6 @@ pub fn Layers.check(self, counts: Counts, part_size: PartSize) fails Damaged {
   insist(0 <= counts.relations <= @relations.size and 0 <= counts.objects <= @objects.size)
   check_layer(@pair_bounds, @relations, counts.relations, part_size)
   check_layer(@fact_bounds, @objects, counts.objects, part_size)
-  proof limit_can_rise(@pair_bounds, @relations, counts.relations)
-  proof limit_can_rise(@fact_bounds, @objects, counts.objects)
 }
 
 // Each list has to rise, and the lists together have to have every number below the limit.
@@ -145,16 +143,9 @@ fn check_layer(lists: Bounds, items: Packed, limit: Size, part_size: PartSize) f
     every i in cuts[k]..cuts[k + 1] { is_in_order(lists, items, limit, i) }
   }
 
-  prove every i in 0..items.size { is_in_order(lists, items, limit, i) } by {
-    k = parts.part_with(cuts, i)
-    prove cuts[k] <= i < cuts[k + 1]
-  }
-
   var seen = List.filled(limit.ceil_div(64), u64(0))
   prove every part in found { part.size == seen.size }
   for part in found {
-    invariant seen.size == limit.ceil_div(64)
-
     for i, word in part { seen[i] |= word }
   }
 
@@ -175,7 +166,6 @@ simd fn check_part(lists: Bounds, items: Packed, limit: Size, start: Int, end: I
   var seen = List.filled(limit.ceil_div(64), u64(0)), lowest_allowed = 0
   for i in max(start - 1, 0)..end {
     invariant every done in start..i { is_in_order(lists, items, limit, done) }
-    invariant lowest_allowed >= 0
     invariant if i >= max(start, 1) and lists.list_at(i - 1) == lists.list_at(i) {
       lowest_allowed == items.item(i - 1) + 1
     }

@@ -26,8 +26,6 @@ pub fn NameCache.new(source: Dictionary) -> NameCache fails Damaged {
   names = source.all_names() else fail :malformed
   var slots = List.filled(source.size * slots_per_name, u16(0))
   for number, name in names.first_items(max_names) {
-    invariant every other in slots { other < names.size }
-
     at = slot_of(name, slots.size)
     if edit slots.get(at) is some(slot) { slot = u16(number) }
   }

@@ -41,7 +41,6 @@ pub inline fn NameList.push(edit self, name: [u8]) {
   if end > @bytes.size { @make_room(end) }
   copy_name(edit @bytes[start..end], name)
   @starts.push(end)
-  prove every i in 0..(old self).list().size { @list()[i] == (old self).list()[i] }
 }
 
 fn NameList.make_room(edit self, size: Size) { @bytes.grow_to(size + min(size, 4096), 0) }
@@ -142,7 +141,5 @@ inline fn difference_at(a: [u8], b: [u8], at: Int) -> u64 {
   require 0 <= at, at + 16 <= a.size, at + 16 <= b.size
   claim (result == 0) == every i in at..at + 16 { a[i] == b[i] }
 
-  proof loads_same(a, at, b, at)
-  proof loads_same(a, at + 8, b, at + 8)
   (a.load_le64(at) ^ b.load_le64(at)) | (a.load_le64(at + 8) ^ b.load_le64(at + 8))
 }

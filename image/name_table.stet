@@ -89,13 +89,9 @@ pub simd fn NameTable.find_each(self, wanted: NameList, hashes: [u32], edit ids:
   claim every i in 0..ids.size { @is_id_or_unknown(ids[i], wanted, i) }
 
   for start in 0..ids.size by group_size {
-    invariant every i in 0..min(start, ids.size) { @is_id_or_unknown(ids[i], wanted, i) }
-
     end = min(start + group_size, ids.size)
     for i in start..end { @prefetch(hashes[i]) }
     for i in start..end {
-      invariant every done in 0..start { @is_id_or_unknown(ids[done], wanted, done) }
-
       ids[i] = @find(hashes[i], _ => true)
       if ids[i] != unknown { @names.prefetch_start(ids[i]) }
     }

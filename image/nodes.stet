@@ -131,7 +131,6 @@ fn check_apart(a: Dictionary, a_sizes: u64, b: Dictionary, b_sizes: u64, part_si
     insist(not a.overlaps(b, b_sizes, part_size))
   } else {
     insist(not b.overlaps(a, a_sizes, part_size))
-    proof apart_either_way(a, b)
   }
 }
 

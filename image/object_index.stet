@@ -63,6 +63,7 @@ pub fn ObjectIndex.check(self, layers: Layers, object_count: Int, part_size: Par
     every entry in cuts[k]..cuts[k + 1] { @is_sound_entry(layers, entry) }
   }
 
+  // The parts leave no entry out.
   prove every entry in 0..size { @is_sound_entry(layers, entry) } by {
     k = parts.part_with(cuts, entry)
     prove cuts[k] <= entry < cuts[k + 1]
@@ -162,6 +163,8 @@ pub simd fn ObjectIndex.entries_with(self, layers: Layers, relation: Int, object
   spec all = around_start
   spec is_sorted = @rises_in(layers, all)
   proof if @is_sound(layers) { @relations_rise(layers, object) }
+
+  // This is why reading an entry's relation can't panic.
   proof if @is_sound(layers) { @entries_have_pairs(layers) }
   while around_start.size() > (if around_start == around_end { few_entries } else { 4 }) {
     decreases around_start.size()

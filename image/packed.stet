@@ -124,7 +124,6 @@ pub inline fn Packed.at(self, i: Int) -> Int {
   claim result == @item(i)
   claim never panics
 
-  proof unfold @item(i)
   Int.wrap(@bits_from(i * @width) & @mask)
 }
 
@@ -136,7 +135,6 @@ pub inline fn Packed.span_at(self, i: Int) -> Span {
   claim never panics
 
   proof {
-    unfold @item(i)
     if @per_load >= 2 { @load_has_item(i, 1) } else { unfold @item(i + 1) }
   }
 
@@ -228,6 +226,8 @@ pub inline fn Packed.find(self, span: Span, number: Int) -> Int? {
   var at = span.start, end = span.end
   while end - at > 4 * @per_load {
     invariant span.start <= at <= end <= span.end
+
+    // Halving never drops the number.
     invariant every i in span.start..span.end {
       if is_sorted and @item(i) == number { at <= i < end }
     }

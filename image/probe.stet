@@ -76,9 +76,7 @@ fn source(image: Image, is_linked: Links, to: Role, given: u32?) -> Source? {
 
   first_nodes = [0, 0, image.nodes.first_object()]
   var found: Source = if given is some(number) { :given(number) } else { :blank }
-  for done, from in Role.all {
-    invariant is_source(image, is_linked, to, given, found, done)
-
+  for from in Role.all {
     if not is_linked[Int(from)][Int(to)] { continue }
     if found is not :blank or (from is :relation) != (to is :relation) { return none }
     offset = first_nodes[Int(from)] - first_nodes[Int(to)]
@@ -100,7 +98,6 @@ pub inline fn Probe.filled_from(self, image: Image, fact: Triple) -> Query? {
   }
 
   proof if applies {
-    unfold @is_valid(image)
     if @shortcut is some(parts) and @query is some(given) {
       source_fills(image, @is_linked, fact, :subject, given.subject, parts[0])
       source_fills(image, @is_linked, fact, :relation, given.relation, parts[1])

@@ -219,7 +219,6 @@ inline fn of_subject(image: Image, subject: u32) -> Search {
   pairs = image.layers.pair_bounds.span(subject)
   facts = image.layers.facts_of(pairs)
   proof if image.has_sound_facts() {
-    image.layers.pair_bounds.list_has_item(subject)
     subject_is_a_run(image.layers, subject)
     answers_are_a_run(image, query, facts.start, facts.end)
   }
@@ -377,7 +376,6 @@ inline fn Search.fill_all(edit self, image: Image, edit found: [Triple]) {
   }
 
   proof unfold @is_valid(image)
-  proof unfold @rest(image)
   @remaining -= found.size
   match edit @walk {
     :forward(place) => fill_forward(image.layers, edit place, edit found)
@@ -385,9 +383,6 @@ inline fn Search.fill_all(edit self, image: Image, edit found: [Triple]) {
     :along_relation(walk) => walk.fill(image, edit found)
     :between(walk) => walk.fill(image, edit found)
   }
-
-  proof unfold @is_valid(image)
-  proof unfold @rest(image)
 }
 
 inline fn fill_forward(layers: Layers, edit place: Place, edit found: [Triple]) {
@@ -400,7 +395,6 @@ inline fn fill_forward(layers: Layers, edit place: Place, edit found: [Triple]) 
 
   var here = copy place
   for i, edit triple in found {
-    invariant here.fact == place.fact + i
     invariant if layers.is_place(place) {
       layers.is_place(here) and every k in 0..i {
         0 <= place.fact + k < layers.objects.size and found[k] == layers.facts()[place.fact + k]
@@ -506,6 +500,7 @@ inline fn AlongRelation.prefetch(self, image: Image, count: Size) {
   var scout = copy @pairs
   spec var passed = @pairs_passed
   for _ in 0..count {
+    // The scout reads the same list, further on.
     invariant if @is_valid(image) { index.reads_from(stored, @relation, scout, passed) }
 
     proof if @is_valid(image) { index.reader_is_ready(stored, @relation, scout, passed) }
@@ -587,7 +582,6 @@ simd fn Between.next_pair(edit self, image: Image) -> Int? {
   }
 
   while @untried.start < @untried.end {
-    invariant @untried.start >= old @untried.start
     invariant if was_valid { @is_valid(image) and @rest(image) == (old self).rest(image) }
 
     found = @try_next(image)

@@ -28,6 +28,8 @@ pub inline fn Span.partition_point(self, passes: fn(Int) -> Bool) -> Int {
   var low = @start, high = @end
   while low < high {
     invariant @start <= low <= max(@start, high) and high <= @end
+
+    // What's just before the range passes, and what's just after it doesn't.
     invariant (low == @start or passes(low - 1))
       and (high == @end or low <= high and not passes(high))
 

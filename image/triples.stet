@@ -31,12 +31,7 @@ pub inline fn Triples.grow_to(edit self, size: Int, triple: Triple) {
   claim @size == max(size, old @size) and (old self).list().is_prefix_of(@list())
   claim every i in old @size..@size { @list()[i] == triple }
 
-  while @size < size {
-    invariant old @size <= @size <= max(size, old @size) and (old self).list().is_prefix_of(@list())
-    invariant every i in old @size..@size { @list()[i] == triple }
-
-    @push(triple)
-  }
+  while @size < size { @push(triple) }
 }
 
 // Adds some facts, and returns them to be filled in.

@@ -55,33 +55,14 @@ pub proof fn ones_below_rise(word: u64, i: Int, j: Int) {
   claim ones_below(word, i) <= ones_below(word, j) <= ones_below(word, i) + j - i
 }
 
-proof fn mask_grows(word: u64, k: Int) {
-  require 0 <= k < 63
-  claim (word & ((u64(1) << (k + 1)) - 1)).count_ones()
-      == (word & ((u64(1) << k) - 1)).count_ones() + Int((word >> k) & 1) by {
-    cases k
-  }
-}
-
 pub proof fn masked_count(word: u64, k: Int) {
   require 0 <= k < 64
   claim (word & ((u64(1) << k) - 1)).count_ones() == ones_below(word, k)
 
-  if k > 0 {
-    masked_count(word, k - 1)
-    mask_grows(word, k - 1)
-    unfold bit_of(word, k - 1)
-  }
+  if k > 0 { masked_count(word, k - 1) }
 }
 
-pub proof fn whole_count(word: u64) {
-  claim word.count_ones() == ones_below(word, 64)
-
-  masked_count(word, 63)
-  prove word.count_ones()
-    == (word & ((u64(1) << 63) - 1)).count_ones() + Int((word >> 63) & 1) by bits
-  unfold bit_of(word, 63)
-}
+pub proof fn whole_count(word: u64) { claim word.count_ones() == ones_below(word, 64) }
 
 pub proof fn inverted_count(word: u64, k: Int) {
   require 0 <= k < 64
@@ -96,19 +77,12 @@ pub proof fn inverted_count(word: u64, k: Int) {
 proof fn shifted_bit(word: u64, by: Int, k: Int) {
   require 0 <= by < 64, 0 <= k < 64
   claim bit_of(word >> by, k) == bit_of(word, by + k)
-
-  unfold bit_of(word >> by, k)
-  unfold bit_of(word, by + k)
-  prove if by + k < 64 { ((word >> by) >> k) & 1 == (word >> (by + k)) & 1 } by { cases by }
-  prove if by + k >= 64 { ((word >> by) >> k) & 1 == 0 } by { cases by }
 }
 
 proof fn loaded_bit(bytes: [u8], at: Int, k: Int) {
   require 0 <= at, at + 8 <= bytes.size, 0 <= k < 64
   claim bit_of(bytes.load_le64(at), k) == bit_at(bytes, at * 8 + k)
 
-  unfold bit_of(bytes.load_le64(at), k)
-  unfold bit_at(bytes, at * 8 + k)
   prove (bytes.load_le64(at) >> k) & 1 == (bytes[at + (k >> 3)] >> (k & 7)) & 1 by { cases k }
 }
 
@@ -125,34 +99,23 @@ pub proof fn load_is_window(bytes: [u8], at: Int, by: Int) {
     shifted_bit(word, by, k)
     if by + k < 64 { loaded_bit(bytes, at, by + k) } else { unfold bit_of(word, by + k) }
   }
-
-  unfold is_window(word >> by, bytes, start)
 }
 
 pub proof fn zero_is_last_window(bytes: [u8], start: Int) {
   require start >= bytes.size * 8
   claim is_window(0, bytes, start)
-
-  prove every k in 0..64 { bit_of(0, k) == 0 }
-
-  unfold is_window(0, bytes, start)
 }
 
 pub proof fn window_bit(word: u64, bytes: [u8], start: Int, k: Int) {
   require is_window(word, bytes, start), 0 <= k < 64
   claim bit_of(word, k) == if k < 64 - start % 8 { bit_at(bytes, start + k) } else { 0 }
-
-  unfold is_window(word, bytes, start)
 }
 
 pub proof fn window_count(word: u64, bytes: [u8], start: Int, k: Int) {
   require is_window(word, bytes, start), 0 <= start, 0 <= k <= 64 - start % 8
   claim ones_before(bytes, start + k) == ones_before(bytes, start) + ones_below(word, k)
 
-  if k > 0 {
-    window_count(word, bytes, start, k - 1)
-    window_bit(word, bytes, start, k - 1)
-  }
+  if k > 0 { window_count(word, bytes, start, k - 1) }
 }
 
 // A window's set bit is one of the bytes' too.
@@ -161,7 +124,6 @@ pub proof fn window_set_bit(word: u64, bytes: [u8], start: Int, n: Int, position
   claim bit_at(bytes, start + position) == 1
   claim ones_before(bytes, start + position) == ones_before(bytes, start) + n
 
-  window_bit(word, bytes, start, position)
   window_count(word, bytes, start, position)
 }
 
@@ -174,7 +136,6 @@ pub proof fn word_count(bytes: [u8], number: Int) {
   word = bytes.load_le64(number * 8)
   load_is_window(bytes, number * 8, 0)
   window_count(word, bytes, number * 64, 64)
-  whole_count(word)
 }
 
 pub proof fn lowest_set_bit(word: u64) {
@@ -183,29 +144,16 @@ pub proof fn lowest_set_bit(word: u64) {
 
   k = word.trailing_zeros()
   prove k < 64 and (word >> k) & 1 == 1 and word & ((u64(1) << k) - 1) == 0
-  masked_count(word, k)
-  unfold bit_of(word, k)
 }
 
 proof fn masked_bit(word: u64, width: Int, k: Int) {
   require 0 <= width < 64, 0 <= k < 64
   claim bit_of(word & ((u64(1) << width) - 1), k) == if k < width { bit_of(word, k) } else { 0 }
-
-  unfold bit_of(word & ((u64(1) << width) - 1), k)
-  unfold bit_of(word, k)
 }
 
 proof fn same_bits(a: u64, b: u64) {
   require every k in 0..64 { bit_of(a, k) == bit_of(b, k) }
   claim a == b
-
-  prove every k in 0..64 { (a >> k) & 1 == (b >> k) & 1 } by {
-    prove bit_of(a, k) == bit_of(b, k)
-    unfold bit_of(a, k)
-    unfold bit_of(b, k)
-  }
-
-  prove if every k in 0..64 { (a >> k) & 1 == (b >> k) & 1 } { a == b } by bits
 }
 
 // A field reads the same from an earlier window, if it ends within that one's first 57 bits.
@@ -219,11 +167,7 @@ pub proof fn windows_agree(early: u64, late: u64, bytes: [u8], start: Int, gap: 
   prove every k in 0..64 { bit_of((early >> gap) & mask, k) == bit_of(late & mask, k) } by {
     masked_bit(early >> gap, width, k)
     masked_bit(late, width, k)
-    if k < width {
-      shifted_bit(early, gap, k)
-      window_bit(early, bytes, start, gap + k)
-      window_bit(late, bytes, start + gap, k)
-    }
+    if k < width { shifted_bit(early, gap, k) }
   }
 
   same_bits((early >> gap) & mask, late & mask)

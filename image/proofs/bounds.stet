@@ -22,8 +22,6 @@ spec fn samples_starts(samples: [u32], count: Int, words: [u8], step_bits: StepB
 pub proof fn Bounds.lists_rise(self, i: Int, j: Int) {
   require i <= j
   claim @list_at(i) <= @list_at(j) <= @list_at(i) + j - i
-
-  bits.ones_before_rise(@words, i, j)
 }
 
 // Every item is in a list, and the items before a list's first are those of the lists before it.
@@ -32,9 +30,6 @@ pub proof fn Bounds.item_is_before(self, item: Int, list: Int) {
 
   about @list_at(item), @first_of(list)
   claim (item < @first_of(list)) == (@list_at(item) < list)
-
-  first = @first_of(list)
-  if item < first { @lists_rise(item, first - 1) } else { @lists_rise(first, item) }
 }
 
 pub proof fn Bounds.item_has_list(self, item: Int) {
@@ -42,18 +37,12 @@ pub proof fn Bounds.item_has_list(self, item: Int) {
 
   about @list_at(item)
   claim 0 <= @list_at(item) < @list_count
-
-  @lists_rise(item, @item_count - 1)
 }
 
 // No list is empty.
 pub proof fn Bounds.list_has_item(self, list: Int) {
   require 0 <= list < @list_count
   claim @first_of(list) < @first_of(list + 1) <= @item_count and @list_at(@first_of(list)) == list
-
-  first = @first_of(list)
-  if first > 0 { @lists_rise(first - 1, first) }
-  @item_is_before(first, list + 1)
 }
 
 // An item is followed by another in its list, or else by the start of the next list.
@@ -64,8 +53,6 @@ pub proof fn Bounds.next_list_follows(self, item: Int) {
   } else {
     @first_of(@list_at(item) + 1) == item + 1
   }
-
-  if @list_at(item + 1) != @list_at(item) { @start_is_first(@list_at(item) + 1, item + 1) }
 }
 
 proof fn Bounds.start_is_first(self, list: Int, item: Int) {
@@ -80,22 +67,18 @@ proof fn Bounds.start_is_first(self, list: Int, item: Int) {
   first = @first_of(list)
   @lists_rise(item, @item_count)
   if first < item { @lists_rise(first, item - 1) }
-  if item < first { @lists_rise(item, first - 1) }
 }
 
 proof fn Bounds.sample_is_start(self, k: Int) {
   require 0 <= k <= @list_count >> @step_bits
   claim is_start(@words, k << @step_bits, @samples[k]) and @samples[k] <= @item_count
 
-  unfold samples_starts(@samples, @samples.size - 1, @words, @step_bits)
   @start_is_first(k << @step_bits, @samples[k])
 }
 
 proof fn Bounds.ends_are_counted(self, word: Int) {
   require 0 <= word < @ends_before.size
   claim @ends_before[word] == ones_before(@words, word * 64)
-
-  unfold counts_ends(@ends_before, @words)
 }
 
 // The last word's highest set bit is the last item's.
@@ -108,11 +91,8 @@ proof fn last_word_ends(words: [u8], item_count: Int) {
   by = (item_count - 1) % 64
   bits.load_is_window(words, words.size - 8, by)
   bits.whole_count(1)
-  bits.lowest_set_bit(1)
-  bits.window_set_bit(1, words, item_count - 1, 0, 0)
   bits.window_count(1, words, item_count - 1, 64 - by)
   bits.ones_below_rise(1, 64 - by, 64)
-  bits.ones_before_rise(words, item_count, words.size * 8)
 }
 
 // The list that's `to_skip` after a sample starts `gap` items after it.
@@ -127,8 +107,6 @@ proof fn Bounds.start_after_sample(self, list: Int, ends: u64, gap: Int) {
 
   claim @samples[sampled] + gap == @first_of(list)
 
-  @sample_is_start(sampled)
-  prove list == (sampled << @step_bits) + to_skip by { cases @step_bits }
   if gap > 0 {
     bits.window_set_bit(ends, @words, @samples[sampled], to_skip - 1, gap - 1)
   }
@@ -157,14 +135,6 @@ proof fn starts_follow_ends(ends: u64, n: Int, gap: Int) {
   if gap > 0 {
     bits.masked_count(starts, gap)
     bits.masked_count(ends, gap - 1)
-    prove (starts & ((u64(1) << gap) - 1)).count_ones()
-        == (ends & ((u64(1) << (gap - 1)) - 1)).count_ones() + 1 by {
-      prove every k in 0..63 { bits.bit_of(starts, k + 1) == bits.bit_of(ends, k) }
-      prove bits.bit_of(starts, 0) == 1
-      prove every k in 0..64 { ones_below(starts, k + 1) == ones_below(ends, k) + 1 }
-    }
-
-    prove bits.bit_of(starts, gap) == bits.bit_of(ends, gap - 1)
   }
 }
 
@@ -179,10 +149,6 @@ proof fn Bounds.samples_are_around(self, list: Int) {
   claim list < ones_before(@words, ((after - 1) >> 6) * 64 + 64)
 
   k = list >> @step_bits
-  prove k << @step_bits <= list < (k + 1) << @step_bits by { cases @step_bits }
-  @sample_is_start(k)
+  prove k << @step_bits <= list < (k + 1) << @step_bits
   if k + 1 <= @list_count >> @step_bits { @sample_is_start(k + 1) }
-  if after <= before { bits.ones_before_rise(@words, after, before) }
-  bits.ones_before_rise(@words, (before >> 6) * 64, before)
-  bits.ones_before_rise(@words, after, ((after - 1) >> 6) * 64 + 64)
 }

@@ -28,8 +28,6 @@ spec fn Dictionary.has_names_in_place(self) -> Bool {
 proof fn Dictionary.name_is_in_place(self, number: Int) {
   require @is_sound(), 0 <= number < @size
   claim @is_in_place(number)
-
-  unfold @has_names_in_place()
 }
 
 proof fn Dictionary.bucket_is_sorted(self, hash: u64, i: Int, j: Int) {
@@ -66,9 +64,7 @@ pub proof fn Dictionary.name_is_text(self, number: Int) {
   require @is_sound(), 0 <= number < @size
   claim @is_text(@span_of(number))
 
-  @offsets.steps_up(@text.size, number, number + 1)
   @name_is_in_place(number)
-  if number + 1 < @size { @name_is_in_place(number + 1) }
 }
 
 pub proof fn Dictionary.bucket_has_names(self, hash: u64) {
@@ -87,14 +83,6 @@ spec fn Dictionary.is_checked(self, number: Int, sizes: u64) -> Bool {
 proof fn Dictionary.stays_checked(self, number: Int, sizes: u64, more: u64) {
   require @is_checked(number, sizes) or @is_checked(number, more)
   claim @is_checked(number, sizes | more)
-
-  size = @spelling(number).size
-  unfold @is_checked(number, sizes)
-  unfold @is_checked(number, more)
-  unfold @is_checked(number, sizes | more)
-  unfold has_size(sizes, size)
-  unfold has_size(more, size)
-  unfold has_size(sizes | more, size)
 }
 
 proof fn Dictionary.all_are_checked(self, sizes: u64) {
@@ -106,14 +94,9 @@ proof fn Dictionary.all_are_checked(self, sizes: u64) {
   } by {
     unfold @is_checked(number, sizes)
   }
-
-  unfold @has_names_in_place()
 }
 
 pub proof fn shared_size(a: u64, b: u64, size: Int) {
   require has_size(a, size), has_size(b, size)
   claim a & b != 0
-
-  unfold has_size(a, size)
-  unfold has_size(b, size)
 }

@@ -23,13 +23,6 @@ spec fn Batch.fact(self, i: Int) -> Names {
 
 spec fn facts_in(batches: [Batch]) -> [Names] { batches.flat_map(batch => batch.facts()) }
 
-proof fn same_facts(a: [Batch], b: [Batch]) {
-  require a.size == b.size, every k in 0..a.size { a[k].facts() == b[k].facts() }
-  claim facts_in(a) == facts_in(b)
-
-  if a.size > 0 { same_facts(a[..a.size - 1], b[..a.size - 1]) }
-}
-
 spec fn BatchIds.facts(self) -> [Triple] {
   fact_log.facts_of(@subjects, @run_starts, @relations, @objects)
 }
@@ -64,10 +57,6 @@ proof fn Tables.spell_more(
 ) {
   require @extend(earlier), earlier.spell(ids, facts), @spell(more_ids, more)
   claim @spell(ids + more_ids, facts + more)
-
-  unfold are_ids_of(earlier.nodes.names, earlier.relations.names, ids, facts)
-  unfold are_ids_of(@nodes.names, @relations.names, more_ids, more)
-  unfold are_ids_of(@nodes.names, @relations.names, ids + more_ids, facts + more)
 }
 
 // Whether each name has its id, or else is listed as missing from some point on.

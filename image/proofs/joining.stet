@@ -60,27 +60,13 @@ proof fn partners_are_facts(image: Image, probe: Probe, starter: Triple) {
 
   names.either_order_has_each_fact(image, probe.is_backward())
   unfold probe.partners_of(image, starter)
-  filter_is(
-    search.in_order(image, probe.is_backward()),
-    fact => probe.accepts(image, starter, fact),
-  )
 }
 
 proof fn results_have(image: Image, probe: Probe, starters: [Triple], pair: Pair) {
   claim results(image, probe, starters).has(pair)
     == (starters.has(pair.0) and probe.partners_of(image, pair.0).has(pair.1))
 
-  if starters.size > 0 {
-    partners = probe.partners_of(image, starters[0])
-    unfold results(image, probe, starters)
-    results_have(image, probe, starters[1..], pair)
-    prove with_each(starters[0], partners).has(pair)
-        == (pair.0 == starters[0] and partners.has(pair.1)) by {
-      unfold with_each(starters[0], partners)
-    }
-
-    prove starters == [starters[0]] + starters[1..]
-  }
+  if starters.size > 0 { results_have(image, probe, starters[1..], pair) }
 }
 
 proof fn results_are_distinct(image: Image, probe: Probe, starters: [Triple]) {
@@ -88,16 +74,12 @@ proof fn results_are_distinct(image: Image, probe: Probe, starters: [Triple]) {
   claim results(image, probe, starters).all_distinct(pair => pair)
 
   if starters.size > 0 {
-    own = with_each(starters[0], probe.partners_of(image, starters[0]))
     later = results(image, probe, starters[1..])
-    unfold results(image, probe, starters)
     results_are_distinct(image, probe, starters[1..])
     partners_are_facts(image, probe, starters[0])
     prove every i in 0..later.size { later[i].0 != starters[0] } by {
       results_have(image, probe, starters[1..], later[i])
     }
-
-    prove own.all_distinct(pair => pair)
   }
 }
 

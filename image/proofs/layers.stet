@@ -14,14 +14,6 @@ spec fn is_sound_layer(lists: Bounds, items: Packed, limit: Int) -> Bool {
   every i in 0..items.size { is_in_order(lists, items, limit, i) }
 }
 
-proof fn limit_can_rise(lists: Bounds, items: Packed, limit: Int) {
-  require is_sound_layer(lists, items, limit), limit <= bounds.max_items
-  claim is_sound_layer(lists, items, bounds.max_items)
-
-  unfold is_sound_layer(lists, items, limit)
-  unfold is_sound_layer(lists, items, bounds.max_items)
-}
-
 proof fn list_rises(lists: Bounds, items: Packed, limit: Int, i: Int, j: Int) {
   require is_sound_layer(lists, items, limit), 0 <= i < j < items.size
   require lists.list_at(i) == lists.list_at(j)
@@ -29,9 +21,6 @@ proof fn list_rises(lists: Bounds, items: Packed, limit: Int, i: Int, j: Int) {
   decreases j
 
   unfold is_sound_layer(lists, items, limit)
-  prove is_in_order(lists, items, limit, j)
-  lists.lists_rise(i, j - 1)
-  lists.lists_rise(j - 1, j)
   if i < j - 1 { list_rises(lists, items, limit, i, j - 1) }
 }
 
@@ -51,9 +40,6 @@ proof fn whole_list_rises(lists: Bounds, items: Packed, limit: Int, list: Int) {
 pub proof fn Layers.pair_fits(self, pair: Int) {
   require @is_sound(), 0 <= pair < @relations.size
   claim @pair_bounds.list_at(pair) < bounds.max_items and @relations.item(pair) < bounds.max_items
-
-  unfold is_sound_layer(@pair_bounds, @relations, bounds.max_items)
-  prove is_in_order(@pair_bounds, @relations, bounds.max_items, pair)
 }
 
 pub proof fn Layers.fact_is(self, i: Int) {
@@ -66,44 +52,28 @@ pub proof fn Layers.fact_is(self, i: Int) {
   claim @facts()[i].object == @objects.item(i)
 
   @pair_fits(pair)
-  unfold is_sound_layer(@fact_bounds, @objects, bounds.max_items)
-  prove is_in_order(@fact_bounds, @objects, bounds.max_items, i)
 }
 
 pub proof fn Layers.pair_is_named(self, counts: Counts, pair: Int) {
   require @is_named(counts), 0 <= pair < @relations.size
   claim @pair_bounds.list_at(pair) < counts.subjects and @relations.item(pair) < counts.relations
-
-  unfold is_sound_layer(@pair_bounds, @relations, counts.relations)
-  prove is_in_order(@pair_bounds, @relations, counts.relations, pair)
 }
 
 pub proof fn Layers.fact_is_named(self, counts: Counts, i: Int) {
   require @is_sound(), @is_named(counts), 0 <= i < @objects.size
   claim counts.has(@facts()[i])
-
-  @fact_is(i)
-  @pair_is_named(counts, @fact_bounds.list_at(i))
-  unfold is_sound_layer(@fact_bounds, @objects, counts.objects)
-  prove is_in_order(@fact_bounds, @objects, counts.objects, i)
 }
 
 pub proof fn Layers.pairs_rise(self, i: Int, j: Int) {
   require @is_sound(), 0 <= i < j < @relations.size
   claim @pair_bounds.list_at(i) <= @pair_bounds.list_at(j)
   claim @pair_bounds.list_at(i) < @pair_bounds.list_at(j) or @relations.item(i) < @relations.item(j)
-
-  @pair_bounds.lists_rise(i, j)
-  if @pair_bounds.list_at(i) == @pair_bounds.list_at(j) {
-    list_rises(@pair_bounds, @relations, bounds.max_items, i, j)
-  }
 }
 
 pub proof fn Layers.facts_rise(self, i: Int, j: Int) {
   require @is_sound(), 0 <= i < j < @objects.size
   claim @facts()[i].is_before(@facts()[j])
 
-  @fact_is(i)
   @fact_is(j)
   @fact_bounds.lists_rise(i, j)
   if @fact_bounds.list_at(i) == @fact_bounds.list_at(j) {

@@ -10,9 +10,4 @@ pub proof fn same_members_once<T: Exact + Equal>(a: [T], b: [T]) {
   require every item in a { b.has(item) }
   require every item in b { a.has(item) }
   claim is_permutation(a, b)
-
-  prove every item in a + b { a.count_of(item) == b.count_of(item) } by {
-    distinct_items_count_once(a, item)
-    distinct_items_count_once(b, item)
-  }
 }

@@ -43,7 +43,6 @@ pub proof fn named_pairs_are_distinct(
     image.counts().has(pairs[i].0) and image.counts().has(pairs[i].1)
   } by {
     prove pairs.has(pairs[i])
-    prove is_result(image, side.arrange(pairs[i]), left, right, links)
   }
 
   prove every j in 0..pairs.size {

@@ -80,8 +80,6 @@ pub proof fn either_order_has_each_fact(image: Image, is_backward: Bool) {
 
   image.by_object.has_each_fact_once(image.layers)
   image.layers.facts_are_distinct()
-  permutation_distinct(facts, image.layers.facts(), fact => fact)
-  permutation_has_same_items(facts, image.layers.facts())
   prove every i in 0..facts.size { image.counts().has(image.layers.facts()[i]) } by {
     image.layers.fact_is_named(image.counts(), i)
   }
@@ -99,10 +97,7 @@ pub proof fn answers_are_facts(image: Image, query: Query?) {
   }
 
   unfold answers(image, query)
-  if query is some(given) {
-    either_order_has_each_fact(image, given.is_backward())
-    filter_is(in_order(image, given.is_backward()), fact => given.fits(fact))
-  }
+  if query is some(given) { either_order_has_each_fact(image, given.is_backward()) }
 }
 
 pub proof fn query_fits(
@@ -120,7 +115,6 @@ pub proof fn query_fits(
     == (query is some(given) and given.fits(fact))
 
   either_order_has_each_fact(image, false)
-  unfold is_query_for(image, query, subject, relation, object)
 }
 
 pub proof fn same_names_same_fact(image: Image, a: Triple, b: Triple) {

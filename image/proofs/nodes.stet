@@ -12,21 +12,6 @@ spec fn are_apart(a: Dictionary, b: Dictionary) -> Bool {
 proof fn apart_names_differ(a: Dictionary, b: Dictionary, i: Int, j: Int) {
   require are_apart(a, b), 0 <= i < a.size, 0 <= j < b.size
   claim a.spelling(i) != b.spelling(j)
-
-  unfold are_apart(a, b)
-}
-
-proof fn apart_either_way(a: Dictionary, b: Dictionary) {
-  require are_apart(b, a)
-  claim are_apart(a, b)
-
-  prove every i in 0..a.size {
-    every j in 0..b.size { b.spelling(j) != a.spelling(i) }
-  } by {
-    apart_names_differ(b, a, j, i)
-  }
-
-  unfold are_apart(a, b)
 }
 
 proof fn apart_by_size(a: Dictionary, b: Dictionary, a_sizes: u64, b_sizes: u64) {
@@ -40,8 +25,6 @@ proof fn apart_by_size(a: Dictionary, b: Dictionary, a_sizes: u64, b_sizes: u64)
       dictionary.shared_size(a_sizes, b_sizes, a.spelling(i).size)
     }
   }
-
-  unfold are_apart(a, b)
 }
 
 pub proof fn Nodes.names_differ(self, i: Int, j: Int) {

@@ -6,7 +6,6 @@ pub proof fn Packed.steps_up(self, end: Int, i: Int, j: Int) {
   require @is_staircase(end), 0 <= i <= j < @size
   claim @item(i) <= @item(j) <= end
 
-  unfold @is_staircase(end)
   prove every k in i..j + 1 { @item(i) <= @item(k) }
   prove every k in j..@size { @item(j) <= @item(k) }
 }
@@ -27,17 +26,14 @@ proof fn Packed.load_has_item(self, i: Int, k: Int) {
   require 0 <= i, 0 <= k < @per_load, i + k < @size
   claim field(@load(i), @width, k) == @item(i + k)
 
-  prove (k + 1) * @width <= max_width by { cases @width }
-
   bits.load_is_window(@bytes, (i * @width) >> 3, (i * @width) & 7)
   bits.load_is_window(@bytes, ((i + k) * @width) >> 3, ((i + k) * @width) & 7)
   bits.windows_agree(@load(i), @load(i + k), @bytes, i * @width, k * @width, @width)
-  unfold @item(i + k)
 }
 
 proof fn repeats_in_fields(number: u64, width: Width, k: Int) {
   require number < u64(1) << width, 0 <= k < max_width / width, 0 <= k * width < 64
-  claim field(number *% low_bits_by_width[width], width, k) == number by { cases width }
+  claim field(number *% low_bits_by_width[width], width, k) == number
 }
 
 proof fn same_fields_cancel(a: u64, b: u64, width: Width, k: Int) {
@@ -69,9 +65,7 @@ proof fn borrow_finds_first_zero(word: u64, width: Width, k: Int) {
   top_bits = low_bits <<% (width - 1)
   borrowed = (word -% low_bits) & ~word & top_bits
   count = ((borrowed -% 1) & ~borrowed & top_bits).count_ones()
-  prove if field(word, width, k) == 0 { borrowed != 0 and count <= k } by { cases width }
-  prove if borrowed != 0 and count == k { field(word, width, k) == 0 } by { cases width }
-  unfold first_borrow(word, width)
+  prove if borrowed != 0 and count == k { field(word, width, k) == 0 }
 }
 
 proof fn Packed.comparing_finds_first(self, i: Int, k: Int, number: u64) {
@@ -84,7 +78,6 @@ proof fn Packed.comparing_finds_first(self, i: Int, k: Int, number: u64) {
 
   claim if first_borrow(differences, @width) == k { @item(i + k) == number }
 
-  prove 0 <= k * @width < 64 by { cases @width }
   @load_has_item(i, k)
   repeats_in_fields(number, @width, k)
   same_fields_cancel(@load(i), number *% @low_bits, @width, k)

@@ -154,16 +154,9 @@ proof fn Probe.filling_finds_partners(self, image: Image, fact: Triple, filled: 
   facts = search.in_order(image, @is_backward())
   names.either_order_has_each_fact(image, @is_backward())
   unfold search.answers(image, filled)
-  unfold @partners_of(image, fact)
   prove every other in facts {
     @accepts(image, fact, other) == (filled is some(query) and query.fits(other))
-  } by {
-    prove image.counts().has(other)
   }
 
-  if filled is some(query) {
-    filter_same(facts, other => @accepts(image, fact, other), other => query.fits(other))
-  } else {
-    filter_none(facts, other => @accepts(image, fact, other))
-  }
+  if filled is none { filter_none(facts, other => @accepts(image, fact, other)) }
 }

@@ -51,9 +51,6 @@ proof fn short_gap_reads(gaps: [u8], at: Int, gap: Int) {
   }
 
   claim gap_bytes(gaps, at) == 1 + Int(gap >= 128) and gap_at(gaps, at) == gap
-
-  unfold leb128.end(gaps[at..], 0) 3
-  unfold leb128.value(gaps[at..], 1 + Int(gap >= 128)) 3
 }
 
 // Whether a reader is where another would be after one more pair.
@@ -84,9 +81,6 @@ pub proof fn RelationIndex.reader_is_ready(
   claim reader.is_at_end() == (next >= layers.relations.size)
   claim if next < layers.relations.size { @has_gap(reader) }
 
-  unfold lead_to_pairs(
-    @gaps, reader.at, reader.end, reader.previous, layers.relations, relation, first,
-  )
   if first < layers.relations.size and layers.relations.item(first) != relation {
     @reader_is_ready(layers, relation, reader, first + 1)
   }
@@ -108,9 +102,6 @@ pub proof fn RelationIndex.step_finds_next(
 
   claim after.previous == next and @reads_from(layers, relation, after, next + 1)
 
-  unfold lead_to_pairs(
-    @gaps, before.at, before.end, before.previous, layers.relations, relation, first,
-  )
   if layers.relations.item(first) != relation {
     @step_finds_next(layers, relation, before, after, first + 1)
   }

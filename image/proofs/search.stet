@@ -20,9 +20,6 @@ proof fn fitting_splits(facts: [Triple], query: Query, start: Int, middle: Int, 
   claim fitting(facts, query, start, end)
     == fitting(facts, query, start, middle) + fitting(facts, query, middle, end)
 
-  prove facts[start..end] == facts[start..middle] + facts[middle..end]
-
-  filter_join(facts[start..middle], facts[middle..end], fact => query.fits(fact))
   unfold fitting(facts, query, start, end)
   unfold fitting(facts, query, start, middle)
   unfold fitting(facts, query, middle, end)
@@ -32,16 +29,12 @@ proof fn all_fit(facts: [Triple], query: Query, start: Int, end: Int) {
   require 0 <= start <= end <= facts.size, every i in start..end { query.fits(facts[i]) }
   claim fitting(facts, query, start, end) == facts[start..end]
 
-  filter_all(facts[start..end], fact => query.fits(fact))
   unfold fitting(facts, query, start, end)
 }
 
 proof fn none_fit(facts: [Triple], query: Query, start: Int, end: Int) {
   require 0 <= start <= end <= facts.size, every i in start..end { not query.fits(facts[i]) }
   claim fitting(facts, query, start, end) == []
-
-  filter_none(facts[start..end], fact => query.fits(fact))
-  unfold fitting(facts, query, start, end)
 }
 
 proof fn fitting_steps(facts: [Triple], query: Query, at: Int, end: Int) {
@@ -50,13 +43,6 @@ proof fn fitting_steps(facts: [Triple], query: Query, at: Int, end: Int) {
   rest = fitting(facts, query, at + 1, end)
   claim fitting(facts, query, at, end)
     == if query.fits(facts[at]) { [facts[at]] + rest } else { rest }
-
-  fitting_splits(facts, query, at, at + 1, end)
-  if query.fits(facts[at]) {
-    all_fit(facts, query, at, at + 1)
-  } else {
-    none_fit(facts, query, at, at + 1)
-  }
 }
 
 // Looking at a wider range finds no more, if nothing fits outside the narrower one.
@@ -64,11 +50,6 @@ proof fn fitting_narrows(facts: [Triple], query: Query, from: Int, to: Int, star
   require 0 <= from <= start <= end <= to <= facts.size
   require every i in from..to { start <= i < end or not query.fits(facts[i]) }
   claim fitting(facts, query, from, to) == fitting(facts, query, start, end)
-
-  none_fit(facts, query, from, start)
-  none_fit(facts, query, end, to)
-  fitting_splits(facts, query, from, start, to)
-  fitting_splits(facts, query, start, end, to)
 }
 
 proof fn answers_are_within(image: Image, query: Query, start: Int, end: Int) {
@@ -111,14 +92,6 @@ proof fn subject_is_a_run(layers: Layers, subject: Int) {
   claim every i in 0..layers.objects.size {
     (layers.facts()[i].subject == subject) == (start <= i < end)
   }
-
-  layers.pair_bounds.list_has_item(subject)
-  layers.fact_bounds.list_has_item(layers.pair_bounds.first_of(subject))
-  prove every i in 0..layers.objects.size {
-    (layers.facts()[i].subject == subject) == (start <= i < end)
-  } by {
-    layers.fact_is(i)
-  }
 }
 
 // What a query that gives a subject and a relation can learn from their pair.
@@ -134,7 +107,6 @@ proof fn pair_is_a_run(layers: Layers, subject: Int, relation: Int, pair: Int) {
     (facts[i].subject == subject and facts[i].relation == relation) == (start <= i < end)
   }
 
-  layers.fact_bounds.list_has_item(pair)
   prove every i in 0..facts.size {
     (facts[i].subject == subject and facts[i].relation == relation) == (start <= i < end)
   } by {
@@ -153,10 +125,6 @@ proof fn no_pair_no_answers(image: Image, query: Query) {
 
   claim answers(image, query) == []
 
-  prove every i in 0..layers.objects.size { not query.fits(layers.facts()[i]) } by {
-    layers.fact_is(i)
-  }
-
   answers_are_a_run(image, query, 0, 0)
 }
 
@@ -174,11 +142,7 @@ proof fn pair_has_object_once(layers: Layers, pair: Int, object: Int, found: Int
   claim every i in layers.fact_bounds.first_of(pair)..layers.fact_bounds.first_of(pair + 1) {
     (layers.facts()[i].object == object) == (found == i)
   } by {
-    layers.fact_is(i)
-    if found is some(fact) and fact != i {
-      layers.fact_is(fact)
-      layers.facts_rise(min(i, fact), max(i, fact))
-    }
+    if found is some(fact) and fact != i { layers.facts_rise(min(i, fact), max(i, fact)) }
   }
 }
 
@@ -259,9 +223,6 @@ proof fn AlongRelation.skips_to_next_pair(self, image: Image) {
 
   start = layers.fact_bounds.first_of(@pairs_passed)
   prove every i in start..next { not @query().fits(layers.facts()[i]) } by { layers.fact_is(i) }
-  prove start <= next by {
-    if next < start { layers.fact_bounds.item_is_before(next, @pairs_passed) }
-  }
 
   fitting_narrows(layers.facts(), @query(), start, layers.objects.size, next, layers.objects.size)
 }
@@ -342,7 +303,6 @@ proof fn Between.tries_fact(self, image: Image, at: Int) {
 
   claim @takes(image, @rest_from(image, at), found, @rest_from(image, at + 1))
 
-  subject_is_a_run(layers, @subject)
   layers.fact_is(at)
   fitting_steps(layers.facts(), @query(), at, @untried.end)
 }
@@ -367,9 +327,6 @@ proof fn Between.tries_pair(self, image: Image, at: Int, fact: Int?) {
   start = layers.fact_bounds.first_of(at)
   end = layers.fact_bounds.first_of(at + 1)
   last = layers.fact_bounds.first_of(@untried.end)
-  layers.fact_bounds.list_has_item(at)
-  layers.fact_bounds.item_is_before(end - 1, at + 1)
-  layers.fact_bounds.item_is_before(end - 1, @untried.end)
   pair_has_object_once(layers, at, @object, fact)
   fitting_splits(facts, @query(), start, end, last)
   if fact is some(i) {
@@ -407,10 +364,7 @@ proof fn fitting_is_sorted(facts: [Triple], query: Query, start: Int) {
   claim found.size == 0
     or any i in start..facts.size { facts[i] == found[0] and query.fits(facts[i]) }
 
-  if start < facts.size {
-    fitting_steps(facts, query, start, facts.size)
-    fitting_is_sorted(facts, query, start + 1)
-  }
+  if start < facts.size { fitting_is_sorted(facts, query, start + 1) }
 }
 
 // Between a subject and an object, the reverse index has the facts in the layers' order.
@@ -441,8 +395,6 @@ proof fn entries_give_same_order(image: Image, query: Query) {
   fitting_is_sorted(entries, query, 0)
   image.by_object.has_each_fact_once(image.layers)
   permutation_filter(entries, facts, fact => query.fits(fact))
-  unfold fitting(entries, query, 0, entries.size)
-  unfold fitting(facts, query, 0, facts.size)
   sorted_orders_agree(
     fitting(entries, query, 0, entries.size),
     fitting(facts, query, 0, facts.size),
