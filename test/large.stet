@@ -1,5 +1,6 @@
 // Checks stores of millions of facts against what's known from how their facts were made.
 import factstore { Builder, Pattern, Store }
+import tasks
 import ../bench/towns { country_count, province_count }
 
 const town_count = 400_000
@@ -65,7 +66,7 @@ fn check_towns() {
 }
 
 // One subject has a million relations, and one object a million subjects. These joins would take
-// hours if a search between a subject and an object always began from the same end.
+// hours if a search between a subject and an object read all of the longer list, or of either.
 fn check_hub() {
   size = 1_000_000
   var builder = Builder.new()
@@ -81,4 +82,11 @@ fn check_hub() {
     joined = store.join(pattern, Pattern {}, on: [(:subject, :subject), (:object, :object)])
     check(joined.count() == size and joined.all(((a, b)) => a == b), "a join through a hub")
   }
+
+  (from_hub, to_rim) = (Pattern { subject: "hub" }, Pattern { object: "rim" })
+  pairs = tasks.isolated(limits: tasks.Limits { cpu: :total(30s) }, () => {
+    store.join(from_hub, to_rim, on: [(:subject, :subject)]).count()
+  })
+
+  check(pairs == 0, "a join between a hub and a rim")
 }
