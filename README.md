@@ -39,10 +39,12 @@ demo/main.stet is a program to start from. Build it with `stet build demo/main.s
 | `open_trusted(image)` | Is much quicker, since it relies on the checksum. Use it only for images of your own: a forged one can make a query panic or lie. |
 | `store.fact_count()` | Returns the number of distinct facts. |
 | `store.find(pattern)` | Iterates over the facts that fit. Their names are borrowed from the image. |
-| `store.count(pattern)` | Counts them in a few lookups. With only the relation blank, it scans the subject's facts if it has few, and otherwise its relations or the object's facts, whichever are fewer. |
+| `store.count(pattern)` | Counts them in a few lookups. With only the relation blank, the time grows with the number of different relations that the subject or the object has, whichever has fewer. |
 | `store.join(left, right, on: links)` | Iterates over `(left fact, right fact)`. Each link names a part of the left fact and a part of the right that have to be the same name. With no links, you get every combination. The result also has `count()` and `starts_from()`. |
 
 Answers come in the same order each time, but it isn't alphabetical. A listing or a join works up to 64 answers ahead of the one that you've taken.
+
+A join looks up the other pattern once for each starting fact. So if that lookup has a subject and an object that both have thousands of relations, give the relation too if you can.
 
 `add`, `finish` and `open` use all cores, and `STET_CORES` limits that. Their results are the same on any number. Queries run on the calling thread.
 
@@ -111,6 +113,7 @@ Only tested:
 - A pattern's answers come in the order of the plain builder's numbers.
 - The image and the answers are the same with `STET_CORES` at 1, 2, 3, 4 and 8, though a machine can't try more cores than it has. The proofs assume that parallel work gives a plain loop's result.
 - Damaged images are refused.
+- Joins of every shape with up to two links stay quick among names that have very many facts.
 - Patterns and joins don't panic on forged images that `open` accepts. Those are made by changing bytes, and by a forger that knows the format and makes the indexes fit.
 
 About 300 indexes and sums are still checked at run time, so a bug there panics and can't read outside the image. The proofs also assume the claims of Stet's own libraries, and that memory doesn't run out.

@@ -31,11 +31,17 @@ data AlongRelation {
 }
 
 // Finds the relations from a subject to an object. It tries the subject's facts if it has few, and
-// otherwise the subject's pairs or the object's entries, whichever are fewer.
+// otherwise the subject's pairs or the object's entries, whichever are fewer. Those two lists are
+// in the same order, so it can leap over a stretch of one that the other has nothing in.
 data Between { subject: u32, object: u32, pairs: Span, tries: Tries, untried: Span }
 type Tries = facts | pairs | entries
 
 const few_facts = 48
+
+// A leap takes about as long as this many tries, so a walk waits for that many misses first. After
+// a leap that saved fewer, it waits four times as long, up to a limit.
+const leap_cost = 64
+const longest_wait = 1024
 
 // How far ahead the objects are fetched on a walk along a relation.
 const facts_ahead = 1024
@@ -581,15 +587,64 @@ simd fn Between.next_pair(edit self, image: Image) -> Int? {
       and (result is not none or @rest(image).size == 0)
   }
 
+  var misses = 0, wait = leap_cost
   while @untried.start < @untried.end {
+    decreases @untried.size()
     invariant if was_valid { @is_valid(image) and @rest(image) == (old self).rest(image) }
+    invariant 0 <= misses < wait <= longest_wait
 
     found = @try_next(image)
     @untried.start += 1
     if found is not none { return found }
+    misses = if misses + 1 < wait { misses + 1 } else { 0 }
+    if misses == 0 and @untried.size() > 2 * leap_cost {
+      landing = @leap(image)
+      wait = if landing - @untried.start < leap_cost {
+        min(4 * wait, longest_wait)
+      } else {
+        leap_cost
+      }
+
+      @untried.start = landing
+    }
   }
 
   none
+}
+
+// Returns where to go on trying. It finds the first pair in the other list that hasn't been passed,
+// and skips all that come before that one. So a few leaps get past each relation of either list.
+fn Between.leap(self, image: Image) -> Int {
+  proved require @untried.start < @untried.end
+  claim @untried.start <= result <= @untried.end
+  claim if @is_valid(image) { @rest_from(image, result) == @rest(image) }
+
+  if @tries is :facts { return @untried.start }
+  (other, others) = @other_list(image)
+  next = @tries.rank(image, @untried.start)
+  at = others.partition_point(i => other.rank(image, i) < next)
+  landing = if at < others.end {
+    wanted = other.rank(image, at)
+    @untried.partition_point(i => @tries.rank(image, i) < wanted)
+  } else {
+    @untried.end
+  }
+
+  proof if @is_valid(image) { @leaps_over_no_match(image, at, landing) }
+  landing
+}
+
+// The object's entries if it tries the subject's pairs, and the other way around.
+inline fn Between.other_list(self, image: Image) -> (Tries, Span) {
+  if @tries is :pairs { (:entries, image.by_object.entries(@object)) } else { (:pairs, @pairs) }
+}
+
+// What both lists are sorted by: an item's relation, and then its pair.
+inline fn Tries.rank(self, image: Image, at: Int) -> (Int, Int) {
+  claim result == @rank_of(image, at)
+
+  pair = if self is :entries { image.by_object.pairs.at(at) } else { at }
+  (image.layers.relations.at(pair), pair)
 }
 
 // Returns the pair of the first thing that's untried, if that's a match.

@@ -1,4 +1,5 @@
 import factstore { Fact, Pattern }
+import random
 import ./plain { check_pattern, patterns_of }
 import ./samples { Name, Row, image_of, names, places, rows_of, skewed_rows }
 
@@ -83,4 +84,24 @@ test "listings of each shape and of every length up to two full queues" {
   for row in rows[..3] {
     for pattern in patterns_of(row) { check_pattern(store, rows, pattern) }
   }
+}
+
+// A search only leaps after 64 misses in a row, and with more than 128 things left to try.
+test "the relations between a busy subject and a busy object are all found" {
+  var rng = random.new(each(0..12)), rows = List<Row>()
+  relation_count = each(300, 900)
+  for i in 0..relation_count { rows.push(("hub", "relation {i}", "spoke {i}")) }
+
+  // The rim has fewer facts than the hub has relations, or more. They're bunched in a few relations
+  // or spread over many, and the hub is one of their subjects now and then.
+  bunch_count = [1, 3, 8, 200][rng.below(4)]
+  fact_count = [200, 280, 1000][rng.below(3)]
+  for _ in 0..bunch_count {
+    relation = "relation {rng.below(relation_count + 50)}"
+    for i in 0..fact_count.ceil_div(bunch_count) { rows.push(("spoke {i}", relation, "rim")) }
+    if rng.below(bunch_count) < 2 { rows.push(("hub", relation, "rim")) }
+  }
+
+  bytes = image_of(rows)
+  check_pattern(factstore.open(bytes), rows, Pattern { subject: "hub", object: "rim" })
 }

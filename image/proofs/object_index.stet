@@ -76,6 +76,22 @@ pub proof fn ObjectIndex.has_each_fact_once(self, layers: Layers) {
   lists.same_members_once(entries, layers.facts())
 }
 
+// A fact's object has an entry for the fact's pair.
+pub proof fn ObjectIndex.fact_has_entry(self, layers: Layers, i: Int) {
+  require @is_sound(layers), 0 <= i < layers.objects.size
+  claim any entry in 0..@pairs.size {
+    @pairs.item(entry) == layers.fact_bounds.list_at(i)
+      and @bounds.list_at(entry) == layers.objects.item(i)
+  }
+
+  @has_each_fact_once(layers)
+  prove @facts(layers).has(layers.facts()[i])
+  entry = @facts(layers).find(layers.facts()[i]) else 0
+  @entry_is(layers, entry)
+  layers.fact_is(i)
+  layers.fact_is_in_pair(@pairs.item(entry), i)
+}
+
 // Whether the place where the relations of some entries reach a limit is in a smaller span.
 spec fn ObjectIndex.reaches_within(
   self,

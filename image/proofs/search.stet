@@ -272,7 +272,7 @@ spec fn Between.is_valid(self, image: Image) -> Bool {
     and @pairs.end == layers.pair_bounds.first_of(@subject + 1)
     and first <= @untried.start
     and @untried.end == end
-    and (@tries is :facts or @untried.start <= end)
+    and (@tries is :facts or @untried.start <= end and @object < image.by_object.bounds.list_count)
 }
 
 spec fn Between.is_fact_of(self, image: Image, pair: Int, fact: Triple) -> Bool {
@@ -347,6 +347,112 @@ proof fn Between.tries_entry(self, image: Image, at: Int) {
 
   image.by_object.entry_is(image.layers, at)
   fitting_steps(image.by_object.facts(image.layers), @query(), at, @untried.end)
+}
+
+spec fn Tries.rank_of(self, image: Image, at: Int) -> (Int, Int) {
+  pair = if self is :entries { image.by_object.pairs.item(at) } else { at }
+  (image.layers.relations.item(pair), pair)
+}
+
+// All of the subject's pairs, or all of the object's entries.
+spec fn Between.whole(self, image: Image, list: Tries) -> Span {
+  lists = image.by_object.bounds
+  if list is :entries {
+    Span { start: lists.first_of(@object), end: lists.first_of(@object + 1) }
+  } else {
+    @pairs
+  }
+}
+
+proof fn Between.ranks_rise(self, image: Image, list: Tries, i: Int, j: Int) {
+  require @is_valid(image), @whole(image, list).start <= i <= j < @whole(image, list).end
+  claim list.rank_of(image, i) <= list.rank_of(image, j)
+
+  (layers, index) = (image.layers, image.by_object)
+  if i < j and list is :entries {
+    index.entry_is(layers, i)
+    index.entry_is(layers, j)
+    index.entries_rise(layers, i, j)
+    if index.pairs.item(j) < index.pairs.item(i) {
+      layers.pairs_rise(index.pairs.item(j), index.pairs.item(i))
+    }
+  } else if i < j {
+    layers.pairs_rise(i, j)
+  }
+}
+
+// `at` and `landing` are what a leap's two searches found.
+proof fn Between.leaps_over_no_match(self, image: Image, at: Int, landing: Int) {
+  other = if @tries is :pairs { Tries.entries } else { Tries.pairs }
+  others = @whole(image, other)
+
+  require @is_valid(image), @tries is not :facts
+  require others.start <= at <= others.end, @untried.start <= landing <= @untried.end
+  require at == others.start or other.rank_of(image, at - 1) < @tries.rank_of(image, @untried.start)
+  require at == others.end
+    or landing == @untried.start
+    or @tries.rank_of(image, landing - 1) < other.rank_of(image, at)
+
+  claim @rest_from(image, landing) == @rest(image)
+
+  prove every i in @untried.start..landing {
+    every j in others.start..others.end { @tries.rank_of(image, i) != other.rank_of(image, j) }
+  } by {
+    if j < at {
+      @ranks_rise(image, other, j, at - 1)
+      @ranks_rise(image, @tries, @untried.start, i)
+    } else {
+      @ranks_rise(image, @tries, i, landing - 1)
+      @ranks_rise(image, other, at, j)
+    }
+  }
+
+  if @tries is :pairs { @skips_pairs(image, landing) } else { @skips_entries(image, landing) }
+}
+
+// A pair that's none of the object's entries doesn't have the object.
+proof fn Between.skips_pairs(self, image: Image, landing: Int) {
+  (layers, index) = (image.layers, image.by_object)
+  entries = @whole(image, :entries)
+
+  require @is_valid(image), @tries is :pairs, @untried.start <= landing <= @untried.end
+  require every pair in @untried.start..landing {
+    every entry in entries.start..entries.end { index.pairs.item(entry) != pair }
+  }
+
+  claim @rest_from(image, landing) == @rest(image)
+
+  start = layers.fact_bounds.first_of(@untried.start)
+  middle = layers.fact_bounds.first_of(landing)
+  end = layers.fact_bounds.first_of(@untried.end)
+  prove every i in start..middle { not @query().fits(layers.facts()[i]) } by {
+    layers.fact_is(i)
+    index.fact_has_entry(layers, i)
+  }
+
+  fitting_narrows(layers.facts(), @query(), start, end, middle, end)
+}
+
+// An entry that's none of the subject's pairs doesn't have the subject.
+proof fn Between.skips_entries(self, image: Image, landing: Int) {
+  (layers, index) = (image.layers, image.by_object)
+
+  require @is_valid(image), @tries is :entries, @untried.start <= landing <= @untried.end
+  require every entry in @untried.start..landing {
+    every pair in @pairs.start..@pairs.end {
+      Tries.entries.rank_of(image, entry) != Tries.pairs.rank_of(image, pair)
+    }
+  }
+
+  claim @rest_from(image, landing) == @rest(image)
+
+  entries = index.facts(layers)
+  prove every i in @untried.start..landing { not @query().fits(entries[i]) } by {
+    index.entry_is(layers, i)
+    prove Tries.entries.rank_of(image, i) == Tries.pairs.rank_of(image, index.pairs.item(i))
+  }
+
+  fitting_narrows(entries, @query(), @untried.start, @untried.end, landing, @untried.end)
 }
 
 proof fn fitting_is_sorted(facts: [Triple], query: Query, start: Int) {
