@@ -48,6 +48,8 @@ A join looks up the other pattern once for each starting fact. So if that lookup
 
 `add`, `finish` and `open` use all cores, and `STET_CORES` limits that. Their results are the same on any number. Queries run on the calling thread.
 
+Repeats are only dropped by `finish`, so each takes memory until then. That's as little as a byte if there are many subjects and each one's facts come together, and otherwise up to about 25.
+
 ## How it's stored
 - **Names** are numbered in four dictionaries: only subjects, both subject and object, only objects, and relations. They aren't compressed, so that an answer can lend them without a copy.
 - **Facts** are two layers of packed numbers: each subject's relations, and then their objects. Bit vectors mark where each list ends.
@@ -113,6 +115,7 @@ Only tested:
 - A pattern's answers come in the order of the plain builder's numbers.
 - The image and the answers are the same with `STET_CORES` at 1, 2, 3, 4 and 8, though a machine can't try more cores than it has. The proofs assume that parallel work gives a plain loop's result.
 - Damaged images are refused.
+- A build fits in memory that's in proportion to the facts added and the image. slow/most_facts.stet, which is run by hand, adds 2^31 - 1 facts, though few of them are distinct.
 - Joins of every shape with up to two links stay quick among names that have very many facts.
 - Patterns and joins don't panic on forged images that `open` accepts. Those are made by changing bytes, and by a forger that knows the format and makes the indexes fit.
 

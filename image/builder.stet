@@ -56,12 +56,12 @@ pub fn Builder.finish(take self) -> List<u8> {
 fn pack(take all: Collected, part_size: PartSize) -> List<u8> {
   var out = List<u8>()
 
-  // This is more than most images need, but room that's never written takes no memory.
+  // Room is set aside for each stage once its size is about known. Too much could be refused, and
+  // too little would make the list double.
   out.reserve_exact(
     all.nodes.text_size()
       + all.relations.text_size()
-      + 6 * all.uses.size
-      + 12 * all.log.fact_count
+      + 6 * (all.nodes.count() + all.relations.count())
       + 256
   )
   image.put_header(edit out)
@@ -88,6 +88,7 @@ fn pack(take all: Collected, part_size: PartSize) -> List<u8> {
   stored = layers.read(edit input) catch _ { panic("layers that were just written can be read") }
   by_object = ObjectWriter.new(stored, object_count, part_size)
   by_relation = RelationWriter.new(stored, relation_ids.size, part_size)
+  out.reserve_exact(by_relation.max_size() + by_object.size() + image.checksum_size)
   by_relation.put(edit out)
   by_object.put(edit out)
   image.put_checksum(edit out)

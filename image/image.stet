@@ -24,7 +24,7 @@ import ./relation_index { RelationIndex }
 const magic = "FACT"
 const version: u8 = 1
 const header_size = magic.size + 1
-const checksum_size = 4
+pub const checksum_size = 4
 
 pub data Image {
   nodes: Nodes,

@@ -33,6 +33,13 @@ const parts_at_once = 24
 pub fn put(edit out: List<u8>, take log: FactLog, take numbering: Numbering, part_size: PartSize) {
   (relation_width, object_width) = (numbering.relation_width(), numbering.object_width())
   whole = make_whole(log, numbering, part_size)
+  (pair_count, fact_count) = (whole.pair_bounds.size, whole.fact_bounds.size)
+  out.reserve_exact(
+    bounds.full_size(pair_count)
+      + packed.full_size(pair_count, relation_width)
+      + bounds.full_size(fact_count)
+      + packed.full_size(fact_count, object_width)
+  )
   bounds.put(edit out, whole.pair_bounds)
   packed.put_bits(edit out, relation_width, whole.relations)
   bounds.put(edit out, whole.fact_bounds)

@@ -41,6 +41,11 @@ pub fn ObjectWriter.new(layers: Layers, object_count: Size, part_size: PartSize)
   ObjectWriter { layout, blocks, hands, fact_count: layers.objects.size, pair_width }
 }
 
+// Returns how many bytes `put` appends.
+pub fn ObjectWriter.size(self) -> Int {
+  bounds.full_size(@fact_count) + packed.full_size(@fact_count, @pair_width)
+}
+
 pub fn ObjectWriter.put(take self, edit out: List<u8>) {
   var cuts: List<Int> = [0]
   for bin in 0..@layout.bin_count {

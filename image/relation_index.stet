@@ -11,6 +11,7 @@ part proofs/relation_index
 import cursor { Cursor }
 import leb128
 import parallel
+import ./bounds
 import ./damage { Damaged, insist }
 import ./layers { Counts, Layers }
 import ./packed { Packed }
@@ -32,6 +33,15 @@ pub fn RelationWriter.new(
   made =
     parallel.filled_by(cuts.size - 1, k => make_part(layers, relation_count, cuts[k], cuts[k + 1]))
   RelationWriter { relation_count, made }
+}
+
+// Returns the most bytes that `put` could append. A part's first gaps take up to five bytes each.
+pub fn RelationWriter.max_size(self) -> Int {
+  gaps_size = @made.sum(part => part.gaps.size + 5 * @relation_count)
+  packed.full_size(@relation_count, packed.width_for(bounds.max_items))
+    + packed.full_size(@relation_count, packed.width_for(gaps_size))
+    + packed.varint_size(gaps_size)
+    + gaps_size
 }
 
 pub fn RelationWriter.put(take self, edit out: List<u8>) {

@@ -1,4 +1,4 @@
-// Gives a builder all the facts that it takes, of which few are distinct. It needs about 2 GB, and
+// Gives a builder all the facts that it takes, of which few are distinct. It needs over 2 GB, and
 // a minute or so. Build it with `stet build slow/most_facts.stet -o tmp/most_facts`.
 import factstore { Builder, TooManyFacts }
 
