@@ -591,7 +591,6 @@ simd fn Between.next_pair(edit self, image: Image) -> Int? {
   while @untried.start < @untried.end {
     decreases @untried.size()
     invariant if was_valid { @is_valid(image) and @rest(image) == (old self).rest(image) }
-    invariant 0 <= misses < wait <= longest_wait
 
     found = @try_next(image)
     @untried.start += 1

@@ -85,7 +85,6 @@ pub proof fn ObjectIndex.fact_has_entry(self, layers: Layers, i: Int) {
   }
 
   @has_each_fact_once(layers)
-  prove @facts(layers).has(layers.facts()[i])
   entry = @facts(layers).find(layers.facts()[i]) else 0
   @entry_is(layers, entry)
   layers.fact_is(i)

@@ -428,6 +428,13 @@ proof fn Between.skips_pairs(self, image: Image, landing: Int) {
   prove every i in start..middle { not @query().fits(layers.facts()[i]) } by {
     layers.fact_is(i)
     index.fact_has_entry(layers, i)
+
+    // The fact's pair is skipped, so the entry that it has is some other object's.
+    pair = layers.fact_bounds.list_at(i)
+    prove @untried.start <= pair < landing
+    prove every entry in 0..index.pairs.size {
+      index.pairs.item(entry) != pair or index.bounds.list_at(entry) != @object
+    }
   }
 
   fitting_narrows(layers.facts(), @query(), start, end, middle, end)
@@ -449,7 +456,6 @@ proof fn Between.skips_entries(self, image: Image, landing: Int) {
   entries = index.facts(layers)
   prove every i in @untried.start..landing { not @query().fits(entries[i]) } by {
     index.entry_is(layers, i)
-    prove Tries.entries.rank_of(image, i) == Tries.pairs.rank_of(image, index.pairs.item(i))
   }
 
   fitting_narrows(entries, @query(), @untried.start, @untried.end, landing, @untried.end)
