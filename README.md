@@ -46,7 +46,7 @@ Answers come in the same order each time, but it isn't alphabetical. A listing o
 
 A join looks up the other pattern once for each starting fact. So if that lookup has a subject and an object that both have thousands of relations, give the relation too if you can.
 
-`add`, `finish` and `open` use all cores, and `STET_CORES` limits that. Their results are the same on any number. Queries run on the calling thread.
+`add`, `finish` and `open` use all cores, and `STET_CORES` limits that. Inside a server's request or `tasks.isolated` they use one. Their results are the same on any number. Queries run on the calling thread.
 
 Repeats are only dropped by `finish`, so each takes memory until then. That's as little as a byte if there are many subjects and each one's facts come together, and otherwise up to about 25.
 
@@ -92,7 +92,7 @@ A store's *facts* here are what its layers and dictionaries say when they're rea
 
 Proved of any bytes:
 - `open` ends and never panics. `open_trusted` never panics either.
-- A listing that's run to its end has exactly as many facts as the pattern's count, and its own count is what its search and its queue hold.
+- A listing that's run to its end without a panic has exactly as many facts as the pattern's count, and its own count is what its search and its queue hold.
 - A join starts from the pattern with the smaller count, or from the left one in a tie.
 - Counting, starting a listing or a join, and taking its next answer all end. They never allocate either, which is checked in native builds of the programs here, and not in yours.
 
@@ -116,7 +116,7 @@ Only tested:
 - The image and the answers are the same with `STET_CORES` at 1, 2, 3, 4 and 8, though a machine can't try more cores than it has. The proofs assume that parallel work gives a plain loop's result.
 - Damaged images are refused.
 - A build fits in memory that's in proportion to the facts added and the image. slow/most_facts.stet, which is run by hand, adds 2^31 - 1 facts, though few of them are distinct.
-- Joins of every shape with up to two links stay quick among names that have very many facts.
+- Joins of every shape with up to two links stay quick among names that have very many facts, where the subject or the object has few relations.
 - Patterns and joins don't panic on forged images that `open` accepts. Those are made by changing bytes, and by a forger that knows the format and makes the indexes fit.
 
-About 300 indexes and sums are still checked at run time, so a bug there panics and can't read outside the image. The proofs also assume the claims of Stet's own libraries, and that memory doesn't run out.
+About 300 indexes and sums are still checked at run time, so a bug there panics and can't read outside the image. The proofs also assume the claims of Stet's own libraries, and that memory doesn't run out. They set no limit on how long a call takes.
