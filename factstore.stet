@@ -5,6 +5,8 @@
 
 pub module
 
+part questions
+
 import ./image/builder
 import ./image/damage
 import ./image/image { Image }
@@ -14,7 +16,9 @@ import ./image/name_queue { NameQueue }
 import ./image/naming { Query }
 import ./image/proofs/named_pairs { are_named_pairs, names_of_pair, names_of_pairs }
 import ./image/proofs/names { all_names_of, are_named, names_of }
+import ./image/question { Question, Unknown }
 import ./image/search { Search }
+import ./image/walk { Walk }
 
 pub type Builder = builder.Builder
 pub type TooManyFacts = builder.TooManyFacts

@@ -28,6 +28,14 @@ pub inline fn part(fact: Triple, role: Role) -> u32 {
   }
 }
 
+pub inline fn Query.with_part(self, role: Role, number: u32) -> Query {
+  match role {
+    :subject => Query { ..self, subject: number }
+    :relation => Query { ..self, relation: number }
+    :object => Query { ..self, object: number }
+  }
+}
+
 // Returns how many names have a role.
 pub inline fn count(image: Image, role: Role) -> Int {
   match role {

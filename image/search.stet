@@ -374,6 +374,15 @@ pub simd fn Search.fill(edit self, image: Image, edit out: Triples) {
   @fill_all(image, edit out.grow_by(count))
 }
 
+// Returns the next match, which there has to be.
+pub simd fn Search.pop(edit self, image: Image) -> Triple {
+  require @remaining > 0
+
+  var found = [triples.zero]
+  @fill_all(image, edit found)
+  found[0]
+}
+
 inline fn Search.fill_all(edit self, image: Image, edit found: [Triple]) {
   proved require 0 < found.size <= @remaining
   claim @remaining == old @remaining - found.size

@@ -1,0 +1,93 @@
+// An answer that's being put together. Its patterns are taken up one after another, and a pattern's
+// turn is its position in that order. The first pattern to have an unknown binds it to a name.
+//
+// A method that's given a turn takes the patterns before it as settled, and the others as still to
+// come. So going back to an earlier turn has nothing to undo.
+
+import ./image { Image }
+import ./layers { Triple }
+import ./naming { Query, Role }
+import ./question { Question, Spot, Unknown }
+import ./triples
+
+pub type Draft {
+  // The pattern that has each turn, and the turn that each pattern has.
+  pub readonly order: List<Size>,
+  pub readonly turns: List<Size>,
+  // The fact that each pattern was last given.
+  pub readonly facts: List<Triple>,
+  // For each unknown, the spot that binds it. Until then, it's any spot that has the unknown.
+  binders: List<[Spot; 3]>,
+}
+
+pub fn Draft.new(size: Size) -> Draft {
+  Draft {
+    order: List.filled_by(size, i => Size(i)),
+    turns: List.filled_by(size, i => Size(i)),
+    facts: List.filled(size, triples.zero),
+    binders: List.filled_by(size, pattern => [
+      Spot { pattern, role: :subject },
+      Spot { pattern, role: :relation },
+      Spot { pattern, role: :object },
+    ]),
+  }
+}
+
+inline fn Draft.binder(self, unknown: Unknown) -> Spot {
+  @binders[unknown.pattern][Int(unknown.role)]
+}
+
+// Returns the turn that binds an unknown, or one that's still to come.
+pub inline fn Draft.bound_at(self, unknown: Unknown) -> Size { @turns[@binder(unknown).pattern] }
+
+pub inline fn Draft.number_at(self, spot: Spot) -> u32 {
+  naming.part(@facts[spot.pattern], spot.role)
+}
+
+// Gives a turn to a pattern that's still to come, and has it bind the unknowns that are free.
+pub fn Draft.take_up(edit self, asked: Question, pattern: Size, turn: Size) {
+  require turn <= @turns[pattern]
+
+  @swap(pattern, @order[turn])
+  for role in Role.all {
+    spot = Spot { pattern, role }
+    if asked.unknown_at(spot) is some(unknown) and @bound_at(unknown) >= turn {
+      @binders[unknown.pattern][Int(unknown.role)] = spot
+    }
+  }
+}
+
+inline fn Draft.swap(edit self, a: Size, b: Size) {
+  @order.swap(@turns[a], @turns[b])
+  @turns.swap(a, b)
+}
+
+// Returns a pattern's query, with the names that were bound before a turn filled in. It's none if
+// nothing can match.
+pub fn Draft.query(self, image: Image, asked: Question, pattern: Size, turn: Size) -> Query? {
+  var query = try asked.goals[pattern].query
+  for role in Role.all {
+    if asked.unknown_at(Spot { pattern, role }) is some(unknown) and @bound_at(unknown) < turn {
+      binder = @binder(unknown)
+      query =
+        query.with_part(role, try naming.renumber(image, @number_at(binder), binder.role, role))
+    }
+  }
+
+  query
+}
+
+// Gives a pattern one of its query's matches. Returns false if that has two names for an unknown,
+// which a query can't rule out when the pattern binds it.
+pub fn Draft.put(edit self, image: Image, asked: Question, pattern: Size, fact: Triple) -> Bool {
+  @facts[pattern] = fact
+  for role in Role.all {
+    unknown = asked.unknown_at(Spot { pattern, role }) else continue
+    binder = @binder(unknown)
+    if binder.pattern != pattern or binder.role == role { continue }
+    number = naming.renumber(image, @number_at(binder), binder.role, role)
+    if number != naming.part(fact, role) { return false }
+  }
+
+  true
+}

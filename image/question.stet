@@ -1,0 +1,83 @@
+// A question of many patterns, as the caller writes it and with its names turned into numbers.
+
+import ./image { Image }
+import ./naming { Query, Role }
+import ./search
+
+// A part of a pattern. An unknown has a label, and stands for one name wherever that label appears.
+pub type Term = name(Str) | blank | unknown(Str)
+
+// A pattern in a question: its subject, its relation and its object.
+pub type Clause = (Term, Term, Term)
+
+pub type BadQuestion = no_patterns
+
+BadQuestion is Shown {
+  fn text(self) -> Text { "a question needs at least one pattern" }
+}
+
+// A part of one of the patterns.
+pub data Spot { pattern: Size, role: Role }
+
+// An unknown is known by a spot that has its label.
+pub type Unknown = Spot
+
+// A pattern as numbers. Its query and its count take the unknowns as blanks.
+pub data Goal { query: Query?, count: Size, unknowns: [Unknown?; 3] }
+
+pub data Question { goals: List<Goal>, labels: Frozen<Map<Text, Unknown>> }
+
+pub fn Question.new(image: Image, patterns: [Clause]) -> Question fails BadQuestion {
+  if patterns.is_empty() { fail :no_patterns }
+  labels = labels_of(patterns)
+  Question {
+    goals: patterns.map(pattern => goal_of(image, pattern, labels)),
+    labels: Frozen.of(labels),
+  }
+}
+
+fn labels_of(patterns: [Clause]) -> Map<Text, Unknown> {
+  var labels = Map<Text, Unknown>()
+  for i, pattern in patterns {
+    for role in Role.all {
+      if term(pattern, role) is :unknown(label) { labels[label] = Spot { pattern: i, role } }
+    }
+  }
+
+  labels
+}
+
+fn goal_of(image: Image, pattern: Clause, labels: Map<Text, Unknown>) -> Goal {
+  (subject, relation, object) = pattern
+  query = naming.query(image, subject.given(), relation.given(), object.given())
+  Goal {
+    query,
+    count: search.start(image, query).remaining,
+    unknowns: [subject.found_in(labels), relation.found_in(labels), object.found_in(labels)],
+  }
+}
+
+fn term(pattern: Clause, role: Role) -> Term {
+  match role {
+    :subject => pattern.0
+    :relation => pattern.1
+    :object => pattern.2
+  }
+}
+
+fn Term.given(self) -> Str? {
+  if self is :name(name) { name } else { none }
+}
+
+fn Term.found_in(self, labels: Map<Text, Unknown>) -> Unknown? {
+  if self is :unknown(label) { labels[label] } else { none }
+}
+
+pub inline fn Question.unknown_at(self, spot: Spot) -> Unknown? {
+  @goals[spot.pattern].unknowns[Int(spot.role)]
+}
+
+// Returns the pattern with the fewest matches, or the earliest of those.
+pub fn Question.rarest(self) -> Size {
+  @goals.find_min_by(goal => goal.count) else panic("a question has a pattern")
+}

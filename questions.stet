@@ -1,0 +1,46 @@
+// Questions of many patterns, whose parts may be unknowns.
+
+part of factstore
+
+// A part of a pattern is `:name(text)`, `:blank` or `:unknown(label)`.
+pub type Term = question.Term
+
+// A pattern in a question is a tuple of three Terms: its subject, its relation and its object.
+pub type Clause = question.Clause
+
+pub type BadQuestion = question.BadQuestion
+
+// Lists each combination of facts that fit the patterns and agree on the unknowns.
+pub fn Store.ask(self, patterns: [Clause]) -> Answers fails BadQuestion {
+  from self
+
+  asked = Question.new(@image, patterns)
+  Answers { image: @image, walk: Walk.new(@image, asked), asked }
+}
+
+pub type Answers { image: read Image, asked: Question, walk: Walk }
+
+// Returns the position of the pattern with the fewest matches, or of the earliest in a tie.
+pub fn Answers.starts_from(self) -> Size { @walk.starts_from() }
+
+// Returns how many answers haven't been listed yet. It goes through them, without reading names.
+pub fn Answers.count(self) -> Int { @walk.count(@image, @asked) }
+
+pub Answers is Iterator {
+  fn next(edit self) -> Answer? {
+    if not @walk.advance(@image, @asked) { return none }
+    facts = @walk.draft.facts.map(fact => name_queue.named(@image, fact))
+    Answer { facts, labels: @asked.labels }
+  }
+}
+
+// An answer has a fact for each pattern, in the order that the patterns were written.
+pub type Answer { pub readonly facts: List<Fact>, labels: Frozen<Map<Text, Unknown>> }
+
+// Returns the name that an unknown took, or none if the question has no such label.
+pub fn Answer.name(self, label: Str) -> Str? {
+  from self
+
+  spot = try @labels.get(label)
+  name_queue.part(@facts[spot.pattern], spot.role)
+}

@@ -1,0 +1,162 @@
+import factstore { Answers, BadQuestion, Clause, Term }
+import random { Rng }
+import ./plain { row_of }
+import ./plain_questions { check_question, patterns_in }
+import ./samples { Name, Row, image_of, names, rows_of, skewed_rows }
+
+const towns: List<Row> = [
+  ("Delft", "lies in", "South Holland"),
+  ("Leiden", "lies in", "South Holland"),
+  ("Haarlem", "lies in", "North Holland"),
+  ("Bruges", "lies in", "West Flanders"),
+  ("South Holland", "is part of", "Netherlands"),
+  ("North Holland", "is part of", "Netherlands"),
+  ("West Flanders", "is part of", "Belgium"),
+  ("Delft", "has", "university"),
+  ("Leiden", "has", "university"),
+  ("Leiden", "has", "museum"),
+  ("Haarlem", "has", "museum"),
+  ("Bruges", "has", "museum"),
+  ("lies in", "is a", "containment"),
+  ("is part of", "is a", "containment"),
+]
+
+// Returns a line for each answer, with the names that some unknowns took.
+fn names_taken(take answers: Answers, labels: [Str]) -> List<Text> {
+  (take answers).map(answer => labels.map(label => answer.name(label) else "?").join(", ")).sorted()
+}
+
+test "an answer has a fact for each pattern, and a name for each unknown" {
+  bytes = image_of(towns)
+  store = factstore.open(bytes)
+  var answers = store.ask([
+    (:unknown("t"), :name("has"), :name("museum")),
+    (:unknown("t"), :name("lies in"), :unknown("p")),
+    (:unknown("p"), :name("is part of"), :name("Netherlands")),
+  ])
+
+  leiden = try (copy answers).first_where(answer => answer.name("t") == "Leiden")
+  expect leiden.facts.map(fact => row_of(fact)) == [towns[9], towns[1], towns[4]]
+  expect leiden.name("p") == "South Holland" and leiden.name("z") is none
+  expect answers.starts_from() == 2 and answers.count() == 2
+  expect answers.next() is not none and answers.count() == 1
+}
+
+test "the order of the patterns changes neither the names nor the start" {
+  bytes = image_of(towns)
+  store = factstore.open(bytes)
+  written = patterns_in("$t, has, museum; $t, lies in, $p; $p, is part of, Netherlands")
+  order = each([0, 1, 2], [0, 2, 1], [1, 0, 2], [1, 2, 0], [2, 0, 1], [2, 1, 0])
+  answers = store.ask(order.map(i => written[i]))
+  expect names_taken(answers, ["t", "p"]) == ["Haarlem, North Holland", "Leiden, South Holland"]
+  expect order[answers.starts_from()] == 2
+}
+
+test "answers that differ only at a blank are different answers" {
+  bytes = image_of(towns)
+  store = factstore.open(bytes)
+  answers = store.ask(patterns_in("$t, has, _; $t, lies in, $p; $p, is part of, $c"))
+  expect names_taken(answers, ["t"]) == ["Bruges", "Delft", "Haarlem", "Leiden", "Leiden"]
+}
+
+test "a question with no patterns is refused" {
+  bytes = image_of(towns)
+  expect factstore.open(bytes).ask([]) fails BadQuestion.no_patterns
+}
+
+test "an unknown may be a subject and a relation, and a tie goes to the earlier pattern" {
+  bytes = image_of(towns)
+  store = factstore.open(bytes)
+  answers = store.ask(patterns_in("$r, is a, containment; Delft, $r, $x"))
+  expect names_taken(answers, ["r", "x"]) == ["lies in, South Holland"]
+  expect answers.starts_from() == 0
+}
+
+test "patterns that share no unknown give every combination" {
+  bytes = image_of(towns)
+  store = factstore.open(bytes)
+  patterns = patterns_in("$t, has, university; _, is part of, $c")
+  expect store.ask(patterns).count() == 6
+
+  var lost = store.ask(patterns + patterns_in("$t, lies in, Atlantis"))
+  expect lost.count() == 0 and lost.starts_from() == 2 and lost.next() is none
+}
+
+test "a name isn't an unknown, however it's spelled" {
+  bytes = image_of(towns)
+  expect factstore.open(bytes).ask([(:name("$t"), :blank, :blank)]).count() == 0
+
+  odd = image_of([("$t", "t", "_"), ("t", "t", "")])
+  store = factstore.open(odd)
+  expect names_taken(store.ask([(:name("$t"), :name("t"), :unknown("t"))]), ["t"]) == ["_"]
+  expect names_taken(store.ask([(:unknown(""), :blank, :name(""))]), [""]) == ["t"]
+}
+
+test "an unknown may be twice in a pattern, and a fact may serve several patterns" {
+  bytes = image_of(["aa", "ab", "bc", "ca"].map(ends => (ends[..1], "knows", ends[1..])))
+  store = factstore.open(bytes)
+  expect names_taken(store.ask(patterns_in("$x, knows, $x")), ["x"]) == ["a"]
+  circles = store.ask(patterns_in("$x, knows, $y; $y, knows, $z; $z, knows, $x"))
+  expect names_taken(circles, ["x", "y", "z"]) == ["a, a, a", "a, b, c", "b, c, a", "c, a, b"]
+}
+
+test "every pattern of blanks and two unknowns, before and after another" {
+  rows = rows_of([(0, 1, 2), (2, 1, 3), (2, 2, 2), (1, 3, 2), (0, 1, 1), (3, 3, 0), (1, 2, 1)])
+  bytes = image_of(rows)
+  store = factstore.open(bytes)
+  terms: List<Term> = [:blank, :unknown("x"), :unknown("y")]
+  all: List<Clause> = List.filled_by(27, i => (terms[i % 3], terms[i / 3 % 3], terms[i / 9]))
+  for first in all {
+    check_question(store, rows, [first])
+    for second in all { check_question(store, rows, [first, second]) }
+  }
+}
+
+// Drawn names would seldom match, so each pattern is made from a fact. Labels are spelled like
+// names.
+fn draw_question(rows: [Row], size: Size, edit rng: Rng) -> List<Clause> {
+  label_count = 1 + rng.below(names.size)
+  List.filled_by(size, _ => {
+    row = rows[rng.below(rows.size)]
+    (
+      draw_term(row.0, label_count, edit rng),
+      draw_term(row.1, label_count, edit rng),
+      draw_term(row.2, label_count, edit rng),
+    )
+  })
+}
+
+fn draw_term(name: Str, label_count: Int, edit rng: Rng) -> Term {
+  match rng.below(8) {
+    0 => :blank
+    1..=3 => :name(name)
+    else => :unknown(names[rng.below(label_count)])
+  }
+}
+
+type Facts = List<(Name, Name, Name)> where it.size <= 14
+
+test "questions agree with the plain version" (facts: Facts, seed: Int) {
+  rows = rows_of(facts)
+  bytes = image_of(rows)
+  store = factstore.open(bytes)
+  var rng = random.new(seed)
+
+  // The last of these may not be in the store.
+  models = rows + rows_of([(1, 2, 3)])
+  for size in [1, 2, 2, 3, 3, 3, 4, 4, 5] {
+    check_question(store, rows, draw_question(models, size, edit rng))
+  }
+}
+
+test "questions over long lists agree with the plain version" {
+  rows = skewed_rows(3, 400)
+  bytes = image_of(rows)
+  question = each(
+    "$a, relation 1, $b; $b, _, $c; $c, $r, $d",
+    "$a, relation 0, $b; $c, relation 1, $b; $a, $r, $d; $c, $r, $d",
+    "$a, relation 2, $b; $a, _, $b; _, relation 6, _",
+  )
+
+  check_question(factstore.open(bytes), rows, patterns_in(question))
+}
