@@ -17,6 +17,7 @@ import ./image/naming { Query }
 import ./image/proofs/named_pairs { are_named_pairs, names_of_pair, names_of_pairs }
 import ./image/proofs/names { all_names_of, are_named, names_of }
 import ./image/question { Question, Unknown }
+import ./image/row_finder { RowFinder }
 import ./image/search { Search }
 import ./image/walk { Walk }
 

@@ -44,3 +44,27 @@ pub fn Answer.name(self, label: Str) -> Str? {
   spot = try @labels.get(label)
   name_queue.part(@facts[spot.pattern], spot.role)
 }
+
+// Lists the names that the chosen unknowns take in a question's answers, in the order that their
+// labels are given. Each different row comes once.
+pub fn Store.choose(self, patterns: [Clause], chosen: [Str]) -> Rows fails BadQuestion {
+  from self
+
+  asked = Question.new(@image, patterns)
+  Rows { image: @image, finder: RowFinder.new(@image, asked, asked.unknowns(chosen)), asked }
+}
+
+pub type Rows { image: read Image, asked: Question, finder: RowFinder }
+
+// Returns the position of the pattern with the fewest matches, or of the earliest in a tie.
+pub fn Rows.starts_from(self) -> Size { @finder.walk.starts_from() }
+
+// Returns how many rows haven't been listed yet. It goes through them, without reading names.
+pub fn Rows.count(self) -> Int { @finder.count(@image, @asked) }
+
+pub Rows is Iterator {
+  fn next(edit self) -> List<Str>? {
+    if not @finder.advance(@image, @asked) { return none }
+    @finder.row(@image)
+  }
+}

@@ -10,10 +10,16 @@ pub type Term = name(Str) | blank | unknown(Str)
 // A pattern in a question: its subject, its relation and its object.
 pub type Clause = (Term, Term, Term)
 
-pub type BadQuestion = no_patterns
+// `no_such_unknown` has a label that was chosen, and that none of the patterns has.
+pub type BadQuestion = no_patterns | no_such_unknown(Text)
 
 BadQuestion is Shown {
-  fn text(self) -> Text { "a question needs at least one pattern" }
+  fn text(self) -> Text {
+    match self {
+      :no_patterns => "a question needs at least one pattern"
+      :no_such_unknown(label) => "none of the question's patterns has the unknown \"{label}\""
+    }
+  }
 }
 
 // A part of one of the patterns.
@@ -75,6 +81,15 @@ fn Term.found_in(self, labels: Map<Text, Unknown>) -> Unknown? {
 
 pub inline fn Question.unknown_at(self, spot: Spot) -> Unknown? {
   @goals[spot.pattern].unknowns[Int(spot.role)]
+}
+
+pub fn Question.unknowns(self, chosen: [Str]) -> List<Unknown> fails BadQuestion {
+  var found = List<Unknown>()
+  for label in chosen {
+    found.push(@labels.get(label) else fail :no_such_unknown(label))
+  }
+
+  found
 }
 
 // Returns the pattern with the fewest matches, or the earliest of those.

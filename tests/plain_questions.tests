@@ -61,6 +61,23 @@ fn agrees(patterns: [Clause], facts: [Row]) -> Bool {
   taken.all(a => taken.all(b => a.0 != b.0 or a.1 == b.1))
 }
 
+// Returns the different rows of names, sorted.
+fn chosen_rows(rows: [Row], patterns: [Clause], chosen: [Str]) -> List<List<Text>> {
+  var found = answers(rows, patterns).map(facts => {
+    taken = Map.of_pairs(taken_names(patterns, facts))
+    chosen.map(label => copy taken[label])
+  })
+
+  found.sort()
+  found.dedup()
+  found
+}
+
+// Returns a label for each time that an unknown appears.
+pub fn labels_in(patterns: [Clause]) -> List<Text> {
+  taken_names(patterns, List.filled(patterns.size, ("", "", ""))).map(taken => taken.0)
+}
+
 fn start(rows: [Row], patterns: [Clause]) -> Int {
   counts = patterns.map(pattern => plain.find(rows, with_blanks(pattern)).size)
   counts.find_where(count => counts.all(other => count <= other)) else never
@@ -90,3 +107,18 @@ pub fn check_question(store: Store, rows: [Row], patterns: [Clause]) {
   matches = store.find(with_blanks(patterns[first])).map(fact => row_of(fact))
   expect leaders == matches.filter(row => leaders.has(row))
 }
+
+pub fn check_choice(store: Store, rows: [Row], patterns: [Clause], chosen: [Str]) {
+  expected = chosen_rows(rows, patterns, chosen)
+  var asked = store.choose(patterns, chosen), listed = List<List<Text>>()
+  expect asked.count() == expected.size and asked.starts_from() == start(rows, patterns)
+  while asked.next() is some(row) {
+    listed.push(owned(row))
+    if listed.size.count_ones() <= 2 { expect asked.count() == expected.size - listed.size }
+  }
+
+  expect listed.sorted() == expected and asked.count() == 0 and asked.next() is none
+  expect store.choose(patterns, chosen).map(row => owned(row)) == listed
+}
+
+fn owned(row: [Str]) -> List<Text> { row.map(name => copy name) }

@@ -1,7 +1,7 @@
-import factstore { Answers, BadQuestion, Clause, Term }
+import factstore { Answers, BadQuestion, Clause, Rows, Term }
 import random { Rng }
 import ./plain { row_of }
-import ./plain_questions { check_question, patterns_in }
+import ./plain_questions { check_choice, check_question, labels_in, patterns_in }
 import ./samples { Name, Row, image_of, names, rows_of, skewed_rows }
 
 const towns: List<Row> = [
@@ -25,6 +25,8 @@ const towns: List<Row> = [
 fn names_taken(take answers: Answers, labels: [Str]) -> List<Text> {
   (take answers).map(answer => labels.map(label => answer.name(label) else "?").join(", ")).sorted()
 }
+
+fn lines_of(take rows: Rows) -> List<Text> { (take rows).map(row => row.join(", ")).sorted() }
 
 test "an answer has a fact for each pattern, and a name for each unknown" {
   bytes = image_of(towns)
@@ -59,9 +61,29 @@ test "answers that differ only at a blank are different answers" {
   expect names_taken(answers, ["t"]) == ["Bruges", "Delft", "Haarlem", "Leiden", "Leiden"]
 }
 
-test "a question with no patterns is refused" {
+test "choosing gives each different row once, with its names in the order chosen" {
   bytes = image_of(towns)
-  expect factstore.open(bytes).ask([]) fails BadQuestion.no_patterns
+  store = factstore.open(bytes)
+  patterns = patterns_in("$t, has, _; $t, lies in, $p; $p, is part of, $c")
+  expect lines_of(store.choose(patterns, ["c"])) == ["Belgium", "Netherlands"]
+  expect lines_of(store.choose(patterns, ["c", "t"]))
+    == ["Belgium, Bruges", "Netherlands, Delft", "Netherlands, Haarlem", "Netherlands, Leiden"]
+  expect lines_of(store.choose(patterns, ["c", "c"]))
+    == ["Belgium, Belgium", "Netherlands, Netherlands"]
+  expect store.choose(patterns, []).map(row => row.size) == [0]
+  expect lines_of(store.choose(patterns_in("_, $r, _"), ["r"]))
+    == ["has", "is a", "is part of", "lies in"]
+}
+
+test "a question with no patterns is refused, and so is choosing an unknown that it lacks" {
+  bytes = image_of(towns)
+  store = factstore.open(bytes)
+  expect store.ask([]) fails BadQuestion.no_patterns
+  expect store.choose([], []) fails BadQuestion.no_patterns
+  expect store.choose([], ["z"]) fails BadQuestion.no_patterns
+
+  patterns = patterns_in(each("$t, has, _; $t, lies in, $p", "$t, z, Atlantis"))
+  expect store.choose(patterns, ["t", "z", "y"]) fails BadQuestion.no_such_unknown("z")
 }
 
 test "an unknown may be a subject and a relation, and a tie goes to the earlier pattern" {
@@ -76,10 +98,12 @@ test "patterns that share no unknown give every combination" {
   bytes = image_of(towns)
   store = factstore.open(bytes)
   patterns = patterns_in("$t, has, university; _, is part of, $c")
-  expect store.ask(patterns).count() == 6
+  expect store.ask(patterns).count() == 6 and store.choose(patterns, ["c"]).count() == 2
 
-  var lost = store.ask(patterns + patterns_in("$t, lies in, Atlantis"))
+  with_atlantis = patterns + patterns_in("$t, lies in, Atlantis")
+  var lost = store.ask(with_atlantis)
   expect lost.count() == 0 and lost.starts_from() == 2 and lost.next() is none
+  expect lines_of(store.choose(with_atlantis, [])) == []
 }
 
 test "a name isn't an unknown, however it's spelled" {
@@ -145,7 +169,13 @@ test "questions agree with the plain version" (facts: Facts, seed: Int) {
   // The last of these may not be in the store.
   models = rows + rows_of([(1, 2, 3)])
   for size in [1, 2, 2, 3, 3, 3, 4, 4, 5] {
-    check_question(store, rows, draw_question(models, size, edit rng))
+    patterns = draw_question(models, size, edit rng)
+    check_question(store, rows, patterns)
+    labels = labels_in(patterns)
+    for chosen_count in 0..=min(labels.size, 3) {
+      chosen = List.filled_by(chosen_count, _ => labels[rng.below(labels.size)][..])
+      check_choice(store, rows, patterns, chosen)
+    }
   }
 }
 
@@ -158,5 +188,7 @@ test "questions over long lists agree with the plain version" {
     "$a, relation 2, $b; $a, _, $b; _, relation 6, _",
   )
 
-  check_question(factstore.open(bytes), rows, patterns_in(question))
+  store = factstore.open(bytes)
+  check_question(store, rows, patterns_in(question))
+  check_choice(store, rows, patterns_in(question), ["b"])
 }

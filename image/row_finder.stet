@@ -1,0 +1,40 @@
+// Goes through the different rows that a question's answers have for some chosen unknowns.
+
+import ./image { Image }
+import ./naming
+import ./question { Question, Unknown }
+import ./walk { Walk }
+
+pub type RowFinder {
+  pub readonly walk: Walk,
+  chosen: List<Unknown>,
+  // The rows so far. An unknown is always read at the same spot, where a name has just one number.
+  seen: Set<List<u32>>,
+}
+
+pub fn RowFinder.new(image: Image, asked: Question, take chosen: List<Unknown>) -> RowFinder {
+  RowFinder { walk: Walk.new(image, asked), chosen, seen: Set() }
+}
+
+// Moves on to the next answer that has a new row. Returns false if there are no more.
+pub fn RowFinder.advance(edit self, image: Image, asked: Question) -> Bool {
+  while @walk.advance(image, asked) {
+    if @seen.put(@chosen.map(unknown => @walk.draft.number_at(unknown))) { return true }
+  }
+
+  false
+}
+
+// Returns the row that it has just moved on to.
+pub fn RowFinder.row(self, image: Image) -> List<Str> {
+  from image
+
+  @chosen.map(unknown => naming.name(image, unknown.role, @walk.draft.number_at(unknown)))
+}
+
+// Returns how many rows are left.
+pub fn RowFinder.count(self, image: Image, asked: Question) -> Int {
+  var rest = copy self, total = 0
+  while rest.advance(image, asked) { total += 1 }
+  total
+}
