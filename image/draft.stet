@@ -20,8 +20,10 @@ pub type Draft {
   binders: List<[Spot; 3]>,
 }
 
-pub fn Draft.new(size: Size) -> Draft {
-  Draft {
+// `order` has each pattern once, in the order that they're to wait in.
+pub fn Draft.new(order: [Size]) -> Draft {
+  size = order.size
+  var draft = Draft {
     order: List.filled_by(size, i => Size(i)),
     turns: List.filled_by(size, i => Size(i)),
     facts: List.filled(size, triples.zero),
@@ -31,6 +33,9 @@ pub fn Draft.new(size: Size) -> Draft {
       Spot { pattern, role: :object },
     ]),
   }
+
+  for turn, pattern in order { draft.swap(pattern, draft.order[turn]) }
+  draft
 }
 
 inline fn Draft.binder(self, unknown: Unknown) -> Spot {

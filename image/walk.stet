@@ -3,6 +3,7 @@
 
 import ./draft { Draft }
 import ./image { Image }
+import ./planner { Planner }
 import ./question { Question }
 import ./search { Search }
 
@@ -10,10 +11,12 @@ pub type Walk {
   pub readonly draft: Draft,
   // The matches that each turn hasn't tried yet.
   searches: List<Search>,
+  plan: Planner,
 }
 
 pub fn Walk.new(image: Image, asked: Question) -> Walk {
-  var walk = Walk { draft: Draft.new(asked.goals.size), searches: [] }
+  order = planner.by_rarity(asked)
+  var walk = Walk { draft: Draft.new(order), searches: [], plan: Planner.new(asked, order) }
   walk.take_up(image, asked, asked.rarest())
   walk
 }
@@ -48,7 +51,7 @@ fn Walk.step(edit self, image: Image, asked: Question) -> Bool {
   fact = @searches[turn].pop(image)
   if not @draft.put(image, asked, @draft.order[turn], fact) { return false }
   if turn + 1 == asked.goals.size { return true }
-  @take_up(image, asked, @draft.order[turn + 1])
+  @take_up(image, asked, @plan.pick(image, asked, @draft, turn + 1))
   false
 }
 
