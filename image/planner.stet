@@ -11,7 +11,15 @@ import ./search
 pub type Planner {
   // For each unknown that's at several spots, the one whose pattern has the fewest matches.
   rarest: Map<Unknown, Spot>,
+  // For some of those unknowns, a cheaper way to reach them from two patterns away.
+  shortcuts: Map<Unknown, Shortcut>,
 }
+
+// `cost` is about how many facts are tried on the way from the pattern `start`.
+data Shortcut { start: Size, cost: Int }
+
+// How many facts an estimate goes by.
+const sample_size = 16
 
 // What taking up a pattern would do, best first.
 type Effect =
@@ -35,7 +43,7 @@ pub fn by_rarity(asked: Question) -> List<Size> {
 }
 
 // `order` has the patterns by rarity.
-pub fn Planner.new(asked: Question, order: [Size]) -> Planner {
+pub fn Planner.new(image: Image, asked: Question, order: [Size]) -> Planner {
   var first_spots = Map<Unknown, Spot>(), rarest = Map<Unknown, Spot>()
   for pattern in order {
     for role in Role.all {
@@ -49,7 +57,52 @@ pub fn Planner.new(asked: Question, order: [Size]) -> Planner {
     }
   }
 
-  Planner { rarest }
+  var plan = Planner { rarest, shortcuts: Map() }
+  first = asked.rarest()
+  for pattern in order {
+    for from in Role.all {
+      for to in Role.all {
+        plan.try_shortcut(image, asked, first, Spot { pattern, role: from }, to)
+      }
+    }
+  }
+
+  plan
+}
+
+// Tries going into a pattern at one unknown, from the rarest pattern that has it, and out at
+// another. The question's `first` pattern can't be put off, so it starts no shortcut.
+fn Planner.try_shortcut(
+  edit self,
+  image: Image,
+  asked: Question,
+  first: Size,
+  entry: Spot,
+  exit: Role,
+) {
+  source = @rarest.get(asked.unknown_at(entry) else return) else return
+  target = asked.unknown_at(Spot { ..entry, role: exit }) else return
+  direct = @rarest.get(target) else return
+  best = @shortcuts.get(target)?.cost else asked.goals[direct.pattern].count
+  if source.pattern == first or asked.goals[source.pattern].count >= best { return }
+  cost = estimate(image, asked, source, entry)
+  if cost < best {
+    @shortcuts[target] = Shortcut { start: source.pattern, cost }
+  }
+}
+
+// Returns about how many facts it takes to join two patterns at a spot in each.
+fn estimate(image: Image, asked: Question, source: Spot, entry: Spot) -> Int {
+  var matches = search.start(image, asked.goals[source.pattern].query), tried = 0
+  (count, sampled) = (matches.remaining, min(matches.remaining, sample_size))
+  query = asked.goals[entry.pattern].query else return count
+  for _ in 0..sampled {
+    known = naming.part(matches.pop(image), source.role)
+    number = naming.renumber(image, known, source.role, entry.role) else continue
+    tried += search.start(image, query.with_part(entry.role, number)).remaining
+  }
+
+  if sampled == 0 { 0 } else { count + count * tried.ceil_div(sampled) }
 }
 
 // Returns one of the patterns that are still to come at a turn.
@@ -75,8 +128,8 @@ pub fn Planner.pick(self, image: Image, asked: Question, so_far: Draft, turn: Si
   best.pattern
 }
 
-// As in a join, a rarer pattern with the same free unknown goes first. This one then only checks
-// it.
+// If there's a cheaper way to one of a pattern's free unknowns, that goes first, as the rarer side
+// of a join does. This pattern is then left with less to find.
 inline fn Planner.move_for(
   self,
   asked: Question,
@@ -94,6 +147,10 @@ inline fn Planner.move_for(
     move.effect = if is_linked { :leads_on } else { :starts_afresh }
     cost = asked.goals[rarest.pattern].count
     if cost < move.cost { move = Move { ..move, cost, pattern: rarest.pattern } }
+    shortcut = @shortcuts.get(unknown) else continue
+    if shortcut.cost < move.cost and so_far.turns[shortcut.start] >= turn {
+      move = Move { ..move, cost: shortcut.cost, pattern: shortcut.start }
+    }
   }
 
   move

@@ -16,7 +16,7 @@ pub type Walk {
 
 pub fn Walk.new(image: Image, asked: Question) -> Walk {
   order = planner.by_rarity(asked)
-  var walk = Walk { draft: Draft.new(order), searches: [], plan: Planner.new(asked, order) }
+  var walk = Walk { draft: Draft.new(order), searches: [], plan: Planner.new(image, asked, order) }
   walk.take_up(image, asked, asked.rarest())
   walk
 }

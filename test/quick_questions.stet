@@ -151,6 +151,7 @@ fn check_first_of_very_many(store: Store) {
 fn check_busy_names(store: Store) {
   ports = "$u, lies in, province 9000; $u, is a, $k; $t, is a, $k"
   check_answers(store, "{ports}; $t, lies in, province 7", 100, short)
+  check_answers(store, "{ports}; $t, lies in, $p; $p, is part of, country 7", 3000, short)
 }
 
 // Half of the routes go from the hub, and half go to it. So no one order of loops is quick.
