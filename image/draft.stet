@@ -96,3 +96,24 @@ pub fn Draft.put(edit self, image: Image, asked: Question, pattern: Size, fact: 
 
   true
 }
+
+// Returns how many of the settled turns it takes to bind each of their unknowns that's chosen, or
+// that a pattern to come has. Nothing that's left depends on the facts of the others.
+pub fn Draft.needed_turns(self, asked: Question, turn: Size, chosen: [Unknown]) -> Size {
+  var needed: Size = 0
+  for unknown in chosen { needed = max(needed, @turns_to_bind(unknown, turn)) }
+  for later in turn..@order.size {
+    if needed == turn { break }
+    for role in Role.all {
+      unknown = asked.unknown_at(Spot { pattern: @order[later], role }) else continue
+      needed = max(needed, @turns_to_bind(unknown, turn))
+    }
+  }
+
+  needed
+}
+
+// It's 0 for an unknown that's still free at the turn.
+inline fn Draft.turns_to_bind(self, unknown: Unknown, turn: Size) -> Size {
+  if @bound_at(unknown) < turn { @bound_at(unknown) + 1 } else { 0 }
+}

@@ -18,8 +18,11 @@ pub fn RowFinder.new(image: Image, asked: Question, take chosen: List<Unknown>) 
 
 // Moves on to the next answer that has a new row. Returns false if there are no more.
 pub fn RowFinder.advance(edit self, image: Image, asked: Question) -> Bool {
-  while @walk.advance(image, asked) {
-    if @seen.put(@chosen.map(unknown => @walk.draft.number_at(unknown))) { return true }
+  while not @walk.is_finished() {
+    is_new =
+      @walk.step(image, asked) and @seen.put(@chosen.map(unknown => @walk.draft.number_at(unknown)))
+    @walk.skip_repeats(asked, @chosen)
+    if is_new { return true }
   }
 
   false

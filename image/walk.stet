@@ -4,19 +4,22 @@
 import ./draft { Draft }
 import ./image { Image }
 import ./planner { Planner }
-import ./question { Question }
+import ./question { Question, Unknown }
 import ./search { Search }
 
 pub type Walk {
   pub readonly draft: Draft,
   // The matches that each turn hasn't tried yet.
   searches: List<Search>,
+  // How many of the first turns have facts that were in the last answer.
+  fruitful: Size,
   plan: Planner,
 }
 
 pub fn Walk.new(image: Image, asked: Question) -> Walk {
   order = planner.by_rarity(asked)
-  var walk = Walk { draft: Draft.new(order), searches: [], plan: Planner.new(image, asked, order) }
+  plan = Planner.new(image, asked, order)
+  var walk = Walk { draft: Draft.new(order), searches: [], fruitful: 0, plan }
   walk.take_up(image, asked, asked.rarest())
   walk
 }
@@ -41,18 +44,35 @@ pub fn Walk.count(self, image: Image, asked: Question) -> Int {
 }
 
 // Tries the last turn's next match, or goes back if it has none. Returns true at an answer.
-fn Walk.step(edit self, image: Image, asked: Question) -> Bool {
+pub fn Walk.step(edit self, image: Image, asked: Question) -> Bool {
   turn = @searches.size - 1
   if @searches[turn].remaining == 0 {
-    @searches.truncate(turn)
+    // If the facts so far led to no answer, only a change that the later patterns see can help.
+    @go_back(if @fruitful < turn { @draft.needed_turns(asked, turn, []) } else { turn })
     return false
   }
 
+  @fruitful = min(@fruitful, turn)
   fact = @searches[turn].pop(image)
   if not @draft.put(image, asked, @draft.order[turn], fact) { return false }
-  if turn + 1 == asked.goals.size { return true }
+  if turn + 1 == asked.goals.size {
+    @fruitful = turn + 1
+    return true
+  }
+
   @take_up(image, asked, @plan.pick(image, asked, @draft, turn + 1))
   false
+}
+
+// Once the facts so far have given all their answers, passes over other facts that could only give
+// the chosen unknowns the same names again.
+pub fn Walk.skip_repeats(edit self, asked: Question, chosen: [Unknown]) {
+  if @fruitful == @searches.size { @go_back(@draft.needed_turns(asked, @fruitful, chosen)) }
+}
+
+fn Walk.go_back(edit self, turn_count: Size) {
+  @searches.truncate(turn_count)
+  @fruitful = min(@fruitful, turn_count)
 }
 
 fn Walk.take_up(edit self, image: Image, asked: Question, pattern: Size) {

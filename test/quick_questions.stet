@@ -17,6 +17,7 @@ fn main() {
   check_countries_with_ports(store)
   check_first_of_very_many(store)
   check_busy_names(store)
+  check_needless_facts(store)
   check_order_for_each_fact()
   check_multipliers_go_last()
 }
@@ -152,6 +153,16 @@ fn check_busy_names(store: Store) {
   ports = "$u, lies in, province 9000; $u, is a, $k; $t, is a, $k"
   check_answers(store, "{ports}; $t, lies in, province 7", 100, short)
   check_answers(store, "{ports}; $t, lies in, $p; $p, is part of, country 7", 3000, short)
+}
+
+// Each of these would go through billions of combinations, if it tried every fact of the patterns
+// that make no difference.
+fn check_needless_facts(store: Store) {
+  check_answers(store, "_, is part of, _; $x, lies in, $x", 0, long)
+  check_rows(store, "$p, is part of, _; $x, lies in, $x", ["p"], 0, long)
+  check_rows(store, "_, _, _; _, _, _; _, _, _", [], 1, short)
+  check_rows(store, "$t, is a, port; $t, lies in, _; _, is part of, $c", ["c"], 1112, long)
+  check_rows(store, "_, is part of, country 7; _, is a, port; _, $r, _", ["r"], 4, long)
 }
 
 // Half of the routes go from the hub, and half go to it. So no one order of loops is quick.

@@ -179,6 +179,25 @@ test "questions agree with the plain version" (facts: Facts, seed: Int) {
   }
 }
 
+// Each question has a part that can be passed over for some facts and not for others.
+test "no answer or row is lost by going back several patterns at once" {
+  var rng = random.new(each(0..20))
+  rows: List<Row> = List.filled_by(24, i => ("{rng.below(6)}", "r{i % 4}", "{rng.below(6)}"))
+  bytes = image_of(rows)
+  store = factstore.open(bytes)
+  for question in [
+    "$a, r0, $b; $a, r1, $c; $c, r2, _; $b, r3, $d; $d, r0, $e; $e, r1, $b",
+    "$a, r0, _; $a, _, $b; $c, r2, $d; $d, r3, $c",
+    "_, r3, _; $a, r1, $b; $c, r2, $d; $c, r0, $d; $b, r1, $e",
+  ] {
+    patterns = patterns_in(question)
+    check_question(store, rows, patterns)
+    for chosen in ["a", "b", "d", "b c", "d a"] {
+      check_choice(store, rows, patterns, chosen.words().list())
+    }
+  }
+}
+
 test "questions over long lists agree with the plain version" {
   rows = skewed_rows(3, 400)
   bytes = image_of(rows)
