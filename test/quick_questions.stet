@@ -1,5 +1,6 @@
 // Questions about a million towns have to be right and quick, in whatever order they're written.
 import factstore { Builder, Clause, Pattern, Store, Term }
+import random
 import tasks
 
 const town_count = 1_000_000
@@ -20,6 +21,7 @@ fn main() {
   check_needless_facts(store)
   check_order_for_each_fact()
   check_multipliers_go_last()
+  check_long_questions()
 }
 
 fn build_image() -> List<u8> {
@@ -191,4 +193,24 @@ fn check_multipliers_go_last() {
   image = builder.finish()
   text = "$s, is, open; $s, sells, _; $s, sells, _; $s, employs, $w; $w, reports to, $w"
   check_answers(factstore.open(image), text, 500 * 500, long)
+}
+
+// A question takes no room on the stack for each pattern, and can follow a chain in any order.
+fn check_long_questions() {
+  var builder = Builder.new(), rng = random.new(1)
+  for i in 0..3 { builder.add("stop {i}", "is before", "stop {(i + 1) % 3}") }
+  image = builder.finish()
+  store = factstore.open(image)
+
+  for (size, is_shuffled) in [(100_000, false), (3000, true)] {
+    labels = List.filled_by(size + 1, i => "{i}")
+    var chain: List<Clause> =
+      List.filled_by(size, i => (:unknown(labels[i]), :name("is before"), :unknown(labels[i + 1])))
+    if is_shuffled { rng.shuffle(edit chain) }
+    tasks.isolated(tasks.Limits { ..long, memory: 2000 * size }, () => {
+      check(store.ask(chain).map(answer => answer.facts.size) == [size, size, size], "a long chain")
+      ends = store.choose(chain, ["0", labels[size]]).map(row => row.join(" to ")).sorted()
+      check(ends == List.filled_by(3, i => "stop {i} to stop {(i + size) % 3}"), "a chain's ends")
+    })
+  }
 }

@@ -1,7 +1,8 @@
 // The plain version of the store, written from the spec's words: a list that's read from end to
 // end.
 
-import factstore { Damaged, Fact, Pattern, Role, Store }
+import factstore { Clause, Damaged, Fact, Pattern, Role, Store }
+import ./plain_questions { check_choice, check_question, patterns_in }
 import ./samples { Row }
 
 pub fn row_of(fact: Fact) -> Row { (fact.subject, fact.relation, fact.object) }
@@ -109,6 +110,14 @@ pub fn check_refused_or_sound(bytes: [u8]) -> ignorable Bool {
   few = Pattern { relation: rows.last()?.1 else "" }
   for from in Role.all {
     for to in Role.all { check_join(store, rows, few, Pattern {}, [(from, to)]) }
+  }
+
+  // Between them, these carry a name from each role to each other one.
+  rare: Clause = (:unknown("s"), :unknown("r"), :name(rows.last()?.2 else ""))
+  for question in ["$s, $r, $o; $o, _, _", "_, $s, $o; _, _, $r", "_, _, $s; $r, $o, $o"] {
+    patterns = [rare] + patterns_in(question)
+    check_question(store, rows, patterns)
+    check_choice(store, rows, patterns, ["o", "r"])
   }
 
   true
