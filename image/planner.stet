@@ -32,9 +32,36 @@ type Effect =
 
 data Move { effect: Effect, cost: Int, pattern: Size }
 
-// Returns the patterns in the order to consider them, with the fewest matches first. A tie goes by
-// their names, so that it doesn't matter how they were written.
-pub fn by_rarity(asked: Question) -> List<Size> {
+// Returns a planner, and the order that the patterns are to wait in.
+pub fn prepare(image: Image, asked: Question) -> (Planner, List<Size>) {
+  patterns = by_rarity(asked)
+  var spots = Map<Unknown, List<Spot>>()
+  for pattern in patterns {
+    for role in Role.all {
+      spot = Spot { pattern, role }
+      if asked.unknown_at(spot) is some(unknown) { spots.get_or_insert(unknown, []).push(spot) }
+    }
+  }
+
+  var plan = Planner { rarest: Map(), shortcuts: Map() }
+  for unknown, shared in spots {
+    if shared.size > 1 { plan.rarest[unknown] = shared[0] }
+  }
+
+  first = asked.rarest()
+  for pattern in patterns {
+    for from in Role.all {
+      entry = Spot { pattern, role: from }
+      for to in Role.all { plan.try_shortcut(image, asked, first, entry, to) }
+    }
+  }
+
+  (plan, by_distance(asked, [first] + patterns, spots))
+}
+
+// Returns the patterns with the fewest matches first. A tie goes by their names, so that it doesn't
+// matter how they were written.
+fn by_rarity(asked: Question) -> List<Size> {
   List.filled_by(asked.goals.size, i => Size(i)).sorted_by(pattern => {
     goal = asked.goals[pattern]
     numbers = (goal.query?.subject else 0, goal.query?.relation else 0, goal.query?.object else 0)
@@ -42,32 +69,23 @@ pub fn by_rarity(asked: Question) -> List<Size> {
   })
 }
 
-// `order` has the patterns by rarity.
-pub fn Planner.new(image: Image, asked: Question, order: [Size]) -> Planner {
-  var first_spots = Map<Unknown, Spot>(), rarest = Map<Unknown, Spot>()
-  for pattern in order {
-    for role in Role.all {
-      spot = Spot { pattern, role }
-      unknown = asked.unknown_at(spot) else continue
-      if first_spots.get(unknown) is some(first) {
-        rarest[unknown] = first
-      } else {
-        first_spots[unknown] = spot
+// Returns the patterns as they're reached from each root in turn, through the unknowns that they
+// share, nearest first. So in a long question, `pick` seldom has far to look.
+fn by_distance(asked: Question, roots: [Size], take spots: Map<Unknown, List<Spot>>) -> List<Size> {
+  var reached = Set<Size>()
+  for root in roots {
+    done = reached.size
+    reached.add(root)
+    for at in done..asked.goals.size {
+      if at == reached.size { break }
+      for part in asked.goals[reached.key_at(at)].unknowns {
+        shared = spots.swap_remove(part else continue) else continue
+        for spot in shared { reached.add(spot.pattern) }
       }
     }
   }
 
-  var plan = Planner { rarest, shortcuts: Map() }
-  first = asked.rarest()
-  for pattern in order {
-    for from in Role.all {
-      for to in Role.all {
-        plan.try_shortcut(image, asked, first, Spot { pattern, role: from }, to)
-      }
-    }
-  }
-
-  plan
+  reached.into_list()
 }
 
 // Tries going into a pattern at one unknown, from the rarest pattern that has it, and out at

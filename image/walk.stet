@@ -17,8 +17,7 @@ pub type Walk {
 }
 
 pub fn Walk.new(image: Image, asked: Question) -> Walk {
-  order = planner.by_rarity(asked)
-  plan = Planner.new(image, asked, order)
+  (plan, order) = planner.prepare(image, asked)
   var walk = Walk { draft: Draft.new(order), searches: [], fruitful: 0, plan }
   walk.take_up(image, asked, asked.rarest())
   walk

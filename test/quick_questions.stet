@@ -202,8 +202,9 @@ fn check_long_questions() {
   image = builder.finish()
   store = factstore.open(image)
 
-  for (size, is_shuffled) in [(100_000, false), (3000, true)] {
-    labels = List.filled_by(size + 1, i => "{i}")
+  size = 50_000
+  labels = List.filled_by(size + 1, i => "{i}")
+  for is_shuffled in [false, true] {
     var chain: List<Clause> =
       List.filled_by(size, i => (:unknown(labels[i]), :name("is before"), :unknown(labels[i + 1])))
     if is_shuffled { rng.shuffle(edit chain) }
