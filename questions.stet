@@ -10,9 +10,18 @@ pub type Clause = question.Clause
 
 pub type BadQuestion = question.BadQuestion
 
+// Whether a pattern has the fewest matches, and is the earliest of those that do.
+pub spec fn Store.is_rarest(self, patterns: [Clause], position: Int) -> Bool {
+  counts = patterns.map(pattern => question.match_count(@image, pattern))
+  0 <= position < counts.size
+    and every i in 0..counts.size { (counts[position], position) <= (counts[i], i) }
+}
+
 // Lists each combination of facts that fit the patterns and agree on the unknowns.
 pub fn Store.ask(self, patterns: [Clause]) -> Answers fails BadQuestion {
   from self
+  claim if succeeds and @is_sound() { @is_rarest(patterns, result.starts_from()) }
+  claim terminates
 
   asked = Question.new(@image, patterns)
   Answers { image: @image, walk: Walk.new(@image, asked), asked }
@@ -24,10 +33,16 @@ pub type Answers { image: read Image, asked: Question, walk: Walk }
 pub fn Answers.starts_from(self) -> Size { @walk.starts_from() }
 
 // Returns how many answers haven't been listed yet. It goes through them, without reading names.
-pub fn Answers.count(self) -> Int { @walk.count(@image, @asked) }
+pub fn Answers.count(self) -> Int {
+  claim terminates
+
+  @walk.count(@image, @asked)
+}
 
 pub Answers is Iterator {
   fn next(edit self) -> Answer? {
+    claim terminates
+
     if not @walk.advance(@image, @asked) { return none }
     facts = @walk.draft.facts.map(fact => name_queue.named(@image, fact))
     Answer { facts, labels: @asked.labels }
@@ -49,6 +64,8 @@ pub fn Answer.name(self, label: Str) -> Str? {
 // labels are given. Each different row comes once.
 pub fn Store.choose(self, patterns: [Clause], chosen: [Str]) -> Rows fails BadQuestion {
   from self
+  claim if succeeds and @is_sound() { @is_rarest(patterns, result.starts_from()) }
+  claim terminates
 
   asked = Question.new(@image, patterns)
   Rows { image: @image, finder: RowFinder.new(@image, asked, asked.unknowns(chosen)), asked }
@@ -60,10 +77,16 @@ pub type Rows { image: read Image, asked: Question, finder: RowFinder }
 pub fn Rows.starts_from(self) -> Size { @finder.walk.starts_from() }
 
 // Returns how many rows haven't been listed yet. It goes through them, without reading names.
-pub fn Rows.count(self) -> Int { @finder.count(@image, @asked) }
+pub fn Rows.count(self) -> Int {
+  claim terminates
+
+  @finder.count(@image, @asked)
+}
 
 pub Rows is Iterator {
   fn next(edit self) -> List<Str>? {
+    claim terminates
+
     if not @finder.advance(@image, @asked) { return none }
     @finder.row(@image)
   }

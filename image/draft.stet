@@ -19,6 +19,11 @@ pub type Draft {
   // For each unknown, the spot that binds it. Until then, it's any spot that has the unknown.
   binders: List<[Spot; 3]>,
 }
+  claim @order.size == @turns.size == @facts.size == @binders.size
+  claim every turn in 0..@order.size { @order[turn] < @order.size and @turns[@order[turn]] == turn }
+  claim every pattern in 0..@order.size {
+    @turns[pattern] < @order.size and @order[@turns[pattern]] == pattern
+  }
 
 // `order` has each pattern once, in the order that they're to wait in.
 pub fn Draft.new(order: [Size]) -> Draft {
@@ -52,6 +57,8 @@ pub inline fn Draft.number_at(self, spot: Spot) -> u32 {
 // Gives a turn to a pattern that's still to come, and has it bind the unknowns that are free.
 pub fn Draft.take_up(edit self, asked: Question, pattern: Size, turn: Size) {
   require turn <= @turns[pattern]
+  claim @facts == old @facts and turn < @order.size and @order[turn] == pattern
+  claim every earlier in 0..turn { @order[earlier] == (old @order)[earlier] }
 
   @swap(pattern, @order[turn])
   for role in Role.all {
@@ -100,6 +107,8 @@ pub fn Draft.put(edit self, image: Image, asked: Question, pattern: Size, fact: 
 // Returns how many of the settled turns it takes to bind each of their unknowns that's chosen, or
 // that a pattern to come has. Nothing that's left depends on the facts of the others.
 pub fn Draft.needed_turns(self, asked: Question, turn: Size, chosen: [Unknown]) -> Size {
+  claim result <= turn
+
   var needed: Size = 0
   for unknown in chosen { needed = max(needed, @turns_to_bind(unknown, turn)) }
   for later in turn..@order.size {

@@ -2,6 +2,7 @@
 
 import ./image { Image }
 import ./naming { Query, Role }
+import ./proofs/names { Names, all_names_of }
 import ./search
 
 // A part of a pattern. An unknown has a label, and stands for one name wherever that label appears.
@@ -9,6 +10,17 @@ pub type Term = name(Str) | blank | unknown(Str)
 
 // A pattern in a question: its subject, its relation and its object.
 pub type Clause = (Term, Term, Term)
+
+// Whether a fact has each name that a pattern gives.
+pub spec fn fits(pattern: Clause, fact: Names) -> Bool {
+  every role: Role {
+    if term(pattern, role) is :name(name) { name == fact.part(role) }
+  }
+}
+
+pub spec fn match_count(image: Image, pattern: Clause) -> Int {
+  all_names_of(image, image.layers.facts()).count(fact => fits(pattern, fact))
+}
 
 // `no_such_unknown` has a label that was chosen, and that none of the patterns has.
 pub type BadQuestion = no_patterns | no_such_unknown(Text)
@@ -34,6 +46,12 @@ pub data Goal { query: Query?, count: Size, unknowns: [Unknown?; 3] }
 pub data Question { goals: List<Goal>, labels: Frozen<Map<Text, Unknown>> }
 
 pub fn Question.new(image: Image, patterns: [Clause]) -> Question fails BadQuestion {
+  claim fails == patterns.is_empty()
+  claim if succeeds { result.goals.size == patterns.size }
+  claim if succeeds and image.is_sound() {
+    every i in 0..patterns.size { result.goals[i].count == match_count(image, patterns[i]) }
+  }
+
   if patterns.is_empty() { fail :no_patterns }
   labels = labels_of(patterns)
   Question {
@@ -54,8 +72,19 @@ fn labels_of(patterns: [Clause]) -> Map<Text, Unknown> {
 }
 
 fn goal_of(image: Image, pattern: Clause, labels: Map<Text, Unknown>) -> Goal {
+  claim if image.is_sound() { result.count == match_count(image, pattern) }
+
   (subject, relation, object) = pattern
   query = naming.query(image, subject.given(), relation.given(), object.given())
+  proof if image.is_sound() {
+    names.named_answers_fit(image, query, subject.given(), relation.given(), object.given())
+    count_same(
+      all_names_of(image, image.layers.facts()),
+      fact => fits(pattern, fact),
+      fact => fact.fits(subject.given(), relation.given(), object.given()),
+    )
+  }
+
   Goal {
     query,
     count: search.start(image, query).remaining,
@@ -94,5 +123,8 @@ pub fn Question.unknowns(self, chosen: [Str]) -> List<Unknown> fails BadQuestion
 
 // Returns the pattern with the fewest matches, or the earliest of those.
 pub fn Question.rarest(self) -> Size {
+  claim result < @goals.size
+  claim every i in 0..@goals.size { (@goals[result].count, result) <= (@goals[i].count, i) }
+
   @goals.find_min_by(goal => goal.count) else panic("a question has a pattern")
 }

@@ -18,7 +18,12 @@ pub fn RowFinder.new(image: Image, asked: Question, take chosen: List<Unknown>) 
 
 // Moves on to the next answer that has a new row. Returns false if there are no more.
 pub fn RowFinder.advance(edit self, image: Image, asked: Question) -> Bool {
+  claim if result { @walk.work_left() < (old @walk).work_left() }
+
   while not @walk.is_finished() {
+    decreases @walk.work_left()
+    invariant @walk.work_left() <= (old @walk).work_left()
+
     is_new =
       @walk.step(image, asked) and @seen.put(@chosen.map(unknown => @walk.draft.number_at(unknown)))
     @walk.skip_repeats(asked, @chosen)
@@ -38,6 +43,11 @@ pub fn RowFinder.row(self, image: Image) -> List<Str> {
 // Returns how many rows are left.
 pub fn RowFinder.count(self, image: Image, asked: Question) -> Int {
   var rest = copy self, total = 0
-  while rest.advance(image, asked) { total += 1 }
+  while rest.advance(image, asked) {
+    decreases rest.walk.work_left()
+
+    total += 1
+  }
+
   total
 }

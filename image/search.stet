@@ -377,6 +377,10 @@ pub simd fn Search.fill(edit self, image: Image, edit out: Triples) {
 // Returns the next match, which there has to be.
 pub simd fn Search.pop(edit self, image: Image) -> Triple {
   require @remaining > 0
+  claim @remaining == old @remaining - 1
+  claim if (old self).is_valid(image) {
+    @is_valid(image) and [result] + @rest(image) == (old self).rest(image)
+  }
 
   var found = [triples.zero]
   @fill_all(image, edit found)

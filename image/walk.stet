@@ -1,6 +1,8 @@
 // Goes through a question's answers, as nested loops would. There's a search for each pattern that
 // has been taken up. They're kept in a list, so a question may be of any length.
 
+part proofs/walk
+
 import ./draft { Draft }
 import ./image { Image }
 import ./planner { Planner }
@@ -16,7 +18,12 @@ pub type Walk {
   plan: Planner,
 }
 
+// An upper limit on the steps that are left, whatever the image holds.
+pub spec fn Walk.work_left(self) -> Int { work(@searches, @draft.order.size) }
+
 pub fn Walk.new(image: Image, asked: Question) -> Walk {
+  claim result.starts_from() == asked.rarest()
+
   (plan, order) = planner.prepare(image, asked)
   var walk = Walk { draft: Draft.new(order), searches: [], fruitful: 0, plan }
   walk.take_up(image, asked, asked.rarest())
@@ -28,7 +35,12 @@ pub inline fn Walk.is_finished(self) -> Bool { @searches.is_empty() }
 
 // Moves on to the next answer, which is then the draft's facts. Returns false if there are no more.
 pub fn Walk.advance(edit self, image: Image, asked: Question) -> Bool {
+  claim if result { @work_left() < (old self).work_left() }
+
   while not @is_finished() {
+    decreases @work_left()
+    invariant @work_left() <= (old self).work_left()
+
     if @step(image, asked) { return true }
   }
 
@@ -38,12 +50,19 @@ pub fn Walk.advance(edit self, image: Image, asked: Question) -> Bool {
 // Returns how many answers are left.
 pub fn Walk.count(self, image: Image, asked: Question) -> Int {
   var rest = copy self, total = 0
-  while rest.advance(image, asked) { total += 1 }
+  while rest.advance(image, asked) {
+    decreases rest.work_left()
+
+    total += 1
+  }
+
   total
 }
 
 // Tries the last turn's next match, or goes back if it has none. Returns true at an answer.
 pub fn Walk.step(edit self, image: Image, asked: Question) -> Bool {
+  claim @work_left() < (old self).work_left()
+
   turn = @searches.size - 1
   if @searches[turn].remaining == 0 {
     // If the facts so far led to no answer, only a change that the later patterns see can help.
@@ -66,10 +85,16 @@ pub fn Walk.step(edit self, image: Image, asked: Question) -> Bool {
 // Once the facts so far have given all their answers, passes over other facts that could only give
 // the chosen unknowns the same names again.
 pub fn Walk.skip_repeats(edit self, asked: Question, chosen: [Unknown]) {
+  claim @work_left() <= (old self).work_left()
+
   if @fruitful == @searches.size { @go_back(@draft.needed_turns(asked, @fruitful, chosen)) }
 }
 
 fn Walk.go_back(edit self, turn_count: Size) {
+  proved require turn_count <= @searches.size
+  claim @work_left() + (old @searches.size - turn_count) <= (old self).work_left()
+
+  proof fewer_searches_are_less_work(@searches, @draft.order.size, turn_count)
   @searches.truncate(turn_count)
   @fruitful = min(@fruitful, turn_count)
 }
