@@ -1,5 +1,7 @@
 // A question of many patterns, as the caller writes it and with its names turned into numbers.
 
+part proofs/question
+
 import ./image { Image }
 import ./naming { Query, Role }
 import ./proofs/names { Names, all_names_of }
@@ -15,6 +17,32 @@ pub type Clause = (Term, Term, Term)
 pub spec fn fits(pattern: Clause, fact: Names) -> Bool {
   every role: Role {
     if term(pattern, role) is :name(name) { name == fact.part(role) }
+  }
+}
+
+// Whether some facts are an answer: one of the store's for each pattern, with the same name
+// wherever a label appears.
+pub spec fn is_answer_to(image: Image, patterns: [Clause], facts: [Names]) -> Bool {
+  facts.size == patterns.size
+    and (every i in 0..facts.size {
+      all_names_of(image, image.layers.facts()).has(facts[i]) and fits(patterns[i], facts[i])
+    })
+    and every i in 0..facts.size {
+      every j in 0..facts.size {
+        have_same_names(patterns[i], facts[i], patterns[j], facts[j])
+      }
+    }
+}
+
+spec fn have_same_names(a: Clause, a_fact: Names, b: Clause, b_fact: Names) -> Bool {
+  opaque
+
+  every a_role: Role {
+    every b_role: Role {
+      if term(a, a_role) is :unknown(label) and term(b, b_role) == :unknown(label) {
+        a_fact.part(a_role) == b_fact.part(b_role)
+      }
+    }
   }
 }
 
@@ -47,9 +75,12 @@ pub data Question { goals: List<Goal>, labels: Frozen<Map<Text, Unknown>> }
 
 pub fn Question.new(image: Image, patterns: [Clause]) -> Question fails BadQuestion {
   claim fails == patterns.is_empty()
-  claim if succeeds { result.goals.size == patterns.size }
+  claim if succeeds {
+    result.goals.size == patterns.size and result.has_labels_of(patterns)
+  }
+
   claim if succeeds and image.is_sound() {
-    every i in 0..patterns.size { result.goals[i].count == match_count(image, patterns[i]) }
+    every i in 0..patterns.size { result.goals[i].is_for(image, patterns[i]) }
   }
 
   if patterns.is_empty() { fail :no_patterns }
@@ -61,6 +92,8 @@ pub fn Question.new(image: Image, patterns: [Clause]) -> Question fails BadQuest
 }
 
 fn labels_of(patterns: [Clause]) -> Map<Text, Unknown> {
+  claim are_labels_of(result, patterns)
+
   var labels = Map<Text, Unknown>()
   for i, pattern in patterns {
     for role in Role.all {
@@ -72,7 +105,11 @@ fn labels_of(patterns: [Clause]) -> Map<Text, Unknown> {
 }
 
 fn goal_of(image: Image, pattern: Clause, labels: Map<Text, Unknown>) -> Goal {
-  claim if image.is_sound() { result.count == match_count(image, pattern) }
+  claim if image.is_sound() { result.is_for(image, pattern) }
+  claim every role: Role {
+    result.unknowns[Int(role)]
+      == if term(pattern, role) is :unknown(label) { labels.get(label) } else { none }
+  }
 
   (subject, relation, object) = pattern
   query = naming.query(image, subject.given(), relation.given(), object.given())
@@ -83,6 +120,7 @@ fn goal_of(image: Image, pattern: Clause, labels: Map<Text, Unknown>) -> Goal {
       fact => fits(pattern, fact),
       fact => fact.fits(subject.given(), relation.given(), object.given()),
     )
+    query_matches(image, query, pattern)
   }
 
   Goal {

@@ -1,0 +1,144 @@
+// What a question means once it's numbered, and why that's what the caller wrote.
+
+part of question
+
+// Whether a search for a query finds a fact.
+pub spec fn matches(image: Image, query: Query?, fact: Names) -> Bool {
+  opaque
+
+  all_names_of(image, search.answers(image, query)).has(fact)
+}
+
+// The unknown at a part of a pattern, for any numbers.
+pub spec fn Question.unknown(self, pattern: Int, role: Role) -> Unknown? {
+  if 0 <= pattern < @goals.size { @goals[pattern].unknowns[Int(role)] } else { none }
+}
+
+// Whether each unknown is at the spot that it's known by.
+pub spec fn Question.is_valid(self) -> Bool {
+  every pattern in 0..@goals.size {
+    every role: Role {
+      if @unknown(pattern, role) is some(unknown) { @has_unknown(unknown) }
+    }
+  }
+}
+
+pub spec fn Question.has_unknown(self, unknown: Unknown) -> Bool {
+  @unknown(unknown.pattern, unknown.role) == unknown
+}
+
+// Whether the facts of two patterns have the same name for each unknown that they share.
+pub spec fn Question.agree(self, a: Int, a_fact: Names, b: Int, b_fact: Names) -> Bool {
+  opaque
+
+  every a_role: Role {
+    every b_role: Role {
+      if @unknown(a, a_role) is some(unknown) and @unknown(b, b_role) == unknown {
+        a_fact.part(a_role) == b_fact.part(b_role)
+      }
+    }
+  }
+}
+
+pub spec fn Question.allows(self, image: Image, pattern: Int, fact: Names) -> Bool {
+  0 <= pattern < @goals.size and matches(image, @goals[pattern].query, fact)
+}
+
+pub spec fn Question.is_answer(self, image: Image, facts: [Names]) -> Bool {
+  opaque
+
+  facts.size == @goals.size
+    and (every i in 0..facts.size { @allows(image, i, facts[i]) })
+    and every i in 0..facts.size {
+      every j in 0..facts.size { @agree(i, facts[i], j, facts[j]) }
+    }
+}
+
+pub spec fn Goal.is_for(self, image: Image, pattern: Clause) -> Bool {
+  @count == match_count(image, pattern) and every fact: Names {
+    matches(image, @query, fact)
+      == (all_names_of(image, image.layers.facts()).has(fact) and fits(pattern, fact))
+  }
+}
+
+pub spec fn is_labeled(patterns: [Clause], spot: Spot, label: Str) -> Bool {
+  spot.pattern < patterns.size and term(patterns[spot.pattern], spot.role) == :unknown(label)
+}
+
+// Whether a map has a spot for each label, and nothing else.
+pub spec fn are_labels_of(labels: Map<Text, Unknown>, patterns: [Clause]) -> Bool {
+  (every label, spot in labels { is_labeled(patterns, spot, label) })
+    and every i in 0..patterns.size { has_labels(labels, patterns[i], 3) }
+}
+
+spec fn has_labels(labels: Map<Text, Unknown>, pattern: Clause, role_count: Int) -> Bool {
+  every role: Role {
+    if Int(role) < role_count and term(pattern, role) is :unknown(label) { labels.has(label) }
+  }
+}
+
+pub spec fn Question.has_labels_of(self, patterns: [Clause]) -> Bool {
+  @goals.size == patterns.size
+    and are_labels_of(@labels, patterns)
+    and every i in 0..patterns.size {
+      every role: Role {
+        @unknown(i, role)
+          == if term(patterns[i], role) is :unknown(label) { @labels.get(label) } else { none }
+      }
+    }
+}
+
+proof fn query_matches(image: Image, query: Query?, pattern: Clause) {
+  require image.is_sound()
+  require names.is_query_for(image, query, pattern.0.given(), pattern.1.given(), pattern.2.given())
+  claim every fact: Names {
+    matches(image, query, fact)
+      == (all_names_of(image, image.layers.facts()).has(fact) and fits(pattern, fact))
+  }
+
+  names.named_answers_fit(image, query, pattern.0.given(), pattern.1.given(), pattern.2.given())
+}
+
+pub proof fn Question.means(self, image: Image, patterns: [Clause]) {
+  require @has_labels_of(patterns)
+  require every i in 0..patterns.size { @goals[i].is_for(image, patterns[i]) }
+  claim @is_valid()
+  claim every facts: [Names] {
+    @is_answer(image, facts) == is_answer_to(image, patterns, facts)
+  }
+
+  prove every facts: [Names] {
+    @is_answer(image, facts) == is_answer_to(image, patterns, facts)
+  } by {
+    if facts.size == patterns.size {
+      prove every i in 0..facts.size {
+        every j in 0..facts.size {
+          @agree(i, facts[i], j, facts[j])
+            == have_same_names(patterns[i], facts[i], patterns[j], facts[j])
+        }
+      } by {
+        @agrees_by_labels(patterns, i, facts[i], j, facts[j])
+      }
+    }
+  }
+}
+
+proof fn Question.agrees_by_labels(
+  self,
+  patterns: [Clause],
+  a: Int,
+  a_fact: Names,
+  b: Int,
+  b_fact: Names,
+) {
+  require @has_labels_of(patterns), 0 <= a < patterns.size, 0 <= b < patterns.size
+  claim @agree(a, a_fact, b, b_fact) == have_same_names(patterns[a], a_fact, patterns[b], b_fact)
+
+  prove every a_role: Role {
+    every b_role: Role {
+      (@unknown(a, a_role) is some(unknown) and @unknown(b, b_role) == unknown)
+        == (term(patterns[a], a_role) is :unknown(label)
+          and term(patterns[b], b_role) == :unknown(label))
+    }
+  }
+}
