@@ -4,10 +4,14 @@
 // A method that's given a turn takes the patterns before it as settled, and the others as still to
 // come. So going back to an earlier turn has nothing to undo.
 
+part proofs/draft
+
 import ./image { Image }
 import ./layers { Triple }
 import ./naming { Query, Role }
-import ./question { Question, Spot, Unknown }
+import ./proofs/names { Names, names_of }
+import ./question { Question, Spot, Unknown, is_blank, matches }
+import ./search
 import ./triples
 
 pub type Draft {
@@ -27,6 +31,11 @@ pub type Draft {
 
 // `order` has each pattern once, in the order that they're to wait in.
 pub fn Draft.new(order: [Size]) -> Draft {
+  claim result.order.size == order.size
+  claim every asked: Question {
+    if asked.is_valid() and asked.goals.size == order.size { result.has_binders(asked, 0) }
+  }
+
   size = order.size
   var draft = Draft {
     order: List.filled_by(size, i => Size(i)),
@@ -59,9 +68,14 @@ pub fn Draft.take_up(edit self, asked: Question, pattern: Size, turn: Size) {
   require turn <= @turns[pattern]
   claim @facts == old @facts and turn < @order.size and @order[turn] == pattern
   claim every earlier in 0..turn { @order[earlier] == (old @order)[earlier] }
+  claim if (old self).has_binders(asked, turn) { @has_binders(asked, turn + 1) }
 
   @swap(pattern, @order[turn])
-  for role in Role.all {
+  for done, role in Role.all {
+    invariant if (old self).has_binders(asked, turn) {
+      @has_binders(asked, turn) and @binds(asked, pattern, done)
+    }
+
     spot = Spot { pattern, role }
     if asked.unknown_at(spot) is some(unknown) and @bound_at(unknown) >= turn {
       @binders[unknown.pattern][Int(unknown.role)] = spot
@@ -77,41 +91,70 @@ inline fn Draft.swap(edit self, a: Size, b: Size) {
 // Returns a pattern's query, with the names that were bound before a turn filled in. It's none if
 // nothing can match.
 pub fn Draft.query(self, image: Image, asked: Question, pattern: Size, turn: Size) -> Query? {
-  var query = try asked.goals[pattern].query
-  for role in Role.all {
+  spec applies = image.is_sound() and @has_binders(asked, turn) and @is_named(image, turn)
+  claim if applies {
+    every fact: Names {
+      matches(image, result, fact)
+        == (asked.allows(image, pattern, fact)
+          and @has_bound_names(image, asked, turn, pattern, fact, 3))
+    }
+  }
+
+  var query = asked.goals[pattern].query
+  for done, role in Role.all {
+    invariant if applies {
+      every later: Role {
+        Int(later) < done or asked.unknown(pattern, later) is none or is_blank(query, later)
+      }
+    }
+
+    invariant if applies {
+      every fact: Names {
+        matches(image, query, fact)
+          == (asked.allows(image, pattern, fact)
+            and @has_bound_names(image, asked, turn, pattern, fact, done))
+      }
+    }
+
     if asked.unknown_at(Spot { pattern, role }) is some(unknown) and @bound_at(unknown) < turn {
-      binder = @binder(unknown)
-      query =
-        query.with_part(role, try naming.renumber(image, @number_at(binder), binder.role, role))
+      number = @number_for(image, @binder(unknown), role)
+      proof if applies {
+        filling_in(image, query, role, @name_at(image, @binder(unknown)), number)
+      }
+
+      query = filled_in(query, role, number)
     }
   }
 
   query
 }
 
-// Gives a pattern one of its query's matches. Returns false if that has two names for an unknown,
-// which a query can't rule out when the pattern binds it.
-pub fn Draft.put(edit self, image: Image, asked: Question, pattern: Size, fact: Triple) -> Bool {
-  @facts[pattern] = fact
-  for role in Role.all {
-    unknown = asked.unknown_at(Spot { pattern, role }) else continue
-    binder = @binder(unknown)
-    if binder.pattern != pattern or binder.role == role { continue }
-    number = naming.renumber(image, @number_at(binder), binder.role, role)
-    if number != naming.part(fact, role) { return false }
+inline fn filled_in(query: Query?, role: Role, number: u32?) -> Query? {
+  (try query).with_part(role, try number)
+}
+
+// Returns the number that the name at a spot has in a role, if it has one.
+inline fn Draft.number_for(self, image: Image, spot: Spot, role: Role) -> u32? {
+  claim if image.has_sound_names() and image.counts().has(@facts[spot.pattern]) {
+    naming.is_number_of(image, role, @name_at(image, spot), result)
   }
 
-  true
+  naming.renumber(image, @number_at(spot), spot.role, role)
 }
+
+pub inline fn Draft.put(edit self, pattern: Size, fact: Triple) { @facts[pattern] = fact }
 
 // Returns how many of the settled turns it takes to bind each of their unknowns that's chosen, or
 // that a pattern to come has. Nothing that's left depends on the facts of the others.
 pub fn Draft.needed_turns(self, asked: Question, turn: Size, chosen: [Unknown]) -> Size {
-  claim result <= turn
+  claim result <= turn and @is_enough(asked, turn, chosen, result)
 
   var needed: Size = 0
   for unknown in chosen { needed = max(needed, @turns_to_bind(unknown, turn)) }
   for later in turn..@order.size {
+    invariant needed <= turn and @binds_chosen(turn, chosen, needed)
+    invariant every t in turn..later { @binds_pattern(asked, turn, @order[t], needed) }
+
     if needed == turn { break }
     for role in Role.all {
       unknown = asked.unknown_at(Spot { pattern: @order[later], role }) else continue

@@ -3,8 +3,9 @@
 part proofs/question
 
 import ./image { Image }
+import ./layers { Triple }
 import ./naming { Query, Role }
-import ./proofs/names { Names, all_names_of }
+import ./proofs/names { Names, all_names_of, names_of }
 import ./search
 
 // A part of a pattern. An unknown has a label, and stands for one name wherever that label appears.
@@ -148,6 +149,27 @@ fn Term.found_in(self, labels: Map<Text, Unknown>) -> Unknown? {
 
 pub inline fn Question.unknown_at(self, spot: Spot) -> Unknown? {
   @goals[spot.pattern].unknowns[Int(spot.role)]
+}
+
+// Returns false if a pattern has an unknown twice, and a fact has two names there. A query can't
+// rule that out while the unknown is free.
+pub inline fn Question.is_consistent(self, image: Image, pattern: Size, fact: Triple) -> Bool {
+  claim if image.has_sound_names() and image.counts().has(fact) {
+    result == @agree(pattern, names_of(image, fact), pattern, names_of(image, fact))
+  }
+
+  [subject, relation, object] = @goals[pattern].unknowns
+  (subject is none or subject != relation or has_same_name(image, fact, :subject, :relation))
+    and (subject is none or subject != object or has_same_name(image, fact, :subject, :object))
+    and (object is none or object != relation or has_same_name(image, fact, :object, :relation))
+}
+
+inline fn has_same_name(image: Image, fact: Triple, a: Role, b: Role) -> Bool {
+  claim if image.has_sound_names() and image.counts().has(fact) {
+    result == (names_of(image, fact).part(a) == names_of(image, fact).part(b))
+  }
+
+  naming.renumber(image, naming.part(fact, a), a, b) == naming.part(fact, b)
 }
 
 pub fn Question.unknowns(self, chosen: [Str]) -> List<Unknown> fails BadQuestion {

@@ -72,7 +72,8 @@ pub fn Walk.step(edit self, image: Image, asked: Question) -> Bool {
 
   @fruitful = min(@fruitful, turn)
   fact = @searches[turn].pop(image)
-  if not @draft.put(image, asked, @draft.order[turn], fact) { return false }
+  @draft.put(@draft.order[turn], fact)
+  if not asked.is_consistent(image, @draft.order[turn], fact) { return false }
   if turn + 1 == asked.goals.size {
     @fruitful = turn + 1
     return true

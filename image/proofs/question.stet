@@ -14,11 +14,22 @@ pub spec fn Question.unknown(self, pattern: Int, role: Role) -> Unknown? {
   if 0 <= pattern < @goals.size { @goals[pattern].unknowns[Int(role)] } else { none }
 }
 
-// Whether each unknown is at the spot that it's known by.
+pub spec fn is_blank(wanted: Query?, role: Role) -> Bool {
+  query = wanted else return true
+  match role {
+    :subject => query.subject is none
+    :relation => query.relation is none
+    :object => query.object is none
+  }
+}
+
+// Whether each unknown is at the spot that it's known by, and is a blank in the queries.
 pub spec fn Question.is_valid(self) -> Bool {
   every pattern in 0..@goals.size {
     every role: Role {
-      if @unknown(pattern, role) is some(unknown) { @has_unknown(unknown) }
+      if @unknown(pattern, role) is some(unknown) {
+        @has_unknown(unknown) and is_blank(@goals[pattern].query, role)
+      }
     }
   }
 }
@@ -55,10 +66,12 @@ pub spec fn Question.is_answer(self, image: Image, facts: [Names]) -> Bool {
 }
 
 pub spec fn Goal.is_for(self, image: Image, pattern: Clause) -> Bool {
-  @count == match_count(image, pattern) and every fact: Names {
-    matches(image, @query, fact)
-      == (all_names_of(image, image.layers.facts()).has(fact) and fits(pattern, fact))
-  }
+  @count == match_count(image, pattern)
+    and (every role: Role { term(pattern, role) is :name(_) or is_blank(@query, role) })
+    and every fact: Names {
+      matches(image, @query, fact)
+        == (all_names_of(image, image.layers.facts()).has(fact) and fits(pattern, fact))
+    }
 }
 
 pub spec fn is_labeled(patterns: [Clause], spot: Spot, label: Str) -> Bool {
