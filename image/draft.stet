@@ -10,6 +10,7 @@ import ./image { Image }
 import ./layers { Triple }
 import ./naming { Query, Role }
 import ./proofs/names { Names, names_of }
+import ./proofs/turns { Turn, all_agree, follows, may_come }
 import ./question { Question, Spot, Unknown, is_blank, matches }
 import ./search
 import ./triples

@@ -123,3 +123,202 @@ proof fn filling_in(image: Image, query: Query?, role: Role, name: [u8], number:
     prove before.has(before[i])
   }
 }
+
+// Whether some turns have a draft's first patterns, and are on their facts.
+pub spec fn Draft.is_on(self, image: Image, first: [Turn]) -> Bool {
+  first.size <= @order.size and every t in 0..first.size {
+    first[t].pattern == @order[t] and first[t].fact == @fact_of(image, @order[t])
+  }
+}
+
+// A fact that has the bound names agrees with every settled one, and the other way around.
+pub proof fn Draft.binders_stand_for_all(
+  self,
+  image: Image,
+  asked: Question,
+  settled: [Turn],
+  pattern: Int,
+  fact: Names,
+) {
+  require @has_binders(asked, settled.size),
+    @is_on(image, settled),
+    all_agree(image, asked, settled)
+  claim may_come(image, asked, settled, pattern, fact)
+    == (asked.allows(image, pattern, fact)
+      and @has_bound_names(image, asked, settled.size, pattern, fact, 3))
+
+  if @has_bound_names(image, asked, settled.size, pattern, fact, 3) {
+    prove every t in 0..settled.size {
+      asked.agree(pattern, fact, settled[t].pattern, settled[t].fact)
+    } by {
+      @has_bound_names_at(image, asked, settled, settled[t].pattern)
+      unfold asked.agree(pattern, fact, settled[t].pattern, settled[t].fact)
+    }
+  } else if may_come(image, asked, settled, pattern, fact) {
+    prove every role: Role {
+      @has_bound_name(image, asked.unknown(pattern, role), settled.size, fact.part(role))
+    } by {
+      if asked.unknown(pattern, role) is some(unknown) and @binding_turn(unknown) < settled.size {
+        binding = settled[@binding_turn(unknown)]
+        prove asked.agree(pattern, fact, binding.pattern, binding.fact)
+      }
+    }
+  }
+}
+
+proof fn Draft.has_bound_names_at(
+  self,
+  image: Image,
+  asked: Question,
+  settled: [Turn],
+  pattern: Int,
+) {
+  require @has_binders(asked, settled.size),
+    @is_on(image, settled),
+    all_agree(image, asked, settled)
+  require 0 <= pattern < @order.size, @turns[pattern] < settled.size
+  claim every role: Role {
+    if asked.unknown(pattern, role) is some(unknown) {
+      @binding_turn(unknown) < settled.size
+        and @fact_of(image, pattern).part(role) == @name_at(image, @binder_of(unknown))
+    }
+  }
+
+  own = settled[@turns[pattern]]
+  prove every role: Role {
+    if asked.unknown(pattern, role) is some(unknown) {
+      @fact_of(image, pattern).part(role) == @name_at(image, @binder_of(unknown))
+    }
+  } by {
+    if asked.unknown(pattern, role) is some(unknown) {
+      binding = settled[@binding_turn(unknown)]
+      prove asked.agree(own.pattern, own.fact, binding.pattern, binding.fact)
+    }
+  }
+}
+
+// Once every pattern is settled, the draft is an answer, and no other follows its turns.
+pub proof fn Draft.is_complete(self, image: Image, asked: Question, settled: [Turn]) {
+  require settled.size == @order.size == asked.goals.size
+  require @is_on(image, settled), all_agree(image, asked, settled)
+
+  own = names.all_names_of(image, @facts)
+  claim asked.is_answer(image, own)
+  claim every facts: [Names] {
+    (asked.is_answer(image, facts) and follows(facts, settled)) == (facts == own)
+  }
+
+  prove every pattern in 0..own.size {
+    settled[@turns[pattern]].pattern == pattern and settled[@turns[pattern]].fact == own[pattern]
+  }
+
+  prove asked.is_answer(image, own) and follows(own, settled)
+  prove every facts: [Names] {
+    if asked.is_answer(image, facts) and follows(facts, settled) { facts == own }
+  } by {
+    prove facts.size == own.size
+    prove every pattern in 0..own.size { facts[pattern] == own[pattern] } by {
+      prove settled[@turns[pattern]].pattern == pattern
+    }
+  }
+}
+
+// A combination with the draft's facts in place of its own, for the patterns before a turn.
+pub spec fn Draft.spliced_into(self, image: Image, facts: [Names], turn: Int) -> [Names] {
+  opaque
+
+  claim result.size == facts.size
+  claim every i in 0..facts.size {
+    result[i] == if @turn_of(i) < turn { @fact_of(image, i) } else { facts[i] }
+  }
+
+  range_list(0, facts.size).map(i => if @turn_of(i) < turn { @fact_of(image, i) } else { facts[i] })
+}
+
+// This is why turns may be passed over. An answer that follows the needed turns is still one with
+// the facts of all the settled turns, and gives the chosen unknowns the same names.
+pub proof fn Draft.splicing(
+  self,
+  image: Image,
+  asked: Question,
+  settled: [Turn],
+  chosen: [Unknown],
+  kept: Int,
+  facts: [Names],
+) {
+  require @has_binders(asked, settled.size),
+    @is_on(image, settled),
+    all_agree(image, asked, settled)
+  require 0 <= kept <= settled.size, @is_enough(asked, settled.size, chosen, kept)
+  require every unknown in chosen { asked.has_unknown(unknown) }
+  require asked.is_answer(image, facts), follows(facts, settled[..kept])
+
+  spliced = @spliced_into(image, facts, settled.size)
+  claim asked.is_answer(image, spliced) and follows(spliced, settled)
+  claim question.row_of(spliced, chosen) == question.row_of(facts, chosen)
+
+  unfold asked.is_answer(image, facts)
+  prove every i in 0..facts.size { asked.allows(image, i, spliced[i]) } by {
+    prove if @turns[i] < settled.size { settled[@turns[i]].pattern == i }
+  }
+
+  prove every i in 0..facts.size {
+    every j in 0..facts.size { asked.agree(i, spliced[i], j, spliced[j]) }
+  } by {
+    if @turns[i] < settled.size and @turns[j] < settled.size {
+      (a, b) = (settled[@turns[i]], settled[@turns[j]])
+      prove asked.agree(a.pattern, a.fact, b.pattern, b.fact)
+    } else if @turns[i] < settled.size or @turns[j] < settled.size {
+      (early, late) = if @turns[i] < settled.size { (i, j) } else { (j, i) }
+      @keeps_needed_names(image, asked, settled, kept, facts, early)
+      prove @binds_pattern(asked, settled.size, late, kept)
+      unfold asked.agree(i, facts[i], j, facts[j])
+      unfold asked.agree(i, spliced[i], j, spliced[j])
+    }
+  }
+
+  prove every unknown in chosen {
+    spliced[unknown.pattern].part(unknown.role) == facts[unknown.pattern].part(unknown.role)
+  } by {
+    if @turns[unknown.pattern] < settled.size {
+      @keeps_needed_names(image, asked, settled, kept, facts, unknown.pattern)
+    }
+  }
+}
+
+proof fn Draft.keeps_needed_names(
+  self,
+  image: Image,
+  asked: Question,
+  settled: [Turn],
+  kept: Int,
+  facts: [Names],
+  pattern: Int,
+) {
+  require @has_binders(asked, settled.size),
+    @is_on(image, settled),
+    all_agree(image, asked, settled)
+  require 0 <= kept <= settled.size, asked.is_answer(image, facts), follows(facts, settled[..kept])
+  require 0 <= pattern < @order.size, @turns[pattern] < settled.size
+  claim facts.size == @order.size and every role: Role {
+    if asked.unknown(pattern, role) is some(unknown) {
+      @binding_turn(unknown) < settled.size
+        and (@binding_turn(unknown) >= kept
+          or @fact_of(image, pattern).part(role) == facts[pattern].part(role))
+    }
+  }
+
+  @has_bound_names_at(image, asked, settled, pattern)
+  unfold asked.is_answer(image, facts)
+  prove every role: Role {
+    if asked.unknown(pattern, role) is some(unknown) and @binding_turn(unknown) < kept {
+      @fact_of(image, pattern).part(role) == facts[pattern].part(role)
+    }
+  } by {
+    if asked.unknown(pattern, role) is some(unknown) and @binding_turn(unknown) < kept {
+      binding = settled[..kept][@binding_turn(unknown)]
+      prove facts[binding.pattern] == binding.fact
+      prove asked.agree(pattern, facts[pattern], binding.pattern, facts[binding.pattern])
+    }
+  }
+}

@@ -65,6 +65,20 @@ pub spec fn Question.is_answer(self, image: Image, facts: [Names]) -> Bool {
     }
 }
 
+// The names that a combination has at some spots.
+pub spec fn row_of(facts: [Names], chosen: [Spot]) -> [[u8]] {
+  opaque
+
+  claim result.size == chosen.size
+  claim every i in 0..chosen.size { result[i] == name_at(facts, chosen[i]) }
+
+  chosen.map(spot => name_at(facts, spot))
+}
+
+pub spec fn name_at(facts: [Names], spot: Spot) -> [u8] {
+  if spot.pattern < facts.size { facts[spot.pattern].part(spot.role) } else { [] }
+}
+
 pub spec fn Goal.is_for(self, image: Image, pattern: Clause) -> Bool {
   @count == match_count(image, pattern)
     and (every role: Role { term(pattern, role) is :name(_) or is_blank(@query, role) })
