@@ -30,14 +30,13 @@ pub type Draft {
     @turns[pattern] < @order.size and @order[@turns[pattern]] == pattern
   }
 
-// `order` has each pattern once, in the order that they're to wait in.
-pub fn Draft.new(order: [Size]) -> Draft {
-  claim result.order.size == order.size
+// `order` is the order that the patterns are to wait in.
+pub fn Draft.new(size: Size, order: [Size]) -> Draft {
+  claim result.order.size == size
   claim every asked: Question {
-    if asked.is_valid() and asked.goals.size == order.size { result.has_binders(asked, 0) }
+    if asked.is_valid() and asked.goals.size == size { result.has_binders(asked, 0) }
   }
 
-  size = order.size
   var draft = Draft {
     order: List.filled_by(size, i => Size(i)),
     turns: List.filled_by(size, i => Size(i)),
