@@ -1,5 +1,5 @@
 // Laws about several calls. This file is only here for its proofs, and users can't import it.
-import ./factstore { Fact, Names, Pattern, Role, Store }
+import ./factstore { Answer, Clause, Fact, Names, Pattern, Role, Store }
 
 // A pattern's count agrees with its listing.
 pub fn count_by_listing(store: Store, pattern: Pattern) -> Int {
@@ -64,3 +64,35 @@ pub fn joined(
 }
 
 spec fn names_of(pair: (Fact, Fact)) -> (Names, Names) { (pair.0.names(), pair.1.names()) }
+
+// A question that's run to its end gives every answer once and nothing else, and its count was the
+// number of them.
+pub fn answered(store: Store, patterns: [Clause]) -> (Int, List<Answer>) {
+  from store
+  claim if succeeds and store.is_sound() {
+    given = result.1.map(answer => answer.names())
+    result.0 == given.size
+      and given.all_distinct(facts => facts)
+      and every facts: [Names] { given.has(facts) == store.is_answer(patterns, facts) }
+  }
+
+  var answers = store.ask(patterns), listed = List<Answer>()
+  count = answers.count()
+  spec all = answers
+  while answers.next() is some(answer) {
+    invariant if store.is_sound() {
+      given = listed.map(each => each.names())
+      answers.is_sound()
+        and given.all_distinct(facts => facts)
+        and (every facts in given { not answers.will_give(facts) })
+        and every facts: [Names] {
+          all.will_give(facts) == (given.has(facts) or answers.will_give(facts))
+        }
+    }
+
+    listed.push(answer)
+  }
+
+  prove if store.is_sound() { all.is_rest(listed.map(each => each.names())) }
+  (count, listed)
+}

@@ -10,6 +10,11 @@ pub type Clause = question.Clause
 
 pub type BadQuestion = question.BadQuestion
 
+// Whether some facts are the store's, fit the patterns and agree on the unknowns.
+pub spec fn Store.is_answer(self, patterns: [Clause], facts: [Names]) -> Bool {
+  question.is_answer_to(@image, patterns, facts)
+}
+
 // Whether a pattern has the fewest matches, and is the earliest of those that do.
 pub spec fn Store.is_rarest(self, patterns: [Clause], position: Int) -> Bool {
   counts = patterns.map(pattern => question.match_count(@image, pattern))
@@ -20,20 +25,46 @@ pub spec fn Store.is_rarest(self, patterns: [Clause], position: Int) -> Bool {
 // Lists each combination of facts that fit the patterns and agree on the unknowns.
 pub fn Store.ask(self, patterns: [Clause]) -> Answers fails BadQuestion {
   from self
+  claim fails == patterns.is_empty()
+  claim if succeeds and @is_sound() {
+    result.is_sound()
+      and result.has_labels_of(patterns)
+      and every facts: [Names] { result.will_give(facts) == @is_answer(patterns, facts) }
+  }
+
   claim if succeeds and @is_sound() { @is_rarest(patterns, result.starts_from()) }
   claim terminates
 
   asked = Question.new(@image, patterns)
+  proof if @is_sound() { asked.means(@image, patterns) }
   Answers { image: @image, walk: Walk.new(@image, asked), asked }
 }
 
 pub type Answers { image: read Image, asked: Question, walk: Walk }
+
+pub spec fn Answers.is_sound(self) -> Bool { @walk.is_valid(@image, @asked) }
+
+// Whether an answer hasn't been listed yet.
+pub spec fn Answers.will_give(self, facts: [Names]) -> Bool {
+  @walk.will_give(@image, @asked, facts)
+}
+
+// Whether a list has each such answer once, and nothing else.
+pub spec fn Answers.is_rest(self, rest: [[Names]]) -> Bool { @walk.is_rest(@image, @asked, rest) }
+
+pub spec fn Answers.has_labels_of(self, patterns: [Clause]) -> Bool {
+  question.are_labels_of(@asked.labels, patterns)
+}
 
 // Returns the position of the pattern with the fewest matches, or of the earliest in a tie.
 pub fn Answers.starts_from(self) -> Size { @walk.starts_from() }
 
 // Returns how many answers haven't been listed yet. It goes through them, without reading names.
 pub fn Answers.count(self) -> Int {
+  claim if @is_sound() {
+    every rest: [[Names]] { not @is_rest(rest) or result == rest.size }
+  }
+
   claim terminates
 
   @walk.count(@image, @asked)
@@ -41,10 +72,28 @@ pub fn Answers.count(self) -> Int {
 
 pub Answers is Iterator {
   fn next(edit self) -> Answer? {
+    claim if (old self).is_sound() {
+      @is_sound()
+        and if result is some(answer) {
+          (old self).will_give(answer.names()) and every facts: [Names] {
+            @will_give(facts) == ((old self).will_give(facts) and facts != answer.names())
+          }
+        } else {
+          every facts: [Names] { not (old self).will_give(facts) and not @will_give(facts) }
+        }
+    }
+
+    claim every patterns: [Clause] {
+      if (old self).has_labels_of(patterns) {
+        @has_labels_of(patterns) and if result is some(answer) { answer.has_labels_of(patterns) }
+      }
+    }
+
     claim terminates
 
     if not @walk.advance(@image, @asked) { return none }
     facts = @walk.draft.facts.map(fact => name_queue.named(@image, fact))
+    prove if (old self).is_sound() { facts.map(fact => fact.names()) == @walk.answer(@image) }
     Answer { facts, labels: @asked.labels }
   }
 }
@@ -52,9 +101,24 @@ pub Answers is Iterator {
 // An answer has a fact for each pattern, in the order that the patterns were written.
 pub type Answer { pub readonly facts: List<Fact>, labels: Frozen<Map<Text, Unknown>> }
 
+pub spec fn Answer.names(self) -> [Names] { @facts.map(fact => fact.names()) }
+
+pub spec fn Answer.has_labels_of(self, patterns: [Clause]) -> Bool {
+  question.are_labels_of(@labels, patterns)
+}
+
 // Returns the name that an unknown took, or none if the question has no such label.
 pub fn Answer.name(self, label: Str) -> Str? {
   from self
+  claim every patterns: [Clause] {
+    if @has_labels_of(patterns) {
+      if result is some(name) {
+        question.takes(patterns, @names(), label, name)
+      } else {
+        not question.has_label(patterns, label)
+      }
+    }
+  }
 
   spot = try @labels.get(label)
   name_queue.part(@facts[spot.pattern], spot.role)

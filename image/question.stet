@@ -47,6 +47,17 @@ spec fn have_same_names(a: Clause, a_fact: Names, b: Clause, b_fact: Names) -> B
   }
 }
 
+pub spec fn has_label(patterns: [Clause], label: Str) -> Bool {
+  any spot: Spot { is_labeled(patterns, spot, label) }
+}
+
+// Whether some facts have a name where the patterns have a label.
+pub spec fn takes(patterns: [Clause], facts: [Names], label: Str, name: [u8]) -> Bool {
+  any spot: Spot {
+    is_labeled(patterns, spot, label) and name_at(facts, spot) == name
+  }
+}
+
 pub spec fn match_count(image: Image, pattern: Clause) -> Int {
   all_names_of(image, image.layers.facts()).count(fact => fits(pattern, fact))
 }
