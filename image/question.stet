@@ -47,6 +47,9 @@ spec fn have_same_names(a: Clause, a_fact: Names, b: Clause, b_fact: Names) -> B
   }
 }
 
+// A row in a claim.
+pub spec data RowNames { names: [[u8]] }
+
 pub spec fn has_label(patterns: [Clause], label: Str) -> Bool {
   any spot: Spot { is_labeled(patterns, spot, label) }
 }

@@ -10,7 +10,7 @@ import ./planner { Planner }
 import ./proofs/lists
 import ./proofs/names { Names, all_names_of, are_named }
 import ./proofs/turns { Turn, all_agree, follows }
-import ./question { Question, Unknown }
+import ./question { Question, RowNames, Unknown, row_of }
 import ./search { Search }
 
 pub type Walk {
@@ -49,6 +49,40 @@ pub spec fn Walk.has_given_one(self, image: Image, asked: Question, before: Walk
 pub spec fn Walk.has_same_answers(self, image: Image, asked: Question, before: Walk) -> Bool {
   every facts: [Names] {
     @will_give(image, asked, facts) == before.will_give(image, asked, facts)
+  }
+}
+
+// Whether some answer that's no longer to come has a row.
+pub spec fn Walk.has_passed_row(
+  self,
+  image: Image,
+  asked: Question,
+  chosen: [Unknown],
+  row: RowNames,
+) -> Bool {
+  any facts: [Names] {
+    asked.is_answer(image, facts)
+      and not @will_give(image, asked, facts)
+      and row_of(facts, chosen) == row
+  }
+}
+
+// Whether it has only passed over answers with rows that a valid `before` had passed already.
+pub spec fn Walk.has_kept_rows(
+  self,
+  image: Image,
+  asked: Question,
+  chosen: [Unknown],
+  before: Walk,
+) -> Bool {
+  if before.is_valid(image, asked) and asked.has_unknowns(chosen) {
+    @is_valid(image, asked) and every facts: [Names] {
+      if asked.is_answer(image, facts) and not @will_give(image, asked, facts) {
+        before.has_passed_row(image, asked, chosen, row_of(facts, chosen))
+      }
+    }
+  } else {
+    true
   }
 }
 
@@ -200,9 +234,17 @@ inline fn Walk.try_next(edit self, image: Image, asked: Question) -> Bool {
 // Once the facts so far have given all their answers, passes over other facts that could only give
 // the chosen unknowns the same names again.
 pub fn Walk.skip_repeats(edit self, asked: Question, chosen: [Unknown]) {
-  claim @work_left() <= (old self).work_left()
+  claim every image: Image { @has_kept_rows(image, asked, chosen, old self) }
+  claim identical(@draft, old @draft) and @work_left() <= (old self).work_left()
 
-  if @fruitful == @searches.size { @go_back(@draft.needed_turns(asked, @fruitful, chosen)) }
+  if @fruitful != @searches.size { return }
+  kept = @draft.needed_turns(asked, @fruitful, chosen)
+  @go_back(kept)
+  prove every image: Image { @has_kept_rows(image, asked, chosen, old self) } by {
+    if (old self).is_valid(image, asked) and asked.has_unknowns(chosen) {
+      (old self).may_skip(image, asked, chosen, kept)
+    }
+  }
 }
 
 fn Walk.go_back(edit self, turn_count: Size) {

@@ -250,7 +250,7 @@ pub proof fn Draft.splicing(
     @is_on(image, settled),
     all_agree(image, asked, settled)
   require 0 <= kept <= settled.size, @is_enough(asked, settled.size, chosen, kept)
-  require every unknown in chosen { asked.has_unknown(unknown) }
+  require asked.has_unknowns(chosen)
   require asked.is_answer(image, facts), follows(facts, settled[..kept])
 
   spliced = @spliced_into(image, facts, settled.size)

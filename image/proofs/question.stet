@@ -38,6 +38,10 @@ pub spec fn Question.has_unknown(self, unknown: Unknown) -> Bool {
   @unknown(unknown.pattern, unknown.role) == unknown
 }
 
+pub spec fn Question.has_unknowns(self, chosen: [Unknown]) -> Bool {
+  every unknown in chosen { @has_unknown(unknown) }
+}
+
 // Whether the facts of two patterns have the same name for each unknown that they share.
 pub spec fn Question.agree(self, a: Int, a_fact: Names, b: Int, b_fact: Names) -> Bool {
   opaque
@@ -66,13 +70,17 @@ pub spec fn Question.is_answer(self, image: Image, facts: [Names]) -> Bool {
 }
 
 // The names that a combination has at some spots.
-pub spec fn row_of(facts: [Names], chosen: [Spot]) -> [[u8]] {
+pub spec fn row_of(facts: [Names], chosen: [Spot]) -> RowNames {
   opaque
 
-  claim result.size == chosen.size
-  claim every i in 0..chosen.size { result[i] == name_at(facts, chosen[i]) }
+  claim result.names.size == chosen.size
+  claim every i in 0..chosen.size { result.names[i] == name_at(facts, chosen[i]) }
 
-  chosen.map(spot => name_at(facts, spot))
+  RowNames { names: chosen.map(spot => name_at(facts, spot)) }
+}
+
+pub spec fn Question.has_row(self, image: Image, chosen: [Unknown], row: RowNames) -> Bool {
+  any facts: [Names] { @is_answer(image, facts) and row_of(facts, chosen) == row }
 }
 
 pub spec fn name_at(facts: [Names], spot: Spot) -> [u8] {

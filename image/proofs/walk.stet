@@ -91,6 +91,32 @@ proof fn Walk.may_go_back(self, image: Image, asked: Question, kept: Int) {
   turns.going_back(image, asked, all, @fruitful, kept)
 }
 
+// An answer that's passed over has the row of one that follows all the turns, which has been
+// passed.
+proof fn Walk.may_skip(self, image: Image, asked: Question, chosen: [Unknown], kept: Int) {
+  require @is_valid(image, asked), asked.has_unknowns(chosen), @fruitful == @searches.size
+  require 0 <= kept <= @fruitful, @draft.is_enough(asked, @fruitful, chosen, kept)
+
+  all = @turns(image)
+  claim turns.are_valid(image, asked, all[..kept], kept)
+  claim every facts: [Names] {
+    if asked.is_answer(image, facts) and not turns.will_give(image, asked, all[..kept], facts) {
+      @has_passed_row(image, asked, chosen, row_of(facts, chosen))
+    }
+  }
+
+  turns.passing_over(image, asked, all, kept)
+  turns.settled_turns_agree(image, asked, all)
+  prove every facts: [Names] {
+    if @will_give(image, asked, facts) and follows(facts, all[..kept]) {
+      @has_passed_row(image, asked, chosen, row_of(facts, chosen))
+    }
+  } by {
+    @draft.splicing(image, asked, all, chosen, kept, facts)
+    prove not @will_give(image, asked, @draft.spliced_into(image, facts, all.size))
+  }
+}
+
 // Whether a list has each answer that it has given since it was `before`, once.
 spec fn Walk.has_given(
   self,
