@@ -1,5 +1,5 @@
 // Laws about several calls. This file is only here for its proofs, and users can't import it.
-import ./factstore { Answer, Clause, Fact, Names, Pattern, Role, Store }
+import ./factstore { Answer, Clause, Fact, Names, Pattern, Role, RowNames, Store, row_names }
 
 // A pattern's count agrees with its listing.
 pub fn count_by_listing(store: Store, pattern: Pattern) -> Int {
@@ -94,5 +94,37 @@ pub fn answered(store: Store, patterns: [Clause]) -> (Int, List<Answer>) {
   }
 
   prove if store.is_sound() { all.is_rest(listed.map(each => each.names())) }
+  (count, listed)
+}
+
+// A choice that's run to its end gives each row that some answer has, once, and no other, and its
+// count was the number of them.
+pub fn chosen_rows(store: Store, patterns: [Clause], chosen: [Str]) -> (Int, List<List<Str>>) {
+  from store
+  claim if succeeds and store.is_sound() {
+    given = result.1.map(row => row_names(row))
+    result.0 == given.size
+      and given.all_distinct(row => row)
+      and every row: RowNames { given.has(row) == store.is_row(patterns, chosen, row) }
+  }
+
+  var rows = store.choose(patterns, chosen), listed = List<List<Str>>()
+  count = rows.count()
+  spec all = rows
+  while rows.next() is some(next) {
+    invariant if store.is_sound() {
+      given = listed.map(each => row_names(each))
+      rows.is_sound()
+        and given.all_distinct(row => row)
+        and (every row in given { not rows.will_give(row) })
+        and every row: RowNames {
+          all.will_give(row) == (given.has(row) or rows.will_give(row))
+        }
+    }
+
+    listed.push(next)
+  }
+
+  prove if store.is_sound() { all.is_rest(listed.map(each => row_names(each))) }
   (count, listed)
 }

@@ -10,9 +10,17 @@ pub type Clause = question.Clause
 
 pub type BadQuestion = question.BadQuestion
 
+// A row's names in a claim, as bytes.
+pub type RowNames = question.RowNames
+
 // Whether some facts are the store's, fit the patterns and agree on the unknowns.
 pub spec fn Store.is_answer(self, patterns: [Clause], facts: [Names]) -> Bool {
   question.is_answer_to(@image, patterns, facts)
+}
+
+// Whether the chosen unknowns take a row's names in some answer.
+pub spec fn Store.is_row(self, patterns: [Clause], chosen: [Str], row: RowNames) -> Bool {
+  question.is_row_of(@image, patterns, chosen, row)
 }
 
 // Whether a pattern has the fewest matches, and is the earliest of those that do.
@@ -128,20 +136,44 @@ pub fn Answer.name(self, label: Str) -> Str? {
 // labels are given. Each different row comes once.
 pub fn Store.choose(self, patterns: [Clause], chosen: [Str]) -> Rows fails BadQuestion {
   from self
+  claim succeeds
+    == (patterns.size > 0 and every label in chosen { question.has_label(patterns, label) })
+  claim if succeeds and @is_sound() {
+    result.is_sound()
+      and every row: RowNames { result.will_give(row) == @is_row(patterns, chosen, row) }
+  }
+
   claim if succeeds and @is_sound() { @is_rarest(patterns, result.starts_from()) }
   claim terminates
 
   asked = Question.new(@image, patterns)
-  Rows { image: @image, finder: RowFinder.new(@image, asked, asked.unknowns(chosen)), asked }
+  proof asked.knows_labels(patterns, chosen)
+  unknowns = asked.unknowns(chosen)
+  proof if @is_sound() { asked.rows_mean(@image, patterns, chosen, unknowns) }
+  Rows { image: @image, finder: RowFinder.new(@image, asked, unknowns), asked }
 }
 
 pub type Rows { image: read Image, asked: Question, finder: RowFinder }
+
+pub spec fn Rows.is_sound(self) -> Bool { @finder.is_valid(@image, @asked) }
+
+// Whether a row hasn't been listed yet.
+pub spec fn Rows.will_give(self, row: RowNames) -> Bool { @finder.will_give(@image, @asked, row) }
+
+// Whether a list has each such row once, and nothing else.
+pub spec fn Rows.is_rest(self, rest: [RowNames]) -> Bool { @finder.is_rest(@image, @asked, rest) }
+
+pub spec fn row_names(row: [Str]) -> RowNames { RowNames { names: row.map(name => name.bytes) } }
 
 // Returns the position of the pattern with the fewest matches, or of the earliest in a tie.
 pub fn Rows.starts_from(self) -> Size { @finder.walk.starts_from() }
 
 // Returns how many rows haven't been listed yet. It goes through them, without reading names.
 pub fn Rows.count(self) -> Int {
+  claim if @is_sound() {
+    every rest: [RowNames] { not @is_rest(rest) or result == rest.size }
+  }
+
   claim terminates
 
   @finder.count(@image, @asked)
@@ -149,6 +181,17 @@ pub fn Rows.count(self) -> Int {
 
 pub Rows is Iterator {
   fn next(edit self) -> List<Str>? {
+    claim if (old self).is_sound() {
+      @is_sound()
+        and if result is some(given) {
+          (old self).will_give(row_names(given)) and every row: RowNames {
+            @will_give(row) == ((old self).will_give(row) and row != row_names(given))
+          }
+        } else {
+          every row: RowNames { not (old self).will_give(row) and not @will_give(row) }
+        }
+    }
+
     claim terminates
 
     if not @finder.advance(@image, @asked) { return none }

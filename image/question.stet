@@ -61,6 +61,20 @@ pub spec fn takes(patterns: [Clause], facts: [Names], label: Str, name: [u8]) ->
   }
 }
 
+// Whether some answer has a row's names where the patterns have the chosen labels.
+pub spec fn is_row_of(image: Image, patterns: [Clause], chosen: [Str], row: RowNames) -> Bool {
+  any facts: [Names] {
+    is_answer_to(image, patterns, facts) and gives_row(patterns, facts, chosen, row)
+  }
+}
+
+spec fn gives_row(patterns: [Clause], facts: [Names], chosen: [Str], row: RowNames) -> Bool {
+  opaque
+
+  row.names.size == chosen.size
+    and every i in 0..chosen.size { takes(patterns, facts, chosen[i], row.names[i]) }
+}
+
 pub spec fn match_count(image: Image, pattern: Clause) -> Int {
   all_names_of(image, image.layers.facts()).count(fact => fits(pattern, fact))
 }
@@ -187,6 +201,9 @@ inline fn has_same_name(image: Image, fact: Triple, a: Role, b: Role) -> Bool {
 }
 
 pub fn Question.unknowns(self, chosen: [Str]) -> List<Unknown> fails BadQuestion {
+  claim succeeds == every label in chosen { @labels.has(label) }
+  claim if succeeds { @has_found(chosen, result) }
+
   var found = List<Unknown>()
   for label in chosen {
     found.push(@labels.get(label) else fail :no_such_unknown(label))

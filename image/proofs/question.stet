@@ -177,3 +177,70 @@ proof fn Question.agrees_by_labels(
     }
   }
 }
+
+pub spec fn Question.has_found(self, labels: [Str], chosen: [Unknown]) -> Bool {
+  chosen.size == labels.size and every i in 0..labels.size { @labels.get(labels[i]) == chosen[i] }
+}
+
+pub proof fn Question.knows_labels(self, patterns: [Clause], labels: [Str]) {
+  require @has_labels_of(patterns)
+  claim every label in labels { @labels.has(label) == has_label(patterns, label) }
+}
+
+pub proof fn Question.rows_mean(
+  self,
+  image: Image,
+  patterns: [Clause],
+  labels: [Str],
+  chosen: [Unknown],
+) {
+  require @has_labels_of(patterns), @has_found(labels, chosen)
+  require every i in 0..patterns.size { @goals[i].is_for(image, patterns[i]) }
+  claim @is_valid() and @has_unknowns(chosen)
+  claim every row: RowNames {
+    @has_row(image, chosen, row) == is_row_of(image, patterns, labels, row)
+  }
+
+  @means(image, patterns)
+  prove every i in 0..chosen.size { is_labeled(patterns, chosen[i], labels[i]) }
+  prove every row: RowNames {
+    every facts: [Names] {
+      if is_answer_to(image, patterns, facts) {
+        gives_row(patterns, facts, labels, row) == (row_of(facts, chosen) == row)
+      }
+    }
+  } by {
+    if row.names.size == chosen.size {
+      prove every i in 0..chosen.size {
+        takes(patterns, facts, labels[i], row.names[i])
+          == (row.names[i] == name_at(facts, chosen[i]))
+      } by {
+        label_takes_one_name(image, patterns, facts, labels[i], chosen[i], row.names[i])
+      }
+    }
+  }
+}
+
+// In an answer, it doesn't matter which of a label's spots is read.
+proof fn label_takes_one_name(
+  image: Image,
+  patterns: [Clause],
+  facts: [Names],
+  label: Str,
+  spot: Spot,
+  name: [u8],
+) {
+  require is_answer_to(image, patterns, facts), is_labeled(patterns, spot, label)
+  claim takes(patterns, facts, label, name) == (name == name_at(facts, spot))
+
+  prove every other: Spot {
+    if is_labeled(patterns, other, label) { name_at(facts, other) == name_at(facts, spot) }
+  } by {
+    unfold have_same_names(
+      patterns[spot.pattern],
+      facts[spot.pattern],
+      patterns[other.pattern],
+      facts[other.pattern],
+    )
+  }
+}
