@@ -115,7 +115,8 @@ pub spec fn Answer.has_labels_of(self, patterns: [Clause]) -> Bool {
   question.are_labels_of(@labels, patterns)
 }
 
-// Returns the name that an unknown took, or none if the question has no such label.
+// Returns the name that an unknown took, or none if the question has no such label. It's borrowed
+// from the answer, where the names in `facts` are borrowed from the image.
 pub fn Answer.name(self, label: Str) -> Str? {
   from self
   claim every patterns: [Clause] {

@@ -1,5 +1,5 @@
 // Packs a few facts about places, and asks some questions of them.
-import factstore { Builder, Pattern }
+import factstore { Builder, Clause, Pattern, Store }
 
 fn build_image() -> List<u8> {
   var builder = Builder.new()
@@ -33,4 +33,22 @@ fn main() {
   for (town, province) in store.join(towns, provinces, on: [(:object, :subject)]) {
     Console.print("{town.subject} is in {province.object}")
   }
+
+  ask_questions(store)
+}
+
+// An unknown stands for the same name wherever its label appears.
+fn ask_questions(store: Store) {
+  in_country: List<Clause> = [
+    (:unknown("town"), :name("lies in"), :unknown("province")),
+    (:unknown("province"), :name("is part of"), :unknown("country")),
+  ]
+
+  fame: Clause = (:unknown("town"), :name("is known for"), :unknown("craft"))
+  for answer in store.ask(in_country + [fame]) {
+    (country, craft) = (answer.name("country") else never, answer.name("craft") else never)
+    Console.print("For {craft}, go to {answer.facts[0].subject} in {country}")
+  }
+
+  for row in store.choose(in_country, ["country"]) { Console.print("There's a town in {row[0]}") }
 }

@@ -12,5 +12,8 @@ test "the demo's answers" {
     "Haarlem is in the Netherlands",
     "Leiden is in the Netherlands",
     "Delft is in the Netherlands",
+    "For pottery, go to Delft in the Netherlands",
+    "There's a town in the Netherlands",
+    "There's a town in Belgium",
   ]
 }

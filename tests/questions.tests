@@ -1,4 +1,4 @@
-import factstore { Answers, BadQuestion, Clause, Rows, Term }
+import factstore { Answers, BadQuestion, Clause, Rows, Store, Term }
 import random { Rng }
 import ./plain { row_of }
 import ./plain_questions { check_choice, check_question, labels_in, patterns_in }
@@ -42,6 +42,23 @@ test "an answer has a fact for each pattern, and a name for each unknown" {
   expect leiden.name("p") == "South Holland" and leiden.name("z") is none
   expect answers.starts_from() == 2 and answers.count() == 2
   expect answers.next() is not none and answers.count() == 1
+}
+
+// Returns the towns in a province. The names borrow the image, and not the question or its answers.
+fn towns_in(store: Store, province: Str) -> List<Str> {
+  from store
+
+  patterns: List<Clause> = [(:unknown("t"), :name("lies in"), :name(province))]
+  var found = List<Str>()
+  for answer in store.ask(patterns) { found.push(answer.facts[0].subject) }
+  for row in store.choose(patterns, ["t"]) { found.push(row[0]) }
+  found
+}
+
+test "facts and rows outlive their question" {
+  bytes = image_of(towns)
+  store = factstore.open(bytes)
+  expect towns_in(store, "West Flanders") == ["Bruges", "Bruges"]
 }
 
 test "the order of the patterns changes neither the names nor the start" {
