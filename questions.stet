@@ -148,7 +148,6 @@ pub fn Store.choose(self, patterns: [Clause], chosen: [Str]) -> Rows fails BadQu
   claim terminates
 
   asked = Question.new(@image, patterns)
-  proof asked.knows_labels(patterns, chosen)
   unknowns = asked.unknowns(chosen)
   proof if @is_sound() { asked.rows_mean(@image, patterns, chosen, unknowns) }
   Rows { image: @image, finder: RowFinder.new(@image, asked, unknowns), asked }

@@ -142,7 +142,6 @@ pub fn RowFinder.count(self, image: Image, asked: Question) -> Int {
   spec var counted: [RowNames] = []
   while rest.advance(image, asked) {
     decreases rest.walk.work_left()
-    invariant total == counted.size
     invariant if @is_valid(image, asked) {
       rest.is_valid(image, asked) and rest.has_given(image, asked, self, counted)
     }

@@ -151,7 +151,6 @@ pub fn Walk.count(self, image: Image, asked: Question) -> Int {
   spec var counted: [[Names]] = []
   while rest.advance(image, asked) {
     decreases rest.work_left()
-    invariant total == counted.size
     invariant if @is_valid(image, asked) {
       rest.is_valid(image, asked) and rest.has_given(image, asked, self, counted)
     }
@@ -203,7 +202,6 @@ pub fn Walk.step(edit self, image: Image, asked: Question) -> Bool {
   }
 
   @take_up(image, asked, @plan.pick(image, asked, @draft, turn + 1))
-  prove if is_valid { @turns(image) == tried + [@turns(image)[turn + 1]] }
   proof if is_valid {
     turns.going_on(image, asked, before, fruitful, tried, @turns(image)[turn + 1])
   }

@@ -152,7 +152,6 @@ pub proof fn Draft.binders_stand_for_all(
       asked.agree(pattern, fact, settled[t].pattern, settled[t].fact)
     } by {
       @has_bound_names_at(image, asked, settled, settled[t].pattern)
-      unfold asked.agree(pattern, fact, settled[t].pattern, settled[t].fact)
     }
   } else if may_come(image, asked, settled, pattern, fact) {
     prove every role: Role {
@@ -211,16 +210,6 @@ pub proof fn Draft.is_complete(self, image: Image, asked: Question, settled: [Tu
   prove every pattern in 0..own.size {
     settled[@turns[pattern]].pattern == pattern and settled[@turns[pattern]].fact == own[pattern]
   }
-
-  prove asked.is_answer(image, own) and follows(own, settled)
-  prove every facts: [Names] {
-    if asked.is_answer(image, facts) and follows(facts, settled) { facts == own }
-  } by {
-    prove facts.size == own.size
-    prove every pattern in 0..own.size { facts[pattern] == own[pattern] } by {
-      prove settled[@turns[pattern]].pattern == pattern
-    }
-  }
 }
 
 // A combination with the draft's facts in place of its own, for the patterns before a turn.
@@ -258,22 +247,15 @@ pub proof fn Draft.splicing(
   claim question.row_of(spliced, chosen) == question.row_of(facts, chosen)
 
   unfold asked.is_answer(image, facts)
-  prove every i in 0..facts.size { asked.allows(image, i, spliced[i]) } by {
-    prove if @turns[i] < settled.size { settled[@turns[i]].pattern == i }
-  }
+  prove every i in 0..facts.size { asked.allows(image, i, spliced[i]) }
 
   prove every i in 0..facts.size {
     every j in 0..facts.size { asked.agree(i, spliced[i], j, spliced[j]) }
   } by {
-    if @turns[i] < settled.size and @turns[j] < settled.size {
-      (a, b) = (settled[@turns[i]], settled[@turns[j]])
-      prove asked.agree(a.pattern, a.fact, b.pattern, b.fact)
-    } else if @turns[i] < settled.size or @turns[j] < settled.size {
-      (early, late) = if @turns[i] < settled.size { (i, j) } else { (j, i) }
+    // A settled pattern shares only needed unknowns with one that's to come.
+    if (@turns[i] < settled.size) != (@turns[j] < settled.size) {
+      early = if @turns[i] < settled.size { i } else { j }
       @keeps_needed_names(image, asked, settled, kept, facts, early)
-      prove @binds_pattern(asked, settled.size, late, kept)
-      unfold asked.agree(i, facts[i], j, facts[j])
-      unfold asked.agree(i, spliced[i], j, spliced[j])
     }
   }
 
@@ -309,7 +291,6 @@ proof fn Draft.keeps_needed_names(
   }
 
   @has_bound_names_at(image, asked, settled, pattern)
-  unfold asked.is_answer(image, facts)
   prove every role: Role {
     if asked.unknown(pattern, role) is some(unknown) and @binding_turn(unknown) < kept {
       @fact_of(image, pattern).part(role) == facts[pattern].part(role)
@@ -317,7 +298,6 @@ proof fn Draft.keeps_needed_names(
   } by {
     if asked.unknown(pattern, role) is some(unknown) and @binding_turn(unknown) < kept {
       binding = settled[..kept][@binding_turn(unknown)]
-      prove facts[binding.pattern] == binding.fact
       prove asked.agree(pattern, facts[pattern], binding.pattern, facts[binding.pattern])
     }
   }

@@ -168,23 +168,10 @@ proof fn Question.agrees_by_labels(
 ) {
   require @has_labels_of(patterns), 0 <= a < patterns.size, 0 <= b < patterns.size
   claim @agree(a, a_fact, b, b_fact) == have_same_names(patterns[a], a_fact, patterns[b], b_fact)
-
-  prove every a_role: Role {
-    every b_role: Role {
-      (@unknown(a, a_role) is some(unknown) and @unknown(b, b_role) == unknown)
-        == (term(patterns[a], a_role) is :unknown(label)
-          and term(patterns[b], b_role) == :unknown(label))
-    }
-  }
 }
 
 pub spec fn Question.has_found(self, labels: [Str], chosen: [Unknown]) -> Bool {
   chosen.size == labels.size and every i in 0..labels.size { @labels.get(labels[i]) == chosen[i] }
-}
-
-pub proof fn Question.knows_labels(self, patterns: [Clause], labels: [Str]) {
-  require @has_labels_of(patterns)
-  claim every label in labels { @labels.has(label) == has_label(patterns, label) }
 }
 
 pub proof fn Question.rows_mean(
@@ -209,38 +196,5 @@ pub proof fn Question.rows_mean(
         gives_row(patterns, facts, labels, row) == (row_of(facts, chosen) == row)
       }
     }
-  } by {
-    if row.names.size == chosen.size {
-      prove every i in 0..chosen.size {
-        takes(patterns, facts, labels[i], row.names[i])
-          == (row.names[i] == name_at(facts, chosen[i]))
-      } by {
-        label_takes_one_name(image, patterns, facts, labels[i], chosen[i], row.names[i])
-      }
-    }
-  }
-}
-
-// In an answer, it doesn't matter which of a label's spots is read.
-proof fn label_takes_one_name(
-  image: Image,
-  patterns: [Clause],
-  facts: [Names],
-  label: Str,
-  spot: Spot,
-  name: [u8],
-) {
-  require is_answer_to(image, patterns, facts), is_labeled(patterns, spot, label)
-  claim takes(patterns, facts, label, name) == (name == name_at(facts, spot))
-
-  prove every other: Spot {
-    if is_labeled(patterns, other, label) { name_at(facts, other) == name_at(facts, spot) }
-  } by {
-    unfold have_same_names(
-      patterns[spot.pattern],
-      facts[spot.pattern],
-      patterns[other.pattern],
-      facts[other.pattern],
-    )
   }
 }

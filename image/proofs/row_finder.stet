@@ -84,9 +84,6 @@ proof fn RowFinder.has_counted_all(
   prove every listing: [RowNames] {
     if before.is_rest(image, asked, listing) { given.size == listing.size }
   } by {
-    prove every row in given { listing.has(row) }
-    prove every row in listing { given.has(row) } by { prove listing.has(row) }
     lists.same_members_once(given, listing)
-    permutation_size(given, listing)
   }
 }

@@ -121,13 +121,6 @@ pub proof fn settled_turns_agree(image: Image, asked: Question, turns: [Turn]) {
   if turns.last() is some(last) {
     before = turns[..turns.size - 1]
     settled_turns_agree(image, asked, before)
-    prove every turn in before {
-      asked.agree(last.pattern, last.fact, turn.pattern, turn.fact)
-    }
-
-    prove every turn in before {
-      asked.agree(turn.pattern, turn.fact, last.pattern, last.fact)
-    }
   }
 }
 
@@ -171,18 +164,6 @@ proof fn trying(image: Image, asked: Question, turns: [Turn], fruitful: Int, tri
   claim every facts: [Names] {
     is_ahead(facts, turns) == (is_ahead(facts, tried) or follows(facts, tried))
   }
-
-  prove are_settled(image, asked, before)
-    and has_good_matches(image, asked, before, turns[turns.size - 1])
-  prove turns[turns.size - 1].untried[0] == last.fact
-  prove last.untried == turns[turns.size - 1].untried[1..]
-  prove may_come(image, asked, before, last.pattern, last.fact) and not last.untried.has(last.fact)
-  prove every facts: [Names] {
-    is_ahead(facts, turns) == (is_ahead(facts, tried) or follows(facts, tried))
-  } by {
-    unfold is_ahead(facts, turns)
-    unfold is_ahead(facts, tried)
-  }
 }
 
 // A match with two names for an unknown is in no answer.
@@ -197,13 +178,6 @@ pub proof fn rejecting(image: Image, asked: Question, turns: [Turn], fruitful: I
   claim every facts: [Names] {
     will_give(image, asked, tried, facts) == will_give(image, asked, turns, facts)
   }
-
-  trying(image, asked, turns, fruitful, tried)
-  prove every facts: [Names] {
-    not (asked.is_answer(image, facts) and follows(facts, tried))
-  }
-
-  prove if fruitful < tried.size - 1 { tried[..fruitful + 1] == turns[..fruitful + 1] }
 }
 
 // Otherwise the turns are settled, and just the answers that follow them are no longer ahead.
@@ -227,39 +201,12 @@ pub proof fn accepting(image: Image, asked: Question, turns: [Turn], fruitful: I
   }
 }
 
-// A fresh turn puts the answers that follow those before it ahead.
-proof fn beginning(image: Image, asked: Question, before: [Turn], turn: Turn) {
-  require is_fresh(image, asked, before, turn)
-  claim has_good_matches(image, asked, before, turn)
-  claim every facts: [Names] {
-    if asked.is_answer(image, facts) {
-      is_ahead(facts, before + [turn]) == (is_ahead(facts, before) or follows(facts, before))
-    }
-  }
-
-  prove every facts: [Names] {
-    if asked.is_answer(image, facts) {
-      is_ahead(facts, before + [turn]) == (is_ahead(facts, before) or follows(facts, before))
-    }
-  } by {
-    unfold asked.is_answer(image, facts)
-    unfold is_ahead(facts, before + [turn])
-    prove (before + [turn])[..before.size] == before
-    prove if follows(facts, before) {
-      may_come(image, asked, before, turn.pattern, facts[turn.pattern])
-    }
-  }
-}
-
 pub proof fn starting(image: Image, asked: Question, turns: [Turn]) {
   require turns.size == 1, is_fresh(image, asked, [], turns[0])
   claim are_valid(image, asked, turns, 0)
   claim every facts: [Names] {
     will_give(image, asked, turns, facts) == asked.is_answer(image, facts)
   }
-
-  beginning(image, asked, [], turns[0])
-  prove turns == [turns[0]]
 }
 
 pub proof fn going_on(
@@ -278,18 +225,6 @@ pub proof fn going_on(
   }
 
   trying(image, asked, turns, fruitful, tried)
-  beginning(image, asked, tried, fresh)
-  prove (tried + [fresh])[..tried.size] == tried
-  prove if 0 <= fruitful < tried.size - 1 {
-    (tried + [fresh])[..fruitful + 1] == turns[..fruitful + 1]
-  }
-
-  prove are_all_ahead(
-    image,
-    asked,
-    tried + [fresh],
-    (tried + [fresh])[..min(fruitful + 1, tried.size)],
-  )
 }
 
 // When the last turn has no matches left, and the one before it wasn't fruitful, no answer follows
@@ -304,7 +239,6 @@ pub proof fn running_out(image: Image, asked: Question, turns: [Turn], fruitful:
   claim every facts: [Names] { is_ahead(facts, turns) == is_ahead(facts, before) }
   claim if fruitful < before.size { has_no_answer(image, asked, before) }
 
-  prove every facts: [Names] { is_ahead(facts, turns) == is_ahead(facts, before) }
   prove every facts: [Names] { not (is_ahead(facts, before) and follows(facts, before)) } by {
     followers_are_not_ahead(image, asked, before, facts)
   }
@@ -326,16 +260,12 @@ pub proof fn going_back(image: Image, asked: Question, turns: [Turn], fruitful: 
     will_give(image, asked, turns[..kept], facts) == will_give(image, asked, turns, facts)
   }
 
-  running_out(image, asked, turns, fruitful)
   first_are_settled(image, asked, turns[..turns.size - 1], kept)
-  prove turns[..turns.size - 1][..kept] == turns[..kept]
   prove every facts: [Names] {
     will_give(image, asked, turns[..kept], facts) == will_give(image, asked, turns, facts)
   } by {
     dropping_turns(turns, kept, facts)
   }
-
-  prove if 0 <= fruitful < kept { turns[..kept][..fruitful + 1] == turns[..fruitful + 1] }
 }
 
 // Dropping fruitful turns passes over answers, but only ones that follow the turns that are kept.
@@ -349,16 +279,8 @@ pub proof fn passing_over(image: Image, asked: Question, turns: [Turn], kept: In
     }
   }
 
-  first_are_settled(image, asked, turns, kept)
+  // Each turn has already taken its own fact out of its untried ones.
   prove every facts: [Names] { not (is_ahead(facts, turns) and follows(facts, turns)) } by {
     followers_are_not_ahead(image, asked, turns, facts)
-  }
-
-  prove every facts: [Names] {
-    if is_ahead(facts, turns) {
-      is_ahead(facts, turns[..kept]) or follows(facts, turns[..kept])
-    }
-  } by {
-    dropping_turns(turns, kept, facts)
   }
 }

@@ -47,9 +47,6 @@ proof fn answers_are_fresh(
 
   claim turns.is_fresh(image, asked, settled, turn)
 
-  prove every fact in turn.untried { question.matches(image, query, fact) }
-  prove every fact in turn.untried { turns.may_come(image, asked, settled, turn.pattern, fact) }
-
   found = search.answers(image, query)
   names.answers_are_facts(image, query)
   prove every j in 0..found.size {
@@ -74,11 +71,9 @@ proof fn Walk.may_go_back(self, image: Image, asked: Question, kept: Int) {
     turns.will_give(image, asked, all[..kept], facts) == @will_give(image, asked, facts)
   }
 
-  prove all[last].untried == []
   if kept < last {
     turns.running_out(image, asked, all, @fruitful)
     turns.settled_turns_agree(image, asked, all[..last])
-    prove all[..last][..kept] == all[..kept]
     prove every facts: [Names] {
       not (asked.is_answer(image, facts) and follows(facts, all[..kept]))
     } by {
@@ -113,7 +108,6 @@ proof fn Walk.may_skip(self, image: Image, asked: Question, chosen: [Unknown], k
     }
   } by {
     @draft.splicing(image, asked, all, chosen, kept, facts)
-    prove not @will_give(image, asked, @draft.spliced_into(image, facts, all.size))
   }
 }
 
@@ -144,11 +138,7 @@ proof fn Walk.has_counted_all(self, image: Image, asked: Question, before: Walk,
   prove every listing: [[Names]] {
     if before.is_rest(image, asked, listing) { given.size == listing.size }
   } by {
-    prove every facts in given { facts.size == asked.goals.size }
-    prove every facts in given { listing.has(facts) }
-    prove every facts in listing { given.has(facts) } by { prove listing.has(facts) }
     lists.same_members_once(given, listing)
-    permutation_size(given, listing)
   }
 }
 
