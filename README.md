@@ -1,5 +1,5 @@
 # factstore
-A read-only store of subject, relation and object facts, such as ("Delft", "lies in", "South Holland"). It packs millions of them into one image of bytes. You can then ask patterns with any part left blank, or join two patterns, and the answers are read straight from the image.
+A read-only store of subject, relation and object facts, such as ("Delft", "lies in", "South Holland"). It packs millions of them into one image of bytes. You can then ask patterns with any part left blank, join two patterns, or ask a question of many, and the answers are read straight from the image.
 
 Add it to a program with `stet add PATH/TO/factstore local/factstore`. The package needs no permissions. This example saves a file, so its own limits in package.stet need the line `may edit places.facts`.
 
@@ -41,6 +41,8 @@ demo/main.stet is a program to start from. Build it with `stet build demo/main.s
 | `store.find(pattern)` | Iterates over the facts that fit. Their names are borrowed from the image. |
 | `store.count(pattern)` | Counts them in a few lookups. With only the relation blank, the time grows with the number of different relations that the subject or the object has, whichever has fewer. |
 | `store.join(left, right, on: links)` | Iterates over `(left fact, right fact)`. Each link names a part of the left fact and a part of the right that have to be the same name. With no links, you get every combination. The result also has `count()` and `starts_from()`. |
+| `store.ask(patterns)` | Iterates over a question's answers. See [Questions](#questions). |
+| `store.choose(patterns, labels)` | Iterates over the different rows of names that some of a question's unknowns take. |
 
 Answers come in the same order each time, but it isn't alphabetical. A listing or a join works up to 64 answers ahead of the one that you've taken.
 
@@ -49,6 +51,54 @@ A join looks up the other pattern once for each starting fact. So if that lookup
 `add`, `finish` and `open` use all cores, and `STET_CORES` limits that. Inside a server's request or `tasks.isolated` they use one. Their results are the same on any number. Queries run on the calling thread.
 
 Repeats are only dropped by `finish`, so each takes memory until then. That's as little as a byte if there are many subjects and each one's facts come together, and otherwise up to about 25.
+
+## Questions
+A question is a list of patterns, in any order. Each is a tuple of a subject, a relation and an object, and each of those is `:name(text)`, `:blank` or `:unknown(label)`. An unknown stands for the same name wherever its label appears.
+
+```stet
+import local/factstore { Builder, Clause }
+
+fn main() {
+  var builder = Builder.new()
+  builder.add("Rotterdam", "is a", "port")
+  builder.add("Rotterdam", "lies in", "South Holland")
+  builder.add("Dordrecht", "is a", "port")
+  builder.add("Dordrecht", "lies in", "South Holland")
+  builder.add("Delft", "lies in", "South Holland")
+  builder.add("South Holland", "is part of", "the Netherlands")
+  image = builder.finish()
+  store = factstore.open(image)
+
+  ports: List<Clause> = [
+    (:unknown("town"), :name("is a"), :name("port")),
+    (:unknown("town"), :name("lies in"), :unknown("province")),
+    (:unknown("province"), :name("is part of"), :unknown("country")),
+  ]
+
+  // This prints a line for Rotterdam, and one for Dordrecht.
+  for answer in store.ask(ports) {
+    Console.print("{answer.facts[0].subject} is a port in {answer.name("country") else never}")
+  }
+
+  // This prints "the Netherlands has a port", once.
+  for row in store.choose(ports, ["country"]) { Console.print("{row[0]} has a port") }
+}
+```
+
+- **An answer** has `facts`, with one for each pattern in the order that you wrote them. `name(label)` returns the name that an unknown took, or none if the question has no such label. That name is borrowed from the answer, so `copy` it to keep it. The names in facts and rows are borrowed from the image.
+- **A row** is a list of the chosen unknowns' names. Choosing none gives one empty row if there's any answer.
+- **Both iterators** have `count()`, which goes through all that's still to come, and `starts_from()`. That's the position, from 0, of the pattern with the fewest matches, or of the earliest in a tie.
+- **`ask` and `choose` fail** with the `BadQuestion` `:no_patterns`, and `choose` also with `:no_such_unknown(label)`.
+
+Answers and rows are found as you take them, in the same order each time. A question's memory grows with its patterns, and with the rows that it has given. Counting rows takes a copy of those.
+
+### What can still be slow
+After the start, the store picks each next pattern by its real number of matches there, and passes over facts that can't give anything new. It keeps no partial results, and looks only two patterns ahead for a rare one. So these can take far longer than their answers suggest:
+- **Groups of patterns that share no unknown.** A later group is worked out again for each answer of the earlier ones, even if it takes a million tries to find few answers or none. Ask such groups separately.
+- **Many partial answers that lead nowhere,** as in looking for a long circle among facts that have many paths, or when the only rare pattern is three or more steps beyond a busy name.
+- **Few rows from very many answers,** if the chosen unknown is beyond a busy name. With (town, is a, kind) and (other, is a, kind), choosing `town` is quick, but choosing `other` lists a kind's members again for each town. Those two patterns tie for the start, so here it helps to write first the one that you choose from.
+- **A subject and an object that both have thousands of relations,** with the relation blank or unknown, as in a join.
+- **Thousands of patterns that each have several matches.** Picking one looks at all that are left, so with 1,000 the first answer takes 30 ms, and with 10,000 it takes 4 s. Patterns that have one match when they're reached cost no such time.
 
 ## How it's stored
 - **Names** are numbered in four dictionaries: only subjects, both subject and object, only objects, and relations. They aren't compressed, so that an answer can lend them without a copy.
@@ -87,20 +137,35 @@ bench/main.stet has shorter names. Build it with `stet build bench/main.stet -o 
 | Each fact that's listed | 15 to 30 ns | 15 to 40 ns |
 | Each result of a join | 0.14 µs | 0.16 µs |
 
+test/quick_questions.stet asks about a million towns, in 2.4 million facts. Each time is for any order of the patterns.
+
+| | Time |
+|-|-:|
+| The 300 ports of one country with their names, from four patterns | 0.2 ms, as for the best loops by hand |
+| 333,334 ports with their countries, from three patterns | 0.3 s |
+| The 1,112 countries that have a port | 0.07 s |
+
+A question doesn't fetch names ahead, so for one or two patterns with millions of answers, `find` and `join` are three to eight times as quick.
+
 ## What's proved, and what's tested
-A store's *facts* here are what its layers and dictionaries say when they're read plainly, one at a time (`Store.facts`). The claims are in factstore.stet, proved.stet and image/builder.stet, and the lemmas are in image/proofs/.
+A store's *facts* here are what its layers and dictionaries say when they're read plainly, one at a time (`Store.facts`). The claims are in factstore.stet, questions.stet, proved.stet and image/builder.stet, and the lemmas are in image/proofs/.
 
 Proved of any bytes:
 - `open` ends and never panics. `open_trusted` never panics either.
 - A listing that's run to its end without a panic has exactly as many facts as the pattern's count, and its own count is what its search and its queue hold.
 - A join starts from the pattern with the smaller count, or from the left one in a tie.
 - Counting, starting a listing or a join, and taking its next answer all end. They never allocate either, which is checked in native builds of the programs here, and not in yours.
+- Asking a question, taking its next answer or row, and counting those all end. They do allocate.
+- A question is refused just when it has no patterns, or an unknown is chosen that none of them has. Which error it gives is only tested.
 
 Proved of any image that `open` accepts, even a forged one, for calls that don't panic:
 - No fact is there twice, and no name is stored as two subjects or objects, or as one of each.
 - A pattern lists every fact that fits it and no other, once each. Its count is the number of those facts.
 - A join lists every two facts that fit its patterns and agree on its links, once each, and no others.
-- After any number of answers, the count of a listing or a join is the number that are still to come.
+- A question lists every combination of facts that fit its patterns and agree on its unknowns, once each, and no other. An answer's name for an unknown is the one that its facts have there.
+- Choosing lists each row that some answer has, once, and no other.
+- A new question's `starts_from()` is the pattern with the fewest matches, or the earliest in a tie. That its answers then come in that pattern's order is only tested.
+- After any number of answers or rows, the count of a listing, a join, a question or a choice is the number that are still to come.
 
 These hold after `open_trusted` too, if `open` would have accepted the image.
 
@@ -108,15 +173,16 @@ Proved of a builder:
 - `add` fails just when the builder holds 2^31 - 1 facts, and then changes none. Otherwise the builder holds the new fact after all the earlier ones.
 - `finish` packs a log that was given just those facts, as ids that lead back to their names. **The proof stops there.** How the log stores its ids, and how they're packed into an image, are only tested.
 
-Partly proved: that a query never panics on an image that `open` accepts. It's proved separately for looking up a pattern's names, starting a search, finding its next facts, filling in a join's pattern and reading one name (image/proofs/stages.stet). With just a relation and an object, it covers the search of the reverse index, and not the few lines around that. The queues, a join's batches, and the calls from one stage to the next are only tested.
+Partly proved: that a query never panics on an image that `open` accepts. It's proved separately for looking up a pattern's names, starting a search, finding its next facts, filling in a join's pattern and reading one name (image/proofs/stages.stet). With just a relation and an object, it covers the search of the reverse index, and not the few lines around that. The queues, a join's batches, a question's own steps, and the calls from one stage to the next are only tested.
 
 Only tested:
-- An image has just the facts that were added, and `open` accepts it. Its bytes are compared with a plain builder's, however the work is cut into parts. Patterns and joins are compared with a plain list on generated facts, and checked on stores of millions.
+- An image has just the facts that were added, and `open` accepts it. Its bytes are compared with a plain builder's, however the work is cut into parts. Patterns, joins and questions are compared with a plain list on generated facts, and checked on stores of millions.
 - A pattern's answers come in the order of the plain builder's numbers.
 - The image and the answers are the same with `STET_CORES` at 1, 2, 3, 4 and 8, though a machine can't try more cores than it has. The proofs assume that parallel work gives a plain loop's result.
 - Damaged images are refused.
 - A build fits in memory that's in proportion to the facts added and the image. slow/most_facts.stet, which is run by hand, adds 2^31 - 1 facts, though few of them are distinct.
 - Joins of every shape with up to two links stay quick among names that have very many facts, where the subject or the object has few relations.
-- Patterns and joins don't panic on forged images that `open` accepts. Those are made by changing bytes, and by a forger that knows the format and makes the indexes fit.
+- Questions stay quick and small in every order of their patterns, for the questions in test/quick_questions.stet. Their answers and rows come in the same order each time.
+- Patterns, joins and questions don't panic on forged images that `open` accepts. Those are made by changing bytes, and by a forger that knows the format and makes the indexes fit.
 
-About 300 indexes and sums are still checked at run time, so a bug there panics and can't read outside the image. The proofs also assume the claims of Stet's own libraries, and that memory doesn't run out. They set no limit on how long a call takes.
+About 350 indexes and sums are still checked at run time, so a bug there panics and can't read outside the image. The proofs also assume the claims of Stet's own libraries, and that memory doesn't run out. They set no limit on how long a call takes.
