@@ -5,7 +5,7 @@
 
 pub module
 
-part questions
+part about, questions
 
 import ./image/builder
 import ./image/damage

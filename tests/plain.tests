@@ -34,6 +34,16 @@ pub fn check_pattern(store: Store, rows: [Row], pattern: Pattern) {
   expect store.count(pattern) == expected.size
 }
 
+// Returns the rows that have a name at either end, sorted and once each.
+pub fn about(rows: [Row], name: Str, relation: Str?) -> List<Row> {
+  find(rows, Pattern { relation }).filter(row => row.0 == name or row.2 == name)
+}
+
+pub fn check_about(store: Store, rows: [Row], name: Str, relation: Str?) {
+  expected = about(rows, name, relation)
+  expect store.count_about(name, relation) == expected.size
+}
+
 // Returns every two rows that fit and agree, sorted.
 pub fn join(rows: [Row], left: Pattern, right: Pattern, links: [(Role, Role)]) -> List<(Row, Row)> {
   var joined = List<(Row, Row)>()
