@@ -1,5 +1,5 @@
-import factstore
-import ./plain { check_about }
+import factstore { Fact, Pattern, Store }
+import ./plain { check_about, row_of }
 import ./samples { Name, Row, image_of, names, rows_of, skewed_rows }
 
 const countries: List<Row> = [
@@ -38,6 +38,92 @@ test "a fact with the name at both ends is counted once" {
   store = factstore.open(bytes)
   expect store.count_about("Narcissus") == 4
   expect store.count_about("Narcissus", relation: "loves") == 2
+}
+
+fn rows_about(store: Store, name: Str, relation: Str? = none) -> List<Row> {
+  store.about(name, relation).map(fact => row_of(fact))
+}
+
+fn rows_fitting(store: Store, pattern: Pattern) -> List<Row> {
+  store.find(pattern).map(fact => row_of(fact))
+}
+
+test "a name's own facts come first, and then those that point at it" {
+  bytes = image_of(countries)
+  store = factstore.open(bytes)
+  towns = rows_fitting(store, Pattern { object: "South Holland" })
+  expect towns.sorted() == countries[..2]
+  expect rows_about(store, "South Holland") == [countries[2]] + towns
+
+  var facts = store.about("South Holland")
+  expect facts.count() == 3 and facts.next() is not none and facts.count() == 2
+}
+
+test "a relation narrows both groups" {
+  bytes = image_of(countries)
+  store = factstore.open(bytes)
+  expect rows_about(store, "Netherlands").map(row => row.0 == "Netherlands")
+    == [true, true, false, false, false]
+
+  neighbors = rows_fitting(store, Pattern { relation: "borders", object: "Netherlands" })
+  expect neighbors.sorted() == countries[5..7]
+  expect rows_about(store, "Netherlands", "borders") == [countries[4]] + neighbors
+  expect rows_about(store, "Netherlands", "lies in") == []
+}
+
+test "a name may be only a subject or only an object" {
+  bytes = image_of(countries)
+  store = factstore.open(bytes)
+  expect rows_about(store, "Germany") == [("Germany", "borders", "Netherlands")]
+  expect rows_about(store, "France") == [("Belgium", "borders", "France")]
+  expect rows_about(store, "") == [("Delft", "has motto", "")]
+}
+
+test "a fact isn't about its relation" {
+  bytes = image_of(countries)
+  store = factstore.open(bytes)
+  expect rows_about(store, "borders") == [("borders", "is a", "relation")]
+  expect rows_about(store, "lies in") == []
+}
+
+test "a name or a relation that the store doesn't have gives no facts" {
+  bytes = image_of(countries)
+  store = factstore.open(bytes)
+  expect rows_about(store, "Atlantis") == []
+  expect rows_about(store, "Netherlands", each("trades with", "")) == []
+}
+
+test "a fact with the name at both ends is listed once, with the name's own" {
+  bytes = image_of(admirers)
+  store = factstore.open(bytes)
+  listed = rows_about(store, "Narcissus")
+  expect listed[..3].sorted() == admirers[..3].sorted() and listed[3..] == [admirers[3]]
+  expect rows_about(store, "Narcissus", "loves") == [admirers[0], admirers[3]]
+}
+
+test "runs of loops of every length up to two full queues are passed over" {
+  var rows = List<Row>()
+  spacing = each(1, 7, 200)
+  for i in 0..each(1..=130) {
+    rows.push(("hub", "relation {i}", "hub"))
+    if i % spacing == 0 { rows.push(("spoke {i}", "relation {i}", "hub")) }
+  }
+
+  bytes = image_of(rows)
+  check_about(factstore.open(bytes), rows, "hub", none)
+}
+
+// The facts borrow the image, and not the name or the listing.
+fn first_about(store: Store, province: Str) -> Fact? {
+  from store
+
+  var facts = store.about("{province} Holland", "is part of")
+  facts.next()
+}
+
+test "a fact outlives the name that it was asked by" {
+  bytes = image_of(countries)
+  expect first_about(factstore.open(bytes), "South")?.object == "Netherlands"
 }
 
 test "an empty store has no facts about any name" {

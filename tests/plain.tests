@@ -42,6 +42,20 @@ pub fn about(rows: [Row], name: Str, relation: Str?) -> List<Row> {
 pub fn check_about(store: Store, rows: [Row], name: Str, relation: Str?) {
   expected = about(rows, name, relation)
   expect store.count_about(name, relation) == expected.size
+
+  var facts = store.about(name, relation), listed = List<Row>()
+  expect facts.count() == expected.size
+  while facts.next() is some(fact) {
+    listed.push(row_of(fact))
+    expect facts.count() == expected.size - listed.size
+  }
+
+  expect listed.sorted() == expected and facts.next() is none
+
+  // Those that have it as their subject come first, and each group is in its pattern's order.
+  first = store.find(Pattern { subject: name, relation }).map(fact => row_of(fact))
+  then = store.find(Pattern { relation, object: name }).map(fact => row_of(fact))
+  expect listed == first + then.filter(row => not first.has(row))
 }
 
 // Returns every two rows that fit and agree, sorted.
@@ -114,6 +128,11 @@ pub fn check_refused_or_sound(bytes: [u8]) -> ignorable Bool {
     mirrored: Row = (row.2, row.1, row.0)
     for pattern in patterns_of(row) + patterns_of(turned) + patterns_of(mirrored) {
       check_pattern(store, rows, pattern)
+    }
+
+    for name in [row.0[..], row.2[..]] {
+      check_about(store, rows, name, none)
+      check_about(store, rows, name, row.1)
     }
   }
 
