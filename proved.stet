@@ -34,6 +34,32 @@ pub fn listing(store: Store, pattern: Pattern) -> List<Fact> {
   listed
 }
 
+// A listing about a name that's run to its end gives every fact that has the name at either end and
+// no other, once each, and its count was the number of them. The name's own facts come first.
+pub fn listing_about(store: Store, name: Str, relation: Str?) -> (Int, List<Fact>) {
+  from store
+  spec wanted = store.facts().filter(fact => factstore.is_about(fact, name, relation))
+  claim result.0 == result.1.size
+  claim if store.is_sound() {
+    given = result.1.map(fact => fact.names())
+    is_permutation(given, wanted) and factstore.has_own_facts_first(given, name)
+  }
+
+  count = store.count_about(name, relation)
+  var facts = store.about(name, relation), listed = List<Fact>()
+  spec all = facts.rest()
+  while facts.next() is some(fact) {
+    invariant listed.size + facts.count() == count
+    invariant if store.is_sound() {
+      facts.is_sound() and listed.map(each => each.names()) + facts.rest() == all
+    }
+
+    listed.push(fact)
+  }
+
+  (count, listed)
+}
+
 // A join that's run to its end gives every two facts that fit and agree, once each, and its count
 // was the number of them.
 pub fn joined(
