@@ -130,9 +130,7 @@ proof fn groups_have_each_fact_once(
   claim is_permutation(listed, wanted) and listed.size == wanted.size
   claim has_own_facts_first(listed, name)
 
-  prove every fact in outgoing { fact.subject == name }
   prove every fact in incoming { fact.object == name }
   prove every fact in without_loops(incoming) { fact.subject != name }
   prove is_permutation(listed, wanted)
-  permutation_size(listed, wanted)
 }
