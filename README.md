@@ -1,5 +1,5 @@
 # factstore
-A read-only store of subject, relation and object facts, such as ("Delft", "lies in", "South Holland"). It packs millions of them into one image of bytes. You can then ask patterns with any part left blank, join two patterns, or ask a question of many, and the answers are read straight from the image.
+A read-only store of subject, relation and object facts, such as ("Delft", "lies in", "South Holland"). It packs millions of them into one image of bytes. You can then ask patterns with any part left blank, list the facts about a name, join two patterns, or ask a question of many, and the answers are read straight from the image.
 
 Add it to a program with `stet add PATH/TO/factstore local/factstore`. The package needs no permissions. This example saves a file, so its own limits in package.stet need the line `may edit places.facts`.
 
@@ -21,6 +21,11 @@ fn main() {
   Console.print("{store.count(towns)} towns")
   for fact in store.find(towns) { Console.print("{fact.subject}: {fact.object}") }
 
+  // This prints what South Holland is part of, and then that Delft lies in it.
+  for fact in store.about("South Holland") {
+    Console.print("{fact.subject} {fact.relation} {fact.object}")
+  }
+
   // A town's object has to be a province's subject. This prints "Delft is in the Netherlands".
   provinces = Pattern { relation: "is part of" }
   for (town, province) in store.join(towns, provinces, on: [(:object, :subject)]) {
@@ -40,6 +45,8 @@ demo/main.stet is a program to start from. Build it with `stet build demo/main.s
 | `store.fact_count()` | Returns the number of distinct facts. |
 | `store.find(pattern)` | Iterates over the facts that fit. Their names are borrowed from the image. |
 | `store.count(pattern)` | Counts them in a few lookups. With only the relation blank, the time grows with the number of different relations that the subject or the object has, whichever has fewer. |
+| `store.about(name)`, `store.about(name, relation)` | Iterates over the facts that have the name as their subject, and then those that point at it, each group in its pattern's order. Given a relation, it lists only the facts that have it. A fact with the name at both ends comes once, in the first group. The result also has `count()`, for how many are still to come. |
+| `store.count_about(name)`, `store.count_about(name, relation)` | Counts them in a few lookups. With no relation, the time grows with the number of different relations that the name has as a subject or as an object, whichever is fewer. Starting `about` takes that time too. |
 | `store.join(left, right, on: links)` | Iterates over `(left fact, right fact)`. Each link names a part of the left fact and a part of the right that have to be the same name. With no links, you get every combination. The result also has `count()` and `starts_from()`. |
 | `store.ask(patterns)` | Iterates over a question's answers. See [Questions](#questions). |
 | `store.choose(patterns, labels)` | Iterates over the different rows of names that some of a question's unknowns take. |
@@ -147,12 +154,15 @@ test/quick_questions.stet asks about a million towns, in 2.4 million facts. Each
 
 A question doesn't fetch names ahead, so for one or two patterns with millions of answers, `find` and `join` are three to eight times as quick.
 
+Counting the facts about a name that a million facts point at takes 0.3 to 0.6 µs, and listing them takes 18 ms. With no relation given, a count takes 3 µs if the name has 20 different relations in each direction, 35 µs with 300, and 20 ms with a million. That time goes on finding the facts that have the name at both ends, so as to count them once.
+
 ## What's proved, and what's tested
-A store's *facts* here are what its layers and dictionaries say when they're read plainly, one at a time (`Store.facts`). The claims are in factstore.stet, questions.stet, proved.stet and image/builder.stet, and the lemmas are in image/proofs/.
+A store's *facts* here are what its layers and dictionaries say when they're read plainly, one at a time (`Store.facts`). The claims are in factstore.stet, about.stet, questions.stet, proved.stet and image/builder.stet, and the lemmas are in image/proofs/.
 
 Proved of any bytes:
 - `open` ends and never panics. `open_trusted` never panics either.
 - A listing that's run to its end without a panic has exactly as many facts as the pattern's count, and its own count is what its search and its queue hold.
+- A listing about a name that's run to its end without a panic has exactly as many facts as `count_about` gives.
 - A join starts from the pattern with the smaller count, or from the left one in a tie.
 - Counting, starting a listing or a join, and taking its next answer all end. They never allocate either, which is checked in native builds of the programs here, and not in yours.
 - Asking a question, taking its next answer or row, and counting those all end. They do allocate.
@@ -161,6 +171,7 @@ Proved of any bytes:
 Proved of any image that `open` accepts, even a forged one, for calls that don't panic:
 - No fact is there twice, and no name is stored as two subjects or objects, or as one of each.
 - A pattern lists every fact that fits it and no other, once each. Its count is the number of those facts.
+- `about` lists every fact that has the name as its subject or its object, and the relation if you gave one, once each, and no other. Those with it as their subject come first, and each group is in the order that `find` gives. `count_about` is the number of those facts.
 - A join lists every two facts that fit its patterns and agree on its links, once each, and no others.
 - A question lists every combination of facts that fit its patterns and agree on its unknowns, once each, and no other. An answer's name for an unknown is the one that its facts have there.
 - Choosing lists each row that some answer has, once, and no other.
@@ -173,16 +184,17 @@ Proved of a builder:
 - `add` fails just when the builder holds 2^31 - 1 facts, and then changes none. Otherwise the builder holds the new fact after all the earlier ones.
 - `finish` packs a log that was given just those facts, as ids that lead back to their names. **The proof stops there.** How the log stores its ids, and how they're packed into an image, are only tested.
 
-Partly proved: that a query never panics on an image that `open` accepts. It's proved separately for looking up a pattern's names, starting a search, finding its next facts, filling in a join's pattern and reading one name (image/proofs/stages.stet). With just a relation and an object, it covers the search of the reverse index, and not the few lines around that. The queues, a join's batches, a question's own steps, and the calls from one stage to the next are only tested.
+Partly proved: that a query never panics on an image that `open` accepts. It's proved separately for looking up a pattern's names, starting a search, finding its next facts, filling in a join's pattern and reading one name (image/proofs/stages.stet). With just a relation and an object, it covers the search of the reverse index, and not the few lines around that. The queues, a join's batches, the steps of `about` and `count_about`, a question's own steps, and the calls from one stage to the next are only tested.
 
 Only tested:
-- An image has just the facts that were added, and `open` accepts it. Its bytes are compared with a plain builder's, however the work is cut into parts. Patterns, joins and questions are compared with a plain list on generated facts, and checked on stores of millions.
+- An image has just the facts that were added, and `open` accepts it. Its bytes are compared with a plain builder's, however the work is cut into parts. Patterns, the facts about a name, joins and questions are compared with a plain list on generated facts, and checked on stores of millions.
 - A pattern's answers come in the order of the plain builder's numbers.
 - The image and the answers are the same with `STET_CORES` at 1, 2, 3, 4 and 8, though a machine can't try more cores than it has. The proofs assume that parallel work gives a plain loop's result.
 - Damaged images are refused.
 - A build fits in memory that's in proportion to the facts added and the image. slow/most_facts.stet, which is run by hand, adds 2^31 - 1 facts, though few of them are distinct.
 - Joins of every shape with up to two links stay quick among names that have very many facts, where the subject or the object has few relations.
+- Counting the facts about a name stays quick when it has millions, with few relations in at least one direction.
 - Questions stay quick and small in every order of their patterns, for the questions in test/quick_questions.stet. Their answers and rows come in the same order each time.
-- Patterns, joins and questions don't panic on forged images that `open` accepts. Those are made by changing bytes, and by a forger that knows the format and makes the indexes fit.
+- Patterns, the facts about a name, joins and questions don't panic on forged images that `open` accepts. Those are made by changing bytes, and by a forger that knows the format and makes the indexes fit.
 
 About 350 indexes and sums are still checked at run time, so a bug there panics and can't read outside the image. The proofs also assume the claims of Stet's own libraries, and that memory doesn't run out. They set no limit on how long a call takes.

@@ -27,6 +27,10 @@ fn main() {
   neighbors = store.count(Pattern { relation: "lies in", object: "South Holland" })
   Console.print("{neighbors} towns lie in South Holland")
 
+  for fact in store.about("North Holland") {
+    Console.print("{fact.subject} {fact.relation} {fact.object}")
+  }
+
   // The town's object has to be the province's subject.
   towns = Pattern { relation: "lies in" }
   provinces = Pattern { relation: "is part of", object: "the Netherlands" }

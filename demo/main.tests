@@ -9,6 +9,8 @@ test "the demo's answers" {
     "Delft is known for pottery",
     "Delft lies in South Holland",
     "2 towns lie in South Holland",
+    "North Holland is part of the Netherlands",
+    "Haarlem lies in North Holland",
     "Haarlem is in the Netherlands",
     "Leiden is in the Netherlands",
     "Delft is in the Netherlands",
