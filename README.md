@@ -157,19 +157,10 @@ A question doesn't fetch names ahead, so for one or two patterns with millions o
 Counting the facts about a name that a million facts point at takes 0.3 to 0.6 µs, and listing them takes 18 ms. With no relation given, a count takes 3 µs if the name has 20 different relations in each direction, 35 µs with 300, and 20 ms with a million. That time goes on finding the facts that have the name at both ends, so as to count them once.
 
 ## What's proved, and what's tested
-A store's *facts* here are what its layers and dictionaries say when they're read plainly, one at a time (`Store.facts`). The claims are in factstore.stet, about.stet, questions.stet, proved.stet and image/builder.stet, and the lemmas are in image/proofs/.
+The proofs are about the facts that an image holds. **That those are the facts you added is only proved in part,** and that `open` accepts your image at all is only tested. The rules about answers hold for calls that don't panic, and that a query never panics is also only proved in part.
 
-Proved of any bytes:
-- `open` ends and never panics. `open_trusted` never panics either.
-- A listing that's run to its end without a panic has exactly as many facts as the pattern's count, and its own count is what its search and its queue hold.
-- A listing about a name that's run to its end without a panic has exactly as many facts as `count_about` gives.
-- A join starts from the pattern with the smaller count, or from the left one in a tie.
-- Counting, starting a listing or a join, and taking its next answer all end. They never allocate either, which is checked in native builds of the programs here, and not in yours.
-- Asking a question, taking its next answer or row, and counting those all end. They do allocate.
-- A question is refused just when it has no patterns, or an unknown is chosen that none of them has. Which error it gives is only tested.
-
-Proved of any image that `open` accepts, even a forged one, for calls that don't panic:
-- No fact is there twice, and no name is stored as two subjects or objects, or as one of each.
+Proved of any image that `open` accepts, even a forged one, and even if you open it with `open_trusted`:
+- No fact is stored twice. A name that's a subject, an object or both is stored once. A relation with the same name is stored apart.
 - A pattern lists every fact that fits it and no other, once each. Its count is the number of those facts.
 - `about` lists every fact that has the name as its subject or its object, and the relation if you gave one, once each, and no other. Those with it as their subject come first, and each group is in the order that `find` gives. `count_about` is the number of those facts.
 - A join lists every two facts that fit its patterns and agree on its links, once each, and no others.
@@ -178,13 +169,17 @@ Proved of any image that `open` accepts, even a forged one, for calls that don't
 - A new question's `starts_from()` is the pattern with the fewest matches, or the earliest in a tie. That its answers then come in that pattern's order is only tested.
 - After any number of answers or rows, the count of a listing, a join, a question or a choice is the number that are still to come.
 
-These hold after `open_trusted` too, if `open` would have accepted the image.
+Proved of any bytes, even a forged image that only `open_trusted` accepts:
+- `open` ends and never panics. `open_trusted` never panics either.
+- `find` lists exactly as many facts as `count` gives, and `about` as many as `count_about` gives.
+- A join starts from the pattern with the smaller count, or from the left one in a tie.
+- A question is refused just when it has no patterns, or an unknown is chosen that none of them has. Which error it gives is only tested.
+- No query loops forever as you start it, take its next answer or count its answers. That sets no limit on its time, and [some questions take minutes](#what-can-still-be-slow).
+- Patterns, the facts about a name and joins never allocate memory, though questions do. That's checked in native builds of the programs here, and not in yours.
 
-Proved of a builder:
-- `add` fails just when the builder holds 2^31 - 1 facts, and then changes none. Otherwise the builder holds the new fact after all the earlier ones.
-- `finish` packs a log that was given just those facts, as ids that lead back to their names. **The proof stops there.** How the log stores its ids, and how they're packed into an image, are only tested.
-
-Partly proved: that a query never panics on an image that `open` accepts. It's proved separately for looking up a pattern's names, starting a search, finding its next facts, filling in a join's pattern and reading one name (image/proofs/stages.stet). With just a relation and an object, it covers the search of the reverse index, and not the few lines around that. The queues, a join's batches, the steps of `about` and `count_about`, a question's own steps, and the calls from one stage to the next are only tested.
+Proved in part:
+- **An image has the facts that you added.** It's proved that a builder takes in each fact, and that `finish` hands just those on to be packed. `add` fails just when the builder already has 2^31 - 1 facts, and then changes none. How the facts are stored meanwhile, and how they're packed, are only tested.
+- **A query never panics on an image that `open` accepts.** It's proved of the main steps, one at a time: looking up names, most of starting a search, finding its next facts, filling in a join's pattern and reading a name. The code that ties those into a listing, a join or a question is only tested.
 
 Only tested:
 - An image has just the facts that were added, and `open` accepts it. Its bytes are compared with a plain builder's, however the work is cut into parts. Patterns, the facts about a name, joins and questions are compared with a plain list on generated facts, and checked on stores of millions.
@@ -197,4 +192,6 @@ Only tested:
 - Questions stay quick and small in every order of their patterns, for the questions in test/quick_questions.stet. Their answers and rows come in the same order each time.
 - Patterns, the facts about a name, joins and questions don't panic on forged images that `open` accepts. Those are made by changing bytes, and by a forger that knows the format and makes the indexes fit.
 
-About 350 indexes and sums are still checked at run time, so a bug there panics and can't read outside the image. The proofs also assume the claims of Stet's own libraries, and that memory doesn't run out. They set no limit on how long a call takes.
+About 350 indexes and sums are still checked at run time, so a bug there panics and can't read outside the image. The proofs also assume the claims of Stet's own libraries, and that memory doesn't run out.
+
+The claims are in factstore.stet, about.stet, questions.stet, proved.stet and image/builder.stet, and the lemmas are in image/proofs/. There, `Store.facts` defines the facts that an image holds, and stages.stet has the steps that can't panic.
