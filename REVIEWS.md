@@ -38,3 +38,29 @@ README.md or NOTES.md names each of these gaps. The answers were right, but a us
 - Large stores: 4.6 GB of names, one name of 4.4 GB, 20 million relations, 30 million facts on one subject or one object, and 100 million repeats, which took 22 bytes each.
 - 2,000 small images cut short at every byte, and 4 million with bytes changed and the checksum mended. All that were cut short were refused. The million that `open` accepted gave listings, joins and questions that agreed, with no panic.
 - Adding to a builder after `finish`, and a question of 10,000 patterns.
+
+## 2027-01-07, a second review, of 01154fa
+I found one more bug, and no wrong answer or lost fact. The code is the same as in the review above, so I left its findings alone and looked elsewhere.
+
+### Bug
+
+**Choosing takes two and a half minutes if each film has two titles, and 9 ms if each has four.**
+- **Input:** For each i from 0 to 4,999, add these, which make 510,000 facts:
+  - (film i, is a, film), (film i, is titled, title i 0) and (film i, is titled, title i 1).
+  - For each k from 0 to 29, with j = (i + k) mod 5,000: (film i, stars, actor j), (film i, employs, worker j) and (film i, was shown at, cinema j).
+  - For each k from 0 to 2: (actor i, won, prize k), (worker i, holds, diploma k) and (cinema i, has, screen k).
+
+  Choose $t from ($f, is a, film), ($f, is titled, $t), ($f, stars, $a), ($a, won, _), ($f, employs, $w), ($w, holds, _), ($f, was shown at, $c), ($c, has, _). That asks for the titles of the films that meet three conditions.
+- **Right:** 10,000 rows in about 10 ms. Loops by hand that stop at each condition's first match take 9 ms, and keep no partial results. README.md says that the store "passes over facts that can't give anything new", and this is none of its slow kinds. The patterns are all linked, no partial answer leads nowhere, and $t is one step from the start, among a film's two titles.
+- **Seen:** The right rows, after 154 s. With one title for each film it takes 6 ms, with four it takes 9 ms, and choosing $f takes 7 ms. Reordering doesn't help: with 100 films, each of 50 orders took 3 s with two titles, 4 s with three, and 0.2 ms with four.
+
+### For the owner to decide
+- **Choosing the end of a path is slow even with no busy name.** For each i from 0 to 999 and k from 0 to 39, add (person i, knows, person (40i + k) mod 1,000). Choose $f from (person 0, knows, $a), ($a, knows, $b), ($b, knows, $c), ($c, knows, $d), ($d, knows, $e), ($e, knows, $f). The 1,000 people who are six steps away take 133 s, on 40,000 facts. A set for each step would take milliseconds. README.md does say that no partial results are kept, and the ticket for questions limited their memory. But it warns of few rows from many answers only "beyond a busy name", and here every name has just 40 facts each way.
+
+### What else I tried
+- Counting the answers of 700 random questions of up to five patterns, on 2 million lopsided facts about people, towns, firms and films. None panicked. Of the 31 that were slow, 26 have over 20 million answers, and the other five took 2 to 11 s.
+- Building and opening in `tasks.isolated`, in a parallel loop, on four cores at once, in a canceled task, past a deadline, as a constant at build time, and after builds that a limit had stopped. The images' sizes and checksums agreed.
+- One store and one question shared by four cores, and a server that answered 16 callers at once from one store.
+- Builds with `--dev`, `--min`, `--no-avx512` and `--js`, which all gave the same bytes for 2 million facts. The tests pass with `--js` and `--wasm`. I couldn't try ARM or Windows here.
+- An image at each alignment inside other bytes, which opened, and two images end to end, which were refused.
+- Eleven odd shapes of 8 million added facts, such as dense grids, loops alone, 400-byte names that differ in the middle, and interleaved repeats. Each built in under 5 s, and choosing 8 million rows from four of them took under 3 s.
