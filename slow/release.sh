@@ -1,0 +1,59 @@
+#!/bin/sh
+# A program that adds the store as README.md says can be released. Its release proves each `proved
+# require` that it reaches again, and can fail where the package's own proofs pass. That takes over
+# a minute the first time, so this is run by hand, from the project's top.
+set -eu
+
+store=$PWD
+work=$(mktemp -d)
+trap 'rm -rf "$work"' EXIT
+
+# Releases the program on standard input from a new project, and goes to that project's folder. The
+# argument is a line for its limits.
+release() {
+  cd "$(mktemp -d "$work/caller.XXXXXX")"
+  stet new app tool empty > log 2>&1
+  cat > app/src/main.stet
+  cd app
+  if [ $# -gt 0 ]; then echo "  $1" >> package.stet; fi
+  { stet add "$store" local/factstore && stet release; } > ../log 2>&1 || { cat ../log; exit 1; }
+}
+
+# Runs the released program, which has to print the arguments, a line each.
+prints() {
+  out/main > ../printed
+  printf '%s\n' "$@" | diff - ../printed
+}
+
+# Prints one of README.md's examples.
+example() {
+  awk -v wanted="$1" '/^```/ { inside = /stet/ && ++seen == wanted; next } inside' "$store/README.md"
+}
+
+release "may read args" <<'END'
+import local/factstore { Builder }
+
+fn main() {
+  var builder = Builder.new()
+  builder.add("a", "b", "c")
+  image = builder.finish()
+  cut = Env.args().size
+  Console.print("{factstore.open(image[..image.size - cut]).fact_count()}")
+}
+END
+prints 1
+if out/main cut 2> ../refusal; then echo "an image that's cut short was opened"; exit 1; fi
+grep -q "changed or cut short" ../refusal
+
+example 1 > "$work/example"
+release "may edit places.facts" < "$work/example"
+prints "2 towns" "Bruges: West Flanders" "Delft: South Holland" \
+  "South Holland is part of the Netherlands" "Delft lies in South Holland" \
+  "Delft is in the Netherlands"
+
+example 2 > "$work/example"
+release < "$work/example"
+prints "Dordrecht is a port in the Netherlands" "Rotterdam is a port in the Netherlands" \
+  "the Netherlands has a port"
+
+echo "all released"
