@@ -56,4 +56,46 @@ release < "$work/example"
 prints "Dordrecht is a port in the Netherlands" "Rotterdam is a port in the Netherlands" \
   "the Netherlands has a port"
 
+# Releases a program that uses the given calls and no others. Each call gives a line to print.
+calls() {
+  release <<END
+import local/factstore
+
+fn main() {
+  var builder = factstore.Builder.new()
+  builder.add("a", "b", "c")
+  image = builder.finish()
+$(printf '%s\n' "$@" | sed 's/.*/  Console.print("{&}")/')
+}
+END
+  prints $(printf '1 %.0s' "$@")
+}
+
+# What a release has to prove depends on the calls that it reaches, so each is tried alone too.
+any='factstore.Pattern {}'
+question='[(:unknown("x"), :blank, :blank)]'
+set --
+for open in open open_trusted; do
+  for call in \
+    'fact_count()' \
+    "count($any)" \
+    "find($any).list().size" \
+    'count_about("a")' \
+    'count_about("a", "b")' \
+    'about("a").list().size' \
+    'about("a", "b").count()' \
+    "join($any, $any, on: [(:object, :object)]).list().size" \
+    "join($any, $any, on: []).count()" \
+    "ask($question).list().size" \
+    "ask($question).count()" \
+    "choose($question, [\"x\"]).list().size" \
+    "choose($question, []).count()"
+  do
+    calls "factstore.$open(image).$call"
+    set -- "$@" "factstore.$open(image).$call"
+  done
+done
+
+calls "$@"
+calls 'Int(image.size > 0)'
 echo "all released"
