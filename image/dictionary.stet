@@ -201,7 +201,10 @@ pub fn Dictionary.check(self, part_size: PartSize = parts.usual_size) -> ignorab
 
   insist(@buckets.rises_to(@size) and @offsets.rises_to(@text.size))
   cuts = parts.cuts(@buckets.size - 1, part_size.ceil_div(16))
-  found = parallel.filled_by(cuts.size - 1, k => @check_buckets(cuts[k], cuts[k + 1]))
+
+  // With `parallel.filled_by`, a caller's release can't prove what `check_buckets` requires.
+  var found = List.filled(cuts.size - 1, u64(0))
+  parallel.each_index(found.size, k => { found[k] = @check_buckets(cuts[k], cuts[k + 1]) })
   prove every k in 0..found.size {
     every number in @buckets.item(cuts[k])..@buckets.item(cuts[k + 1]) {
       @is_checked(number, found[k])
