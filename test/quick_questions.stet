@@ -1,7 +1,8 @@
 // Questions about a million towns have to be right and quick, in whatever order they're written.
-import factstore { Builder, Clause, Pattern, Store, Term }
+import factstore { Builder, Clause, Pattern, Store }
 import random
 import tasks
+import ./support/asking { check, check_answers, check_rows, orders_of }
 
 const town_count = 1_000_000
 const province_count = 33_334
@@ -37,53 +38,6 @@ fn build_image() -> List<u8> {
   }
 
   builder.finish()
-}
-
-fn check(holds: Bool, what: Str) {
-  if not holds { panic("wrong: {what}") }
-}
-
-// Reads patterns such as "$t, has, _; $t, lies in, Utrecht", and returns them in every order.
-fn orders_of(text: Str) -> List<List<Clause>> {
-  var orders: List<List<Clause>> = [[]]
-  for pattern in text.split(';') {
-    terms = pattern.split(',').map(word => term_in(word.trim()))
-    clause: Clause = (terms[0], terms[1], terms[2])
-    orders = orders.flat_map(order => List.filled_by(order.size + 1, at => {
-      var longer = copy order
-      longer.insert(at, clause)
-      longer
-    }))
-  }
-
-  orders
-}
-
-fn term_in(word: Str) -> Term {
-  if word.strip_prefix("$") is some(label) { return :unknown(label) }
-  if word == "_" { :blank } else { :name(word) }
-}
-
-// Lists and counts a question's answers, in every order.
-fn check_answers(store: Store, text: Str, expected: Int, limits: tasks.Limits) {
-  for patterns in orders_of(text) {
-    listed = tasks.isolated(limits, () => {
-      var total = 0
-      for _ in store.ask(patterns) { total += 1 }
-      total
-    })
-
-    counted = tasks.isolated(limits, () => store.ask(patterns).count())
-    check(listed == expected and counted == expected, text)
-  }
-}
-
-fn check_rows(store: Store, text: Str, chosen: [Str], expected: Int, limits: tasks.Limits) {
-  for patterns in orders_of(text) {
-    listed = tasks.isolated(limits, () => store.choose(patterns, chosen).list().size)
-    counted = tasks.isolated(limits, () => store.choose(patterns, chosen).count())
-    check(listed == expected and counted == expected, text)
-  }
 }
 
 fn check_ports_of_a_country(store: Store) {

@@ -1,0 +1,61 @@
+// Asks questions under limits on time and memory, for the scripts that test how quick they are.
+import factstore { Clause, Store, Term }
+import tasks
+
+pub fn check(holds: Bool, what: Str) {
+  if not holds { panic("wrong: {what}") }
+}
+
+// Reads patterns such as "$t, has, _; $t, lies in, Utrecht".
+pub fn patterns_in(text: Str) -> List<Clause> {
+  text.split(';').map(pattern => {
+    terms = pattern.split(',').map(word => term_in(word.trim()))
+    (terms[0], terms[1], terms[2])
+  })
+}
+
+fn term_in(word: Str) -> Term {
+  if word.strip_prefix("$") is some(label) { return :unknown(label) }
+  if word == "_" { :blank } else { :name(word) }
+}
+
+// Returns some patterns in every order.
+pub fn orders_of(text: Str) -> List<List<Clause>> {
+  var orders: List<List<Clause>> = [[]]
+  for clause in patterns_in(text) {
+    orders = orders.flat_map(order => List.filled_by(order.size + 1, at => {
+      var longer = copy order
+      longer.insert(at, clause)
+      longer
+    }))
+  }
+
+  orders
+}
+
+// Lists and counts a question's answers, in every order.
+pub fn check_answers(store: Store, text: Str, expected: Int, limits: tasks.Limits) {
+  for patterns in orders_of(text) {
+    check(count_answers(store, patterns, limits) == expected, text)
+  }
+}
+
+// Returns how many answers a question lists, which has to be its count.
+pub fn count_answers(store: Store, patterns: [Clause], limits: tasks.Limits) -> Int {
+  listed = tasks.isolated(limits, () => {
+    var total = 0
+    for _ in store.ask(patterns) { total += 1 }
+    total
+  })
+
+  check(tasks.isolated(limits, () => store.ask(patterns).count()) == listed, "a question's count")
+  listed
+}
+
+pub fn check_rows(store: Store, text: Str, chosen: [Str], expected: Int, limits: tasks.Limits) {
+  for patterns in orders_of(text) {
+    listed = tasks.isolated(limits, () => store.choose(patterns, chosen).list().size)
+    counted = tasks.isolated(limits, () => store.choose(patterns, chosen).count())
+    check(listed == expected and counted == expected, text)
+  }
+}
