@@ -6,19 +6,22 @@ import ./draft { Draft }
 import ./image { Image }
 import ./naming { Role }
 import ./question { Question, Spot, Unknown }
-import ./search
+import ./search { Search }
 
 pub type Planner {
   // For each unknown that's at several spots, the one whose pattern has the fewest matches.
   rarest: Map<Unknown, Spot>,
-  // For some of those unknowns, a cheaper way to reach them from two patterns away.
-  shortcuts: Map<Unknown, Shortcut>,
+  // For some of those unknowns, ways to reach them from two patterns away that may be cheaper.
+  shortcuts: Map<Unknown, List<Shortcut>>,
+  // How often it has had a choice of patterns, which measures the work so far.
+  picks: Int,
 }
 
-// `cost` is about how many facts are tried on the way from the pattern `start`.
-data Shortcut { start: Size, cost: Int }
+// A way from the pattern at `source` into the one at `entry`, which has the same unknown there.
+// Those of the source's matches that have been counted lead to `joined` facts.
+data Shortcut { source: Spot, entry: Spot, uncounted: Search, joined: Int }
 
-// How many facts an estimate goes by.
+// The fewest matches that a shortcut is put off on.
 const sample_size = 16
 
 // What taking up a pattern would do, best first.
@@ -43,7 +46,7 @@ pub fn prepare(image: Image, asked: Question) -> (Planner, List<Size>) {
     }
   }
 
-  var plan = Planner { rarest: Map(), shortcuts: Map() }
+  var plan = Planner { rarest: Map(), shortcuts: Map(), picks: 0 }
   for unknown, shared in spots {
     if shared.size > 1 { plan.rarest[unknown] = shared[0] }
   }
@@ -52,7 +55,7 @@ pub fn prepare(image: Image, asked: Question) -> (Planner, List<Size>) {
   for pattern in patterns {
     for from in Role.all {
       entry = Spot { pattern, role: from }
-      for to in Role.all { plan.try_shortcut(image, asked, first, entry, to) }
+      for to in Role.all { plan.note_shortcut(image, asked, first, entry, to) }
     }
   }
 
@@ -88,9 +91,9 @@ fn by_distance(asked: Question, roots: [Size], take spots: Map<Unknown, List<Spo
   reached.into_list()
 }
 
-// Tries going into a pattern at one unknown, from the rarest pattern that has it, and out at
+// Notes the way into a pattern at one unknown, from the rarest pattern that has it, and out at
 // another. The question's `first` pattern can't be put off, so it starts no shortcut.
-fn Planner.try_shortcut(
+fn Planner.note_shortcut(
   edit self,
   image: Image,
   asked: Question,
@@ -101,60 +104,79 @@ fn Planner.try_shortcut(
   source = @rarest.get(asked.unknown_at(entry) else return) else return
   target = asked.unknown_at(Spot { ..entry, role: exit }) else return
   direct = @rarest.get(target) else return
-  best = @shortcuts.get(target)?.cost else asked.goals[direct.pattern].count
-  if source.pattern == first or asked.goals[source.pattern].count >= best { return }
-  cost = estimate(image, asked, source, entry)
-  if cost < best {
-    @shortcuts[target] = Shortcut { start: source.pattern, cost }
-  }
+  goal = asked.goals[source.pattern]
+  if source.pattern == first or goal.count >= asked.goals[direct.pattern].count { return }
+  shortcut = Shortcut { source, entry, uncounted: search.start(image, goal.query), joined: 0 }
+  @shortcuts.get_or_insert(target, []).push(shortcut)
 }
 
-// Returns about how many facts it takes to join two patterns at a spot in each.
-fn estimate(image: Image, asked: Question, source: Spot, entry: Spot) -> Int {
-  var matches = search.start(image, asked.goals[source.pattern].query), tried = 0
-  (count, sampled) = (matches.remaining, min(matches.remaining, sample_size))
-  query = asked.goals[entry.pattern].query else return count
-  for _ in 0..sampled {
-    known = naming.part(matches.pop(image), source.role)
-    number = naming.renumber(image, known, source.role, entry.role) else continue
-    tried += search.start(image, query.with_part(entry.role, number)).remaining
+// Returns how many facts a shortcut tries, if it's known to be under a limit. Any sample may be
+// unlike the rest, so that takes counting them all. But counting may take longer than the whole
+// question, so while the shortcut looks no good, it only goes as far as `patience` matches.
+fn Shortcut.cost_under(
+  edit self,
+  image: Image,
+  asked: Question,
+  limit: Int,
+  patience: Int,
+) -> Int? {
+  count = asked.goals[@source.pattern].count
+  query = asked.goals[@entry.pattern].query else return none
+  while count + @joined < limit {
+    decreases @uncounted.remaining
+
+    if @uncounted.remaining == 0 { return count + @joined }
+    counted = count - @uncounted.remaining
+    if counted >= patience and count + count * @joined / counted >= limit { break }
+    known = naming.part(@uncounted.pop(image), @source.role)
+    number = naming.renumber(image, known, @source.role, @entry.role) else continue
+    @joined += search.start(image, query.with_part(@entry.role, number)).remaining
   }
 
-  if sampled == 0 { 0 } else { count + count * tried.ceil_div(sampled) }
+  none
 }
 
 // Returns one of the patterns that are still to come at a turn.
-pub fn Planner.pick(self, image: Image, asked: Question, so_far: Draft, turn: Size) -> Size {
+pub fn Planner.pick(edit self, image: Image, asked: Question, so_far: Draft, turn: Size) -> Size {
   waiting = so_far.order[turn..]
   if waiting.size == 1 { return waiting[0] }
+  @picks += 1
   var best = Move { effect: :multiplies, cost: Int.max_value(), pattern: waiting[0] }
   for pattern in waiting {
-    goal = asked.goals[pattern]
-    is_linked = goal.unknowns.any(part => part is some(unknown) and so_far.bound_at(unknown) < turn)
-    count = if is_linked {
+    count = if is_linked(asked, so_far, turn, pattern) {
       search.start(image, so_far.query(image, asked, pattern, turn)).remaining
     } else {
-      goal.count
+      asked.goals[pattern].count
     }
 
     // This one ends the search here, or at least doesn't branch.
     if count <= 1 { return pattern }
-    move = @move_for(asked, so_far, turn, pattern, is_linked, count)
-    if (Int(move.effect), move.cost) < (Int(best.effect), best.cost) { best = move }
+    move = @move_for(asked, so_far, turn, pattern, count)
+    if (Int(move.effect), move.cost) < (Int(best.effect), best.cost) { best = copy move }
+  }
+
+  if best.effect is :leads_on and not @shortcuts.is_empty() {
+    for pattern in waiting {
+      @try_shortcuts(image, asked, so_far, turn, pattern, edit best)
+    }
   }
 
   best.pattern
 }
 
-// If there's a cheaper way to one of a pattern's free unknowns, that goes first, as the rarer side
-// of a join does. This pattern is then left with less to find.
+// Whether a pattern has an unknown that's bound.
+inline fn is_linked(asked: Question, so_far: Draft, turn: Size, pattern: Size) -> Bool {
+  asked.goals[pattern].unknowns.any(part => part is some(known) and so_far.bound_at(known) < turn)
+}
+
+// If one of a pattern's free unknowns is in a rarer pattern, that goes first, as the rarer side of
+// a join does. This pattern is then left with less to find.
 inline fn Planner.move_for(
   self,
   asked: Question,
   so_far: Draft,
   turn: Size,
   pattern: Size,
-  is_linked: Bool,
   count: Size,
 ) -> Move {
   var move = Move { effect: :multiplies, cost: count, pattern }
@@ -162,14 +184,34 @@ inline fn Planner.move_for(
     unknown = part else continue
     if so_far.bound_at(unknown) < turn { continue }
     rarest = @rarest.get(unknown) else continue
-    move.effect = if is_linked { :leads_on } else { :starts_afresh }
+    move.effect = if is_linked(asked, so_far, turn, pattern) { :leads_on } else { :starts_afresh }
     cost = asked.goals[rarest.pattern].count
     if cost < move.cost { move = Move { ..move, cost, pattern: rarest.pattern } }
-    shortcut = @shortcuts.get(unknown) else continue
-    if shortcut.cost < move.cost and so_far.turns[shortcut.start] >= turn {
-      move = Move { ..move, cost: shortcut.cost, pattern: shortcut.start }
-    }
   }
 
   move
+}
+
+// A shortcut to one of a linked pattern's free unknowns goes first too, if it beats the best move.
+fn Planner.try_shortcuts(
+  edit self,
+  image: Image,
+  asked: Question,
+  so_far: Draft,
+  turn: Size,
+  pattern: Size,
+  edit best: Move,
+) {
+  if not is_linked(asked, so_far, turn, pattern) { return }
+  patience = sample_size + @picks
+  for part in asked.goals[pattern].unknowns {
+    unknown = part else continue
+    if so_far.bound_at(unknown) < turn { continue }
+    edit shortcuts = @shortcuts.get(unknown) else continue
+    for edit shortcut in shortcuts {
+      if so_far.turns[shortcut.source.pattern] < turn { continue }
+      best.cost = shortcut.cost_under(image, asked, best.cost, patience) else continue
+      best.pattern = shortcut.source.pattern
+    }
+  }
 }
