@@ -92,6 +92,19 @@ test "choosing gives each different row once, with its names in the order chosen
     == ["has", "is a", "is part of", "lies in"]
 }
 
+test "a row that's reached along several paths comes once" {
+  bytes =
+    image_of(["ab", "ac", "bd", "cd", "db", "de"].map(ends => (ends[..1], "knows", ends[1..])))
+  store = factstore.open(bytes)
+  patterns = patterns_in("a, knows, $x; $x, knows, $y; $y, knows, $z")
+  expect store.ask(patterns).count() == 4
+  expect lines_of(store.choose(patterns, ["z"])) == ["b", "e"]
+
+  var rows = store.choose(patterns, ["x", "z"])
+  expect lines_of(rows) == ["b, b", "b, e", "c, b", "c, e"]
+  expect rows.next() is not none and rows.count() == 3
+}
+
 test "a question with no patterns is refused, and so is choosing an unknown that it lacks" {
   bytes = image_of(towns)
   store = factstore.open(bytes)

@@ -54,8 +54,19 @@ pub fn count_answers(store: Store, patterns: [Clause], limits: tasks.Limits) -> 
 
 pub fn check_rows(store: Store, text: Str, chosen: [Str], expected: Int, limits: tasks.Limits) {
   for patterns in orders_of(text) {
-    listed = tasks.isolated(limits, () => store.choose(patterns, chosen).list().size)
-    counted = tasks.isolated(limits, () => store.choose(patterns, chosen).count())
-    check(listed == expected and counted == expected, text)
+    check(sorted_rows(store, patterns, chosen, limits).size == expected, text)
   }
+}
+
+// Returns a line for each row that a choice lists, which have to be as many as its count.
+pub fn sorted_rows(
+  store: Store,
+  patterns: [Clause],
+  chosen: [Str],
+  limits: tasks.Limits,
+) -> List<Text> {
+  rows = tasks.isolated(limits, () => store.choose(patterns, chosen).map(row => row.join(", ")))
+  counted = tasks.isolated(limits, () => store.choose(patterns, chosen).count())
+  check(counted == rows.size, "a choice's count")
+  rows.sorted()
 }

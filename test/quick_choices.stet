@@ -1,0 +1,59 @@
+// Choosing has to be quick and small, however many answers there are behind its rows.
+import factstore { Builder, Clause }
+import random
+import tasks
+import ./support/asking { check, orders_of, patterns_in, sorted_rows }
+
+const quick = tasks.Limits { cpu: :total(1s), memory: 8 << 20 }
+
+fn main() {
+  check_far_end()
+  check_alike_unknowns()
+}
+
+// Returns some patterns as they're written, backward, and in eight other orders.
+fn some_orders_of(text: Str) -> List<List<Clause>> {
+  var patterns = patterns_in(text), rng = random.new(1)
+  var orders: List<List<Clause>> = [patterns, patterns.reversed()]
+  for _ in 0..8 {
+    rng.shuffle(edit patterns)
+    orders.push(patterns)
+  }
+
+  orders
+}
+
+fn numbered(kind: Str, count: Size) -> List<Text> {
+  List.filled_by(count, i => "{kind} {i}").sorted()
+}
+
+// There are 4,096,000,000 answers.
+fn check_far_end() {
+  var builder = Builder.new()
+  for i in 0..1000 {
+    for k in 0..40 {
+      builder.add("person {i}", "knows", "person {(40 * i + k) % 1000}")
+    }
+  }
+
+  image = builder.finish()
+  store = factstore.open(image)
+  near = "person 0, knows, $a; $a, knows, $b; $b, knows, $c"
+  for patterns in some_orders_of("{near}; $c, knows, $d; $d, knows, $e; $e, knows, $f") {
+    rows = sorted_rows(store, patterns, ["f"], tasks.Limits { ..quick, memory: 2 << 20 })
+    check(rows == numbered("person", 1000), "the people who are six steps away")
+  }
+}
+
+fn check_alike_unknowns() {
+  var builder = Builder.new()
+  for i in 0..30_000 { builder.add("town {i}", "is a", "port") }
+  image = builder.finish()
+  store = factstore.open(image)
+  for patterns in orders_of("$t, is a, $k; $o, is a, $k") {
+    for label in ["t", "o"] {
+      check(sorted_rows(store, patterns, [label], quick) == numbered("town", 30_000), "the ports")
+      check(store.choose(patterns, [label]).starts_from() == 0, "where the ports start")
+    }
+  }
+}
