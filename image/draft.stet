@@ -11,7 +11,7 @@ import ./layers { Triple }
 import ./naming { Query, Role }
 import ./proofs/names { Names, names_of }
 import ./proofs/turns { Turn, all_agree, follows, may_come }
-import ./question { Question, Spot, Unknown, is_blank, matches }
+import ./question { Binding, Question, Spot, Unknown, is_blank, matches }
 import ./search
 import ./triples
 
@@ -168,4 +168,21 @@ pub fn Draft.needed_turns(self, asked: Question, turn: Size, chosen: [Unknown]) 
 // It's 0 for an unknown that's still free at the turn.
 inline fn Draft.turns_to_bind(self, unknown: Unknown, turn: Size) -> Size {
   if @bound_at(unknown) < turn { @bound_at(unknown) + 1 } else { 0 }
+}
+
+// Returns the names that were bound before a turn, and are chosen or in a pattern that's to come.
+pub fn Draft.needed_names(self, asked: Question, turn: Size, chosen: [Unknown]) -> List<Binding> {
+  var needed = List<Binding>()
+  for unknown in chosen { @add_if_bound(edit needed, unknown, turn) }
+  for pattern, goal in asked.goals {
+    if @turns[pattern] < turn { continue }
+    for part in goal.unknowns { @add_if_bound(edit needed, part else continue, turn) }
+  }
+
+  needed
+}
+
+inline fn Draft.add_if_bound(self, edit bound: List<Binding>, unknown: Unknown, turn: Size) {
+  spot = @binder(unknown)
+  if @bound_at(unknown) < turn { bound.push(Binding { spot, number: @number_at(spot) }) }
 }

@@ -97,6 +97,9 @@ pub data Spot { pattern: Size, role: Role }
 // An unknown is known by a spot that has its label.
 pub type Unknown = Spot
 
+// A name at a spot, by the number that it has in the spot's role.
+pub data Binding { spot: Spot, number: u32 }
+
 // A pattern as numbers. Its query and its count take the unknowns as blanks.
 pub data Goal { query: Query?, count: Size, unknowns: [Unknown?; 3] }
 
@@ -211,6 +214,9 @@ pub fn Question.unknowns(self, chosen: [Str]) -> List<Unknown> fails BadQuestion
 
   found
 }
+
+// Returns how many facts fit its patterns. One that fits several is counted for each.
+pub fn Question.fitting_facts(self) -> Int { @goals.sum(goal => goal.count) }
 
 // Returns the pattern with the fewest matches, or the earliest of those.
 pub fn Question.rarest(self) -> Size {

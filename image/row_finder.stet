@@ -3,6 +3,7 @@
 part proofs/row_finder
 
 import ./image { Image }
+import ./memo { Memo }
 import ./naming
 import ./proofs/lists
 import ./proofs/names { Names, are_named }
@@ -14,6 +15,7 @@ pub type RowFinder {
   chosen: List<Unknown>,
   // The rows so far. An unknown is always read at the same spot, where a name has just one number.
   seen: Set<List<u32>>,
+  known: Memo,
 }
 
 // Whether a valid finder has yet to give a row.
@@ -53,7 +55,7 @@ pub fn RowFinder.new(image: Image, asked: Question, take chosen: List<Unknown>) 
     }
   }
 
-  RowFinder { walk: Walk.new(image, asked), chosen, seen: Set() }
+  RowFinder { walk: Walk.new(image, asked), chosen, seen: Set(), known: Memo.new(asked) }
 }
 
 // Moves on to the next answer that has a new row. Returns false if there are no more.
@@ -84,9 +86,11 @@ pub fn RowFinder.advance(edit self, image: Image, asked: Question) -> Bool {
       }
     }
 
+    turn_count = @walk.turn_count()
     is_new = @walk.step(image, asked) and @note_row()
     prove if is_valid { @is_valid(image, asked) }
-    @walk.skip_repeats(asked, @chosen)
+    if @walk.turn_count() > turn_count { @walk.skip_if_spent(asked, @chosen, edit @known) }
+    @walk.skip_repeats(asked, @chosen, edit @known)
     prove if is_valid { @walk.is_valid(image, asked) }
     if is_new { return true }
   }

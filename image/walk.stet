@@ -5,6 +5,7 @@ part proofs/walk
 
 import ./draft { Draft }
 import ./image { Image }
+import ./memo { Memo }
 import ./naming { Query }
 import ./planner { Planner }
 import ./proofs/lists
@@ -20,6 +21,7 @@ pub type Walk {
   // How many of the first turns have facts that were in the last answer.
   fruitful: Size,
   plan: Planner,
+  pub readonly steps: Int,
 }
 
 // Whether a valid walk has yet to give an answer.
@@ -104,7 +106,14 @@ pub fn Walk.new(image: Image, asked: Question) -> Walk {
   }
 
   (plan, order) = planner.prepare(image, asked)
-  var walk = Walk { draft: Draft.new(asked.goals.size, order), searches: [], fruitful: 0, plan }
+  var walk = Walk {
+    draft: Draft.new(asked.goals.size, order),
+    searches: [],
+    fruitful: 0,
+    plan,
+    steps: 0,
+  }
+
   prove walk.turns(image) == []
   walk.take_up(image, asked, asked.rarest())
   proof if image.is_sound() and asked.is_valid() { turns.starting(image, asked, walk.turns(image)) }
@@ -112,6 +121,7 @@ pub fn Walk.new(image: Image, asked: Question) -> Walk {
 }
 
 pub fn Walk.starts_from(self) -> Size { @draft.order[0] }
+pub inline fn Walk.turn_count(self) -> Size { @searches.size }
 pub inline fn Walk.is_finished(self) -> Bool { @searches.is_empty() }
 
 // Moves on to the next answer, which is then the draft's facts. Returns false if there are no more.
@@ -171,6 +181,7 @@ pub fn Walk.step(edit self, image: Image, asked: Question) -> Bool {
   claim if is_valid and not result { @has_same_answers(image, asked, old self) }
   claim @work_left() < (old self).work_left()
 
+  @steps += 1
   turn = @searches.size - 1
   if @searches[turn].remaining == 0 {
     // If the facts so far led to no answer, only a change that the later patterns see can help.
@@ -229,14 +240,32 @@ inline fn Walk.try_next(edit self, image: Image, asked: Question) -> Bool {
   asked.is_consistent(image, @draft.order[turn], fact)
 }
 
+// Passes over a turn that has just begun, if the memo says that it can give no new row. Only a turn
+// that branches is worth the lookup.
+pub fn Walk.skip_if_spent(edit self, asked: Question, chosen: [Unknown], edit known: Memo) {
+  turn = @searches.size - 1
+  branches = @searches[turn].remaining > 1
+  is_spent =
+    branches and not known.is_empty() and known.has(@draft.needed_names(asked, turn, chosen))
+  known.begin(turn, if branches and not is_spent { @steps } else { none })
+  if is_spent {
+    @go_back(turn)
+    @fruitful = turn
+  }
+}
+
 // Once the facts so far have given all their answers, passes over other facts that could only give
-// the chosen unknowns the same names again.
-pub fn Walk.skip_repeats(edit self, asked: Question, chosen: [Unknown]) {
+// the chosen unknowns the same names again. It tells the memo of the turns that it leaves.
+pub fn Walk.skip_repeats(edit self, asked: Question, chosen: [Unknown], edit known: Memo) {
   claim every image: Image { @has_kept_rows(image, asked, chosen, old self) }
   claim identical(@draft, old @draft) and @work_left() <= (old self).work_left()
 
   if @fruitful != @searches.size { return }
   kept = @draft.needed_turns(asked, @fruitful, chosen)
+  for turn in kept..@fruitful + 1 {
+    if known.wants(turn, @steps) { known.add(@draft.needed_names(asked, turn, chosen)) }
+  }
+
   @go_back(kept)
   prove every image: Image { @has_kept_rows(image, asked, chosen, old self) } by {
     if (old self).is_valid(image, asked) and asked.has_unknowns(chosen) {

@@ -228,6 +228,22 @@ test "no answer or row is lost by going back several patterns at once" {
   }
 }
 
+// These come to the same names by many ways, and some fill the room that there is to remember them.
+test "no row is lost by turning back at names that have been had" {
+  var rng = random.new(each(0..6))
+  rows: List<Row> = List.filled_by(40, i => ("{rng.below(9)}", "r{i % 2}", "{rng.below(9)}"))
+  bytes = image_of(rows)
+  store = factstore.open(bytes)
+  for question in [
+    "$a, r0, $b; $b, _, $c; $c, r1, $d; $d, r0, $e",
+    "$a, $r, $b; $b, r0, $c; $c, $r, $d; $e, r1, $d; $e, r0, $a",
+  ] {
+    for chosen in ["e", "a e", "b d", "a b e"] {
+      check_choice(store, rows, patterns_in(question), chosen.words().list())
+    }
+  }
+}
+
 test "questions over long lists agree with the plain version" {
   rows = skewed_rows(3, 400)
   bytes = image_of(rows)

@@ -87,6 +87,15 @@ pub spec fn name_at(facts: [Names], spot: Spot) -> [u8] {
   if spot.pattern < facts.size { facts[spot.pattern].part(spot.role) } else { [] }
 }
 
+// Whether a combination has some names, each at its spot.
+pub spec fn has_names(image: Image, facts: [Names], bound: [Binding]) -> Bool {
+  opaque
+
+  every each in bound {
+    name_at(facts, each.spot) == naming.spelling(image, each.spot.role, each.number)
+  }
+}
+
 pub spec fn Goal.is_for(self, image: Image, pattern: Clause) -> Bool {
   @count == match_count(image, pattern)
     and (every role: Role { term(pattern, role) is :name(_) or is_blank(@query, role) })

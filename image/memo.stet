@@ -1,0 +1,57 @@
+// What a choice has been through. The rows beyond a turn depend only on the names that are chosen
+// or that later patterns have. So once it has had those rows, it can turn back whenever it comes to
+// the same names by another way.
+
+import ./image { Image }
+import ./proofs/names { Names }
+import ./question { Binding, Question, has_names }
+
+pub type Memo {
+  // The lists of names that can give no new row.
+  spent: Set<List<Binding>>,
+  // How many names those have in all, and may have.
+  held: Int,
+  room: Int,
+  // The step at which each turn began, unless its names aren't to be kept.
+  begun: List<Int?>,
+}
+
+// A turn that took fewer steps is as quick to take again.
+const least_steps = 16
+
+// Whether an answer has one of the lists of names.
+pub spec fn Memo.covers(self, image: Image, facts: [Names]) -> Bool {
+  any names in @spent { has_names(image, facts, names) }
+}
+
+pub fn Memo.new(asked: Question) -> Memo {
+  claim every image: Image {
+    every facts: [Names] { not result.covers(image, facts) }
+  }
+
+  Memo {
+    spent: Set(),
+    held: 0,
+    room: asked.fitting_facts(),
+    begun: List.filled(asked.goals.size + 1, none),
+  }
+}
+
+pub inline fn Memo.is_empty(self) -> Bool { @spent.is_empty() }
+pub inline fn Memo.has(self, names: [Binding]) -> Bool { @spent.has(names) }
+pub inline fn Memo.begin(edit self, turn: Size, step: Int?) { @begun[turn] = step }
+
+pub inline fn Memo.wants(self, turn: Size, step: Int) -> Bool {
+  @begun[turn] is some(begun) and step - begun >= least_steps
+}
+
+// When it's full it starts again, since the latest names are the likeliest to come back.
+pub fn Memo.add(edit self, take names: List<Binding>) {
+  if @held + names.size > @room {
+    @spent.clear()
+    @held = 0
+  }
+
+  size = names.size
+  if @spent.put(names) { @held += size }
+}
