@@ -7,6 +7,8 @@ import ./support/asking { check, orders_of, patterns_in, sorted_rows }
 const quick = tasks.Limits { cpu: :total(1s), memory: 8 << 20 }
 
 fn main() {
+  for title_count in [2, 1, 3, 4, 5] { check_titles(title_count) }
+  check_one_prizewinner()
   check_far_end()
   check_alike_unknowns()
 }
@@ -25,6 +27,45 @@ fn some_orders_of(text: Str) -> List<List<Clause>> {
 
 fn numbered(kind: Str, count: Size) -> List<Text> {
   List.filled_by(count, i => "{kind} {i}").sorted()
+}
+
+fn films(title_count: Int, prizewinner_count: Int) -> List<u8> {
+  var builder = Builder.new()
+  for i in 0..5000 {
+    builder.add("film {i}", "is a", "film")
+    for k in 0..title_count { builder.add("film {i}", "is titled", "title {i} {k}") }
+    for k in 0..30 {
+      builder.add("film {i}", "stars", "actor {(i + k) % 5000}")
+      builder.add("film {i}", "employs", "worker {(i + k) % 5000}")
+      builder.add("film {i}", "was shown at", "cinema {(i + k) % 5000}")
+    }
+
+    for k in 0..3 {
+      if i < prizewinner_count { builder.add("actor {i}", "won", "prize {k}") }
+      builder.add("worker {i}", "holds", "diploma {k}")
+      builder.add("cinema {i}", "has", "screen {k}")
+    }
+  }
+
+  builder.finish()
+}
+
+// Chooses the titles of the films that meet three conditions.
+fn check_films(image: [u8], expected: [Text]) {
+  store = factstore.open(image)
+  conditions = "$f, stars, $a; $a, won, _; $f, employs, $w; $w, holds, _; $f, was shown at, $c"
+  for patterns in some_orders_of("$f, is a, film; $f, is titled, $t; {conditions}; $c, has, _") {
+    check(sorted_rows(store, patterns, ["t"], quick) == expected.sorted(), "the films' titles")
+  }
+}
+
+fn check_titles(title_count: Int) {
+  titles = List.filled_by(5000 * title_count, i => "title {i / title_count} {i % title_count}")
+  check_films(films(title_count, 5000), titles)
+}
+
+fn check_one_prizewinner() {
+  check_films(films(2, 1), List.filled_by(60, i => "title {(4971 + i / 2) % 5000} {i % 2}"))
 }
 
 // There are 4,096,000,000 answers.
