@@ -10,6 +10,7 @@ data Link { from: Size, to: Size, facts: List<(Int, Int)> }
 
 fn main() {
   for seed in 0..30 { check_path(seed) }
+  for seed in 0..60 { check_tree(seed) }
 }
 
 // The path starts from one name, and may go through busy names and quiet ones.
@@ -24,6 +25,27 @@ fn check_path(seed: Int) {
   }
 
   check_choice(links, links.size, "path {seed}", edit rng)
+}
+
+// Each unknown hangs from an earlier one, and any may be chosen, so the others make conditions of
+// any depth. In some patterns, most names lead nowhere.
+fn check_tree(seed: Int) {
+  var rng = random.new(seed), links = List<Link>()
+  name_counts = List.filled_by(4 + rng.below(9), _ => draw_name_count(edit rng))
+  for to in 1..name_counts.size {
+    from = if rng.below(2) == 0 { to - 1 } else { rng.below(to) }
+    share = [1, 1, 1, 2, 50][rng.below(5)]
+    facts = draw_facts(name_counts[from].ceil_div(share), name_counts[to], edit rng)
+    links.push(Link { from, to, facts })
+  }
+
+  // A condition that nothing meets, but only at its last step.
+  if rng.below(5) == 0 {
+    facts = List.filled_by(30_000, i => (-1, i))
+    links.push(Link { from: links.size, to: links.size + 1, facts })
+  }
+
+  check_choice(links, rng.below(name_counts.size), "tree {seed}", edit rng)
 }
 
 fn draw_name_count(edit rng: Rng) -> Int { [1, 10, 300, 1000, 1000, 5000][rng.below(6)] }
