@@ -15,6 +15,8 @@ pub type Planner {
   shortcuts: Map<Unknown, List<Shortcut>>,
   // How often it has had a choice of patterns, which measures the work so far.
   picks: Int,
+  // The unknowns whose names are wanted, or none if every answer is.
+  chosen: Set<Unknown>?,
 }
 
 // A way from the pattern at `source` into the one at `entry`, which has the same unknown there.
@@ -26,17 +28,20 @@ const sample_size = 16
 
 // What taking up a pattern would do, best first.
 type Effect =
+  // It binds nothing that's chosen or that another pattern needs, so just one match is tried.
+  | only_tests
   // It goes on from an unknown that's bound, and binds one that other patterns are waiting for.
   | leads_on
   // It binds such an unknown too, but all of its matches would be tried again for each fact so far.
   | starts_afresh
-  // It binds nothing that another pattern needs, so it can only multiply the work that's left.
+  // It binds nothing that another pattern needs, but each match counts. So it can only multiply the
+  // work that's left.
   | multiplies
 
 data Move { effect: Effect, cost: Int, pattern: Size }
 
 // Returns a planner, and the order that the patterns are to wait in.
-pub fn prepare(image: Image, asked: Question) -> (Planner, List<Size>) {
+pub fn prepare(image: Image, asked: Question, chosen: [Unknown]?) -> (Planner, List<Size>) {
   patterns = by_rarity(asked)
   var spots = Map<Unknown, List<Spot>>()
   for pattern in patterns {
@@ -46,7 +51,13 @@ pub fn prepare(image: Image, asked: Question) -> (Planner, List<Size>) {
     }
   }
 
-  var plan = Planner { rarest: Map(), shortcuts: Map(), picks: 0 }
+  var plan = Planner {
+    rarest: Map(),
+    shortcuts: Map(),
+    picks: 0,
+    chosen: chosen.map(all => Set.of(all)),
+  }
+
   for unknown, shared in spots {
     if shared.size > 1 { plan.rarest[unknown] = shared[0] }
   }
@@ -164,6 +175,8 @@ pub fn Planner.pick(edit self, image: Image, asked: Question, so_far: Draft, tur
   best.pattern
 }
 
+inline fn Planner.is_chosen(self, unknown: Unknown) -> Bool { @chosen?.has(unknown) else false }
+
 // Whether a pattern has an unknown that's bound.
 inline fn is_linked(asked: Question, so_far: Draft, turn: Size, pattern: Size) -> Bool {
   asked.goals[pattern].unknowns.any(part => part is some(known) and so_far.bound_at(known) < turn)
@@ -179,10 +192,16 @@ inline fn Planner.move_for(
   pattern: Size,
   count: Size,
 ) -> Move {
-  var move = Move { effect: :multiplies, cost: count, pattern }
+  var move = Move {
+    effect: if @chosen is none { :multiplies } else { :only_tests },
+    cost: count,
+    pattern,
+  }
+
   for part in asked.goals[pattern].unknowns {
     unknown = part else continue
     if so_far.bound_at(unknown) < turn { continue }
+    if move.effect is :only_tests and @is_chosen(unknown) { move.effect = :multiplies }
     rarest = @rarest.get(unknown) else continue
     move.effect = if is_linked(asked, so_far, turn, pattern) { :leads_on } else { :starts_afresh }
     cost = asked.goals[rarest.pattern].count

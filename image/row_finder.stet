@@ -55,7 +55,7 @@ pub fn RowFinder.new(image: Image, asked: Question, take chosen: List<Unknown>) 
     }
   }
 
-  RowFinder { walk: Walk.new(image, asked), chosen, seen: Set(), known: Memo.new(asked) }
+  RowFinder { walk: Walk.new(image, asked, chosen), chosen, seen: Set(), known: Memo.new(asked) }
 }
 
 // Moves on to the next answer that has a new row. Returns false if there are no more.

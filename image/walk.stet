@@ -97,7 +97,8 @@ pub spec fn Walk.is_valid(self, image: Image, asked: Question) -> Bool {
 // An upper limit on the steps that are left, whatever the image holds.
 pub spec fn Walk.work_left(self) -> Int { work(@searches, @draft.order.size) }
 
-pub fn Walk.new(image: Image, asked: Question) -> Walk {
+// `chosen` is for a walk that will skip repeats. It only decides the order of the patterns.
+pub fn Walk.new(image: Image, asked: Question, chosen: [Unknown]? = none) -> Walk {
   claim result.starts_from() == asked.rarest()
   claim if image.is_sound() and asked.is_valid() {
     result.is_valid(image, asked) and every facts: [Names] {
@@ -105,7 +106,7 @@ pub fn Walk.new(image: Image, asked: Question) -> Walk {
     }
   }
 
-  (plan, order) = planner.prepare(image, asked)
+  (plan, order) = planner.prepare(image, asked, chosen)
   var walk = Walk {
     draft: Draft.new(asked.goals.size, order),
     searches: [],
