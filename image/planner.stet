@@ -2,6 +2,7 @@
 // real counts, so a busy name and a quiet one may lead to different orders. It only decides how
 // quick a question is, since any order gives the same answers.
 
+import graph { UnionFind }
 import ./draft { Draft }
 import ./image { Image }
 import ./naming { Role }
@@ -17,6 +18,7 @@ pub type Planner {
   picks: Int,
   // The unknowns whose names are wanted, or none if every answer is.
   chosen: Set<Unknown>?,
+  goes_by_groups: Bool = false,
 }
 
 // A way from the pattern at `source` into the one at `entry`, which has the same unknown there.
@@ -28,6 +30,8 @@ const sample_size = 16
 
 // What taking up a pattern would do, best first.
 type Effect =
+  // It has one match at most, so it ends the search here, or at least doesn't branch.
+  | narrows
   // It binds nothing that's chosen or that another pattern needs, so just one match is tried.
   | only_tests
   // It goes on from an unknown that's bound, and binds one that other patterns are waiting for.
@@ -39,6 +43,11 @@ type Effect =
   | multiplies
 
 data Move { effect: Effect, cost: Int, pattern: Size }
+
+// `turns_back` is how long ago the latest of a group's unknowns was bound.
+data Rank { has_chosen: Bool, turns_back: Int }
+
+Rank is Ordered
 
 // Returns a planner, and the order that the patterns are to wait in.
 pub fn prepare(image: Image, asked: Question, chosen: [Unknown]?) -> (Planner, List<Size>) {
@@ -152,27 +161,77 @@ pub fn Planner.pick(edit self, image: Image, asked: Question, so_far: Draft, tur
   waiting = so_far.order[turn..]
   if waiting.size == 1 { return waiting[0] }
   @picks += 1
-  var best = Move { effect: :multiplies, cost: Int.max_value(), pattern: waiting[0] }
-  for pattern in waiting {
+  best = @best_move(image, asked, so_far, turn, waiting)
+  if not @goes_by_groups or best.effect is :narrows { return best.pattern }
+  first = @first_groups(asked, so_far, turn)
+  if first.has(best.pattern) { return best.pattern }
+  @best_move(image, asked, so_far, turn, first).pattern
+}
+
+inline fn Planner.best_move(
+  edit self,
+  image: Image,
+  asked: Question,
+  so_far: Draft,
+  turn: Size,
+  patterns: [Size],
+) -> Move {
+  var best = Move { effect: :multiplies, cost: Int.max_value(), pattern: patterns[0] }
+  for pattern in patterns {
     count = if is_linked(asked, so_far, turn, pattern) {
       search.start(image, so_far.query(image, asked, pattern, turn)).remaining
     } else {
       asked.goals[pattern].count
     }
 
-    // This one ends the search here, or at least doesn't branch.
-    if count <= 1 { return pattern }
+    if count <= 1 { return Move { effect: :narrows, cost: count, pattern } }
     move = @move_for(asked, so_far, turn, pattern, count)
     if (Int(move.effect), move.cost) < (Int(best.effect), best.cost) { best = copy move }
   }
 
   if best.effect is :leads_on and not @shortcuts.is_empty() {
-    for pattern in waiting {
+    for pattern in patterns {
       @try_shortcuts(image, asked, so_far, turn, pattern, edit best)
     }
   }
 
-  best.pattern
+  best
+}
+
+// From now on, it finishes one group of patterns before it starts another. Going back and forth
+// finds a dead end sooner, but leaves more names needed, so that less can be passed over.
+pub fn Planner.go_by_groups(edit self) { @goes_by_groups = true }
+
+// The waiting patterns fall into groups that share no free unknown. Returns those of the groups
+// that go first: the ones with nothing chosen, since they're only met once, and then the latest
+// reached.
+fn Planner.first_groups(self, asked: Question, so_far: Draft, turn: Size) -> List<Size> {
+  waiting = so_far.order[turn..]
+  var groups = UnionFind.new()
+  for pattern in waiting {
+    for part in asked.goals[pattern].unknowns {
+      if part is some(unknown) and so_far.bound_at(unknown) >= turn {
+        _ = groups.union(pattern, unknown.pattern)
+      }
+    }
+  }
+
+  var ranks = List.filled(asked.goals.size, Rank { has_chosen: false, turns_back: turn + 1 })
+  for pattern in waiting {
+    edit rank = ranks[groups.find(pattern)]
+    for part in asked.goals[pattern].unknowns {
+      unknown = part else continue
+      if so_far.bound_at(unknown) < turn {
+        rank.turns_back = min(rank.turns_back, turn - so_far.bound_at(unknown))
+      } else if @is_chosen(unknown) {
+        rank.has_chosen = true
+      }
+    }
+  }
+
+  ranked = waiting.map(pattern => (ranks[groups.find(pattern)], pattern))
+  (first, _) = ranked.min() else panic("a pattern is waiting")
+  ranked.filter_map(((rank, pattern)) => if rank == first { pattern } else { none })
 }
 
 inline fn Planner.is_chosen(self, unknown: Unknown) -> Bool { @chosen?.has(unknown) else false }

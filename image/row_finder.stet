@@ -16,6 +16,8 @@ pub type RowFinder {
   // The rows so far. An unknown is always read at the same spot, where a name has just one number.
   seen: Set<List<u32>>,
   known: Memo,
+  // How many facts fit the patterns, until the walk has been told to take care.
+  patience: Int?,
 }
 
 // Whether a valid finder has yet to give a row.
@@ -55,7 +57,13 @@ pub fn RowFinder.new(image: Image, asked: Question, take chosen: List<Unknown>) 
     }
   }
 
-  RowFinder { walk: Walk.new(image, asked, chosen), chosen, seen: Set(), known: Memo.new(asked) }
+  RowFinder {
+    walk: Walk.new(image, asked, chosen),
+    chosen,
+    seen: Set(),
+    known: Memo.new(asked),
+    patience: asked.fitting_facts(),
+  }
 }
 
 // Moves on to the next answer that has a new row. Returns false if there are no more.
@@ -86,6 +94,11 @@ pub fn RowFinder.advance(edit self, image: Image, asked: Question) -> Bool {
       }
     }
 
+    if @is_going_round(asked) {
+      @patience = none
+      @walk.take_care()
+    }
+
     turn_count = @walk.turn_count()
     is_new = @walk.step(image, asked) and @note_row()
     prove if is_valid { @is_valid(image, asked) }
@@ -100,6 +113,12 @@ pub fn RowFinder.advance(edit self, image: Image, asked: Question) -> Bool {
   }
 
   false
+}
+
+// Whether the walk has just outdone the steps that it takes to try each fact that fits once, and to
+// find each of the rows so far. It goes forward and back for each.
+inline fn RowFinder.is_going_round(self, asked: Question) -> Bool {
+  @patience is some(facts) and @walk.steps > 2 * (facts + @seen.size * asked.goals.size)
 }
 
 // Remembers the row of the walk's answer. Returns false if it was seen before.

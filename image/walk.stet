@@ -241,6 +241,9 @@ inline fn Walk.try_next(edit self, image: Image, asked: Question) -> Bool {
   asked.is_consistent(image, @draft.order[turn], fact)
 }
 
+// Changes to a way of walking that costs more at first, but that repeats less.
+pub fn Walk.take_care(edit self) { @plan.go_by_groups() }
+
 // Passes over a turn that has just begun, if the memo says that it can give no new row. Only a turn
 // that branches is worth the lookup.
 pub fn Walk.skip_if_spent(edit self, asked: Question, chosen: [Unknown], edit known: Memo) {

@@ -9,6 +9,7 @@ const quick = tasks.Limits { cpu: :total(1s), memory: 8 << 20 }
 fn main() {
   for title_count in [2, 1, 3, 4, 5] { check_titles(title_count) }
   check_one_prizewinner()
+  check_long_conditions()
   check_far_end()
   check_alike_unknowns()
 }
@@ -66,6 +67,28 @@ fn check_titles(title_count: Int) {
 
 fn check_one_prizewinner() {
   check_films(films(2, 1), List.filled_by(60, i => "title {(4971 + i / 2) % 5000} {i % 2}"))
+}
+
+// Each step of a condition has more matches than the first step of the next, and the last step to
+// what's chosen has the most. So the cheapest pattern is always in another group.
+fn check_long_conditions() {
+  var builder = Builder.new()
+  for i in 0..500 {
+    builder.add("film {i}", "is a", "film")
+    for k in 0..20 { builder.add("film {i}", "has", "part {(i + k) % 500}") }
+    for k in 0..30 { builder.add("part {i}", "uses", "tool {(i + k) % 500}") }
+    for k in 0..40 {
+      builder.add("tool {i}", "is sold in", "town {(i + k) % 500}")
+    }
+  }
+
+  image = builder.finish()
+  store = factstore.open(image)
+  chains = List.filled_by(4, i => "$f, has, $p{i}; $p{i}, uses, $t{i}; $t{i}, is sold in, $n{i}")
+  for patterns in some_orders_of("$f, is a, film; {chains.join("; ")}") {
+    check(sorted_rows(store, patterns, ["f", "p0"], quick).size == 10_000, "the films' parts")
+    check(sorted_rows(store, patterns, ["n0"], quick) == numbered("town", 500), "the films' towns")
+  }
 }
 
 // There are 4,096,000,000 answers.
