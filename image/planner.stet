@@ -10,6 +10,8 @@ import ./question { Question, Spot, Unknown }
 import ./search { Search }
 
 pub type Planner {
+  // The order that the patterns are to wait in.
+  pub readonly order: List<Size>,
   // For each unknown that's at several spots, the one whose pattern has the fewest matches.
   rarest: Map<Unknown, Spot>,
   // For some of those unknowns, ways to reach them from two patterns away that may be cheaper.
@@ -49,8 +51,7 @@ data Rank { has_chosen: Bool, turns_back: Int }
 
 Rank is Ordered
 
-// Returns a planner, and the order that the patterns are to wait in.
-pub fn prepare(image: Image, asked: Question, chosen: [Unknown]?) -> (Planner, List<Size>) {
+pub fn prepare(image: Image, asked: Question, chosen: [Unknown]?) -> Planner {
   patterns = by_rarity(asked)
   var spots = Map<Unknown, List<Spot>>()
   for pattern in patterns {
@@ -61,6 +62,7 @@ pub fn prepare(image: Image, asked: Question, chosen: [Unknown]?) -> (Planner, L
   }
 
   var plan = Planner {
+    order: [],
     rarest: Map(),
     shortcuts: Map(),
     picks: 0,
@@ -79,7 +81,8 @@ pub fn prepare(image: Image, asked: Question, chosen: [Unknown]?) -> (Planner, L
     }
   }
 
-  (plan, by_distance(asked, [first] + patterns, spots))
+  plan.order = by_distance(asked, [first] + patterns, spots)
+  plan
 }
 
 // Returns the patterns with the fewest matches first. A tie goes by their names, so that it doesn't

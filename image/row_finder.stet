@@ -96,7 +96,7 @@ pub fn RowFinder.advance(edit self, image: Image, asked: Question) -> Bool {
 
     if @is_going_round(asked) {
       @patience = none
-      @walk.take_care()
+      @walk.take_care(image, asked)
     }
 
     turn_count = @walk.turn_count()

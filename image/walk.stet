@@ -13,6 +13,7 @@ import ./proofs/names { Names, all_names_of, are_named }
 import ./proofs/turns { Turn, all_agree, follows }
 import ./question { Question, RowNames, Unknown, row_of }
 import ./search { Search }
+import ./sieve { Sieve }
 
 pub type Walk {
   pub readonly draft: Draft,
@@ -21,6 +22,7 @@ pub type Walk {
   // How many of the first turns have facts that were in the last answer.
   fruitful: Size,
   plan: Planner,
+  sieve: Sieve,
   pub readonly steps: Int,
 }
 
@@ -106,12 +108,13 @@ pub fn Walk.new(image: Image, asked: Question, chosen: [Unknown]? = none) -> Wal
     }
   }
 
-  (plan, order) = planner.prepare(image, asked, chosen)
+  plan = planner.prepare(image, asked, chosen)
   var walk = Walk {
-    draft: Draft.new(asked.goals.size, order),
+    draft: Draft.new(asked.goals.size, plan.order),
     searches: [],
     fruitful: 0,
     plan,
+    sieve: sieve.empty(),
     steps: 0,
   }
 
@@ -196,7 +199,8 @@ pub fn Walk.step(edit self, image: Image, asked: Question) -> Bool {
   spec fruitful = @fruitful
   is_consistent = @try_next(image, asked)
   spec tried = @turns(image)
-  if not is_consistent {
+  pattern = @draft.order[turn]
+  if not (is_consistent and @sieve.passes(image, asked, pattern, @draft.facts[pattern])) {
     proof if is_valid { turns.rejecting(image, asked, before, fruitful, tried) }
     return false
   }
@@ -242,7 +246,10 @@ inline fn Walk.try_next(edit self, image: Image, asked: Question) -> Bool {
 }
 
 // Changes to a way of walking that costs more at first, but that repeats less.
-pub fn Walk.take_care(edit self) { @plan.go_by_groups() }
+pub fn Walk.take_care(edit self, image: Image, asked: Question) {
+  @sieve = Sieve.new(image, asked, @plan.order)
+  @plan.go_by_groups()
+}
 
 // Passes over a turn that has just begun, if the memo says that it can give no new row. Only a turn
 // that branches is worth the lookup.
