@@ -14,6 +14,8 @@ pub type Memo {
   room: Int,
   // The step at which each turn began, unless its names aren't to be kept.
   begun: List<Int?>,
+  // Whether any names have been kept from each turn.
+  is_used: List<Bool>,
 }
 
 // A turn that took fewer steps is as quick to take again.
@@ -34,10 +36,11 @@ pub fn Memo.new(asked: Question) -> Memo {
     held: 0,
     room: asked.fitting_facts(),
     begun: List.filled(asked.goals.size + 1, none),
+    is_used: List.filled(asked.goals.size + 1, false),
   }
 }
 
-pub inline fn Memo.is_empty(self) -> Bool { @spent.is_empty() }
+pub inline fn Memo.has_any_from(self, turn: Size) -> Bool { @is_used[turn] }
 pub inline fn Memo.has(self, names: [Binding]) -> Bool { @spent.has(names) }
 pub inline fn Memo.begin(edit self, turn: Size, step: Int?) { @begun[turn] = step }
 
@@ -46,7 +49,8 @@ pub inline fn Memo.wants(self, turn: Size, step: Int) -> Bool {
 }
 
 // When it's full it starts again, since the latest names are the likeliest to come back.
-pub fn Memo.add(edit self, take names: List<Binding>) {
+pub fn Memo.add(edit self, turn: Size, take names: List<Binding>) {
+  @is_used[turn] = true
   if @held + names.size > @room {
     @spent.clear()
     @held = 0

@@ -257,7 +257,7 @@ pub fn Walk.skip_if_spent(edit self, asked: Question, chosen: [Unknown], edit kn
   turn = @searches.size - 1
   branches = @searches[turn].remaining > 1
   is_spent =
-    branches and not known.is_empty() and known.has(@draft.needed_names(asked, turn, chosen))
+    branches and known.has_any_from(turn) and known.has(@draft.needed_names(asked, turn, chosen))
   known.begin(turn, if branches and not is_spent { @steps } else { none })
   if is_spent {
     @go_back(turn)
@@ -274,7 +274,7 @@ pub fn Walk.skip_repeats(edit self, asked: Question, chosen: [Unknown], edit kno
   if @fruitful != @searches.size { return }
   kept = @draft.needed_turns(asked, @fruitful, chosen)
   for turn in kept..@fruitful + 1 {
-    if known.wants(turn, @steps) { known.add(@draft.needed_names(asked, turn, chosen)) }
+    if known.wants(turn, @steps) { known.add(turn, @draft.needed_names(asked, turn, chosen)) }
   }
 
   @go_back(kept)
