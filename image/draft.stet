@@ -11,7 +11,7 @@ import ./layers { Triple }
 import ./naming { Query, Role }
 import ./proofs/names { Names, names_of }
 import ./proofs/turns { Turn, all_agree, follows, may_come }
-import ./question { Binding, Question, Spot, Unknown, is_blank, matches }
+import ./question { Binding, Question, Spot, Unknown, has_names, is_blank, matches }
 import ./search
 import ./triples
 
@@ -172,17 +172,51 @@ inline fn Draft.turns_to_bind(self, unknown: Unknown, turn: Size) -> Size {
 
 // Returns the names that were bound before a turn, and are chosen or in a pattern that's to come.
 pub fn Draft.needed_names(self, asked: Question, turn: Size, chosen: [Unknown]) -> List<Binding> {
+  claim every image: Image {
+    every facts: [Names] {
+      has_names(image, facts, result) == @has_needed_names(image, asked, turn, chosen, facts)
+    }
+  }
+
   var needed = List<Binding>()
-  for unknown in chosen { @add_if_bound(edit needed, unknown, turn) }
+  for done, unknown in chosen {
+    invariant every image: Image {
+      every facts: [Names] {
+        has_names(image, facts, needed) == @keeps_chosen(image, turn, chosen[..done], facts)
+      }
+    }
+
+    @add_if_bound(edit needed, unknown, turn)
+  }
+
   for pattern, goal in asked.goals {
+    invariant every image: Image {
+      every facts: [Names] {
+        has_names(image, facts, needed)
+          == (@keeps_chosen(image, turn, chosen, facts)
+            and @keeps_patterns(image, asked, turn, pattern, facts))
+      }
+    }
+
     if @turns[pattern] < turn { continue }
-    for part in goal.unknowns { @add_if_bound(edit needed, part else continue, turn) }
+    [subject, relation, object] = goal.unknowns
+    @add_if_bound(edit needed, subject, turn)
+    @add_if_bound(edit needed, relation, turn)
+    @add_if_bound(edit needed, object, turn)
   }
 
   needed
 }
 
-inline fn Draft.add_if_bound(self, edit bound: List<Binding>, unknown: Unknown, turn: Size) {
+inline fn Draft.add_if_bound(self, edit bound: List<Binding>, part: Unknown?, turn: Size) {
+  claim every image: Image {
+    every facts: [Names] {
+      has_names(image, facts, bound)
+        == (has_names(image, facts, old bound) and @keeps_name(image, turn, part, facts))
+    }
+  }
+
+  unknown = part else return
   spot = @binder(unknown)
   if @bound_at(unknown) < turn { bound.push(Binding { spot, number: @number_at(spot) }) }
 }

@@ -23,6 +23,8 @@ const least_steps = 16
 
 // Whether an answer has one of the lists of names.
 pub spec fn Memo.covers(self, image: Image, facts: [Names]) -> Bool {
+  opaque
+
   any names in @spent { has_names(image, facts, names) }
 }
 
@@ -41,8 +43,24 @@ pub fn Memo.new(asked: Question) -> Memo {
 }
 
 pub inline fn Memo.has_any_from(self, turn: Size) -> Bool { @is_used[turn] }
-pub inline fn Memo.has(self, names: [Binding]) -> Bool { @spent.has(names) }
-pub inline fn Memo.begin(edit self, turn: Size, step: Int?) { @begun[turn] = step }
+
+pub inline fn Memo.has(self, names: [Binding]) -> Bool {
+  claim every image: Image {
+    every facts: [Names] {
+      if result and has_names(image, facts, names) { @covers(image, facts) }
+    }
+  }
+
+  @spent.has(names)
+}
+
+pub inline fn Memo.begin(edit self, turn: Size, step: Int?) {
+  claim every image: Image {
+    every facts: [Names] { @covers(image, facts) == (old self).covers(image, facts) }
+  }
+
+  @begun[turn] = step
+}
 
 pub inline fn Memo.wants(self, turn: Size, step: Int) -> Bool {
   @begun[turn] is some(begun) and step - begun >= least_steps
@@ -50,6 +68,14 @@ pub inline fn Memo.wants(self, turn: Size, step: Int) -> Bool {
 
 // When it's full it starts again, since the latest names are the likeliest to come back.
 pub fn Memo.add(edit self, turn: Size, take names: List<Binding>) {
+  claim every image: Image {
+    every facts: [Names] {
+      if @covers(image, facts) {
+        (old self).covers(image, facts) or has_names(image, facts, old names)
+      }
+    }
+  }
+
   @is_used[turn] = true
   if @held + names.size > @room {
     @spent.clear()

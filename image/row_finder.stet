@@ -36,14 +36,15 @@ pub spec fn RowFinder.last_row(self, image: Image) -> RowNames {
   row_of(@walk.answer(image), @chosen)
 }
 
-// Whether the row of each answer that's no longer to come has been seen.
+// Whether the row of each answer that's no longer to come, or that the memo covers, has been seen.
 pub spec fn RowFinder.is_valid(self, image: Image, asked: Question) -> Bool {
   image.is_sound()
     and @walk.is_valid(image, asked)
     and asked.has_unknowns(@chosen)
     and (every numbers in @seen { is_named(image, @chosen, numbers) })
     and every facts: [Names] {
-      if asked.is_answer(image, facts) and not @walk.will_give(image, asked, facts) {
+      if asked.is_answer(image, facts)
+          and (not @walk.will_give(image, asked, facts) or @known.covers(image, facts)) {
         has_seen(image, @chosen, @seen, row_of(facts, @chosen))
       }
     }
@@ -99,10 +100,12 @@ pub fn RowFinder.advance(edit self, image: Image, asked: Question) -> Bool {
       @walk.take_care(image, asked)
     }
 
+    prove if is_valid { @is_valid(image, asked) }
     turn_count = @walk.turn_count()
     is_new = @walk.step(image, asked) and @note_row()
     prove if is_valid { @is_valid(image, asked) }
     if @walk.turn_count() > turn_count { @walk.skip_if_spent(asked, @chosen, edit @known) }
+    prove if is_valid { @is_valid(image, asked) }
     @walk.skip_repeats(asked, @chosen, edit @known)
     prove if is_valid { @walk.is_valid(image, asked) }
     if is_new { return true }
@@ -123,7 +126,7 @@ inline fn RowFinder.is_going_round(self, asked: Question) -> Bool {
 
 // Remembers the row of the walk's answer. Returns false if it was seen before.
 inline fn RowFinder.note_row(edit self) -> Bool {
-  claim identical(@walk, old @walk) and @chosen == old @chosen
+  claim identical(@walk, old @walk) and identical(@known, old @known) and @chosen == old @chosen
   claim every image: Image { @has_noted(image, old @seen, result) }
 
   numbers = @chosen.map(unknown => @walk.draft.number_at(unknown))

@@ -71,18 +71,23 @@ pub spec fn Walk.has_passed_row(
   }
 }
 
-// Whether it has only passed over answers with rows that a valid `before` had passed already.
+// Whether it has only passed over answers, and `known` has only taken in answers, with rows that a
+// valid `before` had passed already, or that `known_before` covers.
 pub spec fn Walk.has_kept_rows(
   self,
   image: Image,
   asked: Question,
   chosen: [Unknown],
+  known: Memo,
   before: Walk,
+  known_before: Memo,
 ) -> Bool {
   if before.is_valid(image, asked) and asked.has_unknowns(chosen) {
     @is_valid(image, asked) and every facts: [Names] {
-      if asked.is_answer(image, facts) and not @will_give(image, asked, facts) {
-        before.has_passed_row(image, asked, chosen, row_of(facts, chosen))
+      if asked.is_answer(image, facts)
+          and (not @will_give(image, asked, facts) or known.covers(image, facts)) {
+        known_before.covers(image, facts)
+          or before.has_passed_row(image, asked, chosen, row_of(facts, chosen))
       }
     }
   } else {
@@ -94,6 +99,7 @@ pub spec fn Walk.is_valid(self, image: Image, asked: Question) -> Bool {
   @is_ready(image, asked, max(@searches.size - 1, @fruitful))
     and turns.are_valid(image, asked, @turns(image), @fruitful)
     and @fruitful <= @searches.size
+    and @sieve.keeps_answers(image, asked)
 }
 
 // An upper limit on the steps that are left, whatever the image holds.
@@ -186,6 +192,7 @@ pub fn Walk.step(edit self, image: Image, asked: Question) -> Bool {
   claim @work_left() < (old self).work_left()
 
   @steps += 1
+  prove @turns(image) == (old self).turns(image)
   turn = @searches.size - 1
   if @searches[turn].remaining == 0 {
     // If the facts so far led to no answer, only a change that the later patterns see can help.
@@ -247,38 +254,72 @@ inline fn Walk.try_next(edit self, image: Image, asked: Question) -> Bool {
 
 // Changes to a way of walking that costs more at first, but that repeats less.
 pub fn Walk.take_care(edit self, image: Image, asked: Question) {
+  claim if (old self).is_valid(image, asked) {
+    @is_valid(image, asked) and @has_same_answers(image, asked, old self)
+  }
+
+  claim @work_left() == (old self).work_left()
+
   @sieve = Sieve.new(image, asked, @plan.order)
   @plan.go_by_groups()
+  prove @turns(image) == (old self).turns(image)
 }
 
 // Passes over a turn that has just begun, if the memo says that it can give no new row. Only a turn
 // that branches is worth the lookup.
 pub fn Walk.skip_if_spent(edit self, asked: Question, chosen: [Unknown], edit known: Memo) {
+  claim every image: Image {
+    @has_kept_rows(image, asked, chosen, known, old self, old known)
+  }
+
+  claim identical(@draft, old @draft) and @work_left() <= (old self).work_left()
+
   turn = @searches.size - 1
   branches = @searches[turn].remaining > 1
   is_spent =
     branches and known.has_any_from(turn) and known.has(@draft.needed_names(asked, turn, chosen))
   known.begin(turn, if branches and not is_spent { @steps } else { none })
-  if is_spent {
-    @go_back(turn)
-    @fruitful = turn
+  if not is_spent { return }
+  @go_back(turn)
+  @fruitful = turn
+  prove every image: Image {
+    @has_kept_rows(image, asked, chosen, known, old self, old known)
+  } by {
+    if (old self).is_valid(image, asked) {
+      (old self).may_give_up(image, asked, chosen)
+      prove @turns(image) == (old self).turns(image)[..turn]
+      prove @is_valid(image, asked)
+    }
   }
 }
 
 // Once the facts so far have given all their answers, passes over other facts that could only give
 // the chosen unknowns the same names again. It tells the memo of the turns that it leaves.
 pub fn Walk.skip_repeats(edit self, asked: Question, chosen: [Unknown], edit known: Memo) {
-  claim every image: Image { @has_kept_rows(image, asked, chosen, old self) }
+  claim every image: Image {
+    @has_kept_rows(image, asked, chosen, known, old self, old known)
+  }
+
   claim identical(@draft, old @draft) and @work_left() <= (old self).work_left()
 
   if @fruitful != @searches.size { return }
   kept = @draft.needed_turns(asked, @fruitful, chosen)
   for turn in kept..@fruitful + 1 {
-    if known.wants(turn, @steps) { known.add(turn, @draft.needed_names(asked, turn, chosen)) }
+    invariant every image: Image { @has_kept_rows(image, asked, chosen, known, self, old known) }
+
+    if not known.wants(turn, @steps) { continue }
+    known.add(turn, @draft.needed_names(asked, turn, chosen))
+    prove every image: Image { @has_kept_rows(image, asked, chosen, known, self, old known) } by {
+      if @is_valid(image, asked) and asked.has_unknowns(chosen) {
+        @may_remember(image, asked, chosen, kept, turn)
+      }
+    }
   }
 
   @go_back(kept)
-  prove every image: Image { @has_kept_rows(image, asked, chosen, old self) } by {
+  prove every image: Image {
+    @has_kept_rows(image, asked, chosen, known, old self, old known)
+  } by {
     if (old self).is_valid(image, asked) and asked.has_unknowns(chosen) {
       (old self).may_skip(image, asked, chosen, kept)
     }

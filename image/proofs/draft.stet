@@ -99,6 +99,87 @@ spec fn Draft.binds_pattern(self, asked: Question, turn: Int, pattern: Int, kept
   }
 }
 
+// Whether a combination has the draft's name for an unknown, if that's bound before a turn.
+spec fn Draft.keeps_name(self, image: Image, turn: Int, part: Unknown?, facts: [Names]) -> Bool {
+  opaque
+
+  unknown = part else return true
+  @has_bound_name(image, unknown, turn, question.name_at(facts, @binder_of(unknown)))
+}
+
+spec fn Draft.keeps_chosen(
+  self,
+  image: Image,
+  turn: Int,
+  chosen: [Unknown],
+  facts: [Names],
+) -> Bool {
+  every unknown in chosen { @keeps_name(image, turn, unknown, facts) }
+}
+
+// The same for the unknowns of those of the first few patterns that are still to come.
+spec fn Draft.keeps_patterns(
+  self,
+  image: Image,
+  asked: Question,
+  turn: Int,
+  pattern_count: Int,
+  facts: [Names],
+) -> Bool {
+  every pattern in 0..pattern_count {
+    @turn_of(pattern) < turn
+      or @keeps_name(image, turn, asked.unknown(pattern, :subject), facts)
+        and @keeps_name(image, turn, asked.unknown(pattern, :relation), facts)
+        and @keeps_name(image, turn, asked.unknown(pattern, :object), facts)
+  }
+}
+
+// Whether a combination has the names that were bound before a turn, and are chosen or to come.
+pub spec fn Draft.has_needed_names(
+  self,
+  image: Image,
+  asked: Question,
+  turn: Int,
+  chosen: [Unknown],
+  facts: [Names],
+) -> Bool {
+  opaque
+
+  @keeps_chosen(image, turn, chosen, facts)
+    and @keeps_patterns(image, asked, turn, asked.goals.size, facts)
+}
+
+// A combination that follows the needed turns has the needed names.
+pub proof fn Draft.following(
+  self,
+  image: Image,
+  asked: Question,
+  settled: [Turn],
+  chosen: [Unknown],
+  kept: Int,
+  facts: [Names],
+) {
+  require asked.goals.size == @order.size, @is_on(image, settled), 0 <= kept <= settled.size
+  require kept == settled.size or @is_enough(asked, settled.size, chosen, kept)
+  require follows(facts, settled[..kept])
+  claim @has_needed_names(image, asked, settled.size, chosen, facts)
+
+  prove every unknown: Unknown {
+    kept <= @binding_turn(unknown) < settled.size
+      or @keeps_name(image, settled.size, unknown, facts)
+  } by {
+    if @binding_turn(unknown) < kept {
+      binding = settled[..kept][@binding_turn(unknown)]
+      prove binding.pattern == @binder_of(unknown).pattern
+        and facts[binding.pattern] == binding.fact
+    }
+  }
+
+  prove @keeps_name(image, settled.size, none, facts)
+  prove @keeps_chosen(image, settled.size, chosen, facts)
+  prove @keeps_patterns(image, asked, settled.size, asked.goals.size, facts)
+}
+
 // Filling in a blank part with a name's number keeps just the matches that have that name.
 proof fn filling_in(image: Image, query: Query?, role: Role, name: [u8], number: u32?) {
   require image.is_sound(), naming.is_number_of(image, role, name, number), is_blank(query, role)
@@ -224,29 +305,28 @@ pub spec fn Draft.spliced_into(self, image: Image, facts: [Names], turn: Int) ->
   range_list(0, facts.size).map(i => if @turn_of(i) < turn { @fact_of(image, i) } else { facts[i] })
 }
 
-// This is why turns may be passed over. An answer that follows the needed turns is still one with
-// the facts of all the settled turns, and gives the chosen unknowns the same names.
+// This is why turns may be passed over. An answer that has the needed names is still one with the
+// facts of all the settled turns, and gives the chosen unknowns the same names.
 pub proof fn Draft.splicing(
   self,
   image: Image,
   asked: Question,
   settled: [Turn],
   chosen: [Unknown],
-  kept: Int,
   facts: [Names],
 ) {
   require @has_binders(asked, settled.size),
     @is_on(image, settled),
     all_agree(image, asked, settled)
-  require 0 <= kept <= settled.size, @is_enough(asked, settled.size, chosen, kept)
-  require asked.has_unknowns(chosen)
-  require asked.is_answer(image, facts), follows(facts, settled[..kept])
+  require asked.has_unknowns(chosen), asked.is_answer(image, facts)
+  require @has_needed_names(image, asked, settled.size, chosen, facts)
 
   spliced = @spliced_into(image, facts, settled.size)
   claim asked.is_answer(image, spliced) and follows(spliced, settled)
   claim question.row_of(spliced, chosen) == question.row_of(facts, chosen)
 
   unfold asked.is_answer(image, facts)
+  unfold @has_needed_names(image, asked, settled.size, chosen, facts)
   prove every i in 0..facts.size { asked.allows(image, i, spliced[i]) }
 
   prove every i in 0..facts.size {
@@ -255,7 +335,7 @@ pub proof fn Draft.splicing(
     // A settled pattern shares only needed unknowns with one that's to come.
     if (@turns[i] < settled.size) != (@turns[j] < settled.size) {
       early = if @turns[i] < settled.size { i } else { j }
-      @keeps_needed_names(image, asked, settled, kept, facts, early)
+      @keeps_needed_names(image, asked, settled, facts, early)
     }
   }
 
@@ -263,7 +343,7 @@ pub proof fn Draft.splicing(
     spliced[unknown.pattern].part(unknown.role) == facts[unknown.pattern].part(unknown.role)
   } by {
     if @turns[unknown.pattern] < settled.size {
-      @keeps_needed_names(image, asked, settled, kept, facts, unknown.pattern)
+      @keeps_needed_names(image, asked, settled, facts, unknown.pattern)
     }
   }
 }
@@ -273,32 +353,28 @@ proof fn Draft.keeps_needed_names(
   image: Image,
   asked: Question,
   settled: [Turn],
-  kept: Int,
   facts: [Names],
   pattern: Int,
 ) {
   require @has_binders(asked, settled.size),
     @is_on(image, settled),
     all_agree(image, asked, settled)
-  require 0 <= kept <= settled.size, asked.is_answer(image, facts), follows(facts, settled[..kept])
-  require 0 <= pattern < @order.size, @turns[pattern] < settled.size
+  require asked.is_answer(image, facts), 0 <= pattern < @order.size, @turns[pattern] < settled.size
   claim facts.size == @order.size and every role: Role {
-    if asked.unknown(pattern, role) is some(unknown) {
-      @binding_turn(unknown) < settled.size
-        and (@binding_turn(unknown) >= kept
-          or @fact_of(image, pattern).part(role) == facts[pattern].part(role))
+    if asked.unknown(pattern, role) is some(unknown)
+        and @keeps_name(image, settled.size, unknown, facts) {
+      @fact_of(image, pattern).part(role) == facts[pattern].part(role)
     }
   }
 
   @has_bound_names_at(image, asked, settled, pattern)
   prove every role: Role {
-    if asked.unknown(pattern, role) is some(unknown) and @binding_turn(unknown) < kept {
-      @fact_of(image, pattern).part(role) == facts[pattern].part(role)
+    if asked.unknown(pattern, role) is some(unknown) {
+      facts[pattern].part(role) == question.name_at(facts, @binder_of(unknown))
     }
   } by {
-    if asked.unknown(pattern, role) is some(unknown) and @binding_turn(unknown) < kept {
-      binding = settled[..kept][@binding_turn(unknown)]
-      prove asked.agree(pattern, facts[pattern], binding.pattern, facts[binding.pattern])
+    if asked.unknown(pattern, role) is some(unknown) {
+      asked.has_one_name(image, facts, pattern, role, @binder_of(unknown))
     }
   }
 }

@@ -69,6 +69,23 @@ pub spec fn Question.is_answer(self, image: Image, facts: [Names]) -> Bool {
     }
 }
 
+// An answer has the same name wherever an unknown is.
+pub proof fn Question.has_one_name(
+  self,
+  image: Image,
+  facts: [Names],
+  pattern: Int,
+  role: Role,
+  other: Spot,
+) {
+  require @is_answer(image, facts), @unknown(pattern, role) is not none
+  require @unknown(other.pattern, other.role) == @unknown(pattern, role)
+  claim facts.size == @goals.size and facts[pattern].part(role) == name_at(facts, other)
+
+  unfold @is_answer(image, facts)
+  prove @agree(pattern, facts[pattern], other.pattern, facts[other.pattern])
+}
+
 // The names that a combination has at some spots.
 pub spec fn row_of(facts: [Names], chosen: [Spot]) -> RowNames {
   opaque

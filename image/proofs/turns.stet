@@ -166,13 +166,14 @@ proof fn trying(image: Image, asked: Question, turns: [Turn], fruitful: Int, tri
   }
 }
 
-// A match with two names for an unknown is in no answer.
+// A match may be rejected if it's in no answer, as one with two names for an unknown isn't.
 pub proof fn rejecting(image: Image, asked: Question, turns: [Turn], fruitful: Int, tried: [Turn]) {
   require are_valid(image, asked, turns, fruitful), is_next_try(turns, tried)
 
   last = tried[tried.size - 1]
 
   require not asked.agree(last.pattern, last.fact, last.pattern, last.fact)
+    or has_no_answer(image, asked, tried)
 
   claim are_valid(image, asked, tried, min(fruitful, tried.size - 1))
   claim every facts: [Names] {
@@ -282,5 +283,16 @@ pub proof fn passing_over(image: Image, asked: Question, turns: [Turn], kept: In
   // Each turn has already taken its own fact out of its untried ones.
   prove every facts: [Names] { not (is_ahead(facts, turns) and follows(facts, turns)) } by {
     followers_are_not_ahead(image, asked, turns, facts)
+  }
+}
+
+// Dropping the last turn passes over answers too, but only ones that follow the turns before it.
+pub proof fn giving_up(image: Image, asked: Question, turns: [Turn], fruitful: Int) {
+  require are_valid(image, asked, turns, fruitful), turns.size > 0
+
+  before = turns[..turns.size - 1]
+  claim are_valid(image, asked, before, before.size)
+  claim every facts: [Names] {
+    if is_ahead(facts, turns) { is_ahead(facts, before) or follows(facts, before) }
   }
 }
