@@ -12,6 +12,7 @@ fn main() {
   check_long_conditions()
   check_far_end()
   check_alike_unknowns()
+  check_room_for_both_ends()
 }
 
 // Returns some patterns as they're written, backward, and in eight other orders.
@@ -85,9 +86,10 @@ fn check_long_conditions() {
   image = builder.finish()
   store = factstore.open(image)
   chains = List.filled_by(4, i => "$f, has, $p{i}; $p{i}, uses, $t{i}; $t{i}, is sold in, $n{i}")
+  limits = tasks.Limits { ..quick, cpu: :total(3s) }
   for patterns in some_orders_of("$f, is a, film; {chains.join("; ")}") {
-    check(sorted_rows(store, patterns, ["f", "p0"], quick).size == 10_000, "the films' parts")
-    check(sorted_rows(store, patterns, ["n0"], quick) == numbered("town", 500), "the films' towns")
+    check(sorted_rows(store, patterns, ["f", "p0"], limits).size == 10_000, "the films' parts")
+    check(sorted_rows(store, patterns, ["n0"], limits) == numbered("town", 500), "the films' towns")
   }
 }
 
@@ -120,4 +122,23 @@ fn check_alike_unknowns() {
       check(store.choose(patterns, [label]).starts_from() == 0, "where the ports start")
     }
   }
+}
+
+// Each start comes to each person at each step. Remembering all of that would take far more room
+// than the facts and the rows do.
+fn check_room_for_both_ends() {
+  var builder = Builder.new()
+  for i in 0..200 {
+    for k in 0..20 {
+      builder.add("person {i}", "knows", "person {(20 * i + k) % 200}")
+    }
+
+    for k in 0..21 { builder.add("person {i}", "likes", "song {k}") }
+  }
+
+  image = builder.finish()
+  text = "$a, knows, $b; $b, knows, $c; $c, knows, $d; $d, knows, $e; $e, likes, $s"
+  limits = tasks.Limits { cpu: :total(5s), memory: 3 << 20 }
+  rows = sorted_rows(factstore.open(image), patterns_in(text), ["a", "s"], limits)
+  check(rows.size == 200 * 21, "the songs that are four steps from each person")
 }
