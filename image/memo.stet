@@ -19,7 +19,7 @@ pub type Memo {
 }
 
 // A turn that took fewer steps is as quick to take again.
-const least_steps = 16
+const least_steps = 8
 
 // Whether an answer has one of the lists of names.
 pub spec fn Memo.covers(self, image: Image, facts: [Names]) -> Bool {
