@@ -65,11 +65,7 @@ pub fn Sieve.new(image: Image, asked: Question, order: [Size]) -> Sieve {
     }
   }
 
-  for spot in reverse entries {
-    invariant if applies { sieve.keeps_answers(image, asked) }
-
-    sieve.narrow(image, asked, spot)
-  }
+  for spot in reverse entries { sieve.narrow(image, asked, spot) }
 
   sieve
 }

@@ -124,7 +124,6 @@ pub fn Walk.new(image: Image, asked: Question, chosen: [Unknown]? = none) -> Wal
     steps: 0,
   }
 
-  prove walk.turns(image) == []
   walk.take_up(image, asked, asked.rarest())
   proof if image.is_sound() and asked.is_valid() { turns.starting(image, asked, walk.turns(image)) }
   walk
@@ -262,7 +261,6 @@ pub fn Walk.take_care(edit self, image: Image, asked: Question) {
 
   @sieve = Sieve.new(image, asked, @plan.order)
   @plan.go_by_groups()
-  prove @turns(image) == (old self).turns(image)
 }
 
 // Passes over a turn that has just begun, if the memo says that it can give no new row. Only a turn
@@ -288,7 +286,6 @@ pub fn Walk.skip_if_spent(edit self, asked: Question, chosen: [Unknown], edit kn
     if (old self).is_valid(image, asked) {
       (old self).may_give_up(image, asked, chosen)
       prove @turns(image) == (old self).turns(image)[..turn]
-      prove @is_valid(image, asked)
     }
   }
 }

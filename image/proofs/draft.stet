@@ -167,17 +167,7 @@ pub proof fn Draft.following(
   prove every unknown: Unknown {
     kept <= @binding_turn(unknown) < settled.size
       or @keeps_name(image, settled.size, unknown, facts)
-  } by {
-    if @binding_turn(unknown) < kept {
-      binding = settled[..kept][@binding_turn(unknown)]
-      prove binding.pattern == @binder_of(unknown).pattern
-        and facts[binding.pattern] == binding.fact
-    }
   }
-
-  prove @keeps_name(image, settled.size, none, facts)
-  prove @keeps_chosen(image, settled.size, chosen, facts)
-  prove @keeps_patterns(image, asked, settled.size, asked.goals.size, facts)
 }
 
 // Filling in a blank part with a name's number keeps just the matches that have that name.
@@ -326,7 +316,6 @@ pub proof fn Draft.splicing(
   claim question.row_of(spliced, chosen) == question.row_of(facts, chosen)
 
   unfold asked.is_answer(image, facts)
-  unfold @has_needed_names(image, asked, settled.size, chosen, facts)
   prove every i in 0..facts.size { asked.allows(image, i, spliced[i]) }
 
   prove every i in 0..facts.size {

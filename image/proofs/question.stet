@@ -81,9 +81,6 @@ pub proof fn Question.has_one_name(
   require @is_answer(image, facts), @unknown(pattern, role) is not none
   require @unknown(other.pattern, other.role) == @unknown(pattern, role)
   claim facts.size == @goals.size and facts[pattern].part(role) == name_at(facts, other)
-
-  unfold @is_answer(image, facts)
-  prove @agree(pattern, facts[pattern], other.pattern, facts[other.pattern])
 }
 
 // The names that a combination has at some spots.

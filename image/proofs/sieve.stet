@@ -95,14 +95,6 @@ proof fn reading(
   }
 
   claim loses_none(image, asked, pattern, unknown, found, unread)
-
-  prove every facts: [Names] {
-    if is_answer_with(image, asked, facts, pattern, fact) {
-      asked.agree(pattern, names_of(image, fact), pattern, names_of(image, fact))
-    }
-  } by {
-    unfold asked.is_answer(image, facts)
-  }
 }
 
 proof fn all_are_read(

@@ -135,7 +135,6 @@ proof fn Walk.may_remember(
   all = @turns(image)
   @may_skip(image, asked, chosen, kept)
   turns.passing_over(image, asked, all, turn)
-  turns.passing_over(image, asked, all[..turn], turn)
   turns.settled_turns_agree(image, asked, all[..turn])
   prove every facts: [Names] {
     if asked.is_answer(image, facts)
@@ -144,7 +143,6 @@ proof fn Walk.may_remember(
     }
   } by {
     @draft.splicing(image, asked, all[..turn], chosen, facts)
-    prove follows(@draft.spliced_into(image, facts, turn), all[..kept])
   }
 }
 
@@ -161,6 +159,7 @@ proof fn Walk.may_give_up(self, image: Image, asked: Question, chosen: [Unknown]
     }
   }
 
+  // What's passed over follows the turns before the last.
   turns.giving_up(image, asked, @turns(image), @fruitful)
   prove every facts: [Names] {
     if follows(facts, before) { @draft.has_needed_names(image, asked, last, chosen, facts) }
