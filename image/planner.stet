@@ -27,7 +27,7 @@ pub type Planner {
 // Those of the source's matches that have been counted lead to `joined` facts.
 data Shortcut { source: Spot, entry: Spot, uncounted: Search, joined: Int }
 
-// The fewest matches that a shortcut is put off on.
+// How many matches are counted, at least, before a shortcut is put off.
 const sample_size = 16
 
 // What taking up a pattern would do, best first.
@@ -46,7 +46,8 @@ type Effect =
 
 data Move { effect: Effect, cost: Int, pattern: Size }
 
-// `turns_back` is how long ago the latest of a group's unknowns was bound.
+// A group's place in line, lowest first. `turns_back` is how long ago the latest of a group's
+// unknowns was bound.
 data Rank { has_chosen: Bool, turns_back: Int }
 
 Rank is Ordered

@@ -19,10 +19,11 @@ pub type Walk {
   pub readonly draft: Draft,
   // The matches that each turn hasn't tried yet.
   searches: List<Search>,
-  // How many of the first turns have facts that were in the last answer.
+  // How many of the first turns have facts that were in the last answer, or led to spent names.
   fruitful: Size,
   plan: Planner,
   sieve: Sieve,
+  // How many steps it has taken.
   pub readonly steps: Int,
 }
 
