@@ -1,8 +1,7 @@
 # Notes
 
 ## Open questions about the spec
-1. **How often is a fact such as (Narcissus, loves, Narcissus) among the facts about Narcissus?** It fits both of the ticket's groups, and no case has one. It's listed and counted once, in the first group, since every other listing gives a fact once. So the count can be less than the two patterns' counts added up.
-2. **Is counting quick enough for a name that has thousands of different relations in both directions?** With no relation given, counting such a fact once takes the count of the pattern (name, blank, name). That grows with the name's different relations, on the side that has fewer, and not with how many facts each has. To avoid that, an image would need more bytes, or opening it more time.
+None.
 
 ## Rules that must always hold
 1. A pattern gives me every fact that fits it and no other, once each, whichever parts I leave blank.
@@ -16,6 +15,8 @@
 9. Choosing gives me each row that some answer has, once, and no other. Its count agrees.
 10. A question starts from the pattern with the fewest matches.
 11. The facts about a name are just those that have it as their subject or their object, and that have the relation if I gave one, once each. Those with it as their subject come first, and each group is in its pattern's order. Their count agrees.
+12. A question's memory never grows with its number of answers. Listing or counting answers takes memory for its patterns. Choosing may also keep its rows, and memory in proportion to the facts that fit its patterns.
+13. A program that adds the store as README.md says can be released, whichever of the store's calls it uses.
 
 ## Other rules
 - Names are compared byte for byte. Any text is a name, including the empty one, which isn't a blank.

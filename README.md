@@ -34,6 +34,8 @@ fn main() {
 }
 ```
 
+Your first `stet release` proves some of the store's claims again, which takes a minute or two, and needs no step from you.
+
 demo/main.stet is a program to start from. Build it with `stet build demo/main.stet -o tmp/demo`.
 
 | Call | What it does |
@@ -97,14 +99,19 @@ fn main() {
 - **Both iterators** have `count()`, which goes through all that's still to come, and `starts_from()`. That's the position, from 0, of the pattern with the fewest matches, or of the earliest in a tie.
 - **`ask` and `choose` fail** with the `BadQuestion` `:no_patterns`, and `choose` also with `:no_such_unknown(label)`.
 
-Answers and rows are found as you take them, in the same order each time. A question's memory grows with its patterns, and with the rows that it has given. Counting rows takes a copy of those.
+Answers and rows are found as you take them, in the same order each time. Listing or counting answers takes memory only for the patterns. Choosing also keeps the rows that it has given, and may keep memory in proportion to the facts that fit its patterns. Counting rows takes a copy of all that.
 
 ### What can still be slow
-After the start, the store picks each next pattern by its real number of matches there, and passes over facts that can't give anything new. It keeps no partial results, and looks only two patterns ahead for a rare one. So these can take far longer than their answers suggest:
-- **Groups of patterns that share no unknown.** A later group is worked out again for each answer of the earlier ones, even if it takes a million tries to find few answers or none. Ask such groups separately.
-- **Many partial answers that lead nowhere,** as in looking for a long circle among facts that have many paths, or when the only rare pattern is three or more steps beyond a busy name.
-- **Few rows from very many answers,** if the chosen unknown is beyond a busy name. With (town, is a, kind) and (other, is a, kind), choosing `town` is quick, but choosing `other` lists a kind's members again for each town. Those two patterns tie for the start, so here it helps to write first the one that you choose from.
+After the start, the store picks each next pattern by its real number of matches there, and passes over facts that can't give anything new. It looks two patterns ahead for a rarer one, and goes that way only once it has counted what that costs.
+
+Choosing also remembers the names whose rows it has had. If it still finds itself going over the same facts, it reads each pattern through once, to rule out the names that lead nowhere. So **if you choose one unknown, and the patterns make no circle,** the time is at most about in proportion to the facts that fit the patterns, however many answers there are. That's a few microseconds for each. Only the first, third and last kinds below can take longer. Two patterns that share two unknowns count as a circle.
+
+Other questions have no such limit, and at worst try every combination of their patterns' matches. These can take far longer than their answers or rows suggest:
+- **A group of patterns that's worked out again for each answer of another,** even if it takes a million tries to find few answers or none. It's as slow whether the groups share no unknown or share one, as when a shop's wooden wares are paired with its Dutch speakers. Ask such groups separately.
+- **A rare pattern that's three or more steps beyond a busy name.**
 - **A subject and an object that both have thousands of relations,** with the relation blank or unknown, as in a join.
+- **Many partial answers that lead nowhere,** as in looking for a long circle among facts that have many paths. Choosing is only slow for that if the patterns make a circle, and then it may also go through many answers for each row.
+- **Choosing several unknowns that are far apart.** What lies between them is gone through again for each name that the nearer ones take. Among 1,000 people who each know 40, the far end of a path takes 50 ms, and the million pairs of ends of a four-step path take 20 s.
 - **Thousands of patterns that each have several matches.** Picking one looks at all that are left, so with 1,000 the first answer takes 30 ms, and with 10,000 it takes 4 s. Patterns that have one match when they're reached cost no such time.
 
 ## How it's stored
@@ -152,6 +159,14 @@ test/quick_questions.stet asks about a million towns, in 2.4 million facts. Each
 | 333,334 ports with their countries, from three patterns | 0.3 s |
 | The 1,112 countries that have a port | 0.07 s |
 
+test/loose_ends.stet and test/quick_choices.stet have these, which take as long in any order too.
+
+| | Time |
+|-|-:|
+| A million wares with their shops and makers, from four patterns | 1.2 s |
+| The 10,000 titles of the films that meet three conditions, in 510,000 facts | 25 ms |
+| The 1,000 people who are six steps from one, behind 4 billion answers | 50 ms |
+
 A question doesn't fetch names ahead, so for one or two patterns with millions of answers, `find` and `join` are three to eight times as quick.
 
 Counting the facts about a name that a million facts point at takes 0.3 to 0.6 µs, and listing them takes 18 ms. With no relation given, a count takes 3 µs if the name has 20 different relations in each direction, 35 µs with 300, and 20 ms with a million. That time goes on finding the facts that have the name at both ends, so as to count them once.
@@ -189,7 +204,9 @@ Only tested:
 - A build fits in memory that's in proportion to the facts added and the image. slow/most_facts.stet, which is run by hand, adds 2^31 - 1 facts, though few of them are distinct.
 - Joins of every shape with up to two links stay quick among names that have very many facts, where the subject or the object has few relations.
 - Counting the facts about a name stays quick when it has millions, with few relations in at least one direction.
-- Questions stay quick and small in every order of their patterns, for the questions in test/quick_questions.stet. Their answers and rows come in the same order each time.
+- Questions stay quick and small in every order of their patterns, for the questions in test/quick_questions.stet. So do those in test/loose_ends.stet and test/quick_choices.stet, in the orders that they try. Their answers and rows come in the same order each time.
+- Choosing one unknown takes time and memory in proportion to the facts, for the drawn questions with no circle in test/drawn_choices.stet.
+- A program that uses the store can be released. slow/release.sh tries the examples above, each call alone and all of them together. It's run by hand, from the project's top, after a change to a proof or a `proved require`.
 - Patterns, the facts about a name, joins and questions don't panic on forged images that `open` accepts. Those are made by changing bytes, and by a forger that knows the format and makes the indexes fit.
 
 About 350 indexes and sums are still checked at run time, so a bug there panics and can't read outside the image. The proofs also assume the claims of Stet's own libraries, and that memory doesn't run out.
