@@ -67,11 +67,11 @@ pub inline fn Memo.wants(self, turn: Size, step: Int) -> Bool {
 }
 
 // When it's full it starts again, since the latest names are the likeliest to come back.
-pub fn Memo.add(edit self, turn: Size, take names: List<Binding>) {
+pub fn Memo.add(edit self, turn: Size, names: [Binding]) {
   claim every image: Image {
     every facts: [Names] {
       if @covers(image, facts) {
-        (old self).covers(image, facts) or has_names(image, facts, old names)
+        (old self).covers(image, facts) or has_names(image, facts, names)
       }
     }
   }
@@ -82,6 +82,5 @@ pub fn Memo.add(edit self, turn: Size, take names: List<Binding>) {
     @held = 0
   }
 
-  size = names.size
-  if @spent.put(names) { @held += size }
+  if @spent.add(names) { @held += names.size }
 }
