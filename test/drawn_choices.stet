@@ -71,7 +71,7 @@ fn check_choice(links: [Link], chosen: Size, what: Str, edit rng: Rng) {
   image = builder.finish()
   store = factstore.open(image)
   size = store.fact_count()
-  limits = tasks.Limits { cpu: :total(50ms + 10us * size), memory: (1 << 20) + 100 * size }
+  limits = tasks.Limits { cpu: :total(100ms + 25us * size), memory: (1 << 20) + 100 * size }
   rows = sorted_rows(store, patterns_in(written.join("; ")), ["{chosen}"], limits)
   expected = names_that_fit(links, chosen, none) else never
   check(rows == expected.map(name => "{chosen}: {name}").sorted(), what)

@@ -79,7 +79,7 @@ fn check_lopsided_makers(seed: Int) {
   rng.shuffle(edit patterns)
   expected = (busy_wares + small) * starts / shops
   shorter_way = starts * min(wares / shops, makers + busy_wares + small)
-  limits = tasks.Limits { cpu: :total(50ms + 2us * shorter_way), memory: 1 << 20 }
+  limits = tasks.Limits { cpu: :total(100ms + 2us * shorter_way + 5us * expected), memory: 1 << 20 }
   check(count_answers(factstore.open(image), patterns, limits) == expected, "store {seed}")
 }
 

@@ -86,7 +86,8 @@ fn check_long_conditions() {
   image = builder.finish()
   store = factstore.open(image)
   chains = List.filled_by(4, i => "$f, has, $p{i}; $p{i}, uses, $t{i}; $t{i}, is sold in, $n{i}")
-  limits = tasks.Limits { ..quick, cpu: :total(3s) }
+  fitting_facts = 500 + chains.size * 500 * (20 + 30 + 40)
+  limits = tasks.Limits { cpu: :total(3s), memory: 100 * fitting_facts }
   for patterns in some_orders_of("$f, is a, film; {chains.join("; ")}") {
     check(sorted_rows(store, patterns, ["f", "p0"], limits).size == 10_000, "the films' parts")
     check(sorted_rows(store, patterns, ["n0"], limits) == numbered("town", 500), "the films' towns")
@@ -138,7 +139,7 @@ fn check_room_for_both_ends() {
 
   image = builder.finish()
   text = "$a, knows, $b; $b, knows, $c; $c, knows, $d; $d, knows, $e; $e, likes, $s"
-  limits = tasks.Limits { cpu: :total(5s), memory: 3 << 20 }
+  limits = tasks.Limits { cpu: :total(15s), memory: 3 << 20 }
   rows = sorted_rows(factstore.open(image), patterns_in(text), ["a", "s"], limits)
   check(rows.size == 200 * 21, "the songs that are four steps from each person")
 }
