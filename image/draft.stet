@@ -220,3 +220,14 @@ inline fn Draft.add_if_bound(self, edit bound: List<Binding>, part: Unknown?, tu
   spot = @binder(unknown)
   if @bound_at(unknown) < turn { bound.push(Binding { spot, number: @number_at(spot) }) }
 }
+
+// Returns false if some names settle all the facts before a turn, so that no others can have them.
+pub fn Draft.may_recur(self, asked: Question, turn: Size, bound: [Binding]) -> Bool {
+  spots = Set.of(bound.map(each => each.spot))
+  @order[..turn].any(pattern => Role.all.any(role => {
+    match asked.unknown_at(Spot { pattern, role }) {
+      some(unknown) => not spots.has(@binder(unknown))
+      none => asked.goals[pattern].query?.part(role) is none
+    }
+  }))
+}

@@ -28,6 +28,14 @@ pub inline fn part(fact: Triple, role: Role) -> u32 {
   }
 }
 
+pub inline fn Query.part(self, role: Role) -> u32? {
+  match role {
+    :subject => @subject
+    :relation => @relation
+    :object => @object
+  }
+}
+
 pub inline fn Query.with_part(self, role: Role, number: u32) -> Query {
   match role {
     :subject => Query { ..self, subject: number }

@@ -306,7 +306,9 @@ pub fn Walk.skip_repeats(edit self, asked: Question, chosen: [Unknown], edit kno
     invariant every image: Image { @has_kept_rows(image, asked, chosen, known, self, old known) }
 
     if not known.wants(turn, @steps) { continue }
-    known.add(turn, @draft.needed_names(asked, turn, chosen))
+    needed = @draft.needed_names(asked, turn, chosen)
+    if not @draft.may_recur(asked, turn, needed) { continue }
+    known.add(turn, needed)
     prove every image: Image { @has_kept_rows(image, asked, chosen, known, self, old known) } by {
       if @is_valid(image, asked) and asked.has_unknowns(chosen) {
         @may_remember(image, asked, chosen, kept, turn)
