@@ -62,6 +62,8 @@ pub inline fn Memo.begin(edit self, turn: Size, step: Int?) {
   @begun[turn] = step
 }
 
+pub inline fn Memo.has_begun(self, turn: Size) -> Bool { @begun[turn] is not none }
+
 pub inline fn Memo.wants(self, turn: Size, step: Int) -> Bool {
   @begun[turn] is some(begun) and step - begun >= least_steps
 }

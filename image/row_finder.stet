@@ -98,6 +98,9 @@ pub fn RowFinder.advance(edit self, image: Image, asked: Question) -> Bool {
     if @is_going_round(asked) {
       @patience = none
       @walk.take_care(image, asked)
+
+      // What it has remembered so far may be from the middle of a condition.
+      @known = Memo.new(asked)
     }
 
     prove if is_valid { @is_valid(image, asked) }

@@ -302,9 +302,15 @@ pub fn Walk.skip_repeats(edit self, asked: Question, chosen: [Unknown], edit kno
 
   if @fruitful != @searches.size { return }
   kept = @draft.needed_turns(asked, @fruitful, chosen)
+
+  // Turns in the middle of a condition aren't remembered. Turning back at one would lead to the
+  // condition's next match, and so through all of them, where meeting it once is enough.
+  var is_in_condition = false
   for turn in kept..@fruitful + 1 {
     invariant every image: Image { @has_kept_rows(image, asked, chosen, known, self, old known) }
 
+    if is_in_condition and turn < @fruitful { continue }
+    is_in_condition = known.has_begun(turn)
     if not known.wants(turn, @steps) { continue }
     needed = @draft.needed_names(asked, turn, chosen)
     if not @draft.may_recur(asked, turn, needed) { continue }

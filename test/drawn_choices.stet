@@ -11,6 +11,9 @@ data Link { from: Size, to: Size, facts: List<(Int, Int)> }
 fn main() {
   for seed in 0..30 { check_path(seed) }
   for seed in 0..60 { check_tree(seed) }
+
+  // Here each start has a long condition, which many starts have met before.
+  check_tree(501)
 }
 
 // The path starts from one name, and may go through busy names and quiet ones.
