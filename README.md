@@ -111,7 +111,7 @@ Other questions have no such limit, and at worst try every combination of their 
 - **A rare pattern that's three or more steps beyond a busy name.**
 - **A subject and an object that both have thousands of relations,** with the relation blank or unknown, as in a join.
 - **Many partial answers that lead nowhere,** as in looking for a long circle among facts that have many paths. Choosing is only slow for that if the patterns make a circle, and then it may also go through many answers for each row.
-- **Choosing several unknowns that are far apart.** What lies between them is gone through again for each name that the nearer ones take. Among 1,000 people who each know 40, the far end of a path takes 50 ms, and the million pairs of ends of a four-step path take 20 s.
+- **Choosing several unknowns that are far apart.** What lies between them is gone through again for each name that the nearer ones take. Among 1,000 people who each know 40, the far end of a path takes 50 ms, and the million pairs of ends of a four-step path take over 10 s.
 - **Thousands of patterns that each have several matches.** Picking one looks at all that are left, so with 1,000 the first answer takes 30 ms, and with 10,000 it takes 4 s. Patterns that have one match when they're reached cost no such time.
 
 ## How it's stored
