@@ -3,7 +3,9 @@
 import factstore { Builder }
 import random { Rng }
 import tasks
-import ./support/asking { check, patterns_in, sorted_rows }
+import ./support/asking { sorted_rows }
+import ./support/checking { check }
+import ./support/notation { patterns_in }
 
 // A pattern between two unknowns. Its facts give the number of a name for each.
 data Link { from: Size, to: Size, facts: List<(Int, Int)> }

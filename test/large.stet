@@ -2,16 +2,13 @@
 import factstore { Builder, Pattern, Store }
 import tasks
 import ../bench/towns { country_count, province_count }
+import ./support/checking { check }
 
 const town_count = 400_000
 
 fn main() {
   check_towns()
   check_hub()
-}
-
-fn check(holds: Bool, what: Str) {
-  if not holds { panic("wrong: {what}") }
 }
 
 // The expected size and checksum are from the package's first builder, which ran on one core.

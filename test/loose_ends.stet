@@ -2,7 +2,9 @@
 import factstore { Builder }
 import random
 import tasks
-import ./support/asking { check, count_answers, orders_of, patterns_in }
+import ./support/asking { count_answers, orders_of }
+import ./support/checking { check }
+import ./support/notation { patterns_in }
 
 fn main() {
   for idle_makers in [16, 0, 15, 17, 100, 900] { check_million_wares(idle_makers) }

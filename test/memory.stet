@@ -4,6 +4,7 @@
 import factstore { Builder }
 import random
 import tasks
+import ./support/checking { check }
 
 const added = 1 << 23
 const bytes_per_fact = 5
@@ -26,7 +27,7 @@ fn main() {
     image = build(shape)
     limits = tasks.Limits { memory: working_room + bytes_per_fact * added + 3 * image.size }
     is_same = tasks.isolated(limits, () => build(shape) == image)
-    if not is_same { panic("wrong: the image that's built under a limit") }
+    check(is_same, "the image that's built under a limit")
   }
 }
 

@@ -1,6 +1,7 @@
 // Counting the facts about a name has to be quick, even if a million facts point at it.
 import factstore { Builder, Fact, Pattern, Store }
 import tasks
+import ./support/checking { check }
 
 const size = 1_000_000
 
@@ -10,10 +11,6 @@ const limits = tasks.Limits { cpu: :total(1s) }
 fn main() {
   check_port()
   check_busy_at_both_ends()
-}
-
-fn check(holds: Bool, what: Str) {
-  if not holds { panic("wrong: {what}") }
 }
 
 fn check_port() {

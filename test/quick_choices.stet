@@ -2,7 +2,9 @@
 import factstore { Builder, Clause }
 import random
 import tasks
-import ./support/asking { check, orders_of, patterns_in, sorted_rows }
+import ./support/asking { orders_of, sorted_rows }
+import ./support/checking { check }
+import ./support/notation { patterns_in }
 
 const quick = tasks.Limits { cpu: :total(1s), memory: 8 << 20 }
 

@@ -2,7 +2,8 @@
 import factstore { Builder, Clause, Pattern, Store }
 import random
 import tasks
-import ./support/asking { check, check_answers, check_rows, orders_of }
+import ./support/asking { check_answers, check_rows, orders_of }
+import ./support/checking { check }
 
 const town_count = 1_000_000
 const province_count = 33_334

@@ -2,11 +2,11 @@
 // makes the rest of an image fit each change, so that only one check can catch it.
 
 import random { Rng }
-import ./plain { check_refused_or_sound }
 import ./plain_image {
   Numbering, Numbers, Section, bucket_of, dictionary_of, encode, layers_and_indexes,
 }
 import ./samples { Name, Row, rows_of, skewed_rows }
+import ./soundness { check_refused_or_sound }
 
 // An image before its indexes are made.
 data Draft { dictionaries: List<List<Text>>, bucket_counts: List<Int>, facts: List<Numbers> }

@@ -1,8 +1,9 @@
 import codec
 import crc
 import factstore { Pattern }
-import ./plain { check_refused_or_sound, row_of }
+import ./plain { row_of }
 import ./samples { Name, Row, image_of, places, rows_of }
+import ./soundness { check_refused_or_sound }
 
 test "a repeated fact is stored once" (facts: List<(Name, Name, Name)>) {
   bytes = image_of(rows_of(facts + facts))

@@ -1,22 +1,9 @@
-// The plain version of a question, written from the ticket's words. It tries every fact for each
-// pattern, in the order that they're written.
+// The plain version of a question, which shares no code with the store. It tries every fact for
+// each pattern, in the order that they're written, and keeps those that agree on the unknowns.
 
 import factstore { Clause, Pattern, Store, Term }
 import ./plain { row_of }
 import ./samples { Row }
-
-// Reads patterns such as "$t, has, _; $t, lies in, Utrecht".
-pub fn patterns_in(text: Str) -> List<Clause> {
-  text.split(';').map(pattern => {
-    terms = pattern.split(',').map(word => term_in(word.trim()))
-    (terms[0], terms[1], terms[2])
-  })
-}
-
-fn term_in(word: Str) -> Term {
-  if word.strip_prefix("$") is some(label) { return :unknown(label) }
-  if word == "_" { :blank } else { :name(word) }
-}
 
 // Returns every answer, sorted.
 pub fn answers(rows: [Row], patterns: [Clause]) -> List<List<Row>> {

@@ -1,7 +1,8 @@
 import factstore { Answers, BadQuestion, Clause, Rows, Store, Term }
 import random { Rng }
+import ../test/support/notation { patterns_in }
 import ./plain { row_of }
-import ./plain_questions { check_choice, check_question, labels_in, patterns_in }
+import ./plain_questions { check_choice, check_question, labels_in }
 import ./samples { Name, Row, image_of, names, rows_of, skewed_rows }
 
 const towns: List<Row> = [

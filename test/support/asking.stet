@@ -1,23 +1,8 @@
 // Asks questions under limits on time and memory, for the scripts that test how quick they are.
-import factstore { Clause, Store, Term }
+import factstore { Clause, Store }
 import tasks
-
-pub fn check(holds: Bool, what: Str) {
-  if not holds { panic("wrong: {what}") }
-}
-
-// Reads patterns such as "$t, has, _; $t, lies in, Utrecht".
-pub fn patterns_in(text: Str) -> List<Clause> {
-  text.split(';').map(pattern => {
-    terms = pattern.split(',').map(word => term_in(word.trim()))
-    (terms[0], terms[1], terms[2])
-  })
-}
-
-fn term_in(word: Str) -> Term {
-  if word.strip_prefix("$") is some(label) { return :unknown(label) }
-  if word == "_" { :blank } else { :name(word) }
-}
+import ./checking { check }
+import ./notation { patterns_in }
 
 // Returns some patterns in every order.
 pub fn orders_of(text: Str) -> List<List<Clause>> {
