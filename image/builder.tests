@@ -1,29 +1,29 @@
 import ../tests/plain_image { plain_image_of }
-import ../tests/samples { Name, Row, rows_of, skewed_rows }
+import ../tests/samples { DrawnFact, OwnedFact, facts_of, skewed_facts }
 
-fn image_in_parts(rows: [Row], part_size: PartSize) -> List<u8> {
+fn image_in_parts(facts: [OwnedFact], part_size: PartSize) -> List<u8> {
   var added = Intake.new()
-  for (subject, relation, object) in rows { added.add(subject, relation, object) }
+  for (subject, relation, object) in facts { added.add(subject, relation, object) }
   pack(added.finish(), part_size)
 }
 
 type Tiny = Int where 1 <= it <= 20
 
 test "an image that's made in tiny parts is the plain builder's" (
-  facts: List<(Name, Name, Name)>,
+  drawn: List<DrawnFact>,
   part_size: Tiny,
 ) {
-  expect image_in_parts(rows_of(facts), part_size) == plain_image_of(rows_of(facts))
+  expect image_in_parts(facts_of(drawn), part_size) == plain_image_of(facts_of(drawn))
 }
 
 test "lists that span many parts are the plain builder's" {
-  rows = skewed_rows(7, 3000)
-  expect image_in_parts(rows, each(1, 7, 64, 1000)) == plain_image_of(rows)
+  facts = skewed_facts(7, 3000)
+  expect image_in_parts(facts, each(1, 7, 64, 1000)) == plain_image_of(facts)
 }
 
 // Long names fill a batch after a few facts.
 test "names keep their ids over several rounds of batches" {
   long = "x".repeat(20_000)
-  rows: List<Row> = skewed_rows(8, 2000).sorted().map(((s, r, o)) => (s, long + r, o))
-  expect image_in_parts(rows, parts.usual_size) == plain_image_of(rows)
+  facts: List<OwnedFact> = skewed_facts(8, 2000).sorted().map(((s, r, o)) => (s, long + r, o))
+  expect image_in_parts(facts, parts.usual_size) == plain_image_of(facts)
 }

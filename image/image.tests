@@ -1,4 +1,4 @@
-import ../tests/samples { Name, image_of, rows_of, skewed_rows }
+import ../tests/samples { DrawnFact, facts_of, image_of, skewed_facts }
 import ./packed
 
 fn check_forged(take bytes: List<u8>, part_size: PartSize) {
@@ -9,7 +9,7 @@ fn check_forged(take bytes: List<u8>, part_size: PartSize) {
 
 // The plain check makes both indexes again and compares them, so it refuses any change to them.
 test "an image is refused if any one bit of its indexes is forged" {
-  bytes = image_of(skewed_rows(10, 60))
+  bytes = image_of(skewed_facts(10, 60))
   part_size: PartSize = each(1, 7, 1000)
   check_forged(bytes, part_size)
   end = bytes.size - checksum_size
@@ -21,14 +21,14 @@ test "an image is refused if any one bit of its indexes is forged" {
 }
 
 test "an image is refused if its reverse index swaps or repeats an entry" (
-  facts: List<(Name, Name, Name)>,
-  drawn: (u8, u8),
+  drawn: List<DrawnFact>,
+  picked: (u8, u8),
   swaps: Bool,
 ) {
-  bytes = image_of(rows_of(facts + [(0, 0, 0), (1, 0, 0)]))
+  bytes = image_of(facts_of(drawn + [(0, 0, 0), (1, 0, 0)]))
   pairs = read(bytes).by_object.pairs
   var entries = pairs.unpack(0, pairs.size)
-  i = Int(drawn.0) % (pairs.size - 1)
+  i = Int(picked.0) % (pairs.size - 1)
   if swaps { entries.swap(i, i + 1) } else { entries[i] = entries[i + 1] }
 
   var forged = copy bytes[..bytes.size - checksum_size - packed.full_size(pairs.size, pairs.width)]
@@ -39,12 +39,12 @@ test "an image is refused if its reverse index swaps or repeats an entry" (
   if pairs.at(i) == pairs.at(i + 1) {
     expect forged == bytes
   } else {
-    expect read(forged).check(Int(drawn.1) % 3 + 1) fails :malformed
+    expect read(forged).check(Int(picked.1) % 3 + 1) fails :malformed
   }
 }
 
 test "an image is refused if its reverse index has a size that isn't in its shortest form" {
-  var bytes = image_of(rows_of([(0, 0, 0)]))
+  var bytes = image_of(facts_of([(0, 0, 0)]))
   at = bytes.size - checksum_size - packed.full_size(1, 1)
   bytes.replace_range(at, at + 1, [0x81, 0])
   expect check_forged(bytes, 1) fails :malformed

@@ -1,8 +1,8 @@
 import factstore { Fact, Pattern, Store }
-import ./plain { check_about, row_of }
-import ./samples { Name, Row, image_of, names, rows_of, skewed_rows }
+import ./plain { check_about }
+import ./samples { DrawnFact, OwnedFact, facts_of, image_of, names, owned, skewed_facts }
 
-const countries: List<Row> = [
+const countries: List<OwnedFact> = [
   ("Delft", "lies in", "South Holland"),
   ("Leiden", "lies in", "South Holland"),
   ("South Holland", "is part of", "Netherlands"),
@@ -15,7 +15,7 @@ const countries: List<Row> = [
   ("Delft", "has motto", ""),
 ]
 
-const admirers: List<Row> = [
+const admirers: List<OwnedFact> = [
   ("Narcissus", "loves", "Narcissus"),
   ("Narcissus", "looks at", "Narcissus"),
   ("Narcissus", "looks at", "the pool"),
@@ -40,20 +40,20 @@ test "a fact with the name at both ends is counted once" {
   expect store.count_about("Narcissus", relation: "loves") == 2
 }
 
-fn rows_about(store: Store, name: Str, relation: Str? = none) -> List<Row> {
-  store.about(name, relation).map(fact => row_of(fact))
+fn facts_about(store: Store, name: Str, relation: Str? = none) -> List<OwnedFact> {
+  store.about(name, relation).map(fact => owned(fact))
 }
 
-fn rows_fitting(store: Store, pattern: Pattern) -> List<Row> {
-  store.find(pattern).map(fact => row_of(fact))
+fn facts_fitting(store: Store, pattern: Pattern) -> List<OwnedFact> {
+  store.find(pattern).map(fact => owned(fact))
 }
 
 test "a name's own facts come first, and then those that point at it" {
   bytes = image_of(countries)
   store = factstore.open(bytes)
-  towns = rows_fitting(store, Pattern { object: "South Holland" })
+  towns = facts_fitting(store, Pattern { object: "South Holland" })
   expect towns.sorted() == countries[..2]
-  expect rows_about(store, "South Holland") == [countries[2]] + towns
+  expect facts_about(store, "South Holland") == [countries[2]] + towns
 
   var facts = store.about("South Holland")
   expect facts.count() == 3 and facts.next() is not none and facts.count() == 2
@@ -62,55 +62,55 @@ test "a name's own facts come first, and then those that point at it" {
 test "a relation narrows both groups" {
   bytes = image_of(countries)
   store = factstore.open(bytes)
-  expect rows_about(store, "Netherlands").map(row => row.0 == "Netherlands")
+  expect facts_about(store, "Netherlands").map(fact => fact.0 == "Netherlands")
     == [true, true, false, false, false]
 
-  neighbors = rows_fitting(store, Pattern { relation: "borders", object: "Netherlands" })
+  neighbors = facts_fitting(store, Pattern { relation: "borders", object: "Netherlands" })
   expect neighbors.sorted() == countries[5..7]
-  expect rows_about(store, "Netherlands", "borders") == [countries[4]] + neighbors
-  expect rows_about(store, "Netherlands", "lies in") == []
+  expect facts_about(store, "Netherlands", "borders") == [countries[4]] + neighbors
+  expect facts_about(store, "Netherlands", "lies in") == []
 }
 
 test "a name may be only a subject or only an object" {
   bytes = image_of(countries)
   store = factstore.open(bytes)
-  expect rows_about(store, "Germany") == [("Germany", "borders", "Netherlands")]
-  expect rows_about(store, "France") == [("Belgium", "borders", "France")]
-  expect rows_about(store, "") == [("Delft", "has motto", "")]
+  expect facts_about(store, "Germany") == [("Germany", "borders", "Netherlands")]
+  expect facts_about(store, "France") == [("Belgium", "borders", "France")]
+  expect facts_about(store, "") == [("Delft", "has motto", "")]
 }
 
 test "a fact isn't about its relation" {
   bytes = image_of(countries)
   store = factstore.open(bytes)
-  expect rows_about(store, "borders") == [("borders", "is a", "relation")]
-  expect rows_about(store, "lies in") == []
+  expect facts_about(store, "borders") == [("borders", "is a", "relation")]
+  expect facts_about(store, "lies in") == []
 }
 
 test "a name or a relation that the store doesn't have gives no facts" {
   bytes = image_of(countries)
   store = factstore.open(bytes)
-  expect rows_about(store, "Atlantis") == []
-  expect rows_about(store, "Netherlands", each("trades with", "")) == []
+  expect facts_about(store, "Atlantis") == []
+  expect facts_about(store, "Netherlands", each("trades with", "")) == []
 }
 
 test "a fact with the name at both ends is listed once, with the name's own" {
   bytes = image_of(admirers)
   store = factstore.open(bytes)
-  listed = rows_about(store, "Narcissus")
+  listed = facts_about(store, "Narcissus")
   expect listed[..3].sorted() == admirers[..3].sorted() and listed[3..] == [admirers[3]]
-  expect rows_about(store, "Narcissus", "loves") == [admirers[0], admirers[3]]
+  expect facts_about(store, "Narcissus", "loves") == [admirers[0], admirers[3]]
 }
 
 test "runs of loops of every length up to two full queues are passed over" {
-  var rows = List<Row>()
+  var facts = List<OwnedFact>()
   spacing = each(1, 7, 200)
   for i in 0..each(1..=130) {
-    rows.push(("hub", "relation {i}", "hub"))
-    if i % spacing == 0 { rows.push(("spoke {i}", "relation {i}", "hub")) }
+    facts.push(("hub", "relation {i}", "hub"))
+    if i % spacing == 0 { facts.push(("spoke {i}", "relation {i}", "hub")) }
   }
 
-  bytes = image_of(rows)
-  check_about(factstore.open(bytes), rows, "hub", none)
+  bytes = image_of(facts)
+  check_about(factstore.open(bytes), facts, "hub", none)
 }
 
 // The facts borrow the image, and not the name or the listing.
@@ -135,24 +135,24 @@ test "an empty store has no facts about any name" {
   }
 }
 
-test "the facts about every name agree with the plain version" (facts: List<(Name, Name, Name)>) {
-  rows = rows_of(facts)
-  bytes = image_of(rows)
+test "the facts about every name agree with the plain version" (drawn: List<DrawnFact>) {
+  facts = facts_of(drawn)
+  bytes = image_of(facts)
   store = factstore.open(bytes)
   for name in names {
-    check_about(store, rows, name, none)
-    for relation in names { check_about(store, rows, name, relation) }
+    check_about(store, facts, name, none)
+    for relation in names { check_about(store, facts, name, relation) }
   }
 }
 
 test "the facts about busy and quiet names agree with the plain version" {
-  rows = skewed_rows(each(1, 2), 2000)
-  bytes = image_of(rows)
+  facts = skewed_facts(each(1, 2), 2000)
+  bytes = image_of(facts)
   store = factstore.open(bytes)
-  for (subject, relation, object) in rows[..30] {
+  for (subject, relation, object) in facts[..30] {
     for name in [subject, object] {
-      check_about(store, rows, name, none)
-      check_about(store, rows, name, relation)
+      check_about(store, facts, name, none)
+      check_about(store, facts, name, relation)
     }
   }
 }

@@ -5,33 +5,33 @@ import random { Rng }
 import ./plain_image {
   Numbering, Numbers, Section, bucket_of, dictionary_of, encode, layers_and_indexes,
 }
-import ./samples { Name, Row, rows_of, skewed_rows }
+import ./samples { DrawnFact, OwnedFact, facts_of, skewed_facts }
 import ./soundness { check_refused_or_sound }
 
 // An image before its indexes are made.
-data Draft { dictionaries: List<List<Text>>, bucket_counts: List<Int>, facts: List<Numbers> }
+data Unindexed { dictionaries: List<List<Text>>, bucket_counts: List<Int>, facts: List<Numbers> }
 
-fn Draft.new(rows: [Row]) -> Draft {
-  numbering = Numbering.new(rows)
-  Draft {
+fn Unindexed.new(facts: [OwnedFact]) -> Unindexed {
+  numbering = Numbering.new(facts)
+  Unindexed {
     dictionaries: numbering.dictionaries,
     bucket_counts: numbering.dictionaries.map(names => names.size / 4 + 1),
-    facts: numbering.facts(rows),
+    facts: numbering.facts(facts),
   }
 }
 
-fn Draft.sections(self) -> List<Section> {
+fn Unindexed.sections(self) -> List<Section> {
   List.filled_by(4, i => dictionary_of(@dictionaries[i], @bucket_counts[i])).flatten()
     + layers_and_indexes(@facts)
 }
 
-fn Draft.sort_names(edit self, which: Int) {
+fn Unindexed.sort_names(edit self, which: Int) {
   bucket_count = @bucket_counts[which]
   @dictionaries[which].sort_by(name => (bucket_of(name, bucket_count), name[..]))
 }
 
 // Adds, removes or replaces a name, with one that may be in another dictionary or in this one.
-fn Draft.forge_names(edit self, edit rng: Rng) {
+fn Unindexed.forge_names(edit self, edit rng: Rng) {
   name = copy rng.choice(@dictionaries.flatten() + ["new"]) else never
   which = rng.below(4)
   change(edit @dictionaries[which], name, edit rng)
@@ -39,7 +39,7 @@ fn Draft.forge_names(edit self, edit rng: Rng) {
 }
 
 // Adds, removes or replaces a fact, with one whose numbers may have no names.
-fn Draft.forge_facts(edit self, edit rng: Rng) {
+fn Unindexed.forge_facts(edit self, edit rng: Rng) {
   sizes = @dictionaries.map(names => Int(names.size))
   fact = (
     rng.below(sizes[0] + sizes[1] + 1),
@@ -88,22 +88,23 @@ const sections_before_indexes = 16
 
 // Starts from a sound image that no builder would write, with other numbers of buckets and with
 // wider numbers, and then makes some changes that may break it.
-fn forgery(rows: [Row], change_count: Int, edit rng: Rng) -> List<u8> {
-  var draft = Draft.new(rows), section_changes = 0
+fn forgery(facts: [OwnedFact], change_count: Int, edit rng: Rng) -> List<u8> {
+  var unindexed = Unindexed.new(facts), section_changes = 0
   for which in 0..4 {
-    draft.bucket_counts[which] = [1, draft.bucket_counts[which], 1 + rng.below(300)][rng.below(3)]
-    draft.sort_names(which)
+    unindexed.bucket_counts[which] =
+      [1, unindexed.bucket_counts[which], 1 + rng.below(300)][rng.below(3)]
+    unindexed.sort_names(which)
   }
 
   for _ in 0..change_count {
     match rng.below(3) {
-      0 => draft.forge_names(edit rng)
-      1 => draft.forge_facts(edit rng)
+      0 => unindexed.forge_names(edit rng)
+      1 => unindexed.forge_facts(edit rng)
       else => section_changes += 1
     }
   }
 
-  var sections = draft.sections()
+  var sections = unindexed.sections()
   for _ in 0..section_changes {
     forge_section(edit sections[rng.below(sections.size)], edit rng)
   }
@@ -113,29 +114,29 @@ fn forgery(rows: [Row], change_count: Int, edit rng: Rng) -> List<u8> {
 
 test "a sound image that no builder would write is accepted, and answers like any other" {
   var rng = random.new(each(0..6))
-  expect check_refused_or_sound(forgery(skewed_rows(11, 200), 0, edit rng))
+  expect check_refused_or_sound(forgery(skewed_facts(11, 200), 0, edit rng))
 }
 
 test "a small image that's forged with care is refused or sound" (
-  facts: List<(Name, Name, Name)>,
+  drawn: List<DrawnFact>,
   seed: Int,
 ) {
   var rng = random.new(seed)
   for change_count in [1, 1, 1, 1, 2, 2, 3, 6] {
-    check_refused_or_sound(forgery(rows_of(facts), change_count, edit rng))
+    check_refused_or_sound(forgery(facts_of(drawn), change_count, edit rng))
   }
 }
 
 test "an image with long lists that's forged with care is refused or sound" {
   seed = each(0..8)
   var rng = random.new(seed)
-  rows = skewed_rows(seed, 100)
-  verdicts = List.filled_by(40, i => check_refused_or_sound(forgery(rows, 1 + i % 2, edit rng)))
+  facts = skewed_facts(seed, 100)
+  verdicts = List.filled_by(40, i => check_refused_or_sound(forgery(facts, 1 + i % 2, edit rng)))
   expect verdicts.has(true) and verdicts.has(false)
 }
 
 test "an index is refused unless it's written as tightly as a builder would write it" {
-  var sections = Draft.new(rows_of([(1, 2, 3)])).sections()
+  var sections = Unindexed.new(facts_of([(1, 2, 3)])).sections()
   expect check_refused_or_sound(encode(sections))
 
   // The relation index's two lists, and the reverse index's one.

@@ -1,24 +1,23 @@
 import codec
 import crc
 import factstore { Pattern }
-import ./plain { row_of }
-import ./samples { Name, Row, image_of, places, rows_of }
+import ./samples { DrawnFact, Name, OwnedFact, facts_of, image_of, owned, places }
 import ./soundness { check_refused_or_sound }
 
-test "a repeated fact is stored once" (facts: List<(Name, Name, Name)>) {
-  bytes = image_of(rows_of(facts + facts))
-  expect factstore.open(bytes).fact_count() == Set.of(facts).size
+test "a repeated fact is stored once" (drawn: List<DrawnFact>) {
+  bytes = image_of(facts_of(drawn + drawn))
+  expect factstore.open(bytes).fact_count() == Set.of(drawn).size
 }
 
-test "the order of the facts doesn't change the image" (facts: List<(Name, Name, Name)>) {
-  expect image_of(rows_of(facts)) == image_of(rows_of(facts.sorted()))
+test "the order of the facts doesn't change the image" (drawn: List<DrawnFact>) {
+  expect image_of(facts_of(drawn)) == image_of(facts_of(drawn.sorted()))
 }
 
-test "a subject's or an object's name is in the image once" (facts: List<(Name, Name)>) {
-  rows: List<Row> =
-    facts.map(((subject, object)) => ("<node {subject}>", "is near", "<node {object}>"))
-  bytes = image_of(rows)
-  for (subject, _, object) in rows {
+test "a subject's or an object's name is in the image once" (drawn: List<(Name, Name)>) {
+  facts: List<OwnedFact> =
+    drawn.map(((subject, object)) => ("<node {subject}>", "is near", "<node {object}>"))
+  bytes = image_of(facts)
+  for (subject, _, object) in facts {
     expect bytes.find_all_bytes(subject).size == 1 and bytes.find_all_bytes(object).size == 1
   }
 }
@@ -34,9 +33,10 @@ test "an image that was saved in format 1 is still read and written" {
   ]
 
   saved = try codec.from_hex(hex.join(""))
-  rows: List<Row> = "apb aqc bpc dpb epa fpg hqg iqc".words().map(w => (w[..1], w[1..2], w[2..]))
-  expect image_of(rows) == saved
-  expect factstore.open(saved).find(Pattern {}).map(fact => row_of(fact)).sorted() == rows
+  facts: List<OwnedFact> =
+    "apb aqc bpc dpb epa fpg hqg iqc".words().map(w => (w[..1], w[1..2], w[2..]))
+  expect image_of(facts) == saved
+  expect factstore.open(saved).find(Pattern {}).map(fact => owned(fact)).sorted() == facts
 }
 
 test "an image that's cut short, extended or changed anywhere is refused" {
@@ -80,11 +80,8 @@ test "a forged image with any one bit flipped is refused or sound" {
   }
 }
 
-test "a forged image is refused or sound" (
-  facts: List<(Name, Name, Name)>,
-  edits: List<(u16, u8)>,
-) {
-  bytes = image_of(rows_of(facts))
+test "a forged image is refused or sound" (drawn: List<DrawnFact>, edits: List<(u16, u8)>) {
+  bytes = image_of(facts_of(drawn))
   var forged = copy bytes
   for (position, byte) in edits.first_items(3) {
     forged[5 + Int(position) % (bytes.size - 9)] = byte

@@ -1,6 +1,6 @@
 import factstore { Pattern, Role }
 import ./plain { check_join, patterns_of }
-import ./samples { Name, Row, image_of, places, rows_of, skewed_rows }
+import ./samples { DrawnFact, OwnedFact, facts_of, image_of, places, skewed_facts }
 
 test "a join starts from the smaller pattern, and keeps left and right as they were given" {
   bytes = image_of(places)
@@ -42,27 +42,26 @@ test "a join counts down, and stays finished" {
   expect joined.count() == 0 and joined.next() is none and joined.next() is none
 }
 
-type Triple = (Name, Name, Name)
 type Links = List<(Role, Role)> where it.size <= 3
 
 test "joins agree with the plain version" (
-  facts: List<Triple>,
-  a: Triple,
-  b: Triple,
+  drawn: List<DrawnFact>,
+  a: DrawnFact,
+  b: DrawnFact,
   links: Links,
 ) {
-  rows = rows_of(facts)
-  bytes = image_of(rows)
+  facts = facts_of(drawn)
+  bytes = image_of(facts)
   store = factstore.open(bytes)
-  ends = rows_of([a, b])
+  ends = facts_of([a, b])
   for left in patterns_of(ends[0]) {
-    for right in patterns_of(ends[1]) { check_join(store, rows, left, right, links) }
+    for right in patterns_of(ends[1]) { check_join(store, facts, left, right, links) }
   }
 }
 
 // Generated patterns often match nothing, so these are made from facts that are there.
 test "every shape of pattern, with every single link" {
-  rows = rows_of([
+  facts = facts_of([
     (0, 1, 2),
     (2, 1, 3),
     (2, 2, 2),
@@ -72,30 +71,30 @@ test "every shape of pattern, with every single link" {
     (2, 1, 0),
     (3, 1, 2),
   ])
-  bytes = image_of(rows)
+  bytes = image_of(facts)
   store = factstore.open(bytes)
   link = (each(Role.all), each(Role.all))
-  for left in patterns_of(rows[0]) + patterns_of(rows[2]) {
-    for right in patterns_of(rows[1]) + patterns_of(rows[2]) {
-      check_join(store, rows, left, right, [link])
+  for left in patterns_of(facts[0]) + patterns_of(facts[2]) {
+    for right in patterns_of(facts[1]) + patterns_of(facts[2]) {
+      check_join(store, facts, left, right, [link])
     }
   }
 }
 
 test "joins over long lists agree with the plain version" {
-  rows = skewed_rows(3, 600)
-  bytes = image_of(rows)
+  facts = skewed_facts(3, 600)
+  bytes = image_of(facts)
   store = factstore.open(bytes)
   link: (Role, Role) = each((:object, :subject), (:subject, :object), (:object, :object))
-  check_join(store, rows, Pattern { relation: "relation 0" }, Pattern { relation: "relation 1" }, [
+  check_join(store, facts, Pattern { relation: "relation 0" }, Pattern { relation: "relation 1" }, [
     link,
   ])
-  check_join(store, rows, Pattern { relation: "relation 2" }, Pattern {}, [link])
+  check_join(store, facts, Pattern { relation: "relation 2" }, Pattern {}, [link])
 }
 
 test "joins with many results for each starting fact, or hardly any" {
-  rows = skewed_rows(9, 400)
-  bytes = image_of(rows)
+  facts = skewed_facts(9, 400)
+  bytes = image_of(facts)
   store = factstore.open(bytes)
   links: List<(Role, Role)> = each(
     [],
@@ -106,22 +105,22 @@ test "joins with many results for each starting fact, or hardly any" {
   )
 
   other = if links.is_empty() { Pattern { relation: "relation 5" } } else { Pattern {} }
-  check_join(store, rows, Pattern { relation: "relation 0" }, other, links)
+  check_join(store, facts, Pattern { relation: "relation 0" }, other, links)
 }
 
 // Joins some starting facts, each with its own number of partners.
 fn check_fans(partner_counts: [Int]) {
-  var rows = List<Row>()
+  var facts = List<OwnedFact>()
   for i, partner_count in partner_counts {
-    rows.push(("start {i}", "leads to", "middle {i}"))
-    for k in 0..partner_count { rows.push(("middle {i}", "fans out to", "end {k}")) }
+    facts.push(("start {i}", "leads to", "middle {i}"))
+    for k in 0..partner_count { facts.push(("middle {i}", "fans out to", "end {k}")) }
   }
 
-  bytes = image_of(rows)
+  bytes = image_of(facts)
   store = factstore.open(bytes)
   leading = Pattern { relation: "leads to" }
-  check_join(store, rows, leading, Pattern {}, [(:object, :subject)])
-  check_join(store, rows, Pattern { relation: "fans out to" }, leading, [(:subject, :object)])
+  check_join(store, facts, leading, Pattern {}, [(:object, :subject)])
+  check_join(store, facts, Pattern { relation: "fans out to" }, leading, [(:subject, :object)])
 }
 
 // A queue and a batch hold 64 facts. A queue is refilled at 20, and has the names of 10 to 16

@@ -1,7 +1,7 @@
 import factstore { Fact, Pattern }
 import random
 import ./plain { check_pattern, patterns_of }
-import ./samples { Name, Row, image_of, names, places, rows_of, skewed_rows }
+import ./samples { DrawnFact, OwnedFact, facts_of, image_of, names, places, skewed_facts }
 
 test "questions about places" {
   bytes = image_of(places)
@@ -36,61 +36,63 @@ test "a listing counts down, and stays finished" {
   expect matches.count() == 0 and matches.next() is none and matches.next() is none
 }
 
-test "every pattern agrees with the plain version" (facts: List<(Name, Name, Name)>) {
-  rows = rows_of(facts)
-  bytes = image_of(rows)
+test "every pattern agrees with the plain version" (drawn: List<DrawnFact>) {
+  facts = facts_of(drawn)
+  bytes = image_of(facts)
   store = factstore.open(bytes)
   var choices: List<Str?> = [none]
   for name in names { choices.push(name[..]) }
   for subject in choices {
     for relation in choices {
       for object in choices {
-        check_pattern(store, rows, Pattern { subject, relation, object })
+        check_pattern(store, facts, Pattern { subject, relation, object })
       }
     }
   }
 }
 
 test "long and short lists agree with the plain version" {
-  rows = skewed_rows(each(1, 2), 2000)
-  bytes = image_of(rows)
+  facts = skewed_facts(each(1, 2), 2000)
+  bytes = image_of(facts)
   store = factstore.open(bytes)
   for i in 0..30 {
-    mixed: Row = (rows[i].0, rows[i + 100].1, rows[i + 200].2)
-    for pattern in patterns_of(rows[i]) + patterns_of(mixed) { check_pattern(store, rows, pattern) }
+    mixed: OwnedFact = (facts[i].0, facts[i + 100].1, facts[i + 200].2)
+    for pattern in patterns_of(facts[i]) + patterns_of(mixed) {
+      check_pattern(store, facts, pattern)
+    }
   }
 }
 
 test "every relation is found, whether or not they're few enough to cache" {
-  rows: List<Row> = List.filled_by(each(4096, 4097), i => ("s", "relation {i}", "o"))
-  bytes = image_of(rows)
+  facts: List<OwnedFact> = List.filled_by(each(4096, 4097), i => ("s", "relation {i}", "o"))
+  bytes = image_of(facts)
   store = factstore.open(bytes)
-  for (_, relation, _) in rows {
+  for (_, relation, _) in facts {
     expect store.find(Pattern { relation }).list() == [Fact { subject: "s", relation, object: "o" }]
     expect store.count(Pattern { relation: relation[1..] }) == 0
   }
 }
 
 test "listings of each shape and of every length up to two full queues" {
-  var rows = List<Row>()
+  var facts = List<OwnedFact>()
   for i in 0..each(1..=130) {
-    rows.push(("hub", "relation {i}", "rim"))
-    rows.push(("hub", "points to", "spoke {i}"))
-    rows.push(("spoke {i}", "hangs from", "axle"))
+    facts.push(("hub", "relation {i}", "rim"))
+    facts.push(("hub", "points to", "spoke {i}"))
+    facts.push(("spoke {i}", "hangs from", "axle"))
   }
 
-  bytes = image_of(rows)
+  bytes = image_of(facts)
   store = factstore.open(bytes)
-  for row in rows[..3] {
-    for pattern in patterns_of(row) { check_pattern(store, rows, pattern) }
+  for fact in facts[..3] {
+    for pattern in patterns_of(fact) { check_pattern(store, facts, pattern) }
   }
 }
 
 // A search only leaps after 64 misses in a row, and with more than 128 things left to try.
 test "the relations between a busy subject and a busy object are all found" {
-  var rng = random.new(each(0..12)), rows = List<Row>()
+  var rng = random.new(each(0..12)), facts = List<OwnedFact>()
   relation_count = each(300, 900)
-  for i in 0..relation_count { rows.push(("hub", "relation {i}", "spoke {i}")) }
+  for i in 0..relation_count { facts.push(("hub", "relation {i}", "spoke {i}")) }
 
   // The rim has fewer facts than the hub has relations, or more. They're bunched in a few relations
   // or spread over many, and the hub is one of their subjects now and then.
@@ -98,10 +100,10 @@ test "the relations between a busy subject and a busy object are all found" {
   fact_count = [200, 280, 1000][rng.below(3)]
   for _ in 0..bunch_count {
     relation = "relation {rng.below(relation_count + 50)}"
-    for i in 0..fact_count.ceil_div(bunch_count) { rows.push(("spoke {i}", relation, "rim")) }
-    if rng.below(bunch_count) < 2 { rows.push(("hub", relation, "rim")) }
+    for i in 0..fact_count.ceil_div(bunch_count) { facts.push(("spoke {i}", relation, "rim")) }
+    if rng.below(bunch_count) < 2 { facts.push(("hub", relation, "rim")) }
   }
 
-  bytes = image_of(rows)
-  check_pattern(factstore.open(bytes), rows, Pattern { subject: "hub", object: "rim" })
+  bytes = image_of(facts)
+  check_pattern(factstore.open(bytes), facts, Pattern { subject: "hub", object: "rim" })
 }

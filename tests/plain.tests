@@ -1,14 +1,12 @@
 // The plain version of the store, written from the spec's words: a list that's read from end to
 // end.
 
-import factstore { Fact, Pattern, Role, Store }
-import ./samples { Row }
+import factstore { Pattern, Role, Store }
+import ./samples { OwnedFact, owned }
 
-pub fn row_of(fact: Fact) -> Row { (fact.subject, fact.relation, fact.object) }
-
-// Returns the rows that fit, sorted and once each.
-pub fn find(rows: [Row], pattern: Pattern) -> List<Row> {
-  var found = rows.filter(((subject, relation, object)) => {
+// Returns the facts that fit, sorted and once each.
+pub fn find(facts: [OwnedFact], pattern: Pattern) -> List<OwnedFact> {
+  var found = facts.filter(((subject, relation, object)) => {
     fits(pattern.subject, subject)
       and fits(pattern.relation, relation)
       and fits(pattern.object, object)
@@ -21,11 +19,11 @@ pub fn find(rows: [Row], pattern: Pattern) -> List<Row> {
 
 fn fits(wanted: Str?, name: Str) -> Bool { wanted is none or wanted == name }
 
-pub fn check_pattern(store: Store, rows: [Row], pattern: Pattern) {
-  expected = find(rows, pattern)
-  var matches = store.find(pattern), listed = List<Row>()
+pub fn check_pattern(store: Store, facts: [OwnedFact], pattern: Pattern) {
+  expected = find(facts, pattern)
+  var matches = store.find(pattern), listed = List<OwnedFact>()
   while matches.next() is some(fact) {
-    listed.push(row_of(fact))
+    listed.push(owned(fact))
     expect matches.count() == expected.size - listed.size
   }
 
@@ -33,36 +31,41 @@ pub fn check_pattern(store: Store, rows: [Row], pattern: Pattern) {
   expect store.count(pattern) == expected.size
 }
 
-// Returns the rows that have a name at either end, sorted and once each.
-pub fn about(rows: [Row], name: Str, relation: Str?) -> List<Row> {
-  find(rows, Pattern { relation }).filter(row => row.0 == name or row.2 == name)
+// Returns the facts that have a name at either end, sorted and once each.
+pub fn about(facts: [OwnedFact], name: Str, relation: Str?) -> List<OwnedFact> {
+  find(facts, Pattern { relation }).filter(fact => fact.0 == name or fact.2 == name)
 }
 
-pub fn check_about(store: Store, rows: [Row], name: Str, relation: Str?) {
-  expected = about(rows, name, relation)
+pub fn check_about(store: Store, facts: [OwnedFact], name: Str, relation: Str?) {
+  expected = about(facts, name, relation)
   expect store.count_about(name, relation) == expected.size
 
-  var facts = store.about(name, relation), listed = List<Row>()
-  expect facts.count() == expected.size
-  while facts.next() is some(fact) {
-    listed.push(row_of(fact))
-    expect facts.count() == expected.size - listed.size
+  var listing = store.about(name, relation), listed = List<OwnedFact>()
+  expect listing.count() == expected.size
+  while listing.next() is some(fact) {
+    listed.push(owned(fact))
+    expect listing.count() == expected.size - listed.size
   }
 
-  expect listed.sorted() == expected and facts.next() is none
+  expect listed.sorted() == expected and listing.next() is none
 
   // Those that have it as their subject come first, and each group is in its pattern's order.
-  first = store.find(Pattern { subject: name, relation }).map(fact => row_of(fact))
-  then = store.find(Pattern { relation, object: name }).map(fact => row_of(fact))
-  expect listed == first + then.filter(row => not first.has(row))
+  first = store.find(Pattern { subject: name, relation }).map(fact => owned(fact))
+  then = store.find(Pattern { relation, object: name }).map(fact => owned(fact))
+  expect listed == first + then.filter(fact => not first.has(fact))
 }
 
-// Returns every two rows that fit and agree, sorted.
-pub fn join(rows: [Row], left: Pattern, right: Pattern, links: [(Role, Role)]) -> List<(Row, Row)> {
-  var joined = List<(Row, Row)>()
-  right_rows = find(rows, right)
-  for a in find(rows, left) {
-    for b in right_rows {
+// Returns every two facts that fit and agree, sorted.
+pub fn join(
+  facts: [OwnedFact],
+  left: Pattern,
+  right: Pattern,
+  links: [(Role, Role)],
+) -> List<(OwnedFact, OwnedFact)> {
+  var joined = List<(OwnedFact, OwnedFact)>()
+  right_facts = find(facts, right)
+  for a in find(facts, left) {
+    for b in right_facts {
       if links.all(link => part(a, link.0) == part(b, link.1)) { joined.push((a, b)) }
     }
   }
@@ -70,28 +73,34 @@ pub fn join(rows: [Row], left: Pattern, right: Pattern, links: [(Role, Role)]) -
   joined
 }
 
-fn part(row: Row, role: Role) -> Str {
+fn part(fact: OwnedFact, role: Role) -> Str {
   match role {
-    :subject => row.0
-    :relation => row.1
-    :object => row.2
+    :subject => fact.0
+    :relation => fact.1
+    :object => fact.2
   }
 }
 
-pub fn check_join(store: Store, rows: [Row], left: Pattern, right: Pattern, links: [(Role, Role)]) {
-  expected = join(rows, left, right, links)
+pub fn check_join(
+  store: Store,
+  facts: [OwnedFact],
+  left: Pattern,
+  right: Pattern,
+  links: [(Role, Role)],
+) {
+  expected = join(facts, left, right, links)
   joined = store.join(left, right, links)
-  listed = joined.map(((a, b)) => (row_of(a), row_of(b)))
+  listed = joined.map(((a, b)) => (owned(a), owned(b)))
   expect listed.sorted() == expected and joined.count() == expected.size
 
-  is_left_first = find(rows, left).size <= find(rows, right).size
+  is_left_first = find(facts, left).size <= find(facts, right).size
   expect (joined.starts_from() is :left) == is_left_first
 
   // It really does start there: the results come in the order of that pattern's own listing.
   var leaders = listed.map(((a, b)) => if is_left_first { a } else { b })
   leaders.dedup()
-  first = store.find(if is_left_first { left } else { right }).map(fact => row_of(fact))
-  expect leaders == first.filter(row => leaders.has(row))
+  first = store.find(if is_left_first { left } else { right }).map(fact => owned(fact))
+  expect leaders == first.filter(fact => leaders.has(fact))
 
   // The count is right after each result too.
   var rest = copy joined
@@ -103,10 +112,10 @@ pub fn check_join(store: Store, rows: [Row], left: Pattern, right: Pattern, link
 }
 
 // Returns the eight patterns that a fact gives, with each part kept or left blank.
-pub fn patterns_of(row: Row) -> List<Pattern> {
+pub fn patterns_of(fact: OwnedFact) -> List<Pattern> {
   List.filled_by(8, kept => Pattern {
-    subject: if kept & 1 != 0 { row.0[..] } else { none },
-    relation: if kept & 2 != 0 { row.1[..] } else { none },
-    object: if kept & 4 != 0 { row.2[..] } else { none },
+    subject: if kept & 1 != 0 { fact.0[..] } else { none },
+    relation: if kept & 2 != 0 { fact.1[..] } else { none },
+    object: if kept & 4 != 0 { fact.2[..] } else { none },
   })
 }

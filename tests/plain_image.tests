@@ -4,7 +4,7 @@
 import crc
 import leb128
 import xxh
-import ./samples { Row }
+import ./samples { OwnedFact }
 
 // A fact as the numbers of its subject, relation and object.
 pub type Numbers = (Int, Int, Int)
@@ -16,10 +16,10 @@ pub type Numbering {
   relations: Map<Text, Int>,
 }
 
-pub fn Numbering.new(rows: [Row]) -> Numbering {
-  subjects = Set.of(rows.map(row => row.0))
-  relations = Set.of(rows.map(row => row.1))
-  objects = Set.of(rows.map(row => row.2))
+pub fn Numbering.new(facts: [OwnedFact]) -> Numbering {
+  subjects = Set.of(facts.map(fact => fact.0))
+  relations = Set.of(facts.map(fact => fact.1))
+  objects = Set.of(facts.map(fact => fact.2))
   dictionaries: List<List<Text>> = [
     in_hash_order(subjects.difference(objects)),
     in_hash_order(subjects.intersection(objects)),
@@ -34,13 +34,13 @@ pub fn Numbering.new(rows: [Row]) -> Numbering {
   }
 }
 
-pub fn Numbering.numbers(self, row: Row) -> Numbers {
-  (@nodes[row.0], @relations[row.1], @nodes[row.2] - @dictionaries[0].size)
+pub fn Numbering.numbers(self, fact: OwnedFact) -> Numbers {
+  (@nodes[fact.0], @relations[fact.1], @nodes[fact.2] - @dictionaries[0].size)
 }
 
 // Returns the facts sorted, and once each.
-pub fn Numbering.facts(self, rows: [Row]) -> List<Numbers> {
-  Set.of(rows.map(row => @numbers(row))).keys().sorted()
+pub fn Numbering.facts(self, facts: [OwnedFact]) -> List<Numbers> {
+  Set.of(facts.map(fact => @numbers(fact))).keys().sorted()
 }
 
 fn in_hash_order(names: Set<Text>) -> List<Text> {
@@ -61,10 +61,10 @@ fn positions(names: [Text]) -> Map<Text, Int> {
 // One piece of an image. Boundary bits are given by the sizes of their lists.
 pub type Section = packed(List<Int>) | bounds(List<Int>) | bytes(List<u8>)
 
-pub fn plain_image_of(rows: [Row]) -> List<u8> {
-  numbering = Numbering.new(rows)
+pub fn plain_image_of(facts: [OwnedFact]) -> List<u8> {
+  numbering = Numbering.new(facts)
   names = numbering.dictionaries.flat_map(names => dictionary_of(names, names.size / 4 + 1))
-  encode(names + layers_and_indexes(numbering.facts(rows)))
+  encode(names + layers_and_indexes(numbering.facts(facts)))
 }
 
 // The names have to be in the order of their buckets.

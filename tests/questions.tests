@@ -1,11 +1,10 @@
 import factstore { Answers, BadQuestion, Clause, Rows, Store, Term }
 import random { Rng }
 import ../test/support/notation { patterns_in }
-import ./plain { row_of }
 import ./plain_questions { check_choice, check_question, labels_in }
-import ./samples { Name, Row, image_of, names, rows_of, skewed_rows }
+import ./samples { DrawnFact, OwnedFact, facts_of, image_of, names, owned, skewed_facts }
 
-const towns: List<Row> = [
+const towns: List<OwnedFact> = [
   ("Delft", "lies in", "South Holland"),
   ("Leiden", "lies in", "South Holland"),
   ("Haarlem", "lies in", "North Holland"),
@@ -39,7 +38,7 @@ test "an answer has a fact for each pattern, and a name for each unknown" {
   ])
 
   leiden = try (copy answers).first_where(answer => answer.name("t") == "Leiden")
-  expect leiden.facts.map(fact => row_of(fact)) == [towns[9], towns[1], towns[4]]
+  expect leiden.facts.map(fact => owned(fact)) == [towns[9], towns[1], towns[4]]
   expect leiden.name("p") == "South Holland" and leiden.name("z") is none
   expect answers.starts_from() == 2 and answers.count() == 2
   expect answers.next() is not none and answers.count() == 1
@@ -156,27 +155,27 @@ test "an unknown may be twice in a pattern, and a fact may serve several pattern
 }
 
 test "every pattern of blanks and two unknowns, before and after another" {
-  rows = rows_of([(0, 1, 2), (2, 1, 3), (2, 2, 2), (1, 3, 2), (0, 1, 1), (3, 3, 0), (1, 2, 1)])
-  bytes = image_of(rows)
+  facts = facts_of([(0, 1, 2), (2, 1, 3), (2, 2, 2), (1, 3, 2), (0, 1, 1), (3, 3, 0), (1, 2, 1)])
+  bytes = image_of(facts)
   store = factstore.open(bytes)
   terms: List<Term> = [:blank, :unknown("x"), :unknown("y")]
   all: List<Clause> = List.filled_by(27, i => (terms[i % 3], terms[i / 3 % 3], terms[i / 9]))
   for first in all {
-    check_question(store, rows, [first])
-    for second in all { check_question(store, rows, [first, second]) }
+    check_question(store, facts, [first])
+    for second in all { check_question(store, facts, [first, second]) }
   }
 }
 
 // Drawn names would seldom match, so each pattern is made from a fact. Labels are spelled like
 // names.
-fn draw_question(rows: [Row], size: Size, edit rng: Rng) -> List<Clause> {
+fn draw_question(facts: [OwnedFact], size: Size, edit rng: Rng) -> List<Clause> {
   label_count = 1 + rng.below(names.size)
   List.filled_by(size, _ => {
-    row = rows[rng.below(rows.size)]
+    fact = facts[rng.below(facts.size)]
     (
-      draw_term(row.0, label_count, edit rng),
-      draw_term(row.1, label_count, edit rng),
-      draw_term(row.2, label_count, edit rng),
+      draw_term(fact.0, label_count, edit rng),
+      draw_term(fact.1, label_count, edit rng),
+      draw_term(fact.2, label_count, edit rng),
     )
   })
 }
@@ -189,23 +188,23 @@ fn draw_term(name: Str, label_count: Int, edit rng: Rng) -> Term {
   }
 }
 
-type Facts = List<(Name, Name, Name)> where it.size <= 14
+type FewFacts = List<DrawnFact> where it.size <= 14
 
-test "questions agree with the plain version" (facts: Facts, seed: Int) {
-  rows = rows_of(facts)
-  bytes = image_of(rows)
+test "questions agree with the plain version" (drawn: FewFacts, seed: Int) {
+  facts = facts_of(drawn)
+  bytes = image_of(facts)
   store = factstore.open(bytes)
   var rng = random.new(seed)
 
   // The last of these may not be in the store.
-  models = rows + rows_of([(1, 2, 3)])
+  models = facts + facts_of([(1, 2, 3)])
   for size in [1, 2, 2, 3, 3, 3, 4, 4, 5] {
     patterns = draw_question(models, size, edit rng)
-    check_question(store, rows, patterns)
+    check_question(store, facts, patterns)
     labels = labels_in(patterns)
     for chosen_count in 0..=min(labels.size, 3) {
       chosen = List.filled_by(chosen_count, _ => labels[rng.below(labels.size)][..])
-      check_choice(store, rows, patterns, chosen)
+      check_choice(store, facts, patterns, chosen)
     }
   }
 }
@@ -213,8 +212,8 @@ test "questions agree with the plain version" (facts: Facts, seed: Int) {
 // Each question has a part that can be passed over for some facts and not for others.
 test "no answer or row is lost by going back several patterns at once" {
   var rng = random.new(each(0..20))
-  rows: List<Row> = List.filled_by(24, i => ("{rng.below(6)}", "r{i % 4}", "{rng.below(6)}"))
-  bytes = image_of(rows)
+  facts: List<OwnedFact> = List.filled_by(24, i => ("{rng.below(6)}", "r{i % 4}", "{rng.below(6)}"))
+  bytes = image_of(facts)
   store = factstore.open(bytes)
   for question in [
     "$a, r0, $b; $a, r1, $c; $c, r2, _; $b, r3, $d; $d, r0, $e; $e, r1, $b",
@@ -222,9 +221,9 @@ test "no answer or row is lost by going back several patterns at once" {
     "_, r3, _; $a, r1, $b; $c, r2, $d; $c, r0, $d; $b, r1, $e",
   ] {
     patterns = patterns_in(question)
-    check_question(store, rows, patterns)
+    check_question(store, facts, patterns)
     for chosen in ["a", "b", "d", "b c", "d a"] {
-      check_choice(store, rows, patterns, chosen.words().list())
+      check_choice(store, facts, patterns, chosen.words().list())
     }
   }
 }
@@ -232,22 +231,22 @@ test "no answer or row is lost by going back several patterns at once" {
 // These come to the same names by many ways, and some fill the room that there is to remember them.
 test "no row is lost by turning back at names that have been had" {
   var rng = random.new(each(0..6))
-  rows: List<Row> = List.filled_by(40, i => ("{rng.below(9)}", "r{i % 2}", "{rng.below(9)}"))
-  bytes = image_of(rows)
+  facts: List<OwnedFact> = List.filled_by(40, i => ("{rng.below(9)}", "r{i % 2}", "{rng.below(9)}"))
+  bytes = image_of(facts)
   store = factstore.open(bytes)
   for question in [
     "$a, r0, $b; $b, _, $c; $c, r1, $d; $d, r0, $e",
     "$a, $r, $b; $b, r0, $c; $c, $r, $d; $e, r1, $d; $e, r0, $a",
   ] {
     for chosen in ["e", "a e", "b d", "a b e"] {
-      check_choice(store, rows, patterns_in(question), chosen.words().list())
+      check_choice(store, facts, patterns_in(question), chosen.words().list())
     }
   }
 }
 
 test "questions over long lists agree with the plain version" {
-  rows = skewed_rows(3, 400)
-  bytes = image_of(rows)
+  facts = skewed_facts(3, 400)
+  bytes = image_of(facts)
   question = each(
     "$a, relation 1, $b; $b, _, $c; $c, $r, $d",
     "$a, relation 0, $b; $c, relation 1, $b; $a, $r, $d; $c, $r, $d",
@@ -255,6 +254,6 @@ test "questions over long lists agree with the plain version" {
   )
 
   store = factstore.open(bytes)
-  check_question(store, rows, patterns_in(question))
-  check_choice(store, rows, patterns_in(question), ["b"])
+  check_question(store, facts, patterns_in(question))
+  check_choice(store, facts, patterns_in(question), ["b"])
 }

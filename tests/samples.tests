@@ -1,12 +1,14 @@
 // Facts for the other tests to share.
 
-import factstore { Builder }
+import factstore { Builder, Fact }
 import random
 
 // A fact that owns its names: its subject, relation and object.
-pub type Row = (Text, Text, Text)
+pub type OwnedFact = (Text, Text, Text)
 
-pub const places: List<Row> = [
+pub fn owned(fact: Fact) -> OwnedFact { (fact.subject, fact.relation, fact.object) }
+
+pub const places: List<OwnedFact> = [
   ("Delft", "lies in", "South Holland"),
   ("Leiden", "lies in", "South Holland"),
   ("Haarlem", "lies in", "North Holland"),
@@ -24,19 +26,22 @@ pub type Name = Int where 0 <= it < 6
 
 pub const names: List<Text> = ["", "a", "ab", "b", "é", "zebra"]
 
-pub fn rows_of(facts: [(Name, Name, Name)]) -> List<Row> {
-  facts.map(((subject, relation, object)) => (names[subject], names[relation], names[object]))
+// A generated fact, as the positions of its three names in that list.
+pub type DrawnFact = (Name, Name, Name)
+
+pub fn facts_of(drawn: [DrawnFact]) -> List<OwnedFact> {
+  drawn.map(((subject, relation, object)) => (names[subject], names[relation], names[object]))
 }
 
-pub fn image_of(rows: [Row]) -> List<u8> {
+pub fn image_of(facts: [OwnedFact]) -> List<u8> {
   var builder = Builder.new()
-  for (subject, relation, object) in rows { builder.add(subject, relation, object) }
+  for (subject, relation, object) in facts { builder.add(subject, relation, object) }
   builder.finish()
 }
 
 // Returns facts with a few busy names and many quiet ones, so that some lists span many words of
 // boundary bits. Nodes 0 to 39 are never objects, and those from 160 on are never subjects.
-pub fn skewed_rows(seed: Int, size: Size) -> List<Row> {
+pub fn skewed_facts(seed: Int, size: Size) -> List<OwnedFact> {
   var rng = random.new(seed)
   List.filled_by(size, _ => {
     subject = skewed(edit rng, 160)
