@@ -1,7 +1,7 @@
 import codec
 import crc
 import factstore { Pattern }
-import ./samples { DrawnFact, Name, OwnedFact, facts_of, image_of, owned, places }
+import ./samples { DrawnFact, Name, OwnedFact, facts_of, friends, image_of, owned, places }
 import ./soundness { check_refused_or_sound }
 
 test "a repeated fact is stored once" (drawn: List<DrawnFact>) {
@@ -61,6 +61,24 @@ test "an image that's cut short, extended or changed anywhere is refused" {
       }
     }
   }
+}
+
+fn check_reason(bytes: [u8], expected: Str) {
+  var reasons = List<Text>()
+  _ = factstore.open(bytes) catch problem { reasons.push("{problem}") }
+  _ = factstore.open_trusted(bytes) catch problem { reasons.push("{problem}") }
+  expect reasons == [expected, expected]
+}
+
+test "a refused image prints its reason, whether or not it's trusted" {
+  bytes = image_of(friends)
+  var newer = copy bytes, hollow = copy bytes[..5]
+  newer[4] = 2
+  hollow.put_le32(crc.crc32c(0, bytes[..5]))
+  check_reason("hello", "this isn't the image of a fact store")
+  check_reason(newer, "the image has format 2, which this package can't read")
+  check_reason(bytes[..bytes.size - 1], "the image has been changed or cut short")
+  check_reason(hollow, "the image's parts don't fit together")
 }
 
 // Gives changed bytes a matching checksum.

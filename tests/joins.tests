@@ -1,6 +1,6 @@
 import factstore { Pattern, Role }
 import ./plain { check_join, patterns_of }
-import ./samples { DrawnFact, OwnedFact, facts_of, image_of, places, skewed_facts }
+import ./samples { DrawnFact, OwnedFact, facts_of, friends, image_of, owned, places, skewed_facts }
 
 test "a join starts from the smaller pattern, and keeps left and right as they were given" {
   bytes = image_of(places)
@@ -40,6 +40,21 @@ test "a join counts down, and stays finished" {
   var joined = store.join(Pattern { relation: "part of" }, Pattern {}, on: [(:subject, :object)])
   for left in reverse 1..=4 { expect joined.count() == left and joined.next() is not none }
   expect joined.count() == 0 and joined.next() is none and joined.next() is none
+}
+
+test "a link that's given twice counts once" {
+  bytes = image_of(friends)
+  store = factstore.open(bytes)
+  knows = Pattern { relation: "knows" }
+  once = store.join(knows, knows, on: [(:object, :subject)]).list()
+  expect once.size == 7 and Set.of(once.map(((a, b)) => (owned(a), owned(b)))).size == 7
+  expect store.join(knows, knows, on: [(:object, :subject), (:object, :subject)]).list() == once
+}
+
+test "an empty store joins nothing, and starts from the left" {
+  bytes = image_of([])
+  var joined = factstore.open(bytes).join(Pattern {}, Pattern {}, on: [])
+  expect joined.count() == 0 and joined.starts_from() is :left and joined.next() is none
 }
 
 type Links = List<(Role, Role)> where it.size <= 3

@@ -2,7 +2,7 @@ import factstore { Answers, BadQuestion, Clause, Rows, Store, Term }
 import random { Rng }
 import ../test/support/notation { patterns_in }
 import ./plain_questions { check_choice, check_question, labels_in }
-import ./samples { DrawnFact, OwnedFact, facts_of, image_of, names, owned, skewed_facts }
+import ./samples { DrawnFact, OwnedFact, facts_of, friends, image_of, names, owned, skewed_facts }
 
 const towns: List<OwnedFact> = [
   ("Delft", "lies in", "South Holland"),
@@ -93,8 +93,7 @@ test "choosing gives each different row once, with its names in the order chosen
 }
 
 test "a row that's reached along several paths comes once" {
-  bytes =
-    image_of(["ab", "ac", "bd", "cd", "db", "de"].map(ends => (ends[..1], "knows", ends[1..])))
+  bytes = image_of(friends)
   store = factstore.open(bytes)
   patterns = patterns_in("a, knows, $x; $x, knows, $y; $y, knows, $z")
   expect store.ask(patterns).count() == 4
@@ -114,6 +113,83 @@ test "a question with no patterns is refused, and so is choosing an unknown that
 
   patterns = patterns_in(each("$t, has, _; $t, lies in, $p", "$t, z, Atlantis"))
   expect store.choose(patterns, ["t", "z", "y"]) fails BadQuestion.no_such_unknown("z")
+}
+
+test "a refused question prints its reason" {
+  bytes = image_of(friends)
+  store = factstore.open(bytes)
+  var reasons = List<Text>()
+  _ = store.ask([]) catch problem { reasons.push("{problem}") }
+  _ = store.choose(patterns_in("$x, knows, $y"), ["x", "z"]) catch problem {
+    reasons.push("{problem}")
+  }
+
+  expect reasons == [
+    "a question needs at least one pattern",
+    "none of the question's patterns has the unknown \"z\"",
+  ]
+}
+
+test "an empty store has no answers and no rows" {
+  bytes = image_of([])
+  store = factstore.open(bytes)
+  patterns = patterns_in("_, _, _; $x, $r, $y")
+  var answers = store.ask(patterns)
+  expect answers.count() == 0 and answers.starts_from() == 0 and answers.next() is none
+  expect lines_of(store.choose(patterns, ["x"])) == []
+  expect lines_of(store.choose(patterns, [])) == []
+}
+
+test "a trusted image gives the same answers as a checked one, in the same order" {
+  bytes = image_of(friends)
+  (checked, trusted) = (factstore.open(bytes), factstore.open_trusted(bytes))
+  patterns = patterns_in("$x, knows, $y; $y, knows, $z")
+  answers = checked.ask(patterns).map(answer => answer.facts)
+  expect answers.size == 7 and trusted.ask(patterns).map(answer => answer.facts) == answers
+
+  rows = checked.choose(patterns, ["x", "z"])
+  expect lines_of(rows) == ["a, d", "b, b", "b, e", "c, b", "c, e", "d, d"]
+  expect trusted.choose(patterns, ["x", "z"]).list() == rows.list()
+
+  about_d = checked.about("d").list()
+  expect about_d.size == 4 and trusted.about("d").list() == about_d
+  expect checked.count_about("d") == 4 and trusted.count_about("d") == 4
+}
+
+test "labels that differ only in case are different" {
+  bytes = image_of(friends)
+  store = factstore.open(bytes)
+  patterns = patterns_in("$t, knows, $T")
+  expect store.ask(patterns).count() == 6
+  expect lines_of(store.choose(patterns, ["t"])) == ["a", "b", "c", "d"]
+  expect store.ask(patterns_in("$t, knows, $t")).count() == 0
+}
+
+test "names that only look alike are kept apart, and come back unchanged" {
+  subjects: List<Text> = ["caf\u{e9}", "cafe\u{301}", "a", "a\u{0}", "a\tb\n"]
+  expect subjects.map(name => name.size) == [5, 6, 1, 2, 4]
+  bytes = image_of(subjects.map(name => (name, "is", "x")))
+  store = factstore.open(bytes)
+  expect store.fact_count() == 5
+  expect lines_of(store.choose(patterns_in("$s, is, x"), ["s"])) == subjects.sorted()
+  expect subjects.all(name => store.count_about(name) == 1)
+}
+
+test "a copy of a half-taken choice goes on by itself" {
+  bytes = image_of(List.filled_by(40_000, n => ("person {n / 40}", "knows", "person {n % 1000}")))
+  store = factstore.open(bytes)
+  near = "person 0, knows, $a; $a, knows, $b; $b, knows, $c"
+  patterns = patterns_in("{near}; $c, knows, $d; $d, knows, $e; $e, knows, $f")
+  var rows = store.choose(patterns, ["f"]), taken = Set<Text>()
+  for _ in 0..400 { taken.add((try rows.next())[0]) }
+  var copied = copy rows
+  expect taken.size == 400 and rows.count() == 600 and copied.count() == 600
+
+  var rest = List<Str>()
+  while rows.next() is some(row) { rest.push(row[0]) }
+  expect rest.size == 600 and not rest.any(name => taken.has(name))
+  for name in rest { expect (try copied.next())[0] == name }
+  expect copied.next() is none
 }
 
 test "an unknown may be a subject and a relation, and a tie goes to the earlier pattern" {

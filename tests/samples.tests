@@ -21,6 +21,16 @@ pub const places: List<OwnedFact> = [
   ("North Holland", "part of", "Netherlands"),
 ]
 
+// There are two ways from a to d, and a circle through b and d.
+pub const friends: List<OwnedFact> = [
+  ("a", "knows", "b"),
+  ("a", "knows", "c"),
+  ("b", "knows", "d"),
+  ("c", "knows", "d"),
+  ("d", "knows", "b"),
+  ("d", "knows", "e"),
+]
+
 // There are few names, so that generated facts overlap, and any name can have any role.
 pub type Name = Int where 0 <= it < 6
 
