@@ -24,7 +24,7 @@ pub const max_items = (1 << 31) - 1
 // Samples are at most this many bits apart on average, so one load usually spans the gap.
 const sample_gap = 44
 
-type StepBits = Int where 0 <= it <= 5
+type SampleBits = Int where 0 <= it <= 5
 
 pub type Bounds {
   pub readonly item_count: Size,
@@ -32,9 +32,9 @@ pub type Bounds {
   words: [u8],
   // How many lists end before each word, and then the total.
   ends_before: List<u32>,
-  // Where one list in 2^step_bits starts, and then where the last list ends.
+  // Where one list in 2^sample_bits starts, and then where the last list ends.
   samples: List<u32>,
-  step_bits: StepBits,
+  sample_bits: SampleBits,
   starts: Ramp,
 }
   claim @item_count <= max_items and @words.size == @item_count.ceil_div(64) * 8
@@ -43,8 +43,8 @@ pub type Bounds {
   claim @list_count == ones_before(@words, @item_count) == ones_before(@words, @words.size * 8)
   // The tables agree with the bits.
   claim @ends_before.size == @words.size / 8 + 1 and counts_ends(@ends_before, @words)
-  claim @samples.size == (@list_count >> @step_bits) + 2
-  claim samples_starts(@samples, @samples.size - 1, @words, @step_bits)
+  claim @samples.size == (@list_count >> @sample_bits) + 2
+  claim samples_starts(@samples, @samples.size - 1, @words, @sample_bits)
   claim @samples[@samples.size - 1] == @item_count
 
 // The list that an item is in, going by the bits alone.
@@ -94,38 +94,38 @@ pub fn read(edit input: Cursor) -> Bounds {
     ends_before[word + 1] = u32(list_count)
   }
 
-  step_bits = min(u64(list_count * sample_gap / (2 * item_count + 1)).bit_width(), 5)
-  samples = sample_starts(words, step_bits, u32(item_count))
+  sample_bits = min(u64(list_count * sample_gap / (2 * item_count + 1)).bit_width(), 5)
+  samples = sample_starts(words, sample_bits, u32(item_count))
 
   // Lists of about one item, as a pair's objects usually are, need fewer points.
-  starts = Ramp.new(list_count, if step_bits == 5 { 11 } else { 7 }, list => {
-    samples.get(list >> step_bits) else fail Damaged.malformed
+  starts = Ramp.new(list_count, if sample_bits == 5 { 11 } else { 7 }, list => {
+    samples.get(list >> sample_bits) else fail Damaged.malformed
   })
 
-  Bounds { item_count, list_count, words, ends_before, samples, step_bits, starts }
+  Bounds { item_count, list_count, words, ends_before, samples, sample_bits, starts }
 }
 
-simd fn sample_starts(words: [u8], step_bits: StepBits, item_count: u32) -> List<u32> {
+simd fn sample_starts(words: [u8], sample_bits: SampleBits, item_count: u32) -> List<u32> {
   require words.size <= (max_items + 1) / 8
-  claim result.size == (ones_before(words, words.size / 8 * 64) >> step_bits) + 2
-  claim samples_starts(result, result.size - 1, words, step_bits)
+  claim result.size == (ones_before(words, words.size / 8 * 64) >> sample_bits) + 2
+  claim samples_starts(result, result.size - 1, words, sample_bits)
   claim result[result.size - 1] == item_count
 
-  var samples: List<u32> = [0], to_skip = (1 << step_bits) - 1
+  var samples: List<u32> = [0], to_skip = (1 << sample_bits) - 1
   for number in 0..words.size / 8 {
-    invariant samples.size << step_bits == ones_before(words, number * 64) + to_skip + 1
+    invariant samples.size << sample_bits == ones_before(words, number * 64) + to_skip + 1
 
     word = words.load_le64(number * 8)
     ends = word.count_ones()
     proof bits.word_count(words, number)
     while to_skip < ends {
-      invariant samples.size > 0 and 0 <= to_skip < ends + (1 << step_bits)
-      invariant samples.size << step_bits == ones_before(words, number * 64) + to_skip + 1
-      invariant every k in 0..samples.size { is_start(words, k << step_bits, samples[k]) }
+      invariant samples.size > 0 and 0 <= to_skip < ends + (1 << sample_bits)
+      invariant samples.size << sample_bits == ones_before(words, number * 64) + to_skip + 1
+      invariant every k in 0..samples.size { is_start(words, k << sample_bits, samples[k]) }
 
       proof bits.window_set_bit(word, words, number * 64, to_skip, nth_set_bit(word, to_skip))
       samples.push(u32(number * 64 + nth_set_bit(word, to_skip) + 1))
-      to_skip += 1 << step_bits
+      to_skip += 1 << sample_bits
     }
 
     to_skip -= ends
@@ -200,11 +200,11 @@ pub inline fn Bounds.start_of(self, list: Int) -> Int {
   claim result == @first_of(list)
   claim never panics
 
-  sample = Int(@samples[list >> @step_bits])
-  proof @sample_is_start(list >> @step_bits)
-  to_skip = list & ((1 << @step_bits) - 1)
+  sample = Int(@samples[list >> @sample_bits])
+  proof @sample_is_start(list >> @sample_bits)
+  to_skip = list & ((1 << @sample_bits) - 1)
   ends = @bits_from(sample)
-  if @step_bits == 5 {
+  if @sample_bits == 5 {
     // Nearly every list has one item, so skip one for each, and then the few others among them.
     at_least = to_skip + zeros_below(ends, to_skip + zeros_below(ends, to_skip))
     if at_least < 57 and at_least == to_skip + zeros_below(ends, at_least) {
@@ -221,7 +221,7 @@ pub inline fn Bounds.start_of(self, list: Int) -> Int {
 
   starts = (ends <<% 1) | 1
   if starts.count_ones() <= to_skip { return @far_end_of(list - 1) }
-  gap = if @step_bits > 2 { nth_set_bit(starts, to_skip) } else { early_set_bit(starts, to_skip) }
+  gap = if @sample_bits > 2 { nth_set_bit(starts, to_skip) } else { early_set_bit(starts, to_skip) }
   proof starts_follow_ends(ends, to_skip, gap)
   proof @start_after_sample(list, ends, gap)
   sample + gap
@@ -244,8 +244,8 @@ simd fn Bounds.far_end_of(self, list: Int) -> Int {
   claim result == @first_of(list + 1)
   claim never panics
 
-  var low = Int(@samples[list >> @step_bits]) >> 6
-  var high = (Int(@samples[(list >> @step_bits) + 1]) - 1) >> 6
+  var low = Int(@samples[list >> @sample_bits]) >> 6
+  var high = (Int(@samples[(list >> @sample_bits) + 1]) - 1) >> 6
   proof @samples_are_around(list)
   while low < high {
     invariant 0 <= low and high < @words.size / 8
@@ -281,7 +281,7 @@ pub inline fn Bounds.prefetch(self, lists: Span) -> Span {
 // Starts to fetch what `prefetch` will read for lists near this one.
 pub inline fn Bounds.prefetch_guess(self, list: Int) { @starts.prefetch_near(list) }
 
-pub inline fn Bounds.prefetch_sample(self, list: Int) { @samples.prefetch(list >> @step_bits) }
+pub inline fn Bounds.prefetch_sample(self, list: Int) { @samples.prefetch(list >> @sample_bits) }
 
 // Starts to fetch what `list_of` will read.
 pub inline fn Bounds.prefetch_item(self, item: Int) {

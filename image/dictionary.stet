@@ -56,7 +56,7 @@ pub spec fn Dictionary.lacks(self, name: [u8]) -> Bool {
 }
 
 // The numbers of the names in a hash's bucket.
-pub spec fn Dictionary.bucket_for(self, hash: u64) -> Span {
+pub spec fn Dictionary.candidates_for(self, hash: u64) -> Span {
   Span { start: @buckets.item(@home_of(hash)), end: @buckets.item(@home_of(hash) + 1) }
 }
 
@@ -139,7 +139,7 @@ fn group_by_bucket(
   var homes = List.filled(members.size, u32(0))
   homes.parallel_chunks(part_size, (start, edit chunk) => {
     for i in 0..chunk.size {
-      chunk[i] = u32(bucket_of(names.at(members[start + i]), bucket_count))
+      chunk[i] = u32(bucket_of(saved_hash(names.at(members[start + i])), bucket_count))
     }
   })
 
@@ -200,7 +200,7 @@ pub fn Dictionary.check(self, part_size: PartSize = parts.usual_size) -> ignorab
   claim never panics
 
   insist(@buckets.rises_to(@size) and @offsets.rises_to(@text.size))
-  cuts = parts.cuts(@buckets.size - 1, part_size.ceil_div(16))
+  cuts = parts.cuts(@bucket_count(), part_size.ceil_div(16))
 
   // With `parallel.filled_by`, a caller's release can't prove what `check_buckets` requires.
   var found = List.filled(cuts.size - 1, u64(0))
@@ -244,7 +244,7 @@ simd fn Dictionary.check_buckets(self, start: Int, end: Int) -> u64 fails Damage
 
     proof @offsets.steps_up(@text.size, number, number + 1)
     span = @offsets.span_at(number)
-    bucket = @candidates(hash_of(@text.bytes[span.start..span.end]))
+    bucket = @candidates(saved_hash(@text.bytes[span.start..span.end]))
     insist(@text.is_boundary(span.start) and bucket.start <= number < bucket.end)
     insist((number == bucket.start) | is_before(@text, before, span))
 
@@ -361,7 +361,7 @@ pub inline fn Dictionary.number(self, name: Str) -> Int? {
   claim if result is some(number) { 0 <= number < @size and @spelling(number) == name }
   claim if result is none and @is_sound() { @lacks(name) }
 
-  @number_among(@candidates(hash_of(name)), name)
+  @number_among(@candidates(saved_hash(name)), name)
 }
 
 // A lookup can also be made in steps, so that it waits for memory at the same time as other work.
@@ -370,7 +370,7 @@ pub inline fn Dictionary.prefetch_bucket(self, hash: u64) -> Int {
   claim 0 <= result <= @size
   claim never panics
 
-  @buckets.prefetch(@bucket(hash))
+  @buckets.prefetch(bucket_of(hash, @bucket_count()))
   roughly = Int(hash.mul_high(u64(@size)))
   @rough_offsets.prefetch_near(roughly)
   roughly
@@ -378,10 +378,10 @@ pub inline fn Dictionary.prefetch_bucket(self, hash: u64) -> Int {
 
 // Returns the numbers of the names in a hash's bucket.
 pub inline fn Dictionary.candidates(self, hash: u64) -> Span {
-  claim result == @bucket_for(hash)
+  claim result == @candidates_for(hash)
   claim never panics
 
-  @buckets.span_at(@bucket(hash))
+  @buckets.span_at(bucket_of(hash, @bucket_count()))
 }
 
 pub inline fn Dictionary.prefetch_names(self, numbers: Span) {
@@ -394,7 +394,7 @@ pub inline fn Dictionary.prefetch_names(self, numbers: Span) {
 }
 
 pub inline fn Dictionary.number_among(self, candidates: Span, name: [u8]) -> Int? {
-  spec is_sound = @is_sound() and candidates == @bucket_for(hashed(name))
+  spec is_sound = @is_sound() and candidates == @candidates_for(hashed(name))
   claim if result is some(number) { 0 <= number < @size and @spelling(number) == name }
   claim if result is none and is_sound { @lacks(name) }
 
@@ -448,15 +448,15 @@ inline fn Dictionary.bytes(self, number: Int) -> [u8] {
   @text.bytes[span.start..span.end]
 }
 
-pub fn hash_of(name: [u8]) -> u64 {
+// This is part of the format. With any other hash, saved images would be refused or misread.
+pub fn saved_hash(name: [u8]) -> u64 {
   claim result == hashed(name)
   claim never panics
 
   xxh.xxh64(name)
 }
 
-inline fn Dictionary.bucket(self, hash: u64) -> Int { Int(hash.mul_high(u64(@buckets.size - 1))) }
+inline fn Dictionary.bucket_count(self) -> Size { @buckets.size - 1 }
 
-fn bucket_of(name: [u8], bucket_count: Size) -> Int {
-  Int(hash_of(name).mul_high(u64(bucket_count)))
-}
+// This is part of the format too. Buckets are in the order of their hashes.
+inline fn bucket_of(hash: u64, bucket_count: Size) -> Int { Int(hash.mul_high(u64(bucket_count))) }

@@ -37,7 +37,8 @@ test "names that only differ after a long prefix, or in how many zeros they end 
 }
 
 test "names that all fall in one bucket" {
-  colliding = List.filled_by(600, i => "name {i}").filter(name => bucket_of(name, 11) == 3)
+  colliding =
+    List.filled_by(600, i => "name {i}").filter(name => bucket_of(saved_hash(name), 11) == 3)
   check_names(colliding[..40], colliding[40..])
 }
 

@@ -9,7 +9,7 @@ import parallel
 import ./fact_log { FactLog }
 import ./layers { Triple }
 import ./name_list { NameList, is_same_name }
-import ./name_table { NameTable, hash_of, unknown }
+import ./name_table { NameTable, no_id, quick_hash }
 import ./nodes { Use }
 import ./proofs/names { Names }
 
@@ -47,7 +47,7 @@ type Batch { subjects: Lookups, run_starts: List<u32>, relations: Lookups, objec
   claim @subjects.names.list().size == @run_starts.size
   claim fact_log.are_run_starts(@run_starts, @objects.names.list().size)
 
-// `missing` has the positions of the names whose ids are still unknown.
+// `missing` has the positions of the names whose ids haven't been found yet.
 type Lookups { names: NameList, hashes: List<u32>, ids: List<u32>, missing: List<u32> }
 
 // A batch once it has been looked up.
@@ -273,19 +273,19 @@ fn Lookups.new() -> Lookups {
 simd fn Lookups.find_in(edit self, known: NameTable) {
   claim identical(@names, old @names) and @is_found_or_missing(known.names, 0)
 
-  @hashes = List.filled_by(@names.count(), i => hash_of(@names.at(i)))
-  @ids = List.filled(@names.count(), unknown)
+  @hashes = List.filled_by(@names.count(), i => quick_hash(@names.at(i)))
+  @ids = List.filled(@names.count(), no_id)
   known.find_each(@names, @hashes, edit @ids)
 
   var missing_count = 0
   @missing.grow_to(@ids.size, 0)
   for i, id in @ids {
     invariant every done in 0..i {
-      @ids[done] != unknown or any k in 0..missing_count { @missing[k] == done }
+      @ids[done] != no_id or any k in 0..missing_count { @missing[k] == done }
     }
 
     @missing[missing_count] = u32(i)
-    missing_count += Int(id == unknown)
+    missing_count += Int(id == no_id)
   }
 
   @missing.truncate(missing_count)

@@ -4,7 +4,7 @@
 import ./damage { Damaged }
 import ./dictionary { Dictionary }
 import ./name_list { is_same_name }
-import ./name_table { hash_of }
+import ./name_table { quick_hash }
 
 // A larger dictionary isn't cached at all.
 const max_names = 4096
@@ -44,5 +44,5 @@ pub inline fn NameCache.number(self, name: Str) -> u32? {
 }
 
 inline fn slot_of(name: Str, slot_count: Size) -> Int {
-  Int.wrap((u64(hash_of(name)) << 32).mul_high(u64(slot_count)))
+  Int.wrap((u64(quick_hash(name)) << 32).mul_high(u64(slot_count)))
 }

@@ -26,7 +26,7 @@ pub type NameTable {
 const free: u32 = 0
 
 // A builder has fewer names than this, so it's no name's id.
-pub const unknown: u32 = 0xffff_ffff
+pub const no_id: u32 = 0xffff_ffff
 
 pub fn NameTable.new() -> NameTable {
   NameTable { names: NameList.new(), rows: List.filled(row_size, free), crowded_out: Map() }
@@ -40,7 +40,7 @@ pub inline fn NameTable.id(edit self, name: [u8], hash: u32) -> u32 {
   claim @names.has_at(result, name) and (old @names).list().is_prefix_of(@names.list())
 
   known = @find(hash, id => is_same_name(@names.at(id), name))
-  if known != unknown { return known }
+  if known != no_id { return known }
   if not @crowded_out.is_empty() and @crowded_out.get(name) is some(id) { return id }
 
   new_id = u32(@names.count())
@@ -84,34 +84,32 @@ simd fn NameTable.grow(edit self) {
 }
 
 // Looks up many names without changing the table, so several cores can do it at once. An id may be
-// left unknown even though the table has the name, so pass those names to `id`.
+// `no_id` even though the table has the name, so pass those names to `id`.
 pub simd fn NameTable.find_each(self, wanted: NameList, hashes: [u32], edit ids: [u32]) {
-  claim every i in 0..ids.size { @is_id_or_unknown(ids[i], wanted, i) }
+  claim every i in 0..ids.size { @is_id_or_missing(ids[i], wanted, i) }
 
   for start in 0..ids.size by group_size {
     end = min(start + group_size, ids.size)
     for i in start..end { @prefetch(hashes[i]) }
     for i in start..end {
       ids[i] = @find(hashes[i], _ => true)
-      if ids[i] != unknown { @names.prefetch_start(ids[i]) }
+      if ids[i] != no_id { @names.prefetch_start(ids[i]) }
     }
 
     for id in ids[start..end] {
-      if id != unknown { @names.prefetch_text(id) }
+      if id != no_id { @names.prefetch_text(id) }
     }
 
     for i in start..end {
-      invariant every done in 0..i { @is_id_or_unknown(ids[done], wanted, done) }
+      invariant every done in 0..i { @is_id_or_missing(ids[done], wanted, done) }
 
-      if ids[i] != unknown and not is_same_name(@names.at(ids[i]), wanted.at(i)) {
-        ids[i] = unknown
-      }
+      if ids[i] != no_id and not is_same_name(@names.at(ids[i]), wanted.at(i)) { ids[i] = no_id }
     }
   }
 }
 
-pub spec fn NameTable.is_id_or_unknown(self, id: u32, wanted: NameList, i: Int) -> Bool {
-  id == unknown or 0 <= i < wanted.list().size and @names.has_at(id, wanted.list()[i])
+pub spec fn NameTable.is_id_or_missing(self, id: u32, wanted: NameList, i: Int) -> Bool {
+  id == no_id or 0 <= i < wanted.list().size and @names.has_at(id, wanted.list()[i])
 }
 
 pub inline fn NameTable.prefetch(self, hash: u32) {
@@ -119,7 +117,7 @@ pub inline fn NameTable.prefetch(self, hash: u32) {
   @rows.prefetch(@row_of(hash, 0) + row_size - 1)
 }
 
-// Returns the first id that has this hash and passes a test, or `unknown`.
+// Returns the first id that has this hash and passes a test, or `no_id`.
 inline fn NameTable.find(self, hash: u32, is_wanted: fn(u32) -> Bool) -> u32 {
   for probe in 0..max_probes {
     start = @row_of(hash, probe)
@@ -134,7 +132,7 @@ inline fn NameTable.find(self, hash: u32, is_wanted: fn(u32) -> Bool) -> u32 {
     if row[slots_per_row - 1] == free { break }
   }
 
-  unknown
+  no_id
 }
 
 inline fn NameTable.row_of(self, hash: u32, probe: Int) -> Int {
@@ -154,8 +152,9 @@ inline fn slots_with(row: [u32], hash: u32) -> u32 {
 }
 
 // Reads overlapping words, so that names of 16 to 48 bytes all take the same path. The hash is
-// odd, and so is never `free`.
-pub inline fn hash_of(name: [u8]) -> u32 {
+// odd, and so is never `free`. Unlike `dictionary.saved_hash`, it can change without breaking an
+// image.
+pub inline fn quick_hash(name: [u8]) -> u32 {
   size = name.size
   var state = u64(size) *% 0x9e37_79b9_7f4a_7c15
   if size >= 16 {

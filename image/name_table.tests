@@ -10,12 +10,12 @@ fn check_ids(names: [Text], hash: fn(Str) -> u32) {
   for i, name in names {
     id = ids_by_name.id(name, hash(name))
     expect plain.position(name) == Int(id) and ids_by_name.names.at(id) == name.bytes
-    expect ids[i] == id or ids[i] == unknown
+    expect ids[i] == id or ids[i] == no_id
   }
 }
 
 test "ids are given in order, one for each name" (names: List<Text>) {
-  check_ids(names + names, name => hash_of(name))
+  check_ids(names + names, name => quick_hash(name))
 }
 
 test "names with the same hash, or the same home, keep their own ids" {
@@ -23,7 +23,7 @@ test "names with the same hash, or the same home, keep their own ids" {
   lowest = each(1, 0xffff_f000)
   check_ids(
     List.filled_by(500, i => "name {i % 400}"),
-    name => u32(lowest + Int(hash_of(name)) % spread),
+    name => u32(lowest + Int(quick_hash(name)) % spread),
   )
 }
 
@@ -33,7 +33,7 @@ test "every byte of a name affects its hash" {
     for at in 0..size {
       var other = copy name
       other[at] = 'b'
-      expect hash_of(other) != hash_of(name)
+      expect quick_hash(other) != quick_hash(name)
     }
   }
 }

@@ -96,7 +96,8 @@ pub spec fn stands_for(image: Image, role: Role, number: u32?, name: Str?) -> Bo
   }
 }
 
-pub spec fn is_unknown(image: Image, role: Role, name: Str?) -> Bool {
+// Whether a name is given, and no fact has it in a role.
+pub spec fn is_absent(image: Image, role: Role, name: Str?) -> Bool {
   name is some(given) and is_number_of(image, role, given, none)
 }
 
@@ -110,9 +111,9 @@ pub simd fn query(image: Image, subject: Str?, relation: Str?, object: Str?) -> 
   }
 
   claim if image.has_sound_names() and result is none {
-    is_unknown(image, :subject, subject)
-      or is_unknown(image, :relation, relation)
-      or is_unknown(image, :object, object)
+    is_absent(image, :subject, subject)
+      or is_absent(image, :relation, relation)
+      or is_absent(image, :object, object)
   }
 
   nodes = image.nodes

@@ -214,7 +214,7 @@ pub inline fn Nodes.start_lookup(self, name: Str, own: Use, prefetch_near: fn(In
   from name
   claim result.name == name and result.own() == own
 
-  hash = dictionary.hash_of(name)
+  hash = dictionary.saved_hash(name)
   (own_sizes, shared_sizes) = @likely_sizes[Int(own)]
   (first, second) = if own_sizes & size_bit(name.size) != 0 {
     (own, Use.shared)

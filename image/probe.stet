@@ -11,7 +11,7 @@ import ./search
 // `is_linked[a][b]` says that role a of the starting fact fills the pattern's role b.
 pub type Links = [[Bool; 3]; 3]
 
-pub type Probe { pub readonly query: Query?, pub readonly is_linked: Links, shortcut: [Source; 3]? }
+pub type Probe { pub readonly query: Query?, pub readonly is_linked: Links, sources: [Source; 3]? }
 
 // Where a part's number comes from, in the usual join. There each part is blank, is given, or has
 // one link, which doesn't tie a relation to a subject or an object.
@@ -46,8 +46,8 @@ pub spec fn Probe.is_backward(self) -> Bool {
 pub spec fn Probe.is_valid(self, image: Image) -> Bool {
   opaque
 
-  sources = @shortcut else return true
-  @query is some(query) and are_sources(image, @is_linked, query, sources)
+  parts = @sources else return true
+  @query is some(query) and are_sources(image, @is_linked, query, parts)
 }
 
 // A query is none if nothing can match it.
@@ -57,11 +57,11 @@ pub fn Probe.new(image: Image, query: Query?, is_linked: Links) -> Probe {
   Probe {
     query,
     is_linked,
-    shortcut: if query is some(given) { sources(image, given, is_linked) } else { none },
+    sources: if query is some(given) { sources_of(image, given, is_linked) } else { none },
   }
 }
 
-fn sources(image: Image, query: Query, is_linked: Links) -> [Source; 3]? {
+fn sources_of(image: Image, query: Query, is_linked: Links) -> [Source; 3]? {
   claim if result is some(found) { are_sources(image, is_linked, query, found) }
 
   [
@@ -91,14 +91,14 @@ pub inline fn Probe.filled_from(self, image: Image, fact: Triple) -> Query? {
   spec applies = image.is_sound() and @is_valid(image) and image.counts().has(fact)
   claim if applies { search.answers(image, result) == @partners_of(image, fact) }
 
-  filled = if @shortcut is some(parts) {
+  filled = if @sources is some(parts) {
     filled_by_numbers(parts, fact)
   } else {
     @filled_by_names(image, fact)
   }
 
   proof if applies {
-    if @shortcut is some(parts) and @query is some(given) {
+    if @sources is some(parts) and @query is some(given) {
       source_fills(image, @is_linked, fact, :subject, given.subject, parts[0])
       source_fills(image, @is_linked, fact, :relation, given.relation, parts[1])
       source_fills(image, @is_linked, fact, :object, given.object, parts[2])

@@ -1,7 +1,7 @@
 // Answers a pattern whose names have been turned into numbers.
 //
 // A search begins by counting its matches, which takes a few lookups unless it's for the relations
-// between a subject and an object. It then lists exactly that many, so no walk tests for its end.
+// between a subject and an object. It then lists exactly that many, so no scan tests for its end.
 
 part proofs/search
 
@@ -12,9 +12,10 @@ import ./relation_index { PairReader }
 import ./span { Span }
 import ./triples { Triples }
 
-pub type Search { pub readonly remaining: Size, walk: Walk }
+pub type Search { pub readonly remaining: Size, scan: Scan }
 
-type Walk = forward(Place) | backward(Backward) | along_relation(AlongRelation) | between(Between)
+// How a search reads its matches from the image.
+type Scan = forward(Place) | backward(Backward) | along_relation(AlongRelation) | between(Between)
 
 // Reads consecutive entries of the reverse index.
 data Backward { relation: u32?, object: u32, entry: Int }
@@ -38,12 +39,12 @@ type Tries = facts | pairs | entries
 
 const few_facts = 48
 
-// A leap takes about as long as this many tries, so a walk waits for that many misses first. After
+// A leap takes about as long as this many tries, so a scan waits for that many misses first. After
 // a leap that saved fewer, it waits four times as long, up to a limit.
 const leap_cost = 64
 const longest_wait = 1024
 
-// How far ahead the objects are fetched on a walk along a relation.
+// How far ahead the objects are fetched on a scan along a relation.
 const facts_ahead = 1024
 
 // Every fact, in the order of the reverse index or of the layers.
@@ -65,11 +66,11 @@ pub spec fn answers(image: Image, wanted: Query?) -> [Triple] {
 pub spec fn Search.rest(self, image: Image) -> [Triple] {
   opaque
 
-  match @walk {
+  match @scan {
     :forward(place) => run(in_order(image, false), place.fact, @remaining)
-    :backward(walk) => run(in_order(image, true), walk.entry, @remaining)
-    :along_relation(walk) => walk.rest(image)
-    :between(walk) => walk.rest(image)
+    :backward(scan) => run(in_order(image, true), scan.entry, @remaining)
+    :along_relation(scan) => scan.rest(image)
+    :between(scan) => scan.rest(image)
   }
 }
 
@@ -82,11 +83,11 @@ pub spec fn Search.is_valid(self, image: Image) -> Bool {
 
   claim if result { image.has_sound_facts() and @rest(image).size == @remaining }
 
-  image.has_sound_facts() and @rest(image).size == @remaining and match @walk {
+  image.has_sound_facts() and @rest(image).size == @remaining and match @scan {
     :forward(place) => image.layers.is_place(place)
-    :backward(walk) => walk.is_valid(image, @remaining)
-    :along_relation(walk) => walk.is_valid(image)
-    :between(walk) => walk.is_valid(image)
+    :backward(scan) => scan.is_valid(image, @remaining)
+    :along_relation(scan) => scan.is_valid(image)
+    :between(scan) => scan.is_valid(image)
   }
 }
 
@@ -99,7 +100,7 @@ pub fn empty() -> Search {
   claim result.remaining == 0
   claim every image: Image { result.is_for(image, none) }
 
-  Search { remaining: 0, walk: :forward(Place { subject: 0, pair: 0, fact: 0 }) }
+  Search { remaining: 0, scan: :forward(Place { subject: 0, pair: 0, fact: 0 }) }
 }
 
 // No query, as for a name that the store doesn't have, matches nothing.
@@ -186,7 +187,7 @@ inline fn forward(place: Place, end: Int) -> Search {
     }
   }
 
-  Search { remaining: end - place.fact, walk: :forward(place) }
+  Search { remaining: end - place.fact, scan: :forward(place) }
 }
 
 inline fn backward(image: Image, relation: u32?, object: u32) -> Search {
@@ -206,7 +207,7 @@ inline fn backward(image: Image, relation: u32?, object: u32) -> Search {
 
   Search {
     remaining: entries.size(),
-    walk: :backward(Backward { relation, object, entry: entries.start }),
+    scan: :backward(Backward { relation, object, entry: entries.start }),
   }
 }
 
@@ -276,7 +277,7 @@ inline fn along_relation(image: Image, relation: u32) -> Search {
 
   Search {
     remaining: image.by_relation.fact_count(relation),
-    walk: :along_relation(AlongRelation {
+    scan: :along_relation(AlongRelation {
       relation,
       pairs: image.by_relation.reader(relation),
       pairs_passed: proof_only(0),
@@ -291,7 +292,7 @@ inline fn between(image: Image, subject: u32, object: u32) -> Search {
   claim result.is_for(image, Query { subject, relation: none, object })
 
   pairs = image.layers.pair_bounds.span(subject)
-  var walk = Between {
+  var scan = Between {
     subject,
     object,
     pairs,
@@ -299,19 +300,19 @@ inline fn between(image: Image, subject: u32, object: u32) -> Search {
     untried: image.layers.facts_of(pairs),
   }
 
-  is_few = walk.untried.size() <= few_facts
+  is_few = scan.untried.size() <= few_facts
   if not is_few {
     entries = image.by_object.entries(object)
-    (walk.tries, walk.untried) = if entries.size() < pairs.size() {
+    (scan.tries, scan.untried) = if entries.size() < pairs.size() {
       (Tries.entries, entries)
     } else {
       (Tries.pairs, pairs)
     }
   }
 
-  proof if image.has_sound_facts() { walk.has_all_answers(image) }
-  remaining = if is_few { walk.count_few(image) } else { walk.count(image) }
-  Search { remaining, walk: :between(walk) }
+  proof if image.has_sound_facts() { scan.has_all_answers(image) }
+  remaining = if is_few { scan.count_few(image) } else { scan.count(image) }
+  Search { remaining, scan: :between(scan) }
 }
 
 // Counts the matches among a few facts without branching on them, and moves on to the first.
@@ -396,11 +397,11 @@ inline fn Search.fill_all(edit self, image: Image, edit found: [Triple]) {
 
   proof unfold @is_valid(image)
   @remaining -= found.size
-  match edit @walk {
+  match edit @scan {
     :forward(place) => fill_forward(image.layers, edit place, edit found)
-    :backward(walk) => walk.fill(image, edit found)
-    :along_relation(walk) => walk.fill(image, edit found)
-    :between(walk) => walk.fill(image, edit found)
+    :backward(scan) => scan.fill(image, edit found)
+    :along_relation(scan) => scan.fill(image, edit found)
+    :between(scan) => scan.fill(image, edit found)
   }
 }
 
@@ -487,15 +488,15 @@ simd fn AlongRelation.fill(edit self, image: Image, edit found: [Triple]) {
 
   stored = image.layers
   @prefetch(image, found.size)
-  var walk = copy self
+  var scan = copy self
   for i, edit triple in found {
     invariant if is_valid {
-      walk.is_valid(image)
-        and walk.rest(image) == all[i..]
+      scan.is_valid(image)
+        and scan.rest(image) == all[i..]
         and every k in 0..i { stands_in_for(stored, found[k], all[k]) }
     }
 
-    triple = walk.step(image)
+    triple = scan.step(image)
   }
 
   // Until here, each object is only its position.
@@ -509,7 +510,7 @@ simd fn AlongRelation.fill(edit self, image: Image, edit found: [Triple]) {
     triple.object = u32(stored.objects.at(triple.object))
   }
 
-  self = walk
+  self = scan
 }
 
 // A rare relation's pairs are far apart, so each would miss the cache.

@@ -13,10 +13,10 @@ spec fn counts_ends(ends_before: [u32], words: [u8]) -> Bool {
   every word in 0..ends_before.size { ends_before[word] == ones_before(words, word * 64) }
 }
 
-spec fn samples_starts(samples: [u32], count: Int, words: [u8], step_bits: StepBits) -> Bool {
+spec fn samples_starts(samples: [u32], count: Int, words: [u8], sample_bits: SampleBits) -> Bool {
   opaque
 
-  count <= samples.size and every k in 0..count { is_start(words, k << step_bits, samples[k]) }
+  count <= samples.size and every k in 0..count { is_start(words, k << sample_bits, samples[k]) }
 }
 
 pub proof fn Bounds.lists_rise(self, i: Int, j: Int) {
@@ -70,10 +70,10 @@ proof fn Bounds.start_is_first(self, list: Int, item: Int) {
 }
 
 proof fn Bounds.sample_is_start(self, k: Int) {
-  require 0 <= k <= @list_count >> @step_bits
-  claim is_start(@words, k << @step_bits, @samples[k]) and @samples[k] <= @item_count
+  require 0 <= k <= @list_count >> @sample_bits
+  claim is_start(@words, k << @sample_bits, @samples[k]) and @samples[k] <= @item_count
 
-  @start_is_first(k << @step_bits, @samples[k])
+  @start_is_first(k << @sample_bits, @samples[k])
 }
 
 proof fn Bounds.ends_are_counted(self, word: Int) {
@@ -97,11 +97,11 @@ proof fn last_word_ends(words: [u8], item_count: Int) {
 
 // The list that's `to_skip` after a sample starts `gap` items after it.
 proof fn Bounds.start_after_sample(self, list: Int, ends: u64, gap: Int) {
-  sampled = list >> @step_bits
+  sampled = list >> @sample_bits
 
   require 0 <= list <= @list_count, bits.is_window(ends, @words, @samples[sampled])
 
-  to_skip = list & ((1 << @step_bits) - 1)
+  to_skip = list & ((1 << @sample_bits) - 1)
 
   require if gap == 0 { to_skip == 0 } else { is_nth_set_bit(ends, to_skip - 1, gap - 1) }
 
@@ -142,13 +142,13 @@ proof fn starts_follow_ends(ends: u64, n: Int, gap: Int) {
 proof fn Bounds.samples_are_around(self, list: Int) {
   require 0 <= list < @list_count
 
-  before = Int(@samples[list >> @step_bits])
-  after = Int(@samples[(list >> @step_bits) + 1])
+  before = Int(@samples[list >> @sample_bits])
+  after = Int(@samples[(list >> @sample_bits) + 1])
   claim before < after <= @item_count
   claim ones_before(@words, (before >> 6) * 64) <= list
   claim list < ones_before(@words, ((after - 1) >> 6) * 64 + 64)
 
-  k = list >> @step_bits
-  prove k << @step_bits <= list < (k + 1) << @step_bits
-  if k + 1 <= @list_count >> @step_bits { @sample_is_start(k + 1) }
+  k = list >> @sample_bits
+  prove k << @sample_bits <= list < (k + 1) << @sample_bits
+  if k + 1 <= @list_count >> @sample_bits { @sample_is_start(k + 1) }
 }

@@ -12,7 +12,7 @@ spec fn Dictionary.home_of(self, hash: u64) -> Int {
 
 // Whether a name starts with a whole character, is in its bucket, and is in order there.
 spec fn Dictionary.is_in_place(self, number: Int) -> Bool {
-  bucket = @bucket_for(hashed(@spelling(number)))
+  bucket = @candidates_for(hashed(@spelling(number)))
   @offsets.item(number) <= @text.size
     and @text.is_boundary(@offsets.item(number))
     and bucket.start <= number < bucket.end
@@ -31,7 +31,7 @@ proof fn Dictionary.name_is_in_place(self, number: Int) {
 }
 
 proof fn Dictionary.bucket_is_sorted(self, hash: u64, i: Int, j: Int) {
-  require @is_sound(), @bucket_for(hash).start <= i < j < @bucket_for(hash).end
+  require @is_sound(), @candidates_for(hash).start <= i < j < @candidates_for(hash).end
   claim @spelling(i).less(@spelling(j))
   decreases j
 
@@ -69,7 +69,7 @@ pub proof fn Dictionary.name_is_text(self, number: Int) {
 
 pub proof fn Dictionary.bucket_has_names(self, hash: u64) {
   require @is_sound()
-  claim 0 <= @bucket_for(hash).start <= @bucket_for(hash).end <= @size
+  claim 0 <= @candidates_for(hash).start <= @candidates_for(hash).end <= @size
 
   @buckets.steps_up(@size, @home_of(hash), @home_of(hash) + 1)
 }

@@ -1,4 +1,4 @@
-// What each kind of walk has left to list, and why that begins as all the facts that fit.
+// What each kind of scan has left to list, and why that begins as all the facts that fit.
 
 part of search
 
@@ -77,7 +77,7 @@ proof fn answers_are_a_run(image: Image, query: Query, start: Int, end: Int) {
   all_fit(facts, query, start, end)
 }
 
-// Forward walks.
+// Forward scans.
 
 spec fn first_fact(layers: Layers, subject: Int) -> Int {
   layers.fact_bounds.first_of(layers.pair_bounds.first_of(subject))
@@ -146,7 +146,7 @@ proof fn pair_has_object_once(layers: Layers, pair: Int, object: Int, found: Int
   }
 }
 
-// Backward walks.
+// Backward scans.
 
 spec fn Backward.is_valid(self, image: Image, size: Int) -> Bool {
   entries = in_order(image, true)
@@ -187,7 +187,7 @@ proof fn entries_are_facts(image: Image, start: Int, end: Int) {
   }
 }
 
-// Walks along a relation.
+// Scans along a relation.
 
 spec fn AlongRelation.query(self) -> Query {
   Query { subject: none, relation: @relation, object: none }
@@ -227,7 +227,7 @@ proof fn AlongRelation.skips_to_next_pair(self, image: Image) {
   fitting_narrows(layers.facts(), @query(), start, layers.objects.size, next, layers.objects.size)
 }
 
-// A walk along a relation first gives each fact its position in place of its object.
+// A scan along a relation first gives each fact its position in place of its object.
 spec fn stands_in_for(layers: Layers, placed: Triple, fact: Triple) -> Bool {
   placed.object < layers.objects.size
     and placed.subject == fact.subject
@@ -235,7 +235,7 @@ spec fn stands_in_for(layers: Layers, placed: Triple, fact: Triple) -> Bool {
     and layers.objects.item(placed.object) == fact.object
 }
 
-// Walks between a subject and an object.
+// Scans between a subject and an object.
 
 spec fn Between.query(self) -> Query {
   Query { subject: @subject, relation: none, object: @object }
@@ -522,7 +522,7 @@ proof fn sorted_orders_agree(a: [Triple], b: [Triple]) {
   permutation_sorted(a, b, (x, y) => x.is_before(y))
 }
 
-// Whichever it tries, a new walk has all the answers.
+// Whichever it tries, a new scan has all the answers.
 proof fn Between.has_all_answers(self, image: Image) {
   require image.has_sound_facts(), @is_valid(image)
 
