@@ -2,7 +2,7 @@
 
 import cursor
 import ./bounds
-import ./dictionary
+import ./dictionary_writer
 import ./image
 import ./intake { Collected, Intake }
 import ./layer_writer { Numbering }
@@ -69,7 +69,7 @@ fn pack(take all: Collected, part_size: PartSize) -> List<u8> {
   node_numbers = nodes.put(edit out, take all.nodes, all.uses, part_size)
   relation_ids = List.filled_by(all.relations.count(), i => u32(i))
   var relation_numbers = List.filled(relation_ids.size, u32(0))
-  for number, id in dictionary.put(edit out, all.relations, relation_ids, part_size) {
+  for number, id in dictionary_writer.put(edit out, all.relations, relation_ids, part_size) {
     relation_numbers[id] = u32(number)
   }
 

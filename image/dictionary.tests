@@ -1,7 +1,10 @@
+import ./dictionary_writer
+import ./name_list { NameList }
+
 fn put_names(edit out: List<u8>, names: [Text]) -> List<u32> {
   var list = NameList.new()
   for name in names { list.push(name) }
-  put(edit out, list, List.filled_by(names.size, i => u32(i)), 20)
+  dictionary_writer.put(edit out, list, List.filled_by(names.size, i => u32(i)), 20)
 }
 
 fn check_names(names: [Text], others: [Text]) {

@@ -11,6 +11,7 @@ part proofs/nodes
 import cursor { Cursor }
 import ./damage { Damaged, insist }
 import ./dictionary { Dictionary, size_bit }
+import ./dictionary_writer
 import ./name_list { NameList }
 import ./parts { PartSize }
 import ./span { Span }
@@ -57,7 +58,7 @@ pub fn put(
 ) -> List<u32> {
   var orders = List<List<u32>>()
   for use in Use.all {
-    orders.push(dictionary.put(edit out, names, positions_of(uses, use), part_size))
+    orders.push(dictionary_writer.put(edit out, names, positions_of(uses, use), part_size))
   }
 
   _ = take names  // This makes room for the numbers.
