@@ -11,7 +11,7 @@ import ./nodes
 import ./object_writer { ObjectWriter }
 import ./parts { PartSize }
 import ./proofs/names { Names }
-import ./relation_index { RelationWriter }
+import ./relation_writer { RelationWriter }
 
 // The most facts that a builder takes, counting repeats. It lets every number fit in a u32.
 pub const max_facts = bounds.max_items

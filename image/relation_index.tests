@@ -1,5 +1,6 @@
 import ./layers { Triple }
 import ./numbered { put_layers }
+import ./relation_writer { RelationWriter }
 
 test "each relation has its pairs and its count, however far apart they are" {
   // Every subject has two facts with relation 0. Every 200th has one with relation 1 too.
