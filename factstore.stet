@@ -13,6 +13,7 @@ import ./image/image { Image }
 import ./image/joining { Joiner, Pair, paired }
 import ./image/layers { Triple }
 import ./image/name_queue { NameQueue }
+import ./image/named_fact
 import ./image/naming { Query }
 import ./image/proofs/named_pairs { are_named_pairs, names_of_pair, names_of_pairs }
 import ./image/proofs/names { all_names_of, are_named, names_of }
@@ -28,7 +29,7 @@ pub type Role = naming.Role
 pub type Side = joining.Side
 
 // A fact has a `subject`, a `relation` and an `object`, which are Strs borrowed from the image.
-pub type Fact = name_queue.Fact
+pub type Fact = named_fact.Fact
 
 // The same three names in a claim, as bytes.
 pub type Names = names.Names

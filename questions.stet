@@ -100,7 +100,7 @@ pub Answers is Iterator {
     claim terminates
 
     if not @walk.advance(@image, @asked) { return none }
-    facts = @walk.draft.facts.map(fact => name_queue.named(@image, fact))
+    facts = @walk.draft.facts.map(fact => named_fact.of(@image, fact))
     prove if (old self).is_sound() { facts.map(fact => fact.names()) == @walk.answer(@image) }
     Answer { facts, labels: @asked.labels }
   }
@@ -130,7 +130,7 @@ pub fn Answer.name(self, label: Str) -> Str? {
   }
 
   spot = try @labels.get(label)
-  name_queue.part(@facts[spot.pattern], spot.role)
+  named_fact.part(@facts[spot.pattern], spot.role)
 }
 
 // Lists the names that the chosen unknowns take in a question's answers, in the order that their

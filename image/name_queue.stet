@@ -3,34 +3,11 @@
 
 import ./image { Image }
 import ./layers { Triple }
-import ./naming { Role }
+import ./named_fact { Fact }
+import ./naming
 import ./nodes { Location }
-import ./proofs/names { Names, names_of }
+import ./proofs/names { names_of }
 import ./triples { Triples }
-
-// A fact's names are borrowed from the image.
-pub data Fact { subject: Str, relation: Str, object: Str }
-
-pub spec fn Fact.names(self) -> Names {
-  Names { subject: @subject, relation: @relation, object: @object }
-}
-
-// Reads a fact's names at once, without a queue.
-pub inline fn named(image: Image, fact: Triple) -> Fact {
-  Fact {
-    subject: naming.name(image, :subject, fact.subject),
-    relation: naming.name(image, :relation, fact.relation),
-    object: naming.name(image, :object, fact.object),
-  }
-}
-
-pub inline fn part(fact: Fact, role: Role) -> Str {
-  match role {
-    :subject => fact.subject
-    :relation => fact.relation
-    :object => fact.object
-  }
-}
 
 // How far from the front of the queue each fetch starts.
 const offset_distance = 20
