@@ -53,6 +53,13 @@ pub fn Builder.finish(take self) -> List<u8> {
   pack((take @intake).finish(), parts.usual_size)
 }
 
+// Beside its text, a name takes an offset of up to five bytes, and a quarter of its bucket's start,
+// which has up to four.
+const room_per_name = 6
+
+// This covers the image's header, and the sizes, last entries and spare bytes of four dictionaries.
+const room_for_headers = 256
+
 fn pack(take all: Collected, part_size: PartSize) -> List<u8> {
   var out = List<u8>()
 
@@ -61,8 +68,8 @@ fn pack(take all: Collected, part_size: PartSize) -> List<u8> {
   out.reserve_exact(
     all.nodes.text_size()
       + all.relations.text_size()
-      + 6 * (all.nodes.count() + all.relations.count())
-      + 256
+      + room_per_name * (all.nodes.count() + all.relations.count())
+      + room_for_headers
   )
   image.put_header(edit out)
 

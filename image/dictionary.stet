@@ -24,6 +24,10 @@ import ./span { Span }
 
 pub const names_per_bucket = 4
 
+// A name has to be hashed, compared and fetched from far away, so it's reckoned as this many facts'
+// work. It's a rough figure, and no byte of an image depends on it.
+const work_per_name = 4
+
 pub type Dictionary {
   pub readonly size: Size,
   buckets: Packed,
@@ -247,4 +251,9 @@ inline fn Dictionary.bucket_count(self) -> Size { @buckets.size - 1 }
 // This is part of the format too. Buckets are in the order of their hashes.
 pub inline fn bucket_of(hash: u64, bucket_count: Size) -> Int {
   Int(hash.mul_high(u64(bucket_count)))
+}
+
+// Returns how many buckets are about as much work to write or to check as a part's facts.
+pub inline fn buckets_per_part(part_size: PartSize) -> Int {
+  part_size.ceil_div(names_per_bucket * work_per_name)
 }

@@ -10,7 +10,7 @@ pub fn Dictionary.check(self, part_size: PartSize = parts.usual_size) -> ignorab
   claim never panics
 
   insist(@buckets.rises_to(@size) and @offsets.rises_to(@text.size))
-  cuts = parts.cuts(@bucket_count(), part_size.ceil_div(16))
+  cuts = parts.cuts(@bucket_count(), buckets_per_part(part_size))
 
   // With `parallel.filled_by`, a caller's release can't prove what `check_buckets` requires.
   var found = List.filled(cuts.size - 1, u64(0))

@@ -3,7 +3,7 @@
 import leb128
 import parallel
 import ./bit_string { BitString, Width }
-import ./dictionary { bucket_of, names_per_bucket, saved_hash }
+import ./dictionary { bucket_of, buckets_per_part, names_per_bucket, saved_hash }
 import ./groups { Groups }
 import ./name_list { NameList, copy_name }
 import ./packed
@@ -16,7 +16,7 @@ pub fn put(edit out: List<u8>, names: NameList, members: [u32], part_size: PartS
   var buckets = group_by_bucket(names, members, bucket_count, part_size)
   packed.put(edit out, buckets.starts.size, i => buckets.starts[i])
 
-  cuts = parts.cuts(bucket_count, part_size.ceil_div(16))
+  cuts = parts.cuts(bucket_count, buckets_per_part(part_size))
   var text_cuts: List<Int> = [0]
   for k, size in parallel.filled_by(cuts.size - 1, k => {
     buckets.items[buckets.starts[cuts[k]]..buckets.starts[cuts[k + 1]]].sum(i => names.size_at(i))

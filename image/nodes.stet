@@ -101,8 +101,15 @@ pub fn read(edit input: Cursor) -> Nodes {
   }
 }
 
+// A dictionary that's this many times smaller than its rival has too few of the names to be worth
+// fetching at the same time. It's a rough figure, and no answer depends on it.
+const lopsided_ratio = 8
+
+// Returns the sizes of name to expect in a dictionary. A far smaller one leaves its rival the sizes
+// that they share.
 fn likely_sizes(own: Dictionary, rival: Dictionary) -> u64 {
-  own.common_sizes() & ~(if own.size < rival.size / 8 { rival.common_sizes() } else { 0 })
+  own.common_sizes()
+    & ~(if own.size < rival.size / lopsided_ratio { rival.common_sizes() } else { 0 })
 }
 
 // Refuses the dictionaries unless each is sound, and no name is in two of them.

@@ -84,11 +84,18 @@ const pair_bits = u64(parts.usual_size - 1).bit_width()
 // A word is stored as 64 bits, so this much is left free after each bin.
 const spare_bytes = 8
 
+// Dealing writes to all the bins at once, so there are at most 2^10, unless a word then wouldn't
+// fit in 64 bits.
+const most_bin_bits = 10
+
+// Each bin has to be visited in every hand, so bins shouldn't be tiny either. One has room for at
+// least an object for every 32 facts of a part, which lets tests with tiny parts have many bins.
+const part_size_per_place = 32
+
 fn Layout.new(layers: Layers, object_count: Size, part_size: PartSize) -> Layout {
-  // There are at most 1,024 bins, unless a word then wouldn't fit in 64 bits.
   relation_bits = layers.relations.width
-  wanted_bits =
-    max(packed.width_for(object_count) - 10, packed.width_for(min(object_count, part_size / 32)))
+  least_bits = packed.width_for(min(object_count, part_size / part_size_per_place))
+  wanted_bits = max(packed.width_for(object_count) - most_bin_bits, least_bits)
   place_bits = min(wanted_bits, 64 - pair_bits - relation_bits)
   word_size = (place_bits + relation_bits + pair_bits).ceil_div(8)
   bin_count = object_count.ceil_div(1 << place_bits)

@@ -15,6 +15,9 @@ data AlongRelation {
 // How far ahead the objects are fetched on a scan along a relation.
 const facts_ahead = 1024
 
+// A relation is rare if it has less than one in this many of the facts.
+const rare_share = 32
+
 inline fn along_relation(image: Image, relation: u32) -> Search {
   spec query = Query { subject: none, relation, object: none }
   claim result.is_for(image, query)
@@ -74,7 +77,7 @@ simd fn AlongRelation.fill(edit self, image: Image, edit found: [Triple]) {
 // A rare relation's pairs are far apart, so each would miss the cache.
 inline fn AlongRelation.prefetch(self, image: Image, count: Size) {
   Image { layers: stored, by_relation: index, .. } = image
-  if index.fact_count(@relation) >= stored.objects.size / 32 { return }
+  if index.fact_count(@relation) >= stored.objects.size / rare_share { return }
   var scout = copy @pairs
   spec var passed = @pairs_passed
   for _ in 0..count {
