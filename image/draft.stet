@@ -59,6 +59,14 @@ inline fn Draft.binder(self, unknown: Unknown) -> Spot {
 // Returns the turn that binds an unknown, or one that's still to come.
 pub inline fn Draft.bound_at(self, unknown: Unknown) -> Size { @turns[@binder(unknown).pattern] }
 
+// Whether one of the turns before this one binds an unknown. If none does, the unknown is *free*.
+pub inline fn Draft.is_bound(self, unknown: Unknown, turn: Size) -> Bool {
+  @bound_at(unknown) < turn
+}
+
+// Whether a pattern has one of the turns before this one.
+pub inline fn Draft.is_settled(self, pattern: Size, turn: Size) -> Bool { @turns[pattern] < turn }
+
 pub inline fn Draft.number_at(self, spot: Spot) -> u32 {
   naming.part(@facts[spot.pattern], spot.role)
 }
@@ -77,7 +85,7 @@ pub fn Draft.take_up(edit self, asked: Question, pattern: Size, turn: Size) {
     }
 
     spot = Spot { pattern, role }
-    if asked.unknown_at(spot) is some(unknown) and @bound_at(unknown) >= turn {
+    if asked.unknown_at(spot) is some(unknown) and not @is_bound(unknown, turn) {
       @binders[unknown.pattern][Int(unknown.role)] = spot
     }
   }
@@ -116,7 +124,7 @@ pub fn Draft.query(self, image: Image, asked: Question, pattern: Size, turn: Siz
       }
     }
 
-    if asked.unknown_at(Spot { pattern, role }) is some(unknown) and @bound_at(unknown) < turn {
+    if asked.unknown_at(Spot { pattern, role }) is some(unknown) and @is_bound(unknown, turn) {
       number = @number_for(image, @binder(unknown), role)
       proof if applies {
         filling_in(image, query, role, @name_at(image, @binder(unknown)), number)
@@ -167,7 +175,7 @@ pub fn Draft.needed_turns(self, asked: Question, turn: Size, chosen: [Unknown]) 
 
 // It's 0 for an unknown that's still free at the turn.
 inline fn Draft.turns_to_bind(self, unknown: Unknown, turn: Size) -> Size {
-  if @bound_at(unknown) < turn { @bound_at(unknown) + 1 } else { 0 }
+  if @is_bound(unknown, turn) { @bound_at(unknown) + 1 } else { 0 }
 }
 
 // Returns the names that were bound before a turn, and are chosen or in a pattern that's to come.
@@ -198,7 +206,7 @@ pub fn Draft.needed_names(self, asked: Question, turn: Size, chosen: [Unknown]) 
       }
     }
 
-    if @turns[pattern] < turn { continue }
+    if @is_settled(pattern, turn) { continue }
     [subject, relation, object] = goal.unknowns
     @add_if_bound(edit needed, subject, turn)
     @add_if_bound(edit needed, relation, turn)
@@ -218,7 +226,7 @@ inline fn Draft.add_if_bound(self, edit bound: List<Binding>, part: Unknown?, tu
 
   unknown = part else return
   spot = @binder(unknown)
-  if @bound_at(unknown) < turn { bound.push(Binding { spot, number: @number_at(spot) }) }
+  if @is_bound(unknown, turn) { bound.push(Binding { spot, number: @number_at(spot) }) }
 }
 
 // Returns false if some names settle all the facts before a turn, so that no others can have them.

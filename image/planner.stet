@@ -214,7 +214,7 @@ fn Planner.first_groups(self, asked: Question, so_far: Draft, turn: Size) -> Lis
   var groups = UnionFind.new()
   for pattern in waiting {
     for part in asked.goals[pattern].unknowns {
-      if part is some(unknown) and so_far.bound_at(unknown) >= turn {
+      if part is some(unknown) and not so_far.is_bound(unknown, turn) {
         _ = groups.union(pattern, unknown.pattern)
       }
     }
@@ -225,7 +225,7 @@ fn Planner.first_groups(self, asked: Question, so_far: Draft, turn: Size) -> Lis
     edit rank = ranks[groups.find(pattern)]
     for part in asked.goals[pattern].unknowns {
       unknown = part else continue
-      if so_far.bound_at(unknown) < turn {
+      if so_far.is_bound(unknown, turn) {
         rank.turns_back = min(rank.turns_back, turn - so_far.bound_at(unknown))
       } else if @is_chosen(unknown) {
         rank.has_chosen = true
@@ -242,7 +242,7 @@ inline fn Planner.is_chosen(self, unknown: Unknown) -> Bool { @chosen?.has(unkno
 
 // Whether a pattern has an unknown that's bound.
 inline fn is_linked(asked: Question, so_far: Draft, turn: Size, pattern: Size) -> Bool {
-  asked.goals[pattern].unknowns.any(part => part is some(known) and so_far.bound_at(known) < turn)
+  asked.goals[pattern].unknowns.any(part => part is some(known) and so_far.is_bound(known, turn))
 }
 
 // If one of a pattern's free unknowns is in a rarer pattern, that goes first, as the rarer side of
@@ -263,7 +263,7 @@ inline fn Planner.move_for(
 
   for part in asked.goals[pattern].unknowns {
     unknown = part else continue
-    if so_far.bound_at(unknown) < turn { continue }
+    if so_far.is_bound(unknown, turn) { continue }
     if move.effect is :only_tests and @is_chosen(unknown) { move.effect = :multiplies }
     rarest = @rarest.get(unknown) else continue
     move.effect = if is_linked(asked, so_far, turn, pattern) { :leads_on } else { :starts_afresh }
@@ -288,10 +288,10 @@ fn Planner.try_shortcuts(
   patience = sample_size + @picks
   for part in asked.goals[pattern].unknowns {
     unknown = part else continue
-    if so_far.bound_at(unknown) < turn { continue }
+    if so_far.is_bound(unknown, turn) { continue }
     edit shortcuts = @shortcuts.get(unknown) else continue
     for edit shortcut in shortcuts {
-      if so_far.turns[shortcut.source.pattern] < turn { continue }
+      if so_far.is_settled(shortcut.source.pattern, turn) { continue }
       best.cost = shortcut.cost_under(image, asked, best.cost, patience) else continue
       best.pattern = shortcut.source.pattern
     }
