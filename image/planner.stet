@@ -7,28 +7,21 @@ import ./draft { Draft }
 import ./image { Image }
 import ./naming { Role }
 import ./question { Question, Spot, Unknown }
-import ./search { Search }
+import ./search
+import ./shortcuts { Shortcuts }
 
 pub type Planner {
   // The order that the patterns are to wait in.
   pub readonly order: List<Size>,
   // For each unknown that's at several spots, the one whose pattern has the fewest matches.
   rarest: Map<Unknown, Spot>,
-  // For some of those unknowns, ways to reach them from two patterns away that may be cheaper.
-  shortcuts: Map<Unknown, List<Shortcut>>,
+  shortcuts: Shortcuts,
   // How often it has had a choice of patterns, which measures the work so far.
   picks: Int,
   // The unknowns whose names are wanted, or none if every answer is.
   chosen: Set<Unknown>?,
   goes_by_groups: Bool = false,
 }
-
-// A way from the pattern at `source` into the one at `entry`, which has the same unknown there.
-// Those of the source's matches that have been counted lead to `joined` facts.
-data Shortcut { source: Spot, entry: Spot, uncounted: Search, joined: Int }
-
-// How many matches are counted, at least, before a shortcut is put off.
-const sample_size = 16
 
 // What taking up a pattern would do, best first.
 type Effect =
@@ -62,28 +55,18 @@ pub fn prepare(image: Image, asked: Question, chosen: [Unknown]?) -> Planner {
     }
   }
 
-  var plan = Planner {
-    order: [],
-    rarest: Map(),
-    shortcuts: Map(),
+  var rarest = Map<Unknown, Spot>()
+  for unknown, shared in spots {
+    if shared.size > 1 { rarest[unknown] = shared[0] }
+  }
+
+  Planner {
+    shortcuts: Shortcuts.new(image, asked, patterns, rarest),
+    order: by_distance(asked, [asked.rarest()] + patterns, spots),
+    rarest,
     picks: 0,
     chosen: chosen.map(all => Set.of(all)),
   }
-
-  for unknown, shared in spots {
-    if shared.size > 1 { plan.rarest[unknown] = shared[0] }
-  }
-
-  first = asked.rarest()
-  for pattern in patterns {
-    for from in Role.all {
-      entry = Spot { pattern, role: from }
-      for to in Role.all { plan.note_shortcut(image, asked, first, entry, to) }
-    }
-  }
-
-  plan.order = by_distance(asked, [first] + patterns, spots)
-  plan
 }
 
 // Returns the patterns with the fewest matches first. A tie goes by their names, so that it doesn't
@@ -113,51 +96,6 @@ fn by_distance(asked: Question, roots: [Size], take spots: Map<Unknown, List<Spo
   }
 
   reached.into_list()
-}
-
-// Notes the way into a pattern at one unknown, from the rarest pattern that has it, and out at
-// another. The question's `first` pattern can't be put off, so it starts no shortcut.
-fn Planner.note_shortcut(
-  edit self,
-  image: Image,
-  asked: Question,
-  first: Size,
-  entry: Spot,
-  exit: Role,
-) {
-  source = @rarest.get(asked.unknown_at(entry) else return) else return
-  target = asked.unknown_at(Spot { ..entry, role: exit }) else return
-  direct = @rarest.get(target) else return
-  goal = asked.goals[source.pattern]
-  if source.pattern == first or goal.count >= asked.goals[direct.pattern].count { return }
-  shortcut = Shortcut { source, entry, uncounted: search.start(image, goal.query), joined: 0 }
-  @shortcuts.get_or_insert(target, []).push(shortcut)
-}
-
-// Returns how many facts a shortcut tries, if it's known to be under a limit. Any sample may be
-// unlike the rest, so that takes counting them all. But counting may take longer than the whole
-// question, so while the shortcut looks no good, it only goes as far as `patience` matches.
-fn Shortcut.cost_under(
-  edit self,
-  image: Image,
-  asked: Question,
-  limit: Int,
-  patience: Int,
-) -> Int? {
-  count = asked.goals[@source.pattern].count
-  query = asked.goals[@entry.pattern].query else return none
-  while count + @joined < limit {
-    decreases @uncounted.remaining
-
-    if @uncounted.remaining == 0 { return count + @joined }
-    counted = count - @uncounted.remaining
-    if counted >= patience and count + count * @joined / counted >= limit { break }
-    known = naming.part(@uncounted.pop(image), @source.role)
-    number = naming.renumber(image, known, @source.role, @entry.role) else continue
-    @joined += search.start(image, query.with_part(@entry.role, number)).remaining
-  }
-
-  none
 }
 
 // Returns one of the patterns that are still to come at a turn.
@@ -193,9 +131,14 @@ inline fn Planner.best_move(
     if (Int(move.effect), move.cost) < (Int(best.effect), best.cost) { best = copy move }
   }
 
+  // A shortcut to one of a linked pattern's free unknowns goes first, if it beats the best move.
   if best.effect is :leads_on and not @shortcuts.is_empty() {
     for pattern in patterns {
-      @try_shortcuts(image, asked, so_far, turn, pattern, edit best)
+      if is_linked(asked, so_far, turn, pattern)
+          and @shortcuts.cheapest(image, asked, so_far, turn, pattern, best.cost, @picks)
+            is some(way) {
+        best = Move { ..best, cost: way.cost, pattern: way.start }
+      }
     }
   }
 
@@ -272,28 +215,4 @@ inline fn Planner.move_for(
   }
 
   move
-}
-
-// A shortcut to one of a linked pattern's free unknowns goes first too, if it beats the best move.
-fn Planner.try_shortcuts(
-  edit self,
-  image: Image,
-  asked: Question,
-  so_far: Draft,
-  turn: Size,
-  pattern: Size,
-  edit best: Move,
-) {
-  if not is_linked(asked, so_far, turn, pattern) { return }
-  patience = sample_size + @picks
-  for part in asked.goals[pattern].unknowns {
-    unknown = part else continue
-    if so_far.is_bound(unknown, turn) { continue }
-    edit shortcuts = @shortcuts.get(unknown) else continue
-    for edit shortcut in shortcuts {
-      if so_far.is_settled(shortcut.source.pattern, turn) { continue }
-      best.cost = shortcut.cost_under(image, asked, best.cost, patience) else continue
-      best.pattern = shortcut.source.pattern
-    }
-  }
 }
