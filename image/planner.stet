@@ -2,10 +2,10 @@
 // real counts, so a busy name and a quiet one may lead to different orders. It only decides how
 // quick a question is, since any order gives the same answers.
 
-import graph { UnionFind }
 import ./draft { Draft }
 import ./image { Image }
 import ./naming { Role }
+import ./pattern_groups
 import ./question { Question, Spot, Unknown }
 import ./search
 import ./shortcuts { Shortcuts }
@@ -38,12 +38,6 @@ type Effect =
   | multiplies
 
 data Move { effect: Effect, cost: Int, pattern: Size }
-
-// A group's place in line, lowest first. `turns_back` is how long ago the latest of a group's
-// unknowns was bound.
-data Rank { has_chosen: Bool, turns_back: Int }
-
-Rank is Ordered
 
 pub fn prepare(image: Image, asked: Question, chosen: [Unknown]?) -> Planner {
   patterns = by_rarity(asked)
@@ -105,7 +99,7 @@ pub fn Planner.pick(edit self, image: Image, asked: Question, so_far: Draft, tur
   @picks += 1
   best = @best_move(image, asked, so_far, turn, waiting)
   if not @goes_by_groups or best.effect is :narrows { return best.pattern }
-  first = @first_groups(asked, so_far, turn)
+  first = pattern_groups.first(asked, so_far, turn, unknown => @is_chosen(unknown))
   if first.has(best.pattern) { return best.pattern }
   @best_move(image, asked, so_far, turn, first).pattern
 }
@@ -148,38 +142,6 @@ inline fn Planner.best_move(
 // From now on, it finishes one group of patterns before it starts another. Going back and forth
 // finds a dead end sooner, but leaves more names needed, so that less can be passed over.
 pub fn Planner.go_by_groups(edit self) { @goes_by_groups = true }
-
-// The waiting patterns fall into groups that share no free unknown. Returns those of the groups
-// that go first: the ones with nothing chosen, since they're only met once, and then the latest
-// reached.
-fn Planner.first_groups(self, asked: Question, so_far: Draft, turn: Size) -> List<Size> {
-  waiting = so_far.order[turn..]
-  var groups = UnionFind.new()
-  for pattern in waiting {
-    for part in asked.goals[pattern].unknowns {
-      if part is some(unknown) and not so_far.is_bound(unknown, turn) {
-        _ = groups.union(pattern, unknown.pattern)
-      }
-    }
-  }
-
-  var ranks = List.filled(asked.goals.size, Rank { has_chosen: false, turns_back: turn + 1 })
-  for pattern in waiting {
-    edit rank = ranks[groups.find(pattern)]
-    for part in asked.goals[pattern].unknowns {
-      unknown = part else continue
-      if so_far.is_bound(unknown, turn) {
-        rank.turns_back = min(rank.turns_back, turn - so_far.bound_at(unknown))
-      } else if @is_chosen(unknown) {
-        rank.has_chosen = true
-      }
-    }
-  }
-
-  ranked = waiting.map(pattern => (ranks[groups.find(pattern)], pattern))
-  (first, _) = ranked.min() else panic("a pattern is waiting")
-  ranked.filter_map(((rank, pattern)) => if rank == first { pattern } else { none })
-}
 
 inline fn Planner.is_chosen(self, unknown: Unknown) -> Bool { @chosen?.has(unknown) else false }
 
