@@ -12,7 +12,7 @@ pub type Memo {
   // How many names those have in all, and may have.
   held: Int,
   room: Int,
-  // The step at which each turn began, unless its names aren't to be kept.
+  // The step at which each turn began, if it's being watched.
   begun: List<Int?>,
   // Whether any names have been kept from each turn.
   is_used: List<Bool>,
@@ -54,7 +54,8 @@ pub inline fn Memo.has(self, names: [Binding]) -> Bool {
   @spent.has(names)
 }
 
-pub inline fn Memo.begin(edit self, turn: Size, step: Int?) {
+// Notes the step at which a turn begins, or none if its names won't be worth keeping.
+pub inline fn Memo.watch(edit self, turn: Size, step: Int?) {
   claim every image: Image {
     every facts: [Names] { @covers(image, facts) == (old self).covers(image, facts) }
   }
@@ -62,8 +63,18 @@ pub inline fn Memo.begin(edit self, turn: Size, step: Int?) {
   @begun[turn] = step
 }
 
-pub inline fn Memo.has_begun(self, turn: Size) -> Bool { @begun[turn] is not none }
+// Returns the first turn from `start` up to `end` whose names may be worth keeping.
+pub inline fn Memo.first_watched(self, start: Size, end: Size) -> Size? {
+  claim if result is some(turn) { start <= turn < end }
 
+  for turn in start..end {
+    if @begun[turn] is not none { return turn }
+  }
+
+  none
+}
+
+// Whether a turn that ends at a step is watched, and took long enough to keep its names.
 pub inline fn Memo.wants(self, turn: Size, step: Int) -> Bool {
   @begun[turn] is some(begun) and step - begun >= least_steps
 }

@@ -7,6 +7,7 @@ import ./memo { Memo }
 import ./naming
 import ./proofs/lists
 import ./proofs/names { Names, are_named }
+import ./proofs/turns { follows }
 import ./question { Question, RowNames, Unknown, row_of }
 import ./walk { Walk }
 
@@ -15,7 +16,9 @@ pub type RowFinder {
   chosen: List<Unknown>,
   // The rows so far. An unknown is always read at the same spot, where a name has just one number.
   seen: Set<List<u32>>,
-  known: Memo,
+  memo: Memo,
+  // How many steps the walk has taken.
+  steps: Int,
   // How many facts fit the patterns, until the walk has been told to take care.
   patience: Int?,
 }
@@ -44,7 +47,7 @@ pub spec fn RowFinder.is_valid(self, image: Image, asked: Question) -> Bool {
     and (every numbers in @seen { is_named(image, @chosen, numbers) })
     and every facts: [Names] {
       if asked.is_answer(image, facts)
-          and (not @walk.will_give(image, asked, facts) or @known.covers(image, facts)) {
+          and (not @walk.will_give(image, asked, facts) or @memo.covers(image, facts)) {
         has_seen(image, @chosen, @seen, row_of(facts, @chosen))
       }
     }
@@ -62,7 +65,8 @@ pub fn RowFinder.new(image: Image, asked: Question, take chosen: List<Unknown>) 
     walk: Walk.new(image, asked, chosen),
     chosen,
     seen: Set(),
-    known: Memo.new(asked),
+    memo: Memo.new(asked),
+    steps: 0,
     patience: asked.fitting_facts(),
   }
 }
@@ -95,23 +99,7 @@ pub fn RowFinder.advance(edit self, image: Image, asked: Question) -> Bool {
       }
     }
 
-    if @is_going_round(asked) {
-      @patience = none
-      @walk.take_care(image, asked)
-
-      // What it has remembered so far may be from the middle of a condition.
-      @known = Memo.new(asked)
-    }
-
-    prove if is_valid { @is_valid(image, asked) }
-    turn_count = @walk.turn_count()
-    is_new = @walk.step(image, asked) and @note_row()
-    prove if is_valid { @is_valid(image, asked) }
-    if @walk.turn_count() > turn_count { @walk.skip_if_spent(asked, @chosen, edit @known) }
-    prove if is_valid { @is_valid(image, asked) }
-    @walk.skip_repeats(asked, @chosen, edit @known)
-    prove if is_valid { @walk.is_valid(image, asked) }
-    if is_new { return true }
+    if @step(image, asked) { return true }
   }
 
   prove if is_valid {
@@ -121,15 +109,123 @@ pub fn RowFinder.advance(edit self, image: Image, asked: Question) -> Bool {
   false
 }
 
+// Takes a step of the walk, and skips what can give no new row from there. Returns true at a new
+// row.
+inline fn RowFinder.step(edit self, image: Image, asked: Question) -> Bool {
+  spec is_valid = (old self).is_valid(image, asked)
+  claim if is_valid { @is_valid(image, asked) }
+  claim if is_valid and result { (old self).will_give(image, asked, @last_row(image)) }
+  claim if is_valid {
+    every row: RowNames {
+      has_seen(image, @chosen, @seen, row)
+        == (has_seen(image, @chosen, old @seen, row) or result and row == @last_row(image))
+    }
+  }
+
+  claim @walk.work_left() < (old @walk).work_left()
+
+  if @is_going_round(asked) {
+    @patience = none
+    @walk.take_care(image, asked)
+
+    // What it has remembered so far may be from the middle of a condition.
+    @memo = Memo.new(asked)
+  }
+
+  prove if is_valid { @is_valid(image, asked) }
+  @steps += 1
+  taken = @walk.step(image, asked)
+  is_new = taken is :found_answer and @note_row()
+  prove if is_valid { @is_valid(image, asked) }
+  if taken is :began_turn { @enter_turn(asked) }
+  if @walk.has_used_up_facts() { @leave_turns(asked) }
+  is_new
+}
+
+// Skips a turn that has just begun, if the memo says that it can give no new row. Only a turn that
+// branches is worth the lookup, or worth remembering.
+fn RowFinder.enter_turn(edit self, asked: Question) {
+  claim every image: Image {
+    if (old self).is_valid(image, asked) { @is_valid(image, asked) }
+  }
+
+  claim identical(@walk.draft, old @walk.draft) and @walk.work_left() <= (old @walk).work_left()
+
+  turn = @walk.turn_count() - 1
+  branches = @walk.untried_count() > 1
+  is_spent = branches
+    and @memo.has_any_from(turn)
+    and @memo.has(@walk.draft.needed_names(asked, turn, @chosen))
+  @memo.watch(turn, if branches and not is_spent { @steps } else { none })
+  if not is_spent { return }
+  @walk.skip_to(turn)
+  prove every image: Image {
+    if (old self).is_valid(image, asked) { @is_valid(image, asked) }
+  } by {
+    if (old self).is_valid(image, asked) { may_give_up(old @walk, image, asked, @chosen) }
+  }
+}
+
+// Once the facts so far have given all their answers, leaves any condition that they end with. Its
+// other matches could only give the same rows again.
+fn RowFinder.leave_turns(edit self, asked: Question) {
+  proved require @walk.has_used_up_facts()
+  claim every image: Image {
+    if (old self).is_valid(image, asked) { @is_valid(image, asked) }
+  }
+
+  claim identical(@walk.draft, old @walk.draft) and @walk.work_left() <= (old @walk).work_left()
+
+  // The condition has the turns from `kept` up to `next`, and may have none.
+  next = @walk.turn_count()
+  kept = @walk.draft.needed_turns(asked, next, @chosen)
+
+  // A condition is remembered only where it first branches. Turning back in its middle would lead
+  // to its next match, and so through all of them.
+  if @memo.first_watched(kept, next) is some(turn) { @remember(asked, turn, proof_only(kept)) }
+  @remember(asked, next, proof_only(kept))
+
+  spec before = self
+  @walk.skip_to(kept)
+  prove every image: Image {
+    if before.is_valid(image, asked) { @is_valid(image, asked) }
+  } by {
+    if before.is_valid(image, asked) { may_skip(before.walk, image, asked, @chosen, kept) }
+  }
+}
+
+// Tells the memo of the names that a turn began with, now that all their rows have been seen.
+inline fn RowFinder.remember(edit self, asked: Question, turn: Size, kept: ProofOnly<Size>) {
+  spec next = (old @walk).turn_count()
+  spec is_leaving = (old @walk).has_used_up_facts()
+    and kept <= turn <= next
+    and (old @walk).draft.is_enough(asked, next, old @chosen, kept)
+  claim every image: Image {
+    if is_leaving and (old self).is_valid(image, asked) { @is_valid(image, asked) }
+  }
+
+  if not @memo.wants(turn, @steps) { return }
+  needed = @walk.draft.needed_names(asked, turn, @chosen)
+  if not @walk.draft.may_recur(asked, turn, needed) { return }
+  @memo.add(turn, needed)
+  prove every image: Image {
+    if is_leaving and (old self).is_valid(image, asked) { @is_valid(image, asked) }
+  } by {
+    if is_leaving and (old self).is_valid(image, asked) {
+      may_remember(@walk, image, asked, @chosen, kept, turn)
+    }
+  }
+}
+
 // Whether the walk has just outdone the steps that it takes to try each fact that fits once, and to
 // find each of the rows so far. It goes forward and back for each.
 inline fn RowFinder.is_going_round(self, asked: Question) -> Bool {
-  @patience is some(facts) and @walk.steps > 2 * (facts + @seen.size * asked.goals.size)
+  @patience is some(facts) and @steps > 2 * (facts + @seen.size * asked.goals.size)
 }
 
 // Remembers the row of the walk's answer. Returns false if it was seen before.
 inline fn RowFinder.note_row(edit self) -> Bool {
-  claim identical(@walk, old @walk) and identical(@known, old @known) and @chosen == old @chosen
+  claim identical(@walk, old @walk) and identical(@memo, old @memo) and @chosen == old @chosen
   claim every image: Image { @has_noted(image, old @seen, result) }
 
   numbers = @chosen.map(unknown => @walk.draft.number_at(unknown))

@@ -5,13 +5,12 @@ part proofs/walk
 
 import ./draft { Draft }
 import ./image { Image }
-import ./memo { Memo }
 import ./naming { Query }
 import ./planner { Planner }
 import ./proofs/lists
 import ./proofs/names { Names, all_names_of, are_named }
 import ./proofs/turns { Turn, all_agree, follows }
-import ./question { Question, RowNames, Unknown, row_of }
+import ./question { Question, Unknown }
 import ./search { Search }
 import ./sieve { Sieve }
 
@@ -19,13 +18,15 @@ pub type Walk {
   pub readonly draft: Draft,
   // The matches that each turn hasn't tried yet.
   searches: List<Search>,
-  // How many of the first turns have facts that were in the last answer, or led to spent names.
-  fruitful: Size,
+  // How many of the first turns have facts that were in the last answer, or in any that was
+  // skipped.
+  pub readonly fruitful: Size,
   plan: Planner,
   sieve: Sieve,
-  // How many steps it has taken.
-  pub readonly steps: Int,
 }
+
+// What a step did. A match is rejected if it can be in no answer.
+pub type Step = went_back | rejected_match | began_turn | found_answer
 
 // Whether a valid walk has yet to give an answer.
 pub spec fn Walk.will_give(self, image: Image, asked: Question, facts: [Names]) -> Bool {
@@ -57,45 +58,6 @@ pub spec fn Walk.has_same_answers(self, image: Image, asked: Question, before: W
   }
 }
 
-// Whether some answer that's no longer to come has a row.
-pub spec fn Walk.has_passed_row(
-  self,
-  image: Image,
-  asked: Question,
-  chosen: [Unknown],
-  row: RowNames,
-) -> Bool {
-  any facts: [Names] {
-    asked.is_answer(image, facts)
-      and not @will_give(image, asked, facts)
-      and row_of(facts, chosen) == row
-  }
-}
-
-// Whether it has only passed over answers, and `known` has only taken in answers, with rows that a
-// valid `before` had passed already, or that `known_before` covers.
-pub spec fn Walk.has_kept_rows(
-  self,
-  image: Image,
-  asked: Question,
-  chosen: [Unknown],
-  known: Memo,
-  before: Walk,
-  known_before: Memo,
-) -> Bool {
-  if before.is_valid(image, asked) and asked.has_unknowns(chosen) {
-    @is_valid(image, asked) and every facts: [Names] {
-      if asked.is_answer(image, facts)
-          and (not @will_give(image, asked, facts) or known.covers(image, facts)) {
-        known_before.covers(image, facts)
-          or before.has_passed_row(image, asked, chosen, row_of(facts, chosen))
-      }
-    }
-  } else {
-    true
-  }
-}
-
 pub spec fn Walk.is_valid(self, image: Image, asked: Question) -> Bool {
   @is_ready(image, asked, max(@searches.size - 1, @fruitful))
     and turns.are_valid(image, asked, @turns(image), @fruitful)
@@ -122,7 +84,6 @@ pub fn Walk.new(image: Image, asked: Question, chosen: [Unknown]? = none) -> Wal
     fruitful: 0,
     plan,
     sieve: sieve.empty(),
-    steps: 0,
   }
 
   walk.take_up(image, asked, asked.rarest())
@@ -133,6 +94,12 @@ pub fn Walk.new(image: Image, asked: Question, chosen: [Unknown]? = none) -> Wal
 pub fn Walk.starts_from(self) -> Size { @draft.order[0] }
 pub inline fn Walk.turn_count(self) -> Size { @searches.size }
 pub inline fn Walk.is_finished(self) -> Bool { @searches.is_empty() }
+
+// Returns how many matches the last turn hasn't tried.
+pub inline fn Walk.untried_count(self) -> Size { @searches[@searches.size - 1].remaining }
+
+// Whether the facts that its turns are on may have been in answers, and are in none that's to come.
+pub inline fn Walk.has_used_up_facts(self) -> Bool { @fruitful == @searches.size }
 
 // Moves on to the next answer, which is then the draft's facts. Returns false if there are no more.
 pub fn Walk.advance(edit self, image: Image, asked: Question) -> Bool {
@@ -153,7 +120,7 @@ pub fn Walk.advance(edit self, image: Image, asked: Question) -> Bool {
       @is_valid(image, asked) and @has_same_answers(image, asked, old self)
     }
 
-    if @step(image, asked) { return true }
+    if @step(image, asked) is :found_answer { return true }
   }
 
   false
@@ -183,23 +150,21 @@ pub fn Walk.count(self, image: Image, asked: Question) -> Int {
   total
 }
 
-// Tries the last turn's next match, or goes back if it has none. Returns true at an answer.
-pub fn Walk.step(edit self, image: Image, asked: Question) -> Bool {
+// Tries the last turn's next match, or goes back if it has none.
+pub fn Walk.step(edit self, image: Image, asked: Question) -> Step {
   spec is_valid = (old self).is_valid(image, asked)
   claim if is_valid { @is_valid(image, asked) }
-  claim if is_valid and result { @has_given_one(image, asked, old self) }
-  claim if is_valid and not result { @has_same_answers(image, asked, old self) }
+  claim if is_valid and result is :found_answer { @has_given_one(image, asked, old self) }
+  claim if is_valid and result is not :found_answer { @has_same_answers(image, asked, old self) }
   claim @work_left() < (old self).work_left()
 
-  @steps += 1
-  prove @turns(image) == (old self).turns(image)
   turn = @searches.size - 1
   if @searches[turn].remaining == 0 {
     // If the facts so far led to no answer, only a change that the later patterns see can help.
     kept = if @fruitful < turn { @draft.needed_turns(asked, turn, []) } else { turn }
     proof if is_valid { @may_go_back(image, asked, kept) }
     @go_back(kept)
-    return false
+    return :went_back
   }
 
   spec before = @turns(image)
@@ -209,7 +174,7 @@ pub fn Walk.step(edit self, image: Image, asked: Question) -> Bool {
   pattern = @draft.order[turn]
   if not (is_consistent and @sieve.passes(image, asked, pattern, @draft.facts[pattern])) {
     proof if is_valid { turns.rejecting(image, asked, before, fruitful, tried) }
-    return false
+    return :rejected_match
   }
 
   proof if is_valid {
@@ -221,7 +186,7 @@ pub fn Walk.step(edit self, image: Image, asked: Question) -> Bool {
     proof if is_valid { @draft.is_complete(image, asked, tried) }
     @fruitful = turn + 1
     prove @turns(image) == tried
-    return true
+    return :found_answer
   }
 
   @take_up(image, asked, @plan.pick(image, asked, @draft, turn + 1))
@@ -229,7 +194,7 @@ pub fn Walk.step(edit self, image: Image, asked: Question) -> Bool {
     turns.going_on(image, asked, before, fruitful, tried, @turns(image)[turn + 1])
   }
 
-  false
+  :began_turn
 }
 
 // Puts the last turn's next match in the draft. Returns false if it has two names for an unknown.
@@ -264,72 +229,24 @@ pub fn Walk.take_care(edit self, image: Image, asked: Question) {
   @plan.go_by_groups()
 }
 
-// Passes over a turn that has just begun, if the memo says that it can give no new row. Only a turn
-// that branches is worth the lookup.
-pub fn Walk.skip_if_spent(edit self, asked: Question, chosen: [Unknown], edit known: Memo) {
+// Keeps just the first few turns, and skips any answers that are left with the facts that they're
+// on.
+pub inline fn Walk.skip_to(edit self, turn_count: Size) {
+  proved require turn_count <= @turn_count()
+  claim @work_left() <= (old self).work_left() and identical(@draft, old @draft)
   claim every image: Image {
-    @has_kept_rows(image, asked, chosen, known, old self, old known)
-  }
-
-  claim identical(@draft, old @draft) and @work_left() <= (old self).work_left()
-
-  turn = @searches.size - 1
-  branches = @searches[turn].remaining > 1
-  is_spent =
-    branches and known.has_any_from(turn) and known.has(@draft.needed_names(asked, turn, chosen))
-  known.begin(turn, if branches and not is_spent { @steps } else { none })
-  if not is_spent { return }
-  @go_back(turn)
-  @fruitful = turn
-  prove every image: Image {
-    @has_kept_rows(image, asked, chosen, known, old self, old known)
-  } by {
-    if (old self).is_valid(image, asked) {
-      (old self).may_give_up(image, asked, chosen)
-      prove @turns(image) == (old self).turns(image)[..turn]
-    }
-  }
-}
-
-// Once the facts so far have given all their answers, passes over other facts that could only give
-// the chosen unknowns the same names again. It tells the memo of the turns that it leaves.
-pub fn Walk.skip_repeats(edit self, asked: Question, chosen: [Unknown], edit known: Memo) {
-  claim every image: Image {
-    @has_kept_rows(image, asked, chosen, known, old self, old known)
-  }
-
-  claim identical(@draft, old @draft) and @work_left() <= (old self).work_left()
-
-  if @fruitful != @searches.size { return }
-  kept = @draft.needed_turns(asked, @fruitful, chosen)
-
-  // Turns in the middle of a condition aren't remembered. Turning back at one would lead to the
-  // condition's next match, and so through all of them, where meeting it once is enough.
-  var is_in_condition = false
-  for turn in kept..@fruitful + 1 {
-    invariant every image: Image { @has_kept_rows(image, asked, chosen, known, self, old known) }
-
-    if is_in_condition and turn < @fruitful { continue }
-    is_in_condition = known.has_begun(turn)
-    if not known.wants(turn, @steps) { continue }
-    needed = @draft.needed_names(asked, turn, chosen)
-    if not @draft.may_recur(asked, turn, needed) { continue }
-    known.add(turn, needed)
-    prove every image: Image { @has_kept_rows(image, asked, chosen, known, self, old known) } by {
-      if @is_valid(image, asked) and asked.has_unknowns(chosen) {
-        @may_remember(image, asked, chosen, kept, turn)
+    every asked: Question {
+      if (old self).is_valid(image, asked)
+          and turns.are_valid(image, asked, (old self).turns(image)[..turn_count], turn_count) {
+        @is_valid(image, asked)
       }
     }
   }
 
-  @go_back(kept)
-  prove every image: Image {
-    @has_kept_rows(image, asked, chosen, known, old self, old known)
-  } by {
-    if (old self).is_valid(image, asked) and asked.has_unknowns(chosen) {
-      (old self).may_skip(image, asked, chosen, kept)
-    }
-  }
+  claim every image: Image { @turns(image) == (old self).turns(image)[..turn_count] }
+
+  @go_back(turn_count)
+  @fruitful = turn_count
 }
 
 fn Walk.go_back(edit self, turn_count: Size) {

@@ -2,7 +2,7 @@
 
 part of walk
 
-spec fn Walk.turns(self, image: Image) -> [Turn] {
+pub spec fn Walk.turns(self, image: Image) -> [Turn] {
   opaque
 
   claim result.size == @searches.size
@@ -85,87 +85,6 @@ proof fn Walk.may_go_back(self, image: Image, asked: Question, kept: Int) {
   }
 
   turns.going_back(image, asked, all, @fruitful, kept)
-}
-
-// An answer that's passed over has the row of one that follows all the turns, which has been
-// passed.
-proof fn Walk.may_skip(self, image: Image, asked: Question, chosen: [Unknown], kept: Int) {
-  require @is_valid(image, asked), asked.has_unknowns(chosen), @fruitful == @searches.size
-  require 0 <= kept <= @fruitful, @draft.is_enough(asked, @fruitful, chosen, kept)
-
-  all = @turns(image)
-  claim turns.are_valid(image, asked, all[..kept], kept)
-  claim every facts: [Names] {
-    if asked.is_answer(image, facts)
-        and (follows(facts, all[..kept]) or not turns.will_give(image, asked, all[..kept], facts)) {
-      @has_passed_row(image, asked, chosen, row_of(facts, chosen))
-    }
-  }
-
-  turns.passing_over(image, asked, all, kept)
-  turns.settled_turns_agree(image, asked, all)
-  prove every facts: [Names] {
-    if asked.is_answer(image, facts) and follows(facts, all[..kept]) {
-      @has_passed_row(image, asked, chosen, row_of(facts, chosen))
-    }
-  } by {
-    @draft.following(image, asked, all, chosen, kept, facts)
-    @draft.splicing(image, asked, all, chosen, facts)
-  }
-}
-
-// So does an answer that has the names needed at one of the turns that are left.
-proof fn Walk.may_remember(
-  self,
-  image: Image,
-  asked: Question,
-  chosen: [Unknown],
-  kept: Int,
-  turn: Int,
-) {
-  require @is_valid(image, asked), asked.has_unknowns(chosen), @fruitful == @searches.size
-  require 0 <= kept <= turn <= @fruitful, @draft.is_enough(asked, @fruitful, chosen, kept)
-  claim every facts: [Names] {
-    if asked.is_answer(image, facts)
-        and @draft.has_needed_names(image, asked, turn, chosen, facts) {
-      @has_passed_row(image, asked, chosen, row_of(facts, chosen))
-    }
-  }
-
-  all = @turns(image)
-  @may_skip(image, asked, chosen, kept)
-  turns.passing_over(image, asked, all, turn)
-  turns.settled_turns_agree(image, asked, all[..turn])
-  prove every facts: [Names] {
-    if asked.is_answer(image, facts)
-        and @draft.has_needed_names(image, asked, turn, chosen, facts) {
-      @has_passed_row(image, asked, chosen, row_of(facts, chosen))
-    }
-  } by {
-    @draft.splicing(image, asked, all[..turn], chosen, facts)
-  }
-}
-
-// The answers that are left in the last turn all have the names that are needed there.
-proof fn Walk.may_give_up(self, image: Image, asked: Question, chosen: [Unknown]) {
-  require @is_valid(image, asked), @searches.size > 0
-
-  last = @searches.size - 1
-  before = @turns(image)[..last]
-  claim turns.are_valid(image, asked, before, last)
-  claim every facts: [Names] {
-    if @will_give(image, asked, facts) and not turns.will_give(image, asked, before, facts) {
-      @draft.has_needed_names(image, asked, last, chosen, facts)
-    }
-  }
-
-  // What's passed over follows the turns before the last.
-  turns.giving_up(image, asked, @turns(image), @fruitful)
-  prove every facts: [Names] {
-    if follows(facts, before) { @draft.has_needed_names(image, asked, last, chosen, facts) }
-  } by {
-    @draft.following(image, asked, before, chosen, last, facts)
-  }
 }
 
 // Whether a list has each answer that it has given since it was `before`, once.
