@@ -15,6 +15,7 @@ import ./image/layers { Triple }
 import ./image/name_queue { NameQueue }
 import ./image/named_fact
 import ./image/naming { Query }
+import ./image/planner
 import ./image/proofs/named_pairs { are_named_pairs, names_of_pair, names_of_pairs }
 import ./image/proofs/names { all_names_of, are_named, names_of }
 import ./image/question { Question, Unknown }

@@ -45,7 +45,8 @@ pub fn Store.ask(self, patterns: [Clause]) -> Answers fails BadQuestion {
 
   asked = Question.new(@image, patterns)
   proof if @is_sound() { asked.means(@image, patterns) }
-  Answers { image: @image, walk: Walk.new(@image, asked), asked }
+  walk = Walk.new(@image, asked, planner.prepare(@image, asked, chosen: none))
+  Answers { image: @image, asked, walk }
 }
 
 pub type Answers { image: read Image, asked: Question, walk: Walk }

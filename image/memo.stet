@@ -1,6 +1,5 @@
-// What a choice has been through. The rows beyond a turn depend only on the names that are chosen
-// or that later patterns have. So once it has had those rows, it can turn back whenever it comes to
-// the same names by another way.
+// The names whose rows a choice has had, so that it can turn back when it comes to them by another
+// way. row_finder.stet says how that fits into choosing.
 
 import ./image { Image }
 import ./proofs/names { Names }

@@ -20,7 +20,6 @@ pub type Planner {
   picks: Int,
   // The unknowns whose names are wanted, or none if every answer is.
   chosen: Set<Unknown>?,
-  goes_by_groups: Bool = false,
 }
 
 // What taking up a pattern would do, best first.
@@ -97,8 +96,23 @@ pub fn Planner.pick(edit self, image: Image, asked: Question, so_far: Draft, tur
   waiting = so_far.order[turn..]
   if waiting.size == 1 { return waiting[0] }
   @picks += 1
+  @best_move(image, asked, so_far, turn, waiting).pattern
+}
+
+// Does the same, but finishes one group of patterns before it starts another. Going back and forth
+// finds a dead end sooner, but leaves more names needed, so that a choice can skip less.
+pub fn Planner.pick_by_groups(
+  edit self,
+  image: Image,
+  asked: Question,
+  so_far: Draft,
+  turn: Size,
+) -> Size {
+  waiting = so_far.order[turn..]
+  if waiting.size == 1 { return waiting[0] }
+  @picks += 1
   best = @best_move(image, asked, so_far, turn, waiting)
-  if not @goes_by_groups or best.effect is :narrows { return best.pattern }
+  if best.effect is :narrows { return best.pattern }
   first = pattern_groups.first(asked, so_far, turn, unknown => @is_chosen(unknown))
   if first.has(best.pattern) { return best.pattern }
   @best_move(image, asked, so_far, turn, first).pattern
@@ -138,10 +152,6 @@ inline fn Planner.best_move(
 
   best
 }
-
-// From now on, it finishes one group of patterns before it starts another. Going back and forth
-// finds a dead end sooner, but leaves more names needed, so that less can be passed over.
-pub fn Planner.go_by_groups(edit self) { @goes_by_groups = true }
 
 inline fn Planner.is_chosen(self, unknown: Unknown) -> Bool { @chosen?.has(unknown) else false }
 

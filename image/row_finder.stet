@@ -1,14 +1,33 @@
-// Goes through the different rows that a question's answers have for some chosen unknowns.
+// Choosing: goes through the different rows that a question's answers have for some chosen
+// unknowns.
+//
+// A finder steps a walk through the answers, and gives each row the first time that it sees it.
+// There may be billions of answers to a row, so it has three ways to leave most of them out.
+//
+// 1. It meets each *condition* once. That's a run of turns that binds nothing that's chosen, or
+//    that a later pattern has. In choosing $t from ($f, is titled, $t), ($f, stars, $a), ($a, won,
+//    _), the last two patterns are a condition, and a second prizewinner can't give another title.
+// 2. It keeps a memo. The rows beyond a turn depend only on the names so far that are chosen or
+//    that later patterns have. Once it has had those rows, the names are *spent*, and it skips any
+//    turn that begins with them again.
+// 3. Both of those only help beyond facts that gave an answer, so it may still come to a dead end
+//    again and again. If it has taken too many steps, it changes its Mode, and sieves those out.
+//
+// None of them loses a row, as proofs/row_finder.stet shows.
 
 part proofs/row_finder
 
+import ./draft { Draft }
 import ./image { Image }
+import ./layers { Triple }
 import ./memo { Memo }
 import ./naming
+import ./planner { Planner }
 import ./proofs/lists
 import ./proofs/names { Names, are_named }
 import ./proofs/turns { follows }
 import ./question { Question, RowNames, Unknown, row_of }
+import ./sieve { Sieve }
 import ./walk { Walk }
 
 pub type RowFinder {
@@ -19,9 +38,16 @@ pub type RowFinder {
   memo: Memo,
   // How many steps the walk has taken.
   steps: Int,
-  // How many facts fit the patterns, until the walk has been told to take care.
-  patience: Int?,
+  mode: Mode,
 }
+
+// How a finder steers its walk. It starts direct, and changes once at most.
+type Mode =
+  // It tries every match, and takes up the cheapest pattern next, as `ask` does. This holds how
+  // many facts fit the patterns, which is what a sieve would have to read.
+  | direct(Int)
+  // It tries only the matches that pass a sieve, and finishes one group of patterns at a time.
+  | sieved(Sieve)
 
 // Whether a valid finder has yet to give a row.
 pub spec fn RowFinder.will_give(self, image: Image, asked: Question, row: RowNames) -> Bool {
@@ -44,6 +70,7 @@ pub spec fn RowFinder.is_valid(self, image: Image, asked: Question) -> Bool {
   image.is_sound()
     and @walk.is_valid(image, asked)
     and asked.has_unknowns(@chosen)
+    and (if @mode is :sieved(names) { names.keeps_answers(image, asked) } else { true })
     and (every numbers in @seen { is_named(image, @chosen, numbers) })
     and every facts: [Names] {
       if asked.is_answer(image, facts)
@@ -62,12 +89,12 @@ pub fn RowFinder.new(image: Image, asked: Question, take chosen: List<Unknown>) 
   }
 
   RowFinder {
-    walk: Walk.new(image, asked, chosen),
+    walk: Walk.new(image, asked, planner.prepare(image, asked, chosen)),
     chosen,
     seen: Set(),
     memo: Memo.new(asked),
     steps: 0,
-    patience: asked.fitting_facts(),
+    mode: :direct(asked.fitting_facts()),
   }
 }
 
@@ -124,17 +151,14 @@ inline fn RowFinder.step(edit self, image: Image, asked: Question) -> Bool {
 
   claim @walk.work_left() < (old @walk).work_left()
 
-  if @is_going_round(asked) {
-    @patience = none
-    @walk.take_care(image, asked)
-
-    // What it has remembered so far may be from the middle of a condition.
-    @memo = Memo.new(asked)
-  }
-
-  prove if is_valid { @is_valid(image, asked) }
+  if @needs_sieve(asked) { @start_sieving(image, asked) }
   @steps += 1
-  taken = @walk.step(image, asked)
+  taken = @walk.step(
+    image,
+    asked,
+    (pattern, fact) => @mode.may_use(image, asked, pattern, fact),
+    (edit plan, so_far, turn) => @mode.pick(edit plan, image, asked, so_far, turn),
+  )
   is_new = taken is :found_answer and @note_row()
   prove if is_valid { @is_valid(image, asked) }
   if taken is :began_turn { @enter_turn(asked) }
@@ -217,10 +241,40 @@ inline fn RowFinder.remember(edit self, asked: Question, turn: Size, kept: Proof
   }
 }
 
-// Whether the walk has just outdone the steps that it takes to try each fact that fits once, and to
+// Whether a direct walk has outdone the steps that it takes to try each fact that fits once, and to
 // find each of the rows so far. It goes forward and back for each.
-inline fn RowFinder.is_going_round(self, asked: Question) -> Bool {
-  @patience is some(facts) and @steps > 2 * (facts + @seen.size * asked.goals.size)
+inline fn RowFinder.needs_sieve(self, asked: Question) -> Bool {
+  @mode is :direct(facts) and @steps > 2 * (facts + @seen.size * asked.goals.size)
+}
+
+fn RowFinder.start_sieving(edit self, image: Image, asked: Question) {
+  claim if (old self).is_valid(image, asked) { @is_valid(image, asked) }
+
+  @mode = :sieved(Sieve.new(image, asked, @walk.plan.order))
+
+  // The patterns will come in a new order, in which spent names may be from a condition's middle.
+  @memo = Memo.new(asked)
+}
+
+inline fn Mode.may_use(self, image: Image, asked: Question, pattern: Size, fact: Triple) -> Bool {
+  match self {
+    :direct(_) => true
+    :sieved(names) => names.passes(image, asked, pattern, fact)
+  }
+}
+
+inline fn Mode.pick(
+  self,
+  edit plan: Planner,
+  image: Image,
+  asked: Question,
+  so_far: Draft,
+  turn: Size,
+) -> Size {
+  match self {
+    :direct(_) => plan.pick(image, asked, so_far, turn)
+    :sieved(_) => plan.pick_by_groups(image, asked, so_far, turn)
+  }
 }
 
 // Remembers the row of the walk's answer. Returns false if it was seen before.

@@ -7,7 +7,7 @@ import ./image { Image }
 import ./layers { Triple }
 import ./naming { Query, Role }
 import ./proofs/names { Names, all_names_of, are_named, names_of }
-import ./question { Question, Spot, Unknown, name_at }
+import ./question { Question, Spot, Unknown, is_answer_with, name_at }
 import ./search
 
 // The numbers are those of an unknown's own spot. One that isn't listed may take any name.
@@ -30,34 +30,13 @@ pub spec fn Sieve.is_valid(self, image: Image, asked: Question) -> Bool {
   image.is_sound() and asked.is_valid() and @keeps_answers(image, asked)
 }
 
-// Whether a combination is an answer, and has a given fact for one of the patterns.
-pub spec fn is_answer_with(
-  image: Image,
-  asked: Question,
-  facts: [Names],
-  pattern: Int,
-  fact: Triple,
-) -> Bool {
-  asked.is_answer(image, facts)
-    and 0 <= pattern < facts.size
-    and facts[pattern] == names_of(image, fact)
-}
-
-pub fn empty() -> Sieve {
-  claim every image: Image {
-    every asked: Question { result.keeps_answers(image, asked) }
-  }
-
-  Sieve { allowed: Map() }
-}
-
 // `order` has the patterns as they're reached from the start. They're read from the last to the
 // first, and each narrows the unknowns that it's reached by.
 pub fn Sieve.new(image: Image, asked: Question, order: [Size]) -> Sieve {
   spec applies = image.is_sound() and asked.is_valid()
   claim if applies { result.keeps_answers(image, asked) }
 
-  var sieve = empty(), reached = Set<Unknown>(), entries = List<Spot>()
+  var sieve = Sieve { allowed: Map() }, reached = Set<Unknown>(), entries = List<Spot>()
   for pattern in order {
     for role in Role.all {
       spot = Spot { pattern, role }

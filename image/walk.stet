@@ -5,14 +5,14 @@ part proofs/walk
 
 import ./draft { Draft }
 import ./image { Image }
+import ./layers { Triple }
 import ./naming { Query }
 import ./planner { Planner }
 import ./proofs/lists
 import ./proofs/names { Names, all_names_of, are_named }
 import ./proofs/turns { Turn, all_agree, follows }
-import ./question { Question, Unknown }
+import ./question { Question, is_answer_with }
 import ./search { Search }
-import ./sieve { Sieve }
 
 pub type Walk {
   pub readonly draft: Draft,
@@ -21,8 +21,7 @@ pub type Walk {
   // How many of the first turns have facts that were in the last answer, or in any that was
   // skipped.
   pub readonly fruitful: Size,
-  plan: Planner,
-  sieve: Sieve,
+  pub readonly plan: Planner,
 }
 
 // What a step did. A match is rejected if it can be in no answer.
@@ -62,14 +61,12 @@ pub spec fn Walk.is_valid(self, image: Image, asked: Question) -> Bool {
   @is_ready(image, asked, max(@searches.size - 1, @fruitful))
     and turns.are_valid(image, asked, @turns(image), @fruitful)
     and @fruitful <= @searches.size
-    and @sieve.keeps_answers(image, asked)
 }
 
 // An upper limit on the steps that are left, whatever the image holds.
 pub spec fn Walk.work_left(self) -> Int { work(@searches, @draft.order.size) }
 
-// `chosen` is for a walk that will skip repeats. It only decides the order of the patterns.
-pub fn Walk.new(image: Image, asked: Question, chosen: [Unknown]? = none) -> Walk {
+pub fn Walk.new(image: Image, asked: Question, take plan: Planner) -> Walk {
   claim result.starts_from() == asked.rarest()
   claim if image.is_sound() and asked.is_valid() {
     result.is_valid(image, asked) and every facts: [Names] {
@@ -77,13 +74,11 @@ pub fn Walk.new(image: Image, asked: Question, chosen: [Unknown]? = none) -> Wal
     }
   }
 
-  plan = planner.prepare(image, asked, chosen)
   var walk = Walk {
     draft: Draft.new(asked.goals.size, plan.order),
     searches: [],
     fruitful: 0,
     plan,
-    sieve: sieve.empty(),
   }
 
   walk.take_up(image, asked, asked.rarest())
@@ -120,7 +115,14 @@ pub fn Walk.advance(edit self, image: Image, asked: Question) -> Bool {
       @is_valid(image, asked) and @has_same_answers(image, asked, old self)
     }
 
-    if @step(image, asked) is :found_answer { return true }
+    taken = @step(
+      image,
+      asked,
+      (_, _) => true,
+      (edit plan, so_far, turn) => { plan.pick(image, asked, so_far, turn) },
+    )
+
+    if taken is :found_answer { return true }
   }
 
   false
@@ -150,9 +152,23 @@ pub fn Walk.count(self, image: Image, asked: Question) -> Int {
   total
 }
 
-// Tries the last turn's next match, or goes back if it has none.
-pub fn Walk.step(edit self, image: Image, asked: Question) -> Step {
-  spec is_valid = (old self).is_valid(image, asked)
+// Tries the last turn's next match, or goes back if it has none. The caller steers: `may_use` can
+// reject a pattern's match that's in no answer, and `pick` gives the pattern for a new turn.
+pub fn Walk.step(
+  edit self,
+  image: Image,
+  asked: Question,
+  may_use: pure fn(Size, Triple) -> Bool,
+  pick: fn(edit Planner, Draft, Size) -> Size,
+) -> Step {
+  spec is_valid = (old self).is_valid(image, asked) and every pattern in 0..asked.goals.size {
+    every fact: Triple {
+      if image.counts().has(fact) and not may_use(pattern, fact) {
+        every facts: [Names] { not is_answer_with(image, asked, facts, pattern, fact) }
+      }
+    }
+  }
+
   claim if is_valid { @is_valid(image, asked) }
   claim if is_valid and result is :found_answer { @has_given_one(image, asked, old self) }
   claim if is_valid and result is not :found_answer { @has_same_answers(image, asked, old self) }
@@ -172,7 +188,7 @@ pub fn Walk.step(edit self, image: Image, asked: Question) -> Step {
   is_consistent = @try_next(image, asked)
   spec tried = @turns(image)
   pattern = @draft.order[turn]
-  if not (is_consistent and @sieve.passes(image, asked, pattern, @draft.facts[pattern])) {
+  if not (is_consistent and may_use(pattern, @draft.facts[pattern])) {
     proof if is_valid { turns.rejecting(image, asked, before, fruitful, tried) }
     return :rejected_match
   }
@@ -189,7 +205,7 @@ pub fn Walk.step(edit self, image: Image, asked: Question) -> Step {
     return :found_answer
   }
 
-  @take_up(image, asked, @plan.pick(image, asked, @draft, turn + 1))
+  @take_up(image, asked, pick(edit @plan, @draft, turn + 1))
   proof if is_valid {
     turns.going_on(image, asked, before, fruitful, tried, @turns(image)[turn + 1])
   }
@@ -215,18 +231,6 @@ inline fn Walk.try_next(edit self, image: Image, asked: Question) -> Bool {
   fact = @searches[turn].pop(image)
   @draft.put(@draft.order[turn], fact)
   asked.is_consistent(image, @draft.order[turn], fact)
-}
-
-// Changes to a way of walking that costs more at first, but that repeats less.
-pub fn Walk.take_care(edit self, image: Image, asked: Question) {
-  claim if (old self).is_valid(image, asked) {
-    @is_valid(image, asked) and @has_same_answers(image, asked, old self)
-  }
-
-  claim @work_left() == (old self).work_left()
-
-  @sieve = Sieve.new(image, asked, @plan.order)
-  @plan.go_by_groups()
 }
 
 // Keeps just the first few turns, and skips any answers that are left with the facts that they're

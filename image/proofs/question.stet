@@ -83,6 +83,19 @@ pub proof fn Question.has_one_name(
   claim facts.size == @goals.size and facts[pattern].part(role) == name_at(facts, other)
 }
 
+// Whether a combination is an answer, and has a given fact for one of the patterns.
+pub spec fn is_answer_with(
+  image: Image,
+  asked: Question,
+  facts: [Names],
+  pattern: Int,
+  fact: Triple,
+) -> Bool {
+  asked.is_answer(image, facts)
+    and 0 <= pattern < facts.size
+    and facts[pattern] == names_of(image, fact)
+}
+
 // The names that a combination has at some spots.
 pub spec fn row_of(facts: [Names], chosen: [Spot]) -> RowNames {
   opaque
