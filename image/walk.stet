@@ -163,7 +163,7 @@ pub fn Walk.step(
 ) -> Step {
   spec is_valid = (old self).is_valid(image, asked) and every pattern in 0..asked.goals.size {
     every fact: Triple {
-      if image.counts().has(fact) and not may_use(pattern, fact) {
+      if image.counts().has(fact) and may_use(pattern, fact) returns false {
         every facts: [Names] { not is_answer_with(image, asked, facts, pattern, fact) }
       }
     }
@@ -205,7 +205,9 @@ pub fn Walk.step(
     return :found_answer
   }
 
-  @take_up(image, asked, pick(edit @plan, @draft, turn + 1))
+  next = pick(edit @plan, @draft, turn + 1)
+  prove @turns(image) == tried
+  @take_up(image, asked, next)
   proof if is_valid {
     turns.going_on(image, asked, before, fruitful, tried, @turns(image)[turn + 1])
   }
@@ -241,6 +243,7 @@ pub inline fn Walk.skip_to(edit self, turn_count: Size) {
   claim every image: Image {
     every asked: Question {
       if (old self).is_valid(image, asked)
+          and (turn_count < (old self).turn_count() or (old self).has_used_up_facts())
           and turns.are_valid(image, asked, (old self).turns(image)[..turn_count], turn_count) {
         @is_valid(image, asked)
       }
@@ -275,6 +278,7 @@ fn Walk.take_up(edit self, image: Image, asked: Question, pattern: Size) {
   claim @searches.size == settled.size + 1 and @searches.size <= @draft.order.size
   claim identical(@searches[..settled.size], old @searches)
     and @draft.order[settled.size] == pattern
+  claim @work_left() < (old self).work_left() + work_for_match(@draft.order.size - settled.size)
   claim if applies {
     @is_ready(image, asked, settled.size)
       and @turns(image)[..settled.size] == settled
@@ -300,6 +304,7 @@ fn Walk.take_up(edit self, image: Image, asked: Question, pattern: Size) {
   }
 
   @searches.push(search.start(image, query))
+  proof a_search_is_less_work_than_a_match(@searches, @draft.order.size)
   proof if applies {
     answers_are_fresh(image, asked, settled, query, @turns(image)[turn])
   }
