@@ -1,6 +1,8 @@
 // Picks the pattern that a question takes up next. It's asked afresh for each fact, and goes by
 // real counts, so a busy name and a quiet one may lead to different orders. It only decides how
 // quick a question is, since any order gives the same answers.
+//
+// shortcuts.stet looks further ahead for it, and pattern_groups.stet finds a choice's groups.
 
 import ./draft { Draft }
 import ./image { Image }

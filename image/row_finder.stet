@@ -1,12 +1,13 @@
-// Choosing: goes through the different rows that a question's answers have for some chosen
-// unknowns.
+// Goes through the different rows that a question's answers have for some chosen unknowns.
 //
-// A finder steps a walk through the answers, and gives each row the first time that it sees it.
-// There may be billions of answers to a row, so it has three ways to leave most of them out.
+// A finder steps a walk through the answers, and gives each row the first time that it sees it. The
+// walk takes up one pattern at each *turn*, as draft.stet describes. There may be billions of
+// answers to a row, so the finder has three ways to leave most of them out.
 //
-// 1. It meets each *condition* once. That's a run of turns that binds nothing that's chosen, or
-//    that a later pattern has. In choosing $t from ($f, is titled, $t), ($f, stars, $a), ($a, won,
-//    _), the last two patterns are a condition, and a second prizewinner can't give another title.
+// 1. It meets each *condition* once. A condition is a run of turns whose new unknowns are neither
+//    chosen nor in a later pattern. So if $t is chosen, the last two of these patterns are one, and
+//    a second prizewinner can't give another title:
+//      ($f, is titled, $t), ($f, stars, $a), ($a, won, _)
 // 2. It keeps a memo. The rows beyond a turn depend only on the names so far that are chosen or
 //    that later patterns have. Once it has had those rows, the names are *spent*, and it skips any
 //    turn that begins with them again.
@@ -70,7 +71,7 @@ pub spec fn RowFinder.is_valid(self, image: Image, asked: Question) -> Bool {
   image.is_sound()
     and @walk.is_valid(image, asked)
     and asked.has_unknowns(@chosen)
-    and (if @mode is :sieved(names) { names.keeps_answers(image, asked) } else { true })
+    and (if @mode is :sieved(sieve) { sieve.keeps_answers(image, asked) } else { true })
     and (every numbers in @seen { is_named(image, @chosen, numbers) })
     and every facts: [Names] {
       if asked.is_answer(image, facts)
@@ -259,7 +260,7 @@ fn RowFinder.start_sieving(edit self, image: Image, asked: Question) {
 inline fn Mode.may_use(self, image: Image, asked: Question, pattern: Size, fact: Triple) -> Bool {
   match self {
     :direct(_) => true
-    :sieved(names) => names.passes(image, asked, pattern, fact)
+    :sieved(sieve) => sieve.passes(image, asked, pattern, fact)
   }
 }
 

@@ -1,5 +1,7 @@
 // Goes through a question's answers, as nested loops would. There's a search for each pattern that
 // has been taken up. They're kept in a list, so a question may be of any length.
+//
+// `ask` just advances a walk. Choosing takes it a step at a time, in row_finder.stet.
 
 part proofs/walk
 
