@@ -19,6 +19,7 @@
 part proofs/row_finder
 
 import ./draft { Draft }
+import ./guide { Guide }
 import ./image { Image }
 import ./layers { Triple }
 import ./memo { Memo }
@@ -50,6 +51,33 @@ type Mode =
   // It tries only the matches that pass a sieve, and finishes one group of patterns at a time.
   | sieved(Sieve)
 
+Mode is Guide {
+  spec fn keeps_answers(self, image: Image, asked: Question) -> Bool {
+    if self is :sieved(sieve) { sieve.keeps_answers(image, asked) } else { true }
+  }
+
+  inline fn may_use(self, image: Image, asked: Question, pattern: Size, fact: Triple) -> Bool {
+    match self {
+      :direct(_) => true
+      :sieved(sieve) => sieve.passes(image, asked, pattern, fact)
+    }
+  }
+
+  inline fn pick(
+    self,
+    edit plan: Planner,
+    image: Image,
+    asked: Question,
+    so_far: Draft,
+    turn: Size,
+  ) -> Size {
+    match self {
+      :direct(_) => plan.pick(image, asked, so_far, turn)
+      :sieved(_) => plan.pick_by_groups(image, asked, so_far, turn)
+    }
+  }
+}
+
 // Whether a valid finder has yet to give a row.
 pub spec fn RowFinder.will_give(self, image: Image, asked: Question, row: RowNames) -> Bool {
   asked.has_row(image, @chosen, row) and not has_seen(image, @chosen, @seen, row)
@@ -71,7 +99,7 @@ pub spec fn RowFinder.is_valid(self, image: Image, asked: Question) -> Bool {
   image.is_sound()
     and @walk.is_valid(image, asked)
     and asked.has_unknowns(@chosen)
-    and (if @mode is :sieved(sieve) { sieve.keeps_answers(image, asked) } else { true })
+    and @mode.keeps_answers(image, asked)
     and (every numbers in @seen { is_named(image, @chosen, numbers) })
     and every facts: [Names] {
       if asked.is_answer(image, facts)
@@ -154,12 +182,7 @@ inline fn RowFinder.step(edit self, image: Image, asked: Question) -> Bool {
 
   if @needs_sieve(asked) { @start_sieving(image, asked) }
   @steps += 1
-  taken = @walk.step(
-    image,
-    asked,
-    (pattern, fact) => @mode.may_use(image, asked, pattern, fact),
-    (edit plan, so_far, turn) => @mode.pick(edit plan, image, asked, so_far, turn),
-  )
+  taken = @walk.step(image, asked, @mode)
   is_new = taken is :found_answer and @note_row()
   prove if is_valid { @is_valid(image, asked) }
   if taken is :began_turn { @enter_turn(asked) }
@@ -255,27 +278,6 @@ fn RowFinder.start_sieving(edit self, image: Image, asked: Question) {
 
   // The patterns will come in a new order, in which spent names may be from a condition's middle.
   @memo = Memo.new(asked)
-}
-
-inline fn Mode.may_use(self, image: Image, asked: Question, pattern: Size, fact: Triple) -> Bool {
-  match self {
-    :direct(_) => true
-    :sieved(sieve) => sieve.passes(image, asked, pattern, fact)
-  }
-}
-
-inline fn Mode.pick(
-  self,
-  edit plan: Planner,
-  image: Image,
-  asked: Question,
-  so_far: Draft,
-  turn: Size,
-) -> Size {
-  match self {
-    :direct(_) => plan.pick(image, asked, so_far, turn)
-    :sieved(_) => plan.pick_by_groups(image, asked, so_far, turn)
-  }
 }
 
 // Remembers the row of the walk's answer. Returns false if it was seen before.

@@ -6,14 +6,14 @@
 part proofs/walk
 
 import ./draft { Draft }
+import ./guide { Direct, Guide }
 import ./image { Image }
-import ./layers { Triple }
 import ./naming { Query }
 import ./planner { Planner }
 import ./proofs/lists
 import ./proofs/names { Names, all_names_of, are_named }
 import ./proofs/turns { Turn, all_agree, follows }
-import ./question { Question, is_answer_with }
+import ./question { Question }
 import ./search { Search }
 
 pub type Walk {
@@ -117,14 +117,7 @@ pub fn Walk.advance(edit self, image: Image, asked: Question) -> Bool {
       @is_valid(image, asked) and @has_same_answers(image, asked, old self)
     }
 
-    taken = @step(
-      image,
-      asked,
-      (_, _) => true,
-      (edit plan, so_far, turn) => { plan.pick(image, asked, so_far, turn) },
-    )
-
-    if taken is :found_answer { return true }
+    if @step(image, asked, Direct {}) is :found_answer { return true }
   }
 
   false
@@ -154,23 +147,9 @@ pub fn Walk.count(self, image: Image, asked: Question) -> Int {
   total
 }
 
-// Tries the last turn's next match, or goes back if it has none. The caller steers: `may_use` can
-// reject a pattern's match that's in no answer, and `pick` gives the pattern for a new turn.
-pub fn Walk.step(
-  edit self,
-  image: Image,
-  asked: Question,
-  may_use: pure fn(Size, Triple) -> Bool,
-  pick: fn(edit Planner, Draft, Size) -> Size,
-) -> Step {
-  spec is_valid = (old self).is_valid(image, asked) and every pattern in 0..asked.goals.size {
-    every fact: Triple {
-      if image.counts().has(fact) and may_use(pattern, fact) returns false {
-        every facts: [Names] { not is_answer_with(image, asked, facts, pattern, fact) }
-      }
-    }
-  }
-
+// Tries the last turn's next match, or goes back if it has none.
+pub fn Walk.step(edit self, image: Image, asked: Question, steering: any Guide) -> Step {
+  spec is_valid = (old self).is_valid(image, asked) and steering.keeps_answers(image, asked)
   claim if is_valid { @is_valid(image, asked) }
   claim if is_valid and result is :found_answer { @has_given_one(image, asked, old self) }
   claim if is_valid and result is not :found_answer { @has_same_answers(image, asked, old self) }
@@ -190,7 +169,7 @@ pub fn Walk.step(
   is_consistent = @try_next(image, asked)
   spec tried = @turns(image)
   pattern = @draft.order[turn]
-  if not (is_consistent and may_use(pattern, @draft.facts[pattern])) {
+  if not (is_consistent and steering.may_use(image, asked, pattern, @draft.facts[pattern])) {
     proof if is_valid { turns.rejecting(image, asked, before, fruitful, tried) }
     return :rejected_match
   }
@@ -207,7 +186,7 @@ pub fn Walk.step(
     return :found_answer
   }
 
-  next = pick(edit @plan, @draft, turn + 1)
+  next = steering.pick(edit @plan, image, asked, @draft, turn + 1)
   prove @turns(image) == tried
   @take_up(image, asked, next)
   proof if is_valid {
