@@ -25,9 +25,22 @@ prints() {
   printf '%s\n' "$@" | diff - ../printed
 }
 
-# Prints one of README.md's examples.
+# Prints one of README.md's blocks, given its language and its number among those.
+block() {
+  awk -v fence='```'"$1" -v wanted="$2" \
+    '/^```/ { inside = $0 == fence && ++seen == wanted; next } inside' "$store/README.md"
+}
+
+# Releases one of README.md's examples, which has to print just what's shown after it. A second
+# argument is a line for its limits.
 example() {
-  awk -v wanted="$1" '/^```/ { inside = /stet/ && ++seen == wanted; next } inside' "$store/README.md"
+  block stet "$1" > "$work/example"
+  block text "$1" > "$work/shown"
+  test -s "$work/shown"
+  shift
+  release "$@" < "$work/example"
+  out/main > ../printed
+  diff "$work/shown" ../printed
 }
 
 release "may read args" <<'END'
@@ -45,16 +58,8 @@ prints 1
 if out/main cut 2> ../refusal; then echo "an image that's cut short was opened"; exit 1; fi
 grep -q "changed or cut short" ../refusal
 
-example 1 > "$work/example"
-release "may edit places.facts" < "$work/example"
-prints "2 towns" "Bruges: West Flanders" "Delft: South Holland" \
-  "South Holland is part of the Netherlands" "Delft lies in South Holland" \
-  "Delft is in the Netherlands"
-
-example 2 > "$work/example"
-release < "$work/example"
-prints "Dordrecht is a port in the Netherlands" "Rotterdam is a port in the Netherlands" \
-  "the Netherlands has a port"
+example 1 "may edit places.facts"
+example 2
 
 # Releases a program that uses the given calls and no others. Each call gives a line to print.
 calls() {
