@@ -186,9 +186,7 @@ pub fn Walk.step(edit self, image: Image, asked: Question, steering: any Guide) 
     return :found_answer
   }
 
-  next = steering.pick(edit @plan, image, asked, @draft, turn + 1)
-  prove @turns(image) == tried
-  @take_up(image, asked, next)
+  @take_up(image, asked, steering.pick(edit @plan, image, asked, @draft, turn + 1))
   proof if is_valid {
     turns.going_on(image, asked, before, fruitful, tried, @turns(image)[turn + 1])
   }
@@ -285,7 +283,6 @@ fn Walk.take_up(edit self, image: Image, asked: Question, pattern: Size) {
   }
 
   @searches.push(search.start(image, query))
-  proof a_search_is_less_work_than_a_match(@searches, @draft.order.size)
   proof if applies {
     answers_are_fresh(image, asked, settled, query, @turns(image)[turn])
   }

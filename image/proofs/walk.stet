@@ -134,14 +134,6 @@ spec fn work_for_match(later_patterns: Int) -> Int {
   if later_patterns <= 0 { 1 } else { (1 << 56) * work_for_match(later_patterns - 1) + 2 }
 }
 
-proof fn a_search_is_less_work_than_a_match(searches: [Search], pattern_count: Int) {
-  require 0 < searches.size <= pattern_count
-
-  before = searches[..searches.size - 1]
-  claim work(searches, pattern_count)
-    < work(before, pattern_count) + work_for_match(pattern_count - before.size)
-}
-
 proof fn fewer_searches_are_less_work(searches: [Search], pattern_count: Int, kept: Int) {
   require 0 <= kept <= searches.size
   claim work(searches[..kept], pattern_count) + (searches.size - kept)
