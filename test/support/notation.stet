@@ -3,6 +3,8 @@ import factstore { Clause, Term }
 
 // Reads patterns such as "$t, has, _; $t, lies in, Utrecht".
 pub fn patterns_in(text: Str) -> List<Clause> {
+  require text.split(';').all(pattern => pattern.count(",") == 2)
+
   text.split(';').map(pattern => {
     terms = pattern.split(',').map(word => term_in(word.trim()))
     (terms[0], terms[1], terms[2])
